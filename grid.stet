@@ -1,0 +1,56 @@
+// Divides the Web Mercator map into square cells. At zoom 0 it has four columns and four rows, so a
+// cell is 64 pixels wide on the usual 256-pixel tiles. Each zoom divides every cell into quarters.
+
+import math { tau }
+import ./position { LatitudeE7, LongitudeE7, Position, full_turn, half_turn }
+
+// At zoom 29 a cell is under two centimeters wide, which is about as fine as a Position.
+pub const deepest_zoom = 29
+
+pub type Zoom = Int where 0 <= it <= deepest_zoom
+
+// The width and height of the map, in the units of a Point.
+pub const map_size = 1 << 32
+
+// A place on the map, measured from its north-west corner.
+pub data Point { x: u32, y: u32 }
+
+pub fn project(position: Position) -> Point {
+  Point { x: x_of(position.longitude_e7), y: y_of(position.latitude_e7) }
+}
+
+// 180 degrees east is the map's own edge, and belongs to the last column.
+pub fn x_of(longitude: LongitudeE7) -> u32 {
+  from_west = u64(Int(longitude) + half_turn)
+  u32(min(from_west * map_size / full_turn, map_size - 1))
+}
+
+// The projection stops at about 85 degrees. Anything nearer a pole belongs to the first or last
+// row.
+pub fn y_of(latitude: LatitudeE7) -> u32 {
+  sine = (F64(latitude) * (tau / F64(full_turn))).sin()
+  from_north = 0.5 - ((1.0 + sine) / (1.0 - sine)).ln() / (2.0 * tau)
+  u32((from_north * F64(map_size)).to_int_clamped(0, map_size - 1))
+}
+
+// How many low bits of a Point's coordinates lie inside a cell.
+pub fn cell_bits(zoom: Zoom) -> Int { 30 - zoom }
+
+// Names a cell and its zoom. The low half is the row, and the high half is the column with a 1 bit
+// in front, whose place tells the zoom. So no cell's key is 0.
+pub type CellKey = u64
+
+pub fn key_at(point: Point, zoom: Zoom) -> CellKey {
+  claim result != 0
+
+  marked_column = (u64(point.x) | map_size) >> cell_bits(zoom)
+  (marked_column << 32) | u64(point.y >> cell_bits(zoom))
+}
+
+// Two homes share a key exactly when they're in the same column and row at the same zoom.
+pub proof fn keys_name_cells(a: Point, a_zoom: Zoom, b: Point, b_zoom: Zoom) {
+  claim (key_at(a, a_zoom) == key_at(b, b_zoom))
+    == (a_zoom == b_zoom
+      and a.x >> (30 - a_zoom) == b.x >> (30 - a_zoom)
+      and a.y >> (30 - a_zoom) == b.y >> (30 - a_zoom)) by bits
+}
