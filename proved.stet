@@ -1,0 +1,68 @@
+// Laws about a cell's totals, each stated on a function that makes the real calls. This file is
+// only here for its proofs.
+
+import ./cell { Cell, Listing, xor_of_numbers }
+import ./grid { CellKey }
+import ./position { Position }
+
+pub fn add_then_remove(edit cell: Cell, listing: Listing) {
+  claim identical(cell, old cell)
+
+  cell.add(listing)
+  cell.remove(listing)
+}
+
+pub type Change = add(Listing) | remove(at: Size)
+
+// After any history, a cell's totals are those of the listings that are left.
+pub fn replay(key: CellKey, changes: [Change]) -> (Cell, List<Listing>) {
+  claim result.0.holds(result.1)
+
+  var cell = Cell.empty(key), listings = List<Listing>()
+  for change in changes {
+    invariant cell.holds(listings)
+
+    match change {
+      :add(listing) => {
+        cell.add(listing)
+        listings.push(listing)
+      }
+      :remove(at) => if at < listings.size {
+        proof xor_without(listings, at)
+        cell.remove(listings.remove(at))
+      }
+    }
+  }
+
+  (cell, listings)
+}
+
+proof fn xor_without(listings: [Listing], at: Int) {
+  require 0 <= at < listings.size
+  claim xor_of_numbers(listings[..at] + listings[at + 1..])
+    == xor_of_numbers(listings) ^ listings[at].number
+
+  if at < listings.size - 1 { xor_without(listings[..listings.size - 1], at) }
+}
+
+pub proof fn a_lone_home_is_exact(cell: Cell, listing: Listing) {
+  require cell.holds([listing])
+  claim cell.only_listing() == listing
+}
+
+// A bubble is never drawn outside a box that has all of its homes.
+pub proof fn the_center_is_among_the_homes(
+  cell: Cell,
+  listings: [Listing],
+  south_west: Position,
+  north_east: Position,
+) {
+  require cell.holds(listings), listings.size > 0
+  require every listing in listings { is_between(listing.position, south_west, north_east) }
+  claim is_between(cell.center(), south_west, north_east)
+}
+
+spec fn is_between(position: Position, south_west: Position, north_east: Position) -> Bool {
+  south_west.latitude_e7 <= position.latitude_e7 <= north_east.latitude_e7
+    and south_west.longitude_e7 <= position.longitude_e7 <= north_east.longitude_e7
+}
