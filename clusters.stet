@@ -2,13 +2,93 @@
 
 pub module
 
-import ./grid
+import ./cell { max_listings }
+import ./cell_table { CellTable }
+import ./grid { Point, key_at, project }
 import ./position
 
-pub type LongitudeE7 = position.LongitudeE7
-
-pub type LatitudeE7 = position.LatitudeE7
-
 pub type Position = position.Position
+pub type LatitudeE7 = position.LatitudeE7
+pub type LongitudeE7 = position.LongitudeE7
 pub type CoordinateError = position.CoordinateError
+pub type ListingNumber = cell.ListingNumber
+pub type Listing = cell.Listing
 pub type Zoom = grid.Zoom
+
+pub type AddError = already_listed(ListingNumber) | full
+
+AddError is Shown {
+  fn text(self) -> Text {
+    match self {
+      :already_listed(number) => "listing {number} is already on the map"
+      :full => "the map can't hold more than {max_listings} listings"
+    }
+  }
+}
+
+// A cell can't tell whether a listing is in it, and its totals would be spoiled for good by a
+// repeat or a wrong position. So the map remembers where it put each listing.
+type Placement { position: Position, point: Point }
+
+pub type ClusterMap {
+  pub readonly max_zoom: Zoom,
+  placements: Map<ListingNumber, Placement>,
+  cells: CellTable,
+}
+
+// Makes an empty map with cells at each zoom from 0 to max_zoom. At zoom 20 a cell is under ten
+// meters wide.
+pub fn ClusterMap.new(max_zoom: Zoom = 20) -> ClusterMap {
+  ClusterMap { max_zoom, placements: Map(), cells: CellTable.new() }
+}
+
+// The number of active listings.
+pub fn ClusterMap.size(self) -> Size { @placements.size }
+
+// The number of occupied cells, over all zooms.
+pub fn ClusterMap.cell_count(self) -> Size { @cells.size }
+
+pub fn ClusterMap.position_of(self, number: ListingNumber) -> Position? {
+  @placements.get(number)?.position
+}
+
+// Puts a listing on the map. To move one, withdraw it first.
+pub fn ClusterMap.add(edit self, number: ListingNumber, position: Position) fails AddError {
+  claim fails == ((old self).position_of(number) is not none or (old self).size() >= max_listings)
+  claim if fails { identical(self, old self) } else { @position_of(number) == position }
+  claim if succeeds { @size() == (old self).size() + 1 }
+  claim every other: ListingNumber {
+    other == number or @position_of(other) == (old self).position_of(other)
+  }
+
+  if @placements.has(number) { fail :already_listed(number) }
+  if @placements.size >= max_listings { fail :full }
+
+  point = project(position)
+  @prefetch_cells(point)
+  @placements[number] = Placement { position, point }
+  for zoom in 0..=@max_zoom {
+    @cells.update(key_at(point, zoom), (edit cell) => cell.add(Listing { number, position }))
+  }
+}
+
+// Takes a listing off the map and returns where it was, or returns none if it wasn't there.
+pub fn ClusterMap.withdraw(edit self, number: ListingNumber) -> Position? {
+  claim result == (old self).position_of(number) and @position_of(number) is none
+  claim if result is none { identical(self, old self) } else { @size() == (old self).size() - 1 }
+  claim every other: ListingNumber {
+    other == number or @position_of(other) == (old self).position_of(other)
+  }
+
+  Placement { position, point } = try @placements.swap_remove(number)
+  @prefetch_cells(point)
+  for zoom in 0..=@max_zoom {
+    @cells.update(key_at(point, zoom), (edit cell) => cell.remove(Listing { number, position }))
+  }
+
+  position
+}
+
+fn ClusterMap.prefetch_cells(self, point: Point) {
+  for zoom in 0..=@max_zoom { @cells.prefetch(key_at(point, zoom)) }
+}

@@ -1,0 +1,33 @@
+// Generated homes. Positions that were spread evenly would never share a cell, so these are drawn
+// at every scale around a few places, most of them awkward.
+
+import random { Rng }
+import ./cell { Listing }
+import ./position { Position, full_turn, half_turn, quarter_turn }
+
+pub table Place | latitude_e7: Int | longitude_e7: Int {
+  london        | 515_007_000      | -1_246_000
+  origin        | 0                | 0
+  antimeridian  | -168_000_000     | 1_800_000_000
+  top_edge      | 850_511_288      | 900_000_000
+  south_pole    | -900_000_000     | -1_800_000_000
+}
+
+pub fn position_near(place: Place, edit rng: Rng) -> Position {
+  reach = (1 << rng.below(32)) - 1
+  latitude = place.latitude_e7 + rng.below(2 * reach + 1) - reach
+  longitude = place.longitude_e7 + rng.below(2 * reach + 1) - reach
+  turns = if longitude.abs() > half_turn { longitude.sign() } else { 0 }
+  Position {
+    latitude_e7: i32(latitude.clamp(-quarter_turn, quarter_turn)),
+    longitude_e7: i32(longitude - turns * full_turn),
+  }
+}
+
+// There are few numbers, so that they're often repeated. They include 0 and the largest, and the
+// XOR of several is often another.
+pub fn listing_near(place: Place, edit rng: Rng) -> Listing {
+  small = u64(rng.below(24))
+  number = if rng.chance(0.5) { small } else { ~small }
+  Listing { number, position: position_near(place, edit rng) }
+}
