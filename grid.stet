@@ -36,6 +36,8 @@ pub fn y_of(latitude: LatitudeE7) -> u32 {
 // How many low bits of a Point's coordinates lie inside a cell.
 pub fn cell_bits(zoom: Zoom) -> Int { 30 - zoom }
 
+pub fn cells_across(zoom: Zoom) -> Int { 4 << zoom }
+
 // Names a cell and its zoom. The low half is the row, and the high half is the column with a 1 bit
 // in front, whose place tells the zoom. So no cell's key is 0.
 pub type CellKey = u64
@@ -46,6 +48,14 @@ pub fn key_at(point: Point, zoom: Zoom) -> CellKey {
   marked_column = (u64(point.x) | map_size) >> cell_bits(zoom)
   (marked_column << 32) | u64(point.y >> cell_bits(zoom))
 }
+
+pub fn key_of(column: Int, row: Int, zoom: Zoom) -> CellKey {
+  key_at(Point { x: u32(column << cell_bits(zoom)), y: u32(row << cell_bits(zoom)) }, zoom)
+}
+
+pub fn column_of(key: CellKey, zoom: Zoom) -> Int { Int(key >> 32) - cells_across(zoom) }
+
+pub fn row_of(key: CellKey) -> Int { Int(key & 0xffff_ffff) }
 
 // Two homes share a key exactly when they're in the same column and row at the same zoom.
 pub proof fn keys_name_cells(a: Point, a_zoom: Zoom, b: Point, b_zoom: Zoom) {
