@@ -1,6 +1,6 @@
 // What's stored for a cell of the map. It has totals that can be undone exactly, and no list.
 
-import ./grid { CellKey }
+import ./grid { CellKey, Quarter }
 import ./position { Position }
 
 pub type ListingNumber = u64
@@ -13,6 +13,10 @@ pub const max_listings = 0xffff_ffff
 pub type Cell {
   pub readonly key: CellKey,
   pub readonly count: u32 = 0,
+
+  // A bit for each quarter that has homes, so that a query never looks for a cell that isn't there.
+  // It's 0 at a map's last zoom, and it fits in what would otherwise be padding.
+  quarters: u8 = 0,
   latitude_sum: Int = 0,
   longitude_sum: Int = 0,
   number_xor: ListingNumber = 0,
@@ -38,6 +42,12 @@ pub fn Cell.remove(edit self, listing: Listing) {
   @longitude_sum -= listing.position.longitude_e7
   @number_xor ^= listing.number
 }
+
+pub fn Cell.has_quarter(self, quarter: Quarter) -> Bool { (@quarters >> quarter) & 1 == 1 }
+
+pub fn Cell.mark_quarter(edit self, quarter: Quarter) { @quarters |= u8(1) << quarter }
+
+pub fn Cell.clear_quarter(edit self, quarter: Quarter) { @quarters &= ~(u8(1) << quarter) }
 
 // The totals of one listing are the listing itself.
 pub fn Cell.only_listing(self) -> Listing {

@@ -4,8 +4,11 @@ pub module
 
 import ./cell { max_listings }
 import ./cell_table { CellTable }
-import ./grid { Point, key_at, project }
+import ./grid { Point, key_at, project, quarter_at }
+import ./marker
 import ./position
+import ./query
+import ./viewport
 
 pub type Position = position.Position
 pub type LatitudeE7 = position.LatitudeE7
@@ -14,6 +17,10 @@ pub type CoordinateError = position.CoordinateError
 pub type ListingNumber = cell.ListingNumber
 pub type Listing = cell.Listing
 pub type Zoom = grid.Zoom
+pub type Viewport = viewport.Viewport
+pub type ViewportError = viewport.ViewportError
+pub type Marker = marker.Marker
+pub type Bubble = marker.Bubble
 
 pub type AddError = already_listed(ListingNumber) | full
 
@@ -68,7 +75,11 @@ pub fn ClusterMap.add(edit self, number: ListingNumber, position: Position) fail
   @prefetch_cells(point)
   @placements[number] = Placement { position, point }
   for zoom in 0..=@max_zoom {
-    @cells.update(key_at(point, zoom), (edit cell) => cell.add(Listing { number, position }))
+    has_quarters = zoom < @max_zoom
+    @cells.update(key_at(point, zoom), (edit cell) => {
+      cell.add(Listing { number, position })
+      if has_quarters { cell.mark_quarter(quarter_at(point, zoom)) }
+    })
   }
 }
 
@@ -82,11 +93,24 @@ pub fn ClusterMap.withdraw(edit self, number: ListingNumber) -> Position? {
 
   Placement { position, point } = try @placements.swap_remove(number)
   @prefetch_cells(point)
-  for zoom in 0..=@max_zoom {
-    @cells.update(key_at(point, zoom), (edit cell) => cell.remove(Listing { number, position }))
+
+  // The smallest cell goes first, so that each one knows whether the home's quarter was emptied.
+  var was_emptied = false
+  for zoom in reverse 0..@max_zoom + 1 {
+    @cells.update(key_at(point, zoom), (edit cell) => {
+      cell.remove(Listing { number, position })
+      if was_emptied { cell.clear_quarter(quarter_at(point, zoom)) }
+      was_emptied = cell.count == 0
+    })
   }
 
   position
+}
+
+// Returns a marker for each occupied cell that the viewport overlaps, in no particular order.
+// Beyond max_zoom, the markers are those of max_zoom.
+pub fn ClusterMap.markers(self, viewport: Viewport, zoom: Zoom) -> List<Marker> {
+  query.markers(@cells, viewport, min(zoom, @max_zoom))
 }
 
 fn ClusterMap.prefetch_cells(self, point: Point) {

@@ -1,7 +1,7 @@
 import random { Rng }
 import ./cell { Cell }
-import ./model
-import ./samples { Place, listing_near }
+import ./model { Bounds }
+import ./samples { Place, bounds_through, listing_near, position_near }
 
 fn at(latitude: F64, longitude: F64) -> Position { Position.from_degrees(latitude, longitude) }
 
@@ -61,7 +61,7 @@ fn ClusterMap.cells_of(self, homes: [Listing]) -> List<Cell?> {
 test "adding and then withdrawing a listing restores every cell" (place: Place, seed: u32) {
   var map = ClusterMap.new(), homes = List<Listing>(), rng = random.new(seed)
   for _ in 0..30 { change_both(edit map, edit homes, place, edit rng) }
-  visitor = Listing { number: 1000, position: samples.position_near(place, edit rng) }
+  visitor = Listing { number: 1000, position: position_near(place, edit rng) }
   homes.push(visitor)
   before = (map.cells_of(homes), map.cell_count())
 
@@ -75,4 +75,78 @@ test "a repeated number is refused, and the first position stands" {
   map.add(7, at(51.5, -0.12))
   expect map.add(7, at(48.85, 2.35)) fails :already_listed(7)
   expect map.position_of(7) == at(51.5, -0.12) and map.cell_count() == 21
+}
+
+// A map that has seen listings come and go, and the homes that are left on it.
+fn used_map(place: Place, max_zoom: Zoom, edit rng: Rng) -> (ClusterMap, List<Listing>) {
+  var map = ClusterMap.new(max_zoom), homes = List<Listing>()
+  for _ in 0..100 { change_both(edit map, edit homes, place, edit rng) }
+  (map, homes)
+}
+
+fn viewport_of(bounds: Bounds) -> Viewport {
+  Bounds { south_west, north_east } = bounds
+  Viewport.from_degrees(
+    south_west.longitude(),
+    south_west.latitude(),
+    north_east.longitude(),
+    north_east.latitude(),
+  )
+}
+
+fn stands_for(marker: Marker, group: [Listing]) -> Bool {
+  match marker {
+    :pin(listing) => group == [listing]
+    :bubble(bubble) =>
+      group.size > 1 and bubble.count == group.size and bubble.position == model.mean(group)
+  }
+}
+
+test "a viewport's markers are the model's" (place: Place, max_zoom: Zoom, seed: u32) {
+  var rng = random.new(seed)
+  (map, homes) = used_map(place, max_zoom, edit rng)
+  for zoom in 0..=29 {
+    bounds = bounds_through(position_near(place, edit rng), position_near(place, edit rng))
+    markers = map.markers(viewport_of(bounds), zoom)
+    shown_zoom = min(zoom, max_zoom)
+    groups = model.groups(homes, shown_zoom)
+      .filter(group => bounds.overlaps_cell_of(group[0].position, shown_zoom))
+    expect markers.size == groups.size
+    expect groups.all(group => markers.any(marker => stands_for(marker, group)))
+  }
+}
+
+test "at every zoom, the counts add up to the active listings" (place: Place, seed: u32) {
+  var rng = random.new(seed)
+  (map, homes) = used_map(place, 29, edit rng)
+  for zoom in 0..=29 {
+    expect map.markers(Viewport.world(), zoom).sum(marker => Int(marker.count())) == homes.size
+  }
+}
+
+test "a home on the very edge of the viewport isn't missed" (place: Place, seed: u32) {
+  var rng = random.new(seed), map = ClusterMap.new(29)
+  home = Listing { number: 1, position: position_near(place, edit rng) }
+  map.add(home.number, home.position)
+  other = position_near(place, edit rng)
+  for (a, b) in [(home.position, other), (other, home.position), (home.position, home.position)] {
+    for zoom in 0..=29 {
+      expect map.markers(viewport_of(bounds_through(a, b)), zoom) == [:pin(home)]
+    }
+  }
+}
+
+test "a bubble turns back into a pin, and then into nothing" {
+  var map = ClusterMap.new()
+  map.add(1041, at(51.5033635, -0.1276248))
+  map.add(2077, at(51.5013640, -0.1418900))
+  london = Viewport.from_degrees(-0.5, 51.3, 0.3, 51.7)
+  expect map.markers(london, 8) is [:bubble(bubble)] and bubble.count == 2
+
+  _ = map.withdraw(1041)
+  expect map.markers(london, 8)
+    == [:pin(Listing { number: 2077, position: at(51.501364, -0.14189) })]
+
+  _ = map.withdraw(2077)
+  expect map.markers(london, 8).is_empty()
 }

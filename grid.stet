@@ -57,6 +57,26 @@ pub fn column_of(key: CellKey, zoom: Zoom) -> Int { Int(key >> 32) - cells_acros
 
 pub fn row_of(key: CellKey) -> Int { Int(key & 0xffff_ffff) }
 
+// One of the four cells that a cell becomes at the next zoom. Bit 0 means east, and bit 1 south.
+pub type Quarter = Int where 0 <= it < 4
+
+// Which quarter of its cell a point is in.
+pub fn quarter_at(point: Point, zoom: Zoom) -> Quarter {
+  bit = cell_bits(zoom) - 1
+  Int((point.x >> bit) & 1) + 2 * Int((point.y >> bit) & 1)
+}
+
+// The key mustn't be for the deepest zoom.
+pub fn quarter_key(key: CellKey, quarter: Quarter) -> CellKey {
+  (key << 1) | (u64(quarter & 1) << 32) | u64(quarter >> 1)
+}
+
+// Following a home's quarter leads to that home's cell at the next zoom.
+pub proof fn quarters_lead_down(point: Point, zoom: Zoom) {
+  require zoom < deepest_zoom
+  claim quarter_key(key_at(point, zoom), quarter_at(point, zoom)) == key_at(point, zoom + 1) by bits
+}
+
 // Two homes share a key exactly when they're in the same column and row at the same zoom.
 pub proof fn keys_name_cells(a: Point, a_zoom: Zoom, b: Point, b_zoom: Zoom) {
   claim (key_at(a, a_zoom) == key_at(b, b_zoom))

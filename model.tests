@@ -22,3 +22,16 @@ pub fn mean(homes: [Listing]) -> Position {
     longitude_e7: i32(homes.sum(home => Int(home.position.longitude_e7)).floor_div(homes.size)),
   }
 }
+
+// A viewport, as its corners. It crosses the antimeridian if its west edge is east of its east
+// edge.
+pub data Bounds { south_west: Position, north_east: Position }
+
+pub fn Bounds.overlaps_cell_of(self, position: Position, zoom: Int) -> Bool {
+  (west, south) = column_and_row(@south_west, zoom)
+  (east, north) = column_and_row(@north_east, zoom)
+  (column, row) = column_and_row(position, zoom)
+  crosses = @south_west.longitude_e7 > @north_east.longitude_e7
+  is_in_columns = if crosses { column >= west or column <= east } else { west <= column <= east }
+  is_in_columns and north <= row <= south
+}

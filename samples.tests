@@ -3,6 +3,7 @@
 
 import random { Rng }
 import ./cell { Listing }
+import ./model { Bounds }
 import ./position { Position, full_turn, half_turn, quarter_turn }
 
 pub table Place | latitude_e7: Int | longitude_e7: Int {
@@ -30,4 +31,11 @@ pub fn listing_near(place: Place, edit rng: Rng) -> Listing {
   small = u64(rng.below(24))
   number = if rng.chance(0.5) { small } else { ~small }
   Listing { number, position: position_near(place, edit rng) }
+}
+
+pub fn bounds_through(a: Position, b: Position) -> Bounds {
+  Bounds {
+    south_west: Position { ..a, latitude_e7: min(a.latitude_e7, b.latitude_e7) },
+    north_east: Position { ..b, latitude_e7: max(a.latitude_e7, b.latitude_e7) },
+  }
 }

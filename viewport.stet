@@ -59,7 +59,7 @@ fn wrapped(longitude_e7: Int) -> LongitudeE7 {
 // A rectangle of cells at one zoom. Its columns go on from the map's last to its first.
 pub type Window { zoom: Zoom, first_column: Int, columns: Int, first_row: Int, rows: Int }
 
-pub fn Viewport.window(self, zoom: Zoom) -> Window {
+internal fn Viewport.window(self, zoom: Zoom) -> Window {
   bits = cell_bits(zoom)
   first_column = Int(@left >> bits)
   first_row = Int(@top >> bits)
