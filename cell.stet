@@ -49,6 +49,13 @@ pub fn Cell.mark_quarter(edit self, quarter: Quarter) { @quarters |= u8(1) << qu
 
 pub fn Cell.clear_quarter(edit self, quarter: Quarter) { @quarters &= ~(u8(1) << quarter) }
 
+// The quarter that has all of the cell's homes, if there is one.
+pub fn Cell.only_quarter(self) -> Quarter? {
+  if @quarters.count_ones() == 1 { @quarters.trailing_zeros() } else { none }
+}
+
+pub fn Cell.is_split(self) -> Bool { @quarters.count_ones() > 1 }
+
 // The totals of one listing are the listing itself.
 pub fn Cell.only_listing(self) -> Listing {
   require @count == 1

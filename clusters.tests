@@ -94,11 +94,13 @@ fn viewport_of(bounds: Bounds) -> Viewport {
   )
 }
 
-fn stands_for(marker: Marker, group: [Listing]) -> Bool {
+fn stands_for(marker: Marker, group: [Listing], max_zoom: Zoom) -> Bool {
   match marker {
     :pin(listing) => group == [listing]
-    :bubble(bubble) =>
-      group.size > 1 and bubble.count == group.size and bubble.position == model.mean(group)
+    :bubble(bubble) => group.size > 1
+      and bubble.count == group.size
+      and bubble.position == model.mean(group)
+      and bubble.splits_at == model.split_zoom(group, max_zoom)
   }
 }
 
@@ -112,7 +114,7 @@ test "a viewport's markers are the model's" (place: Place, max_zoom: Zoom, seed:
     groups = model.groups(homes, shown_zoom)
       .filter(group => bounds.overlaps_cell_of(group[0].position, shown_zoom))
     expect markers.size == groups.size
-    expect groups.all(group => markers.any(marker => stands_for(marker, group)))
+    expect groups.all(group => markers.any(marker => stands_for(marker, group, max_zoom)))
   }
 }
 
@@ -149,4 +151,41 @@ test "a bubble turns back into a pin, and then into nothing" {
 
   _ = map.withdraw(2077)
   expect map.markers(london, 8).is_empty()
+}
+
+fn bubbles(map: ClusterMap, zoom: Zoom) -> List<Bubble> {
+  map.markers(Viewport.world(), zoom)
+    .filter_map(marker => if marker is :bubble(bubble) { bubble } else { none })
+}
+
+fn point_viewport(position: Position) -> Viewport {
+  viewport_of(bounds_through(position, position))
+}
+
+test "a bubble is whole until the zoom that it names, and no longer" (place: Place, seed: u32) {
+  var rng = random.new(seed)
+  (map, _) = used_map(place, 20, edit rng)
+  for zoom in 0..=20 {
+    for bubble in bubbles(map, zoom) {
+      for deeper in zoom..=20 {
+        is_whole = map.markers(point_viewport(bubble.position), deeper)
+          .any(marker => marker.count() == bubble.count)
+        expect is_whole == (deeper < (bubble.splits_at else 21))
+      }
+    }
+  }
+}
+
+test "the zoom at which a bubble splits follows its homes" {
+  var map = ClusterMap.new()
+  map.add(1, at(10.0, 10.0))
+  map.add(2, at(10.0, 10.0))
+  expect bubbles(map, 0).map(bubble => bubble.splits_at) == [none]
+
+  // The first line between 10 and 12 degrees east is at 11.25, which is 90 halved three times.
+  map.add(3, at(10.0, 12.0))
+  expect bubbles(map, 0).map(bubble => bubble.splits_at) == [3]
+
+  _ = map.withdraw(3)
+  expect bubbles(map, 0).map(bubble => bubble.splits_at) == [none]
 }

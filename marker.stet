@@ -1,6 +1,7 @@
 // What a query returns for one cell.
 
-import ./cell { Listing }
+import ./cell { Cell, Listing }
+import ./grid { Zoom }
 import ./position { Position }
 
 // A cell with one home is a pin, and a cell with several is a bubble.
@@ -11,9 +12,15 @@ pub type Bubble {
 
   // The mean of its homes' positions.
   pub readonly position: Position,
+
+  // The first zoom at which it's more than one marker. It's none if the homes still share a cell at
+  // the map's last zoom, as flats in one building do.
+  pub readonly splits_at: Zoom?,
 }
 
-internal fn Bubble.new(count: Size, position: Position) -> Bubble { Bubble { count, position } }
+internal fn Bubble.new(cell: Cell, splits_at: Zoom?) -> Bubble {
+  Bubble { count: cell.count, position: cell.center(), splits_at }
+}
 
 pub fn Marker.count(self) -> Size {
   match self {

@@ -23,6 +23,14 @@ pub fn mean(homes: [Listing]) -> Position {
   }
 }
 
+pub fn split_zoom(homes: [Listing], max_zoom: Int) -> Int? {
+  for zoom in 0..=max_zoom {
+    if groups(homes, zoom).size > 1 { return zoom }
+  }
+
+  none
+}
+
 // A viewport, as its corners. It crosses the antimeridian if its west edge is east of its east
 // edge.
 pub data Bounds { south_west: Position, north_east: Position }

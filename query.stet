@@ -1,6 +1,7 @@
 // Finds the markers in a viewport. The search begins a few zooms out and follows the occupied
 // quarters down, so its cost depends on the homes in view, and not on the empty land between them.
 
+import ./cell { Cell }
 import ./cell_table { CellTable }
 import ./grid { CellKey, Zoom, key_at, project, quarter_key }
 import ./marker { Bubble, Marker }
@@ -46,12 +47,24 @@ pub fn markers(cells: CellTable, viewport: Viewport, zoom: Zoom) -> List<Marker>
       if cell.count == 1 {
         :pin(cell.only_listing())
       } else {
-        :bubble(Bubble(cell.count, cell.center()))
+        :bubble(Bubble(cell, split_zoom(cells, cell, zoom)))
       }
     )
   }
 
   found
+}
+
+// Follows a cell down for as long as its homes stay together. Most split at once, with no lookup.
+fn split_zoom(cells: CellTable, start: Cell, start_zoom: Zoom) -> Zoom? {
+  var cell = start, zoom = start_zoom
+  while not cell.is_split() {
+    quarter = try cell.only_quarter()
+    cell = cells.get(quarter_key(cell.key, quarter)) else panic("a marked quarter has a cell")
+    zoom += 1
+  }
+
+  zoom + 1
 }
 
 fn first_zoom_to_search(viewport: Viewport, zoom: Zoom) -> Zoom {
