@@ -4,7 +4,7 @@ pub module
 
 import ./cell { max_listings }
 import ./cell_table { CellTable }
-import ./grid { Point, key_at, project, quarter_at }
+import ./grid { Point, key_at, project, quarter_at, zoom_of }
 import ./marker
 import ./position
 import ./query
@@ -111,6 +111,20 @@ pub fn ClusterMap.withdraw(edit self, number: ListingNumber) -> Position? {
 // Beyond max_zoom, the markers are those of max_zoom.
 pub fn ClusterMap.markers(self, viewport: Viewport, zoom: Zoom) -> List<Marker> {
   query.markers(@cells, viewport, min(zoom, @max_zoom))
+}
+
+// Returns the listings that are now in a bubble's cell, in no particular order. It's the way to
+// reach homes that never split. Cells keep no lists, so this looks at every listing on the map.
+pub fn ClusterMap.listings_in(self, bubble: Bubble) -> List<Listing> {
+  zoom = zoom_of(bubble.key)
+  var listings = List<Listing>()
+  for number, placement in @placements {
+    if key_at(placement.point, zoom) == bubble.key {
+      listings.push(Listing { number, position: placement.position })
+    }
+  }
+
+  listings
 }
 
 fn ClusterMap.prefetch_cells(self, point: Point) {

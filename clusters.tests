@@ -189,3 +189,24 @@ test "the zoom at which a bubble splits follows its homes" {
   _ = map.withdraw(3)
   expect bubbles(map, 0).map(bubble => bubble.splits_at) == [none]
 }
+
+test "a bubble's listings are the homes that it stands for" (place: Place, seed: u32) {
+  var rng = random.new(seed)
+  (map, homes) = used_map(place, 29, edit rng)
+  for zoom in 0..=29 {
+    groups = model.groups(homes, zoom).map(group => Set.of(group))
+    for bubble in bubbles(map, zoom) {
+      listings = map.listings_in(bubble)
+      expect groups.has(Set.of(listings)) and stands_for(:bubble(bubble), listings, 29)
+    }
+  }
+}
+
+test "flats in one building never split, and can still be reached" {
+  var map = ClusterMap.new()
+  for number in [1, 2, 3] { map.add(u64(number), at(51.5, -0.12)) }
+  map.add(4, at(51.5, -0.13))
+  [building] = bubbles(map, 29) else panic("there should be one bubble")
+  expect building.splits_at is none
+  expect map.listings_in(building).map(flat => flat.number).sorted() == [1, 2, 3]
+}

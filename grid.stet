@@ -53,6 +53,8 @@ pub fn key_of(column: Int, row: Int, zoom: Zoom) -> CellKey {
   key_at(Point { x: u32(column << cell_bits(zoom)), y: u32(row << cell_bits(zoom)) }, zoom)
 }
 
+pub fn zoom_of(key: CellKey) -> Zoom { key.bit_width() - 35 }
+
 pub fn column_of(key: CellKey, zoom: Zoom) -> Int { Int(key >> 32) - cells_across(zoom) }
 
 pub fn row_of(key: CellKey) -> Int { Int(key & 0xffff_ffff) }

@@ -1,7 +1,7 @@
 // What a query returns for one cell.
 
 import ./cell { Cell, Listing }
-import ./grid { Zoom }
+import ./grid { CellKey, Zoom }
 import ./position { Position }
 
 // A cell with one home is a pin, and a cell with several is a bubble.
@@ -16,10 +16,11 @@ pub type Bubble {
   // The first zoom at which it's more than one marker. It's none if the homes still share a cell at
   // the map's last zoom, as flats in one building do.
   pub readonly splits_at: Zoom?,
+  internal key: CellKey,
 }
 
 internal fn Bubble.new(cell: Cell, splits_at: Zoom?) -> Bubble {
-  Bubble { count: cell.count, position: cell.center(), splits_at }
+  Bubble { count: cell.count, position: cell.center(), splits_at, key: cell.key }
 }
 
 pub fn Marker.count(self) -> Size {
