@@ -3,7 +3,7 @@
 pub module
 
 import ./cell { max_listings }
-import ./cell_table { CellTable }
+import ./cell_table { CellTable, max_cells }
 import ./grid { Point, key_at, project, quarter_at, zoom_of }
 import ./marker
 import ./position
@@ -28,7 +28,7 @@ AddError is Shown {
   fn text(self) -> Text {
     match self {
       :already_listed(number) => "listing {number} is already on the map"
-      :full => "the map can't hold more than {max_listings} listings"
+      :full => "the map can't hold more than {max_listings} listings or {max_cells} cells"
     }
   }
 }
@@ -53,7 +53,7 @@ pub fn ClusterMap.new(max_zoom: Zoom = 20) -> ClusterMap {
 pub fn ClusterMap.size(self) -> Size { @placements.size }
 
 // The number of occupied cells, over all zooms.
-pub fn ClusterMap.cell_count(self) -> Size { @cells.size }
+pub fn ClusterMap.cell_count(self) -> Size { @cells.size() }
 
 pub fn ClusterMap.position_of(self, number: ListingNumber) -> Position? {
   @placements.get(number)?.position
@@ -61,7 +61,7 @@ pub fn ClusterMap.position_of(self, number: ListingNumber) -> Position? {
 
 // Puts a listing on the map. To move one, withdraw it first.
 pub fn ClusterMap.add(edit self, number: ListingNumber, position: Position) fails AddError {
-  claim fails == ((old self).position_of(number) is not none or (old self).size() >= max_listings)
+  claim fails == ((old self).position_of(number) is not none or (old self).is_full())
   claim if fails { identical(self, old self) } else { @position_of(number) == position }
   claim if succeeds { @size() == (old self).size() + 1 }
   claim every other: ListingNumber {
@@ -69,7 +69,7 @@ pub fn ClusterMap.add(edit self, number: ListingNumber, position: Position) fail
   }
 
   if @placements.has(number) { fail :already_listed(number) }
-  if @placements.size >= max_listings { fail :full }
+  if @is_full() { fail :full }
 
   point = project(position)
   @prefetch_cells(point)
@@ -127,6 +127,12 @@ pub fn ClusterMap.listings_in(self, bubble: Bubble) -> List<Listing> {
   listings
 }
 
+// One more listing could need a new cell at every zoom.
+fn ClusterMap.is_full(self) -> Bool {
+  @size() >= max_listings or @cell_count() + @max_zoom + 1 > max_cells
+}
+
 fn ClusterMap.prefetch_cells(self, point: Point) {
-  for zoom in 0..=@max_zoom { @cells.prefetch(key_at(point, zoom)) }
+  for zoom in 0..=@max_zoom { @cells.prefetch_slot(key_at(point, zoom)) }
+  for zoom in 0..=@max_zoom { @cells.prefetch_cell(key_at(point, zoom)) }
 }

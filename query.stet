@@ -14,10 +14,11 @@ pub fn markers(cells: CellTable, viewport: Viewport, zoom: Zoom) -> List<Marker>
   first_zoom = first_zoom_to_search(viewport, zoom)
   window = viewport.window(zoom)
   var found = List<Marker>(), keys = viewport.window(first_zoom).keys(), next_keys = List<CellKey>()
-  for key in keys { cells.prefetch(key) }
+  for key in keys { cells.prefetch_slot(key) }
 
   for outer_zoom in first_zoom..zoom {
     next_window = viewport.window(outer_zoom + 1)
+    for key in keys { cells.prefetch_cell(key) }
     for key in keys {
       cell = cells.get(key) else continue
 
@@ -31,7 +32,7 @@ pub fn markers(cells: CellTable, viewport: Viewport, zoom: Zoom) -> List<Marker>
       for quarter in 0..4 {
         next_key = quarter_key(key, quarter)
         if cell.has_quarter(quarter) and next_window.has(next_key) {
-          cells.prefetch(next_key)
+          cells.prefetch_slot(next_key)
           next_keys.push(next_key)
         }
       }
@@ -41,6 +42,7 @@ pub fn markers(cells: CellTable, viewport: Viewport, zoom: Zoom) -> List<Marker>
     next_keys.clear()
   }
 
+  for key in keys { cells.prefetch_cell(key) }
   for key in keys {
     cell = cells.get(key) else continue
     found.push(

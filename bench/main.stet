@@ -59,9 +59,16 @@ fn main() {
   var rng = random.new(1), map = ClusterMap.new()
   homes = made_up_homes(count, edit rng)
 
-  var start = Clock.monotonic()
-  for number, home in homes { map.add(u64(number), home) }
-  report("add", start, count, "{map.cell_count().with_commas()} cells")
+  // The slowest add is one that makes the table grow.
+  var start = Clock.monotonic(), previous = start, slowest = 0s
+  for number, home in homes {
+    map.add(u64(number), home)
+    now = Clock.monotonic()
+    slowest = max(slowest, now - previous)
+    previous = now
+  }
+
+  report("add", start, count, "{map.cell_count().with_commas()} cells, slowest {slowest.ms()} ms")
 
   for zoom in [4, 8, 12, 16, 20] {
     screens = List.filled_by(query_count, _ => screen_around(homes[rng.below(count)], zoom))
