@@ -13,3 +13,16 @@
 5. Every home in the viewport is in exactly one of the markers returned.
 6. A bubble is still whole at each zoom before the one it names, and has split at that one.
 7. A change that's refused, such as a number that's listed already, changes nothing.
+
+## Other rules
+- A marker counts its whole cell, so near a viewport's edge it may include homes that are out of
+  view, or lie outside the viewport itself. That keeps the bubbles steady while the user pans.
+- A viewport includes its edges. One that's 360 degrees wide or more shows each marker once.
+- A query beyond the map's `max_zoom` gets the markers of `max_zoom`.
+- Homes either side of a cell's border are never grouped, however close they are. A home exactly on
+  a border is in the cell to its east or south.
+- Longitude 180 is in the map's last column, and -180 is in its first.
+- A home beyond about 85 degrees north or south, where Web Mercator ends, is in the first or last
+  row. It keeps its true position.
+- A bubble's position is the mean of its homes' degrees, rounded to the south and west.
+- `listings_in` gives the homes that are in the bubble's cell now, even if the bubble is older.
