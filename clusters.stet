@@ -61,7 +61,10 @@ pub fn ClusterMap.position_of(self, number: ListingNumber) -> Position? {
 
 // Puts a listing on the map. To move one, withdraw it first.
 pub fn ClusterMap.add(edit self, number: ListingNumber, position: Position) fails AddError {
-  claim fails == ((old self).position_of(number) is not none or (old self).is_full())
+  spec has_room =
+    old @placements.size < (1 << 32) - 1 and (old @cells).size() + old @max_zoom < 1 << 31
+
+  claim succeeds == ((old self).position_of(number) is none and has_room)
   claim if fails { identical(self, old self) } else { @position_of(number) == position }
   claim if succeeds { @size() == (old self).size() + 1 }
   claim every other: ListingNumber {
