@@ -20,6 +20,7 @@ pub fn replay(key: CellKey, changes: [Change]) -> (Cell, List<Listing>) {
 
   var cell = Cell.empty(key), listings = List<Listing>()
   for change in changes {
+    // Each change keeps the totals right, so any number of them do.
     invariant cell.holds(listings)
 
     match change {
