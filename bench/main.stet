@@ -1,96 +1,103 @@
-// Times the package on made-up listings, most of them crowded into cities. The argument is how
-// many, and is a million if it's left out.
+// Times the package as a property site would use it. The listings are added one at a time, and then
+// twice as many changes are mixed with queries and clicks. A small load is repeated.
+//
+//   main [LISTINGS [MAX_ZOOM [cities | world | one_spot]]]
+//
+// The times go to standard error. Standard output sums up every answer, so two builds can be
+// compared.
 
-import clusters { ClusterMap, Position, Viewport, Zoom }
-import random { Rng }
+import clusters { ClusterMap, Listing, Marker, Position, Zoom }
+import ./site { Request, Site, Spread }
 
-const city_count = 200
-const query_count = 2000
+const full_load = 1_000_000
 
-data BadCount {}
+// The requests are made up in batches, while the clock is stopped.
+const batch_size = 1 << 16
 
-BadCount is Shown {
-  fn text(self) -> Text { "the argument has to be a number of listings, from 1 up" }
+data BadArguments {}
+
+BadArguments is Shown {
+  fn text(self) -> Text {
+    "usage: main [LISTINGS [MAX_ZOOM [cities | world | one_spot]]]"
+  }
 }
 
-// One home in ten is in the country, and the first cities are the largest.
-fn made_up_homes(count: Int, edit rng: Rng) -> List<Position> {
-  cities = List.filled_by(city_count, _ => anywhere(edit rng))
-  List.filled_by(count, _ => {
-    if rng.chance(0.1) { return anywhere(edit rng) }
-    city = cities[rng.below(rng.below(city_count) + 1)]
-    Position.from_degrees(
-      city.latitude() + 0.08 * rng.normal(),
-      city.longitude() + 0.1 * rng.normal(),
-    )
-  })
+// The checksum doesn't depend on the order of a call's answers.
+data Tally { markers: Int = 0, flats: Int = 0, checksum: u64 = 0 }
+
+fn digest(number: u64, position: Position) -> u64 {
+  (number +% u64.wrap(position.latitude_e7)) *% (u64.wrap(position.longitude_e7) | 1)
 }
 
-fn anywhere(edit rng: Rng) -> Position {
-  Position.from_degrees(26.0 + 22.0 * rng.float(), -123.0 + 52.0 * rng.float())
+fn marker_digest(marker: Marker) -> u64 {
+  match marker {
+    :pin(listing) => digest(listing.number, listing.position)
+    :bubble(bubble) =>
+      digest(u64.wrap(bubble.count * 32 + (bubble.splits_at else 0)), bubble.position)
+  }
 }
 
-// About 1920 by 1080 pixels.
-fn screen_around(center: Position, zoom: Zoom) -> Viewport {
-  half_width = 960.0 * 360.0 / F64(256 << zoom)
-  half_height = half_width * 9.0 / 16.0 * center.latitude().to_radians().cos()
-  Viewport.from_degrees(
-    west: center.longitude() - half_width,
-    south: center.latitude() - half_height,
-    east: center.longitude() + half_width,
-    north: center.latitude() + half_height,
-  )
+fn serve(edit map: ClusterMap, request: Request, edit tally: Tally) {
+  match request {
+    :add(number, position) => map.add(number, position)
+    :withdraw(number) => tally.checksum +%= digest(number, map.withdraw(number) else panic("lost"))
+    :correct(number, position) => {
+      _ = map.withdraw(number)
+      map.add(number, position)
+    }
+    :look(viewport, zoom) => {
+      markers = map.markers(viewport, zoom)
+      tally.markers += markers.size
+      for marker in markers { tally.checksum +%= marker_digest(marker) }
+    }
+    :click(spot) => if map.markers(spot, map.max_zoom) is [:bubble(bubble)] {
+      flats = map.listings_in(bubble)
+      tally.flats += flats.size
+      for flat in flats { tally.checksum +%= digest(flat.number, flat.position) }
+    }
+  }
 }
 
-fn report(name: Str, start: MonotonicTime, calls: Int, note: Str = "") {
-  nanoseconds = (Clock.monotonic() - start).float_seconds() * 1e9 / F64(calls)
-  Console.print("{name.pad_end(20)}{nanoseconds.to_fixed(0).pad_start(9)} ns  {note}".trim_end())
+fn time<E>(
+  edit map: ClusterMap,
+  edit tally: Tally,
+  count: Int,
+  next: fn() -> Request fails E,
+) -> Duration {
+  var total = 0s
+  for done in 0..count by batch_size {
+    requests = List.filled_by(min(batch_size, count - done), _ => next())
+    start = Clock.monotonic()
+    for request in requests { serve(edit map, request, edit tally) }
+    total += Clock.monotonic() - start
+  }
+
+  total
 }
 
 fn main() {
-  count = if Env.args() is [argument, ..] {
-    argument.to_int() else fail BadCount {}
+  args = Env.args()
+  count = if args.size > 0 { args[0].to_int() else fail BadArguments {} } else { full_load }
+  zoom = if args.size > 1 { args[1].to_int() else fail BadArguments {} } else { 20 }
+  spread: Spread = if args.size > 2 {
+    Spread.from_name(args[2]) else fail BadArguments {}
   } else {
-    1_000_000
+    :cities
   }
 
-  if count < 1 { fail BadCount {} }
+  max_zoom = Zoom.of(zoom) else fail BadArguments {}
+  if count < 1 { fail BadArguments {} }
 
-  var rng = random.new(1), map = ClusterMap.new()
-  homes = made_up_homes(count, edit rng)
-
-  // The slowest add is one that makes the table grow.
-  var start = Clock.monotonic(), previous = start, slowest = 0s
-  for number, home in homes {
-    map.add(u64(number), home)
-    now = Clock.monotonic()
-    slowest = max(slowest, now - previous)
-    previous = now
+  var tally = Tally {}, cells = 0, adding = 0s, serving = 0s
+  for _ in 0..full_load.ceil_div(count) {
+    var site = Site.new(count, spread), map = ClusterMap.new(max_zoom)
+    adding += time(edit map, edit tally, count, () => site.new_listing())
+    serving += time(edit map, edit tally, count * 2202 / 1000, () => site.next_request())
+    cells = map.cell_count()
   }
 
-  report("add", start, count, "{map.cell_count().with_commas()} cells, slowest {slowest.ms()} ms")
-
-  for zoom in [4, 8, 12, 16, 20] {
-    screens = List.filled_by(query_count, _ => screen_around(homes[rng.below(count)], zoom))
-    var marker_count = 0
-    start = Clock.monotonic()
-    for screen in screens { marker_count += map.markers(screen, zoom).size }
-    report("screen at zoom {zoom}", start, query_count, "{marker_count / query_count} markers")
-  }
-
-  var numbers = List.filled_by(count, number => u64(number))
-  rng.shuffle(edit numbers)
-  new_homes = made_up_homes(count, edit rng)
-  start = Clock.monotonic()
-  for index, number in numbers {
-    _ = map.withdraw(number)
-    map.add(number, new_homes[index])
-  }
-
-  report("withdraw and add", start, count)
-
-  rng.shuffle(edit numbers)
-  start = Clock.monotonic()
-  for number in numbers { _ = map.withdraw(number) }
-  report("withdraw", start, count, "{map.cell_count()} cells")
+  Console.print(
+    "{cells} cells, {tally.markers} markers, {tally.flats} flats, checksum {tally.checksum}"
+  )
+  Log.line("adds {adding.ms()} ms, then the mix {serving.ms()} ms")
 }
