@@ -210,3 +210,24 @@ test "flats in one building never split, and can still be reached" {
   expect building.splits_at is none
   expect map.listings_in(building).map(flat => flat.number).sorted() == [1, 2, 3]
 }
+
+test "a bubble from another map, or from earlier, lists the homes that are in its cell now" (
+  place: Place,
+  max_zoom: Zoom,
+  seed: u32,
+) {
+  var rng = random.new(seed)
+  (other_map, other_homes) = used_map(place, 29, edit rng)
+  (map, homes) = used_map(place, max_zoom, edit rng)
+  for zoom in 0..=29 by 4 {
+    for bubble in bubbles(other_map, zoom) {
+      inside = other_map.listings_in(bubble)[0]
+      cell = model.column_and_row(inside.position, zoom)
+      expected = homes.filter(home => model.column_and_row(home.position, zoom) == cell)
+      expect other_homes.has(inside)
+      expect by_number(map.listings_in(bubble)) == by_number(expected)
+    }
+  }
+}
+
+fn by_number(listings: [Listing]) -> List<Listing> { listings.sorted_by(listing => listing.number) }

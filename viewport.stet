@@ -1,7 +1,7 @@
 // The part of the map that's on a screen, and the cells that it overlaps.
 
 import ./grid {
-  CellKey, Zoom, cell_bits, cells_across, column_of, key_of, map_size, row_of, x_of, y_of,
+  CellKey, Zoom, cell_bits, cells_across, column_of, key_of, map_size, row_of, x_of, y_of, zoom_of,
 }
 import ./position {
   CoordinateError, LongitudeE7, full_turn, half_turn, latitude_from_degrees, to_e7,
@@ -48,6 +48,14 @@ pub fn Viewport.from_degrees(west: F64, south: F64, east: F64, north: F64) -> Vi
 
 pub fn Viewport.world() -> Viewport {
   Viewport { left: 0, right: map_size - 1, top: 0, bottom: map_size - 1 }
+}
+
+internal fn Viewport.of_cell(key: CellKey) -> Viewport {
+  zoom = zoom_of(key)
+  width = 1 << cell_bits(zoom)
+  left = column_of(key, zoom) * width
+  top = row_of(key) * width
+  Viewport { left: u32(left), right: left + width - 1, top: u32(top), bottom: u32(top + width - 1) }
 }
 
 fn wrapped(longitude_e7: Int) -> LongitudeE7 {

@@ -1,0 +1,148 @@
+// A flat hash table with 64-bit keys.
+//
+// A bucket holds four entries, and with 8-byte values it's one cache line. A lookup compares all
+// four keys at once, so it has no branch that's hard to predict. An entry whose bucket is full goes
+// in the next one that has room. A removal closes its gap, so turnover leaves no tombstones.
+
+const lanes = 4
+const vacant: u64 = 0
+
+type Bucket<Value: Plain> { keys: [u64; lanes], values: [Value; lanes] }
+
+// A bit for each lane that has this key.
+inline fn Bucket.lanes_with(self, key: u64) -> u32 {
+  var found: u32 = 0
+  for lane in 0..lanes {
+    found |= if @keys[lane] == key { u32(1) << lane } else { 0 }
+  }
+
+  found
+}
+
+inline fn first_lane(found: u32) -> Int { found.trailing_zeros() & (lanes - 1) }
+
+pub type HashTable<Value: Plain> {
+  buckets: List<Bucket<Value>>,
+  used_lanes: Size = 0,
+
+  // The key 0 looks like a vacant lane, so its value is kept here.
+  value_of_zero: Value? = none,
+}
+
+// The filler is any value, and is never returned.
+pub fn HashTable.new(filler: Value) -> HashTable<Value> {
+  HashTable { buckets: [Bucket { keys: [vacant; lanes], values: [filler; lanes] }] }
+}
+
+pub fn HashTable.size(self) -> Int { @used_lanes + Int(@value_of_zero is not none) }
+
+pub inline fn HashTable.get(self, key: u64) -> Value? {
+  if key == vacant { return @value_of_zero }
+  (at, found) = @search(key)
+  if found == 0 { none } else { @buckets[at].values[first_lane(found)] }
+}
+
+// The key mustn't be in the table.
+pub inline fn HashTable.insert(edit self, key: u64, value: Value) {
+  if key == vacant {
+    @value_of_zero = value
+    return
+  }
+
+  @used_lanes += 1
+  if @used_lanes > @buckets.size * lanes * 3 / 4 { @resize(@buckets.size * 3 / 2 + 1) }
+  @place(key, value)
+}
+
+pub inline fn HashTable.remove(edit self, key: u64) -> Value? {
+  if key == vacant { return @value_of_zero.take() }
+  (at, found) = @search(key)
+  if found == 0 { return none }
+
+  lane = first_lane(found)
+  value = @buckets[at].values[lane]
+  was_full = @buckets[at].lanes_with(vacant) == 0
+  @buckets[at].keys[lane] = vacant
+  if was_full { @close_gap(at, lane) }
+
+  @used_lanes -= 1
+  if @used_lanes < @buckets.size / 2 { @resize(@buckets.size / 2) }
+  value
+}
+
+pub fn HashTable.for_each(self, visit: fn(u64, Value)) {
+  if @value_of_zero is some(value) { visit(0, value) }
+  for bucket in @buckets {
+    for lane in 0..lanes {
+      if bucket.keys[lane] != vacant { visit(bucket.keys[lane], bucket.values[lane]) }
+    }
+  }
+}
+
+// The hash's high bits choose the bucket, which lets a resize read and write the table in order.
+inline fn HashTable.home_of(self, key: u64) -> Int {
+  mixed = key *% 0x9e37_79b9_7f4a_7c15
+  Int(((mixed ^ (mixed >> 32)) *% 0xd6e8_feb8_6659_fd93).mul_high(u64(@buckets.size)))
+}
+
+inline fn HashTable.after(self, at: Int) -> Int {
+  if at + 1 == @buckets.size { 0 } else { at + 1 }
+}
+
+// The bucket at which the search for a key ends, and the key's lane there, as a bit.
+inline fn HashTable.search(self, key: u64) -> (Int, u32) {
+  var at = @home_of(key)
+  loop {
+    found = @buckets[at].lanes_with(key)
+    if found != 0 or @buckets[at].lanes_with(vacant) != 0 { return (at, found) }
+    at = @after(at)
+  }
+}
+
+inline fn HashTable.place(edit self, key: u64, value: Value) {
+  var at = @home_of(key)
+  while @buckets[at].lanes_with(vacant) == 0 { at = @after(at) }
+  edit bucket = @buckets[at]
+  lane = first_lane(bucket.lanes_with(vacant))
+  bucket.keys[lane] = key
+  bucket.values[lane] = value
+}
+
+// Moves back each later entry whose search would now stop at the bucket that has the gap.
+simd fn HashTable.close_gap(edit self, emptied_at: Int, emptied_lane: Int) {
+  var gap_at = emptied_at, gap_lane = emptied_lane, at = emptied_at
+  loop {
+    at = @after(at)
+    bucket = @buckets[at]
+    var movable: u32 = 0
+    for lane in 0..lanes {
+      key = bucket.keys[lane]
+      has_passed_gap = @distance(@home_of(key), at) >= @distance(gap_at, at)
+      movable |= u32(Int(has_passed_gap & (key != vacant))) << lane
+    }
+
+    is_last = bucket.lanes_with(vacant) != 0
+    if movable != 0 and at != gap_at {
+      lane = first_lane(movable)
+      @buckets[gap_at].values[gap_lane] = @buckets[at].values[lane]
+      @buckets[gap_at].keys[gap_lane] = replace(edit @buckets[at].keys[lane], vacant)
+      (gap_at, gap_lane) = (at, lane)
+    }
+
+    if is_last { return }
+  }
+}
+
+// How many buckets a search passes on its way from one to another.
+inline fn HashTable.distance(self, from: Int, to: Int) -> Int {
+  to - from + Int(to < from) * @buckets.size
+}
+
+simd fn HashTable.resize(edit self, bucket_count: Int) {
+  empty = Bucket { ..@buckets[0], keys: [vacant; lanes] }
+  for bucket in replace(edit @buckets, List.filled(bucket_count, empty)) {
+    for lane in 0..lanes {
+      if bucket.keys[lane] != vacant { @place(bucket.keys[lane], bucket.values[lane]) }
+    }
+  }
+}

@@ -1,0 +1,75 @@
+import random
+
+// Inserts the key if it's missing and removes it if not, in both the table and a Map.
+fn toggle(edit table: HashTable<Int>, edit plain: Map<u64, Int>, key: u64, value: Int) {
+  if plain.has(key) {
+    expect table.remove(key) == plain.swap_remove(key)
+  } else {
+    expect table.remove(key) is none
+    table.insert(key, value)
+    plain[key] = value
+  }
+}
+
+fn agrees(table: HashTable<Int>, plain: Map<u64, Int>) -> Bool {
+  var entries = List<(u64, Int)>()
+  table.for_each((key, value) => entries.push((key, value)))
+  table.size() == plain.size
+    and entries.size == plain.size
+    and Map.of_pairs(entries) == plain
+    and plain.all((key, value) => table.get(key) == value)
+}
+
+fn expect_kept_apart(keys: [u64], seed: u32) {
+  var rng = random.new(seed), table = HashTable.new(0), plain = Map<u64, Int>()
+  for step in 0..200 {
+    toggle(edit table, edit plain, keys[rng.below(keys.size)], step)
+    expect agrees(table, plain)
+    expect keys.all(key => table.get(key) == plain.get(key))
+  }
+}
+
+test "any keys are kept apart, including 0 and the largest" (others: List<u64>, seed: u32) {
+  var keys: List<u64> = [0, u64.max_value()]
+  keys.extend(others)
+  expect_kept_apart(keys, seed)
+}
+
+// Keys whose searches begin in a table's first eighth or its last, whatever its size.
+fn keys_around_the_end() -> List<u64> {
+  var table = HashTable.new(0), keys = List<u64>(), key: u64 = 1
+  table.resize(8)
+  while keys.size < 40 {
+    if table.home_of(key) is 0 | 7 { keys.push(key) }
+    key += 1
+  }
+
+  keys
+}
+
+test "keys that collide, and run past the last bucket, are kept apart" (seed: u32) {
+  expect_kept_apart(keys_around_the_end(), seed)
+}
+
+test "the table grows with its keys, and gives the memory back" {
+  var table = HashTable.new(0), plain = Map<u64, Int>()
+  for _ in 0..2 {
+    for key in 1..=5000 {
+      toggle(edit table, edit plain, u64(key), key)
+      expect table.size() < table.buckets.size * lanes
+      if key % 250 == 0 { expect agrees(table, plain) }
+    }
+  }
+
+  expect table.size() == 0 and table.buckets.size == 1
+}
+
+test "a steady turnover needs no more memory" {
+  var table = HashTable.new(0), plain = Map<u64, Int>()
+  for key in 1..5000 {
+    toggle(edit table, edit plain, u64(key + 20), key)
+    if key > 20 { toggle(edit table, edit plain, u64(key), key) }
+  }
+
+  expect agrees(table, plain) and table.size() == 20 and table.buckets.size <= 7
+}
