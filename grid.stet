@@ -38,26 +38,49 @@ pub fn cell_bits(zoom: Zoom) -> Int { 30 - zoom }
 
 pub fn cells_across(zoom: Zoom) -> Int { 4 << zoom }
 
-// Names a cell and its zoom. The low half is the row, and the high half is the column with a 1 bit
-// in front, whose place tells the zoom. So no cell's key is 0.
+// Names a cell and its zoom. The bits of its row and its column take turns, after a 1 bit whose
+// place tells the zoom. So no cell's key is 0, and a key begins with the key of each cell that it's
+// inside.
 pub type CellKey = u64
 
-pub fn key_at(point: Point, zoom: Zoom) -> CellKey {
+pub inline fn key_at(point: Point, zoom: Zoom) -> CellKey {
   claim result != 0
 
-  marked_column = (u64(point.x) | map_size) >> cell_bits(zoom)
-  (marked_column << 32) | u64(point.y >> cell_bits(zoom))
+  ((u64(1) << 62) | spread(point.x >> 1) | (spread(point.y >> 1) << 1)) >> (58 - 2 * zoom)
 }
 
 pub fn key_of(column: Int, row: Int, zoom: Zoom) -> CellKey {
   key_at(Point { x: u32(column << cell_bits(zoom)), y: u32(row << cell_bits(zoom)) }, zoom)
 }
 
-pub fn zoom_of(key: CellKey) -> Zoom { key.bit_width() - 35 }
+pub fn zoom_of(key: CellKey) -> Zoom { (key.bit_width() - 5) / 2 }
 
-pub fn column_of(key: CellKey, zoom: Zoom) -> Int { Int(key >> 32) - cells_across(zoom) }
+pub fn column_of(key: CellKey, zoom: Zoom) -> Int { gather(key) - cells_across(zoom) }
 
-pub fn row_of(key: CellKey) -> Int { Int(key & 0xffff_ffff) }
+pub fn row_of(key: CellKey) -> Int { gather(key >> 1) }
+
+// Puts a 0 bit in front of each bit.
+inline fn spread(bits: u32) -> u64 {
+  var n = u64(bits)
+  n = (n | (n << 16)) & 0x0000_ffff_0000_ffff
+  n = (n | (n << 8)) & 0x00ff_00ff_00ff_00ff
+  n = (n | (n << 4)) & 0x0f0f_0f0f_0f0f_0f0f
+  n = (n | (n << 2)) & 0x3333_3333_3333_3333
+  (n | (n << 1)) & 0x5555_5555_5555_5555
+}
+
+// Keeps every other bit, which undoes `spread`.
+fn gather(bits: u64) -> Int {
+  var n = bits & 0x5555_5555_5555_5555
+  n = (n | (n >> 1)) & 0x3333_3333_3333_3333
+  n = (n | (n >> 2)) & 0x0f0f_0f0f_0f0f_0f0f
+  n = (n | (n >> 4)) & 0x00ff_00ff_00ff_00ff
+  n = (n | (n >> 8)) & 0x0000_ffff_0000_ffff
+  Int((n | (n >> 16)) & 0xffff_ffff)
+}
+
+// The cell that has this one inside it, a number of zooms farther out.
+pub fn outer_key(key: CellKey, zooms: Zoom) -> CellKey { key >> (2 * zooms) }
 
 // One of the four cells that a cell becomes at the next zoom. Bit 0 means east, and bit 1 south.
 pub type Quarter = Int where 0 <= it < 4
@@ -69,8 +92,12 @@ pub fn quarter_at(point: Point, zoom: Zoom) -> Quarter {
 }
 
 // The key mustn't be for the deepest zoom.
-pub fn quarter_key(key: CellKey, quarter: Quarter) -> CellKey {
-  (key << 1) | (u64(quarter & 1) << 32) | u64(quarter >> 1)
+pub fn quarter_key(key: CellKey, quarter: Quarter) -> CellKey { (key << 2) | u64(quarter) }
+
+// A home's key at one zoom gives its key at every zoom before that.
+pub proof fn outer_keys_lead_up(point: Point, zoom: Zoom, outer_zoom: Zoom) {
+  require outer_zoom <= zoom
+  claim outer_key(key_at(point, zoom), zoom - outer_zoom) == key_at(point, outer_zoom) by bits
 }
 
 // Following a home's quarter leads to that home's cell at the next zoom.

@@ -29,3 +29,10 @@ test "a step north never moves down the map" (latitude: LatitudeE7) {
 test "a step east always moves right" (longitude: LongitudeE7) {
   if longitude < half_turn { expect x_of(longitude + 1) > x_of(longitude) }
 }
+
+test "a key gives back its zoom, column and row" (point: Point, zoom: Zoom) {
+  key = key_at(point, zoom)
+  expect zoom_of(key) == zoom
+  expect column_of(key, zoom) == point.x >> (30 - zoom) and row_of(key) == point.y >> (30 - zoom)
+  expect outer_key(key, zoom) == key_at(point, 0)
+}
