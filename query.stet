@@ -3,7 +3,8 @@
 
 import ./cell { Cell }
 import ./cell_table { CellTable }
-import ./grid { CellKey, Zoom, key_at, project, quarter_key }
+import ./grid { CellKey, Zoom, quarter_key }
+import ./locate { locate }
 import ./marker { Bubble, Marker }
 import ./viewport { Viewport }
 
@@ -25,7 +26,7 @@ pub fn markers(cells: CellTable, viewport: Viewport, zoom: Zoom) -> List<Marker>
       // A home that's alone now is alone at every deeper zoom.
       if cell.count == 1 {
         listing = cell.only_listing()
-        if window.has(key_at(project(listing.position), zoom)) { found.push(:pin(listing)) }
+        if window.has(locate(listing.position, zoom)) { found.push(:pin(listing)) }
         continue
       }
 

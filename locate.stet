@@ -1,0 +1,46 @@
+// Finds a position's cell, usually without the projection's sine and logarithm. It estimates the
+// row from a table, and only projects a position that's too near a border for the estimate to tell.
+
+import hint
+import ./grid { CellKey, Point, Zoom, cell_bits, key_at, project, x_of, y_of }
+import ./position { LatitudeE7, Position, quarter_turn }
+
+// Nearer the poles than this, the projection curves too sharply for the table.
+pub const table_limit = quarter_turn / 90 * 72
+
+// An estimate is never further out than this. slow/projection.stet tries every latitude.
+pub const max_error = 6
+
+const step_bits = 19
+const step = 1 << step_bits
+const step_count = 2 * table_limit / step + 3
+
+const samples: List<u32> = List.filled_by(step_count, at => y_of(i32(at * step - table_limit)))
+
+// Gives the same key as `key_at(project(position), zoom)`.
+pub inline fn locate(position: Position, zoom: Zoom) -> CellKey {
+  if -table_limit <= position.latitude_e7 <= table_limit {
+    y = estimated_y(position.latitude_e7)
+    if (y - max_error) >> cell_bits(zoom) == (y + max_error) >> cell_bits(zoom) {
+      return key_at(Point { x: x_of(position.longitude_e7), y: u32(y) }, zoom)
+    }
+  }
+
+  locate_exactly(position, zoom)
+}
+
+fn locate_exactly(position: Position, zoom: Zoom) -> CellKey {
+  hint.no_inline()
+  key_at(project(position), zoom)
+}
+
+// Follows the parabola through the three nearest samples.
+pub inline fn estimated_y(latitude: LatitudeE7) -> Int {
+  require -table_limit <= latitude <= table_limit
+
+  from_south = Int(latitude) + table_limit
+  (at, past) = (from_south >> step_bits, from_south & (step - 1))
+  (first, second, third) = (Int(samples[at]), Int(samples[at + 1]), Int(samples[at + 2]))
+  bend = ((third - 2 * second + first) * (past - step)) >> (step_bits + 1)
+  first + (((second - first + bend) * past) >> step_bits)
+}
