@@ -36,7 +36,7 @@ pub fn HashTable.new(filler: Value) -> HashTable<Value> {
 
 pub fn HashTable.size(self) -> Int { @used_lanes + Int(@value_of_zero is not none) }
 
-pub inline fn HashTable.get(self, key: u64) -> Value? {
+pub inline fn HashTable.get(self, key: u64) -> edit Value? {
   if key == vacant { return @value_of_zero }
   (at, found) = @search(key)
   if found == 0 { none } else { @buckets[at].values[first_lane(found)] }
@@ -75,6 +75,15 @@ pub fn HashTable.for_each(self, visit: fn(u64, Value)) {
   for bucket in @buckets {
     for lane in 0..lanes {
       if bucket.keys[lane] != vacant { visit(bucket.keys[lane], bucket.values[lane]) }
+    }
+  }
+}
+
+pub fn HashTable.edit_each(edit self, change: fn(edit Value)) {
+  if edit @value_of_zero is some(value) { change(edit value) }
+  for edit bucket in @buckets {
+    for lane in 0..lanes {
+      if bucket.keys[lane] != vacant { change(edit bucket.values[lane]) }
     }
   }
 }

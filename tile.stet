@@ -1,0 +1,39 @@
+// A tile is a square of four by four cells at one zoom, which is the usual 256-pixel map tile. Its
+// cells are stored together, so one lookup finds them all.
+
+import ./grid { CellKey }
+
+// A cell's key, without the four bits that give its spot.
+pub type TileKey = u64
+
+// Where a cell is in its tile. The quarters of one larger cell have four spots in a row.
+pub type Spot = Int where 0 <= it < 16
+
+// A bit for each spot.
+pub type Spots = u16
+
+pub inline fn tile_of(key: CellKey) -> TileKey { key >> 4 }
+
+pub inline fn spot_of(key: CellKey) -> Spot { Int(key & 15) }
+
+pub inline fn spot_bit(key: CellKey) -> Spots { u16(1) << spot_of(key) }
+
+// The spots of this cell and of the three others that it shares a cell with, one zoom out.
+pub inline fn siblings_of(key: CellKey) -> Spots { u16(0b1111) << (spot_of(key) & 0b1100) }
+
+// The tile's occupied cells are in a list from `start` on, in the order of their spots. A cell is
+// crowded if it has more than one home.
+pub data Tile { start: u32 = 0, occupied: Spots = 0, crowded: Spots = 0 }
+
+pub inline fn Tile.size(self) -> Int { @occupied.count_ones() }
+
+// Where a spot's cell is in the list, or where it would go.
+pub inline fn Tile.place_of(self, spot: Spot) -> Int {
+  Int(@start) + (u32(@occupied) & ((u32(1) << spot) - 1)).count_ones()
+}
+
+pub inline fn Tile.has(self, key: CellKey) -> Bool { (u32(@occupied) >> spot_of(key)) & 1 == 1 }
+
+pub inline fn Tile.is_crowded(self, key: CellKey) -> Bool {
+  (u32(@crowded) >> spot_of(key)) & 1 == 1
+}

@@ -1,0 +1,153 @@
+// A flat hash table of cells, keyed by zoom and cell.
+//
+// The cells of a tile share one entry, which points to a run of them in a packed list. So
+// neighbors are side by side in memory, and an empty cell costs one bit. A run that changes size
+// moves, and leaves its place to the next run of its old size.
+
+import hint
+import ./cell { Cell }
+import ./grid { CellKey }
+import ./hash_table { HashTable }
+import ./tile { Spots, Tile, TileKey, siblings_of, spot_bit, spot_of, tile_of }
+
+// With no more cells than this, a place in the list fits in 32 bits, even with the gaps.
+pub const max_cells = 1 << 31
+
+// Gaps of fewer cells than this, in all, aren't worth closing.
+const tolerated_gaps = 512
+
+pub type TileTable {
+  tiles: HashTable<Tile>,
+  cells: List<Cell>,
+
+  // For each size, the starts of the runs that were given up.
+  gaps: List<List<u32>>,
+  cells_in_gaps: Int,
+}
+
+pub fn TileTable.new() -> TileTable {
+  TileTable {
+    tiles: HashTable.new(Tile {}),
+    cells: [],
+    gaps: List.filled(17, []),
+    cells_in_gaps: 0,
+  }
+}
+
+pub inline fn TileTable.tile(self, key: TileKey) -> Tile { @tiles.get(key) else Tile {} }
+
+pub inline fn TileTable.cell(self, place: Int) -> edit Cell { @cells[place] }
+
+pub inline fn TileTable.get(self, key: CellKey) -> edit Cell? {
+  tile = @tile(tile_of(key))
+  if tile.has(key) { @cells[tile.place_of(spot_of(key))] } else { none }
+}
+
+// Records that a cell has gone from one home to several, or back.
+pub inline fn TileTable.toggle_crowded(edit self, key: CellKey) {
+  edit tile = @tiles.get(tile_of(key)) else panic("the cell is in the table")
+  tile.crowded ^= spot_bit(key)
+}
+
+// The cell mustn't be in the table.
+pub inline fn TileTable.insert(edit self, key: CellKey, cell: Cell) {
+  crowded = if cell.count > 1 { spot_bit(key) } else { 0 }
+  place = @open(tile_of(key), spot_bit(key), crowded)
+  @cells[place] = cell
+}
+
+// Inserts two cells of one home each, as the only quarters of the cell that they're in.
+pub inline fn TileTable.insert_pair(edit self, a_key: CellKey, a: Cell, b_key: CellKey, b: Cell) {
+  place = @open(tile_of(a_key), spot_bit(a_key) | spot_bit(b_key), crowded: 0)
+  @cells[place + Int(a_key > b_key)] = a
+  @cells[place + Int(b_key > a_key)] = b
+}
+
+pub inline fn TileTable.remove(edit self, key: CellKey) { @close(tile_of(key), spot_bit(key)) }
+
+pub inline fn TileTable.remove_with_siblings(edit self, key: CellKey) {
+  @close(tile_of(key), siblings_of(key))
+}
+
+// Makes room for cells at empty spots that have no occupied one between them, and returns the
+// place of the first.
+simd fn TileTable.open(edit self, key: TileKey, spots: Spots, crowded: Spots) -> Int {
+  @close_gaps_if_many()
+  added = spots.count_ones()
+  before = @tile(key)
+  start = @allocate(before.size() + added)
+  after = Tile { start, occupied: before.occupied | spots, crowded: before.crowded | crowded }
+  edit tile = @tiles.get(key) else {
+    @tiles.insert(key, after)
+    return start
+  }
+
+  tile = after
+  kept_before = before.place_of(spots.trailing_zeros()) - before.start
+  for at in 0..before.size() {
+    @cells[start + at + Int(at >= kept_before) * added] = @cells[before.start + at]
+  }
+
+  @release(before)
+  start + kept_before
+}
+
+// Removes the cells at spots that are next to each other.
+simd fn TileTable.close(edit self, key: TileKey, spots: Spots) {
+  before = @tile(key)
+  occupied = before.occupied & ~spots
+  if occupied == 0 {
+    _ = @tiles.remove(key)
+  } else {
+    after = Tile {
+      start: @allocate(occupied.count_ones()),
+      occupied,
+      crowded: before.crowded & ~spots,
+    }
+
+    edit tile = @tiles.get(key) else panic("the cell is in the table")
+    tile = after
+    removed = before.size() - after.size()
+    kept_before = before.place_of(spots.trailing_zeros()) - before.start
+    for at in 0..after.size() {
+      @cells[after.start + at] = @cells[before.start + at + Int(at >= kept_before) * removed]
+    }
+  }
+
+  @release(before)
+  @close_gaps_if_many()
+}
+
+inline fn TileTable.allocate(edit self, size: Int) -> u32 {
+  if @gaps[size].pop() is some(start) {
+    @cells_in_gaps -= size
+    return start
+  }
+
+  @cells.grow_by(size, Cell.empty(1))
+  u32(@cells.size - size)
+}
+
+inline fn TileTable.release(edit self, tile: Tile) {
+  @gaps[tile.size()].push(tile.start)
+  @cells_in_gaps += tile.size()
+}
+
+inline fn TileTable.close_gaps_if_many(edit self) {
+  if 3 * @cells_in_gaps > @cells.size + 3 * tolerated_gaps { @close_gaps() }
+}
+
+// Gives memory back, by copying the runs to a new list.
+fn TileTable.close_gaps(edit self) {
+  hint.no_inline()
+  var packed = List<Cell>()
+  packed.reserve_exact(@cells.size - @cells_in_gaps)
+  @tiles.edit_each((edit tile) => {
+    start = replace(edit tile.start, u32(packed.size))
+    packed.extend(@cells[start..start + tile.size()])
+  })
+
+  @cells = packed
+  @gaps = List.filled(17, [])
+  @cells_in_gaps = 0
+}
