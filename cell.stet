@@ -1,6 +1,5 @@
 // What's stored for a cell of the map. It has totals that can be undone exactly, and no list.
 
-import ./grid { CellKey, Quarter }
 import ./position { Position }
 
 pub type ListingNumber = u64
@@ -10,22 +9,32 @@ pub data Listing { number: ListingNumber, position: Position }
 // With no more listings than this, a sum of longitudes fits in an Int.
 pub const max_listings = 0xffff_ffff
 
+// It's later than any zoom.
+pub const never_splits: u8 = 255
+
 pub type Cell {
-  pub readonly key: CellKey,
   pub readonly count: u32 = 0,
 
-  // A bit for each quarter that has homes, so that a query never looks for a cell that isn't there.
-  // It's 0 at a map's last zoom, and it fits in what would otherwise be padding.
-  quarters: u8 = 0,
+  // The first zoom at which its homes aren't all in one cell. It fits in what would otherwise be
+  // padding.
+  pub splits_at: u8 = never_splits,
   latitude_sum: Int = 0,
   longitude_sum: Int = 0,
   number_xor: ListingNumber = 0,
 }
 
-pub fn Cell.empty(key: CellKey) -> Cell {
-  claim result.key == key and result.holds([])
+pub fn Cell.empty() -> Cell {
+  claim result.holds([])
 
-  Cell { key }
+  Cell {}
+}
+
+pub fn Cell.of(listing: Listing) -> Cell {
+  claim result.holds([listing])
+
+  var cell = Cell.empty()
+  cell.add(listing)
+  cell
 }
 
 pub fn Cell.add(edit self, listing: Listing) {
@@ -42,19 +51,6 @@ pub fn Cell.remove(edit self, listing: Listing) {
   @longitude_sum -= listing.position.longitude_e7
   @number_xor ^= listing.number
 }
-
-pub fn Cell.has_quarter(self, quarter: Quarter) -> Bool { (@quarters >> quarter) & 1 == 1 }
-
-pub fn Cell.mark_quarter(edit self, quarter: Quarter) { @quarters |= u8(1) << quarter }
-
-pub fn Cell.clear_quarter(edit self, quarter: Quarter) { @quarters &= ~(u8(1) << quarter) }
-
-// The quarter that has all of the cell's homes, if there is one.
-pub fn Cell.only_quarter(self) -> Quarter? {
-  if @quarters.count_ones() == 1 { @quarters.trailing_zeros() } else { none }
-}
-
-pub fn Cell.is_split(self) -> Bool { @quarters.count_ones() > 1 }
 
 // The totals of one listing are the listing itself.
 pub fn Cell.only_listing(self) -> Listing {

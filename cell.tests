@@ -5,7 +5,7 @@ fn listing(number: ListingNumber, latitude: F64, longitude: F64) -> Listing {
 }
 
 test "the home that's left is named exactly" (first: Listing, kept: Listing, last: Listing) {
-  var cell = Cell.empty(1)
+  var cell = Cell.empty()
   for added in [first, kept, last] { cell.add(added) }
   cell.remove(first)
   cell.remove(last)
@@ -13,7 +13,7 @@ test "the home that's left is named exactly" (first: Listing, kept: Listing, las
 }
 
 test "the center is the mean, rounded to the south and west" {
-  var cell = Cell.empty(1)
+  var cell = Cell.empty()
   cell.add(listing(1, 10.0, -20.0))
   cell.add(listing(2, 11.0000001, -21.0000001))
   expect cell.center() == Position.from_degrees(10.5, -20.5000001)
@@ -24,7 +24,6 @@ test "the sums have room for the most listings, at the farthest corners" {
   sign = each(-1, 1)
   others = max_listings - 1
   var cell = Cell {
-    key: 1,
     count: u32(others),
     latitude_sum: others * sign * quarter_turn,
     longitude_sum: others * sign * half_turn,

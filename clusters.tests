@@ -1,12 +1,14 @@
 import random { Rng }
 import ./cell { Cell }
+import ./grid { key_at, project }
 import ./model { Bounds }
 import ./samples { Place, bounds_through, listing_near, position_near }
 
 fn at(latitude: F64, longitude: F64) -> Position { Position.from_degrees(latitude, longitude) }
 
 fn ClusterMap.cell_at(self, position: Position, zoom: Zoom) -> Cell? {
-  @cells.get(key_at(project(position), zoom))
+  cell = @pyramid.cell(key_at(project(position), zoom))
+  if cell.count == 0 { none } else { cell }
 }
 
 // Makes one random change to both the map and a plain list of its homes.
@@ -47,6 +49,19 @@ test "the cells are those of the homes that are left" (place: Place, max_zoom: Z
 
   for home in homes { expect map.withdraw(home.number) == home.position }
   expect map.cell_count() == 0
+}
+
+test "position_of and size follow each change" (place: Place, seed: u32) {
+  var map = ClusterMap.new(), homes = List<Listing>(), rng = random.new(seed)
+  for _ in 0..100 {
+    change_both(edit map, edit homes, place, edit rng)
+    expect map.size() == homes.size
+    for small in 0..24 {
+      for number in [u64(small), ~u64(small)] {
+        expect map.position_of(number) == homes.first_where(home => home.number == number)?.position
+      }
+    }
+  }
 }
 
 fn ClusterMap.cells_of(self, homes: [Listing]) -> List<Cell?> {

@@ -55,9 +55,8 @@ pub fn key_of(column: Int, row: Int, zoom: Zoom) -> CellKey {
 
 pub fn zoom_of(key: CellKey) -> Zoom { (key.bit_width() - 5) / 2 }
 
-pub fn column_of(key: CellKey, zoom: Zoom) -> Int { gather(key) - cells_across(zoom) }
-
-pub fn row_of(key: CellKey) -> Int { gather(key >> 1) }
+pub const column_bits: u64 = 0x5555_5555_5555_5555
+pub const row_bits: u64 = 0xaaaa_aaaa_aaaa_aaaa
 
 // Puts a 0 bit in front of each bit.
 inline fn spread(bits: u32) -> u64 {
@@ -66,21 +65,14 @@ inline fn spread(bits: u32) -> u64 {
   n = (n | (n << 8)) & 0x00ff_00ff_00ff_00ff
   n = (n | (n << 4)) & 0x0f0f_0f0f_0f0f_0f0f
   n = (n | (n << 2)) & 0x3333_3333_3333_3333
-  (n | (n << 1)) & 0x5555_5555_5555_5555
-}
-
-// Keeps every other bit, which undoes `spread`.
-fn gather(bits: u64) -> Int {
-  var n = bits & 0x5555_5555_5555_5555
-  n = (n | (n >> 1)) & 0x3333_3333_3333_3333
-  n = (n | (n >> 2)) & 0x0f0f_0f0f_0f0f_0f0f
-  n = (n | (n >> 4)) & 0x00ff_00ff_00ff_00ff
-  n = (n | (n >> 8)) & 0x0000_ffff_0000_ffff
-  Int((n | (n >> 16)) & 0xffff_ffff)
+  (n | (n << 1)) & column_bits
 }
 
 // The cell that has this one inside it, a number of zooms farther out.
 pub fn outer_key(key: CellKey, zooms: Zoom) -> CellKey { key >> (2 * zooms) }
+
+// How many zooms out two cells become one. They have to be at the same zoom.
+pub inline fn zooms_to_meet(a: CellKey, b: CellKey) -> Int { ((a ^ b).bit_width() + 1) >> 1 }
 
 // One of the four cells that a cell becomes at the next zoom. Bit 0 means east, and bit 1 south.
 pub type Quarter = Int where 0 <= it < 4

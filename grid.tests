@@ -30,9 +30,9 @@ test "a step east always moves right" (longitude: LongitudeE7) {
   if longitude < half_turn { expect x_of(longitude + 1) > x_of(longitude) }
 }
 
-test "a key gives back its zoom, column and row" (point: Point, zoom: Zoom) {
+test "a key tells its zoom, and is that of its column and row" (point: Point, zoom: Zoom) {
   key = key_at(point, zoom)
   expect zoom_of(key) == zoom
-  expect column_of(key, zoom) == point.x >> (30 - zoom) and row_of(key) == point.y >> (30 - zoom)
+  expect key == key_of(point.x >> (30 - zoom), point.y >> (30 - zoom), zoom)
   expect outer_key(key, zoom) == key_at(point, 0)
 }

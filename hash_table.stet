@@ -42,6 +42,8 @@ pub inline fn HashTable.get(self, key: u64) -> edit Value? {
   if found == 0 { none } else { @buckets[at].values[first_lane(found)] }
 }
 
+pub inline fn HashTable.prefetch(self, key: u64) { @buckets.prefetch(@home_of(key)) }
+
 // The key mustn't be in the table.
 pub inline fn HashTable.insert(edit self, key: u64, value: Value) {
   if key == vacant {

@@ -1,6 +1,6 @@
 // What a query returns for one cell.
 
-import ./cell { Cell, Listing }
+import ./cell { Cell, Listing, never_splits }
 import ./grid { CellKey, Zoom }
 import ./position { Position }
 
@@ -19,8 +19,9 @@ pub type Bubble {
   internal key: CellKey,
 }
 
-internal fn Bubble.new(cell: Cell, splits_at: Zoom?) -> Bubble {
-  Bubble { count: cell.count, position: cell.center(), splits_at, key: cell.key }
+internal inline fn Bubble.new(cell: Cell, key: CellKey) -> Bubble {
+  splits_at: Zoom? = if cell.splits_at == never_splits { none } else { Int(cell.splits_at) }
+  Bubble { count: cell.count, position: cell.center(), splits_at, key }
 }
 
 pub fn Marker.count(self) -> Size {

@@ -2,7 +2,6 @@
 // only here for its proofs.
 
 import ./cell { Cell, Listing, xor_of_numbers }
-import ./grid { CellKey }
 import ./position { Position }
 
 pub fn add_then_remove(edit cell: Cell, listing: Listing) {
@@ -15,10 +14,10 @@ pub fn add_then_remove(edit cell: Cell, listing: Listing) {
 pub type Change = add(Listing) | remove(at: Size)
 
 // After any history, a cell's totals are those of the listings that are left.
-pub fn replay(key: CellKey, changes: [Change]) -> (Cell, List<Listing>) {
+pub fn replay(changes: [Change]) -> (Cell, List<Listing>) {
   claim result.0.holds(result.1)
 
-  var cell = Cell.empty(key), listings = List<Listing>()
+  var cell = Cell.empty(), listings = List<Listing>()
   for change in changes {
     // Each change keeps the totals right, so any number of them do.
     invariant cell.holds(listings)

@@ -15,12 +15,11 @@ pub simd fn Rosters.add(edit self, key: CellKey, number: ListingNumber) {
   @by_cell.get_or_insert_by(key, () => HashTable.new(Member {})).insert(number, Member {})
 }
 
-// A home that's left alone is a pin again, so its cell needs no roster.
 pub simd fn Rosters.remove(edit self, key: CellKey, number: ListingNumber) {
-  edit roster = @by_cell[key]
-  _ = roster.remove(number)
-  if roster.size() == 1 { @by_cell.swap_remove(key) }
+  _ = @by_cell[key].remove(number)
 }
+
+pub fn Rosters.drop(edit self, key: CellKey) { @by_cell.swap_remove(key) }
 
 pub fn Rosters.for_each_in(self, key: CellKey, visit: fn(ListingNumber)) {
   if @by_cell.get(key) is some(roster) { roster.for_each((number, _) => visit(number)) }

@@ -43,6 +43,10 @@ pub inline fn TileTable.get(self, key: CellKey) -> edit Cell? {
   if tile.has(key) { @cells[tile.place_of(spot_of(key))] } else { none }
 }
 
+pub inline fn TileTable.prefetch_tile(self, key: TileKey) { @tiles.prefetch(key) }
+
+pub inline fn TileTable.prefetch_cell(self, place: Int) { @cells.prefetch(place) }
+
 // Records that a cell has gone from one home to several, or back.
 pub inline fn TileTable.toggle_crowded(edit self, key: CellKey) {
   edit tile = @tiles.get(tile_of(key)) else panic("the cell is in the table")
@@ -124,7 +128,7 @@ inline fn TileTable.allocate(edit self, size: Int) -> u32 {
     return start
   }
 
-  @cells.grow_by(size, Cell.empty(1))
+  @cells.grow_by(size, Cell.empty())
   u32(@cells.size - size)
 }
 

@@ -3,7 +3,7 @@ import ./cell { Listing }
 import ./position { Position }
 
 fn cell_with(count: Int, number: u64) -> Cell {
-  var cell = Cell.empty(1)
+  var cell = Cell.empty()
   for _ in 0..count {
     cell.add(Listing { number, position: Position { latitude_e7: 1, longitude_e7: i32(number) } })
   }

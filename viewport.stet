@@ -1,11 +1,10 @@
 // The part of the map that's on a screen, and the cells that it overlaps.
 
-import ./grid {
-  CellKey, Zoom, cell_bits, cells_across, column_of, key_of, map_size, row_of, x_of, y_of, zoom_of,
-}
+import ./grid { Zoom, cell_bits, cells_across, key_of, map_size, x_of, y_of }
 import ./position {
   CoordinateError, LongitudeE7, full_turn, half_turn, latitude_from_degrees, to_e7,
 }
+import ./window { Window }
 
 // The edges, in the units of a Point. If the viewport crosses the antimeridian, its right edge is
 // beyond the map's.
@@ -50,48 +49,25 @@ pub fn Viewport.world() -> Viewport {
   Viewport { left: 0, right: map_size - 1, top: 0, bottom: map_size - 1 }
 }
 
-internal fn Viewport.of_cell(key: CellKey) -> Viewport {
-  zoom = zoom_of(key)
-  width = 1 << cell_bits(zoom)
-  left = column_of(key, zoom) * width
-  top = row_of(key) * width
-  Viewport { left: u32(left), right: left + width - 1, top: u32(top), bottom: u32(top + width - 1) }
-}
-
 fn wrapped(longitude_e7: Int) -> LongitudeE7 {
   if -half_turn <= longitude_e7 <= half_turn { return i32(longitude_e7) }
   from_greenwich = longitude_e7.floor_mod(full_turn)
   i32(if from_greenwich > half_turn { from_greenwich - full_turn } else { from_greenwich })
 }
 
-// A rectangle of cells at one zoom. Its columns go on from the map's last to its first.
-pub type Window { zoom: Zoom, first_column: Int, columns: Int, first_row: Int, rows: Int }
-
-internal fn Viewport.window(self, zoom: Zoom) -> Window {
+// The cells that it overlaps. There's a second window if it crosses the antimeridian.
+internal fn Viewport.windows(self, zoom: Zoom) -> (Window, Window?) {
   bits = cell_bits(zoom)
-  first_column = Int(@left >> bits)
-  first_row = Int(@top >> bits)
+  across = cells_across(zoom)
+  (west, north, south) = (Int(@left >> bits), Int(@top >> bits), Int(@bottom >> bits))
 
   // A viewport that goes nearly all the way around can begin and end in the same column.
-  columns = min((@right >> bits) - first_column + 1, cells_across(zoom))
-  Window { zoom, first_column, columns, first_row, rows: Int(@bottom >> bits) - first_row + 1 }
-}
-
-pub fn Window.cell_count(self) -> Int { @columns * @rows }
-
-// The key has to be for this window's zoom.
-pub fn Window.has(self, key: CellKey) -> Bool {
-  columns_along = (column_of(key, @zoom) - @first_column) & (cells_across(@zoom) - 1)
-  columns_along < @columns and @first_row <= row_of(key) < @first_row + @rows
-}
-
-pub fn Window.keys(self) -> List<CellKey> {
-  var keys = List<CellKey>()
-  for row in @first_row..@first_row + @rows {
-    for column in @first_column..@first_column + @columns {
-      keys.push(key_of(column % cells_across(@zoom), row, @zoom))
-    }
+  east = min(@right >> bits, west + across - 1)
+  main = Window {
+    first: key_of(west, north, zoom),
+    last: key_of(min(east, across - 1), south, zoom),
   }
 
-  keys
+  if east < across { return (main, none) }
+  (main, Window { first: key_of(0, north, zoom), last: key_of(east - across, south, zoom) })
 }

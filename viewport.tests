@@ -1,9 +1,13 @@
-import ./grid { key_at, project }
-import ./position { Position }
-
 // At zoom 0, the four columns begin at -180, -90, 0 and 90 degrees.
 fn columns(west: F64, east: F64) -> List<Int> {
-  Viewport.from_degrees(west, 1.0, east, 2.0).window(0).keys().map(key => column_of(key, 0))
+  (main, second) = Viewport.from_degrees(west, 1.0, east, 2.0).windows(0)
+  var found = columns_in(main)
+  if second is some(window) { found.append(columns_in(window)) }
+  found
+}
+
+fn columns_in(window: Window) -> List<Int> {
+  [0, 1, 2, 3].filter(column => window.has(key_of(column, 1, 0)))
 }
 
 test columns {
@@ -21,22 +25,9 @@ test columns {
   -9e11, 9e11    => [0, 1, 2, 3]
 }
 
-test "a window has just the keys that it lists" (a: Position, b: Position, home: Position) {
-  south = min(a.latitude(), b.latitude())
-  north = max(a.latitude(), b.latitude())
-  viewport = Viewport.from_degrees(a.longitude(), south, b.longitude(), north)
-  for zoom in 0..3 {
-    window = viewport.window(zoom)
-    keys = window.keys()
-    key = key_at(project(home), zoom)
-    expect Set.of(keys).size == keys.size and keys.size == window.cell_count()
-    expect keys.all(listed => window.has(listed)) and window.has(key) == keys.has(key)
-  }
-}
-
 test "the world is every cell, even at the deepest zoom" {
   expect Viewport.world() == Viewport.from_degrees(-180.0, -90.0, 180.0, 90.0)
-  expect Viewport.world().window(29).cell_count() == 1 << 62
+  expect Viewport.world().windows(29) == (Window { first: 1 << 62, last: (1 << 63) - 1 }, none)
 }
 
 test "edges that make no sense are refused" {
