@@ -8,7 +8,7 @@ import ./hash_table { HashTable }
 import ./locate { locate }
 import ./marker
 import ./position
-import ./pyramid { Pyramid }
+import ./pyramid { Pyramid, Route }
 import ./query { add_markers }
 import ./tile_table { max_cells }
 import ./viewport
@@ -74,7 +74,10 @@ pub simd fn ClusterMap.add(edit self, number: ListingNumber, position: Position)
   if @is_full() { fail :full }
 
   @positions.insert(number, position)
-  @pyramid.add(Listing { number, position }, locate(position, @max_zoom))
+  last_key = locate(position, @max_zoom)
+  var route = Route.new()
+  @pyramid.trace(last_key, edit route)
+  _ = @pyramid.add(Listing { number, position }, last_key, route)
 }
 
 // Takes a listing off the map and returns where it was, or returns none if it wasn't there.
@@ -87,7 +90,10 @@ pub simd fn ClusterMap.withdraw(edit self, number: ListingNumber) -> Position? {
   }
 
   position = try @positions.remove(number)
-  @pyramid.remove(Listing { number, position }, locate(position, @max_zoom))
+  last_key = locate(position, @max_zoom)
+  var route = Route.new()
+  @pyramid.trace(last_key, edit route)
+  _ = @pyramid.remove(Listing { number, position }, last_key, route)
   position
 }
 

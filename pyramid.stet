@@ -5,7 +5,7 @@
 // cells at zoom 0, and the occupied quarters of each crowded cell.
 
 import ./cell { Cell, Listing, never_splits }
-import ./grid { CellKey, Zoom, outer_key, zoom_of, zooms_to_meet }
+import ./grid { CellKey, Zoom, deepest_zoom, outer_key, zoom_of, zooms_to_meet }
 import ./locate { locate }
 import ./rosters { Rosters }
 import ./tile { Tile, siblings_of, spot_bit, spot_of, tile_of }
@@ -20,72 +20,103 @@ pub type Pyramid {
   pub readonly cell_count: Size,
 }
 
+// Where a change's cells are. It goes through crowded cells from zoom 0, and ends at an empty cell,
+// at a lone home's, or beyond max_zoom.
+pub type Route {
+  places: [u32; deepest_zoom + 1] = [0; deepest_zoom + 1],
+  end_zoom: Int where 0 <= it <= deepest_zoom + 1 = 0,
+  end_tile: Tile = Tile {},
+}
+
+pub fn Route.new() -> Route { Route {} }
+
 pub fn Pyramid.new(max_zoom: Zoom) -> Pyramid {
   Pyramid { max_zoom, cells: TileTable.new(), rosters: Rosters.new(), cell_count: 0 }
 }
 
-// The last key is that of the listing's cell at max_zoom.
-pub inline fn Pyramid.add(edit self, listing: Listing, last_key: CellKey) {
+// The last key is that of the home's cell at max_zoom. This also starts to fetch the cells that the
+// change will touch.
+pub inline fn Pyramid.trace(self, last_key: CellKey, edit route: Route) {
   for zoom in 0..=@max_zoom {
-    key = outer_key(last_key, @max_zoom - zoom)
+    key = @key_at(last_key, zoom)
     tile = @cells.tile(tile_of(key))
     if not tile.is_crowded(key) {
-      if tile.has(key) {
-        @add_second_home(listing, last_key, zoom, tile.place_of(spot_of(key)))
-      } else {
-        @add_first_home(listing, key, zoom, tile)
-      }
-
+      @cells.prefetch_run(tile)
+      (route.end_zoom, route.end_tile) = (zoom, tile)
       return
     }
 
-    @cells.cell(tile.place_of(spot_of(key))).add(listing)
+    place = tile.place_of(spot_of(key))
+    @cells.prefetch_cell(place)
+    route.places[zoom] = u32(place)
   }
 
-  @rosters.add(last_key, listing.number)
+  route.end_zoom = @max_zoom + 1
 }
 
-// The listing has to be one that was added, with the same position and key.
-pub inline fn Pyramid.remove(edit self, listing: Listing, last_key: CellKey) {
-  for zoom in 0..=@max_zoom {
-    key = outer_key(last_key, @max_zoom - zoom)
-    tile = @cells.tile(tile_of(key))
-    if not tile.is_crowded(key) {
-      @remove_only_home(key, zoom, tile)
-      return
-    }
-
-    edit cell = @cells.cell(tile.place_of(spot_of(key)))
-    cell.remove(listing)
-    if cell.count == 1 {
-      @leave_one_home(last_key, zoom, replace(edit cell.splits_at, never_splits))
-      return
-    }
+// Returns the first zoom at which it changed a tile, if it did, since any route through that tile
+// is then out of date.
+pub inline fn Pyramid.add(edit self, listing: Listing, last_key: CellKey, route: Route) -> Zoom? {
+  for place in route.places[..route.end_zoom] { @cells.cell(place).add(listing) }
+  if route.end_zoom > @max_zoom {
+    @rosters.add(last_key, listing.number)
+    return none
   }
 
-  @rosters.remove(last_key, listing.number)
+  if route.end_tile.has(@key_at(last_key, route.end_zoom)) {
+    @add_second_home(listing, last_key, route)
+  } else {
+    @add_first_home(listing, last_key, route)
+  }
+
+  if @cells.tidy() { 0 } else { route.end_zoom }
 }
 
-inline fn Pyramid.add_first_home(
-  edit self,
-  listing: Listing,
-  key: CellKey,
-  zoom: Zoom,
-  tile: Tile,
-) {
-  @cells.insert(key, Cell.of(listing))
-  @cell_count += @max_zoom + 1 - zoom
-  if (tile.occupied & siblings_of(key)).count_ones() == 1 { @move_split(key, zoom, u8(zoom)) }
-}
-
-// The two homes now need cells of their own, down to the zoom at which they part.
-inline fn Pyramid.add_second_home(
+// The listing has to be one that was added, with the same position. The result is as for `add`.
+pub inline fn Pyramid.remove(
   edit self,
   listing: Listing,
   last_key: CellKey,
-  zoom: Zoom,
-  place: Int,
-) {
+  route: Route,
+) -> Zoom? {
+  var still_crowded = 0
+  for place in route.places[..route.end_zoom] {
+    edit cell = @cells.cell(place)
+    cell.remove(listing)
+    still_crowded += Int(cell.count > 1)
+  }
+
+  if still_crowded > @max_zoom {
+    @rosters.remove(last_key, listing.number)
+    return none
+  }
+
+  if still_crowded < route.end_zoom {
+    @leave_one_home(last_key, route, still_crowded)
+  } else {
+    @remove_only_home(last_key, route)
+  }
+
+  if @cells.tidy() { 0 } else { still_crowded }
+}
+
+inline fn Pyramid.key_at(self, last_key: CellKey, zoom: Zoom) -> CellKey {
+  outer_key(last_key, @max_zoom - zoom)
+}
+
+inline fn Pyramid.add_first_home(edit self, listing: Listing, last_key: CellKey, route: Route) {
+  key = @key_at(last_key, route.end_zoom)
+  @cells.insert(key, Cell.of(listing))
+  @cell_count += @max_zoom + 1 - route.end_zoom
+  if (route.end_tile.occupied & siblings_of(key)).count_ones() == 1 {
+    @move_split(route, u8(route.end_zoom))
+  }
+}
+
+// The two homes now need cells of their own, down to the zoom at which they part.
+inline fn Pyramid.add_second_home(edit self, listing: Listing, last_key: CellKey, route: Route) {
+  key = @key_at(last_key, route.end_zoom)
+  place = route.end_tile.place_of(spot_of(key))
   var cell = @cells.cell(place)
   neighbor = cell.only_listing()
   neighbor_key = locate(neighbor.position, @max_zoom)
@@ -94,57 +125,53 @@ inline fn Pyramid.add_second_home(
   cell.add(listing)
   cell.splits_at = if zooms_apart == 0 { never_splits } else { u8(last_shared_zoom + 1) }
   @cells.cell(place) = cell
-  @cells.toggle_crowded(outer_key(last_key, @max_zoom - zoom))
+  @cells.toggle_crowded(key)
   @cell_count += zooms_apart
 
-  for shared_zoom in zoom + 1..=last_shared_zoom {
-    @cells.insert(outer_key(last_key, @max_zoom - shared_zoom), cell)
-  }
-
+  for zoom in route.end_zoom + 1..=last_shared_zoom { @cells.insert(@key_at(last_key, zoom), cell) }
   if zooms_apart == 0 {
     @rosters.add(last_key, neighbor.number)
     @rosters.add(last_key, listing.number)
   } else {
     @cells.insert_pair(
-      outer_key(last_key, zooms_apart - 1),
+      @key_at(last_key, last_shared_zoom + 1),
       Cell.of(listing),
-      outer_key(neighbor_key, zooms_apart - 1),
+      @key_at(neighbor_key, last_shared_zoom + 1),
       Cell.of(neighbor),
     )
   }
 }
 
-inline fn Pyramid.remove_only_home(edit self, key: CellKey, zoom: Zoom, tile: Tile) {
-  if (tile.occupied & siblings_of(key)).count_ones() == 2 {
-    // The cell that they were both in has the other's homes alone, so it splits when that does.
-    others = (tile.occupied & siblings_of(key)) ^ spot_bit(key)
-    @move_split(key, zoom, @cells.cell(tile.place_of(others.trailing_zeros())).splits_at)
+inline fn Pyramid.remove_only_home(edit self, last_key: CellKey, route: Route) {
+  key = @key_at(last_key, route.end_zoom)
+  others = route.end_tile.occupied & siblings_of(key) & ~spot_bit(key)
+  if others.count_ones() == 1 {
+    // Its parent now has just the other quarter's homes, and splits when they do.
+    @move_split(route, @cells.cell(route.end_tile.place_of(others.trailing_zeros())).splits_at)
   }
 
   @cells.remove(key)
-  @cell_count -= @max_zoom + 1 - zoom
+  @cell_count -= @max_zoom + 1 - route.end_zoom
 }
 
 // The totals of the cell at this zoom now name the home that's left, so the cells inside it go.
-inline fn Pyramid.leave_one_home(edit self, last_key: CellKey, zoom: Zoom, split_zoom: u8) {
-  @cells.toggle_crowded(outer_key(last_key, @max_zoom - zoom))
-  for inner_zoom in zoom + 1..=min(Int(split_zoom), @max_zoom) {
-    @cells.remove_with_siblings(outer_key(last_key, @max_zoom - inner_zoom))
+inline fn Pyramid.leave_one_home(edit self, last_key: CellKey, route: Route, zoom: Zoom) {
+  @cells.cell(route.places[zoom]).splits_at = never_splits
+  @cells.toggle_crowded(@key_at(last_key, zoom))
+  for inner_zoom in zoom + 1..=min(route.end_zoom, @max_zoom) {
+    @cells.remove_with_siblings(@key_at(last_key, inner_zoom))
   }
 
-  if split_zoom == never_splits {
-    @rosters.drop(last_key)
-  } else {
-    @cell_count -= @max_zoom + 1 - split_zoom
-  }
+  @cell_count -= @max_zoom + 1 - route.end_zoom
+  if route.end_zoom > @max_zoom { @rosters.drop(last_key) }
 }
 
-// Sets the zoom at which a cell's parent splits, and likewise for each larger cell that has just
-// the same homes. Those are the ones that didn't split before this cell's zoom.
-inline fn Pyramid.move_split(edit self, key: CellKey, zoom: Zoom, split_zoom: u8) {
-  for zooms_out in 1..=zoom {
-    edit cell = @cells.get(outer_key(key, zooms_out)) else panic("a cell's parent is in the table")
-    if cell.splits_at < zoom { return }
+// Sets the zoom at which a route's last crowded cell splits, and likewise for each larger cell that
+// has just the same homes. Those are the ones that didn't split before the route's end.
+inline fn Pyramid.move_split(edit self, route: Route, split_zoom: u8) {
+  for place in reverse route.places[..route.end_zoom] {
+    edit cell = @cells.cell(place)
+    if cell.splits_at < route.end_zoom { return }
     cell.splits_at = split_zoom
   }
 }

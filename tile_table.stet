@@ -47,6 +47,10 @@ pub inline fn TileTable.prefetch_tile(self, key: TileKey) { @tiles.prefetch(key)
 
 pub inline fn TileTable.prefetch_cell(self, place: Int) { @cells.prefetch(place) }
 
+pub inline fn TileTable.prefetch_run(self, tile: Tile) {
+  for at in 0..=tile.size() / 2 { @cells.prefetch(tile.start + 2 * at) }
+}
+
 // Records that a cell has gone from one home to several, or back.
 pub inline fn TileTable.toggle_crowded(edit self, key: CellKey) {
   edit tile = @tiles.get(tile_of(key)) else panic("the cell is in the table")
@@ -76,7 +80,6 @@ pub inline fn TileTable.remove_with_siblings(edit self, key: CellKey) {
 // Makes room for cells at empty spots that have no occupied one between them, and returns the
 // place of the first.
 simd fn TileTable.open(edit self, key: TileKey, spots: Spots, crowded: Spots) -> Int {
-  @close_gaps_if_many()
   added = spots.count_ones()
   before = @tile(key)
   start = @allocate(before.size() + added)
@@ -119,7 +122,6 @@ simd fn TileTable.close(edit self, key: TileKey, spots: Spots) {
   }
 
   @release(before)
-  @close_gaps_if_many()
 }
 
 inline fn TileTable.allocate(edit self, size: Int) -> u32 {
@@ -137,8 +139,11 @@ inline fn TileTable.release(edit self, tile: Tile) {
   @cells_in_gaps += tile.size()
 }
 
-inline fn TileTable.close_gaps_if_many(edit self) {
-  if 3 * @cells_in_gaps > @cells.size + 3 * tolerated_gaps { @close_gaps() }
+// Call this after each change. It returns true if it moved every cell.
+pub inline fn TileTable.tidy(edit self) -> ignorable Bool {
+  has_many_gaps = 3 * @cells_in_gaps > @cells.size + 3 * tolerated_gaps
+  if has_many_gaps { @close_gaps() }
+  has_many_gaps
 }
 
 // Gives memory back, by copying the runs to a new list.

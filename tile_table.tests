@@ -72,6 +72,7 @@ test "gaps are closed, and the memory is given back" {
           table.remove(key)
         }
 
+        table.tidy()
         expect table.cells.size <= plain.size * 3 / 2 + 2 * tolerated_gaps
       }
 
