@@ -2,14 +2,15 @@
 
 pub module
 
+import ./backlog { Backlog, Change }
 import ./cell { max_listings }
+import ./current { Current, max_extra_cells }
 import ./grid { zoom_of }
 import ./hash_table { HashTable }
 import ./locate { locate }
 import ./marker
 import ./position
-import ./pyramid { Pyramid, Route }
-import ./query { add_markers }
+import ./pyramid { Pyramid }
 import ./tile_table { max_cells }
 import ./viewport
 import ./window { Window }
@@ -44,20 +45,24 @@ pub type ClusterMap {
   // repeat or a wrong position. So the map remembers where it put each listing, by its number.
   positions: HashTable<Position>,
   pyramid: Pyramid,
+  backlog: Backlog,
+
+  // A map with fewer listings than this fits in the cache, and applies each change at once.
+  min_size_for_backlog: Size = 20_000,
 }
 
 // Makes an empty map with cells at each zoom from 0 to max_zoom. At zoom 20 a cell is under ten
 // meters wide.
 pub fn ClusterMap.new(max_zoom: Zoom = 20) -> ClusterMap {
   positions = HashTable.new(Position { latitude_e7: 0, longitude_e7: 0 })
-  ClusterMap { max_zoom, positions, pyramid: Pyramid.new(max_zoom) }
+  ClusterMap { max_zoom, positions, pyramid: Pyramid.new(max_zoom), backlog: Backlog.new() }
 }
 
 // The number of active listings.
 pub fn ClusterMap.size(self) -> Size { @positions.size() }
 
 // The number of occupied cells, over all zooms.
-pub fn ClusterMap.cell_count(self) -> Size { @pyramid.cell_count }
+pub fn ClusterMap.cell_count(self) -> Size { @pyramid.cell_count + @current().extra_cell_count() }
 
 pub fn ClusterMap.position_of(self, number: ListingNumber) -> Position? { @positions.get(number) }
 
@@ -67,33 +72,30 @@ pub simd fn ClusterMap.add(edit self, number: ListingNumber, position: Position)
     (old self).size() < (1 << 32) - 1 and (old self).cell_count() + old @max_zoom < 1 << 31
 
   tested claim succeeds == ((old self).position_of(number) is none and has_room)
-  tested claim if fails { identical(self, old self) }
+  tested claim if fails { identical(@positions, old @positions) }
   tested claim if succeeds { @size() == (old self).size() + 1 }
 
+  is_full = @is_full()
+  @prepare_for(number)
   if @positions.get(number) is not none { fail :already_listed(number) }
-  if @is_full() { fail :full }
+  if is_full { fail :full }
 
   @positions.insert(number, position)
-  last_key = locate(position, @max_zoom)
-  var route = Route.new()
-  @pyramid.trace(last_key, edit route)
-  _ = @pyramid.add(Listing { number, position }, last_key, route)
+  @submit(Change { listing: Listing { number, position }, is_add: true })
 }
 
 // Takes a listing off the map and returns where it was, or returns none if it wasn't there.
 pub simd fn ClusterMap.withdraw(edit self, number: ListingNumber) -> Position? {
   tested claim result == (old self).position_of(number)
   tested claim if result is none {
-    identical(self, old self)
+    identical(@positions, old @positions)
   } else {
     @size() == (old self).size() - 1
   }
 
+  @prepare_for(number)
   position = try @positions.remove(number)
-  last_key = locate(position, @max_zoom)
-  var route = Route.new()
-  @pyramid.trace(last_key, edit route)
-  _ = @pyramid.remove(Listing { number, position }, last_key, route)
+  @submit(Change { listing: Listing { number, position }, is_add: false })
   position
 }
 
@@ -103,8 +105,8 @@ pub fn ClusterMap.markers(self, viewport: Viewport, zoom: Zoom) -> List<Marker> 
   shown_zoom = min(zoom, @max_zoom)
   (main, second) = viewport.windows(shown_zoom)
   var found = List<Marker>()
-  add_markers(@pyramid.cells, main, shown_zoom, edit found)
-  if second is some(window) { add_markers(@pyramid.cells, window, shown_zoom, edit found) }
+  @current().add_markers(main, shown_zoom, edit found)
+  if second is some(window) { @current().add_markers(window, shown_zoom, edit found) }
   found
 }
 
@@ -113,27 +115,31 @@ pub fn ClusterMap.markers(self, viewport: Viewport, zoom: Zoom) -> List<Marker> 
 pub fn ClusterMap.listings_in(self, bubble: Bubble) -> List<Listing> {
   zoom = zoom_of(bubble.key)
   window = Window.inside(bubble.key, max(@max_zoom - zoom, 0)).outer(max(zoom - @max_zoom, 0))
-  var markers = List<Marker>(), listings = List<Listing>()
-  add_markers(@pyramid.cells, window, @max_zoom, edit markers)
-  for marker in markers {
-    match marker {
-      :pin(listing) => listings.push(listing)
-      :bubble(building) => @pyramid.rosters.for_each_in(building.key, number => {
-        position = @positions.get(number) else panic("a roster has only active listings")
-        listings.push(Listing { number, position })
-      })
-    }
-  }
-
-  // A bubble from another map may be for a smaller cell than this map has.
-  if zoom > @max_zoom {
-    listings.retain(listing => locate(listing.position, zoom) == bubble.key)
-  }
-
-  listings
+  numbers = @current().candidates_in(window)
+  for number in numbers { @positions.prefetch(number) }
+  numbers.filter_map(number => {
+    position = try @positions.get(number)
+    if locate(position, zoom) == bubble.key { Listing { number, position } } else { none }
+  })
 }
 
-// One more listing could need a new cell at every zoom.
-fn ClusterMap.is_full(self) -> Bool {
-  @size() >= max_listings or @cell_count() + @max_zoom + 1 > max_cells
+fn ClusterMap.current(self) -> Current { Current.new(@pyramid, @backlog) }
+
+// One more listing could need a new cell at every zoom. An exact count is slow, and is only needed
+// near the limit.
+inline fn ClusterMap.is_full(self) -> Bool {
+  most_cells = max_cells - @max_zoom - 1
+  @size() >= max_listings
+    or (@pyramid.cell_count + max_extra_cells > most_cells and @cell_count() > most_cells)
+}
+
+// Works on earlier changes while a listing's entry is on its way from memory.
+inline fn ClusterMap.prepare_for(edit self, number: ListingNumber) {
+  @positions.prefetch(number)
+  @backlog.advance(edit @pyramid)
+}
+
+inline fn ClusterMap.submit(edit self, change: Change) {
+  @backlog.push(change)
+  if @size() < @min_size_for_backlog { @backlog.drain(edit @pyramid) }
 }

@@ -7,8 +7,19 @@ import ./samples { Place, bounds_through, listing_near, position_near }
 fn at(latitude: F64, longitude: F64) -> Position { Position.from_degrees(latitude, longitude) }
 
 fn ClusterMap.cell_at(self, position: Position, zoom: Zoom) -> Cell? {
-  cell = @pyramid.cell(key_at(project(position), zoom))
+  cell = @current().cell(key_at(project(position), zoom))
   if cell.count == 0 { none } else { cell }
+}
+
+// Only a large map has a backlog. So that small ones are tested both ways, two in three of these
+// have one too, either always or as their size goes up and down.
+fn any_map(max_zoom: Zoom, edit rng: Rng) -> ClusterMap {
+  var map = ClusterMap.new(max_zoom)
+  if rng.chance(0.67) {
+    map.min_size_for_backlog = if rng.chance(0.6) { 0 } else { 20 }
+  }
+
+  map
 }
 
 // Makes one random change to both the map and a plain list of its homes.
@@ -41,7 +52,7 @@ fn expect_cells_of(homes: [Listing], map: ClusterMap) {
 }
 
 test "the cells are those of the homes that are left" (place: Place, max_zoom: Zoom, seed: u32) {
-  var map = ClusterMap.new(max_zoom), homes = List<Listing>(), rng = random.new(seed)
+  var rng = random.new(seed), map = any_map(max_zoom, edit rng), homes = List<Listing>()
   for step in 1..=120 {
     change_both(edit map, edit homes, place, edit rng)
     if step % 20 == 0 { expect_cells_of(homes, map) }
@@ -52,7 +63,7 @@ test "the cells are those of the homes that are left" (place: Place, max_zoom: Z
 }
 
 test "position_of and size follow each change" (place: Place, seed: u32) {
-  var map = ClusterMap.new(), homes = List<Listing>(), rng = random.new(seed)
+  var rng = random.new(seed), map = any_map(20, edit rng), homes = List<Listing>()
   for _ in 0..100 {
     change_both(edit map, edit homes, place, edit rng)
     expect map.size() == homes.size
@@ -74,7 +85,7 @@ fn ClusterMap.cells_of(self, homes: [Listing]) -> List<Cell?> {
 }
 
 test "adding and then withdrawing a listing restores every cell" (place: Place, seed: u32) {
-  var map = ClusterMap.new(), homes = List<Listing>(), rng = random.new(seed)
+  var rng = random.new(seed), map = any_map(20, edit rng), homes = List<Listing>()
   for _ in 0..30 { change_both(edit map, edit homes, place, edit rng) }
   visitor = Listing { number: 1000, position: position_near(place, edit rng) }
   homes.push(visitor)
@@ -94,7 +105,7 @@ test "a repeated number is refused, and the first position stands" {
 
 // A map that has seen listings come and go, and the homes that are left on it.
 fn used_map(place: Place, max_zoom: Zoom, edit rng: Rng) -> (ClusterMap, List<Listing>) {
-  var map = ClusterMap.new(max_zoom), homes = List<Listing>()
+  var map = any_map(max_zoom, edit rng), homes = List<Listing>()
   for _ in 0..100 { change_both(edit map, edit homes, place, edit rng) }
   (map, homes)
 }
@@ -142,7 +153,7 @@ test "at every zoom, the counts add up to the active listings" (place: Place, se
 }
 
 test "a home on the very edge of the viewport isn't missed" (place: Place, seed: u32) {
-  var rng = random.new(seed), map = ClusterMap.new(29)
+  var rng = random.new(seed), map = any_map(29, edit rng)
   home = Listing { number: 1, position: position_near(place, edit rng) }
   map.add(home.number, home.position)
   other = position_near(place, edit rng)
@@ -246,3 +257,28 @@ test "a bubble from another map, or from earlier, lists the homes that are in it
 }
 
 fn by_number(listings: [Listing]) -> List<Listing> { listings.sorted_by(listing => listing.number) }
+
+// The homes keep coming back to a few spots, so that changes in the backlog often share a cell.
+test "a backlog can't be seen, after any change" (place: Place, max_zoom: Zoom, seed: u32) {
+  var rng = random.new(seed), plain = ClusterMap.new(max_zoom), map = ClusterMap.new(max_zoom)
+  map.min_size_for_backlog = 0
+  spots = List.filled_by(6, _ => position_near(place, edit rng))
+  for _ in 0..80 {
+    number = u64(rng.below(10))
+    expect map.withdraw(number) == plain.withdraw(number)
+    if rng.chance(0.6) {
+      position = spots[rng.below(spots.size)]
+      map.add(number, position)
+      plain.add(number, position)
+    }
+
+    zoom = rng.between(0, max_zoom)
+    markers = map.markers(Viewport.world(), zoom)
+    expected = plain.markers(Viewport.world(), zoom)
+    expect markers.size == expected.size and expected.all(marker => markers.has(marker))
+    expect map.cell_count() == plain.cell_count()
+    for bubble in bubbles(plain, zoom) {
+      expect by_number(map.listings_in(bubble)) == by_number(plain.listings_in(bubble))
+    }
+  }
+}

@@ -24,6 +24,14 @@ internal inline fn Bubble.new(cell: Cell, key: CellKey) -> Bubble {
   Bubble { count: cell.count, position: cell.center(), splits_at, key }
 }
 
+internal fn Marker.of(cell: Cell, key: CellKey) -> Marker? {
+  match cell.count {
+    0 => none
+    1 => :pin(cell.only_listing())
+    else => :bubble(Bubble(cell, key))
+  }
+}
+
 pub fn Marker.count(self) -> Size {
   match self {
     :pin(_) => 1

@@ -34,6 +34,21 @@ pub fn Pyramid.new(max_zoom: Zoom) -> Pyramid {
   Pyramid { max_zoom, cells: TileTable.new(), rosters: Rosters.new(), cell_count: 0 }
 }
 
+// Starts to fetch the tiles that `trace` will read. The first few zooms have too few to leave the
+// cache.
+pub inline fn Pyramid.prefetch_tiles(self, last_key: CellKey) {
+  for zoom in 8..=@max_zoom { @cells.prefetch_tile(tile_of(@key_at(last_key, zoom))) }
+}
+
+pub inline fn Pyramid.share_a_tile(
+  self,
+  a_last_key: CellKey,
+  b_last_key: CellKey,
+  zoom: Zoom,
+) -> Bool {
+  tile_of(@key_at(a_last_key, zoom)) == tile_of(@key_at(b_last_key, zoom))
+}
+
 // The last key is that of the home's cell at max_zoom. This also starts to fetch the cells that the
 // change will touch.
 pub inline fn Pyramid.trace(self, last_key: CellKey, edit route: Route) {

@@ -1,0 +1,109 @@
+// Reads the cells as they will be once the backlog has been applied.
+
+import ./backlog { Backlog, max_backlog }
+import ./cell { Cell, ListingNumber, never_splits }
+import ./grid { CellKey, Zoom, deepest_zoom, outer_key, quarter_key, zoom_of }
+import ./marker { Marker }
+import ./pyramid { Pyramid }
+import ./query { add_markers }
+import ./window { Window }
+
+pub const max_extra_cells = max_backlog * (deepest_zoom + 1)
+
+pub type ExtraCells = Int where -max_extra_cells <= it <= max_extra_cells
+
+pub type Current { pyramid: read Pyramid, backlog: read Backlog }
+
+pub fn Current.new(pyramid: read Pyramid, backlog: read Backlog) -> Current {
+  Current { pyramid, backlog }
+}
+
+pub fn Current.add_markers(self, window: Window, zoom: Zoom, edit found: List<Marker>) {
+  add_markers(@pyramid.cells, window, zoom, edit found)
+  var changed = List<CellKey>()
+  @for_each_key(zoom, key => if window.has(key) { changed.push_unique(key) })
+  for key in changed {
+    stored = @pyramid.cell(key)
+    if Marker.of(stored, key) is some(outdated) {
+      found.swap_remove(found.find(outdated) else panic("a cell in the window has a marker"))
+    }
+
+    if Marker.of(@cell(key), key) is some(marker) { found.push(marker) }
+  }
+}
+
+pub fn Current.cell(self, key: CellKey) -> Cell {
+  var cell = @totals(key)
+  cell.splits_at = if cell.count > 1 { @split_zoom(key, cell.count) } else { never_splits }
+  cell
+}
+
+// How many more occupied cells there are than the pyramid counts.
+pub fn Current.extra_cell_count(self) -> ExtraCells {
+  var extra = 0, changed = List<CellKey>()
+  @for_each_key(@pyramid.max_zoom, key => changed.push_unique(key))
+  while not changed.is_empty() {
+    var parents = List<CellKey>()
+    for key in changed {
+      (was_occupied, is_occupied) = (@pyramid.cell(key).count > 0, @totals(key).count > 0)
+      extra += Int(is_occupied) - Int(was_occupied)
+      if was_occupied != is_occupied and zoom_of(key) > 0 { parents.push_unique(outer_key(key, 1)) }
+    }
+
+    changed = parents
+  }
+
+  extra
+}
+
+// The cell's `splits_at` may be out of date.
+fn Current.totals(self, key: CellKey) -> Cell {
+  var cell = @pyramid.cell(key)
+  zooms_out = @pyramid.max_zoom - zoom_of(key)
+  @backlog.for_each(@pyramid.max_zoom, (change, last_key) => {
+    if outer_key(last_key, zooms_out) != key { return }
+    if change.is_add { cell.add(change.listing) } else { cell.remove(change.listing) }
+  })
+
+  cell
+}
+
+// Follows a cell down for as long as one quarter has all of its homes.
+fn Current.split_zoom(self, start: CellKey, count: u32) -> u8 {
+  var key = start
+  for zoom in zoom_of(start) + 1..=@pyramid.max_zoom {
+    var quarter_count: u32 = 0, quarter = -1
+    while quarter_count == 0 {
+      quarter += 1
+      quarter_count = @totals(quarter_key(key, quarter)).count
+    }
+
+    if quarter_count < count { return u8(zoom) }
+    key = quarter_key(key, quarter)
+  }
+
+  never_splits
+}
+
+// Visits the key that each change in the backlog has at this zoom.
+inline fn Current.for_each_key(self, zoom: Zoom, visit: fn(CellKey)) {
+  @backlog.for_each(@pyramid.max_zoom, (_, key) => visit(outer_key(key, @pyramid.max_zoom - zoom)))
+}
+
+// The numbers of all the homes that could be in a window at max_zoom, each once. Some of them may
+// have been withdrawn or moved.
+pub fn Current.candidates_in(self, window: Window) -> List<ListingNumber> {
+  var recent = List<ListingNumber>(), numbers = List<ListingNumber>(), markers = List<Marker>()
+  @backlog.for_each(@pyramid.max_zoom, (change, _) => recent.push_unique(change.listing.number))
+  add_markers(@pyramid.cells, window, @pyramid.max_zoom, edit markers)
+  for marker in markers {
+    match marker {
+      :pin(listing) => numbers.push(listing.number)
+      :bubble(building) =>
+        @pyramid.rosters.for_each_in(building.key, number => numbers.push(number))
+    }
+  }
+
+  numbers.retain(number => not recent.has(number))
+  numbers + recent
+}
