@@ -99,8 +99,7 @@ pub fn Current.candidates_in(self, window: Window) -> List<ListingNumber> {
   for marker in markers {
     match marker {
       :pin(listing) => numbers.push(listing.number)
-      :bubble(building) =>
-        @pyramid.rosters.for_each_in(building.key, number => numbers.push(number))
+      :bubble(building) => @pyramid.rosters.add_numbers_in(building.key, edit numbers)
     }
   }
 

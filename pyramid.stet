@@ -101,9 +101,9 @@ pub inline fn Pyramid.remove(
     still_crowded += Int(cell.count > 1)
   }
 
-  if still_crowded > @max_zoom {
+  if route.end_zoom > @max_zoom {
     @rosters.remove(last_key, listing.number)
-    return none
+    if still_crowded == route.end_zoom { return none }
   }
 
   if still_crowded < route.end_zoom {
@@ -178,7 +178,6 @@ inline fn Pyramid.leave_one_home(edit self, last_key: CellKey, route: Route, zoo
   }
 
   @cell_count -= @max_zoom + 1 - route.end_zoom
-  if route.end_zoom > @max_zoom { @rosters.drop(last_key) }
 }
 
 // Sets the zoom at which a route's last crowded cell splits, and likewise for each larger cell that
