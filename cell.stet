@@ -1,6 +1,7 @@
 // What's stored for a cell of the map. It has totals that can be undone exactly, and no list.
 
-import ./position { Position }
+import hint
+import ./position { Position, half_turn, quarter_turn }
 
 pub type ListingNumber = u64
 
@@ -53,21 +54,44 @@ pub fn Cell.remove(edit self, listing: Listing) {
 }
 
 // The totals of one listing are the listing itself.
-pub fn Cell.only_listing(self) -> Listing {
+pub inline fn Cell.only_listing(self) -> Listing {
   require @count == 1
 
-  position = Position { latitude_e7: i32(@latitude_sum), longitude_e7: i32(@longitude_sum) }
-  Listing { number: @number_xor, position }
+  Listing { number: @number_xor, position: on_the_earth(@latitude_sum, @longitude_sum) }
 }
 
 // The mean of the homes' positions, rounded to the south and west.
-pub fn Cell.center(self) -> Position {
+pub inline fn Cell.center(self) -> Position {
   require @count > 0
 
-  Position {
-    latitude_e7: i32(@latitude_sum.floor_div(@count)),
-    longitude_e7: i32(@longitude_sum.floor_div(@count)),
+  on_the_earth(mean(@latitude_sum, @count), mean(@longitude_sum, @count))
+}
+
+// This compiles to two comparisons, where the conversions' own guards would take eight.
+inline fn on_the_earth(latitude_e7: Int, longitude_e7: Int) -> Position {
+  if not (-quarter_turn <= latitude_e7 <= quarter_turn
+      and -half_turn <= longitude_e7 <= half_turn) {
+    panic("a mean of positions is a position")
   }
+
+  Position { latitude_e7: i32(latitude_e7), longitude_e7: i32(longitude_e7) }
+}
+
+// For each of the usual counts, about 2^63 divided by it.
+const reciprocals: List<Int> = List.filled_by(1024, count => Int.max_value() / max(count, 1))
+
+// Division is slow, so this multiplies by a reciprocal where it has one, and checks the result.
+inline fn mean(sum: Int, count: u32) -> Int {
+  require count > 0
+  tested claim result == sum.floor_div(count)
+
+  if count < reciprocals.size {
+    guess = Int((i128(2 * sum + 1) * reciprocals[count]) >> 64)
+    if 0 <= sum - guess * count < count { return guess }
+  }
+
+  hint.cold_path()
+  sum.floor_div(count)
 }
 
 // Whether the cell's totals are those of exactly these listings.

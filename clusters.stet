@@ -43,7 +43,7 @@ pub type ClusterMap {
 
   // A cell can't tell whether a listing is in it, and its totals would be spoiled for good by a
   // repeat or a wrong position. So the map remembers where it put each listing, by its number.
-  positions: HashTable<Position>,
+  positions: HashTable<Position, 2>,
   pyramid: Pyramid,
   backlog: Backlog,
 
@@ -54,7 +54,7 @@ pub type ClusterMap {
 // Makes an empty map with cells at each zoom from 0 to max_zoom. At zoom 20 a cell is under ten
 // meters wide.
 pub fn ClusterMap.new(max_zoom: Zoom = 20) -> ClusterMap {
-  positions = HashTable.new(Position { latitude_e7: 0, longitude_e7: 0 })
+  positions = HashTable<Position, 2>.new(Position { latitude_e7: 0, longitude_e7: 0 })
   ClusterMap { max_zoom, positions, pyramid: Pyramid.new(max_zoom), backlog: Backlog.new() }
 }
 
@@ -135,7 +135,7 @@ inline fn ClusterMap.is_full(self) -> Bool {
 
 // Works on earlier changes while a listing's entry is on its way from memory.
 inline fn ClusterMap.prepare_for(edit self, number: ListingNumber) {
-  @positions.prefetch(number)
+  @positions.prefetch_to_edit(number)
   @backlog.advance(edit @pyramid)
 }
 

@@ -21,7 +21,9 @@ inline fn Bucket.lanes_with(self, key: u64) -> u32 {
 
 inline fn first_lane(found: u32) -> Int { found.trailing_zeros() & (lanes - 1) }
 
-pub type HashTable<Value: Plain> {
+// A key is multiplied once for each round of its hash. One round spreads the keys of cells well,
+// but numbers that a caller chooses need two, since one would crowd them together at some strides.
+pub type HashTable<Value: Plain, rounds> {
   buckets: List<Bucket<Value>>,
   used_lanes: Size = 0,
 
@@ -30,7 +32,7 @@ pub type HashTable<Value: Plain> {
 }
 
 // The filler is any value, and is never returned.
-pub fn HashTable.new(filler: Value) -> HashTable<Value> {
+pub fn HashTable.new(filler: Value) -> HashTable<Value, rounds> {
   HashTable { buckets: [Bucket { keys: [vacant; lanes], values: [filler; lanes] }] }
 }
 
@@ -43,6 +45,12 @@ pub inline fn HashTable.get(self, key: u64) -> edit Value? {
 }
 
 pub inline fn HashTable.prefetch(self, key: u64) { @buckets.prefetch(@home_of(key)) }
+
+// In a table that's well filled, an insertion or a removal often reaches the next bucket too.
+pub inline fn HashTable.prefetch_to_edit(self, key: u64) {
+  @prefetch(key)
+  @buckets.prefetch(@home_of(key) + 1)
+}
 
 // The key mustn't be in the table.
 pub inline fn HashTable.insert(edit self, key: u64, value: Value) {
@@ -92,8 +100,9 @@ pub fn HashTable.edit_each(edit self, change: fn(edit Value)) {
 
 // The hash's high bits choose the bucket, which lets a resize read and write the table in order.
 inline fn HashTable.home_of(self, key: u64) -> Int {
-  mixed = key *% 0x9e37_79b9_7f4a_7c15
-  Int(((mixed ^ (mixed >> 32)) *% 0xd6e8_feb8_6659_fd93).mul_high(u64(@buckets.size)))
+  var mixed = key *% 0x9e37_79b9_7f4a_7c15
+  for _ in 1..rounds { mixed = (mixed ^ (mixed >> 32)) *% 0xd6e8_feb8_6659_fd93 }
+  Int(mixed.mul_high(u64(@buckets.size)))
 }
 
 inline fn HashTable.after(self, at: Int) -> Int {

@@ -1,7 +1,9 @@
 import random
 
+type Table = HashTable<Int, 2>
+
 // Inserts the key if it's missing and removes it if not, in both the table and a Map.
-fn toggle(edit table: HashTable<Int>, edit plain: Map<u64, Int>, key: u64, value: Int) {
+fn toggle(edit table: Table, edit plain: Map<u64, Int>, key: u64, value: Int) {
   if plain.has(key) {
     expect table.remove(key) == plain.swap_remove(key)
   } else {
@@ -11,7 +13,7 @@ fn toggle(edit table: HashTable<Int>, edit plain: Map<u64, Int>, key: u64, value
   }
 }
 
-fn agrees(table: HashTable<Int>, plain: Map<u64, Int>) -> Bool {
+fn agrees(table: Table, plain: Map<u64, Int>) -> Bool {
   var entries = List<(u64, Int)>()
   table.for_each((key, value) => entries.push((key, value)))
   table.size() == plain.size
@@ -21,7 +23,7 @@ fn agrees(table: HashTable<Int>, plain: Map<u64, Int>) -> Bool {
 }
 
 fn expect_kept_apart(keys: [u64], seed: u32) {
-  var rng = random.new(seed), table = HashTable.new(0), plain = Map<u64, Int>()
+  var rng = random.new(seed), table = Table.new(0), plain = Map<u64, Int>()
   for step in 0..200 {
     toggle(edit table, edit plain, keys[rng.below(keys.size)], step)
     expect agrees(table, plain)
@@ -37,7 +39,7 @@ test "any keys are kept apart, including 0 and the largest" (others: List<u64>, 
 
 // Keys whose searches begin in a table's first eighth or its last, whatever its size.
 fn keys_around_the_end() -> List<u64> {
-  var table = HashTable.new(0), keys = List<u64>(), key: u64 = 1
+  var table = Table.new(0), keys = List<u64>(), key: u64 = 1
   table.resize(8)
   while keys.size < 40 {
     if table.home_of(key) is 0 | 7 { keys.push(key) }
@@ -52,7 +54,7 @@ test "keys that collide, and run past the last bucket, are kept apart" (seed: u3
 }
 
 test "the table grows with its keys, and gives the memory back" {
-  var table = HashTable.new(0), plain = Map<u64, Int>()
+  var table = Table.new(0), plain = Map<u64, Int>()
   for _ in 0..2 {
     for key in 1..=5000 {
       toggle(edit table, edit plain, u64(key), key)
@@ -65,11 +67,23 @@ test "the table grows with its keys, and gives the memory back" {
 }
 
 test "a steady turnover needs no more memory" {
-  var table = HashTable.new(0), plain = Map<u64, Int>()
+  var table = Table.new(0), plain = Map<u64, Int>()
   for key in 1..5000 {
     toggle(edit table, edit plain, u64(key + 20), key)
     if key > 20 { toggle(edit table, edit plain, u64(key), key) }
   }
 
   expect agrees(table, plain) and table.size() == 20 and table.buckets.size <= 7
+}
+
+// 832,040 is a Fibonacci number, which is the worst kind of stride for the hash's first round.
+test "evenly spaced keys aren't crowded together" {
+  stride = each(1, 1000, 832_040, 1 << 32)
+  var table = Table.new(0), steps = 0
+  for at in 1..=2000 { table.insert(u64(at * stride), at) }
+  for at in 1..=2000 {
+    steps += table.distance(table.home_of(u64(at * stride)), table.search(u64(at * stride)).0)
+  }
+
+  expect steps < 1000
 }

@@ -1,6 +1,6 @@
 // What a query returns for one cell.
 
-import ./cell { Cell, Listing, never_splits }
+import ./cell { Cell, Listing }
 import ./grid { CellKey, Zoom }
 import ./position { Position }
 
@@ -19,9 +19,11 @@ pub type Bubble {
   internal key: CellKey,
 }
 
+// Whether a bubble splits is hard to predict, so it's looked up without a branch.
+const split_zooms: List<Zoom?> = List.filled_by(256, zoom => Zoom.of(zoom))
+
 internal inline fn Bubble.new(cell: Cell, key: CellKey) -> Bubble {
-  splits_at: Zoom? = if cell.splits_at == never_splits { none } else { Int(cell.splits_at) }
-  Bubble { count: cell.count, position: cell.center(), splits_at, key }
+  Bubble { count: cell.count, position: cell.center(), splits_at: split_zooms[cell.splits_at], key }
 }
 
 internal fn Marker.of(cell: Cell, key: CellKey) -> Marker? {

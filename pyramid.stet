@@ -57,6 +57,11 @@ pub inline fn Pyramid.trace(self, last_key: CellKey, edit route: Route) {
     tile = @cells.tile(tile_of(key))
     if not tile.is_crowded(key) {
       @cells.prefetch_run(tile)
+      if tile.has(key) & (tile.crowded & siblings_of(key) != 0) {
+        // A second home would need cells in the next tile down.
+        @cells.prefetch_run(@cells.tile(key >> 2))
+      }
+
       (route.end_zoom, route.end_tile) = (zoom, tile)
       return
     }

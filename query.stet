@@ -4,81 +4,122 @@
 // Most of what it reads isn't in the cache. So it goes a whole zoom at a time, and asks for each
 // tile and cell well before it needs it.
 
-import ./grid { Zoom, outer_key, quarter_key, zooms_to_meet }
+import ./grid { CellKey, Zoom, outer_key, quarter_key, zooms_to_meet }
 import ./locate { locate }
 import ./marker { Bubble, Marker }
-import ./tile { Spot, Spots, Tile, TileKey, siblings_of, tile_of }
+import ./tile { Spots, Tile, TileKey, siblings_of, tile_of }
 import ./tile_table { TileTable }
 import ./window { Window }
 
-// Some of the cells in a tile.
-data Selection { key: TileKey, tile: Tile, spots: Spots }
+// A tile, and which of its cells are in view.
+data Sighting { key: TileKey, tile: Tile, in_view: Spots }
 
 pub simd fn add_markers(cells: TileTable, window: Window, zoom: Zoom, edit found: List<Marker>) {
   first_zoom = first_zoom_to_search(cells, window, zoom)
-  var queue = List<TileKey>(), outer_pins = List<Int>(), done = 0
-  queue.reserve(128)
-  outer_pins.reserve(128)
-  queue.push(tile_of(outer_key(window.first, zoom - first_zoom)))
-  for outer_zoom in first_zoom..zoom {
-    outer_window = window.outer(zoom - outer_zoom)
-    end = queue.size
-    for at in done..end {
-      key = queue[at]
+  var keys = List<TileKey>(), sightings = List<Sighting>(), first_at_zoom = 0, most_markers = 0
+  keys.reserve(usual_tile_count)
+  sightings.reserve(usual_tile_count)
+  keys.push(tile_of(outer_key(window.first, zoom - first_zoom)))
+  for tile_zoom in first_zoom..=zoom {
+    outer_window = window.outer(zoom - tile_zoom)
+    first_at_zoom = sightings.size
+    for key in keys {
       tile = cells.tile(key)
-      in_view = outer_window.spots_in(key)
-      for_each_spot(tile.occupied & ~tile.crowded & in_view, spot => {
-        cells.prefetch_cell(tile.place_of(spot))
-        outer_pins.push(tile.place_of(spot))
-      })
+      in_view = tile.occupied & outer_window.spots_in(key)
+      sightings.push(Sighting { key, tile, in_view })
+    }
 
-      for quarter in 0..4 {
-        if ((tile.crowded & in_view) >> (4 * quarter)) & 15 != 0 {
-          cells.prefetch_tile(quarter_key(key, quarter))
-          queue.push(quarter_key(key, quarter))
-        }
+    if tile_zoom < zoom { find_inner_tiles(sightings[first_at_zoom..], edit keys) }
+    if tile_zoom < zoom {
+      for key in keys { cells.prefetch_tile(key) }
+    }
+
+    for sighting in sightings[first_at_zoom..] {
+      shown = if tile_zoom < zoom { sighting.pins() } else { sighting.in_view }
+      most_markers += shown.count_ones()
+      cells.prefetch_cells(sighting.tile, shown)
+    }
+  }
+
+  found.reserve(most_markers)
+
+  // A home that's alone further out is alone here too, but its smaller cell may be out of view.
+  for_each_cell(
+    sightings[..first_at_zoom],
+    sighting => sighting.pins(),
+    (_, place) => {
+      listing = cells.cell(place).only_listing()
+      if window.has(locate(listing.position, zoom)) { found.push(:pin(listing)) }
+    },
+  )
+
+  for_each_cell(
+    sightings[first_at_zoom..],
+    sighting => sighting.pins(),
+    (_, place) => { found.push(:pin(cells.cell(place).only_listing())) },
+  )
+
+  for_each_cell(
+    sightings[first_at_zoom..],
+    sighting => sighting.bubbles(),
+    (key, place) => { found.push(:bubble(Bubble(cells.cell(place), key))) },
+  )
+}
+
+const usual_tile_count = 96
+
+inline fn Sighting.pins(self) -> Spots { @in_view & ~@tile.crowded }
+
+inline fn Sighting.bubbles(self) -> Spots { @in_view & @tile.crowded }
+
+// Each quarter of a tile is a whole tile at the next zoom, which is needed if it has a bubble.
+inline fn find_inner_tiles(sightings: [Sighting], edit keys: List<TileKey>) {
+  keys.grow_to(4 * sightings.size, 0)
+  var count = 0
+  for sighting in sightings {
+    for quarter in 0..4 {
+      keys[count] = quarter_key(sighting.key, quarter)
+      count += Int((sighting.bubbles() >> (4 * quarter)) & 0b1111 != 0)
+    }
+  }
+
+  keys.truncate(count)
+}
+
+// Visits the key and place of each chosen cell. A loop for each tile would be mispredicted as it
+// ended, so this lists the cells of 16 tiles first, as a byte each, and then visits them all.
+inline fn for_each_cell(
+  sightings: [Sighting],
+  choose: fn(Sighting) -> Spots,
+  visit: fn(CellKey, Int),
+) {
+  var listed = [u8(0); 16 * 16 + 8]
+  for group in sightings.chunks(16) {
+    var count = 0
+    for at, sighting in group {
+      for half in 0..2 {
+        bits = u8.wrap(choose(sighting) >> (8 * half))
+        listed.store_le64(count, set_bits[bits] | (u64(16 * at + 8 * half) * 0x0101_0101_0101_0101))
+        count += bits.count_ones()
       }
     }
 
-    done = end
-  }
-
-  var selections = List<Selection>(), count = outer_pins.size
-  selections.reserve(queue.size - done)
-  for key in queue[done..] {
-    tile = cells.tile(key)
-    spots = tile.occupied & window.spots_in(key)
-    for_each_spot(spots, spot => cells.prefetch_cell(tile.place_of(spot)))
-    selections.push(Selection { key, tile, spots })
-    count += spots.count_ones()
-  }
-
-  found.reserve(count)
-  for place in outer_pins {
-    listing = cells.cell(place).only_listing()
-    if window.has(locate(listing.position, zoom)) { found.push(:pin(listing)) }
-  }
-
-  for Selection { tile, spots, .. } in selections {
-    for_each_spot(spots & ~tile.crowded, spot => {
-      found.push(:pin(cells.cell(tile.place_of(spot)).only_listing()))
-    })
-  }
-
-  for Selection { key, tile, spots } in selections {
-    for_each_spot(spots & tile.crowded, spot => {
-      found.push(:bubble(Bubble(cells.cell(tile.place_of(spot)), (key << 4) | u64(spot))))
-    })
+    for byte in listed[..count] {
+      Sighting { key, tile, .. } = group[byte >> 4]
+      visit((key << 4) | u64(byte & 15), tile.place_of(byte & 15))
+    }
   }
 }
 
-inline fn for_each_spot(spots: Spots, visit: fn(Spot)) {
-  var left = u32(spots)
-  while left != 0 {
-    visit(left.trailing_zeros() & 15)
-    left &= left - 1
+// For each byte, the numbers of its set bits, a byte each from the lowest up.
+const set_bits: List<u64> = List.filled_by(256, byte => {
+  var numbers: u64 = 0
+  for bit in reverse 0..8 {
+    if (byte >> bit) & 1 == 1 { numbers = (numbers << 8) | u64(bit) }
   }
-}
+
+  numbers
+})
 
 // The deepest zoom at which the window is within the quarters of one crowded cell. No home in the
 // window is stored further out than that.

@@ -13,14 +13,14 @@ const batch_size = 64
 
 data Member {}
 
-type Roster = HashTable<Member>
+type Roster = HashTable<Member, 2>
 
 // The listing joins the cell's roster or leaves it.
 data Edit { key: CellKey, number: ListingNumber, is_joining: Bool }
 
 pub type Rosters {
   // Where each cell's roster is in the list, which has no gaps.
-  places: HashTable<u32>,
+  places: HashTable<u32, 1>,
   list: List<(CellKey, Roster)>,
   edits: List<Edit>,
 }

@@ -17,7 +17,7 @@ pub const max_cells = 1 << 31
 const tolerated_gaps = 512
 
 pub type TileTable {
-  tiles: HashTable<Tile>,
+  tiles: HashTable<Tile, 1>,
   cells: List<Cell>,
 
   // For each size, the starts of the runs that were given up.
@@ -49,6 +49,13 @@ pub inline fn TileTable.prefetch_cell(self, place: Int) { @cells.prefetch(place)
 
 pub inline fn TileTable.prefetch_run(self, tile: Tile) {
   for at in 0..=tile.size() / 2 { @cells.prefetch(tile.start + 2 * at) }
+}
+
+pub inline fn TileTable.prefetch_cells(self, tile: Tile, spots: Spots) {
+  if spots == 0 { return }
+  first = tile.place_of(spots.trailing_zeros())
+  last = tile.place_of(spots.bit_width() - 1)
+  for line in 0..9 { @cells.prefetch(min(first + 2 * line, last)) }
 }
 
 // Records that a cell has gone from one home to several, or back.

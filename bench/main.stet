@@ -11,8 +11,8 @@ import ./site { Request, Site, Spread }
 
 const full_load = 1_000_000
 
-// The requests are made up in batches, while the clock is stopped.
-const batch_size = 1 << 16
+// The requests are made up in small batches, while the clock is stopped.
+const batch_size = 1024
 
 data BadArguments {}
 
