@@ -135,7 +135,7 @@ inline fn ClusterMap.is_full(self) -> Bool {
 
 // Works on earlier changes while a listing's entry is on its way from memory.
 inline fn ClusterMap.prepare_for(edit self, number: ListingNumber) {
-  @positions.prefetch_to_edit(number)
+  @positions.prefetch(number, bucket_count: 3)
   @backlog.advance(edit @pyramid)
 }
 

@@ -44,12 +44,9 @@ pub inline fn HashTable.get(self, key: u64) -> edit Value? {
   if found == 0 { none } else { @buckets[at].values[first_lane(found)] }
 }
 
-pub inline fn HashTable.prefetch(self, key: u64) { @buckets.prefetch(@home_of(key)) }
-
-// In a table that's well filled, an insertion or a removal often reaches the next bucket too.
-pub inline fn HashTable.prefetch_to_edit(self, key: u64) {
-  @prefetch(key)
-  @buckets.prefetch(@home_of(key) + 1)
+// An insertion or a removal often goes on past the key's first bucket, so it pays to fetch more.
+pub inline fn HashTable.prefetch(self, key: u64, bucket_count: Int = 1) {
+  for ahead in 0..bucket_count { @buckets.prefetch(@home_of(key) + ahead) }
 }
 
 // The key mustn't be in the table.

@@ -8,7 +8,7 @@ import ./cell { Cell, Listing, never_splits }
 import ./grid { CellKey, Zoom, deepest_zoom, outer_key, zoom_of, zooms_to_meet }
 import ./locate { locate }
 import ./rosters { Rosters }
-import ./tile { Tile, siblings_of, spot_bit, spot_of, tile_of }
+import ./tile { Tile, siblings_of, spot_bit, spot_of, tile_below, tile_of }
 import ./tile_table { TileTable }
 
 pub type Pyramid {
@@ -56,12 +56,7 @@ pub inline fn Pyramid.trace(self, last_key: CellKey, edit route: Route) {
     key = @key_at(last_key, zoom)
     tile = @cells.tile(tile_of(key))
     if not tile.is_crowded(key) {
-      @cells.prefetch_run(tile)
-      if tile.has(key) & (tile.crowded & siblings_of(key) != 0) {
-        // A second home would need cells in the next tile down.
-        @cells.prefetch_run(@cells.tile(key >> 2))
-      }
-
+      @prefetch_end(key, tile)
       (route.end_zoom, route.end_tile) = (zoom, tile)
       return
     }
@@ -72,6 +67,17 @@ pub inline fn Pyramid.trace(self, last_key: CellKey, edit route: Route) {
   }
 
   route.end_zoom = @max_zoom + 1
+}
+
+// A change at the end of its route moves the tile's run. With a second home, it also needs cells in
+// the tile below, which is already there if a sibling is crowded.
+inline fn Pyramid.prefetch_end(self, key: CellKey, tile: Tile) {
+  @cells.prefetch_run(tile)
+  @cells.prefetch_tile_to_edit(tile_of(key))
+  @cells.prefetch_tile_to_edit(tile_below(key))
+  if tile.has(key) & (tile.crowded & siblings_of(key) != 0) {
+    @cells.prefetch_run(@cells.tile(tile_below(key)))
+  }
 }
 
 // Returns the first zoom at which it changed a tile, if it did, since any route through that tile

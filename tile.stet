@@ -14,6 +14,9 @@ pub type Spots = u16
 
 pub inline fn tile_of(key: CellKey) -> TileKey { key >> 4 }
 
+// The tile that has a cell's quarters.
+pub inline fn tile_below(key: CellKey) -> TileKey { key >> 2 }
+
 pub inline fn spot_of(key: CellKey) -> Spot { Int(key & 15) }
 
 pub inline fn spot_bit(key: CellKey) -> Spots { u16(1) << spot_of(key) }

@@ -16,8 +16,9 @@ pub const max_cells = 1 << 31
 // Gaps of fewer cells than this, in all, aren't worth closing.
 const tolerated_gaps = 512
 
-pub type TileTable {
-  tiles: HashTable<Tile, 1>,
+pub type TileTable { tiles: HashTable<Tile, 1>, runs: Runs }
+
+type Runs {
   cells: List<Cell>,
 
   // For each size, the starts of the runs that were given up.
@@ -26,36 +27,39 @@ pub type TileTable {
 }
 
 pub fn TileTable.new() -> TileTable {
-  TileTable {
-    tiles: HashTable.new(Tile {}),
-    cells: [],
-    gaps: List.filled(17, []),
-    cells_in_gaps: 0,
-  }
+  TileTable { tiles: HashTable.new(Tile {}), runs: Runs.new([]) }
+}
+
+fn Runs.new(take cells: List<Cell>) -> Runs {
+  Runs { cells, gaps: List.filled(17, []), cells_in_gaps: 0 }
 }
 
 pub inline fn TileTable.tile(self, key: TileKey) -> Tile { @tiles.get(key) else Tile {} }
 
-pub inline fn TileTable.cell(self, place: Int) -> edit Cell { @cells[place] }
+pub inline fn TileTable.cell(self, place: Int) -> edit Cell { @runs.cells[place] }
 
 pub inline fn TileTable.get(self, key: CellKey) -> edit Cell? {
   tile = @tile(tile_of(key))
-  if tile.has(key) { @cells[tile.place_of(spot_of(key))] } else { none }
+  if tile.has(key) { @runs.cells[tile.place_of(spot_of(key))] } else { none }
 }
 
 pub inline fn TileTable.prefetch_tile(self, key: TileKey) { @tiles.prefetch(key) }
 
-pub inline fn TileTable.prefetch_cell(self, place: Int) { @cells.prefetch(place) }
+pub inline fn TileTable.prefetch_tile_to_edit(self, key: TileKey) {
+  @tiles.prefetch(key, bucket_count: 2)
+}
+
+pub inline fn TileTable.prefetch_cell(self, place: Int) { @runs.cells.prefetch(place) }
 
 pub inline fn TileTable.prefetch_run(self, tile: Tile) {
-  for at in 0..=tile.size() / 2 { @cells.prefetch(tile.start + 2 * at) }
+  for at in 0..=tile.size() / 2 { @runs.cells.prefetch(tile.start + 2 * at) }
 }
 
 pub inline fn TileTable.prefetch_cells(self, tile: Tile, spots: Spots) {
   if spots == 0 { return }
   first = tile.place_of(spots.trailing_zeros())
   last = tile.place_of(spots.bit_width() - 1)
-  for line in 0..9 { @cells.prefetch(min(first + 2 * line, last)) }
+  for line in 0..9 { @runs.cells.prefetch(min(first + 2 * line, last)) }
 }
 
 // Records that a cell has gone from one home to several, or back.
@@ -68,14 +72,14 @@ pub inline fn TileTable.toggle_crowded(edit self, key: CellKey) {
 pub inline fn TileTable.insert(edit self, key: CellKey, cell: Cell) {
   crowded = if cell.count > 1 { spot_bit(key) } else { 0 }
   place = @open(tile_of(key), spot_bit(key), crowded)
-  @cells[place] = cell
+  @runs.cells[place] = cell
 }
 
 // Inserts two cells of one home each, as the only quarters of the cell that they're in.
 pub inline fn TileTable.insert_pair(edit self, a_key: CellKey, a: Cell, b_key: CellKey, b: Cell) {
   place = @open(tile_of(a_key), spot_bit(a_key) | spot_bit(b_key), crowded: 0)
-  @cells[place + Int(a_key > b_key)] = a
-  @cells[place + Int(b_key > a_key)] = b
+  @runs.cells[place + Int(a_key > b_key)] = a
+  @runs.cells[place + Int(b_key > a_key)] = b
 }
 
 pub inline fn TileTable.remove(edit self, key: CellKey) { @close(tile_of(key), spot_bit(key)) }
@@ -88,50 +92,51 @@ pub inline fn TileTable.remove_with_siblings(edit self, key: CellKey) {
 // place of the first.
 simd fn TileTable.open(edit self, key: TileKey, spots: Spots, crowded: Spots) -> Int {
   added = spots.count_ones()
-  before = @tile(key)
-  start = @allocate(before.size() + added)
-  after = Tile { start, occupied: before.occupied | spots, crowded: before.crowded | crowded }
   edit tile = @tiles.get(key) else {
-    @tiles.insert(key, after)
+    start = @runs.allocate(added)
+    @tiles.insert(key, Tile { start, occupied: spots, crowded })
     return start
   }
 
-  tile = after
+  before = tile
+  start = @runs.allocate(before.size() + added)
+  tile = Tile { start, occupied: before.occupied | spots, crowded: before.crowded | crowded }
   kept_before = before.place_of(spots.trailing_zeros()) - before.start
   for at in 0..before.size() {
-    @cells[start + at + Int(at >= kept_before) * added] = @cells[before.start + at]
+    @runs.cells[start + at + Int(at >= kept_before) * added] = @runs.cells[before.start + at]
   }
 
-  @release(before)
+  @runs.release(before)
   start + kept_before
 }
 
 // Removes the cells at spots that are next to each other.
 simd fn TileTable.close(edit self, key: TileKey, spots: Spots) {
-  before = @tile(key)
+  edit tile = @tiles.get(key) else panic("the cell is in the table")
+  before = tile
   occupied = before.occupied & ~spots
   if occupied == 0 {
     _ = @tiles.remove(key)
   } else {
     after = Tile {
-      start: @allocate(occupied.count_ones()),
+      start: @runs.allocate(occupied.count_ones()),
       occupied,
       crowded: before.crowded & ~spots,
     }
 
-    edit tile = @tiles.get(key) else panic("the cell is in the table")
     tile = after
     removed = before.size() - after.size()
     kept_before = before.place_of(spots.trailing_zeros()) - before.start
     for at in 0..after.size() {
-      @cells[after.start + at] = @cells[before.start + at + Int(at >= kept_before) * removed]
+      @runs.cells[after.start + at] =
+        @runs.cells[before.start + at + Int(at >= kept_before) * removed]
     }
   }
 
-  @release(before)
+  @runs.release(before)
 }
 
-inline fn TileTable.allocate(edit self, size: Int) -> u32 {
+inline fn Runs.allocate(edit self, size: Int) -> u32 {
   if @gaps[size].pop() is some(start) {
     @cells_in_gaps -= size
     return start
@@ -141,14 +146,14 @@ inline fn TileTable.allocate(edit self, size: Int) -> u32 {
   u32(@cells.size - size)
 }
 
-inline fn TileTable.release(edit self, tile: Tile) {
+inline fn Runs.release(edit self, tile: Tile) {
   @gaps[tile.size()].push(tile.start)
   @cells_in_gaps += tile.size()
 }
 
 // Call this after each change. It returns true if it moved every cell.
 pub inline fn TileTable.tidy(edit self) -> ignorable Bool {
-  has_many_gaps = 3 * @cells_in_gaps > @cells.size + 3 * tolerated_gaps
+  has_many_gaps = 3 * @runs.cells_in_gaps > @runs.cells.size + 3 * tolerated_gaps
   if has_many_gaps { @close_gaps() }
   has_many_gaps
 }
@@ -157,13 +162,11 @@ pub inline fn TileTable.tidy(edit self) -> ignorable Bool {
 fn TileTable.close_gaps(edit self) {
   hint.no_inline()
   var packed = List<Cell>()
-  packed.reserve_exact(@cells.size - @cells_in_gaps)
+  packed.reserve_exact(@runs.cells.size - @runs.cells_in_gaps)
   @tiles.edit_each((edit tile) => {
     start = replace(edit tile.start, u32(packed.size))
-    packed.extend(@cells[start..start + tile.size()])
+    packed.extend(@runs.cells[start..start + tile.size()])
   })
 
-  @cells = packed
-  @gaps = List.filled(17, [])
-  @cells_in_gaps = 0
+  @runs = Runs(packed)
 }

@@ -19,7 +19,7 @@ fn agrees(table: TileTable, plain: Map<CellKey, Cell>) -> Bool {
   })
 
   stored == plain.size
-    and stored == table.cells.size - table.cells_in_gaps
+    and stored == table.runs.cells.size - table.runs.cells_in_gaps
     and tile_count == Set.of(plain.map((key, _) => tile_of(key))).size
     and plain.all((key, cell) => {
       table.get(key) == cell and table.tile(tile_of(key)).is_crowded(key) == (cell.count > 1)
@@ -73,7 +73,7 @@ test "gaps are closed, and the memory is given back" {
         }
 
         table.tidy()
-        expect table.cells.size <= plain.size * 3 / 2 + 2 * tolerated_gaps
+        expect table.runs.cells.size <= plain.size * 3 / 2 + 2 * tolerated_gaps
       }
 
       expect agrees(table, plain)
@@ -88,5 +88,5 @@ test "a steady turnover needs no more memory" {
     if tile > 20 { table.remove(u64(tile) * 16) }
   }
 
-  expect table.cells.size == 21
+  expect table.runs.cells.size == 21
 }
