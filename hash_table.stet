@@ -5,6 +5,7 @@
 // in the next one that has room. A removal closes its gap, so turnover leaves no tombstones.
 
 const lanes = 4
+const all_lanes: u32 = (1 << lanes) - 1
 const vacant: u64 = 0
 
 type Bucket<Value: Plain> { keys: [u64; lanes], values: [Value; lanes] }
@@ -57,7 +58,7 @@ pub inline fn HashTable.insert(edit self, key: u64, value: Value) {
   }
 
   @used_lanes += 1
-  if @used_lanes > @buckets.size * lanes * 3 / 4 { @resize(@buckets.size * 3 / 2 + 1) }
+  if @used_lanes > @buckets.size * lanes * 3 / 4 { @grow() }
   @place(key, value)
 }
 
@@ -73,7 +74,7 @@ pub inline fn HashTable.remove(edit self, key: u64) -> Value? {
   if was_full { @close_gap(at, lane) }
 
   @used_lanes -= 1
-  if @used_lanes < @buckets.size / 2 { @resize(@buckets.size / 2) }
+  if @used_lanes < @buckets.size / 2 { @shrink() }
   value
 }
 
@@ -155,9 +156,39 @@ inline fn HashTable.distance(self, from: Int, to: Int) -> Int {
   to - from + Int(to < from) * @buckets.size
 }
 
-simd fn HashTable.resize(edit self, bucket_count: Int) {
+// Grows in place, so that a large table is never in memory twice. Nearly every entry moves toward
+// the end, so working backward puts it among buckets that have been dealt with.
+simd fn HashTable.grow(edit self) {
   empty = Bucket { ..@buckets[0], keys: [vacant; lanes] }
-  for bucket in replace(edit @buckets, List.filled(bucket_count, empty)) {
+  old_size = @buckets.size
+  @buckets.reserve_exact(old_size / 2 + 1)
+  @buckets.grow_by(old_size / 2 + 1, empty)
+
+  var used = List.filled(@buckets.size, u8(0)), stragglers = List<(u64, Value)>()
+  for at in reverse 0..old_size {
+    bucket = replace(edit @buckets[at], empty)
+    var left = bucket.lanes_with(vacant) ^ all_lanes
+    while left != 0 {
+      (key, value) = (bucket.keys[first_lane(left)], bucket.values[first_lane(left)])
+      left &= left - 1
+      var to = @home_of(key)
+      while to < used.size and used[to] == lanes { to += 1 }
+      if at <= to < used.size {
+        @buckets[to].keys[used[to]] = key
+        @buckets[to].values[used[to]] = value
+        used[to] += 1
+      } else {
+        stragglers.push((key, value))
+      }
+    }
+  }
+
+  for (key, value) in stragglers { @place(key, value) }
+}
+
+simd fn HashTable.shrink(edit self) {
+  empty = Bucket { ..@buckets[0], keys: [vacant; lanes] }
+  for bucket in replace(edit @buckets, List.filled(@buckets.size / 2, empty)) {
     for lane in 0..lanes {
       if bucket.keys[lane] != vacant { @place(bucket.keys[lane], bucket.values[lane]) }
     }

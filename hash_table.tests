@@ -40,7 +40,7 @@ test "any keys are kept apart, including 0 and the largest" (others: List<u64>, 
 // Keys whose searches begin in a table's first eighth or its last, whatever its size.
 fn keys_around_the_end() -> List<u64> {
   var table = Table.new(0), keys = List<u64>(), key: u64 = 1
-  table.resize(8)
+  table.buckets.grow_to(8, table.buckets[0])
   while keys.size < 40 {
     if table.home_of(key) is 0 | 7 { keys.push(key) }
     key += 1
