@@ -112,15 +112,26 @@ pub fn ClusterMap.markers(self, viewport: Viewport, zoom: Zoom) -> List<Marker> 
 
 // Returns the listings that are now in a bubble's cell, in no particular order. It's the way to
 // reach homes that never split.
-pub fn ClusterMap.listings_in(self, bubble: Bubble) -> List<Listing> {
+pub simd fn ClusterMap.listings_in(self, bubble: Bubble) -> List<Listing> {
   zoom = zoom_of(bubble.key)
+  var listings = List<Listing>()
+
+  // For a large share of the map, it's quicker to look at every listing.
+  if bubble.count > @size() / 8 {
+    @positions.for_each((number, position) => {
+      if locate(position, zoom) == bubble.key { listings.push(Listing { number, position }) }
+    })
+
+    return listings
+  }
+
+  // A bubble from another map may be for a smaller cell than this map has.
   window = Window.inside(bubble.key, max(@max_zoom - zoom, 0)).outer(max(zoom - @max_zoom, 0))
-  numbers = @current().candidates_in(window)
-  for number in numbers { @positions.prefetch(number) }
-  numbers.filter_map(number => {
-    position = try @positions.get(number)
-    if locate(position, zoom) == bubble.key { Listing { number, position } } else { none }
+  @positions.for_each_of(@current().candidates_in(window), (number, position) => {
+    if locate(position, zoom) == bubble.key { listings.push(Listing { number, position }) }
   })
+
+  listings
 }
 
 fn ClusterMap.current(self) -> Current { Current.new(@pyramid, @backlog) }

@@ -228,6 +228,21 @@ test "a bubble's listings are the homes that it stands for" (place: Place, seed:
   }
 }
 
+test "a bubble lists the same homes, whether it's a small share of the map or a large one" {
+  var map = ClusterMap.new()
+  map.min_size_for_backlog = each(0, 1000)
+  flats = [
+    Listing { number: 0, position: at(51.5, -0.12) },
+    Listing { number: 1, position: at(51.5, -0.12) },
+  ]
+  for flat in flats { map.add(flat.number, flat.position) }
+  [building] = bubbles(map, 20) else panic("there should be one bubble")
+  for number in 2..40 {
+    map.add(u64(number), at(F64(number), 10.0))
+    expect by_number(map.listings_in(building)) == flats
+  }
+}
+
 test "flats in one building never split, and can still be reached" {
   var map = ClusterMap.new()
   for number in [1, 2, 3] { map.add(u64(number), at(51.5, -0.12)) }
@@ -278,7 +293,13 @@ test "a backlog can't be seen, after any change" (place: Place, max_zoom: Zoom, 
     expect markers.size == expected.size and expected.all(marker => markers.has(marker))
     expect map.cell_count() == plain.cell_count()
     for bubble in bubbles(plain, zoom) {
-      expect by_number(map.listings_in(bubble)) == by_number(plain.listings_in(bubble))
+      listings = plain.listings_in(bubble)
+      expect by_number(map.listings_in(bubble)) == by_number(listings)
+
+      // Those may have come from a scan, since the map is so small.
+      candidates = map.current().candidates_in(Window.inside(bubble.key, max_zoom - zoom))
+      expect Set.of(candidates).size == candidates.size
+      expect listings.all(listing => candidates.has(listing.number))
     }
   }
 }

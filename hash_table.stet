@@ -20,6 +20,14 @@ inline fn Bucket.lanes_with(self, key: u64) -> u32 {
   found
 }
 
+inline fn Bucket.for_each(self, visit: fn(u64, Value)) {
+  var left = @lanes_with(vacant) ^ all_lanes
+  while left != 0 {
+    visit(@keys[first_lane(left)], @values[first_lane(left)])
+    left &= left - 1
+  }
+}
+
 inline fn first_lane(found: u32) -> Int { found.trailing_zeros() & (lanes - 1) }
 
 // A key is multiplied once for each round of its hash. One round spreads the keys of cells well,
@@ -78,11 +86,17 @@ pub inline fn HashTable.remove(edit self, key: u64) -> Value? {
   value
 }
 
-pub fn HashTable.for_each(self, visit: fn(u64, Value)) {
+pub inline fn HashTable.for_each(self, visit: fn(u64, Value)) {
   if @value_of_zero is some(value) { visit(0, value) }
-  for bucket in @buckets {
-    for lane in 0..lanes {
-      if bucket.keys[lane] != vacant { visit(bucket.keys[lane], bucket.values[lane]) }
+  for bucket in @buckets { bucket.for_each(visit) }
+}
+
+// Visits the entries of those keys that are in the table.
+pub inline fn HashTable.for_each_of(self, keys: [u64], visit: fn(u64, Value)) {
+  for group in keys.chunks(64) {
+    for key in group { @prefetch(key) }
+    for key in group {
+      if @get(key) is some(value) { visit(key, value) }
     }
   }
 }
@@ -166,11 +180,7 @@ simd fn HashTable.grow(edit self) {
 
   var used = List.filled(@buckets.size, u8(0)), stragglers = List<(u64, Value)>()
   for at in reverse 0..old_size {
-    bucket = replace(edit @buckets[at], empty)
-    var left = bucket.lanes_with(vacant) ^ all_lanes
-    while left != 0 {
-      (key, value) = (bucket.keys[first_lane(left)], bucket.values[first_lane(left)])
-      left &= left - 1
+    replace(edit @buckets[at], empty).for_each((key, value) => {
       var to = @home_of(key)
       while to < used.size and used[to] == lanes { to += 1 }
       if at <= to < used.size {
@@ -180,7 +190,7 @@ simd fn HashTable.grow(edit self) {
       } else {
         stragglers.push((key, value))
       }
-    }
+    })
   }
 
   for (key, value) in stragglers { @place(key, value) }
@@ -189,8 +199,6 @@ simd fn HashTable.grow(edit self) {
 simd fn HashTable.shrink(edit self) {
   empty = Bucket { ..@buckets[0], keys: [vacant; lanes] }
   for bucket in replace(edit @buckets, List.filled(@buckets.size / 2, empty)) {
-    for lane in 0..lanes {
-      if bucket.keys[lane] != vacant { @place(bucket.keys[lane], bucket.values[lane]) }
-    }
+    bucket.for_each((key, value) => @place(key, value))
   }
 }
