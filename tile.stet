@@ -19,6 +19,8 @@ pub inline fn tile_below(key: CellKey) -> TileKey { key >> 2 }
 
 pub inline fn spot_of(key: CellKey) -> Spot { Int(key & 15) }
 
+pub inline fn key_in(tile: TileKey, spot: Spot) -> CellKey { (tile << 4) | u64(spot) }
+
 pub inline fn spot_bit(key: CellKey) -> Spots { u16(1) << spot_of(key) }
 
 // The spots of this cell and of the three others that it shares a cell with, one zoom out.
