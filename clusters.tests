@@ -303,3 +303,20 @@ test "a backlog can't be seen, after any change" (place: Place, max_zoom: Zoom, 
     }
   }
 }
+
+// So many withdrawals leave enough gaps for the table to close them.
+test "routes that were traced before the cells were packed again aren't used" {
+  var rng = random.new(1), map = ClusterMap.new(), homes = List<Listing>()
+  map.min_size_for_backlog = 0
+  for number in 0..1000 {
+    homes.push(Listing { number: u64(number), position: at(50.0 + rng.float(), rng.float()) })
+    map.add(homes[number].number, homes[number].position)
+  }
+
+  while homes.size > 30 {
+    home = homes.swap_remove(rng.below(homes.size))
+    expect map.withdraw(home.number) == home.position
+  }
+
+  expect_cells_of(homes, map)
+}
