@@ -63,6 +63,8 @@ pub inline fn Cell.only_listing(self) -> Listing {
 // The mean of the homes' positions, rounded to the south and west.
 pub inline fn Cell.center(self) -> Position {
   require @count > 0
+  claim result.latitude_e7 == @latitude_sum.floor_div(@count)
+  claim result.longitude_e7 == @longitude_sum.floor_div(@count)
 
   on_the_earth(mean(@latitude_sum, @count), mean(@longitude_sum, @count))
 }
@@ -83,7 +85,7 @@ const reciprocals: List<Int> = List.filled_by(1024, count => Int.max_value() / m
 // Division is slow, so this multiplies by a reciprocal where it has one, and checks the result.
 inline fn mean(sum: Int, count: u32) -> Int {
   require count > 0
-  tested claim result == sum.floor_div(count)
+  claim result == sum.floor_div(count)
 
   if count < reciprocals.size {
     guess = Int((i128(2 * sum + 1) * reciprocals[count]) >> 64)

@@ -71,9 +71,9 @@ pub simd fn ClusterMap.add(edit self, number: ListingNumber, position: Position)
   spec has_room =
     (old self).size() < (1 << 32) - 1 and (old self).cell_count() + old @max_zoom < 1 << 31
 
-  tested claim succeeds == ((old self).position_of(number) is none and has_room)
-  tested claim if fails { identical(@positions, old @positions) }
-  tested claim if succeeds { @size() == (old self).size() + 1 }
+  claim succeeds == ((old self).position_of(number) is none and has_room)
+  claim if fails { identical(@positions, old @positions) }
+  claim if succeeds { @size() == (old self).size() + 1 }
 
   is_full = @is_full()
   @prepare_for(number)
@@ -86,8 +86,8 @@ pub simd fn ClusterMap.add(edit self, number: ListingNumber, position: Position)
 
 // Takes a listing off the map and returns where it was, or returns none if it wasn't there.
 pub simd fn ClusterMap.withdraw(edit self, number: ListingNumber) -> Position? {
-  tested claim result == (old self).position_of(number)
-  tested claim if result is none {
+  claim result == (old self).position_of(number)
+  claim if result is none {
     identical(@positions, old @positions)
   } else {
     @size() == (old self).size() - 1

@@ -78,7 +78,7 @@ pub inline fn zooms_to_meet(a: CellKey, b: CellKey) -> Int { ((a ^ b).bit_width(
 pub type Quarter = Int where 0 <= it < 4
 
 // Which quarter of its cell a point is in.
-pub fn quarter_at(point: Point, zoom: Zoom) -> Quarter {
+spec fn quarter_at(point: Point, zoom: Zoom) -> Quarter {
   bit = cell_bits(zoom) - 1
   Int((point.x >> bit) & 1) + 2 * Int((point.y >> bit) & 1)
 }
