@@ -61,23 +61,10 @@ pub proof fn the_center_is_among_the_homes(
   require every listing in listings { is_between(listing.position, south_west, north_east) }
   claim is_between(cell.center(), south_west, north_east)
 
-  sums_are_bounded(listings, south_west, north_east)
   latitudes = listings.sum(listing => Int(listing.position.latitude_e7))
   longitudes = listings.sum(listing => Int(listing.position.longitude_e7))
   a_mean_is_bounded(latitudes, listings.size, south_west.latitude_e7, north_east.latitude_e7)
   a_mean_is_bounded(longitudes, listings.size, south_west.longitude_e7, north_east.longitude_e7)
-}
-
-proof fn sums_are_bounded(listings: [Listing], south_west: Position, north_east: Position) {
-  require every listing in listings { is_between(listing.position, south_west, north_east) }
-  claim listings.size * south_west.latitude_e7
-    <= listings.sum(listing => Int(listing.position.latitude_e7))
-    <= listings.size * north_east.latitude_e7
-  claim listings.size * south_west.longitude_e7
-    <= listings.sum(listing => Int(listing.position.longitude_e7))
-    <= listings.size * north_east.longitude_e7
-
-  if listings.size > 0 { sums_are_bounded(listings[..listings.size - 1], south_west, north_east) }
 }
 
 proof fn a_mean_is_bounded(sum: Int, count: Int, low: Int, high: Int) {
