@@ -1,6 +1,5 @@
 // What's stored for a cell of the map. It has totals that can be undone exactly, and no list.
 
-import hint
 import ./position { Position, half_turn, quarter_turn }
 
 pub type ListingNumber = u64
@@ -92,7 +91,6 @@ inline fn mean(sum: Int, count: u32) -> Int {
     if 0 <= sum - guess * count < count { return guess }
   }
 
-  hint.cold_path()
   sum.floor_div(count)
 }
 

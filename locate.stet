@@ -1,7 +1,6 @@
 // Finds a position's cell, usually without the projection's sine and logarithm. It estimates the
 // row from a table, and only projects a position that's too near a border for the estimate to tell.
 
-import hint
 import ./grid { CellKey, Point, Zoom, cell_bits, key_at, project, x_of, y_of }
 import ./position { LatitudeE7, Position, quarter_turn }
 
@@ -26,11 +25,6 @@ pub inline fn locate(position: Position, zoom: Zoom) -> CellKey {
     }
   }
 
-  locate_exactly(position, zoom)
-}
-
-fn locate_exactly(position: Position, zoom: Zoom) -> CellKey {
-  hint.no_inline()
   key_at(project(position), zoom)
 }
 

@@ -4,7 +4,6 @@
 // Rosters are seldom read, so their edits are saved up and made in batches. That way the waits for
 // memory overlap.
 
-import hint
 import ./cell { ListingNumber }
 import ./grid { CellKey }
 import ./hash_table { HashTable }
@@ -85,7 +84,6 @@ simd fn Rosters.apply_edits(edit self) {
 }
 
 fn Rosters.open(edit self, key: CellKey) -> u32 {
-  hint.no_inline()
   place = u32(@list.size)
   @places.insert(key, place)
   @list.push((key, empty_roster()))
@@ -93,7 +91,6 @@ fn Rosters.open(edit self, key: CellKey) -> u32 {
 }
 
 fn Rosters.close(edit self, place: u32) {
-  hint.no_inline()
   _ = @places.remove(@list.swap_remove(place).0)
   if place < @list.size {
     edit moved = @places.get(@list[place].0) else panic("each roster has a place")

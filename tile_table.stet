@@ -4,7 +4,6 @@
 // neighbors are side by side in memory, and an empty cell costs one bit. A run that changes size
 // moves, and leaves its place to the next run of its old size.
 
-import hint
 import ./cell { Cell }
 import ./grid { CellKey }
 import ./hash_table { HashTable }
@@ -160,7 +159,6 @@ pub inline fn TileTable.tidy(edit self) -> ignorable Bool {
 
 // Gives memory back, by copying the runs to a new list.
 fn TileTable.close_gaps(edit self) {
-  hint.no_inline()
   var packed = List<Cell>()
   packed.reserve_exact(@runs.cells.size - @runs.cells_in_gaps)
   @tiles.edit_each((edit tile) => {
