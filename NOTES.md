@@ -3,7 +3,11 @@
 ## Open questions
 - **What should happen to homes that never come apart,** such as flats in one building? The spec
   promises separate pins on zooming in, but a cell keeps no list. They stay one bubble, which says
-  that it never splits, and a slower call finds their numbers.
+  that it never splits, and `listings_in` finds their numbers on a roster that's kept for it alone.
+- **Does every occupied cell need a record of its own?** The spec has a table of cells "at every
+  zoom level", with one touched at each by a change. A lone home's cells are all the same, so only
+  the outermost is stored, and a change stops there. Every answer is as if they were all stored,
+  including `cell_count`, and the table is a quarter of the size.
 
 ## Rules that must always hold
 1. At every zoom level, the counts add up to the number of active listings.
@@ -12,7 +16,8 @@
 4. Adding a listing and then withdrawing it restores every count and sum.
 5. Every home in the viewport is in exactly one of the markers returned.
 6. A bubble is still whole at each zoom before the one it names, and has split at that one.
-7. A change that's refused, such as a number that's listed already, changes nothing.
+7. A change that's refused, such as a number that's listed already, changes no answer.
+8. Every answer reflects every change that has returned, even one that's still in the backlog.
 
 ## Other rules
 - A marker counts its whole cell, so near a viewport's edge it may include homes that are out of

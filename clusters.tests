@@ -320,3 +320,19 @@ test "routes that were traced before the cells were packed again aren't used" {
 
   expect_cells_of(homes, map)
 }
+
+test "a refused change leaves the markers as they were" (place: Place, seed: u32) {
+  var rng = random.new(seed)
+  (used, homes) = used_map(place, 20, edit rng)
+  var map = copy used
+  for home in homes.first_items(2) {
+    expect map.add(home.number, position_near(place, edit rng)) fails :already_listed(_)
+    expect map.withdraw(1000) is none
+  }
+
+  expect map.cell_count() == used.cell_count()
+  for zoom in 0..=20 {
+    (before, after) = (used.markers(Viewport.world(), zoom), map.markers(Viewport.world(), zoom))
+    expect before.size == after.size and before.all(marker => after.has(marker))
+  }
+}
