@@ -86,10 +86,20 @@ pub inline fn HashTable.remove(edit self, key: u64) -> Value? {
   value
 }
 
+// Keys in the order of their hashes would pile up in one part of any table that they were added to,
+// and so would those that were left as they were removed. So this takes the buckets by their
+// numbers' bits in reverse, which spreads any stretch of the visit evenly over the hashes.
 pub inline fn HashTable.for_each(self, visit: fn(u64, Value)) {
   if @value_of_zero is some(value) { visit(0, value) }
-  for bucket in @buckets { bucket.for_each(visit) }
+  bits = @buckets.size.bit_width()
+  for turn in 0..1 << bits {
+    @buckets.prefetch(reversed(turn + 32, bits))
+    if @buckets.get(reversed(turn, bits)) is some(bucket) { bucket.for_each(visit) }
+  }
 }
+
+// A number's lowest bits, in the opposite order.
+inline fn reversed(number: Int, bits: Int) -> Int { Int(u64(number).reverse_bits() >> (64 - bits)) }
 
 // Visits the entries of those keys that are in the table.
 pub inline fn HashTable.for_each_of(self, keys: [u64], visit: fn(u64, Value)) {

@@ -76,14 +76,35 @@ test "a steady turnover needs no more memory" {
   expect agrees(table, plain) and table.size() == 20 and table.buckets.size <= 7
 }
 
+// How many buckets beyond its first the search for a key reads.
+fn HashTable.steps_to(self, key: u64) -> Int { @distance(@home_of(key), @search(key).0) }
+
 // 832,040 is a Fibonacci number, which is the worst kind of stride for the hash's first round.
 test "evenly spaced keys aren't crowded together" {
   stride = each(1, 1000, 832_040, 1 << 32)
   var table = Table.new(0), steps = 0
   for at in 1..=2000 { table.insert(u64(at * stride), at) }
-  for at in 1..=2000 {
-    steps += table.distance(table.home_of(u64(at * stride)), table.search(u64(at * stride)).0)
+  for at in 1..=2000 { steps += table.steps_to(u64(at * stride)) }
+  expect steps < 1000
+}
+
+test "keys aren't crowded together by being added or removed in the order of a visit" {
+  count = each(3000, 4000, 5000)
+  var full = Table.new(0), keys = List<u64>()
+  for key in 1..=count { full.insert(u64(key), key) }
+  full.for_each((key, _) => keys.push(key))
+
+  var table = Table.new(0), steps_to_add = 0, steps_to_remove = 0
+  for key in keys {
+    table.insert(key, 0)
+    steps_to_add += table.steps_to(key)
   }
 
-  expect steps < 1000
+  for key in keys {
+    steps_to_remove += full.steps_to(key)
+    _ = full.remove(key)
+  }
+
+  expect steps_to_remove < count
+  expect steps_to_add < count
 }

@@ -1,0 +1,81 @@
+// Checks that a change costs about the same in a large map as in a small one, and in the orders
+// that the package returns as in any other. Times are only compared with each other, and the limit
+// is far above a busy machine's noise.
+
+import clusters { ClusterMap, Listing, Position, Viewport }
+import random
+
+const home_count = 400_000
+const most_times_slower = 8
+const tries = 3
+
+// What one change takes on average, in nanoseconds.
+data Cost { add: Int, withdrawal: Int }
+
+fn map_of(homes: [Listing]) -> ClusterMap {
+  var map = ClusterMap.new()
+  for home in homes { map.add(home.number, home.position) }
+  map
+}
+
+fn cost_of(homes: [Listing]) -> Cost {
+  start = Clock.monotonic()
+  var map = map_of(homes)
+  added = Clock.monotonic()
+  for home in homes { _ = map.withdraw(home.number) }
+  Cost {
+    add: (added - start).micros() * 1000 / homes.size,
+    withdrawal: (Clock.monotonic() - added).micros() * 1000 / homes.size,
+  }
+}
+
+// A try that's too slow is repeated, in case something else had the processor.
+fn check_cost(what: Str, homes: [Listing], usual_homes: [Listing]) {
+  for _ in 0..tries {
+    (cost, usual) = (cost_of(homes), cost_of(usual_homes))
+    Console.print("{what}: {cost}, against {usual}")
+    if cost.add <= most_times_slower * usual.add
+        and cost.withdrawal <= most_times_slower * usual.withdrawal {
+      return
+    }
+  }
+
+  panic("changes are too slow for {what}")
+}
+
+fn check_order(what: Str, homes: [Listing]) {
+  var shuffled = copy homes, rng = random.new(2)
+  rng.shuffle(edit shuffled)
+  check_cost(what, homes, shuffled)
+  check_cost("{what}, in reverse", homes.reversed(), shuffled)
+}
+
+// The homes as a caller would get them, from the markers and then from each bubble.
+fn returned(map: ClusterMap, viewport: Viewport, zoom: Int) -> List<Listing> {
+  map.markers(viewport, zoom).flat_map(marker => match marker {
+    :pin(listing) => [listing]
+    :bubble(bubble) => map.listings_in(bubble)
+  })
+}
+
+fn main() {
+  var rng = random.new(1)
+  homes = List.filled_by(home_count, at => {
+    position = Position.from_degrees(51.0 + rng.float(), 1.0 + rng.float())
+    Listing { number: u64(at + 1), position }
+  })
+
+  check_cost("a map 20 times as large", homes, homes[..home_count / 20])
+
+  var map = map_of(homes)
+  check_order("a large bubble's listings", returned(map, Viewport.world(), 0))
+  check_order("the pins", returned(map, Viewport.world(), 20))
+
+  // These are too small a share of the map for a scan, so they come from the building's roster.
+  tower = Position.from_degrees(40.0, -74.0)
+  for flat in 1..=home_count / 8 { map.add(u64(home_count + flat), tower) }
+  check_order(
+    "a building's flats",
+    returned(map, Viewport.from_degrees(-75.0, 39.0, -73.0, 41.0), 0),
+  )
+}
