@@ -304,8 +304,24 @@ test "a backlog can't be seen, after any change" (place: Place, max_zoom: Zoom, 
   }
 }
 
+// All of the tiles at zoom 6 grow in step, so no run fits an earlier one's gap.
+test "routes that were traced before an add packed the cells again aren't used" {
+  var map = ClusterMap.new(6), homes = List<Listing>()
+  map.min_size_for_backlog = 0
+  for spot in 0..16 {
+    for tile in 0..200 {
+      (column, row) = (4 * (tile % 50) + spot % 4, 4 * (tile / 50) + spot / 4)
+      position = at(1.4 * (F64(row) + 0.5) - 11.2, 360.0 / 256.0 * (F64(column) + 0.5) - 180.0)
+      homes.push(Listing { number: u64(homes.size), position })
+      map.add(u64(homes.size - 1), position)
+    }
+  }
+
+  expect_cells_of(homes, map)
+}
+
 // So many withdrawals leave enough gaps for the table to close them.
-test "routes that were traced before the cells were packed again aren't used" {
+test "routes that were traced before a withdrawal packed the cells again aren't used" {
   var rng = random.new(1), map = ClusterMap.new(), homes = List<Listing>()
   map.min_size_for_backlog = 0
   for number in 0..1000 {
