@@ -1,14 +1,28 @@
 // The plain version that the tests compare with. It keeps a list of homes and works every answer
-// out from scratch. All that it shares with the package is the projection, which grid.tests checks.
+// out from scratch, by a projection of its own.
 
+import math { pi }
 import ./cell { Listing }
-import ./grid { project }
+import ./grid { y_of }
 import ./position { Position }
 
+// Rounding could put a home on either side of a border that's nearer than this, as a share of the
+// map's height. It's under a thousandth of a millimeter.
+const too_close_to_call = 1e-14
+
 pub fn column_and_row(position: Position, zoom: Int) -> (Int, Int) {
-  point = project(position)
-  cells_across = 4 * Int(2).pow(zoom)
-  (Int(point.x) * cells_across / (1 << 32), Int(point.y) * cells_across / (1 << 32))
+  across = 4 * Int(2).pow(zoom)
+  column = Int((i128(position.longitude_e7) + 1_800_000_000) * across / 3_600_000_000)
+  (min(column, across - 1), row_of(position, across))
+}
+
+// The package only gets a say in which of two rows has a home that's on their border.
+fn row_of(position: Position, across: Int) -> Int {
+  from_north = (1.0 - position.latitude().to_radians().tan().asinh() / pi) / 2.0
+  north = ((from_north - too_close_to_call) * F64(across)).to_int_clamped(0, across - 1)
+  south = ((from_north + too_close_to_call) * F64(across)).to_int_clamped(0, across - 1)
+  if north == south or position.latitude_e7 == 0 { return south }
+  (Int(y_of(position.latitude_e7)) * across / (1 << 32)).clamp(north, south)
 }
 
 // The homes in each occupied cell.
