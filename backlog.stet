@@ -54,16 +54,36 @@ pub inline fn Backlog.push(edit self, change: Change) {
   @pushed += 1
 }
 
-// Takes each change a step further, if there's been a new one since the last call.
-pub simd fn Backlog.advance(edit self, edit pyramid: Pyramid) {
-  if @located == @pushed { return }
+// What `advance` needs that can be worked out without an edit.
+pub type Preview { route: Route, newest_key: CellKey = 0 }
+
+// This also starts to fetch the memory that later steps will need.
+pub simd fn Backlog.preview(self, pyramid: Pyramid) -> Preview {
+  var preview = Preview { route: Route.new() }
+  if @located == @pushed { return preview }
   newest = @pushed - 1
-  if newest - trace_age >= @applied { @entry(newest - trace_age).trace(pyramid) }
-  if newest - apply_age >= @applied { @apply_oldest(edit pyramid) }
+  if newest - trace_age >= @applied {
+    pyramid.trace(@entry(newest - trace_age).last_key, edit preview.route)
+  }
 
   // This comes last, since a withdrawal's position may still be on its way from memory.
-  @locate_newest(pyramid.max_zoom)
-  pyramid.prefetch_tiles(@entry(newest).last_key)
+  preview.newest_key = locate(@entry(newest).change.listing.position, pyramid.max_zoom)
+  pyramid.prefetch_tiles(preview.newest_key)
+  preview
+}
+
+// Takes each change a step further, if there's been a new one since the last call.
+pub simd fn Backlog.advance(edit self, preview: Preview, edit pyramid: Pyramid) {
+  if @located == @pushed { return }
+  newest = @pushed - 1
+  @entry(newest).last_key = preview.newest_key
+  @located += 1
+  if newest - trace_age >= @applied {
+    edit entry = @entry(newest - trace_age)
+    (entry.route, entry.has_route) = (preview.route, true)
+  }
+
+  if newest - apply_age >= @applied { @apply_oldest(edit pyramid) }
 }
 
 // Applies all of the changes now.

@@ -2,7 +2,7 @@
 
 pub module
 
-import ./backlog { Backlog, Change }
+import ./backlog { Backlog, Change, Preview }
 import ./cell { max_listings }
 import ./current { Current, max_extra_cells }
 import ./grid { zoom_of }
@@ -72,30 +72,26 @@ pub simd fn ClusterMap.add(edit self, number: ListingNumber, position: Position)
     (old self).size() < (1 << 32) - 1 and (old self).cell_count() + old @max_zoom < 1 << 31
 
   claim succeeds == ((old self).position_of(number) is none and has_room)
-  claim if fails { identical(@positions, old @positions) }
+  claim if fails { identical(self, old self) }
   claim if succeeds { @size() == (old self).size() + 1 }
 
   is_full = @is_full()
-  @prepare_for(number)
+  preview = @prepare_for(number)
   if @positions.get(number) is not none { fail :already_listed(number) }
   if is_full { fail :full }
 
   @positions.insert(number, position)
-  @submit(Change { listing: Listing { number, position }, is_add: true })
+  @submit(Change { listing: Listing { number, position }, is_add: true }, preview)
 }
 
 // Takes a listing off the map and returns where it was, or returns none if it wasn't there.
 pub simd fn ClusterMap.withdraw(edit self, number: ListingNumber) -> Position? {
   claim result == (old self).position_of(number)
-  claim if result is none {
-    identical(@positions, old @positions)
-  } else {
-    @size() == (old self).size() - 1
-  }
+  claim if result is none { identical(self, old self) } else { @size() == (old self).size() - 1 }
 
-  @prepare_for(number)
+  preview = @prepare_for(number)
   position = try @positions.remove(number)
-  @submit(Change { listing: Listing { number, position }, is_add: false })
+  @submit(Change { listing: Listing { number, position }, is_add: false }, preview)
   position
 }
 
@@ -144,13 +140,15 @@ inline fn ClusterMap.is_full(self) -> Bool {
     or (@pyramid.cell_count + max_extra_cells > most_cells and @cell_count() > most_cells)
 }
 
-// Works on earlier changes while a listing's entry is on its way from memory.
-inline fn ClusterMap.prepare_for(edit self, number: ListingNumber) {
+// Works on earlier changes while a listing's entry is on its way from memory. It edits nothing,
+// since this change may yet be refused.
+inline fn ClusterMap.prepare_for(self, number: ListingNumber) -> Preview {
   @positions.prefetch(number, bucket_count: 3)
-  @backlog.advance(edit @pyramid)
+  @backlog.preview(@pyramid)
 }
 
-inline fn ClusterMap.submit(edit self, change: Change) {
+inline fn ClusterMap.submit(edit self, change: Change, preview: Preview) {
+  @backlog.advance(preview, edit @pyramid)
   @backlog.push(change)
   if @size() < @min_size_for_backlog { @backlog.drain(edit @pyramid) }
 }

@@ -348,7 +348,6 @@ test "a refused change leaves the markers as they were" (place: Place, seed: u32
 
   expect map.cell_count() == used.cell_count()
   for zoom in 0..=20 {
-    (before, after) = (used.markers(Viewport.world(), zoom), map.markers(Viewport.world(), zoom))
-    expect before.size == after.size and before.all(marker => after.has(marker))
+    expect map.markers(Viewport.world(), zoom) == used.markers(Viewport.world(), zoom)
   }
 }

@@ -1,7 +1,8 @@
-// Laws about a cell's totals, each stated on a function that makes the real calls. This file is
-// only here for its proofs.
+// Laws about a cell's totals and about the map, each stated on a function that makes the real
+// calls. This file is only here for its proofs.
 
 import ./cell { Cell, Listing, xor_of_numbers }
+import ./clusters { ClusterMap, Viewport, Zoom }
 import ./position { Position }
 
 pub fn add_then_remove(edit cell: Cell, listing: Listing) {
@@ -75,4 +76,23 @@ proof fn a_mean_is_bounded(sum: Int, count: Int, low: Int, high: Int) {
 spec fn is_between(position: Position, south_west: Position, north_east: Position) -> Bool {
   south_west.latitude_e7 <= position.latitude_e7 <= north_east.latitude_e7
     and south_west.longitude_e7 <= position.longitude_e7 <= north_east.longitude_e7
+}
+
+// A refused add leaves the markers alone, in any viewport and at any zoom. Even their order is
+// kept.
+pub fn try_to_add(edit map: ClusterMap, listing: Listing, viewport: Viewport, zoom: Zoom) {
+  claim if fails {
+    map.markers(viewport, zoom) == (old map).markers(viewport, zoom)
+  }
+
+  map.add(listing.number, listing.position)
+}
+
+// So does the withdrawal of a number that isn't listed.
+pub fn try_to_withdraw(edit map: ClusterMap, number: u64, viewport: Viewport, zoom: Zoom) -> Bool {
+  claim if not result {
+    map.markers(viewport, zoom) == (old map).markers(viewport, zoom)
+  }
+
+  map.withdraw(number) is not none
 }
