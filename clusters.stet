@@ -50,10 +50,14 @@ pub type ClusterMap {
   // A map with fewer listings than this fits in the cache, and applies each change at once.
   min_size_for_backlog: Size = 20_000,
 }
+  claim @positions.is_valid()
 
 // Makes an empty map with cells at each zoom from 0 to max_zoom. At zoom 20 a cell is under ten
 // meters wide.
 pub fn ClusterMap.new(max_zoom: Zoom = 20) -> ClusterMap {
+  claim result.size() == 0
+  claim every number: ListingNumber { result.position_of(number) is none }
+
   positions = HashTable<Position, 2>.new(Position { latitude_e7: 0, longitude_e7: 0 })
   ClusterMap { max_zoom, positions, pyramid: Pyramid.new(max_zoom), backlog: Backlog.new() }
 }
@@ -64,7 +68,12 @@ pub fn ClusterMap.size(self) -> Size { @positions.size() }
 // The number of occupied cells, over all zooms.
 pub fn ClusterMap.cell_count(self) -> Size { @pyramid.cell_count + @current().extra_cell_count() }
 
-pub fn ClusterMap.position_of(self, number: ListingNumber) -> Position? { @positions.get(number) }
+pub fn ClusterMap.position_of(self, number: ListingNumber) -> Position? {
+  claim never panics
+  claim result == @positions.lookup(number)
+
+  @positions.get(number)
+}
 
 // Puts a listing on the map. To move one, withdraw it first.
 pub simd fn ClusterMap.add(edit self, number: ListingNumber, position: Position) fails AddError {
@@ -72,8 +81,11 @@ pub simd fn ClusterMap.add(edit self, number: ListingNumber, position: Position)
     (old self).size() < (1 << 32) - 1 and (old self).cell_count() + old @max_zoom < 1 << 31
 
   claim succeeds == ((old self).position_of(number) is none and has_room)
-  claim if fails { identical(self, old self) }
+  claim if fails { identical(self, old self) } else { @position_of(number) == position }
   claim if succeeds { @size() == (old self).size() + 1 }
+  claim every other: ListingNumber {
+    other == number or @position_of(other) == (old self).position_of(other)
+  }
 
   is_full = @is_full()
   preview = @prepare_for(number)
@@ -86,8 +98,11 @@ pub simd fn ClusterMap.add(edit self, number: ListingNumber, position: Position)
 
 // Takes a listing off the map and returns where it was, or returns none if it wasn't there.
 pub simd fn ClusterMap.withdraw(edit self, number: ListingNumber) -> Position? {
-  claim result == (old self).position_of(number)
+  claim result == (old self).position_of(number) and @position_of(number) is none
   claim if result is none { identical(self, old self) } else { @size() == (old self).size() - 1 }
+  claim every other: ListingNumber {
+    other == number or @position_of(other) == (old self).position_of(other)
+  }
 
   preview = @prepare_for(number)
   position = try @positions.remove(number)

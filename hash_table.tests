@@ -77,7 +77,9 @@ test "a steady turnover needs no more memory" {
 }
 
 // How many buckets beyond its first the search for a key reads.
-fn HashTable.steps_to(self, key: u64) -> Int { @distance(@home_of(key), @search(key).0) }
+fn HashTable.steps_to(self, key: u64) -> Int {
+  distance(@home_of(key), @search(key).0, @buckets.size)
+}
 
 // 832,040 is a Fibonacci number, which is the worst kind of stride for the hash's first round.
 test "evenly spaced keys aren't crowded together" {
@@ -107,4 +109,12 @@ test "keys aren't crowded together by being added or removed in the order of a v
 
   expect steps_to_remove < count
   expect steps_to_add < count
+}
+
+test "a value can be replaced, and the stored keys are all but 0" {
+  var table = Table.new(0)
+  for key in 0..50 { table.insert(u64(key), 0) }
+  for key in 0..50 { table.set(u64(key), 2 * key) }
+  for key in 0..50 { expect table.get(u64(key)) == 2 * key }
+  expect table.stored_keys().sorted() == List.filled_by(49, at => u64(at + 1))
 }

@@ -92,8 +92,5 @@ fn Rosters.open(edit self, key: CellKey) -> u32 {
 
 fn Rosters.close(edit self, place: u32) {
   _ = @places.remove(@list.swap_remove(place).0)
-  if place < @list.size {
-    edit moved = @places.get(@list[place].0) else panic("each roster has a place")
-    moved = place
-  }
+  if place < @list.size { @places.set(@list[place].0, place) }
 }

@@ -63,8 +63,8 @@ pub inline fn TileTable.prefetch_cells(self, tile: Tile, spots: Spots) {
 
 // Records that a cell has gone from one home to several, or back.
 pub inline fn TileTable.toggle_crowded(edit self, key: CellKey) {
-  edit tile = @tiles.get(tile_of(key)) else panic("the cell is in the table")
-  tile.crowded ^= spot_bit(key)
+  tile = @tiles.get(tile_of(key)) else panic("the cell is in the table")
+  @tiles.set(tile_of(key), Tile { ..tile, crowded: tile.crowded ^ spot_bit(key) })
 }
 
 // The cell mustn't be in the table.
@@ -91,15 +91,19 @@ pub inline fn TileTable.remove_with_siblings(edit self, key: CellKey) {
 // place of the first.
 simd fn TileTable.open(edit self, key: TileKey, spots: Spots, crowded: Spots) -> Int {
   added = spots.count_ones()
-  edit tile = @tiles.get(key) else {
+  before = @tiles.get(key) else {
     start = @runs.allocate(added)
     @tiles.insert(key, Tile { start, occupied: spots, crowded })
     return start
   }
 
-  before = tile
   start = @runs.allocate(before.size() + added)
-  tile = Tile { start, occupied: before.occupied | spots, crowded: before.crowded | crowded }
+  @tiles.set(key, Tile {
+    start,
+    occupied: before.occupied | spots,
+    crowded: before.crowded | crowded,
+  })
+
   kept_before = before.place_of(spots.trailing_zeros()) - before.start
   for at in 0..before.size() {
     @runs.cells[start + at + Int(at >= kept_before) * added] = @runs.cells[before.start + at]
@@ -111,8 +115,7 @@ simd fn TileTable.open(edit self, key: TileKey, spots: Spots, crowded: Spots) ->
 
 // Removes the cells at spots that are next to each other.
 simd fn TileTable.close(edit self, key: TileKey, spots: Spots) {
-  edit tile = @tiles.get(key) else panic("the cell is in the table")
-  before = tile
+  before = @tiles.get(key) else panic("the cell is in the table")
   occupied = before.occupied & ~spots
   if occupied == 0 {
     _ = @tiles.remove(key)
@@ -123,7 +126,7 @@ simd fn TileTable.close(edit self, key: TileKey, spots: Spots) {
       crowded: before.crowded & ~spots,
     }
 
-    tile = after
+    @tiles.set(key, after)
     removed = before.size() - after.size()
     kept_before = before.place_of(spots.trailing_zeros()) - before.start
     for at in 0..after.size() {
@@ -161,10 +164,11 @@ pub inline fn TileTable.tidy(edit self) -> ignorable Bool {
 fn TileTable.close_gaps(edit self) {
   var packed = List<Cell>()
   packed.reserve_exact(@runs.cells.size - @runs.cells_in_gaps)
-  @tiles.edit_each((edit tile) => {
-    start = replace(edit tile.start, u32(packed.size))
-    packed.extend(@runs.cells[start..start + tile.size()])
-  })
+  for key in @tiles.stored_keys() {
+    tile = @tile(key)
+    @tiles.set(key, Tile { ..tile, start: u32(packed.size) })
+    packed.extend(@runs.cells[tile.start..tile.start + tile.size()])
+  }
 
   @runs = Runs(packed)
 }
