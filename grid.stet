@@ -43,8 +43,12 @@ pub fn cells_across(zoom: Zoom) -> Int { 4 << zoom }
 // inside.
 pub type CellKey = u64
 
+pub spec fn is_key_at(key: CellKey, zoom: Int) -> Bool {
+  0 <= zoom <= deepest_zoom and key >> (2 * zoom + 4) == 1
+}
+
 pub inline fn key_at(point: Point, zoom: Zoom) -> CellKey {
-  claim result != 0
+  claim is_key_at(result, zoom) by bits
 
   ((u64(1) << 62) | spread(point.x >> 1) | (spread(point.y >> 1) << 1)) >> (58 - 2 * zoom)
 }

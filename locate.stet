@@ -1,7 +1,9 @@
 // Finds a position's cell, usually without the projection's sine and logarithm. It estimates the
 // row from a table, and only projects a position that's too near a border for the estimate to tell.
 
-import ./grid { CellKey, Point, Zoom, cell_bits, key_at, project, x_of, y_of }
+import ./grid {
+  CellKey, Point, Zoom, cell_bits, is_key_at, key_at, keys_name_cells, project, x_of, y_of,
+}
 import ./position { LatitudeE7, Position, quarter_turn }
 
 // Nearer the poles than this, the projection curves too sharply for the table.
@@ -16,16 +18,39 @@ const step_count = 2 * table_limit / step + 3
 
 const samples: List<u32> = List.filled_by(step_count, at => y_of(i32(at * step - table_limit)))
 
-// Gives the same key as `key_at(project(position), zoom)`.
+// Whether the table is as good as `locate` takes it to be, at one latitude.
+spec fn is_estimated_well(latitude: LatitudeE7) -> Bool {
+  latitude.abs() > table_limit or (estimated_y(latitude) - y_of(latitude)).abs() <= max_error
+}
+
 pub inline fn locate(position: Position, zoom: Zoom) -> CellKey {
+  claim never panics
+  claim is_key_at(result, zoom)
+  claim if is_estimated_well(position.latitude_e7) { result == key_at(project(position), zoom) }
+
   if -table_limit <= position.latitude_e7 <= table_limit {
     y = estimated_y(position.latitude_e7)
-    if (y - max_error) >> cell_bits(zoom) == (y + max_error) >> cell_bits(zoom) {
-      return key_at(Point { x: x_of(position.longitude_e7), y: u32(y) }, zoom)
+    if (y - max_error) >> cell_bits(zoom) == (y + max_error) >> cell_bits(zoom)
+        and u32.of(y) is some(row) {
+      estimate = Point { x: x_of(position.longitude_e7), y: row }
+      proof {
+        if is_estimated_well(position.latitude_e7) {
+          a_row_has_no_holes(row, y_of(position.latitude_e7), zoom)
+          keys_name_cells(estimate, zoom, project(position), zoom)
+        }
+      }
+
+      return key_at(estimate, zoom)
     }
   }
 
   key_at(project(position), zoom)
+}
+
+proof fn a_row_has_no_holes(y: u32, near: u32, zoom: Zoom) {
+  require (Int(y) - max_error) >> (30 - zoom) == (Int(y) + max_error) >> (30 - zoom)
+  require Int(y) - max_error <= near <= Int(y) + max_error
+  claim y >> (30 - zoom) == near >> (30 - zoom) by bits
 }
 
 // Follows the parabola through the three nearest samples.
