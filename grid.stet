@@ -75,6 +75,9 @@ inline fn spread(bits: u32) -> u64 {
 // The cell that has this one inside it, a number of zooms farther out.
 pub fn outer_key(key: CellKey, zooms: Zoom) -> CellKey { key >> (2 * zooms) }
 
+// Whether two cells are quarters of the same one.
+pub spec fn are_siblings(a: CellKey, b: CellKey) -> Bool { a / 4 == b / 4 }
+
 // How many zooms out two cells become one. They have to be at the same zoom.
 pub inline fn zooms_to_meet(a: CellKey, b: CellKey) -> Int { ((a ^ b).bit_width() + 1) >> 1 }
 

@@ -83,7 +83,12 @@ inline fn Pyramid.prefetch_end(self, key: CellKey, tile: Tile) {
 // Returns the first zoom at which it changed a tile, if it did, since any route through that tile
 // is then out of date.
 pub inline fn Pyramid.add(edit self, listing: Listing, last_key: CellKey, route: Route) -> Zoom? {
-  for place in route.places[..route.end_zoom] { @cells.cell(place).add(listing) }
+  for zoom, place in route.places[..route.end_zoom] {
+    var cell = @cells.cell(place)
+    cell.add(listing)
+    @cells.set_cell(proof_only(@key_at(last_key, zoom)), place, cell)
+  }
+
   if route.end_zoom > @max_zoom {
     @rosters.add(last_key, listing.number)
     return none
@@ -106,9 +111,10 @@ pub inline fn Pyramid.remove(
   route: Route,
 ) -> Zoom? {
   var still_crowded = 0
-  for place in route.places[..route.end_zoom] {
-    edit cell = @cells.cell(place)
+  for zoom, place in route.places[..route.end_zoom] {
+    var cell = @cells.cell(place)
     cell.remove(listing)
+    @cells.set_cell(proof_only(@key_at(last_key, zoom)), place, cell)
     still_crowded += Int(cell.count > 1)
   }
 
@@ -135,7 +141,7 @@ inline fn Pyramid.add_first_home(edit self, listing: Listing, last_key: CellKey,
   @cells.insert(key, Cell.of(listing))
   @cell_count += @max_zoom + 1 - route.end_zoom
   if (route.end_tile.occupied & siblings_of(key)).count_ones() == 1 {
-    @move_split(route, u8(route.end_zoom))
+    @move_split(last_key, route, u8(route.end_zoom))
   }
 }
 
@@ -150,7 +156,7 @@ inline fn Pyramid.add_second_home(edit self, listing: Listing, last_key: CellKey
   last_shared_zoom = @max_zoom - zooms_apart
   cell.add(listing)
   cell.splits_at = if zooms_apart == 0 { never_splits } else { u8(last_shared_zoom + 1) }
-  @cells.cell(place) = cell
+  @cells.set_cell(proof_only(key), place, cell)
   @cells.toggle_crowded(key)
   @cell_count += zooms_apart
 
@@ -173,7 +179,11 @@ inline fn Pyramid.remove_only_home(edit self, last_key: CellKey, route: Route) {
   others = route.end_tile.occupied & siblings_of(key) & ~spot_bit(key)
   if others.count_ones() == 1 {
     // Its parent now has just the other quarter's homes, and splits when they do.
-    @move_split(route, @cells.cell(route.end_tile.place_of(others.trailing_zeros())).splits_at)
+    @move_split(
+      last_key,
+      route,
+      @cells.cell(route.end_tile.place_of(others.trailing_zeros())).splits_at,
+    )
   }
 
   @cells.remove(key)
@@ -182,7 +192,7 @@ inline fn Pyramid.remove_only_home(edit self, last_key: CellKey, route: Route) {
 
 // The totals of the cell at this zoom now name the home that's left, so the cells inside it go.
 inline fn Pyramid.leave_one_home(edit self, last_key: CellKey, route: Route, zoom: Zoom) {
-  @cells.cell(route.places[zoom]).splits_at = never_splits
+  @set_split(proof_only(@key_at(last_key, zoom)), route.places[zoom], never_splits)
   @cells.toggle_crowded(@key_at(last_key, zoom))
   for inner_zoom in zoom + 1..=min(route.end_zoom, @max_zoom) {
     @cells.remove_with_siblings(@key_at(last_key, inner_zoom))
@@ -193,12 +203,17 @@ inline fn Pyramid.leave_one_home(edit self, last_key: CellKey, route: Route, zoo
 
 // Sets the zoom at which a route's last crowded cell splits, and likewise for each larger cell that
 // has just the same homes. Those are the ones that didn't split before the route's end.
-inline fn Pyramid.move_split(edit self, route: Route, split_zoom: u8) {
-  for place in reverse route.places[..route.end_zoom] {
-    edit cell = @cells.cell(place)
-    if cell.splits_at < route.end_zoom { return }
-    cell.splits_at = split_zoom
+inline fn Pyramid.move_split(edit self, last_key: CellKey, route: Route, split_zoom: u8) {
+  for zoom, place in reverse route.places[..route.end_zoom] {
+    if @cells.cell(place).splits_at < route.end_zoom { return }
+    @set_split(proof_only(@key_at(last_key, zoom)), place, split_zoom)
   }
+}
+
+inline fn Pyramid.set_split(edit self, key: ProofOnly<CellKey>, place: Int, split_zoom: u8) {
+  var cell = @cells.cell(place)
+  cell.splits_at = split_zoom
+  @cells.set_cell(key, place, cell)
 }
 
 // The totals of any cell, which may be empty.

@@ -47,9 +47,8 @@ test "the table agrees with a Map of cells" (seed: u32) {
       table.remove(key)
       plain.swap_remove(key)
     } else {
-      edit stored = table.get(key) else panic("the cell is missing")
-      stored = cell_with(3 - stored.count, key)
-      plain[key] = stored
+      plain[key] = cell_with(3 - plain[key].count, key)
+      table.set_cell(proof_only(key), table.tile(tile_of(key)).place_of(spot_of(key)), plain[key])
       table.toggle_crowded(key)
     }
 
