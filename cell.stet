@@ -23,14 +23,42 @@ pub type Cell {
   number_xor: ListingNumber = 0,
 }
 
+// What a cell's homes add up to.
+pub spec data Totals {
+  count: Int = 0,
+  latitude_sum: Int = 0,
+  longitude_sum: Int = 0,
+  number_xor: ListingNumber = 0,
+}
+
+pub spec fn Totals.plus(self, listing: Listing) -> Totals {
+  Totals {
+    count: @count + 1,
+    latitude_sum: @latitude_sum + listing.position.latitude_e7,
+    longitude_sum: @longitude_sum + listing.position.longitude_e7,
+    number_xor: @number_xor ^ listing.number,
+  }
+}
+
+pub spec fn totals_of(listing: Listing) -> Totals { Totals {}.plus(listing) }
+
+pub spec fn Cell.totals(self) -> Totals {
+  Totals {
+    count: @count,
+    latitude_sum: @latitude_sum,
+    longitude_sum: @longitude_sum,
+    number_xor: @number_xor,
+  }
+}
+
 pub fn Cell.empty() -> Cell {
-  claim result.holds([])
+  claim result.holds([]) and result.totals() == Totals {}
 
   Cell {}
 }
 
 pub fn Cell.of(listing: Listing) -> Cell {
-  claim result.holds([listing])
+  claim result.holds([listing]) and result.totals() == totals_of(listing)
 
   var cell = Cell.empty()
   cell.add(listing)
@@ -38,6 +66,8 @@ pub fn Cell.of(listing: Listing) -> Cell {
 }
 
 pub fn Cell.add(edit self, listing: Listing) {
+  claim @totals() == (old self).totals().plus(listing)
+
   @count += 1
   @latitude_sum += listing.position.latitude_e7
   @longitude_sum += listing.position.longitude_e7
@@ -46,6 +76,10 @@ pub fn Cell.add(edit self, listing: Listing) {
 
 // The listing has to be one that was added, with the same position.
 pub fn Cell.remove(edit self, listing: Listing) {
+  claim every rest: Totals {
+    if rest.plus(listing) == (old self).totals() { @totals() == rest }
+  }
+
   @count -= 1
   @latitude_sum -= listing.position.latitude_e7
   @longitude_sum -= listing.position.longitude_e7
@@ -55,6 +89,7 @@ pub fn Cell.remove(edit self, listing: Listing) {
 // The totals of one listing are the listing itself.
 pub inline fn Cell.only_listing(self) -> Listing {
   require @count == 1
+  claim totals_of(result) == @totals()
 
   Listing { number: @number_xor, position: on_the_earth(@latitude_sum, @longitude_sum) }
 }

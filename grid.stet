@@ -1,6 +1,8 @@
 // Divides the Web Mercator map into square cells. At zoom 0 it has four columns and four rows, so a
 // cell is 64 pixels wide on the usual 256-pixel tiles. Each zoom divides every cell into quarters.
 
+part proofs/grid
+
 import math { tau }
 import ./position { LatitudeE7, LongitudeE7, Position, full_turn, half_turn }
 

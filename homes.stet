@@ -1,0 +1,177 @@
+// The plain meaning of a map, which only claims use. It's a list of homes, from which any cell's
+// totals are added up from scratch.
+
+import ./cell { Cell, Listing, Totals, totals_of, xor_of_numbers }
+import ./grid { CellKey, Zoom, ancestor, ancestors_compose, contains, level, levels_are_zooms }
+import ./locate { locate }
+import ./position { Position }
+
+pub spec data Homes { listings: List<Listing> = [], max_zoom: Zoom }
+
+// The key of a home's cell at a map's last zoom.
+pub spec fn home_key(position: Position, max_zoom: Zoom) -> CellKey {
+  opaque
+
+  claim level(result) == max_zoom by { levels_are_zooms(result, max_zoom) }
+
+  locate(position, max_zoom)
+}
+
+pub inline fn last_key_of(position: Position, max_zoom: Zoom) -> CellKey {
+  claim result == home_key(position, max_zoom) by { unfold home_key(position, max_zoom) }
+
+  locate(position, max_zoom)
+}
+
+pub spec fn Homes.key_of(self, listing: Listing) -> CellKey {
+  home_key(listing.position, @max_zoom)
+}
+
+pub spec fn Homes.inside(self, key: CellKey) -> [Listing] {
+  @listings.filter(listing => contains(key, home_key(listing.position, @max_zoom)))
+}
+
+pub spec fn Homes.totals(self, key: CellKey) -> Totals {
+  opaque
+
+  decreases @listings.size
+  claim result.count >= 0
+  claim if result.count == 0 { result == Totals {} } else { 0 <= level(key) <= @max_zoom }
+
+  last = @listings.last() else return Totals {}
+  rest = @without_last().totals(key)
+  if contains(key, @key_of(last)) { rest.plus(last) } else { rest }
+}
+
+pub spec fn Homes.count(self, key: CellKey) -> Int { @totals(key).count }
+
+pub spec fn Homes.plus(self, listing: Listing) -> Homes {
+  opaque
+
+  claim result.max_zoom == @max_zoom
+
+  Homes { ..self, listings: @listings + [listing] }
+}
+
+pub spec fn Homes.minus(self, listing: Listing) -> Homes {
+  opaque
+
+  claim result.max_zoom == @max_zoom
+
+  at = @listings.find(listing) else return self
+  Homes { ..self, listings: @listings.without(at) }
+}
+
+spec fn Homes.without_last(self) -> Homes {
+  Homes { ..self, listings: @listings[..max(@listings.size - 1, 0)] }
+}
+
+// Whether each cell's totals are those of the other homes and this listing.
+pub spec fn Homes.is_one_more_than(self, fewer: Homes, listing: Listing) -> Bool {
+  @max_zoom == fewer.max_zoom and every key: CellKey {
+    @totals(key)
+      == if contains(key, @key_of(listing)) {
+        fewer.totals(key).plus(listing)
+      } else {
+        fewer.totals(key)
+      }
+  }
+}
+
+pub proof fn a_home_is_added(homes: Homes, listing: Listing) {
+  claim homes.plus(listing).is_one_more_than(homes, listing)
+
+  prove identical(homes.plus(listing).without_last(), homes)
+}
+
+pub proof fn a_home_is_taken_away(homes: Homes, listing: Listing) {
+  require homes.listings.has(listing)
+  claim homes.is_one_more_than(homes.minus(listing), listing)
+
+  if homes.listings.find(listing) is some(at) {
+    fewer = homes.minus(listing)
+    prove identical(fewer, Homes { ..homes, listings: homes.listings.without(at) })
+    prove every key: CellKey {
+      homes.totals(key)
+        == if contains(key, homes.key_of(listing)) {
+          fewer.totals(key).plus(listing)
+        } else {
+          fewer.totals(key)
+        }
+    } by {
+      any_home_can_be_last(homes, at, key)
+    }
+  }
+}
+
+proof fn any_home_can_be_last(homes: Homes, at: Int, key: CellKey) {
+  require 0 <= at < homes.listings.size
+
+  spec fewer = Homes { ..homes, listings: homes.listings.without(at) }
+  claim homes.totals(key)
+    == if contains(key, homes.key_of(homes.listings[at])) {
+      fewer.totals(key).plus(homes.listings[at])
+    } else {
+      fewer.totals(key)
+    }
+
+  decreases homes.listings.size
+
+  if at < homes.listings.size - 1 {
+    any_home_can_be_last(homes.without_last(), at, key)
+    prove identical(fewer.without_last(), Homes {
+      ..homes,
+      listings: homes.without_last().listings.without(at),
+    })
+
+    prove fewer.listings.last() == homes.listings.last()
+    the_order_of_two_homes_is_ignored(
+      fewer.without_last().totals(key),
+      homes.listings[at],
+      homes.listings[homes.listings.size - 1],
+    )
+  } else {
+    prove identical(fewer, homes.without_last())
+  }
+}
+
+proof fn the_order_of_two_homes_is_ignored(totals: Totals, a: Listing, b: Listing) {
+  claim totals.plus(a).plus(b) == totals.plus(b).plus(a)
+}
+
+pub proof fn an_inner_cell_has_no_more(homes: Homes, outer: CellKey, inner: CellKey) {
+  claim if contains(outer, inner) { homes.count(inner) <= homes.count(outer) }
+  decreases homes.listings.size
+
+  if homes.listings.last() is some(last) {
+    an_inner_cell_has_no_more(homes.without_last(), outer, inner)
+    ancestors_compose(homes.key_of(last), level(inner), level(outer))
+  }
+}
+
+// A cell with the totals of one home has that home, and so its inner cells have that one or none.
+pub proof fn a_lone_home_stands_for_the_rest(
+  homes: Homes,
+  outer: CellKey,
+  inner: CellKey,
+  home: Listing,
+) {
+  require homes.totals(outer) == totals_of(home)
+  claim homes.listings.has(home) and contains(outer, homes.key_of(home))
+  claim if contains(outer, inner) {
+    homes.totals(inner)
+      == if contains(inner, homes.key_of(home)) { totals_of(home) } else { Totals {} }
+  }
+
+  decreases homes.listings.size
+
+  if homes.listings.last() is some(last) {
+    ancestors_compose(homes.key_of(last), level(inner), level(outer))
+    if contains(outer, homes.key_of(last)) {
+      an_inner_cell_has_no_more(homes.without_last(), outer, inner)
+      prove last == home
+    } else {
+      a_lone_home_stands_for_the_rest(homes.without_last(), outer, inner, home)
+    }
+  }
+}

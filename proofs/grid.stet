@@ -1,0 +1,95 @@
+// The cells as a tree, which lets other proofs think in parents and not in bits. A cell's parent
+// has its key divided by four.
+
+part of grid
+
+// The zoom that a key is for, or -1 if it isn't a cell's.
+pub spec fn level(key: CellKey) -> Int {
+  opaque
+
+  claim -1 <= result and (result < 0 or key >= 16) and (result == 0) == (16 <= key < 32)
+
+  if key < 64 {
+    return if 16 <= key < 32 { 0 } else { -1 }
+  }
+
+  if level(key / 4) < 0 { -1 } else { level(key / 4) + 1 }
+}
+
+// The cell at a zoom that has this one inside it.
+pub spec fn ancestor(key: CellKey, zoom: Int) -> CellKey {
+  opaque
+
+  claim if 0 <= zoom <= level(key) { level(result) == zoom }
+  claim if zoom == level(key) { result == key }
+
+  if zoom < 0 or level(key) <= zoom { key } else { ancestor(key / 4, zoom) }
+}
+
+pub spec fn contains(outer: CellKey, inner: CellKey) -> Bool {
+  0 <= level(outer) <= level(inner) and ancestor(inner, level(outer)) == outer
+}
+
+pub proof fn a_parent_is_one_zoom_out(key: CellKey) {
+  claim (level(key) > 0) == (level(key / 4) >= 0)
+  claim if level(key) > 0 { level(key / 4) == level(key) - 1 and contains(key / 4, key) }
+}
+
+pub proof fn ancestors_are_parents(key: CellKey, zoom: Int) {
+  claim if 0 < zoom <= level(key) { ancestor(key, zoom) / 4 == ancestor(key, zoom - 1) }
+  decreases key
+
+  if 0 < zoom < level(key) { ancestors_are_parents(key / 4, zoom) }
+}
+
+pub proof fn ancestors_compose(key: CellKey, zoom: Int, outer_zoom: Int) {
+  claim if 0 <= outer_zoom <= zoom <= level(key) {
+    ancestor(ancestor(key, zoom), outer_zoom) == ancestor(key, outer_zoom)
+  }
+
+  decreases key
+
+  if 0 <= zoom < level(key) { ancestors_compose(key / 4, zoom, outer_zoom) }
+}
+
+pub proof fn levels_are_zooms(key: CellKey, zoom: Zoom) {
+  claim (level(key) == zoom) == is_key_at(key, zoom)
+  claim if level(key) == zoom { zoom_of(key) == zoom }
+  decreases zoom
+
+  prove if is_key_at(key, zoom) { key.bit_width() == 2 * zoom + 5 } by bits
+
+  if zoom > 0 {
+    levels_are_zooms(key / 4, zoom - 1)
+    a_parent_is_one_zoom_out(key)
+    prove (key / 4) >> (2 * zoom + 2) == key >> (2 * zoom + 4) by bits
+  }
+}
+
+pub proof fn outer_keys_are_ancestors(key: CellKey, zooms: Zoom) {
+  require zooms <= level(key)
+  claim outer_key(key, zooms) == ancestor(key, level(key) - zooms)
+  decreases zooms
+
+  if zooms > 0 {
+    outer_keys_are_ancestors(key, zooms - 1)
+    ancestors_are_parents(key, level(key) - zooms + 1)
+    prove outer_key(key, zooms) == outer_key(key, zooms - 1) / 4 by bits
+  }
+}
+
+pub proof fn where_paths_part(a: CellKey, b: CellKey, last_zoom: Zoom) {
+  require level(a) == last_zoom, level(b) == last_zoom
+  claim 0 <= zooms_to_meet(a, b)
+  claim every zoom in 0..last_zoom + 1 {
+    (ancestor(a, zoom) == ancestor(b, zoom)) == (zoom <= last_zoom - zooms_to_meet(a, b))
+  } by {
+    outer_keys_are_ancestors(a, last_zoom - zoom)
+    outer_keys_are_ancestors(b, last_zoom - zoom)
+    keys_meet(a, b, last_zoom - zoom)
+  }
+}
+
+proof fn keys_meet(a: CellKey, b: CellKey, zooms: Zoom) {
+  claim (outer_key(a, zooms) == outer_key(b, zooms)) == (zooms >= zooms_to_meet(a, b)) by bits
+}
