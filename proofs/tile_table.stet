@@ -87,6 +87,7 @@ spec fn has_sound_tiles(tiles: HashTable<Tile, 1>) -> Bool {
 // What a tile's bits say about a cell.
 pub proof fn tiles_describe_cells(table: TileTable, key: CellKey) {
   claim (table.stored(key) is not none) == table.has(key)
+  claim if table.is_valid() and table.is_crowded(key) { table.has(key) }
   claim table.is_crowded(key) == has_spot(table.tile_at(tile_of(key)).crowded, spot_of(key))
 }
 
