@@ -50,7 +50,16 @@ pub type ClusterMap {
   // A map with fewer listings than this fits in the cache, and applies each change at once.
   min_size_for_backlog: Size = 20_000,
 }
-  claim @positions.is_valid()
+  claim @positions.is_valid() and @backlog.is_valid(@pyramid) and @pyramid.max_zoom == @max_zoom
+  // The cells, once the backlog is allowed for, are those of just the active listings.
+  claim @backlog.homes().max_zoom == @max_zoom and are_listed(@backlog.homes().listings, @positions)
+
+// Whether the list has each of the table's listings once, and no others.
+spec fn are_listed(listings: [Listing], positions: HashTable<Position, 2>) -> Bool {
+  listings.size == positions.size() and every listing: Listing {
+    listings.count_of(listing) == Int(positions.lookup(listing.number) == listing.position)
+  }
+}
 
 // Makes an empty map with cells at each zoom from 0 to max_zoom. At zoom 20 a cell is under ten
 // meters wide.
@@ -59,7 +68,8 @@ pub fn ClusterMap.new(max_zoom: Zoom = 20) -> ClusterMap {
   claim every number: ListingNumber { result.position_of(number) is none }
 
   positions = HashTable<Position, 2>.new(Position { latitude_e7: 0, longitude_e7: 0 })
-  ClusterMap { max_zoom, positions, pyramid: Pyramid.new(max_zoom), backlog: Backlog.new() }
+  pyramid = Pyramid.new(max_zoom)
+  ClusterMap { max_zoom, positions, backlog: Backlog.new(pyramid), pyramid }
 }
 
 // The number of active listings.
@@ -93,7 +103,13 @@ pub simd fn ClusterMap.add(edit self, number: ListingNumber, position: Position)
   if is_full { fail :full }
 
   @positions.insert(number, position)
-  @submit(Change { listing: Listing { number, position }, is_add: true }, preview)
+  change = Change { listing: Listing { number, position }, is_add: true }
+  @backlog.submit(
+    change,
+    preview,
+    edit @pyramid,
+    can_wait: @positions.size() >= @min_size_for_backlog,
+  )
 }
 
 // Takes a listing off the map and returns where it was, or returns none if it wasn't there.
@@ -106,7 +122,13 @@ pub simd fn ClusterMap.withdraw(edit self, number: ListingNumber) -> Position? {
 
   preview = @prepare_for(number)
   position = try @positions.remove(number)
-  @submit(Change { listing: Listing { number, position }, is_add: false }, preview)
+  change = Change { listing: Listing { number, position }, is_add: false }
+  @backlog.submit(
+    change,
+    preview,
+    edit @pyramid,
+    can_wait: @positions.size() >= @min_size_for_backlog,
+  )
   position
 }
 
@@ -160,10 +182,4 @@ inline fn ClusterMap.is_full(self) -> Bool {
 inline fn ClusterMap.prepare_for(self, number: ListingNumber) -> Preview {
   @positions.prefetch(number, bucket_count: 3)
   @backlog.preview(@pyramid)
-}
-
-inline fn ClusterMap.submit(edit self, change: Change, preview: Preview) {
-  @backlog.advance(preview, edit @pyramid)
-  @backlog.push(change)
-  if @size() < @min_size_for_backlog { @backlog.drain(edit @pyramid) }
 }

@@ -1,8 +1,12 @@
 // Reads the cells as they will be once the backlog has been applied.
 
-import ./backlog { Backlog, max_backlog }
+import ./backlog { Backlog, Change, is_step, max_backlog }
 import ./cell { Cell, ListingNumber, never_splits }
-import ./grid { CellKey, Zoom, deepest_zoom, outer_key, quarter_key, zoom_of }
+import ./grid {
+  CellKey, Zoom, contains, deepest_zoom, level, levels_are_zooms, outer_key,
+  outer_keys_are_ancestors, quarter_key, zoom_of,
+}
+import ./homes { Homes, a_home_is_added, a_home_is_taken_away }
 import ./marker { Marker }
 import ./pyramid { Pyramid }
 import ./query { add_markers }
@@ -16,6 +20,11 @@ pub type Current { pyramid: read Pyramid, backlog: read Backlog }
 
 pub fn Current.new(pyramid: read Pyramid, backlog: read Backlog) -> Current {
   Current { pyramid, backlog }
+}
+
+// Whether the map is in order, and has this cell.
+pub spec fn Current.is_for(self, key: CellKey) -> Bool {
+  @backlog.is_valid(@pyramid) and 0 <= level(key) <= @pyramid.max_zoom
 }
 
 pub fn Current.add_markers(self, window: Window, zoom: Zoom, edit found: List<Marker>) {
@@ -33,6 +42,8 @@ pub fn Current.add_markers(self, window: Window, zoom: Zoom, edit found: List<Ma
 }
 
 pub fn Current.cell(self, key: CellKey) -> Cell {
+  claim if @is_for(key) { result.totals() == @backlog.homes().totals(key) }
+
   var cell = @totals(key)
   cell.splits_at = if cell.count > 1 { @split_zoom(key, cell.count) } else { never_splits }
   cell
@@ -58,14 +69,43 @@ pub fn Current.extra_cell_count(self) -> ExtraCells {
 
 // The cell's `splits_at` may be out of date.
 fn Current.totals(self, key: CellKey) -> Cell {
+  claim if @is_for(key) { result.totals() == @backlog.homes().totals(key) }
+
   var cell = @pyramid.cell(key)
   zooms_out = @pyramid.max_zoom - zoom_of(key)
-  @backlog.for_each(@pyramid.max_zoom, (change, last_key) => {
-    if outer_key(last_key, zooms_out) != key { return }
+  proof if @is_for(key) { levels_are_zooms(key, level(key)) }
+  for at in @backlog.applied..@backlog.pushed {
+    invariant if @is_for(key) {
+      cell.totals() == @backlog.homes_before(at).totals(key)
+        and @backlog.homes_before(at).max_zoom == @pyramid.max_zoom
+    }
+
+    (change, last_key) = @backlog.change_at(at, @pyramid)
+    proof if @is_for(key) {
+      a_step_changes_one_home(@backlog.homes_before(at), change, @backlog.homes_before(at + 1))
+      outer_keys_are_ancestors(last_key, zooms_out)
+    }
+
+    if outer_key(last_key, zooms_out) != key { continue }
     if change.is_add { cell.add(change.listing) } else { cell.remove(change.listing) }
-  })
+  }
 
   cell
+}
+
+proof fn a_step_changes_one_home(before: Homes, change: Change, after: Homes) {
+  require is_step(before, change, after)
+  claim if change.is_add {
+    after.is_one_more_than(before, change.listing)
+  } else {
+    before.is_one_more_than(after, change.listing)
+  }
+
+  if change.is_add {
+    a_home_is_added(before, change.listing)
+  } else {
+    a_home_is_taken_away(before, change.listing)
+  }
 }
 
 // Follows a cell down for as long as one quarter has all of its homes.
@@ -87,14 +127,14 @@ fn Current.split_zoom(self, start: CellKey, count: u32) -> u8 {
 
 // Visits the key that each change in the backlog has at this zoom.
 inline fn Current.for_each_key(self, zoom: Zoom, visit: fn(CellKey)) {
-  @backlog.for_each(@pyramid.max_zoom, (_, key) => visit(outer_key(key, @pyramid.max_zoom - zoom)))
+  @backlog.for_each(@pyramid, (_, key) => visit(outer_key(key, @pyramid.max_zoom - zoom)))
 }
 
 // The numbers of all the homes that could be in a window at max_zoom, each once. Some of them may
 // have been withdrawn or moved.
 pub fn Current.candidates_in(self, window: Window) -> List<ListingNumber> {
   var recent = List<ListingNumber>(), numbers = List<ListingNumber>(), markers = List<Marker>()
-  @backlog.for_each(@pyramid.max_zoom, (change, _) => recent.push_unique(change.listing.number))
+  @backlog.for_each(@pyramid, (change, _) => recent.push_unique(change.listing.number))
   add_markers(@pyramid.cells, window, @pyramid.max_zoom, edit markers)
   for marker in markers {
     match marker {

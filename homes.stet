@@ -48,7 +48,10 @@ pub spec fn Homes.count(self, key: CellKey) -> Int { @totals(key).count }
 pub spec fn Homes.plus(self, listing: Listing) -> Homes {
   opaque
 
-  claim result.max_zoom == @max_zoom
+  claim result.max_zoom == @max_zoom and result.listings.size == @listings.size + 1
+  claim every other: Listing {
+    result.listings.count_of(other) == @listings.count_of(other) + Int(other == listing)
+  }
 
   Homes { ..self, listings: @listings + [listing] }
 }
@@ -57,6 +60,11 @@ pub spec fn Homes.minus(self, listing: Listing) -> Homes {
   opaque
 
   claim result.max_zoom == @max_zoom
+  claim if @listings.has(listing) {
+    result.listings.size == @listings.size - 1 and every other: Listing {
+      result.listings.count_of(other) == @listings.count_of(other) - Int(other == listing)
+    }
+  }
 
   at = @listings.find(listing) else return self
   Homes { ..self, listings: @listings.without(at) }
