@@ -137,9 +137,8 @@ pub simd fn ClusterMap.withdraw(edit self, number: ListingNumber) -> Position? {
 pub fn ClusterMap.markers(self, viewport: Viewport, zoom: Zoom) -> List<Marker> {
   shown_zoom = min(zoom, @max_zoom)
   (main, second) = viewport.windows(shown_zoom)
-  var found = List<Marker>()
-  @current().add_markers(main, shown_zoom, edit found)
-  if second is some(window) { @current().add_markers(window, shown_zoom, edit found) }
+  var found = @current().markers_in(main, shown_zoom)
+  if second is some(window) { found.append(@current().markers_in(window, shown_zoom)) }
   found
 }
 

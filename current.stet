@@ -9,7 +9,7 @@ import ./grid {
 import ./homes { Homes, a_home_is_added, a_home_is_taken_away }
 import ./marker { Marker }
 import ./pyramid { Pyramid }
-import ./query { add_markers }
+import ./query { markers_in }
 import ./window { Window }
 
 pub const max_extra_cells = max_backlog * (deepest_zoom + 1)
@@ -27,8 +27,10 @@ pub spec fn Current.is_for(self, key: CellKey) -> Bool {
   @backlog.is_valid(@pyramid) and 0 <= level(key) <= @pyramid.max_zoom
 }
 
-pub fn Current.add_markers(self, window: Window, zoom: Zoom, edit found: List<Marker>) {
-  add_markers(@pyramid.cells, window, zoom, edit found)
+pub fn Current.markers_in(self, window: Window, zoom: Zoom) -> List<Marker> {
+  proved require @backlog.is_valid(@pyramid)
+
+  var found = markers_in(@pyramid, window, zoom)
   var changed = List<CellKey>()
   @for_each_key(zoom, key => if window.has(key) { changed.push_unique(key) })
   for key in changed {
@@ -39,6 +41,8 @@ pub fn Current.add_markers(self, window: Window, zoom: Zoom, edit found: List<Ma
 
     if Marker.of(@cell(key), key) is some(marker) { found.push(marker) }
   }
+
+  found
 }
 
 pub fn Current.cell(self, key: CellKey) -> Cell {
@@ -133,10 +137,11 @@ inline fn Current.for_each_key(self, zoom: Zoom, visit: fn(CellKey)) {
 // The numbers of all the homes that could be in a window at max_zoom, each once. Some of them may
 // have been withdrawn or moved.
 pub fn Current.candidates_in(self, window: Window) -> List<ListingNumber> {
-  var recent = List<ListingNumber>(), numbers = List<ListingNumber>(), markers = List<Marker>()
+  proved require @backlog.is_valid(@pyramid)
+
+  var recent = List<ListingNumber>(), numbers = List<ListingNumber>()
   @backlog.for_each(@pyramid, (change, _) => recent.push_unique(change.listing.number))
-  add_markers(@pyramid.cells, window, @pyramid.max_zoom, edit markers)
-  for marker in markers {
+  for marker in markers_in(@pyramid, window, @pyramid.max_zoom) {
     match marker {
       :pin(listing) => numbers.push(listing.number)
       :bubble(building) => @pyramid.rosters.add_numbers_in(building.key, edit numbers)

@@ -114,3 +114,11 @@ pub proof fn keys_name_cells(a: Point, a_zoom: Zoom, b: Point, b_zoom: Zoom) {
       and a.x >> (30 - a_zoom) == b.x >> (30 - a_zoom)
       and a.y >> (30 - a_zoom) == b.y >> (30 - a_zoom)) by bits
 }
+
+// Keys at one zoom are in the order of their columns, and of their rows.
+pub proof fn keys_keep_the_order(a: Point, b: Point, zoom: Zoom) {
+  claim (key_at(a, zoom) & column_bits <= key_at(b, zoom) & column_bits)
+    == (a.x >> (30 - zoom) <= b.x >> (30 - zoom)) by bits
+  claim (key_at(a, zoom) & row_bits <= key_at(b, zoom) & row_bits)
+    == (a.y >> (30 - zoom) <= b.y >> (30 - zoom)) by bits
+}

@@ -1,7 +1,8 @@
 // What a query returns for one cell.
 
-import ./cell { Cell, Listing }
-import ./grid { CellKey, Zoom }
+import ./cell { Cell, Listing, Totals, totals_of }
+import ./grid { CellKey, Zoom, ancestor }
+import ./homes { home_key }
 import ./position { Position }
 
 // A cell with one home is a pin, and a cell with several is a bubble.
@@ -19,14 +20,43 @@ pub type Bubble {
   internal key: CellKey,
 }
 
+// A pin has its home's exact number and position. A bubble has its count, and is at its mean.
+internal spec fn Marker.shows(self, totals: Totals) -> Bool {
+  opaque
+
+  claim if result { totals.count > 0 }
+
+  match self {
+    :pin(listing) => totals == totals_of(listing)
+    :bubble(bubble) => totals.count > 1
+      and bubble.count == totals.count
+      and bubble.position.latitude_e7 == totals.latitude_sum.floor_div(totals.count)
+      and bubble.position.longitude_e7 == totals.longitude_sum.floor_div(totals.count)
+  }
+}
+
+// The cell that a marker stands for, at the zoom of the query.
+internal spec fn Marker.cell_key(self, zoom: Int, max_zoom: Zoom) -> CellKey {
+  match self {
+    :pin(listing) => ancestor(home_key(listing.position, max_zoom), zoom)
+    :bubble(bubble) => bubble.key
+  }
+}
+
 // Whether a bubble splits is hard to predict, so it's looked up without a branch.
 const split_zooms: List<Zoom?> = List.filled_by(256, zoom => Zoom.of(zoom))
 
 internal inline fn Bubble.new(cell: Cell, key: CellKey) -> Bubble {
+  claim result.key == key and (cell.count < 2 or Marker.bubble(result).shows(cell.totals()))
+
   Bubble { count: cell.count, position: cell.center(), splits_at: split_zooms[cell.splits_at], key }
 }
 
 internal fn Marker.of(cell: Cell, key: CellKey) -> Marker? {
+  claim (result is none) == (cell.count == 0)
+  claim if result is some(marker) { marker.shows(cell.totals()) }
+  claim if result is some(:bubble(bubble)) { bubble.key == key }
+
   match cell.count {
     0 => none
     1 => :pin(cell.only_listing())

@@ -4,12 +4,24 @@
 // Most of what it reads isn't in the cache. So it goes a whole zoom at a time, and asks for each
 // tile and cell well before it needs it.
 
-import ./grid { CellKey, Zoom, outer_key, quarter_key, zooms_to_meet }
-import ./locate { locate }
+part proofs/query
+
+import ./cell { Listing, totals_of }
+import ./grid {
+  CellKey, Zoom, a_parent_is_one_zoom_out, ancestor, ancestors_are_parents, ancestors_compose,
+  contains, level, levels_are_zooms, outer_key, outer_keys_are_ancestors, quarter_key,
+  where_paths_part, zooms_to_meet,
+}
+import ./homes { Homes, a_lone_home_stands_for_the_rest, last_key_of }
 import ./marker { Bubble, Marker }
-import ./tile { Spots, Tile, TileKey, key_in, siblings_of, tile_of }
-import ./tile_table { TileTable }
-import ./window { Window }
+import ./pyramid { Pyramid, a_tile_has_one_zoom, counts_fall_along_a_path, what_is_stored }
+import ./tile {
+  Spots, Tile, TileKey, bits_are_spots, has_spot, key_in, rank, ranks_count_bits, siblings_of,
+  some_spot_is_first, spot_of, tile_of,
+}
+import ./window {
+  Window, one_cell_has_only_itself, outer_windows_compose, outer_windows_have_outer_cells,
+}
 
 // Enough for a large screen, so that the lists seldom grow.
 const usual_tile_count = 96
@@ -20,117 +32,341 @@ data Sighting { key: TileKey, tile: Tile, in_view: Spots }
 // The tiles that overlap a window, from the outermost zoom that was searched to the window's own.
 data Search { sightings: List<Sighting> = [], outer_count: Size = 0, most_markers: Size = 0 }
 
-pub simd fn add_markers(cells: TileTable, window: Window, zoom: Zoom, edit found: List<Marker>) {
-  Search { sightings, outer_count, most_markers } = search(cells, window, zoom)
-  found.reserve(most_markers)
-
-  // A home that's alone further out is alone here too, but its smaller cell may be out of view.
-  for_each_cell(sightings[..outer_count], :pins, (_, place) => {
-    listing = cells.cell(place).only_listing()
-    if window.has(locate(listing.position, zoom)) { found.push(:pin(listing)) }
-  })
-
-  // With the pins first, a caller's match on each marker is easy to predict.
-  for_each_cell(sightings[outer_count..], :pins, (_, place) => {
-    found.push(:pin(cells.cell(place).only_listing()))
-  })
-
-  for_each_cell(sightings[outer_count..], :bubbles, (key, place) => {
-    found.push(:bubble(Bubble(cells.cell(place), key)))
-  })
+// How many of the markers stand for a cell.
+pub spec fn tally(markers: [Marker], key: CellKey, zoom: Int, max_zoom: Zoom) -> Int {
+  markers.count(marker => marker.cell_key(zoom, max_zoom) == key)
 }
 
-inline fn search(cells: TileTable, window: Window, zoom: Zoom) -> Search {
-  first_zoom = first_zoom_to_search(cells, window, zoom)
+// Whether a cell should have a marker.
+pub spec fn is_wanted(key: CellKey, homes: Homes, window: Window, zoom: Int) -> Bool {
+  level(key) == zoom and window.has(key) and homes.count(key) > 0
+}
+
+pub spec fn show_their_cells(markers: [Marker], homes: Homes, zoom: Int) -> Bool {
+  every marker in markers {
+    marker.shows(homes.totals(marker.cell_key(zoom, homes.max_zoom)))
+  }
+}
+
+// Each occupied cell in the window has one marker, which shows its totals, and there are no others.
+pub spec fn are_the_markers(markers: [Marker], homes: Homes, window: Window, zoom: Int) -> Bool {
+  show_their_cells(markers, homes, zoom) and every key: CellKey {
+    tally(markers, key, zoom, homes.max_zoom) == Int(is_wanted(key, homes, window, zoom))
+  }
+}
+
+pub simd fn markers_in(pyramid: Pyramid, window: Window, zoom: Zoom) -> List<Marker> {
+  require window.is_at(zoom), zoom <= pyramid.max_zoom
+  proved require pyramid.is_valid()
+  claim are_the_markers(result, pyramid.homes, window, zoom)
+
+  spec query = Query { pyramid, window, zoom }
+  proof a_query_is_sound(query)
+  Search { sightings, outer_count, most_markers } = search(pyramid, window, zoom)
+  var found = List<Marker>()
+  found.reserve(most_markers)
+
+  // With the pins first, a caller's match on each marker is easy to predict.
+  add_markers(pyramid, window, zoom, sightings[..outer_count], :outer_pins, edit found)
+  add_markers(pyramid, window, zoom, sightings[outer_count..], :pins, edit found)
+  add_markers(pyramid, window, zoom, sightings[outer_count..], :bubbles, edit found)
+  proof each_source_is_visited_once(query, sightings[..outer_count], sightings[outer_count..])
+  found
+}
+
+inline fn search(pyramid: Pyramid, window: Window, zoom: Zoom) -> Search {
+  spec query = Query { pyramid, window, zoom }
+  proved require query.is_sound()
+  claim result.outer_count <= result.sightings.size
+  claim query.has_found(
+    result.sightings[..result.outer_count],
+    result.sightings[result.outer_count..],
+    zoom,
+  )
+
+  first_zoom = first_zoom_to_search(pyramid, window, zoom)
   var found = Search {}, keys = List<TileKey>()
   found.sightings.reserve(usual_tile_count)
   keys.reserve(usual_tile_count)
   keys.push(tile_of(outer_key(window.first, zoom - first_zoom)))
-  for tile_zoom in first_zoom..=zoom {
-    outer_window = window.outer(zoom - tile_zoom)
-    found.outer_count = found.sightings.size
-    for key in keys {
-      tile = cells.tile(key)
-      in_view = tile.occupied & outer_window.spots_in(key)
-      found.sightings.push(Sighting { key, tile, in_view })
-    }
+  proof the_first_tile_is_enough(query, first_zoom, keys)
+  for tile_zoom in first_zoom..zoom {
+    invariant query.is_ready(found.sightings, keys, tile_zoom)
 
-    if tile_zoom < zoom {
-      find_inner_tiles(found.sightings[found.outer_count..], edit keys)
-      for key in keys { cells.prefetch_tile(key) }
-    }
-
-    for sighting in found.sightings[found.outer_count..] {
-      shown = if tile_zoom < zoom { sighting.spots(:pins) } else { sighting.in_view }
-      found.most_markers += shown.count_ones()
-      cells.prefetch_cells(sighting.tile, shown)
-    }
+    found.sight(pyramid, window, zoom, keys, tile_zoom)
+    spec (outer, inner) =
+      (found.sightings[..found.outer_count], found.sightings[found.outer_count..])
+    find_inner_tiles(found.sightings[found.outer_count..], edit keys)
+    proof the_search_goes_in(query, outer, inner, keys, tile_zoom)
+    prove found.sightings == outer + inner
+    for key in keys { pyramid.cells.prefetch_tile(key) }
+    found.most_markers += prefetch(pyramid, found.sightings[found.outer_count..], only_pins: true)
   }
 
+  found.sight(pyramid, window, zoom, keys, zoom)
+  found.most_markers += prefetch(pyramid, found.sightings[found.outer_count..], only_pins: false)
   found
 }
 
-type Kind = pins | bubbles
+// Looks up the tiles of the next zoom.
+inline fn Search.sight(
+  edit self,
+  pyramid: Pyramid,
+  window: Window,
+  zoom: Zoom,
+  keys: [TileKey],
+  tile_zoom: Zoom,
+) {
+  spec query = Query { pyramid, window, zoom }
+  proved require query.is_sound() and query.is_ready(@sightings, keys, tile_zoom)
+  claim @outer_count <= @sightings.size
+  claim query.has_found(@sightings[..@outer_count], @sightings[@outer_count..], tile_zoom)
+
+  spec outer = @sightings
+  outer_window = window.outer(zoom - tile_zoom)
+  @outer_count = @sightings.size
+  for at, key in keys {
+    invariant @sightings.size == outer.size + at and @sightings[..outer.size] == outer
+    invariant every done in 0..at {
+      @sightings[outer.size + done].key == keys[done]
+        and query.is_accurate(@sightings[outer.size + done], tile_zoom)
+    }
+
+    tile = pyramid.cells.tile(key)
+    spots = outer_window.spots_in(key)
+    sighting = Sighting { key, tile, in_view: tile.occupied & spots }
+    proof a_sighting_is_accurate(query, sighting, spots, tile_zoom)
+    @sightings.push(sighting)
+  }
+
+  proof the_tiles_are_sighted(query, outer, @sightings[outer.size..], keys, tile_zoom)
+}
+
+// Starts to fetch the cells that will be read, and returns how many there are.
+inline fn prefetch(pyramid: Pyramid, sightings: [Sighting], only_pins: Bool) -> Size {
+  var count: Size = 0
+  for sighting in sightings {
+    shown = if only_pins { sighting.spots(:pins) } else { sighting.in_view }
+    count += shown.count_ones()
+    pyramid.cells.prefetch_cells(sighting.tile, shown)
+  }
+
+  count
+}
+
+// An outer pin is a home that's alone further out than the query's zoom.
+type Kind = outer_pins | pins | bubbles
 
 inline fn Sighting.spots(self, kind: Kind) -> Spots {
+  claim every spot in 0..16 { has_spot(result, spot) == @has(kind, spot) } by {
+    bits_are_spots(@in_view, @tile.crowded)
+  }
+
   match kind {
-    :pins => @in_view & ~@tile.crowded
+    :outer_pins | :pins => @in_view & ~@tile.crowded
     :bubbles => @in_view & @tile.crowded
   }
 }
 
 // Each quarter of a tile is a whole tile at the next zoom, which is needed if it has a bubble.
 inline fn find_inner_tiles(sightings: [Sighting], edit keys: List<TileKey>) {
+  claim if are_in_order(sightings) { are_inner_tiles(keys, sightings, sightings.size, 0) }
+
   keys.grow_to(4 * sightings.size, 0)
   var count = 0
-  for sighting in sightings {
+  for at, sighting in sightings {
+    invariant 0 <= count <= keys.size
+    invariant if are_in_order(sightings) { are_inner_tiles(keys[..count], sightings, at, 0) }
+
     for quarter in 0..4 {
+      invariant 0 <= count <= keys.size
+      invariant if are_in_order(sightings) {
+        are_inner_tiles(keys[..count], sightings, at, quarter)
+      }
+
+      spec before = keys[..count]
       keys[count] = quarter_key(sighting.key, quarter)
-      count += Int((sighting.spots(:bubbles) >> (4 * quarter)) & 0b1111 != 0)
+      prove keys[count] == 4 * sighting.key + quarter
+      count += Int(sighting.has_bubble_in(quarter))
+      proof if are_in_order(sightings) {
+        one_more_quarter(keys[..count], before, sightings, at, quarter)
+      }
     }
+
+    proof one_more_tile(keys[..count], sightings, at)
   }
 
   keys.truncate(count)
 }
 
-// Visits the key and place of each cell of a kind. A loop for each tile would be mispredicted as it
-// ended, so this lists the cells of 16 tiles first, as a byte each, and then visits them all.
-inline fn for_each_cell(sightings: [Sighting], kind: Kind, visit: fn(CellKey, Int)) {
-  var listed = [u8(0); 16 * 16 + 8]
-  for group in sightings.chunks(16) {
-    var count = 0
-    for at, sighting in group {
-      for half in 0..2 {
-        bits = u8.wrap(sighting.spots(kind) >> (8 * half))
-        listed.store_le64(count, set_bits[bits] | (u64(16 * at + 8 * half) * 0x0101_0101_0101_0101))
-        count += bits.count_ones()
+inline fn Sighting.has_bubble_in(self, quarter: Int) -> Bool {
+  require 0 <= quarter < 4
+  claim result == @needs(quarter)
+
+  bubbles = @spots(:bubbles)
+  proof a_quarter_is_four_spots(bubbles, quarter)
+  (bubbles >> (4 * quarter)) & 0b1111 != 0
+}
+
+type Listed = [u8; 16 * 16 + 8]
+
+// Adds the markers of the cells of a kind. A loop for each tile would be mispredicted as it ended,
+// so this lists the cells of 16 tiles first, as a byte each, and then visits them all.
+inline fn add_markers(
+  pyramid: Pyramid,
+  window: Window,
+  zoom: Zoom,
+  sightings: [Sighting],
+  kind: Kind,
+  edit found: List<Marker>,
+) {
+  spec query = Query { pyramid, window, zoom }
+  proved require query.is_sound()
+    and query.suits(sightings, kind)
+    and show_their_cells(found, pyramid.homes, zoom)
+  claim show_their_cells(found, pyramid.homes, zoom)
+    and query.has_added(found, old found, sightings, kind)
+
+  var listed: Listed = [u8(0); 16 * 16 + 8], done = 0
+  while done < sightings.size {
+    invariant 0 <= done <= sightings.size and show_their_cells(found, pyramid.homes, zoom)
+    invariant query.has_added(found, old found, sightings[..done], kind)
+
+    group = sightings[done..min(done + 16, sightings.size)]
+    count = list_cells(group, kind, edit listed)
+    bytes = listed[..count]
+    spec before = found
+    proof bytes_name_the_cells(group, kind, 16 * group.size)
+    for at, byte in bytes {
+      invariant show_their_cells(found, pyramid.homes, zoom)
+      invariant every key: CellKey {
+        query.tally(found, key)
+          == query.tally(before, key)
+            + if query.wants(key) { hits(bytes[..at], group, query.source(key)) } else { 0 }
       }
+
+      prove bytes[..at + 1] == bytes[..at] + [byte]
+      add_marker(pyramid, window, zoom, group[byte >> 4], byte & 15, kind, edit found)
     }
 
-    for byte in listed[..count] {
-      Sighting { key, tile, .. } = group[byte >> 4]
-      visit(key_in(key, byte & 15), tile.place_of(byte & 15))
+    prove sightings[..done + group.size] == sightings[..done] + group
+      and group[..group.size] == group
+    done += group.size
+  }
+}
+
+// A byte has a cell's tile in its high half, and its spot in its low half. Returns how many there
+// are.
+inline fn list_cells(group: [Sighting], kind: Kind, edit listed: Listed) -> Int {
+  proved require group.size <= 16
+  claim 0 <= result <= 256 and listed[..result] == bytes_before(group, kind, 16 * group.size)
+
+  var count = 0
+  for at, sighting in group {
+    invariant 0 <= count <= 16 * at and listed[..count] == bytes_before(group, kind, 16 * at)
+
+    for half in 0..2 {
+      invariant 0 <= count <= 16 * at + 8 * half
+        and listed[..count] == bytes_before(group, kind, 16 * at + 8 * half)
+
+      spots = sighting.spots(kind)
+      bits = u8.wrap(spots >> (8 * half))
+      word = set_bits[bits] | (u64(16 * at + 8 * half) * 0x0101_0101_0101_0101)
+      listed.store_le64(count, word)
+      proof {
+        a_word_lists_its_bits(spots, at, half)
+        a_half_is_listed(listed[..], count, group, kind, 16 * at + 8 * half, u16(bits), word, 8)
+      }
+
+      count += bits.count_ones()
+    }
+  }
+
+  count
+}
+
+inline fn add_marker(
+  pyramid: Pyramid,
+  window: Window,
+  zoom: Zoom,
+  sighting: Sighting,
+  spot: Int,
+  kind: Kind,
+  edit found: List<Marker>,
+) {
+  spec query = Query { pyramid, window, zoom }
+  proved require query.is_sound()
+    and query.suits_one(sighting, kind)
+    and 0 <= spot < 16
+    and sighting.has(kind, spot)
+  proved require show_their_cells(found, pyramid.homes, zoom)
+  claim show_their_cells(found, pyramid.homes, zoom)
+  claim every key: CellKey {
+    query.tally(found, key)
+      == query.tally(old found, key)
+        + Int(query.wants(key) and query.source(key) == 16 * sighting.key + spot)
+  }
+
+  key = key_in(sighting.key, spot)
+  proof a_sighted_cell(query, sighting, spot, kind, key)
+  cell = pyramid.cells.cell(sighting.tile.place_of(spot))
+  prove cell.totals() == pyramid.homes.totals(key)
+  match kind {
+    // A home that's alone further out is alone here too, but its smaller cell may be out of view.
+    :outer_pins => {
+      listing = cell.only_listing()
+      last_key = last_key_of(listing.position, pyramid.max_zoom)
+      proof {
+        outer_keys_are_ancestors(last_key, pyramid.max_zoom - zoom)
+        a_pin_is_one_source(query, key, listing)
+      }
+
+      if window.has(outer_key(last_key, pyramid.max_zoom - zoom)) { found.push(:pin(listing)) }
+    }
+    :pins => {
+      listing = cell.only_listing()
+      proof a_pin_is_one_source(query, key, listing)
+      found.push(:pin(listing))
+    }
+    :bubbles => {
+      proof a_bubble_is_its_own_source(query, key)
+      found.push(:bubble(Bubble(cell, key)))
     }
   }
 }
 
 // For each byte, the numbers of its set bits, a byte each from the lowest up.
-const set_bits: List<u64> = List.filled_by(256, byte => {
+const set_bits: List<u64> = List.filled_by(256, byte => set_bits_of(byte))
+
+fn set_bits_of(byte: Int) -> u64 {
   var numbers: u64 = 0
   for bit in reverse 0..8 {
     if (byte >> bit) & 1 == 1 { numbers = (numbers << 8) | u64(bit) }
   }
 
   numbers
-})
+}
 
 // The deepest zoom at which the window is within the quarters of one crowded cell. No home in the
 // window is stored further out than that.
-inline fn first_zoom_to_search(cells: TileTable, window: Window, zoom: Zoom) -> Zoom {
+inline fn first_zoom_to_search(pyramid: Pyramid, window: Window, zoom: Zoom) -> Zoom {
+  spec query = Query { pyramid, window, zoom }
+  proved require query.is_sound()
+  claim query.can_start_at(result)
+
   deepest = min(zoom + 1 - zooms_to_meet(window.first, window.last), zoom)
   for first_zoom in reverse 1..deepest + 1 {
     key = outer_key(window.first, zoom - first_zoom)
-    if cells.tile(tile_of(key)).occupied & siblings_of(key) != 0 { return first_zoom }
+    tile = pyramid.cells.tile(tile_of(key))
+    if tile.occupied & siblings_of(key) != 0 {
+      proof {
+        outer_keys_are_ancestors(window.first, zoom - first_zoom)
+        a_stored_quarter_shows_a_crowd(pyramid, key)
+        a_crowd_around_the_window(query, first_zoom)
+      }
+
+      return first_zoom
+    }
   }
 
   0

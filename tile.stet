@@ -25,7 +25,11 @@ pub inline fn spot_of(key: CellKey) -> Spot {
   Int(key & 15)
 }
 
-pub inline fn key_in(tile: TileKey, spot: Spot) -> CellKey { (tile << 4) | u64(spot) }
+pub inline fn key_in(tile: TileKey, spot: Spot) -> CellKey {
+  claim result == 16 * tile + spot
+
+  (tile << 4) | u64(spot)
+}
 
 pub inline fn spot_bit(key: CellKey) -> Spots {
   claim every spot in 0..16 { has_spot(result, spot) == (spot == spot_of(key)) } by bits

@@ -1,7 +1,9 @@
 // A rectangle of cells at one zoom.
 
+part proofs/window
+
 import ./grid { CellKey, Zoom, column_bits, outer_key, row_bits }
-import ./tile { Spots, TileKey, spot_of }
+import ./tile { Spot, Spots, TileKey, has_spot, key_in, spot_of }
 
 // The keys of its north-west and south-east cells.
 pub data Window { first: CellKey, last: CellKey }
@@ -16,6 +18,11 @@ pub inline fn Window.outer(self, zooms: Zoom) -> Window {
   Window { first: outer_key(@first, zooms), last: outer_key(@last, zooms) }
 }
 
+// Whether it's at this zoom, and its corners are the right way round.
+pub inline fn Window.is_at(self, zoom: Zoom) -> Bool {
+  @first >> (2 * zoom + 4) == 1 and @last >> (2 * zoom + 4) == 1 and @has(@first)
+}
+
 // The key has to be for this window's zoom. Columns compare the same way with their bits spread
 // out, and so do rows.
 pub inline fn Window.has(self, key: CellKey) -> Bool {
@@ -28,6 +35,10 @@ pub inline fn Window.has(self, key: CellKey) -> Bool {
 
 // The spots of a tile that are in the window. The tile has to overlap it.
 pub inline fn Window.spots_in(self, tile: TileKey) -> Spots {
+  claim every spot in 0..16 {
+    if @outer(2).has(tile) and tile < 1 << 60 { has_spot(result, spot) == @has(key_in(tile, spot)) }
+  } by bits
+
   from_first = (@first >> 4) ^ tile
   from_last = (@last >> 4) ^ tile
   unless_differing(from_first & column_bits, spots_east_from[spot_of(@first)])

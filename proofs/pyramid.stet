@@ -124,7 +124,7 @@ proof fn crowds_are_stored(homes: Homes, key: CellKey) {
   an_inner_cell_has_no_more(homes, key / 4, key)
 }
 
-proof fn counts_fall_along_a_path(homes: Homes, last_key: CellKey, outer_zoom: Int, zoom: Int) {
+pub proof fn counts_fall_along_a_path(homes: Homes, last_key: CellKey, outer_zoom: Int, zoom: Int) {
   claim if 0 <= outer_zoom <= zoom <= level(last_key) {
     homes.count(ancestor(last_key, zoom)) <= homes.count(ancestor(last_key, outer_zoom))
   }
@@ -475,7 +475,7 @@ spec fn keeps_tiles_off_path(
   }
 }
 
-proof fn a_tile_has_one_zoom(a: CellKey, b: CellKey) {
+pub proof fn a_tile_has_one_zoom(a: CellKey, b: CellKey) {
   require tile_of(a) == tile_of(b)
   claim level(a) == level(b)
   decreases a
@@ -540,4 +540,21 @@ proof fn the_nearest_stored_cell(homes: Homes, key: CellKey, zoom: Int) {
   unfold expected(homes, ancestor(key, zoom + 1))
   an_inner_cell_has_no_more(homes, ancestor(key, zoom + 1), key)
   an_inner_cell_has_no_more(homes, outer, key)
+}
+
+// All that a reader of the table needs to know about a cell.
+pub proof fn what_is_stored(pyramid: Pyramid, key: CellKey) {
+  spec (cells, homes) = (pyramid.cells, pyramid.homes)
+
+  require pyramid.is_valid()
+
+  claim cells.has(key) == (homes.count(key) > 0 and (level(key) == 0 or homes.count(key / 4) > 1))
+  claim has_spot(cells.tile_at(tile_of(key)).crowded, spot_of(key)) == (homes.count(key) > 1)
+  claim if cells.has(key) {
+    cells.stored(key) is some(cell) and cell.totals() == homes.totals(key)
+  }
+
+  tiles_describe_cells(cells, key)
+  crowds_are_stored(homes, key)
+  unfold expected(homes, key)
 }

@@ -102,3 +102,7 @@ pub proof fn the_first_spot(spots: Spots, first: Int) {
   require has_spot(spots, first), every spot in 0..16 { spot >= first or not has_spot(spots, spot) }
   claim spots.trailing_zeros() == first by bits
 }
+
+pub proof fn some_spot_is_first(spots: Spots) {
+  claim if spots != 0 { has_spot(spots, spots.trailing_zeros()) } by bits
+}
