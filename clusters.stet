@@ -5,14 +5,16 @@ pub module
 import ./backlog { Backlog, Change, Preview }
 import ./cell { max_listings }
 import ./current { Current, max_extra_cells }
-import ./grid { zoom_of }
+import ./grid { CellKey, level, zoom_of }
 import ./hash_table { HashTable }
+import ./homes { Homes }
 import ./locate { locate }
 import ./marker
 import ./position
 import ./pyramid { Pyramid }
+import ./query { show_their_cells, tally }
 import ./tile_table { max_cells }
-import ./viewport
+import ./viewport { windows_are_apart }
 import ./window { Window }
 
 pub type Position = position.Position
@@ -61,6 +63,27 @@ spec fn are_listed(listings: [Listing], positions: HashTable<Position, 2>) -> Bo
   }
 }
 
+// The active listings, as a plain list.
+internal spec fn ClusterMap.homes(self) -> Homes {
+  claim result.max_zoom == @max_zoom and are_listed(result.listings, @positions)
+
+  @backlog.homes()
+}
+
+// Each occupied cell in the viewport has one marker, which shows the totals of the active listings
+// that are inside it, and there are no other markers.
+internal spec fn are_markers_of(
+  markers: [Marker],
+  homes: Homes,
+  viewport: Viewport,
+  zoom: Zoom,
+) -> Bool {
+  show_their_cells(markers, homes, zoom) and every key: CellKey {
+    tally(markers, key, zoom, homes.max_zoom)
+      == Int(level(key) == zoom and homes.count(key) > 0 and viewport.windows_with(key, zoom) > 0)
+  }
+}
+
 // Makes an empty map with cells at each zoom from 0 to max_zoom. At zoom 20 a cell is under ten
 // meters wide.
 pub fn ClusterMap.new(max_zoom: Zoom = 20) -> ClusterMap {
@@ -93,6 +116,10 @@ pub simd fn ClusterMap.add(edit self, number: ListingNumber, position: Position)
   claim succeeds == ((old self).position_of(number) is none and has_room)
   claim if fails { identical(self, old self) } else { @position_of(number) == position }
   claim if succeeds { @size() == (old self).size() + 1 }
+  claim if succeeds {
+    identical(@homes(), (old self).homes().plus(Listing { number, position }))
+  }
+
   claim every other: ListingNumber {
     other == number or @position_of(other) == (old self).position_of(other)
   }
@@ -116,6 +143,10 @@ pub simd fn ClusterMap.add(edit self, number: ListingNumber, position: Position)
 pub simd fn ClusterMap.withdraw(edit self, number: ListingNumber) -> Position? {
   claim result == (old self).position_of(number) and @position_of(number) is none
   claim if result is none { identical(self, old self) } else { @size() == (old self).size() - 1 }
+  claim if result is some(position) {
+    identical(@homes(), (old self).homes().minus(Listing { number, position }))
+  }
+
   claim every other: ListingNumber {
     other == number or @position_of(other) == (old self).position_of(other)
   }
@@ -135,7 +166,10 @@ pub simd fn ClusterMap.withdraw(edit self, number: ListingNumber) -> Position? {
 // Returns a marker for each occupied cell that the viewport overlaps, in no particular order.
 // Beyond max_zoom, the markers are those of max_zoom.
 pub fn ClusterMap.markers(self, viewport: Viewport, zoom: Zoom) -> List<Marker> {
+  claim are_markers_of(result, @homes(), viewport, min(zoom, @max_zoom))
+
   shown_zoom = min(zoom, @max_zoom)
+  proof windows_are_apart(viewport, shown_zoom)
   (main, second) = viewport.windows(shown_zoom)
   var found = @current().markers_in(main, shown_zoom)
   if second is some(window) { found.append(@current().markers_in(window, shown_zoom)) }

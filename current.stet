@@ -1,15 +1,17 @@
 // Reads the cells as they will be once the backlog has been applied.
 
+part proofs/current
+
 import ./backlog { Backlog, Change, is_step, max_backlog }
 import ./cell { Cell, ListingNumber, never_splits }
 import ./grid {
   CellKey, Zoom, contains, deepest_zoom, level, levels_are_zooms, outer_key,
   outer_keys_are_ancestors, quarter_key, zoom_of,
 }
-import ./homes { Homes, a_home_is_added, a_home_is_taken_away }
+import ./homes { Homes, a_home_is_added, a_home_is_taken_away, a_lone_home_stands_for_the_rest }
 import ./marker { Marker }
 import ./pyramid { Pyramid }
-import ./query { markers_in }
+import ./query { are_the_markers, is_wanted, markers_in, tally }
 import ./window { Window }
 
 pub const max_extra_cells = max_backlog * (deepest_zoom + 1)
@@ -28,21 +30,83 @@ pub spec fn Current.is_for(self, key: CellKey) -> Bool {
 }
 
 pub fn Current.markers_in(self, window: Window, zoom: Zoom) -> List<Marker> {
-  proved require @backlog.is_valid(@pyramid)
+  proved require @backlog.is_valid(@pyramid) and @backlog.homes().max_zoom == @pyramid.max_zoom
+  claim are_the_markers(result, @backlog.homes(), window, zoom)
 
   var found = markers_in(@pyramid, window, zoom)
-  var changed = List<CellKey>()
-  @for_each_key(zoom, key => if window.has(key) { changed.push_unique(key) })
-  for key in changed {
-    stored = @pyramid.cell(key)
-    if Marker.of(stored, key) is some(outdated) {
-      found.swap_remove(found.find(outdated) else panic("a cell in the window has a marker"))
-    }
+  changed = @changed_keys(window, zoom)
+  for at, key in changed {
+    invariant are_updated(found, @pyramid.homes, @backlog.homes(), changed[..at], window, zoom)
 
-    if Marker.of(@cell(key), key) is some(marker) { found.push(marker) }
+    prove changed[..at + 1] == changed[..at] + [key] and not changed[..at].has(key)
+    @update_marker(key, edit found, proof_only(changed[..at]), proof_only(window), proof_only(zoom))
   }
 
+  prove changed[..changed.size] == changed
   found
+}
+
+// The cells in a window that the backlog will change.
+inline fn Current.changed_keys(self, window: Window, zoom: Zoom) -> List<CellKey> {
+  proved require @backlog.is_valid(@pyramid) and zoom <= @pyramid.max_zoom
+  claim are_the_changed_keys(result, @pyramid.homes, @backlog.homes(), window, zoom)
+
+  var changed = List<CellKey>()
+  for at in @backlog.applied..@backlog.pushed {
+    invariant @backlog.homes_before(at).max_zoom == @pyramid.max_zoom
+    invariant are_the_changed_keys(changed, @pyramid.homes, @backlog.homes_before(at), window, zoom)
+
+    (change, last_key) = @backlog.change_at(at, @pyramid)
+    proof {
+      a_step_changes_one_home(@backlog.homes_before(at), change, @backlog.homes_before(at + 1))
+      outer_keys_are_ancestors(last_key, @pyramid.max_zoom - zoom)
+    }
+
+    key = outer_key(last_key, @pyramid.max_zoom - zoom)
+    if window.has(key) { changed.push_unique(key) }
+  }
+
+  changed
+}
+
+inline fn Current.update_marker(
+  self,
+  key: CellKey,
+  edit found: List<Marker>,
+  done: ProofOnly<List<CellKey>>,
+  window: ProofOnly<Window>,
+  zoom: ProofOnly<Zoom>,
+) {
+  spec before = @pyramid.homes
+  spec now = @backlog.homes()
+  proved require @is_for(key)
+    and now.max_zoom == before.max_zoom
+    and level(key) == zoom
+    and window.has(key)
+    and not done.has(key)
+  proved require are_updated(found, before, now, done, window, zoom)
+  claim are_updated(found, before, now, done + [key], window, zoom)
+
+  spec earlier = found
+  if Marker.of(@pyramid.cell(key), key) is some(outdated) {
+    proof a_marker_is_for_its_cell(outdated, before, key)
+    at = found.find(outdated) else panic("a cell in the window has a marker")
+    found.swap_remove(at)
+  }
+
+  prove every other: CellKey {
+    tally(found, other, zoom, now.max_zoom)
+      == if other == key { 0 } else { tally(earlier, other, zoom, now.max_zoom) }
+  }
+
+  prove every marker in found {
+    earlier.has(marker) and marker.cell_key(zoom, now.max_zoom) != key
+  }
+
+  if Marker.of(@cell(key), key) is some(marker) {
+    proof a_marker_is_for_its_cell(marker, now, key)
+    found.push(marker)
+  }
 }
 
 pub fn Current.cell(self, key: CellKey) -> Cell {
@@ -56,7 +120,7 @@ pub fn Current.cell(self, key: CellKey) -> Cell {
 // How many more occupied cells there are than the pyramid counts.
 pub fn Current.extra_cell_count(self) -> ExtraCells {
   var extra = 0, changed = List<CellKey>()
-  @for_each_key(@pyramid.max_zoom, key => changed.push_unique(key))
+  @backlog.for_each(@pyramid, (_, key) => changed.push_unique(key))
   while not changed.is_empty() {
     var parents = List<CellKey>()
     for key in changed {
@@ -97,21 +161,6 @@ fn Current.totals(self, key: CellKey) -> Cell {
   cell
 }
 
-proof fn a_step_changes_one_home(before: Homes, change: Change, after: Homes) {
-  require is_step(before, change, after)
-  claim if change.is_add {
-    after.is_one_more_than(before, change.listing)
-  } else {
-    before.is_one_more_than(after, change.listing)
-  }
-
-  if change.is_add {
-    a_home_is_added(before, change.listing)
-  } else {
-    a_home_is_taken_away(before, change.listing)
-  }
-}
-
 // Follows a cell down for as long as one quarter has all of its homes.
 fn Current.split_zoom(self, start: CellKey, count: u32) -> u8 {
   var key = start
@@ -127,11 +176,6 @@ fn Current.split_zoom(self, start: CellKey, count: u32) -> u8 {
   }
 
   never_splits
-}
-
-// Visits the key that each change in the backlog has at this zoom.
-inline fn Current.for_each_key(self, zoom: Zoom, visit: fn(CellKey)) {
-  @backlog.for_each(@pyramid, (_, key) => visit(outer_key(key, @pyramid.max_zoom - zoom)))
 }
 
 // The numbers of all the homes that could be in a window at max_zoom, each once. Some of them may

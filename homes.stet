@@ -1,7 +1,7 @@
 // The plain meaning of a map, which only claims use. It's a list of homes, from which any cell's
 // totals are added up from scratch.
 
-import ./cell { Cell, Listing, Totals, totals_of, xor_of_numbers }
+import ./cell { Listing, Totals, totals_of }
 import ./grid { CellKey, Zoom, ancestor, ancestors_compose, contains, level, levels_are_zooms }
 import ./locate { locate }
 import ./position { Position }
@@ -25,10 +25,6 @@ pub inline fn last_key_of(position: Position, max_zoom: Zoom) -> CellKey {
 
 pub spec fn Homes.key_of(self, listing: Listing) -> CellKey {
   home_key(listing.position, @max_zoom)
-}
-
-pub spec fn Homes.inside(self, key: CellKey) -> [Listing] {
-  @listings.filter(listing => contains(key, home_key(listing.position, @max_zoom)))
 }
 
 pub spec fn Homes.totals(self, key: CellKey) -> Totals {

@@ -1,6 +1,11 @@
 // The part of the map that's on a screen, and the cells that it overlaps.
 
-import ./grid { Zoom, cell_bits, cells_across, key_of, map_size, x_of, y_of }
+part proofs/viewport
+
+import ./grid {
+  CellKey, Point, Zoom, cell_bits, cells_across, column_bits, is_key_at, key_at, key_of,
+  keys_keep_the_order, map_size, row_bits, x_of, y_of,
+}
 import ./position {
   CoordinateError, LongitudeE7, full_turn, half_turn, latitude_from_degrees, to_e7,
 }
@@ -55,8 +60,21 @@ fn wrapped(longitude_e7: Int) -> LongitudeE7 {
   i32(if from_greenwich > half_turn { from_greenwich - full_turn } else { from_greenwich })
 }
 
+// Whether a place is in the viewport or on its edge.
+internal spec fn Viewport.includes(self, point: Point) -> Bool {
+  @top <= point.y <= @bottom and (@left <= point.x <= @right or point.x + map_size <= @right)
+}
+
+// How many of its windows have a cell.
+internal spec fn Viewport.windows_with(self, key: CellKey, zoom: Zoom) -> Int {
+  (main, second) = @windows(zoom)
+  Int(main.has(key)) + Int(second is some(window) and window.has(key))
+}
+
 // The cells that it overlaps. There's a second window if it crosses the antimeridian.
 internal fn Viewport.windows(self, zoom: Zoom) -> (Window, Window?) {
+  claim never panics
+
   bits = cell_bits(zoom)
   across = cells_across(zoom)
   (west, north, south) = (Int(@left >> bits), Int(@top >> bits), Int(@bottom >> bits))
