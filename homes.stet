@@ -179,3 +179,45 @@ pub proof fn a_lone_home_stands_for_the_rest(
     }
   }
 }
+
+pub proof fn a_home_is_counted(homes: Homes, listing: Listing, key: CellKey) {
+  require homes.listings.has(listing), contains(key, homes.key_of(listing))
+  claim homes.count(key) > 0 and (homes.count(key) > 1 or homes.totals(key) == totals_of(listing))
+
+  a_home_is_taken_away(homes, listing)
+}
+
+// Cells at one zoom that have each home once between them have counts that add up to the homes.
+pub proof fn counts_follow_the_homes(homes: Homes, keys: [CellKey], zoom: Int) {
+  require 0 <= zoom <= homes.max_zoom, every key in keys { level(key) == zoom }
+  require every listing in homes.listings {
+    keys.count_of(ancestor(homes.key_of(listing), zoom)) == 1
+  }
+
+  claim keys.sum(key => homes.count(key)) == homes.listings.size
+  decreases homes.listings.size
+
+  if homes.listings.last() is some(last) {
+    counts_follow_the_homes(homes.without_last(), keys, zoom)
+    the_last_home_counts_once(homes, keys, zoom)
+  } else {
+    prove every key in keys { homes.count(key) == 0 }
+  }
+}
+
+proof fn the_last_home_counts_once(homes: Homes, keys: [CellKey], zoom: Int) {
+  require homes.listings.size > 0,
+    0 <= zoom <= homes.max_zoom,
+    every key in keys { level(key) == zoom }
+
+  spec last_key = ancestor(homes.key_of(homes.listings[homes.listings.size - 1]), zoom)
+  claim keys.sum(key => homes.count(key))
+    == keys.sum(key => homes.without_last().count(key)) + keys.count_of(last_key)
+
+  decreases keys.size
+
+  if keys.last() is some(key) {
+    the_last_home_counts_once(homes, keys[..keys.size - 1], zoom)
+    unfold homes.totals(key)
+  }
+}

@@ -19,7 +19,7 @@ const step_count = 2 * table_limit / step + 3
 const samples: List<u32> = List.filled_by(step_count, at => y_of(i32(at * step - table_limit)))
 
 // Whether the table is as good as `locate` takes it to be, at one latitude.
-spec fn is_estimated_well(latitude: LatitudeE7) -> Bool {
+pub spec fn is_estimated_well(latitude: LatitudeE7) -> Bool {
   latitude.abs() > table_limit or (estimated_y(latitude) - y_of(latitude)).abs() <= max_error
 }
 

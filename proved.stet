@@ -1,9 +1,24 @@
 // Laws about a cell's totals and about the map, each stated on a function that makes the real
-// calls. This file is only here for its proofs.
+// calls. This file and its part are only here for their proofs.
 
-import ./cell { Cell, Listing, xor_of_numbers }
-import ./clusters { ClusterMap, Viewport, Zoom }
+part proofs/map_laws
+
+import ./cell { Cell, Listing, ListingNumber, totals_of, xor_of_numbers }
+import ./clusters { ClusterMap, are_markers_of }
+import ./grid {
+  CellKey, Zoom, ancestor, contains, key_at, level, levels_are_zooms, outer_keys_are_ancestors,
+  outer_keys_lead_up, project,
+}
+import ./homes {
+  Homes, a_home_is_added, a_home_is_counted, a_home_is_taken_away, a_lone_home_stands_for_the_rest,
+  counts_follow_the_homes,
+}
+import ./locate { is_estimated_well }
+import ./marker { Marker }
+import ./query { tally }
+
 import ./position { Position }
+import ./viewport { Viewport, a_place_in_view_has_a_window, the_world_has_every_cell }
 
 pub fn add_then_remove(edit cell: Cell, listing: Listing) {
   claim identical(cell, old cell)
@@ -76,23 +91,4 @@ proof fn a_mean_is_bounded(sum: Int, count: Int, low: Int, high: Int) {
 spec fn is_between(position: Position, south_west: Position, north_east: Position) -> Bool {
   south_west.latitude_e7 <= position.latitude_e7 <= north_east.latitude_e7
     and south_west.longitude_e7 <= position.longitude_e7 <= north_east.longitude_e7
-}
-
-// A refused add leaves the markers alone, in any viewport and at any zoom. Even their order is
-// kept.
-pub fn try_to_add(edit map: ClusterMap, listing: Listing, viewport: Viewport, zoom: Zoom) {
-  claim if fails {
-    map.markers(viewport, zoom) == (old map).markers(viewport, zoom)
-  }
-
-  map.add(listing.number, listing.position)
-}
-
-// So does the withdrawal of a number that isn't listed.
-pub fn try_to_withdraw(edit map: ClusterMap, number: u64, viewport: Viewport, zoom: Zoom) -> Bool {
-  claim if not result {
-    map.markers(viewport, zoom) == (old map).markers(viewport, zoom)
-  }
-
-  map.withdraw(number) is not none
 }
