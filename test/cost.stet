@@ -58,6 +58,34 @@ fn returned(map: ClusterMap, viewport: Viewport, zoom: Int) -> List<Listing> {
   })
 }
 
+// Homes at even steps along one street, or in a square of streets.
+fn estate(columns: Int, step_e7: Int) -> List<Listing> {
+  List.filled_by(home_count / 4, at => {
+    position = Position {
+      latitude_e7: i32(at / columns * step_e7),
+      longitude_e7: i32(at % columns * step_e7),
+    }
+
+    Listing { number: u64(at + 1), position }
+  })
+}
+
+// A click on a small building mustn't look at every listing, as one on the whole map does.
+fn check_click(map: ClusterMap, building: Viewport) {
+  [:bubble(small)] = map.markers(building, 0) else panic("the building should be one bubble")
+  start = Clock.monotonic()
+  _ = returned(map, Viewport.world(), 0)
+  scan = Clock.monotonic() - start
+  for _ in 0..tries {
+    clicked = Clock.monotonic()
+    if map.listings_in(small).size == small.count and Clock.monotonic() - clicked < scan / 50 {
+      return
+    }
+  }
+
+  panic("a click is too slow")
+}
+
 fn main() {
   var rng = random.new(1)
   homes = List.filled_by(home_count, at => {
@@ -66,6 +94,18 @@ fn main() {
   })
 
   check_cost("a map 20 times as large", homes, homes[..home_count / 20])
+  for (columns, step_e7) in [
+    (home_count, 3433),
+    (home_count, 13_733),
+    (316, 13_733),
+    (316, 878_906),
+  ] {
+    check_cost(
+      "{columns} columns, {step_e7} apart",
+      estate(columns, step_e7),
+      homes[..home_count / 4],
+    )
+  }
 
   var map = map_of(homes)
   check_order("a large bubble's listings", returned(map, Viewport.world(), 0))
@@ -78,4 +118,10 @@ fn main() {
     "a building's flats",
     returned(map, Viewport.from_degrees(-75.0, 39.0, -73.0, 41.0), 0),
   )
+
+  for flat in 1..=2 {
+    map.add(u64(2 * home_count + flat), Position.from_degrees(-34.0, 151.0))
+  }
+
+  check_click(map, Viewport.from_degrees(150.0, -35.0, 152.0, -33.0))
 }
