@@ -6,7 +6,7 @@
 // backlog, so a caller can't tell that it's there.
 
 import ./cell { Listing }
-import ./grid { CellKey, Zoom, level }
+import ./grid { CellKey, Zoom }
 import ./homes { Homes, home_key, last_key_of }
 import ./position { Position }
 import ./pyramid { Pyramid, Route, keeps_routes }
@@ -191,7 +191,6 @@ simd fn Backlog.advance(edit self, preview: Preview, edit pyramid: Pyramid) {
     (entry.route, entry.has_route) = (preview.route, true)
   }
 
-  prove @is_sound(pyramid)
   if newest - apply_age >= @applied { @apply_oldest(edit pyramid) }
 }
 
@@ -207,12 +206,7 @@ simd fn Backlog.drain(edit self, edit pyramid: Pyramid) {
     @located += 1
   }
 
-  while @applied < @pushed {
-    invariant @is_sound(pyramid) and @has_room() and identical(@homes(), (old self).homes())
-    invariant pyramid.max_zoom == old pyramid.max_zoom
-
-    @apply_oldest(edit pyramid)
-  }
+  while @applied < @pushed { @apply_oldest(edit pyramid) }
 }
 
 inline fn Backlog.entry(self, at: Int) -> edit Entry { @ring[at & (ring_size - 1)] }
@@ -224,7 +218,6 @@ inline fn Backlog.apply_oldest(edit self, edit pyramid: Pyramid) {
     and pyramid.max_zoom == old pyramid.max_zoom
   claim @has_room() and @pushed == old @pushed and identical(@history, old @history)
 
-  spec (earlier, before) = (self, pyramid)
   prove @is_recorded(@applied) and @is_prepared(@applied, pyramid)
   last_key = @entry(@applied).last_key
   changed_zoom = @entry(@applied).apply(edit pyramid)
@@ -236,10 +229,7 @@ inline fn Backlog.apply_oldest(edit self, edit pyramid: Pyramid) {
     @entry(@applied + 1).drop_route_through(last_key, zoom, pyramid)
   }
 
-  prove every at in @applied..@pushed { @is_recorded(at) and @is_prepared(at, pyramid) } by {
-    prove earlier.is_recorded(at) and earlier.is_prepared(at, before)
-    cases at - @applied
-  }
+  prove every at in @applied..@pushed { @is_recorded(at) and @is_prepared(at, pyramid) }
 }
 
 inline fn Entry.apply(edit self, edit pyramid: Pyramid) -> Zoom? {

@@ -131,12 +131,8 @@ pub simd fn ClusterMap.add(edit self, number: ListingNumber, position: Position)
 
   @positions.insert(number, position)
   change = Change { listing: Listing { number, position }, is_add: true }
-  @backlog.submit(
-    change,
-    preview,
-    edit @pyramid,
-    can_wait: @positions.size() >= @min_size_for_backlog,
-  )
+  can_wait = @positions.size() >= @min_size_for_backlog
+  @backlog.submit(change, preview, edit @pyramid, can_wait)
 }
 
 // Takes a listing off the map and returns where it was, or returns none if it wasn't there.
@@ -154,12 +150,8 @@ pub simd fn ClusterMap.withdraw(edit self, number: ListingNumber) -> Position? {
   preview = @prepare_for(number)
   position = try @positions.remove(number)
   change = Change { listing: Listing { number, position }, is_add: false }
-  @backlog.submit(
-    change,
-    preview,
-    edit @pyramid,
-    can_wait: @positions.size() >= @min_size_for_backlog,
-  )
+  can_wait = @positions.size() >= @min_size_for_backlog
+  @backlog.submit(change, preview, edit @pyramid, can_wait)
   position
 }
 

@@ -5,10 +5,10 @@ part proofs/current
 import ./backlog { Backlog, Change, is_step, max_backlog }
 import ./cell { Cell, ListingNumber, never_splits }
 import ./grid {
-  CellKey, Zoom, contains, deepest_zoom, level, levels_are_zooms, outer_key,
-  outer_keys_are_ancestors, quarter_key, zoom_of,
+  CellKey, Zoom, deepest_zoom, level, levels_are_zooms, outer_key, outer_keys_are_ancestors,
+  quarter_key, zoom_of,
 }
-import ./homes { Homes, a_home_is_added, a_home_is_taken_away, a_lone_home_stands_for_the_rest }
+import ./homes { Homes, a_home_is_taken_away }
 import ./marker { Marker }
 import ./pyramid { Pyramid }
 import ./query { are_the_markers, is_wanted, markers_in, tally }
@@ -38,11 +38,9 @@ pub fn Current.markers_in(self, window: Window, zoom: Zoom) -> List<Marker> {
   for at, key in changed {
     invariant are_updated(found, @pyramid.homes, @backlog.homes(), changed[..at], window, zoom)
 
-    prove changed[..at + 1] == changed[..at] + [key] and not changed[..at].has(key)
     @update_marker(key, edit found, proof_only(changed[..at]), proof_only(window), proof_only(zoom))
   }
 
-  prove changed[..changed.size] == changed
   found
 }
 

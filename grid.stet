@@ -112,7 +112,14 @@ pub proof fn keys_name_cells(a: Point, a_zoom: Zoom, b: Point, b_zoom: Zoom) {
   claim (key_at(a, a_zoom) == key_at(b, b_zoom))
     == (a_zoom == b_zoom
       and a.x >> (30 - a_zoom) == b.x >> (30 - a_zoom)
-      and a.y >> (30 - a_zoom) == b.y >> (30 - a_zoom)) by bits
+      and a.y >> (30 - a_zoom) == b.y >> (30 - a_zoom))
+
+  // A key tells its zoom, and then its column's bits and its row's are all that's left.
+  levels_are_zooms(key_at(a, a_zoom), a_zoom)
+  levels_are_zooms(key_at(b, b_zoom), b_zoom)
+  keys_keep_the_order(a, b, a_zoom)
+  keys_keep_the_order(b, a, a_zoom)
+  a_key_is_a_column_and_a_row(key_at(a, a_zoom), key_at(b, a_zoom))
 }
 
 // Keys at one zoom are in the order of their columns, and of their rows.

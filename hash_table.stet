@@ -106,7 +106,6 @@ pub inline fn HashTable.set(edit self, key: u64, value: Value) {
   spec before = @buckets
   @buckets[at].values[first_lane(found)] = value
   proof {
-    a_lane_gives_the_value(before, at, first_lane(found))
     a_write_moves_copies(before, @buckets, at)
     one_key_changed(before, @buckets, key)
     a_lane_gives_the_value(@buckets, at, first_lane(found))
@@ -206,7 +205,6 @@ pub fn HashTable.stored_keys(self) -> List<u64> {
       keys.count_of(key) == if key == vacant { 0 } else { copies(@buckets[..at], key, none) }
     }
 
-    proof a_prefix_grows(@buckets, at)
     for lane in 0..lanes {
       invariant every key: u64 {
         keys.count_of(key)
@@ -283,11 +281,9 @@ inline fn fill<Value: Plain>(
   claim has_one_key_replaced(buckets, old buckets, at, lane, key)
   claim if (old buckets)[at].keys[lane] == vacant { has_one_more(buckets, old buckets, key, value) }
 
-  spec before = buckets
   edit bucket = buckets[at]
   bucket.keys[lane] = key
   bucket.values[lane] = value
-  proof a_write_moves_copies(before, buckets, at)
 }
 
 inline fn vacate<Value: Plain>(edit buckets: List<Bucket<Value>>, at: Int, lane: Int) {
@@ -300,9 +296,7 @@ inline fn vacate<Value: Plain>(edit buckets: List<Bucket<Value>>, at: Int, lane:
     (old buckets)[at].values[lane],
   )
 
-  spec before = buckets
   buckets[at].keys[lane] = vacant
-  proof a_write_moves_copies(before, buckets, at)
 }
 
 inline fn place<Value: Plain>(
@@ -342,11 +336,8 @@ inline fn take_out<Value: Plain>(
   )
   claim if is_searchable(old buckets, rounds) { is_searchable(buckets, rounds) }
 
-  spec was_searchable = is_searchable(buckets, rounds)
   was_full = buckets[at].lanes_with(vacant) == 0
   vacate(edit buckets, at, lane)
-  prove if was_searchable and was_full { is_searchable_but_for_gap(buckets, rounds, at, at) }
-  prove if was_searchable and not was_full { is_searchable(buckets, rounds) }
   if was_full { close_gap(edit buckets, rounds, at, lane) }
 }
 
@@ -365,7 +356,8 @@ simd fn close_gap<Value: Plain>(
   var gap_at = emptied_at, gap_lane = emptied_lane, at = emptied_at
   loop {
     invariant 0 <= at < buckets.size and has_one_gap(buckets, gap_at, gap_lane)
-    invariant has_same_entries(buckets, old buckets)
+
+    // Only an entry that hasn't been looked at yet can have its search cut short by the gap.
     invariant if was_searchable { is_searchable_but_for_gap(buckets, rounds, gap_at, at) }
 
     at = after(at, buckets.size)
@@ -422,7 +414,6 @@ simd fn grow<Value: Plain>(edit buckets: List<Bucket<Value>>, rounds: Int) {
   old_size = buckets.size
   buckets.reserve_exact(old_size / 2 + 1)
   buckets.grow_by(old_size / 2 + 1, empty)
-  proof empty_buckets_add_nothing(old buckets, buckets)
 
   var used = List.filled(buckets.size, u8(0)), stragglers = List<(u64, Value)>()
   for at in reverse 0..old_size {
@@ -437,7 +428,6 @@ simd fn grow<Value: Plain>(edit buckets: List<Bucket<Value>>, rounds: Int) {
     bucket = replace(edit buckets[at], empty)
     proof a_write_moves_copies(before, buckets, at)
     for lane in 0..lanes {
-      invariant old_size <= buckets.size and is_dealt_with(buckets, rounds, used, at)
       invariant every key: u64, value: Value? {
         key == vacant
           or copies(buckets, key, value)
@@ -454,7 +444,6 @@ simd fn grow<Value: Plain>(edit buckets: List<Bucket<Value>>, rounds: Int) {
   }
 
   for at, (key, value) in stragglers {
-    invariant is_searchable(buckets, rounds)
     invariant every other: u64, wanted: Value? {
       other == vacant
         or copies(buckets, other, wanted) + copies_in(stragglers[at..], other, wanted)
@@ -494,12 +483,7 @@ inline fn settle<Value: Plain>(
 
   home = home_of(key, rounds, buckets.size)
   var to = home
-  while to < used.size and used[to] == lanes {
-    invariant home <= to
-      and every passed in home..to { passed < used.size and used[passed] == lanes }
-
-    to += 1
-  }
+  while to < used.size and used[to] == lanes { to += 1 }
 
   if not (first <= to < used.size) { return false }
   fill(edit buckets, to, used[to], key, value)
@@ -512,13 +496,11 @@ simd fn shrink<Value: Plain>(edit buckets: List<Bucket<Value>>, rounds: Int) {
 
   empty = Bucket { ..buckets[0], keys: [vacant; lanes] }
   larger = replace(edit buckets, List.filled(buckets.size / 2, empty))
-  proof empty_buckets_add_nothing(larger[..0], buckets)
   for at, bucket in larger {
     invariant is_searchable(buckets, rounds) and has_same_entries(buckets, larger[..at])
 
     proof a_prefix_grows(larger, at)
     for lane in 0..lanes {
-      invariant is_searchable(buckets, rounds)
       invariant every key: u64, value: Value? {
         key == vacant
           or copies(buckets, key, value)

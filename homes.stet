@@ -18,7 +18,7 @@ pub spec fn home_key(position: Position, max_zoom: Zoom) -> CellKey {
 }
 
 pub inline fn last_key_of(position: Position, max_zoom: Zoom) -> CellKey {
-  claim result == home_key(position, max_zoom) by { unfold home_key(position, max_zoom) }
+  claim result == home_key(position, max_zoom)
 
   locate(position, max_zoom)
 }
@@ -84,8 +84,6 @@ pub spec fn Homes.is_one_more_than(self, fewer: Homes, listing: Listing) -> Bool
 
 pub proof fn a_home_is_added(homes: Homes, listing: Listing) {
   claim homes.plus(listing).is_one_more_than(homes, listing)
-
-  prove identical(homes.plus(listing).without_last(), homes)
 }
 
 pub proof fn a_home_is_taken_away(homes: Homes, listing: Listing) {
@@ -94,7 +92,6 @@ pub proof fn a_home_is_taken_away(homes: Homes, listing: Listing) {
 
   if homes.listings.find(listing) is some(at) {
     fewer = homes.minus(listing)
-    prove identical(fewer, Homes { ..homes, listings: homes.listings.without(at) })
     prove every key: CellKey {
       homes.totals(key)
         == if contains(key, homes.key_of(listing)) {
@@ -128,14 +125,11 @@ proof fn any_home_can_be_last(homes: Homes, at: Int, key: CellKey) {
       listings: homes.without_last().listings.without(at),
     })
 
-    prove fewer.listings.last() == homes.listings.last()
     the_order_of_two_homes_is_ignored(
       fewer.without_last().totals(key),
       homes.listings[at],
       homes.listings[homes.listings.size - 1],
     )
-  } else {
-    prove identical(fewer, homes.without_last())
   }
 }
 
@@ -183,8 +177,6 @@ pub proof fn a_lone_home_stands_for_the_rest(
 pub proof fn a_home_is_counted(homes: Homes, listing: Listing, key: CellKey) {
   require homes.listings.has(listing), contains(key, homes.key_of(listing))
   claim homes.count(key) > 0 and (homes.count(key) > 1 or homes.totals(key) == totals_of(listing))
-
-  a_home_is_taken_away(homes, listing)
 }
 
 // Cells at one zoom that have each home once between them have counts that add up to the homes.
@@ -200,8 +192,6 @@ pub proof fn counts_follow_the_homes(homes: Homes, keys: [CellKey], zoom: Int) {
   if homes.listings.last() is some(last) {
     counts_follow_the_homes(homes.without_last(), keys, zoom)
     the_last_home_counts_once(homes, keys, zoom)
-  } else {
-    prove every key in keys { homes.count(key) == 0 }
   }
 }
 

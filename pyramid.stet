@@ -8,9 +8,9 @@ part proofs/pyramid
 
 import ./cell { Cell, Listing, Totals, never_splits, totals_of }
 import ./grid {
-  CellKey, Zoom, a_parent_is_one_zoom_out, ancestor, ancestors_are_parents, ancestors_compose,
-  are_siblings, contains, deepest_zoom, level, levels_are_zooms, outer_key,
-  outer_keys_are_ancestors, where_paths_part, zoom_of, zooms_to_meet,
+  CellKey, Zoom, ancestor, ancestors_are_parents, ancestors_compose, are_siblings, contains,
+  deepest_zoom, level, levels_are_zooms, outer_key, outer_keys_are_ancestors, where_paths_part,
+  zoom_of, zooms_to_meet,
 }
 import ./homes {
   Homes, a_home_is_added, a_home_is_taken_away, a_lone_home_stands_for_the_rest,
@@ -144,6 +144,7 @@ pub inline fn Pyramid.trace(self, last_key: CellKey, edit route: Route) {
   claim if @is_valid() and level(last_key) == @max_zoom { route.fits(@cells, last_key) }
 
   for zoom in 0..@max_zoom + 1 {
+    // The route has the place of each crowded cell so far.
     invariant if @is_valid() and level(last_key) == @max_zoom {
       every done in 0..zoom {
         is_crowded_at(@cells, ancestor(last_key, done), route.places[done])
@@ -192,7 +193,6 @@ pub inline fn Pyramid.add(edit self, listing: Listing, last_key: CellKey, route:
 
   @homes = proof_only(more)
   @add_to_crowds(proof_only(fewer), listing, last_key, route)
-  proof routes_follow_tiles(@cells, earlier, last_key)
   if route.end_zoom > @max_zoom {
     proof a_flat_changes_only_crowds(@cells, more, fewer, listing, true)
     @rosters.add(last_key, listing.number)
@@ -289,20 +289,15 @@ inline fn Pyramid.add_to_crowds(
   claim is_changed_to(@cells, fewer, @homes, last_key, route.end_zoom)
     and @cells.keeps_tiles(old @cells)
 
-  spec earlier = @cells
   proof a_route_has_its_cells(@cells, route, last_key)
   for zoom, place in route.places[..route.end_zoom] {
-    invariant is_changed_to(@cells, fewer, @homes, last_key, zoom) and @cells.keeps_tiles(earlier)
+    // The cells before this zoom count the new home, and the rest don't yet.
+    invariant is_changed_to(@cells, fewer, @homes, last_key, zoom)
 
-    spec (key, before) = (ancestor(last_key, zoom), @cells)
-    proof crowds_are_stored(fewer, key)
-    prove @cells.has(key)
-      and @cells.place_of(key) == place
-      and shows(@cells, key, fewer.totals(key))
+    spec key = ancestor(last_key, zoom)
     var cell = @cells.cell(place)
     cell.add(listing)
     @cells.set_cell(proof_only(key), place, cell)
-    proof one_more_crowd(@cells, before, fewer, @homes, last_key, zoom)
   }
 }
 
@@ -330,7 +325,7 @@ inline fn Pyramid.remove_from_crowds(
       (@homes.count(ancestor(last_key, done)) > 1) == (done < still_crowded)
     }
 
-    spec (key, before) = (ancestor(last_key, zoom), @cells)
+    spec key = ancestor(last_key, zoom)
     proof crowds_are_stored(more, key)
     proof counts_fall_along_a_path(@homes, last_key, still_crowded, zoom)
     prove @cells.has(key) and @cells.place_of(key) == place and shows(@cells, key, more.totals(key))
@@ -338,7 +333,6 @@ inline fn Pyramid.remove_from_crowds(
     var cell = @cells.cell(place)
     cell.remove(listing)
     @cells.set_cell(proof_only(key), place, cell)
-    proof one_more_crowd(@cells, before, more, @homes, last_key, zoom)
     still_crowded += Int(cell.count > 1)
   }
 
@@ -363,7 +357,6 @@ inline fn Pyramid.add_first_home(
   }
 
   spec before = @cells
-  prove is_changed_to(@cells, fewer, @homes, last_key, route.end_zoom)
   @cells.insert(key, Cell.of(listing))
   proof an_only_home_has_one_cell(@cells, before, @homes, fewer, listing, route.end_zoom, true)
   @cell_count += @max_zoom + 1 - route.end_zoom
@@ -412,7 +405,6 @@ inline fn Pyramid.add_second_home(
     cell,
   )
   if zooms_apart == 0 {
-    proof nothing_is_deeper(@homes, last_key)
     @rosters.add(last_key, neighbor.number)
     @rosters.add(last_key, listing.number)
   } else {
@@ -473,7 +465,6 @@ inline fn Pyramid.add_pair(
   proof {
     the_quarters_at(last_key, zoom)
     ancestors_are_parents(last_key, zoom)
-    ancestors_are_parents(neighbor_key, zoom)
   }
 
   @cells.insert_pair(key, Cell.of(listing), neighbors, Cell.of(neighbor))
@@ -500,7 +491,6 @@ inline fn Pyramid.remove_only_home(
   }
 
   spec before = @cells
-  prove is_changed_to(@cells, more, @homes, last_key, route.end_zoom)
   @cells.remove(key)
   proof an_only_home_has_one_cell(@cells, before, more, @homes, listing, route.end_zoom, false)
   @cell_count -= @max_zoom + 1 - route.end_zoom
@@ -519,12 +509,9 @@ inline fn Pyramid.leave_one_home(
   proved require is_end(@homes, last_key, zoom) and zoom < route.end_zoom
   claim is_right(@cells, @homes) and keeps_tiles_off_path(@cells, old @cells, last_key, zoom)
 
-  spec earlier = @cells
-  proof a_route_has_its_cells(@cells, route, last_key)
   key = @key_at(last_key, zoom)
   @set_split(proof_only(key), route.places[zoom], never_splits)
   spec before = @cells
-  prove is_changed_to(@cells, more, @homes, last_key, route.end_zoom)
   @cells.toggle_crowded(key)
   proof a_crowd_is_gone(@cells, before, more, @homes, listing, zoom, route.end_zoom)
 
@@ -532,7 +519,6 @@ inline fn Pyramid.leave_one_home(
   for inner_zoom in zoom + 1..last_zoom + 1 {
     invariant is_right_to(@cells, @homes, last_key, inner_zoom - 1)
       and is_empty_under(@cells, last_key, last_zoom)
-    invariant keeps_tiles_off_path(@cells, earlier, last_key, zoom)
 
     proof the_quarters_at(last_key, inner_zoom)
     @cells.remove_with_siblings(@key_at(last_key, inner_zoom))
@@ -547,11 +533,7 @@ inline fn Pyramid.move_split(edit self, last_key: CellKey, route: Route, split_z
   proved require @cells.is_valid() and route.fits(@cells, last_key)
   claim keeps_totals(@cells, old @cells)
 
-  spec earlier = @cells
-  proof a_route_has_its_cells(@cells, route, last_key)
   for zoom, place in reverse route.places[..route.end_zoom] {
-    invariant keeps_totals(@cells, earlier)
-
     if @cells.cell(place).splits_at < route.end_zoom { return }
     @set_split(proof_only(ancestor(last_key, zoom)), place, split_zoom)
   }

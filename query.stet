@@ -8,16 +8,16 @@ part proofs/query
 
 import ./cell { Listing, totals_of }
 import ./grid {
-  CellKey, Zoom, a_parent_is_one_zoom_out, ancestor, ancestors_are_parents, ancestors_compose,
-  contains, level, levels_are_zooms, outer_key, outer_keys_are_ancestors, quarter_key,
-  where_paths_part, zooms_to_meet,
+  CellKey, Zoom, ancestor, ancestors_are_parents, ancestors_compose, contains, level,
+  levels_are_zooms, outer_key, outer_keys_are_ancestors, quarter_key, where_paths_part,
+  zooms_to_meet,
 }
 import ./homes { Homes, a_lone_home_stands_for_the_rest, last_key_of }
 import ./marker { Bubble, Marker }
 import ./pyramid { Pyramid, a_tile_has_one_zoom, counts_fall_along_a_path, what_is_stored }
 import ./tile {
   Spots, Tile, TileKey, bits_are_spots, has_spot, key_in, rank, ranks_count_bits, siblings_of,
-  some_spot_is_first, spot_of, tile_of,
+  spot_of, tile_of,
 }
 import ./window {
   Window, one_cell_has_only_itself, outer_windows_compose, outer_windows_have_outer_cells,
@@ -138,8 +138,6 @@ inline fn Search.sight(
     proof a_sighting_is_accurate(query, sighting, spots, tile_zoom)
     @sightings.push(sighting)
   }
-
-  proof the_tiles_are_sighted(query, outer, @sightings[outer.size..], keys, tile_zoom)
 }
 
 // Starts to fetch the cells that will be read, and returns how many there are.
@@ -158,9 +156,7 @@ inline fn prefetch(pyramid: Pyramid, sightings: [Sighting], only_pins: Bool) -> 
 type Kind = outer_pins | pins | bubbles
 
 inline fn Sighting.spots(self, kind: Kind) -> Spots {
-  claim every spot in 0..16 { has_spot(result, spot) == @has(kind, spot) } by {
-    bits_are_spots(@in_view, @tile.crowded)
-  }
+  claim every spot in 0..16 { has_spot(result, spot) == @has(kind, spot) }
 
   match kind {
     :outer_pins | :pins => @in_view & ~@tile.crowded
@@ -176,24 +172,19 @@ inline fn find_inner_tiles(sightings: [Sighting], edit keys: List<TileKey>) {
   var count = 0
   for at, sighting in sightings {
     invariant 0 <= count <= keys.size
-    invariant if are_in_order(sightings) { are_inner_tiles(keys[..count], sightings, at, 0) }
 
     for quarter in 0..4 {
-      invariant 0 <= count <= keys.size
       invariant if are_in_order(sightings) {
         are_inner_tiles(keys[..count], sightings, at, quarter)
       }
 
       spec before = keys[..count]
       keys[count] = quarter_key(sighting.key, quarter)
-      prove keys[count] == 4 * sighting.key + quarter
       count += Int(sighting.has_bubble_in(quarter))
       proof if are_in_order(sightings) {
         one_more_quarter(keys[..count], before, sightings, at, quarter)
       }
     }
-
-    proof one_more_tile(keys[..count], sightings, at)
   }
 
   keys.truncate(count)
@@ -204,7 +195,6 @@ inline fn Sighting.has_bubble_in(self, quarter: Int) -> Bool {
   claim result == @needs(quarter)
 
   bubbles = @spots(:bubbles)
-  proof a_quarter_is_four_spots(bubbles, quarter)
   (bubbles >> (4 * quarter)) & 0b1111 != 0
 }
 
@@ -229,7 +219,6 @@ inline fn add_markers(
 
   var listed: Listed = [u8(0); 16 * 16 + 8], done = 0
   while done < sightings.size {
-    invariant 0 <= done <= sightings.size and show_their_cells(found, pyramid.homes, zoom)
     invariant query.has_added(found, old found, sightings[..done], kind)
 
     group = sightings[done..min(done + 16, sightings.size)]
@@ -238,19 +227,15 @@ inline fn add_markers(
     spec before = found
     proof bytes_name_the_cells(group, kind, 16 * group.size)
     for at, byte in bytes {
-      invariant show_their_cells(found, pyramid.homes, zoom)
       invariant every key: CellKey {
         query.tally(found, key)
           == query.tally(before, key)
             + if query.wants(key) { hits(bytes[..at], group, query.source(key)) } else { 0 }
       }
 
-      prove bytes[..at + 1] == bytes[..at] + [byte]
       add_marker(pyramid, window, zoom, group[byte >> 4], byte & 15, kind, edit found)
     }
 
-    prove sightings[..done + group.size] == sightings[..done] + group
-      and group[..group.size] == group
     done += group.size
   }
 }
@@ -263,6 +248,7 @@ inline fn list_cells(group: [Sighting], kind: Kind, edit listed: Listed) -> Int 
 
   var count = 0
   for at, sighting in group {
+    // The bytes so far name just the cells of the earlier tiles.
     invariant 0 <= count <= 16 * at and listed[..count] == bytes_before(group, kind, 16 * at)
 
     for half in 0..2 {
@@ -310,7 +296,6 @@ inline fn add_marker(
   key = key_in(sighting.key, spot)
   proof a_sighted_cell(query, sighting, spot, kind, key)
   cell = pyramid.cells.cell(sighting.tile.place_of(spot))
-  prove cell.totals() == pyramid.homes.totals(key)
   match kind {
     // A home that's alone further out is alone here too, but its smaller cell may be out of view.
     :outer_pins => {

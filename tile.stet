@@ -49,7 +49,7 @@ pub inline fn siblings_of(key: CellKey) -> Spots {
 pub data Tile { start: u32 = 0, occupied: Spots = 0, crowded: Spots = 0 }
 
 pub inline fn Tile.size(self) -> Int {
-  claim result == rank(@occupied, 16) by { ranks_count_bits(@occupied, 16) }
+  claim result == rank(@occupied, 16)
 
   @occupied.count_ones()
 }

@@ -79,7 +79,6 @@ pub fn TileTable.new() -> TileTable {
   claim result.is_valid()
   claim every key: CellKey { result.stored(key) is none and not result.is_crowded(key) }
 
-  proof zero_is_no_spots()
   TileTable { tiles: HashTable.new(Tile {}), runs: Runs.new([]) }
 }
 
@@ -113,7 +112,6 @@ pub inline fn TileTable.set_cell(edit self, key: ProofOnly<CellKey>, place: Int,
 
   spec before = self
   @runs.cells[place] = cell
-  proof a_write_keeps_it_valid(before, self)
 
   prove every other: CellKey { other == key or @stored(other) == before.stored(other) } by {
     cells_have_their_own_places(before, key, other)
@@ -165,7 +163,6 @@ pub inline fn TileTable.insert(edit self, key: CellKey, cell: Cell) {
   claim every other: CellKey { other == key or @keeps_cell(old self, other) }
 
   crowded = if cell.count > 1 { spot_bit(key) } else { 0 }
-  proof zero_is_no_spots()
   place = @open(proof_only(key), proof_only(key), tile_of(key), spot_bit(key), crowded)
   @set_cell(proof_only(key), place, cell)
 }
@@ -187,10 +184,6 @@ pub inline fn TileTable.insert_pair(edit self, a_key: CellKey, a: Cell, b_key: C
   }
 
   spec (first, last) = (min(a_key, b_key), max(a_key, b_key))
-  proof {
-    zero_is_no_spots()
-    bits_are_spots(spot_bit(a_key), spot_bit(b_key))
-  }
 
   place = @open(
     proof_only(first),
@@ -287,7 +280,6 @@ simd fn TileTable.open(
   after = Tile { start, occupied: before.occupied | spots, crowded: before.crowded | crowded }
   if found is none { @tiles.insert(key, after) } else { @tiles.set(key, after) }
   proof one_tile_moved(earlier, self, key)
-  prove keeps_spots(self, earlier, key, before.occupied)
   proof spots_describe_cells(self, earlier, key, before.occupied)
   prove every spot in 0..16 { has_spot(spots, spot) or keeps_bits(after, before, spot) }
   start + kept_before
@@ -342,8 +334,6 @@ simd fn TileTable.close(
   }
 
   proof one_tile_moved(earlier, self, key)
-  prove keeps_spots(self, earlier, key, after.occupied)
-  proof spots_describe_cells(self, earlier, key, after.occupied)
   prove every spot in 0..16 {
     if has_spot(spots, spot) {
       not has_spot(@tile_at(key).occupied, spot) and not has_spot(@tile_at(key).crowded, spot)
@@ -368,12 +358,6 @@ inline fn Runs.widen(edit self, tile: Tile, kept_before: Int, added: Int) -> u32
 
   spec allocated = self
   for at in 0..tile.size() {
-    invariant @differs_only_in(allocated, Run { start, size: size + added })
-    invariant every done in 0..at {
-      @cells.get(start + if done < kept_before { done } else { done + added })
-        == allocated.cells.get(tile.start + done)
-    }
-
     @cells[start + at + Int(at >= kept_before) * added] = @cells[tile.start + at]
   }
 
@@ -395,12 +379,6 @@ inline fn Runs.narrow(edit self, tile: Tile, kept_before: Int, removed: Int) -> 
   start = @allocate(tile.size() - removed)
   spec allocated = self
   for at in 0..tile.size() - removed {
-    invariant @differs_only_in(allocated, Run { start, size })
-    invariant every done in 0..at {
-      @cells.get(start + done)
-        == allocated.cells.get(tile.start + if done < kept_before { done } else { done + removed })
-    }
-
     @cells[start + at] = @cells[tile.start + at + Int(at >= kept_before) * removed]
   }
 
@@ -451,6 +429,7 @@ fn TileTable.close_gaps(edit self) {
   packed.reserve_exact(@runs.cells.size - @runs.cells_in_gaps)
   keys = @tiles.stored_keys()
   for at, key in keys {
+    // The earlier tiles have their cells in the new list, and the rest are as they were.
     invariant is_packing(earlier, @tiles, packed, keys[..at])
 
     proof a_key_comes_once(keys, at)

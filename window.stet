@@ -3,7 +3,7 @@
 part proofs/window
 
 import ./grid { CellKey, Zoom, column_bits, outer_key, row_bits }
-import ./tile { Spot, Spots, TileKey, has_spot, key_in, spot_of }
+import ./tile { Spots, TileKey, has_spot, key_in, spot_of }
 
 // The keys of its north-west and south-east cells.
 pub data Window { first: CellKey, last: CellKey }

@@ -10,11 +10,7 @@ proof fn a_step_changes_one_home(before: Homes, change: Change, after: Homes) {
     before.is_one_more_than(after, change.listing)
   }
 
-  if change.is_add {
-    a_home_is_added(before, change.listing)
-  } else {
-    a_home_is_taken_away(before, change.listing)
-  }
+  if change.is_add {} else { a_home_is_taken_away(before, change.listing) }
 }
 
 spec fn are_the_changed_keys(
@@ -62,6 +58,4 @@ spec fn are_updated(
 proof fn a_marker_is_for_its_cell(marker: Marker, homes: Homes, key: CellKey) {
   require marker.shows(homes.totals(key)), if marker is :bubble(bubble) { bubble.key == key }
   claim marker.cell_key(level(key), homes.max_zoom) == key
-
-  if marker is :pin(listing) { a_lone_home_stands_for_the_rest(homes, key, key, listing) }
 }

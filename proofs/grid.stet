@@ -30,11 +30,6 @@ pub spec fn contains(outer: CellKey, inner: CellKey) -> Bool {
   0 <= level(outer) <= level(inner) and ancestor(inner, level(outer)) == outer
 }
 
-pub proof fn a_parent_is_one_zoom_out(key: CellKey) {
-  claim (level(key) > 0) == (level(key / 4) >= 0)
-  claim if level(key) > 0 { level(key / 4) == level(key) - 1 and contains(key / 4, key) }
-}
-
 pub proof fn ancestors_are_parents(key: CellKey, zoom: Int) {
   claim if 0 < zoom <= level(key) { ancestor(key, zoom) / 4 == ancestor(key, zoom - 1) }
   decreases key
@@ -57,13 +52,7 @@ pub proof fn levels_are_zooms(key: CellKey, zoom: Zoom) {
   claim if level(key) == zoom { zoom_of(key) == zoom }
   decreases zoom
 
-  prove if is_key_at(key, zoom) { key.bit_width() == 2 * zoom + 5 } by bits
-
-  if zoom > 0 {
-    levels_are_zooms(key / 4, zoom - 1)
-    a_parent_is_one_zoom_out(key)
-    prove (key / 4) >> (2 * zoom + 2) == key >> (2 * zoom + 4) by bits
-  }
+  if zoom > 0 { levels_are_zooms(key / 4, zoom - 1) }
 }
 
 pub proof fn outer_keys_are_ancestors(key: CellKey, zooms: Zoom) {
@@ -74,7 +63,6 @@ pub proof fn outer_keys_are_ancestors(key: CellKey, zooms: Zoom) {
   if zooms > 0 {
     outer_keys_are_ancestors(key, zooms - 1)
     ancestors_are_parents(key, level(key) - zooms + 1)
-    prove outer_key(key, zooms) == outer_key(key, zooms - 1) / 4 by bits
   }
 }
 
@@ -92,4 +80,8 @@ pub proof fn where_paths_part(a: CellKey, b: CellKey, last_zoom: Zoom) {
 
 proof fn keys_meet(a: CellKey, b: CellKey, zooms: Zoom) {
   claim (outer_key(a, zooms) == outer_key(b, zooms)) == (zooms >= zooms_to_meet(a, b)) by bits
+}
+
+proof fn a_key_is_a_column_and_a_row(a: CellKey, b: CellKey) {
+  claim (a == b) == (a & column_bits == b & column_bits and a & row_bits == b & row_bits) by bits
 }

@@ -98,18 +98,6 @@ proof fn a_prefix_grows<Value: Plain>(buckets: [Bucket<Value>], at: Int) {
   }
 }
 
-proof fn empty_buckets_add_nothing<Value: Plain>(before: [Bucket<Value>], now: [Bucket<Value>]) {
-  require before.size <= now.size, identical(now[..before.size], before)
-  require every at in before.size..now.size { now[at].keys == [vacant; lanes] }
-  claim has_same_entries(now, before)
-  decreases now.size
-
-  if now.size > before.size {
-    empty_buckets_add_nothing(before, now[..now.size - 1])
-    a_prefix_grows(now, now.size - 1)
-  }
-}
-
 proof fn copies_give_the_value<Value: Plain>(buckets: [Bucket<Value>], key: u64, value: Value) {
   claim (stored_value(buckets, key) is none) == (copies(buckets, key, none) == 0)
   claim copies(buckets, key, value) <= copies(buckets, key, none)
@@ -119,7 +107,6 @@ proof fn copies_give_the_value<Value: Plain>(buckets: [Bucket<Value>], key: u64,
 
   if buckets.size > 0 {
     copies_give_the_value(buckets[..buckets.size - 1], key, value)
-    a_prefix_grows(buckets, buckets.size - 1)
   }
 }
 
@@ -137,7 +124,6 @@ proof fn a_lane_gives_the_value<Value: Plain>(buckets: [Bucket<Value>], at: Int,
     identical(stored_value(buckets, key), some(buckets[at].values[lane]))
   }
 
-  prove copies(buckets, key, buckets[at].values[lane]) >= 1
   copies_give_the_value(buckets, key, buckets[at].values[lane])
 }
 

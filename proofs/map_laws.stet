@@ -58,9 +58,7 @@ pub fn markers_around(
     a_home_is_in_its_projected_cell(map.homes(), home, zoom)
     a_home_is_counted(map.homes(), home, key)
     a_place_in_view_has_a_window(viewport, project(home.position), zoom)
-    prove tally(markers, key, zoom, map.max_zoom) == 1
     if markers.first_where(marker => marker.cell_key(zoom, map.max_zoom) == key) is some(marker) {
-      prove marker.shows(map.homes().totals(key))
       one_home_is_its_own_pin(marker, home)
     }
   }
@@ -116,9 +114,6 @@ proof fn the_worlds_markers_count_every_home(markers: [Marker], homes: Homes, zo
   claim markers.sum(marker => Int(marker.count())) == homes.listings.size
 
   keys = markers.map(marker => marker.cell_key(zoom, homes.max_zoom))
-  prove every key: CellKey {
-    keys.count_of(key) == tally(markers, key, zoom, homes.max_zoom)
-  }
 
   prove every listing in homes.listings {
     keys.count_of(ancestor(homes.key_of(listing), zoom)) == 1
@@ -142,7 +137,6 @@ proof fn a_home_is_in_its_projected_cell(homes: Homes, home: Listing, zoom: Zoom
 
   claim level(key) == zoom and contains(key, homes.key_of(home))
 
-  prove homes.key_of(home) == key_at(project(home.position), homes.max_zoom)
   outer_keys_lead_up(project(home.position), homes.max_zoom, zoom)
   outer_keys_are_ancestors(homes.key_of(home), homes.max_zoom - zoom)
 }

@@ -89,8 +89,6 @@ proof fn a_route_has_its_cells(cells: TileTable, route: Route, last_key: CellKey
   claim every zoom in 0..route.end_zoom {
     cells.has(ancestor(last_key, zoom))
       and cells.place_of(ancestor(last_key, zoom)) == route.places[zoom]
-  } by {
-    tiles_describe_cells(cells, ancestor(last_key, zoom))
   }
 }
 
@@ -105,14 +103,11 @@ proof fn a_route_ends_with_the_crowds(pyramid: Pyramid, route: Route, last_key: 
     route.fits(pyramid.cells, last_key)
   claim is_end(pyramid.homes, last_key, route.end_zoom)
 
-  end_key = ancestor(last_key, route.end_zoom)
   prove every zoom in 0..pyramid.max_zoom + 1 {
     (pyramid.homes.count(ancestor(last_key, zoom)) > 1) == (zoom < route.end_zoom)
   } by {
     crowds_are_stored(pyramid.homes, ancestor(last_key, zoom))
-    crowds_are_stored(pyramid.homes, end_key)
     tiles_describe_cells(pyramid.cells, ancestor(last_key, zoom))
-    tiles_describe_cells(pyramid.cells, end_key)
     counts_fall_along_a_path(pyramid.homes, last_key, route.end_zoom, zoom)
   }
 }
@@ -120,7 +115,6 @@ proof fn a_route_ends_with_the_crowds(pyramid: Pyramid, route: Route, last_key: 
 proof fn crowds_are_stored(homes: Homes, key: CellKey) {
   claim (homes.count(key) > 1) == (expected(homes, key) is some(totals) and totals.count > 1)
 
-  a_parent_is_one_zoom_out(key)
   an_inner_cell_has_no_more(homes, key / 4, key)
 }
 
@@ -129,7 +123,6 @@ pub proof fn counts_fall_along_a_path(homes: Homes, last_key: CellKey, outer_zoo
     homes.count(ancestor(last_key, zoom)) <= homes.count(ancestor(last_key, outer_zoom))
   }
 
-  ancestors_compose(last_key, zoom, outer_zoom)
   an_inner_cell_has_no_more(homes, ancestor(last_key, outer_zoom), ancestor(last_key, zoom))
 }
 
@@ -138,21 +131,11 @@ proof fn a_path_has_its_parents(key: CellKey, last_key: CellKey) {
   claim (level(key) > 0) == (level(key / 4) >= 0)
   claim if level(key) > 0 { level(key / 4) == level(key) - 1 }
   claim if level(key) > 0 and contains(key, last_key) { contains(key / 4, last_key) }
-
-  a_parent_is_one_zoom_out(key)
-  ancestors_are_parents(last_key, level(key))
 }
 
 proof fn nothing_is_under_the_end(homes: Homes, last_key: CellKey, end_zoom: Int) {
   require is_end(homes, last_key, end_zoom)
   claim needs_nothing_under(homes, last_key, end_zoom)
-
-  prove every key: CellKey {
-    if is_under(key, last_key, end_zoom) { expected(homes, key) is none }
-  } by {
-    a_path_has_its_parents(key, last_key)
-    unfold expected(homes, key)
-  }
 }
 
 // How one more home alters the cells that aren't under the end of its path.
@@ -177,8 +160,6 @@ proof fn one_more_home(more: Homes, fewer: Homes, listing: Listing, end_zoom: In
 
   claim every key: CellKey { differ_on_the_path(more, fewer, last_key, end_zoom, key) } by {
     a_path_has_its_parents(key, last_key)
-    unfold expected(more, key)
-    unfold expected(fewer, key)
   }
 }
 
@@ -193,9 +174,7 @@ proof fn a_first_home(more: Homes, fewer: Homes, listing: Listing, end_zoom: Int
   prove every key: CellKey {
     if is_under(key, last_key, end_zoom) { expected(more, key) is none }
   } by {
-    a_path_has_its_parents(key, last_key)
     counts_fall_along_a_path(fewer, last_key, end_zoom, level(key) - 1)
-    unfold expected(more, key)
   }
 }
 
@@ -261,21 +240,15 @@ proof fn a_second_home(
 
   claim needs_a_pair(more, neighbor, listing, end_zoom, last_shared_zoom)
 
-  a_lone_home_stands_for_the_rest(fewer, end_key, end_key, neighbor)
   prove every key: CellKey {
     if is_under(key, last_key, end_zoom) {
       expected(more, key) == expected_of_pair(more, neighbor, listing, last_shared_zoom, key)
     }
   } by {
-    a_path_has_its_parents(key, last_key)
-    a_path_has_its_parents(key, fewer.key_of(neighbor))
-    a_parent_is_one_zoom_out(key)
     ancestors_compose(last_key, level(key) - 1, end_zoom)
     ancestors_compose(key, level(key) - 1, end_zoom)
-    prove contains(end_key, key / 4) and contains(end_key, key)
     a_lone_home_stands_for_the_rest(fewer, end_key, key / 4, neighbor)
     a_lone_home_stands_for_the_rest(fewer, end_key, key, neighbor)
-    unfold expected(more, key)
   }
 }
 
@@ -285,33 +258,12 @@ proof fn the_quarters_at(last_key: CellKey, zoom: Int) {
   claim every key: CellKey {
     are_siblings(key, ancestor(last_key, zoom))
       == (is_under(key, last_key, zoom - 1) and level(key) == zoom)
-  } by {
-    a_parent_is_one_zoom_out(key)
-    ancestors_are_parents(last_key, zoom)
   }
 }
 
 // Whether just this cell differs between two tables.
 spec fn differs_only_at(now: TileTable, earlier: TileTable, key: CellKey) -> Bool {
   now.is_valid() and every other: CellKey { other == key or now.keeps_cell(earlier, other) }
-}
-
-proof fn one_more_crowd(
-  now: TileTable,
-  earlier: TileTable,
-  before: Homes,
-  after: Homes,
-  last_key: CellKey,
-  zoom: Int,
-) {
-  spec key = ancestor(last_key, zoom)
-
-  require 0 <= zoom <= level(last_key), is_changed_to(earlier, before, after, last_key, zoom)
-  require differs_only_at(now, earlier, key),
-    totals_in(now, key) == after.totals(key),
-    now.is_crowded(key)
-
-  claim is_changed_to(now, before, after, last_key, zoom + 1)
 }
 
 proof fn the_end_of_a_route(
@@ -331,11 +283,6 @@ proof fn the_end_of_a_route(
 
   tiles_describe_cells(cells, key)
   ancestors_are_parents(last_key, route.end_zoom)
-  unfold expected(before, key)
-}
-
-proof fn nothing_is_deeper(homes: Homes, last_key: CellKey) {
-  claim needs_nothing_under(homes, last_key, homes.max_zoom)
 }
 
 proof fn a_flat_changes_only_crowds(
@@ -355,10 +302,6 @@ proof fn a_flat_changes_only_crowds(
   claim is_right(cells, after)
 
   one_more_home(more, fewer, listing, end_zoom)
-  prove every key: CellKey { shows(cells, key, expected(after, key)) } by {
-    prove differ_on_the_path(more, fewer, last_key, end_zoom, key)
-    cases is_add, contains(key, last_key)
-  }
 }
 
 proof fn an_only_home_has_one_cell(
@@ -416,9 +359,6 @@ proof fn a_lone_cell_is_crowded(
   nothing_is_under_the_end(fewer, last_key, end_zoom)
   prove every key: CellKey {
     is_under(key, last_key, end_zoom) or shows(now, key, expected(more, key))
-  } by {
-    prove differ_on_the_path(more, fewer, last_key, end_zoom, key)
-    cases contains(key, last_key), key == end_key
   }
 }
 
@@ -448,14 +388,7 @@ proof fn a_crowd_is_gone(
   claim needs_nothing_under(fewer, last_key, zoom)
 
   one_more_home(more, fewer, listing, zoom)
-  nothing_is_under_the_end(fewer, last_key, zoom)
   nothing_is_under_the_end(more, last_key, end_zoom)
-  prove every key: CellKey {
-    is_under(key, last_key, zoom) or shows(now, key, expected(fewer, key))
-  } by {
-    prove differ_on_the_path(more, fewer, last_key, zoom, key)
-    cases contains(key, last_key), key == lone_key
-  }
 }
 
 // Whether a tile is one that the home's path goes through, from a zoom on.
@@ -483,30 +416,10 @@ pub proof fn a_tile_has_one_zoom(a: CellKey, b: CellKey) {
   if a >= 64 { a_tile_has_one_zoom(a / 4, b / 4) }
 }
 
-proof fn paths_share_outer_tiles(a: CellKey, b: CellKey, zoom: Int, outer_zoom: Int) {
-  require 0 <= outer_zoom <= zoom <= level(a), level(a) == level(b)
-  require tile_of(ancestor(a, zoom)) == tile_of(ancestor(b, zoom))
-  claim tile_of(ancestor(a, outer_zoom)) == tile_of(ancestor(b, outer_zoom))
-  decreases zoom
-
-  if outer_zoom < zoom {
-    ancestors_are_parents(a, zoom)
-    ancestors_are_parents(b, zoom)
-    paths_share_outer_tiles(a, b, zoom - 1, outer_zoom)
-  }
-}
-
 proof fn paths_stay_apart(a: CellKey, b: CellKey, first_zoom: Int, zoom: Int) {
   require level(a) == level(b), 0 <= first_zoom <= level(a), 0 <= zoom <= level(a)
   require tile_of(ancestor(a, first_zoom)) != tile_of(ancestor(b, first_zoom))
   claim not is_on_path(tile_of(ancestor(a, zoom)), b, first_zoom)
-
-  prove every other in first_zoom..level(b) + 1 {
-    tile_of(ancestor(a, zoom)) != tile_of(ancestor(b, other))
-  } by {
-    a_tile_has_one_zoom(ancestor(a, zoom), ancestor(b, other))
-    paths_share_outer_tiles(a, b, zoom, first_zoom)
-  }
 }
 
 proof fn other_routes_still_fit(now: TileTable, earlier: TileTable, last_key: CellKey, zoom: Zoom) {
@@ -537,7 +450,6 @@ proof fn the_nearest_stored_cell(homes: Homes, key: CellKey, zoom: Int) {
   claim if homes.count(outer) != 1 { homes.count(key) == 0 }
 
   ancestors_are_parents(key, zoom + 1)
-  unfold expected(homes, ancestor(key, zoom + 1))
   an_inner_cell_has_no_more(homes, ancestor(key, zoom + 1), key)
   an_inner_cell_has_no_more(homes, outer, key)
 }
@@ -556,5 +468,4 @@ pub proof fn what_is_stored(pyramid: Pyramid, key: CellKey) {
 
   tiles_describe_cells(cells, key)
   crowds_are_stored(homes, key)
-  unfold expected(homes, key)
 }

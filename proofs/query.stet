@@ -231,7 +231,6 @@ proof fn what_a_sighting_says(query: Query, sighting: Sighting, key: CellKey) {
   claim has_spot(sighting.tile.crowded, spot_of(key)) == (query.count(key) > 1)
 
   what_is_stored(query.pyramid, key)
-  a_tile_has_one_zoom(key, 16 * sighting.key)
 }
 
 proof fn a_stored_quarter_shows_a_crowd(pyramid: Pyramid, key: CellKey) {
@@ -242,11 +241,7 @@ proof fn a_stored_quarter_shows_a_crowd(pyramid: Pyramid, key: CellKey) {
   claim pyramid.homes.count(key / 4) > 1
 
   spots = tile.occupied & siblings_of(key)
-  some_spot_is_first(spots)
-  bits_are_spots(tile.occupied, siblings_of(key))
   sibling = u64(16 * tile_of(key) + spots.trailing_zeros())
-  prove tile_of(sibling) == tile_of(key) and sibling / 4 == key / 4
-  a_tile_has_one_zoom(sibling, key)
   what_is_stored(pyramid, sibling)
 }
 
@@ -288,14 +283,12 @@ proof fn the_first_tile_is_enough(query: Query, first_zoom: Int, keys: [TileKey]
   outer_windows_have_outer_cells(query.window, query.window.first, zooms)
   outer_windows_have_outer_cells(query.window.outer(zooms), corner, 2)
   a_tile_has_one_zoom(corner, 16 * tile_of(corner))
-  prove query.overlaps(tile_of(corner), first_zoom)
   prove every key: CellKey {
     if query.wants(key) {
       query.source_zoom(key) >= first_zoom and tile_of(ancestor(key, first_zoom)) == tile_of(corner)
     }
   } by {
     ancestors_are_parents(key, first_zoom)
-    ancestors_are_parents(query.window.first, first_zoom)
   }
 }
 
@@ -312,21 +305,6 @@ proof fn a_sighting_is_accurate(query: Query, sighting: Sighting, spots: Spots, 
   } by {
     a_tile_has_one_zoom(key_in(sighting.key, spot), 16 * sighting.key)
   }
-}
-
-proof fn the_tiles_are_sighted(
-  query: Query,
-  outer: [Sighting],
-  inner: [Sighting],
-  keys: [TileKey],
-  tile_zoom: Int,
-) {
-  require query.is_ready(outer, keys, tile_zoom), inner.size == keys.size
-  require every at in 0..keys.size {
-    inner[at].key == keys[at] and query.is_accurate(inner[at], tile_zoom)
-  }
-
-  claim query.has_found(outer, inner, tile_zoom)
 }
 
 // The keys are those of the quarters with a bubble, before this quarter of this sighting.
@@ -363,26 +341,6 @@ proof fn one_more_quarter(
   require now.size == before.size + Int(sightings[at].needs(quarter)), now[..before.size] == before
   require now.size == before.size or now[before.size] == 4 * sightings[at].key + quarter
   claim are_inner_tiles(now, sightings, at, quarter + 1)
-
-  prove every key in before { key < 4 * sightings[at].key + quarter }
-  prove every key: TileKey {
-    now.has(key)
-      == (before.has(key)
-        or (key == 4 * sightings[at].key + quarter and sightings[at].needs(quarter)))
-  }
-}
-
-proof fn one_more_tile(keys: [TileKey], sightings: [Sighting], at: Int) {
-  claim if are_inner_tiles(keys, sightings, at, 4) { are_inner_tiles(keys, sightings, at + 1, 0) }
-}
-
-proof fn a_quarter_is_four_spots(spots: Spots, quarter: Int) {
-  require 0 <= quarter < 4
-  claim ((spots >> (4 * quarter)) & 0b1111 != 0)
-    == (has_spot(spots, 4 * quarter)
-      or has_spot(spots, 4 * quarter + 1)
-      or has_spot(spots, 4 * quarter + 2)
-      or has_spot(spots, 4 * quarter + 3)) by bits
 }
 
 proof fn a_seen_cell_has_its_tile_below(query: Query, key: CellKey) {
@@ -391,15 +349,8 @@ proof fn a_seen_cell_has_its_tile_below(query: Query, key: CellKey) {
 
   zooms = query.zoom - level(key)
   levels_are_zooms(key, level(key))
-  prove key < 1 << 62 by { small_keys(key, level(key)) }
-  a_parent_is_one_zoom_out(4 * key)
-  a_tile_has_one_zoom(4 * key, 16 * (key / 4))
   outer_windows_have_outer_cells(query.window.outer(zooms), key, 1)
   outer_windows_compose(query.window, zooms)
-}
-
-proof fn small_keys(key: CellKey, zoom: Zoom) {
-  claim if zoom < 29 and key >> (2 * zoom + 4) == 1 { key < 1 << 62 } by bits
 }
 
 proof fn a_needed_quarter_is_in_view(
@@ -448,9 +399,6 @@ proof fn a_path_goes_in(
   ancestors_are_parents(key, tile_zoom + 1)
   if inner.find_where(sighting => sighting.key == tile_of(bubble)) is some(at) {
     what_a_sighting_says(query, inner[at], bubble)
-    prove inner[at].has(:bubbles, spot_of(bubble))
-    prove inner[at].key == bubble / 4 / 4 and inner[at].needs((bubble / 4) % 4)
-    prove keys.has(bubble / 4)
   }
 }
 
@@ -465,10 +413,6 @@ proof fn the_search_goes_in(
   require are_inner_tiles(keys, inner, inner.size, 0)
   claim query.is_ready(outer + inner, keys, tile_zoom + 1)
 
-  prove query.has_passed(outer + inner, tile_zoom + 1) by {
-    a_zoom_is_passed(query, outer, inner, tile_zoom)
-  }
-
   prove every key in keys { query.overlaps(key, tile_zoom + 1) } by {
     if inner.find_where(sighting => sighting.key == key / 4 and sighting.needs(key % 4))
         is some(at) {
@@ -482,15 +426,6 @@ proof fn the_search_goes_in(
     }
   } by {
     a_path_goes_in(query, inner, keys, tile_zoom, key)
-  }
-}
-
-proof fn a_zoom_is_passed(query: Query, outer: [Sighting], inner: [Sighting], tile_zoom: Int) {
-  require query.has_found(outer, inner, tile_zoom)
-  claim query.has_passed(outer + inner, tile_zoom + 1)
-
-  prove every key: CellKey {
-    has_tile_of(outer + inner, key) == (has_tile_of(outer, key) or has_tile_of(inner, key))
   }
 }
 
@@ -564,25 +499,6 @@ proof fn a_word_lists_its_bits(spots: Spots, at: Int, half: Int) {
 
   ranks_count_bits(u16(bits), 8)
   prove (u32(bits) & 0xff).count_ones() == bits.count_ones() by bits
-  prove every bit in 0..8 {
-    if has_spot(u16(bits), bit) {
-      byte_of(
-        set_bits[bits] | (u64(16 * at + 8 * half) * 0x0101_0101_0101_0101),
-        rank(u16(bits), bit),
-      ) == 16 * at + 8 * half + bit
-    }
-  } by {
-    ranks_count_bits(u16(bits), bit)
-    a_bit_is_at_its_rank(bits, bit, 2 * at + half)
-  }
-}
-
-proof fn a_bit_is_at_its_rank(bits: u8, bit: Int, half: Int) {
-  require 0 <= bit < 8, 0 <= half < 32, has_spot(u16(bits), bit)
-  claim u8.wrap(
-    (set_bits[bits] | (u64(8 * half) * 0x0101_0101_0101_0101))
-      >> (8 * (u32(bits) & ((u32(1) << bit) - 1)).count_ones())
-  ) == 8 * half + bit by bits
 }
 
 proof fn a_half_is_listed(
@@ -602,10 +518,8 @@ proof fn a_half_is_listed(
   claim listed[..count + rank(bits, end)] == bytes_before(group, kind, first + end)
   decreases end
 
-  unfold rank(bits, end)
   if end > 0 {
     a_half_is_listed(listed, count, group, kind, first, bits, word, end - 1)
-    unfold bytes_before(group, kind, first + end)
   }
 }
 
@@ -653,10 +567,8 @@ proof fn a_pin_is_one_source(query: Query, stored: CellKey, listing: Listing) {
   claim every key: CellKey {
     (query.wants(key) and query.source(key) == stored) == (key == pin_key and query.window.has(key))
   } by {
-    unfold query.wants(key)
     if level(key) == query.zoom { a_stored_cell_is_a_source(query, stored, key) }
     a_lone_home_stands_for_the_rest(homes, stored, key, listing)
-    ancestors_compose(homes.key_of(listing), query.zoom, level(stored))
   }
 
   a_lone_home_stands_for_the_rest(homes, stored, pin_key, listing)
@@ -670,7 +582,6 @@ proof fn a_bubble_is_its_own_source(query: Query, stored: CellKey) {
   claim every key: CellKey {
     (query.wants(key) and query.source(key) == stored) == (key == stored)
   } by {
-    unfold query.wants(key)
     if level(key) == query.zoom { a_stored_cell_is_a_source(query, stored, key) }
   }
 }
@@ -689,11 +600,7 @@ proof fn distinct_tiles_visit_once(query: Query, sightings: [Sighting], kind: Ki
   if sightings.last() is some(last) {
     rest = sightings[..sightings.size - 1]
     distinct_tiles_visit_once(query, rest, kind, key)
-    prove sightings == rest + [last]
-    if last.key == tile_of(key) {
-      what_a_sighting_says(query, last, key)
-      prove not has_tile_of(rest, key)
-    }
+    if last.key == tile_of(key) { what_a_sighting_says(query, last, key) }
   }
 }
 

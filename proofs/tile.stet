@@ -21,19 +21,7 @@ pub proof fn ranks_count_bits(spots: Spots, spot: Int) {
   claim rank(spots, spot) == (u32(spots) & ((u32(1) << spot) - 1)).count_ones()
   claim if spot == 16 { rank(spots, spot) == spots.count_ones() }
 
-  if spot > 0 {
-    ranks_count_bits(spots, spot - 1)
-    one_more_bit(spots, spot)
-  }
-
-  prove (u32(spots) & 0xffff).count_ones() == spots.count_ones() by bits
-}
-
-proof fn one_more_bit(spots: Spots, spot: Int) {
-  require 0 < spot <= 16
-  claim (u32(spots) & ((u32(1) << spot) - 1)).count_ones()
-    == (u32(spots) & ((u32(1) << (spot - 1)) - 1)).count_ones()
-      + Int(has_spot(spots, spot - 1)) by bits
+  if spot > 0 { ranks_count_bits(spots, spot - 1) }
 }
 
 pub proof fn ranks_rise(spots: Spots, a: Int, b: Int) {
@@ -101,8 +89,4 @@ pub proof fn zero_is_no_spots() {
 pub proof fn the_first_spot(spots: Spots, first: Int) {
   require has_spot(spots, first), every spot in 0..16 { spot >= first or not has_spot(spots, spot) }
   claim spots.trailing_zeros() == first by bits
-}
-
-pub proof fn some_spot_is_first(spots: Spots) {
-  claim if spots != 0 { has_spot(spots, spots.trailing_zeros()) } by bits
 }

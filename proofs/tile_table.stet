@@ -58,12 +58,6 @@ spec fn Runs.has_swapped(self, earlier: Runs, given_up: Run, taken: Run) -> Bool
     }
 }
 
-spec fn Runs.differs_only_in(self, earlier: Runs, run: Run) -> Bool {
-  identical(@gaps, earlier.gaps)
-    and @cells.size == earlier.cells.size
-    and every place in 0..@cells.size { run.has(place) or @cells[place] == earlier.cells[place] }
-}
-
 proof fn writes_keep_the_runs(earlier: Runs, now: Runs) {
   require identical(now.gaps, earlier.gaps), now.cells.size == earlier.cells.size
   claim now.is_valid() == earlier.is_valid()
@@ -96,7 +90,6 @@ proof fn cells_have_their_own_places(table: TileTable, a: CellKey, b: CellKey) {
   claim if a != b and table.has(a) and table.has(b) { table.place_of(a) != table.place_of(b) }
 
   ranks_rise(table.tile_at(tile_of(a)).occupied, spot_of(a), 16)
-  ranks_rise(table.tile_at(tile_of(b)).occupied, spot_of(b), 16)
   ranks_rise(
     table.tile_at(tile_of(a)).occupied,
     min(spot_of(a), spot_of(b)),
@@ -131,10 +124,8 @@ proof fn ranks_around_a_block(whole: Spots, block: Spots, kept: Spots, first: In
   } by {
     a_block_shifts_ranks(whole, block, kept, first, last, spot)
     ranks_rise(kept, spot, 16)
-    ranks_rise(kept, min(spot, first), max(spot, first))
   }
 
-  a_block_shifts_ranks(whole, block, kept, first, last, first)
   a_block_shifts_ranks(whole, block, kept, first, last, 16)
 }
 
@@ -161,15 +152,6 @@ proof fn one_tile_moved(earlier: TileTable, now: TileTable, key: TileKey) {
       or (now.runs.is_taken(run_of(earlier.tile_at(other)))
         and are_apart(run_of(earlier.tile_at(other)), run_of(now.tile_at(key))))
   }
-}
-
-proof fn a_write_keeps_it_valid(earlier: TileTable, now: TileTable) {
-  require earlier.is_valid(), identical(now.tiles, earlier.tiles)
-  require identical(now.runs.gaps, earlier.runs.gaps),
-    now.runs.cells.size == earlier.runs.cells.size
-  claim now.is_valid()
-
-  writes_keep_the_runs(earlier.runs, now.runs)
 }
 
 spec fn keeps_bits(now: Tile, earlier: Tile, spot: Int) -> Bool {

@@ -17,7 +17,7 @@ internal proof fn a_place_in_view_has_a_window(viewport: Viewport, point: Point,
     cases zoom
   }
 
-  prove west <= point.x >> bits <= east or (point.x >> bits) + across <= east by { cases zoom }
+  prove west <= point.x >> bits <= east or (point.x >> bits) + across <= east
   a_key_is_among_the_corners(point, west, north, zoom)
   a_key_is_among_the_corners(point, min(east, across - 1), south, zoom)
   a_key_is_among_the_corners(point, 0, north, zoom)
@@ -37,7 +37,6 @@ proof fn a_key_is_among_the_corners(point: Point, column: Int, row: Int, zoom: Z
   claim (key & row_bits <= corner & row_bits) == (point.y >> cell_bits(zoom) <= row)
 
   a_line_has_a_point(column, zoom)
-  a_line_has_a_point(row, zoom)
   corner_point = Point { x: u32(column << cell_bits(zoom)), y: u32(row << cell_bits(zoom)) }
   keys_keep_the_order(point, corner_point, zoom)
   keys_keep_the_order(corner_point, point, zoom)
@@ -46,9 +45,7 @@ proof fn a_key_is_among_the_corners(point: Point, column: Int, row: Int, zoom: Z
 proof fn a_line_has_a_point(line: Int, zoom: Zoom) {
   require 0 <= line < cells_across(zoom)
   claim 0 <= line << cell_bits(zoom) < map_size
-      and u32(line << cell_bits(zoom)) >> cell_bits(zoom) == line by {
-    cases zoom
-  }
+    and u32(line << cell_bits(zoom)) >> cell_bits(zoom) == line
 }
 
 internal proof fn windows_are_apart(viewport: Viewport, zoom: Zoom) {
@@ -58,10 +55,7 @@ internal proof fn windows_are_apart(viewport: Viewport, zoom: Zoom) {
   across = cells_across(zoom)
   (west, north, south) = (viewport.left >> bits, viewport.top >> bits, viewport.bottom >> bits)
   east = min(viewport.right >> bits, west + across - 1)
-  prove north <= south < across and west < across by { cases zoom }
   if east >= across {
-    a_line_has_a_point(west, zoom)
-    a_line_has_a_point(north, zoom)
     a_key_is_among_the_corners(
       Point { x: u32(west << bits), y: u32(north << bits) },
       east - across,
@@ -73,5 +67,5 @@ internal proof fn windows_are_apart(viewport: Viewport, zoom: Zoom) {
 
 internal proof fn the_world_has_every_cell(key: CellKey, zoom: Zoom) {
   require is_key_at(key, zoom)
-  claim Viewport.world().windows_with(key, zoom) == 1 by { cases zoom }
+  claim Viewport.world().windows_with(key, zoom) == 1
 }
