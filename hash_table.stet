@@ -255,6 +255,10 @@ inline fn home_of(key: u64, rounds: Int, bucket_count: Size) -> Int {
 }
 
 inline fn bucket_for(key: u64, rounds: Int, bucket_count: Size) -> Int {
+  claim never panics
+  claim terminates
+  claim 0 <= result and (bucket_count == 0 or result < bucket_count)
+
   var mixed = key *% 0x9e37_79b9_7f4a_7c15
   for _ in 1..rounds { mixed = (mixed ^ (mixed >> 32)) *% 0xd6e8_feb8_6659_fd93 }
   Int(mixed.mul_high(u64(bucket_count)))
