@@ -18,6 +18,8 @@
 6. A bubble is still whole at each zoom before the one it names, and has split at that one.
 7. A change that's refused, such as a number that's listed already, changes no answer.
 8. Every answer reflects every change that has returned, even one that's still in the backlog.
+9. A change's average cost doesn't grow with the map, apart from the cache, and is about the same in
+   an order that the package returned as in any other.
 
 ## Other rules
 - A marker counts its whole cell, so near a viewport's edge it may include homes that are out of

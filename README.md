@@ -57,26 +57,41 @@ bench/main.stet adds a million listings, most of them in 200 cities. Then it mix
 
 | | Time |
 |-|-|
-| The million adds | 0.3 s |
-| The mix | 1.2 s |
-| An add or a withdrawal | 0.3 µs on average, and up to 15 ms when a table is resized |
+| The million adds | 0.4 s |
+| The mix | 1.4 s |
+| An add or a withdrawal | 0.4 µs on average, and up to about 20 ms when a table is resized |
 | A query | 2.5 µs on average |
 | A click on a block of flats | 3 µs on average |
 
-The benchmark's peak memory is 110 MB, of which about 20 MB is its own. Ten million listings take 965 MB. In a large map, `cell_count()` takes about a microsecond, and `listings_in` takes 50 ms for a bubble of a million homes.
+The benchmark's peak memory is 110 MB, of which about 20 MB is its own. Ten million listings take 965 MB. In a large map, `cell_count()` takes about a microsecond, and `listings_in` takes 25 to 50 ms for a bubble of a million homes.
 
-The hashes aren't seeded. Someone who could choose very many listing numbers or exact positions could slow the map down, though its answers would stay right.
+Listings cost about the same to add or withdraw in the order that `markers` or `listings_in` returns them as in any other. But the hashes aren't seeded. Someone who could choose very many listing numbers or exact positions could slow the map down, though its answers would stay right.
 
 ## What's proved
-For one cell, and for calls that don't panic:
-- After any adds, and removals of listings that it has, its count, sums and XOR are those of the listings that are left.
-- With one listing left, it gives that home's exact position and number.
-- Adding a listing and then removing it restores its count, sums and XOR.
-- Its center is its sums divided by its count, rounded down, and is inside any box that has all of its homes.
+These hold for any map that a caller can have, with or without a backlog. They're about calls that return, so they don't rule out a panic or an endless loop. The claims are in clusters.stet and proofs/map_laws.stet, and homes.stet has the plain list of homes that they refer to.
 
-For the grid, different cells and zooms never share a key, a home's quarter leads to its cell at the next zoom, and its key at one zoom gives its key at each earlier one.
+**Changes**
+- A new map is empty. After an add, `position_of` gives the new position, and after a withdrawal it gives none. Neither changes another listing's position.
+- `add` is refused only for a number that `position_of` finds, or a full map (2^32 - 1 listings, or about 2^31 cells by `cell_count`). `withdraw` returns what `position_of` gave.
+- A refused add, or a withdrawal of an unknown number, changes nothing at all, so the markers stay as they were. Any other add or withdrawal changes `size` by one.
+- Adding a listing and then withdrawing it restores every cell's count, sums and XOR.
 
-For the map, `add` is refused only for a number that `position_of` finds, or a full map (2^32 - 1 listings, or about 2^31 cells by `cell_count`). `withdraw` returns what `position_of` gave. A refused add, or a withdrawal of an unknown number, leaves every listing's position as it was. Any other add or withdrawal changes `size` by one.
+**Markers**
+- `markers` returns one marker for each occupied cell that's in view, and never two for a cell. Each shows the active listings in its cell at that moment.
+- A cell with one home is a pin, with that home's exact position and number. A cell with more is a bubble, with their count and their mean position, rounded to the south and west.
+- An empty cell has no marker, and the table has no record of it once the backlog has been applied.
+- At every zoom, the counts of the whole world's markers add up to `size`.
+
+Those rest on proofs of the hash table, the tile table, the pyramid, the backlog and the query. It's also proved that a mean is inside any box that has all of its homes, and that different cells and zooms never share a key.
+
+**Where the proofs stop.** They take a home's cell to be the one that `locate` finds. That's proved to be the cell that the home projects to, so that no home in view is missed, as long as `locate`'s estimate of the row is close enough. slow/projection.stet checks that at every latitude, and the tests check a sample. "In view" is measured on the projected map, so it takes the projection and `Viewport.from_degrees` as they are.
+
+A program that uses the package proves some of these claims again, which adds about a minute to its first `stet prove`. slow/as_a_user.sh tries that.
 
 ## What's only tested
-The hash tables, the projection, the backlog, the rosters, the queries, and that each change reaches the right cells. So it's tested, and not proved, that `position_of` follows each change, that a refused change leaves the markers alone, that the counts add up at every zoom, that empty cells are removed, that no home in view is missed, and that a bubble splits where it says. The tests compare the package with a plain list of homes, with and without a backlog, including at the poles and the antimeridian. test/million.stet checks the counts, pins and flats of a million listings. slow/projection.stet checks at every latitude that the projection keeps its order, and that the quick estimate of a home's row is close enough. Indexes and overflow are checked at run time.
+- The zoom at which a bubble splits, `cell_count`, and `listings_in` with its rosters.
+- The projection, the reading of degrees, and that a query leaves out the cells that aren't in view.
+- What a change costs. test/cost.stet compares times in a large map and a small one, in each order that the package returns, and for homes at even steps. hash_table.tests counts the steps of searches.
+- That calls return. Indexes and overflow are checked at run time, and so is that a query's corners are the right way round.
+
+The tests compare the package with a plain list of homes, with and without a backlog, including at the poles and the antimeridian. That model has its own projection, and only follows the package's for a home within a thousandth of a millimeter of a row's border. test/million.stet checks the counts, pins and flats of a million listings. slow/projection.stet also checks that the projection keeps the latitudes in order.
