@@ -71,8 +71,8 @@ Listings cost about the same to add or withdraw in the order that `markers` or `
 These hold for any map that a caller can have, with or without a backlog. They're about calls that return, so they don't rule out a panic or an endless loop. The claims are in clusters.stet and proofs/map_laws.stet, and homes.stet has the plain list of homes that they refer to.
 
 **Changes**
-- A new map is empty. After an add, `position_of` gives the new position, and after a withdrawal it gives none. Neither changes another listing's position.
-- `add` is refused only for a number that `position_of` finds, or a full map (2^32 - 1 listings, or about 2^31 cells by `cell_count`). `withdraw` returns what `position_of` gave.
+- A new map is empty, and has the `max_zoom` that you asked for. After an add, `position_of` gives the new position, and after a withdrawal it gives none. Neither changes another listing's position.
+- `add` is refused only for a number that `position_of` finds, or a full map (2^32 - 1 listings, or about 2^31 cells by `cell_count`), and its error says which. `withdraw` returns what `position_of` gave.
 - A refused add, or a withdrawal of an unknown number, changes nothing at all, so the markers stay as they were. Any other add or withdrawal changes `size` by one.
 - Adding a listing and then withdrawing it restores every cell's count, sums and XOR.
 

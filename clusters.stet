@@ -87,7 +87,7 @@ internal spec fn are_markers_of(
 // Makes an empty map with cells at each zoom from 0 to max_zoom. At zoom 20 a cell is under ten
 // meters wide.
 pub fn ClusterMap.new(max_zoom: Zoom = 20) -> ClusterMap {
-  claim result.size() == 0
+  claim result.max_zoom == max_zoom and result.size() == 0
   claim every number: ListingNumber { result.position_of(number) is none }
 
   positions = HashTable<Position, 2>.new(Position { latitude_e7: 0, longitude_e7: 0 })
@@ -114,6 +114,8 @@ pub simd fn ClusterMap.add(edit self, number: ListingNumber, position: Position)
     (old self).size() < (1 << 32) - 1 and (old self).cell_count() + old @max_zoom < 1 << 31
 
   claim succeeds == ((old self).position_of(number) is none and has_room)
+  claim if fails :already_listed(listed) { listed == number and @position_of(number) is not none }
+  claim if fails :full { @position_of(number) is none }
   claim if fails { identical(self, old self) } else { @position_of(number) == position }
   claim if succeeds { @size() == (old self).size() + 1 }
   claim if succeeds {
