@@ -25,6 +25,9 @@ test "rosters agree with plain lists, before and after each batch" (seed: u32) {
     }
 
     expect numbers_in(rosters, key) == numbers
+
+    // Each click reads all of the saved edits, so they mustn't pile up.
+    expect rosters.edits.size < batch_size
   }
 
   rosters.apply_edits()
