@@ -1,6 +1,15 @@
 # Notes
 
 ## Open questions
+- **Can strangers choose many listings' numbers or exact positions?** The map assumes that they
+  can't, so its hashes aren't seeded, and chosen listings can stall it (README.md has the times). A
+  secret seed is the usual defense. The package would then need the `Random` port or a seed from its
+  caller, and a hash that resists an attacker would make each change slower.
+- **Should a viewport that ends at longitude 180 show a home at -180, and the other way round?**
+  They're one meridian, but it doesn't. So -180 to -170 leaves out a home at exactly 180, while
+  180 to 190 shows it. Showing it would bring in a column of cells from the map's far side.
+- **Should a viewport's edge beyond a pole be moved to the pole?** It's refused, which catches many
+  swapped coordinates. But a caller who pads a zoomed-out screen has to clamp its edges first.
 - **What should happen to homes that never come apart,** such as flats in one building? The spec
   promises separate pins on zooming in, but a cell keeps no list. They stay one bubble, which says
   that it never splits, and `listings_in` finds their numbers on a roster that's kept for it alone.
@@ -19,12 +28,14 @@
 7. A change that's refused, such as a number that's listed already, changes no answer.
 8. Every answer reflects every change that has returned, even one that's still in the backlog.
 9. A change's average cost doesn't grow with the map, apart from the cache, and is about the same in
-   an order that the package returned as in any other.
+   an order that the package returned as in any other. The exception is numbers or positions that
+   were chosen to collide.
 
 ## Other rules
 - A marker counts its whole cell, so near a viewport's edge it may include homes that are out of
   view, or lie outside the viewport itself. That keeps the bubbles steady while the user pans.
 - A viewport includes its edges. One that's 360 degrees wide or more shows each marker once.
+- A viewport is refused if an edge is beyond a pole, or its south edge is north of its north edge.
 - A query beyond the map's `max_zoom` gets the markers of `max_zoom`.
 - Homes either side of a cell's border are never grouped, however close they are. A home exactly on
   a border is in the cell to its east or south.

@@ -63,9 +63,11 @@ bench/main.stet adds a million listings, most of them in 200 cities. Then it mix
 | A query | 2.5 µs on average |
 | A click on a block of flats | 3 µs on average |
 
-The benchmark's peak memory is 110 MB, of which about 20 MB is its own. Ten million listings take 965 MB. In a large map, `cell_count()` takes about a microsecond, and `listings_in` takes 25 to 50 ms for a bubble of a million homes.
+The benchmark's peak memory is 110 MB, of which about 20 MB is its own. Ten million listings take 965 MB. Those figures depend on where the homes are. Small buildings far apart cost more, since each has a cell at every zoom: a million flats in pairs take about 470 MB, and a withdrawal can pause for 0.2 s.
 
-Listings cost about the same to add or withdraw in the order that `markers` or `listings_in` returns them as in any other. But the hashes aren't seeded. Someone who could choose very many listing numbers or exact positions could slow the map down, though its answers would stay right.
+In a large map, `cell_count()` takes about a microsecond, and `listings_in` takes 25 to 50 ms for a bubble of a million homes.
+
+Listings cost about the same to add or withdraw in the order that `markers` or `listings_in` returns them as in any other. But the hashes aren't seeded. Someone who could choose very many listing numbers or exact positions could stall the map, though its answers would stay right. Adding 200,000 such listings takes 10 to 16 s in place of 0.05 s, and twice as many take four times as long.
 
 ## What's proved
 These hold for any map that a caller can have, with or without a backlog. They're about calls that return, so they don't rule out a panic or an endless loop. The claims are in clusters.stet and proofs/map_laws.stet, and homes.stet has the plain list of homes that they refer to.
