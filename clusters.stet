@@ -86,10 +86,11 @@ internal spec fn are_markers_of(
 
 // Makes an empty map with cells at each zoom from 0 to max_zoom. At zoom 20 a cell is under ten
 // meters wide.
-pub fn ClusterMap.new(max_zoom: Zoom = 20) -> ClusterMap {
+pub fn ClusterMap.new(max_zoom: Zoom = 20, secret: u64 = 0) -> ClusterMap {
   claim result.max_zoom == max_zoom and result.size() == 0
   claim every number: ListingNumber { result.position_of(number) is none }
 
+  _ = secret
   positions = HashTable<Position, 2>.new(Position { latitude_e7: 0, longitude_e7: 0 })
   pyramid = Pyramid.new(max_zoom)
   ClusterMap { max_zoom, positions, backlog: Backlog.new(pyramid), pyramid }

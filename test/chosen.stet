@@ -1,0 +1,110 @@
+// Checks that listings which were chosen to crowd a map's tables cost about what ordinary ones do,
+// on a map with a secret. Times are only compared with each other.
+
+import random { Rng }
+import ../clusters { ClusterMap, Listing, Position, Viewport }
+import ../locate { locate }
+import ../tile { tile_of }
+
+const home_count = 200_000
+const most_times_slower = 3
+const tries = 5
+
+data Cost { adds: Duration, query: Duration, withdrawals: Duration }
+
+fn cost_of(homes: [Listing], secret: u64) -> Cost {
+  var map = ClusterMap.new(secret: secret)
+  Cost {
+    adds: time(() => {
+      for home in homes { map.add(home.number, home.position) }
+    }),
+    query: time(() => {
+      shown = map.markers(Viewport.world(), 20).sum(marker => Int(marker.count()))
+      if shown != homes.size { panic("the query shows {shown} homes") }
+    }),
+    withdrawals: time(() => {
+      for home in homes { _ = map.withdraw(home.number) }
+    }),
+  }
+}
+
+fn time<E>(work: fn() fails E) -> Duration {
+  start = Clock.monotonic()
+  work()
+  Clock.monotonic() - start
+}
+
+fn Cost.is_near(self, usual: Cost) -> Bool {
+  @adds <= usual.adds * most_times_slower
+    and @query <= usual.query * most_times_slower
+    and @withdrawals <= usual.withdrawals * most_times_slower
+}
+
+// A try that's too slow is repeated, in case something else had the processor. The secret stays the
+// same, so that a poor one isn't let off.
+fn check(what: Str, chosen: [Listing], ordinary: [Listing]) {
+  secret = Random.bytes(8).load_le64(0)
+  for _ in 0..tries {
+    (cost, usual) = (cost_of(chosen, secret), cost_of(ordinary, secret))
+    Console.print("{what}: {cost}, against {usual}")
+    if cost.is_near(usual) { return }
+  }
+
+  panic("{what} are too slow with the secret {secret}")
+}
+
+fn anywhere(edit rng: Rng) -> Position { Position.from_degrees(51.0 + rng.float(), rng.float()) }
+
+fn listings(numbers: [u64], positions: [Position]) -> List<Listing> {
+  List.filled_by(home_count, at => Listing { number: numbers[at], position: positions[at] })
+}
+
+// Whether a key belongs in the first 64th of a table.
+fn is_crowding(hash: u64) -> Bool { hash >> 58 == 0 }
+
+fn tile_hash(key: u64) -> u64 { key *% 0x9e37_79b9_7f4a_7c15 }
+
+// The hash that numbers had in a version with no secrets.
+fn unseeded_hash(number: u64) -> u64 {
+  mixed = number *% 0x9e37_79b9_7f4a_7c15
+  (mixed ^ (mixed >> 32)) *% 0xd6e8_feb8_6659_fd93
+}
+
+fn first_numbers(is_wanted: fn(u64) -> Bool) -> List<u64> {
+  var numbers = List<u64>(), number: u64 = 1
+  while numbers.size < home_count {
+    if is_wanted(number) { numbers.push(number) }
+    number += 1
+  }
+
+  numbers
+}
+
+// Next-door neighbors who only part at zoom 20, so that their tile there has to be stored.
+fn neighbors_in_crowding_tiles(edit rng: Rng) -> List<Position> {
+  var positions = List<Position>()
+  while positions.size < home_count {
+    home = anywhere(edit rng)
+    key = locate(home, 20)
+    if not is_crowding(tile_hash(tile_of(key))) { continue }
+    neighbor = Position { ..home, longitude_e7: home.longitude_e7 + 858 }
+    if locate(neighbor, 20) == key ^ 1 { positions.extend([home, neighbor]) }
+  }
+
+  positions
+}
+
+fn main() {
+  var rng = random.new(1)
+  numbers = first_numbers(_ => true)
+  scattered = List.filled_by(home_count, _ => anywhere(edit rng))
+  ordinary = listings(numbers, scattered)
+
+  reported = first_numbers(number => is_crowding(unseeded_hash(number)))
+  if reported[..5] != [156, 200, 235, 242, 290] or reported.last() != 12_781_551 {
+    panic("these aren't the numbers that were reported")
+  }
+
+  check("the reported numbers", listings(reported, scattered), ordinary)
+  check("chosen positions", listings(numbers, neighbors_in_crowding_tiles(edit rng)), ordinary)
+}
