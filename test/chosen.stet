@@ -1,5 +1,8 @@
 // Checks that listings which were chosen to crowd a map's tables cost about what ordinary ones do,
 // on a map with a secret. Times are only compared with each other.
+//
+// There's an attack on each kind of table: the listings' positions, the tiles, the buildings that
+// have rosters, and a building's roster.
 
 import random { Rng }
 import ../clusters { ClusterMap, Listing, Position, Viewport }
@@ -10,10 +13,10 @@ const home_count = 200_000
 const most_times_slower = 3
 const tries = 5
 
-data Cost { adds: Duration, query: Duration, withdrawals: Duration }
+data Cost { adds: Duration, query: Duration, clicks: Duration, withdrawals: Duration }
 
-fn cost_of(homes: [Listing], secret: u64) -> Cost {
-  var map = ClusterMap.new(secret: secret)
+fn cost_of(homes: [Listing], secret: u64?) -> Cost {
+  var map = if secret is some(given) { ClusterMap.new(secret: given) } else { ClusterMap.new() }
   Cost {
     adds: time(() => {
       for home in homes { map.add(home.number, home.position) }
@@ -21,6 +24,14 @@ fn cost_of(homes: [Listing], secret: u64) -> Cost {
     query: time(() => {
       shown = map.markers(Viewport.world(), 20).sum(marker => Int(marker.count()))
       if shown != homes.size { panic("the query shows {shown} homes") }
+    }),
+    clicks: time(() => {
+      listed = map.markers(Viewport.world(), 12).sum(marker => match marker {
+        :pin(_) => 1
+        :bubble(bubble) => map.listings_in(bubble).size
+      })
+
+      if listed != homes.size { panic("the clicks list {listed} homes") }
     }),
     withdrawals: time(() => {
       for home in homes { _ = map.withdraw(home.number) }
@@ -37,6 +48,7 @@ fn time<E>(work: fn() fails E) -> Duration {
 fn Cost.is_near(self, usual: Cost) -> Bool {
   @adds <= usual.adds * most_times_slower
     and @query <= usual.query * most_times_slower
+    and @clicks <= usual.clicks * most_times_slower
     and @withdrawals <= usual.withdrawals * most_times_slower
 }
 
@@ -51,6 +63,18 @@ fn check(what: Str, chosen: [Listing], ordinary: [Listing]) {
   }
 
   panic("{what} are too slow with the secret {secret}")
+}
+
+// An attack shows nothing unless it works on a map that has no secret. A share of it is enough.
+fn check_attack(what: Str, chosen: [Listing], ordinary: [Listing]) {
+  check(what, chosen, ordinary)
+  share = home_count / 5
+  for _ in 0..tries {
+    (cost, usual) = (cost_of(chosen[..share], none), cost_of(ordinary[..share], none))
+    if cost.adds > usual.adds * most_times_slower { return }
+  }
+
+  panic("{what} don't crowd a map that has no secret")
 }
 
 fn anywhere(edit rng: Rng) -> Position { Position.from_degrees(51.0 + rng.float(), rng.float()) }
@@ -94,6 +118,17 @@ fn neighbors_in_crowding_tiles(edit rng: Rng) -> List<Position> {
   positions
 }
 
+// Each building has the same number of flats, which are listed one after another.
+fn flats(per_building: Int, edit rng: Rng, is_wanted: fn(Position) -> Bool) -> List<Position> {
+  var positions = List<Position>()
+  while positions.size < home_count {
+    building = anywhere(edit rng)
+    if is_wanted(building) { positions.grow_by(per_building, building) }
+  }
+
+  positions
+}
+
 fn main() {
   var rng = random.new(1)
   numbers = first_numbers(_ => true)
@@ -106,5 +141,18 @@ fn main() {
   }
 
   check("the reported numbers", listings(reported, scattered), ordinary)
-  check("chosen positions", listings(numbers, neighbors_in_crowding_tiles(edit rng)), ordinary)
+
+  chosen = first_numbers(number => is_crowding(unseeded_hash(number)))
+  check_attack("chosen numbers", listings(chosen, scattered), ordinary)
+
+  neighbors = neighbors_in_crowding_tiles(edit rng)
+  check_attack("chosen positions", listings(numbers, neighbors), ordinary)
+
+  buildings = flats(2, edit rng, building => is_crowding(tile_hash(locate(building, 20))))
+  any_buildings = flats(2, edit rng, _ => true)
+  check_attack("chosen buildings", listings(numbers, buildings), listings(numbers, any_buildings))
+
+  // Each is a small enough share of the map that a click reads its roster.
+  towers = flats(home_count / 10, edit rng, _ => true)
+  check_attack("chosen numbers in towers", listings(chosen, towers), listings(numbers, towers))
 }
