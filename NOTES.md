@@ -1,10 +1,10 @@
 # Notes
 
 ## Open questions
-- **Can strangers choose many listings' numbers or exact positions?** The map assumes that they
-  can't, so its hashes aren't seeded, and chosen listings can stall it (README.md has the times). A
-  secret seed is the usual defense. The package would then need the `Random` port or a seed from its
-  caller, and a hash that resists an attacker would make each change slower.
+- **Should pairs of homes that are close together, and far from any others, be made cheaper?** A
+  pair needs a cell at every zoom until it parts, so such homes cost about five times what scattered
+  ones do, whatever the secret. That doesn't grow with the map, and real flats cost the same, so it's
+  taken as ordinary. Storing each chain of cells once would mean a new pyramid and new proofs.
 - **Should a viewport that ends at longitude 180 show a home at -180, and the other way round?**
   They're one meridian, but it doesn't. So -180 to -170 leaves out a home at exactly 180, while
   180 to 190 shows it. Showing it would bring in a column of cells from the map's far side.
@@ -28,8 +28,9 @@
 7. A change that's refused, such as a number that's listed already, changes no answer.
 8. Every answer reflects every change that has returned, even one that's still in the backlog.
 9. A change's average cost doesn't grow with the map, apart from the cache, and is about the same in
-   an order that the package returned as in any other. The exception is numbers or positions that
-   were chosen to collide.
+   an order that the package returned as in any other. Someone who doesn't know a map's secret can't
+   choose numbers or positions that make it grow, or that crowd the tables for queries and clicks.
+10. The secret never changes which markers or listings come back, but only their order.
 
 ## Other rules
 - A marker counts its whole cell, so near a viewport's edge it may include homes that are out of

@@ -7,7 +7,7 @@ Add it to a Stet program with `stet add PATH_TO_THIS_FOLDER local/clusters`.
 import local/clusters { ClusterMap, Position, Viewport }
 
 fn main() {
-  var map = ClusterMap.new()
+  var map = ClusterMap.new(secret: Random.bytes(8).load_le64(0))
   map.add(101, Position.from_degrees(latitude: 51.5362, longitude: -0.1033))
   map.add(102, Position.from_degrees(latitude: 51.5390, longitude: -0.1010))
   map.add(301, Position.from_degrees(latitude: 51.4613, longitude: -0.3037))
@@ -36,7 +36,7 @@ demo/main.stet goes on from there, and clicks through the bubbles down to one bu
 
 | Call | What it does |
 |-|-|
-| `ClusterMap.new(max_zoom)` | Makes an empty map with zooms from 0 to `max_zoom`, which is 20 unless you choose, and at most 29. |
+| `ClusterMap.new(max_zoom, secret)` | Makes an empty map with zooms from 0 to `max_zoom`, which is 20 unless you choose, and at most 29. The secret is any u64, and may be left out. |
 | `add(number, position)` | Adds a listing, whose number is any u64. It fails if that number is on the map, so to move a home, withdraw it first. |
 | `withdraw(number)` | Removes a listing and returns where it was, or none if it wasn't there. |
 | `markers(viewport, zoom)` | Returns a marker for each occupied cell that the viewport overlaps, in no particular order. Check a zoom from a client with `Zoom.of(n)`. |
@@ -44,6 +44,11 @@ demo/main.stet goes on from there, and clicks through the bubbles down to one bu
 | `position_of(number)`, `size()`, `cell_count()` | Say what's on the map. |
 
 Positions are kept to seven decimal places, which is about a centimeter. Zooms are those of Web Mercator with 256-pixel tiles, on which a cell is 64 pixels square. A viewport may cross the antimeridian, either as 170 to -170 or as 170 to 190.
+
+## The secret
+If other people choose the listings' numbers or positions, draw a secret at random for each map, as the example does. It decides where things go in the map's tables, so someone who has the source but not the secret can't choose listings that crowd them. It changes no answer, except the order of results that have no particular order, and there's no need to save it.
+
+**There's no promise against someone who learns the secret,** such as from timings or from the order of results. The hash is a fast one, and isn't cryptographic. A map that's given no secret has the secret 0, which everyone knows. Someone who knows a map's secret can stall it, though its answers stay right: 200,000 chosen listings take over 10 s to add in place of 0.1 s, and twice as many take four times as long.
 
 ## How it works
 One hash table, keyed by zoom and cell, holds each occupied cell's count, its sums of latitudes and longitudes, and the XOR of its listing numbers. A bubble is drawn at the mean. When the count is 1, the sums are the home's position and the XOR is its number.
@@ -63,11 +68,11 @@ bench/main.stet adds a million listings, most of them in 200 cities. Then it mix
 | A query | 2.5 µs on average |
 | A click on a block of flats | 3 µs on average |
 
-The benchmark's peak memory is 110 MB, of which about 20 MB is its own. Ten million listings take 965 MB. Those figures depend on where the homes are. Small buildings far apart cost more, since each has a cell at every zoom: a million flats in pairs take about 470 MB, and a withdrawal can pause for 0.2 s.
+The benchmark's peak memory is 110 MB, of which about 20 MB is its own. Ten million listings take 965 MB. Those figures depend on where the homes are. Small buildings far apart cost more, since each has a cell at every zoom: a million flats in pairs take about 470 MB and five times as long as scattered homes, and a withdrawal can pause for 0.2 s.
 
 In a large map, `cell_count()` takes about a microsecond, and `listings_in` takes 25 to 50 ms for a bubble of a million homes.
 
-Listings cost about the same to add or withdraw in the order that `markers` or `listings_in` returns them as in any other. But the hashes aren't seeded. Someone who could choose very many listing numbers or exact positions could stall the map, though its answers would stay right. Adding 200,000 such listings takes 10 to 16 s in place of 0.05 s, and twice as many take four times as long.
+Listings cost about the same to add or withdraw in the order that `markers` or `listings_in` returns them as in any other.
 
 ## What's proved
 These hold for any map that a caller can have, with or without a backlog. They're about calls that return, so they don't rule out a panic or an endless loop. The claims are in clusters.stet and proofs/map_laws.stet, and homes.stet has the plain list of homes that they refer to.
@@ -93,7 +98,7 @@ A program that uses the package proves some of these claims again, which adds ab
 ## What's only tested
 - The zoom at which a bubble splits, `cell_count`, and `listings_in` with its rosters.
 - The projection, the reading of degrees, and that a query leaves out the cells that aren't in view.
-- What a change costs. test/cost.stet compares times in a large map and a small one, in each order that the package returns, and for homes at even steps. hash_table.tests counts the steps of searches.
+- What a change costs. test/cost.stet compares times in a large map and a small one, in each order that the package returns, and for homes at even steps. test/chosen.stet does so for listings that were chosen to crowd each table, on a map with a random secret. hash_table.tests counts the steps of searches, under many secrets.
 - That calls return. Indexes and overflow are checked at run time, and so is that a query's corners are the right way round.
 
 The tests compare the package with a plain list of homes, with and without a backlog, including at the poles and the antimeridian. That model has its own projection, and only follows the package's for a home within a thousandth of a millimeter of a row's border. test/million.stet checks the counts, pins and flats of a million listings. slow/projection.stet also checks that the projection keeps the latitudes in order.

@@ -6,6 +6,7 @@ import ./backlog { Backlog, Change, Preview }
 import ./cell { max_listings }
 import ./current { Current, max_extra_cells }
 import ./grid { CellKey, level, zoom_of }
+import ./hash { Hash }
 import ./hash_table { HashTable }
 import ./homes { Homes }
 import ./locate { locate }
@@ -45,7 +46,7 @@ pub type ClusterMap {
 
   // A cell can't tell whether a listing is in it, and its totals would be spoiled for good by a
   // repeat or a wrong position. So the map remembers where it put each listing, by its number.
-  positions: HashTable<Position, 2>,
+  positions: HashTable<Position>,
   pyramid: Pyramid,
   backlog: Backlog,
 
@@ -57,7 +58,7 @@ pub type ClusterMap {
   claim @backlog.homes().max_zoom == @max_zoom and are_listed(@backlog.homes().listings, @positions)
 
 // Whether the list has each of the table's listings once, and no others.
-spec fn are_listed(listings: [Listing], positions: HashTable<Position, 2>) -> Bool {
+spec fn are_listed(listings: [Listing], positions: HashTable<Position>) -> Bool {
   listings.size == positions.size() and every listing: Listing {
     listings.count_of(listing) == Int(positions.lookup(listing.number) == listing.position)
   }
@@ -86,13 +87,17 @@ internal spec fn are_markers_of(
 
 // Makes an empty map with cells at each zoom from 0 to max_zoom. At zoom 20 a cell is under ten
 // meters wide.
+//
+// If other people choose the listings' numbers or positions, give it a secret that's drawn at
+// random, so that they can't choose ones that slow it down. The secret changes no answer, apart
+// from the order of results that have no particular order.
 pub fn ClusterMap.new(max_zoom: Zoom = 20, secret: u64 = 0) -> ClusterMap {
   claim result.max_zoom == max_zoom and result.size() == 0
   claim every number: ListingNumber { result.position_of(number) is none }
 
-  _ = secret
-  positions = HashTable<Position, 2>.new(Position { latitude_e7: 0, longitude_e7: 0 })
-  pyramid = Pyramid.new(max_zoom)
+  hash = Hash.new(secret)
+  positions = HashTable<Position>.new(hash, Position { latitude_e7: 0, longitude_e7: 0 })
+  pyramid = Pyramid.new(max_zoom, hash)
   ClusterMap { max_zoom, positions, backlog: Backlog.new(pyramid), pyramid }
 }
 

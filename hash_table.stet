@@ -6,6 +6,8 @@
 
 part proofs/hash_table
 
+import ./hash { Hash }
+
 const lanes = 4
 const all_lanes: u32 = (1 << lanes) - 1
 const vacant: u64 = 0
@@ -37,9 +39,8 @@ inline fn Bucket.for_each(self, visit: fn(u64, Value)) {
 
 inline fn first_lane(found: u32) -> Int { found.trailing_zeros() & (lanes - 1) }
 
-// A key is multiplied once for each round of its hash. One round spreads the keys of cells well,
-// but numbers that a caller chooses need two, since one would crowd them together at some strides.
-pub type HashTable<Value: Plain, rounds> {
+pub type HashTable<Value: Plain> {
+  pub readonly hash: Hash,
   buckets: List<Bucket<Value>>,
   used_lanes: Size = 0,
 
@@ -56,27 +57,22 @@ pub spec fn HashTable.lookup(self, key: u64) -> Value? {
 // No key is there twice, and a search would find each one.
 pub spec fn HashTable.is_valid(self) -> Bool {
   opaque
-  has_no_repeats(@buckets) and is_searchable(@buckets, rounds)
+  has_no_repeats(@buckets) and is_searchable(@buckets, @hash)
 }
 
 // Whether this is the earlier table, with just this key's value changed.
-pub spec fn HashTable.follows(
-  self,
-  earlier: HashTable<Value, rounds>,
-  key: u64,
-  value: Value?,
-) -> Bool {
+pub spec fn HashTable.follows(self, earlier: HashTable<Value>, key: u64, value: Value?) -> Bool {
   @is_valid() and identical(@lookup(key), value) and every other: u64 {
     other == key or identical(@lookup(other), earlier.lookup(other))
   }
 }
 
 // The filler is any value, and is never returned.
-pub fn HashTable.new(filler: Value) -> HashTable<Value, rounds> {
+pub fn HashTable.new(hash: Hash, filler: Value) -> HashTable<Value> {
   claim result.is_valid() and result.size() == 0
   claim every key: u64 { result.lookup(key) is none }
 
-  HashTable { buckets: [Bucket { keys: [vacant; lanes], values: [filler; lanes] }] }
+  HashTable { hash, buckets: [Bucket { keys: [vacant; lanes], values: [filler; lanes] }] }
 }
 
 pub fn HashTable.size(self) -> Int { @used_lanes + Int(@value_of_zero is not none) }
@@ -130,8 +126,8 @@ pub inline fn HashTable.insert(edit self, key: u64, value: Value) {
 
   spec before = @buckets
   @used_lanes += 1
-  if @used_lanes > @buckets.size * lanes * 3 / 4 { grow(edit @buckets, rounds) }
-  place(edit @buckets, rounds, key, value)
+  if @used_lanes > @buckets.size * lanes * 3 / 4 { grow(edit @buckets, @hash) }
+  place(edit @buckets, @hash, key, value)
   proof {
     copies_give_the_value(before, key, value)
     one_key_changed(before, @buckets, key)
@@ -153,9 +149,9 @@ pub inline fn HashTable.remove(edit self, key: u64) -> Value? {
   lane = first_lane(found)
   value = @buckets[at].values[lane]
   spec before = @buckets
-  take_out(edit @buckets, rounds, at, lane)
+  take_out(edit @buckets, @hash, at, lane)
   @used_lanes -= 1
-  if @used_lanes < @buckets.size / 2 { shrink(edit @buckets, rounds) }
+  if @used_lanes < @buckets.size / 2 { shrink(edit @buckets, @hash) }
   proof {
     a_lane_gives_the_value(before, at, lane)
     one_key_changed(before, @buckets, key)
@@ -223,18 +219,18 @@ pub fn HashTable.stored_keys(self) -> List<u64> {
   keys
 }
 
-inline fn HashTable.home_of(self, key: u64) -> Int { home_of(key, rounds, @buckets.size) }
+inline fn HashTable.home_of(self, key: u64) -> Int { home_of(key, @hash, @buckets.size) }
 
 // The bucket at which the search for a key ends, and the key's lane there, as a bit.
 inline fn HashTable.search(self, key: u64) -> (Int, u32) {
   claim never panics
   claim 0 <= result.0 < @buckets.size
   claim if result.1 != 0 { @buckets[result.0].keys[first_lane(result.1)] == key }
-  claim if result.1 == 0 and key != vacant and is_searchable(@buckets, rounds) {
+  claim if result.1 == 0 and key != vacant and is_searchable(@buckets, @hash) {
     stored_value(@buckets, key) is none
   }
 
-  spec home = home_bucket(key, rounds, @buckets.size)
+  spec home = home_bucket(key, @hash, @buckets.size)
   var at = @home_of(key)
   loop {
     invariant every passed in 0..@buckets.size {
@@ -248,20 +244,18 @@ inline fn HashTable.search(self, key: u64) -> (Int, u32) {
 }
 
 // The hash's high bits choose the bucket, which lets a resize read and write the table in order.
-inline fn home_of(key: u64, rounds: Int, bucket_count: Size) -> Int {
-  claim result == home_bucket(key, rounds, bucket_count)
+inline fn home_of(key: u64, hash: Hash, bucket_count: Size) -> Int {
+  claim result == home_bucket(key, hash, bucket_count)
 
-  bucket_for(key, rounds, bucket_count)
+  bucket_for(key, hash, bucket_count)
 }
 
-inline fn bucket_for(key: u64, rounds: Int, bucket_count: Size) -> Int {
+inline fn bucket_for(key: u64, hash: Hash, bucket_count: Size) -> Int {
   claim never panics
   claim terminates
   claim 0 <= result and (bucket_count == 0 or result < bucket_count)
 
-  var mixed = key *% 0x9e37_79b9_7f4a_7c15
-  for _ in 1..rounds { mixed = (mixed ^ (mixed >> 32)) *% 0xd6e8_feb8_6659_fd93 }
-  Int(mixed.mul_high(u64(bucket_count)))
+  Int(hash.of(key).mul_high(u64(bucket_count)))
 }
 
 inline fn after(at: Int, bucket_count: Size) -> Int {
@@ -305,15 +299,15 @@ inline fn vacate<Value: Plain>(edit buckets: List<Bucket<Value>>, at: Int, lane:
 
 inline fn place<Value: Plain>(
   edit buckets: List<Bucket<Value>>,
-  rounds: Int,
+  hash: Hash,
   key: u64,
   value: Value,
 ) {
   claim has_one_more(buckets, old buckets, key, value)
-  claim if is_searchable(old buckets, rounds) { is_searchable(buckets, rounds) }
+  claim if is_searchable(old buckets, hash) { is_searchable(buckets, hash) }
 
-  spec home = home_bucket(key, rounds, buckets.size)
-  var at = home_of(key, rounds, buckets.size)
+  spec home = home_bucket(key, hash, buckets.size)
+  var at = home_of(key, hash, buckets.size)
   while buckets[at].lanes_with(vacant) == 0 {
     invariant every passed in 0..buckets.size {
       if passes(home, at, passed) { not buckets[passed].has(vacant) }
@@ -327,7 +321,7 @@ inline fn place<Value: Plain>(
 
 inline fn take_out<Value: Plain>(
   edit buckets: List<Bucket<Value>>,
-  rounds: Int,
+  hash: Hash,
   at: Int,
   lane: Int,
 ) {
@@ -338,34 +332,34 @@ inline fn take_out<Value: Plain>(
     (old buckets)[at].keys[lane],
     (old buckets)[at].values[lane],
   )
-  claim if is_searchable(old buckets, rounds) { is_searchable(buckets, rounds) }
+  claim if is_searchable(old buckets, hash) { is_searchable(buckets, hash) }
 
   was_full = buckets[at].lanes_with(vacant) == 0
   vacate(edit buckets, at, lane)
-  if was_full { close_gap(edit buckets, rounds, at, lane) }
+  if was_full { close_gap(edit buckets, hash, at, lane) }
 }
 
 // Moves back each later entry whose search would now stop at the bucket that has the gap.
 simd fn close_gap<Value: Plain>(
   edit buckets: List<Bucket<Value>>,
-  rounds: Int,
+  hash: Hash,
   emptied_at: Int,
   emptied_lane: Int,
 ) {
   proved require has_one_gap(buckets, emptied_at, emptied_lane)
-  spec was_searchable = is_searchable_but_for_gap(old buckets, rounds, emptied_at, emptied_at)
+  spec was_searchable = is_searchable_but_for_gap(old buckets, hash, emptied_at, emptied_at)
   claim has_same_entries(buckets, old buckets)
-  claim if was_searchable { is_searchable(buckets, rounds) }
+  claim if was_searchable { is_searchable(buckets, hash) }
 
   var gap_at = emptied_at, gap_lane = emptied_lane, at = emptied_at
   loop {
     invariant 0 <= at < buckets.size and has_one_gap(buckets, gap_at, gap_lane)
 
     // Only an entry that hasn't been looked at yet can have its search cut short by the gap.
-    invariant if was_searchable { is_searchable_but_for_gap(buckets, rounds, gap_at, at) }
+    invariant if was_searchable { is_searchable_but_for_gap(buckets, hash, gap_at, at) }
 
     at = after(at, buckets.size)
-    movable = buckets[at].lanes_that_passed(gap_at, at, rounds, buckets.size)
+    movable = buckets[at].lanes_that_passed(gap_at, at, hash, buckets.size)
     is_last = buckets[at].lanes_with(vacant) != 0
     if movable != 0 and at != gap_at {
       lane = first_lane(movable)
@@ -384,24 +378,22 @@ inline fn Bucket.lanes_that_passed(
   self,
   gap_at: Int,
   at: Int,
-  rounds: Int,
+  hash: Hash,
   bucket_count: Size,
 ) -> u32 {
   proved require 0 <= gap_at < bucket_count and 0 <= at < bucket_count
   claim if at != gap_at and result == 0 {
-    every lane in 0..lanes {
-      not key_passes(@keys[lane], rounds, bucket_count, at, gap_at)
-    }
+    every lane in 0..lanes { not key_passes(@keys[lane], hash, bucket_count, at, gap_at) }
   }
 
   claim if at != gap_at and result != 0 {
-    key_passes(@keys[first_lane(result)], rounds, bucket_count, at, gap_at)
+    key_passes(@keys[first_lane(result)], hash, bucket_count, at, gap_at)
   }
 
   var found: u32 = 0
   for lane in 0..lanes {
     key = @keys[lane]
-    home = home_of(key, rounds, bucket_count)
+    home = home_of(key, hash, bucket_count)
     has_passed = distance(home, at, bucket_count) >= distance(gap_at, at, bucket_count)
     found |= u32(Int(has_passed & (key != vacant))) << lane
   }
@@ -411,8 +403,8 @@ inline fn Bucket.lanes_that_passed(
 
 // Grows in place, so that a large table is never in memory twice. Nearly every entry moves toward
 // the end, so working backward puts it among buckets that have been dealt with.
-simd fn grow<Value: Plain>(edit buckets: List<Bucket<Value>>, rounds: Int) {
-  claim has_same_entries(buckets, old buckets) and is_searchable(buckets, rounds)
+simd fn grow<Value: Plain>(edit buckets: List<Bucket<Value>>, hash: Hash) {
+  claim has_same_entries(buckets, old buckets) and is_searchable(buckets, hash)
 
   empty = Bucket { ..buckets[0], keys: [vacant; lanes] }
   old_size = buckets.size
@@ -421,7 +413,7 @@ simd fn grow<Value: Plain>(edit buckets: List<Bucket<Value>>, rounds: Int) {
 
   var used = List.filled(buckets.size, u8(0)), stragglers = List<(u64, Value)>()
   for at in reverse 0..old_size {
-    invariant old_size <= buckets.size and is_dealt_with(buckets, rounds, used, at)
+    invariant old_size <= buckets.size and is_dealt_with(buckets, hash, used, at)
     invariant every key: u64, value: Value? {
       key == vacant
         or copies(buckets, key, value) + copies_in(stragglers, key, value)
@@ -441,7 +433,7 @@ simd fn grow<Value: Plain>(edit buckets: List<Bucket<Value>>, rounds: Int) {
       }
 
       (key, value) = (bucket.keys[lane], bucket.values[lane])
-      if key != vacant and not settle(edit buckets, rounds, edit used, at, key, value) {
+      if key != vacant and not settle(edit buckets, hash, edit used, at, key, value) {
         add_straggler(edit stragglers, key, value)
       }
     }
@@ -454,7 +446,7 @@ simd fn grow<Value: Plain>(edit buckets: List<Bucket<Value>>, rounds: Int) {
           == copies(old buckets, other, wanted)
     }
 
-    place(edit buckets, rounds, key, value)
+    place(edit buckets, hash, key, value)
   }
 }
 
@@ -471,21 +463,21 @@ inline fn add_straggler<Value: Plain>(edit stragglers: List<(u64, Value)>, key: 
 // lanes of each are taken.
 inline fn settle<Value: Plain>(
   edit buckets: List<Bucket<Value>>,
-  rounds: Int,
+  hash: Hash,
   edit used: List<u8>,
   first: Int,
   key: u64,
   value: Value,
 ) -> Bool {
-  proved require key != vacant and is_dealt_with(buckets, rounds, used, first)
-  claim buckets.size == old buckets.size and is_dealt_with(buckets, rounds, used, first)
+  proved require key != vacant and is_dealt_with(buckets, hash, used, first)
+  claim buckets.size == old buckets.size and is_dealt_with(buckets, hash, used, first)
   claim if result {
     has_one_more(buckets, old buckets, key, value)
   } else {
     identical(buckets, old buckets)
   }
 
-  home = home_of(key, rounds, buckets.size)
+  home = home_of(key, hash, buckets.size)
   var to = home
   while to < used.size and used[to] == lanes { to += 1 }
 
@@ -495,13 +487,13 @@ inline fn settle<Value: Plain>(
   true
 }
 
-simd fn shrink<Value: Plain>(edit buckets: List<Bucket<Value>>, rounds: Int) {
-  claim has_same_entries(buckets, old buckets) and is_searchable(buckets, rounds)
+simd fn shrink<Value: Plain>(edit buckets: List<Bucket<Value>>, hash: Hash) {
+  claim has_same_entries(buckets, old buckets) and is_searchable(buckets, hash)
 
   empty = Bucket { ..buckets[0], keys: [vacant; lanes] }
   larger = replace(edit buckets, List.filled(buckets.size / 2, empty))
   for at, bucket in larger {
-    invariant is_searchable(buckets, rounds) and has_same_entries(buckets, larger[..at])
+    invariant is_searchable(buckets, hash) and has_same_entries(buckets, larger[..at])
 
     proof a_prefix_grows(larger, at)
     for lane in 0..lanes {
@@ -512,7 +504,7 @@ simd fn shrink<Value: Plain>(edit buckets: List<Bucket<Value>>, rounds: Int) {
       }
 
       if bucket.keys[lane] != vacant {
-        place(edit buckets, rounds, bucket.keys[lane], bucket.values[lane])
+        place(edit buckets, hash, bucket.keys[lane], bucket.values[lane])
       }
     }
   }

@@ -12,6 +12,7 @@ import ./grid {
   deepest_zoom, level, levels_are_zooms, outer_key, outer_keys_are_ancestors, where_paths_part,
   zoom_of, zooms_to_meet,
 }
+import ./hash { Hash }
 import ./homes {
   Homes, a_home_is_added, a_home_is_taken_away, a_lone_home_stands_for_the_rest,
   an_inner_cell_has_no_more, last_key_of,
@@ -107,13 +108,13 @@ pub spec fn keeps_routes(
   }
 }
 
-pub fn Pyramid.new(max_zoom: Zoom) -> Pyramid {
+pub fn Pyramid.new(max_zoom: Zoom, hash: Hash) -> Pyramid {
   claim result.is_valid() and result.max_zoom == max_zoom and result.homes.listings.is_empty()
 
   Pyramid {
     max_zoom,
-    cells: TileTable.new(),
-    rosters: Rosters.new(),
+    cells: TileTable.new(hash),
+    rosters: Rosters.new(hash),
     cell_count: 0,
     homes: proof_only(Homes { max_zoom }),
   }

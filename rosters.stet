@@ -6,26 +6,27 @@
 
 import ./cell { ListingNumber }
 import ./grid { CellKey }
+import ./hash { Hash }
 import ./hash_table { HashTable }
 
 const batch_size = 64
 
 data Member {}
 
-type Roster = HashTable<Member, 2>
+type Roster = HashTable<Member>
 
 // The listing joins the cell's roster or leaves it.
 data Edit { key: CellKey, number: ListingNumber, is_joining: Bool }
 
 pub type Rosters {
   // Where each cell's roster is in the list, which has no gaps.
-  places: HashTable<u32, 1>,
+  places: HashTable<u32>,
   list: List<(CellKey, Roster)>,
   edits: List<Edit>,
 }
 
-pub fn Rosters.new() -> Rosters {
-  Rosters { places: HashTable.new(u32(0)), list: [], edits: [] }
+pub fn Rosters.new(hash: Hash) -> Rosters {
+  Rosters { places: HashTable.new(hash, u32(0)), list: [], edits: [] }
 }
 
 pub inline fn Rosters.add(edit self, key: CellKey, number: ListingNumber) {
@@ -38,15 +39,15 @@ pub inline fn Rosters.remove(edit self, key: CellKey, number: ListingNumber) {
 }
 
 pub simd fn Rosters.add_numbers_in(self, key: CellKey, edit numbers: List<ListingNumber>) {
-  var roster = if @places.get(key) is some(place) { copy @list[place].1 } else { empty_roster() }
+  var roster = if @places.get(key) is some(place) { copy @list[place].1 } else { @empty_roster() }
   for change in @edits {
-    if change.key == key and not apply(edit roster, change) { roster = empty_roster() }
+    if change.key == key and not apply(edit roster, change) { roster = @empty_roster() }
   }
 
   roster.for_each((number, _) => numbers.push(number))
 }
 
-fn empty_roster() -> Roster { HashTable.new(Member {}) }
+fn Rosters.empty_roster(self) -> Roster { HashTable.new(@places.hash, Member {}) }
 
 // Returns false if the roster is no longer needed.
 inline fn apply(edit roster: Roster, change: Edit) -> Bool {
@@ -86,7 +87,7 @@ simd fn Rosters.apply_edits(edit self) {
 fn Rosters.open(edit self, key: CellKey) -> u32 {
   place = u32(@list.size)
   @places.insert(key, place)
-  @list.push((key, empty_roster()))
+  @list.push((key, @empty_roster()))
   place
 }
 

@@ -7,7 +7,7 @@ fn numbers_in(rosters: Rosters, key: CellKey) -> List<ListingNumber> {
 }
 
 test "rosters agree with plain lists, before and after each batch" (seed: u32) {
-  var rng = random.new(seed), rosters = Rosters.new()
+  var rng = random.new(seed), rosters = Rosters.new(Hash.new(0))
   var plain = List.filled(5, List<ListingNumber>()), next: ListingNumber = 0
   for _ in 0..4 * batch_size {
     at = rng.below(plain.size)

@@ -8,6 +8,7 @@ part proofs/tile_table
 
 import ./cell { Cell }
 import ./grid { CellKey, are_siblings }
+import ./hash { Hash }
 import ./hash_table { HashTable }
 import ./tile {
   Spots, Tile, TileKey, a_block_shifts_ranks, bits_are_spots, has_spot, is_block, is_union, rank,
@@ -20,7 +21,7 @@ pub const max_cells = 1 << 31
 // Gaps of fewer cells than this, in all, aren't worth closing.
 const tolerated_gaps = 512
 
-pub type TileTable { tiles: HashTable<Tile, 1>, runs: Runs }
+pub type TileTable { tiles: HashTable<Tile>, runs: Runs }
 
 type Runs {
   cells: List<Cell>,
@@ -75,11 +76,11 @@ pub spec fn TileTable.keeps_cell(self, earlier: TileTable, key: CellKey) -> Bool
   @stored(key) == earlier.stored(key) and @is_crowded(key) == earlier.is_crowded(key)
 }
 
-pub fn TileTable.new() -> TileTable {
+pub fn TileTable.new(hash: Hash) -> TileTable {
   claim result.is_valid()
   claim every key: CellKey { result.stored(key) is none and not result.is_crowded(key) }
 
-  TileTable { tiles: HashTable.new(Tile {}), runs: Runs.new([]) }
+  TileTable { tiles: HashTable.new(hash, Tile {}), runs: Runs.new([]) }
 }
 
 fn Runs.new(take cells: List<Cell>) -> Runs {
@@ -443,7 +444,7 @@ fn TileTable.close_gaps(edit self) {
 inline fn repack(
   earlier: ProofOnly<TileTable>,
   done: ProofOnly<List<TileKey>>,
-  edit tiles: HashTable<Tile, 1>,
+  edit tiles: HashTable<Tile>,
   key: TileKey,
   cells: [Cell],
   edit packed: List<Cell>,

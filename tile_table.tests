@@ -27,7 +27,7 @@ fn agrees(table: TileTable, plain: Map<CellKey, Cell>) -> Bool {
 }
 
 test "the table agrees with a Map of cells" (seed: u32) {
-  var rng = random.new(seed), table = TileTable.new(), plain = Map<CellKey, Cell>()
+  var rng = random.new(seed), table = TileTable.new(Hash.new(0)), plain = Map<CellKey, Cell>()
   for step in 0..150 {
     key = u64(rng.between(16, 63))
     cell = cell_with(rng.between(1, 2), u64(step))
@@ -58,7 +58,7 @@ test "the table agrees with a Map of cells" (seed: u32) {
 
 // No run ever fits an earlier one's gap, since all of the tiles grow and shrink in step.
 test "gaps are closed, and the memory is given back" {
-  var table = TileTable.new(), plain = Map<CellKey, Cell>()
+  var table = TileTable.new(Hash.new(0)), plain = Map<CellKey, Cell>()
   for is_adding in [true, false] {
     for spot in 0..16 {
       for tile in 1..=200 {
@@ -81,7 +81,7 @@ test "gaps are closed, and the memory is given back" {
 }
 
 test "a steady turnover needs no more memory" {
-  var table = TileTable.new()
+  var table = TileTable.new(Hash.new(0))
   for tile in 1..5000 {
     table.insert(u64(tile + 20) * 16, cell_with(1, 7))
     if tile > 20 { table.remove(u64(tile) * 16) }

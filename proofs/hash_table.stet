@@ -147,12 +147,12 @@ proof fn one_key_changed<Value: Plain>(before: [Bucket<Value>], now: [Bucket<Val
   }
 }
 
-spec fn home_bucket(key: u64, rounds: Int, bucket_count: Size) -> Int {
+spec fn home_bucket(key: u64, hash: Hash, bucket_count: Size) -> Int {
   opaque
 
   claim 0 <= result and (bucket_count == 0 or result < bucket_count)
 
-  bucket_for(key, rounds, bucket_count)
+  bucket_for(key, hash, bucket_count)
 }
 
 // Whether a search from one bucket to another, which may go round the end, has left a third behind.
@@ -160,14 +160,14 @@ spec fn passes(from: Int, to: Int, bucket: Int) -> Bool {
   if from <= to { from <= bucket < to } else { from <= bucket or bucket < to }
 }
 
-spec fn key_passes(key: u64, rounds: Int, bucket_count: Size, at: Int, bucket: Int) -> Bool {
-  key != vacant and passes(home_bucket(key, rounds, bucket_count), at, bucket)
+spec fn key_passes(key: u64, hash: Hash, bucket_count: Size, at: Int, bucket: Int) -> Bool {
+  key != vacant and passes(home_bucket(key, hash, bucket_count), at, bucket)
 }
 
 // The search for each entry passes only full buckets.
-spec fn is_searchable<Value: Plain>(buckets: [Bucket<Value>], rounds: Int) -> Bool {
+spec fn is_searchable<Value: Plain>(buckets: [Bucket<Value>], hash: Hash) -> Bool {
   every at in 0..buckets.size, lane in 0..lanes, passed in 0..buckets.size {
-    if key_passes(buckets[at].keys[lane], rounds, buckets.size, at, passed) {
+    if key_passes(buckets[at].keys[lane], hash, buckets.size, at, passed) {
       not buckets[passed].has(vacant)
     }
   }
@@ -176,12 +176,12 @@ spec fn is_searchable<Value: Plain>(buckets: [Bucket<Value>], rounds: Int) -> Bo
 // The same, but an entry beyond those that were looked at may pass the gap.
 spec fn is_searchable_but_for_gap<Value: Plain>(
   buckets: [Bucket<Value>],
-  rounds: Int,
+  hash: Hash,
   gap_at: Int,
   last_seen: Int,
 ) -> Bool {
   every at in 0..buckets.size, lane in 0..lanes, passed in 0..buckets.size {
-    if key_passes(buckets[at].keys[lane], rounds, buckets.size, at, passed) {
+    if key_passes(buckets[at].keys[lane], hash, buckets.size, at, passed) {
       if passed == gap_at { passes(gap_at, at, last_seen) } else { not buckets[passed].has(vacant) }
     }
   }
@@ -210,7 +210,7 @@ spec fn has_one_key_replaced<Value: Plain>(
 // While the table grows, the buckets from `first` on fill from lane 0, and no search goes round.
 spec fn is_dealt_with<Value: Plain>(
   buckets: [Bucket<Value>],
-  rounds: Int,
+  hash: Hash,
   used: [u8],
   first: Int,
 ) -> Bool {
@@ -224,10 +224,10 @@ spec fn is_dealt_with<Value: Plain>(
     })
     and (every at in first..used.size, lane in 0..lanes {
       buckets[at].keys[lane] == vacant
-        or home_bucket(buckets[at].keys[lane], rounds, buckets.size) <= at
+        or home_bucket(buckets[at].keys[lane], hash, buckets.size) <= at
     })
     and every at in first..used.size, lane in 0..lanes, passed in 0..used.size {
-      if key_passes(buckets[at].keys[lane], rounds, buckets.size, at, passed) {
+      if key_passes(buckets[at].keys[lane], hash, buckets.size, at, passed) {
         used[passed] == lanes
       }
     }

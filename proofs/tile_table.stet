@@ -64,7 +64,7 @@ proof fn writes_keep_the_runs(earlier: Runs, now: Runs) {
   claim every run: Run { now.is_taken(run) == earlier.is_taken(run) }
 }
 
-spec fn tile_in(tiles: HashTable<Tile, 1>, key: TileKey) -> Tile { tiles.lookup(key) else Tile {} }
+spec fn tile_in(tiles: HashTable<Tile>, key: TileKey) -> Tile { tiles.lookup(key) else Tile {} }
 
 spec fn is_sound(tile: Tile) -> Bool {
   every spot in 0..16 {
@@ -72,7 +72,7 @@ spec fn is_sound(tile: Tile) -> Bool {
   }
 }
 
-spec fn has_sound_tiles(tiles: HashTable<Tile, 1>) -> Bool {
+spec fn has_sound_tiles(tiles: HashTable<Tile>) -> Bool {
   tiles.is_valid()
     and tiles.lookup(0) is none
     and every key: TileKey { is_sound(tile_in(tiles, key)) }
@@ -184,7 +184,7 @@ proof fn spots_describe_cells(now: TileTable, earlier: TileTable, key: TileKey, 
 // The tiles that are done have their cells in the new list, and the rest are as they were.
 spec fn is_packing(
   earlier: TileTable,
-  tiles: HashTable<Tile, 1>,
+  tiles: HashTable<Tile>,
   packed: [Cell],
   done: [TileKey],
 ) -> Bool {

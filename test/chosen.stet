@@ -6,12 +6,16 @@
 
 import random { Rng }
 import ../clusters { ClusterMap, Listing, Position, Viewport }
+import ../hash { Hash }
 import ../locate { locate }
 import ../tile { tile_of }
 
 const home_count = 200_000
 const most_times_slower = 3
 const tries = 5
+
+// What anyone who has the source can work out.
+const known_hash = Hash.new(0)
 
 data Cost { adds: Duration, query: Duration, clicks: Duration, withdrawals: Duration }
 
@@ -68,7 +72,7 @@ fn check(what: Str, chosen: [Listing], ordinary: [Listing]) {
 // An attack shows nothing unless it works on a map that has no secret. A share of it is enough.
 fn check_attack(what: Str, chosen: [Listing], ordinary: [Listing]) {
   check(what, chosen, ordinary)
-  share = home_count / 5
+  share = home_count / 10
   for _ in 0..tries {
     (cost, usual) = (cost_of(chosen[..share], none), cost_of(ordinary[..share], none))
     if cost.adds > usual.adds * most_times_slower { return }
@@ -83,10 +87,8 @@ fn listings(numbers: [u64], positions: [Position]) -> List<Listing> {
   List.filled_by(home_count, at => Listing { number: numbers[at], position: positions[at] })
 }
 
-// Whether a key belongs in the first 64th of a table.
+// Whether a key with this hash belongs in the first 64th of a table.
 fn is_crowding(hash: u64) -> Bool { hash >> 58 == 0 }
-
-fn tile_hash(key: u64) -> u64 { key *% 0x9e37_79b9_7f4a_7c15 }
 
 // The hash that numbers had in a version with no secrets.
 fn unseeded_hash(number: u64) -> u64 {
@@ -110,7 +112,7 @@ fn neighbors_in_crowding_tiles(edit rng: Rng) -> List<Position> {
   while positions.size < home_count {
     home = anywhere(edit rng)
     key = locate(home, 20)
-    if not is_crowding(tile_hash(tile_of(key))) { continue }
+    if not is_crowding(known_hash.of(tile_of(key))) { continue }
     neighbor = Position { ..home, longitude_e7: home.longitude_e7 + 858 }
     if locate(neighbor, 20) == key ^ 1 { positions.extend([home, neighbor]) }
   }
@@ -142,13 +144,13 @@ fn main() {
 
   check("the reported numbers", listings(reported, scattered), ordinary)
 
-  chosen = first_numbers(number => is_crowding(unseeded_hash(number)))
+  chosen = first_numbers(number => is_crowding(known_hash.of(number)))
   check_attack("chosen numbers", listings(chosen, scattered), ordinary)
 
   neighbors = neighbors_in_crowding_tiles(edit rng)
   check_attack("chosen positions", listings(numbers, neighbors), ordinary)
 
-  buildings = flats(2, edit rng, building => is_crowding(tile_hash(locate(building, 20))))
+  buildings = flats(2, edit rng, building => is_crowding(known_hash.of(locate(building, 20))))
   any_buildings = flats(2, edit rng, _ => true)
   check_attack("chosen buildings", listings(numbers, buildings), listings(numbers, any_buildings))
 
