@@ -60,13 +60,14 @@ fn Cost.is_near(self, usual: Cost) -> Bool {
 // same, so that a poor one isn't let off.
 fn check(what: Str, chosen: [Listing], ordinary: [Listing]) {
   secret = Random.bytes(8).load_le64(0)
+  Console.print("{what}, with the secret {secret}:")
   for _ in 0..tries {
     (cost, usual) = (cost_of(chosen, secret), cost_of(ordinary, secret))
-    Console.print("{what}: {cost}, against {usual}")
+    Console.print("  {cost}, against {usual}")
     if cost.is_near(usual) { return }
   }
 
-  panic("{what} are too slow with the secret {secret}")
+  panic("{what} are too slow")
 }
 
 // An attack shows nothing unless it works on a map that has no secret. A share of it is enough.
