@@ -14,7 +14,7 @@ fn ClusterMap.cell_at(self, position: Position, zoom: Zoom) -> Cell? {
 // Only a large map has a backlog. So that small ones are tested both ways, two in three of these
 // have one too, either always or as their size goes up and down.
 fn any_map(max_zoom: Zoom, edit rng: Rng) -> ClusterMap {
-  var map = ClusterMap.new(max_zoom)
+  var map = ClusterMap.new(max_zoom, secret: rng.next())
   if rng.chance(0.67) {
     map.min_size_for_backlog = if rng.chance(0.6) { 0 } else { 20 }
   }
@@ -349,5 +349,44 @@ test "a refused change leaves the markers as they were" (place: Place, seed: u32
   expect map.cell_count() == used.cell_count()
   for zoom in 0..=20 {
     expect map.markers(Viewport.world(), zoom) == used.markers(Viewport.world(), zoom)
+  }
+}
+
+// The history leaves enough homes for a backlog. One add in five is a flat in one of 100 blocks.
+fn map_with_history(take empty: ClusterMap) -> ClusterMap {
+  var map = empty, rng = random.new(1), numbers = List<ListingNumber>()
+  blocks = List.filled_by(100, _ => position_near(:london, edit rng))
+  for _ in 0..50_000 {
+    if not numbers.is_empty() and rng.chance(0.25) {
+      expect map.withdraw(numbers.swap_remove(rng.below(numbers.size))) is not none
+    } else {
+      number = rng.next()
+      is_flat = rng.chance(0.2)
+      map.add(
+        number,
+        if is_flat { blocks[rng.below(100)] } else { position_near(:london, edit rng) },
+      )
+      numbers.push(number)
+    }
+  }
+
+  map
+}
+
+fn are_reordered<T: Key + Copy>(a: [T], b: [T]) -> Bool {
+  a.size == b.size and Set.of(a) == Set.of(b)
+}
+
+test "the secret changes no answer but its order" {
+  set_time_limit(120s)
+  plain = map_with_history(ClusterMap.new())
+  map = map_with_history(ClusterMap.new(secret: each(0, 1, u64.max_value())))
+  expect map.size() == plain.size() and map.cell_count() == plain.cell_count()
+  for zoom in 0..=20 {
+    expect are_reordered(map.markers(Viewport.world(), zoom), plain.markers(Viewport.world(), zoom))
+    for bubble in bubbles(map, zoom) {
+      listings = map.listings_in(bubble)
+      expect listings.size == bubble.count and are_reordered(listings, plain.listings_in(bubble))
+    }
   }
 }
