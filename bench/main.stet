@@ -1,7 +1,7 @@
 // Times the package as a property site would use it. The listings are added one at a time, and then
 // twice as many changes are mixed with queries and clicks. A small load is repeated.
 //
-//   main [LISTINGS [MAX_ZOOM [cities | world | one_spot]]]
+//   main [LISTINGS [MAX_ZOOM [cities | world | one_spot [SECRET]]]]
 //
 // The times go to standard error. Standard output sums up every answer, so two builds can be
 // compared.
@@ -18,7 +18,7 @@ data BadArguments {}
 
 BadArguments is Shown {
   fn text(self) -> Text {
-    "usage: main [LISTINGS [MAX_ZOOM [cities | world | one_spot]]]"
+    "usage: main [LISTINGS [MAX_ZOOM [cities | world | one_spot [SECRET]]]]"
   }
 }
 
@@ -85,12 +85,13 @@ fn main() {
     :cities
   }
 
+  secret: u64 = if args.size > 3 { args[3].to_u64() else fail BadArguments {} } else { 0 }
   max_zoom = Zoom.of(zoom) else fail BadArguments {}
   if count < 1 { fail BadArguments {} }
 
   var tally = Tally {}, cells = 0, adding = 0s, serving = 0s
   for _ in 0..full_load.ceil_div(count) {
-    var site = Site.new(count, spread), map = ClusterMap.new(max_zoom)
+    var site = Site.new(count, spread), map = ClusterMap.new(max_zoom, secret)
     adding += time(edit map, edit tally, count, () => site.new_listing())
     serving += time(edit map, edit tally, count * 2202 / 1000, () => site.next_request())
     cells = map.cell_count()
