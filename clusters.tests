@@ -390,3 +390,20 @@ test "the secret changes no answer but its order" {
     }
   }
 }
+
+// The numbers of the pins in a viewport that has no bubbles.
+fn ClusterMap.pins(self, zoom: Zoom, west: F64, south: F64, east: F64, north: F64) -> List<u64> {
+  @markers(Viewport.from_degrees(west, south, east, north), zoom)
+    .map(marker => if marker is :pin(listing) { listing.number } else { panic("it's a bubble") })
+    .sorted()
+}
+
+test "an edge beyond a pole counts as that pole" {
+  var map = ClusterMap.new()
+  map.add(1, at(51.5, -0.1))
+  map.add(2, at(90.0, 0.0))
+  map.add(3, at(-33.9, 151.2))
+  expect map.pins(4, -170.0, -17.3, 170.0, 102.6) == [1, 2]
+  expect map.pins(4, -170.0, -1_000_000.0, 170.0, 1_000_000.0) == [1, 2, 3]
+  expect map.pins(4, -170.0, 91.0, 170.0, 95.0) == [2]
+}

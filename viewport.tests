@@ -39,3 +39,21 @@ test "edges that make no sense are refused" {
   expect Viewport.from_degrees(0.0, 2.0, 1.0, 1.0) fails :south_above_north
   expect Viewport.from_degrees(0.0, 1.0000001, 1.0, 1.0) fails :south_above_north
 }
+
+test "edges beyond a pole are refused if they're upside down, however far out they are" {
+  (south, north) =
+    each((95.0, 91.0), (-91.0, -95.0), (90.1, 90.0), (1e308, 1e307), (-1e307, -1e308))
+  expect Viewport.from_degrees(-170.0, south, 170.0, north) fails :south_above_north
+}
+
+test "edges that round to the same latitude aren't upside down" {
+  latitude = each(-90.0, 1.0, 90.0)
+  expect Viewport.from_degrees(0.0, latitude + 1e-8, 1.0, latitude - 1e-8)
+    == Viewport.from_degrees(0.0, latitude, 1.0, latitude)
+}
+
+test "a south or north edge that's infinite or not a number is a bad edge" {
+  bad = each(F64.nan(), F64.infinity(), -F64.infinity())
+  expect Viewport.from_degrees(-170.0, bad, 170.0, 95.0) fails :bad_edge(:bad_latitude(_))
+  expect Viewport.from_degrees(-170.0, 1.0, 170.0, bad) fails :bad_edge(:bad_latitude(_))
+}
