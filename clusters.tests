@@ -407,3 +407,29 @@ test "an edge beyond a pole counts as that pole" {
   expect map.pins(4, -170.0, -1_000_000.0, 170.0, 1_000_000.0) == [1, 2, 3]
   expect map.pins(4, -170.0, 91.0, 170.0, 95.0) == [2]
 }
+
+// It's anything from nothing to far more than a float can hold in a Position's units.
+fn any_padding(edit rng: Rng) -> F64 {
+  rng.float() * F64(10).powi(if rng.chance(0.8) { rng.between(-8, 3) } else { rng.between(4, 308) })
+}
+
+test "a home on a padded screen is in exactly one marker" (place: Place, zoom: Zoom, seed: u32) {
+  var rng = random.new(seed)
+  (map, homes) = used_map(place, 20, edit rng)
+  center = position_near(place, edit rng)
+  (south, north) =
+    (center.latitude() - any_padding(edit rng), center.latitude() + any_padding(edit rng))
+  reach = min(any_padding(edit rng), 9e11 - 180.0)
+  (west, east) = (center.longitude() - reach, center.longitude() + reach)
+  shown = map.markers(Viewport.from_degrees(west, south, east, north), zoom)
+    .flat_map(marker => match marker {
+      :pin(listing) => [listing]
+      :bubble(bubble) => map.listings_in(bubble)
+    })
+
+  for home in homes {
+    is_in_view = south <= home.position.latitude() <= north
+      and [-360.0, 0.0, 360.0].any(turn => west <= home.position.longitude() + turn <= east)
+    if is_in_view { expect shown.count(listing => listing == home) == 1 }
+  }
+}

@@ -31,6 +31,11 @@ ViewportError is Shown {
 // antimeridian, and both are accepted: from 170 to -170, and from 170 to 190.
 pub fn Viewport.from_degrees(west: F64, south: F64, east: F64, north: F64) -> Viewport
     fails ViewportError {
+  // A screen is never refused for its height.
+  claim if west.abs() <= 9e11 and east.abs() <= 9e11 and south.is_finite() and north.is_finite() {
+    succeeds or south > north
+  }
+
   west_e7 = to_e7(west).to_int() else fail :bad_edge(:bad_longitude(west))
   east_e7 = to_e7(east).to_int() else fail :bad_edge(:bad_longitude(east))
   (south_e7, north_e7) = (latitude_from_degrees(south), latitude_from_degrees(north)) catch error {
