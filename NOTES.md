@@ -8,8 +8,9 @@
 - **Should a viewport that ends at longitude 180 show a home at -180, and the other way round?**
   They're one meridian, but it doesn't. So -180 to -170 leaves out a home at exactly 180, while
   180 to 190 shows it. Showing it would bring in a column of cells from the map's far side.
-- **Should a viewport's edge beyond a pole be moved to the pole?** It's refused, which catches many
-  swapped coordinates. But a caller who pads a zoomed-out screen has to clamp its edges first.
+- **Should a west or east edge beyond about 9 × 10^11 degrees be accepted?** It's refused as a bad
+  edge, since it's too large to wrap exactly. No real padding comes near that, but a caller who passes
+  the largest float to mean "everywhere" has to use `Viewport.world()`.
 - **What should happen to homes that never come apart,** such as flats in one building? The spec
   promises separate pins on zooming in, but a cell keeps no list. They stay one bubble, which says
   that it never splits, and `listings_in` finds their numbers on a roster that's kept for it alone.
@@ -23,7 +24,8 @@
 2. A cell with one home shows that home's exact position and number, whatever was there before.
 3. A cell with no homes is removed, so a withdrawn home leaves no marker behind.
 4. Adding a listing and then withdrawing it restores every count and sum.
-5. Every home in the viewport is in exactly one of the markers returned.
+5. Every home in the viewport is in exactly one of the markers returned, however far the screen is
+   padded.
 6. A bubble is still whole at each zoom before the one it names, and has split at that one.
 7. A change that's refused, such as a number that's listed already, changes no answer.
 8. Every answer reflects every change that has returned, even one that's still in the backlog.
@@ -36,7 +38,10 @@
 - A marker counts its whole cell, so near a viewport's edge it may include homes that are out of
   view, or lie outside the viewport itself. That keeps the bubbles steady while the user pans.
 - A viewport includes its edges. One that's 360 degrees wide or more shows each marker once.
-- A viewport is refused if an edge is beyond a pole, or its south edge is north of its north edge.
+- A viewport is refused if an edge is infinite or not a number, or if its south edge is north of its
+  north edge. That's judged before an edge is moved to a pole, so 95 to 91 is refused. Edges that
+  round to the same latitude, from -90 to 90, are level.
+- A home beyond a pole is refused.
 - A query beyond the map's `max_zoom` gets the markers of `max_zoom`.
 - Homes either side of a cell's border are never grouped, however close they are. A home exactly on
   a border is in the cell to its east or south.

@@ -43,7 +43,7 @@ demo/main.stet goes on from there, and clicks through the bubbles down to one bu
 | `listings_in(bubble)` | Returns a bubble's homes, in no particular order. It's for a click on a bubble that never splits, such as a block of flats. |
 | `position_of(number)`, `size()`, `cell_count()` | Say what's on the map. |
 
-Positions are kept to seven decimal places, which is about a centimeter. Zooms are those of Web Mercator with 256-pixel tiles, on which a cell is 64 pixels square. A viewport may cross the antimeridian, either as 170 to -170 or as 170 to 190.
+Positions are kept to seven decimal places, which is about a centimeter. Zooms are those of Web Mercator with 256-pixel tiles, on which a cell is 64 pixels square. A viewport may cross the antimeridian, either as 170 to -170 or as 170 to 190. A south or north edge beyond a pole counts as that pole, so you can pad a screen without clamping it.
 
 ## The secret
 If other people choose the listings' numbers or positions, draw a secret at random for each map, as the example does. It decides where things go in the map's tables, so someone who has the source but not the secret can't choose listings that crowd them. It changes no answer, except the order of results that have no particular order, and there's no need to save it.
@@ -87,6 +87,7 @@ These hold for any map that a caller can have, with or without a backlog. They'r
 - `markers` returns one marker for each occupied cell that's in view, and never two for a cell. Each shows the active listings in its cell at that moment.
 - A cell with one home is a pin, with that home's exact position and number. A cell with more is a bubble, with their count and their mean position, rounded to the south and west.
 - An empty cell has no marker, and the table has no record of it once the backlog has been applied.
+- A viewport is never refused for its height, if its south and north edges are finite and the right way up.
 - At every zoom, the counts of the whole world's markers add up to `size`.
 
 Those rest on proofs of the hash table, the tile table, the pyramid, the backlog and the query. It's also proved that a mean is inside any box that has all of its homes, and that different cells and zooms never share a key.
@@ -97,7 +98,7 @@ A program that uses the package proves some of these claims again, which adds ab
 
 ## What's only tested
 - The zoom at which a bubble splits, `cell_count`, and `listings_in` with its rosters.
-- The projection, the reading of degrees, and that a query leaves out the cells that aren't in view.
+- The projection, the reading of degrees, which includes moving an edge to a pole or wrapping it, and that a query leaves out the cells that aren't in view.
 - What a change costs. test/cost.stet compares times in a large map and a small one, in each order that the package returns, and for homes at even steps. test/chosen.stet does so for listings that were chosen to crowd each table, on a map with a random secret. hash_table.tests counts the steps of searches, under many secrets.
 - That calls return. Indexes and overflow are checked at run time, and so is that a query's corners are the right way round.
 

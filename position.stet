@@ -40,7 +40,7 @@ Position is Shown {
   fn text(self) -> Text { "{@latitude().to_fixed(7)}, {@longitude().to_fixed(7)}" }
 }
 
-pub fn latitude_from_degrees(degrees: F64) -> LatitudeE7 fails CoordinateError {
+fn latitude_from_degrees(degrees: F64) -> LatitudeE7 fails CoordinateError {
   i32(to_e7(degrees).to_int(-quarter_turn, quarter_turn) else fail :bad_latitude(degrees))
 }
 

@@ -7,7 +7,7 @@ import ./grid {
   keys_keep_the_order, map_size, row_bits, x_of, y_of,
 }
 import ./position {
-  CoordinateError, LongitudeE7, full_turn, half_turn, latitude_from_degrees, to_e7,
+  CoordinateError, LatitudeE7, LongitudeE7, full_turn, half_turn, quarter_turn, to_e7,
 }
 import ./window { Window }
 
@@ -28,7 +28,8 @@ ViewportError is Shown {
 }
 
 // Takes the edges in the order of a GeoJSON bounding box. Map libraries have two ways to cross the
-// antimeridian, and both are accepted: from 170 to -170, and from 170 to 190.
+// antimeridian, and both are accepted: from 170 to -170, and from 170 to 190. A south or north
+// edge that's beyond a pole counts as that pole, so a padded screen needs no clamping.
 pub fn Viewport.from_degrees(west: F64, south: F64, east: F64, north: F64) -> Viewport
     fails ViewportError {
   // A screen is never refused for its height.
@@ -38,11 +39,9 @@ pub fn Viewport.from_degrees(west: F64, south: F64, east: F64, north: F64) -> Vi
 
   west_e7 = to_e7(west).to_int() else fail :bad_edge(:bad_longitude(west))
   east_e7 = to_e7(east).to_int() else fail :bad_edge(:bad_longitude(east))
-  (south_e7, north_e7) = (latitude_from_degrees(south), latitude_from_degrees(north)) catch error {
-    fail :bad_edge(error)
-  }
-
-  if south_e7 > north_e7 { fail :south_above_north }
+  south_e7 = edge_latitude(south)
+  north_e7 = edge_latitude(north)
+  if is_north_of(south, north) { fail :south_above_north }
 
   top = y_of(north_e7)
   bottom = y_of(south_e7)
@@ -57,6 +56,17 @@ pub fn Viewport.from_degrees(west: F64, south: F64, east: F64, north: F64) -> Vi
 
 pub fn Viewport.world() -> Viewport {
   Viewport { left: 0, right: map_size - 1, top: 0, bottom: map_size - 1 }
+}
+
+fn edge_latitude(degrees: F64) -> LatitudeE7 fails ViewportError {
+  if not degrees.is_finite() { fail :bad_edge(:bad_latitude(degrees)) }
+  i32(to_e7(degrees).to_int_clamped(-quarter_turn, quarter_turn))
+}
+
+// Edges that round to the same latitude are level. Beyond a pole they're compared as they were
+// given, since the rounding can overflow.
+fn is_north_of(a: F64, b: F64) -> Bool {
+  a > b and (to_e7(a) != to_e7(b) or to_e7(a).abs() > F64(quarter_turn))
 }
 
 fn wrapped(longitude_e7: Int) -> LongitudeE7 {

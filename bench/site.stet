@@ -118,8 +118,8 @@ fn screen_around(center: Position, zoom: Zoom, width: F64, height: F64) -> Viewp
   half_height = height / 2.0 * degrees_per_pixel * center.latitude().to_radians().cos()
   Viewport.from_degrees(
     west: center.longitude() - half_width,
-    south: max(center.latitude() - half_height, -90.0),
+    south: center.latitude() - half_height,
     east: center.longitude() + half_width,
-    north: min(center.latitude() + half_height, 90.0),
+    north: center.latitude() + half_height,
   )
 }
