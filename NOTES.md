@@ -42,6 +42,7 @@
   north edge. That's judged before an edge is moved to a pole, so 95 to 91 is refused. Edges that
   round to the same latitude, from -90 to 90, are level.
 - A home beyond a pole is refused.
+- An edge outside -180 to 180 that lands on the antimeridian counts as 180.
 - A query beyond the map's `max_zoom` gets the markers of `max_zoom`.
 - Homes either side of a cell's border are never grouped, however close they are. A home exactly on
   a border is in the cell to its east or south.

@@ -433,3 +433,47 @@ test "a home on a padded screen is in exactly one marker" (place: Place, zoom: Z
     if is_in_view { expect shown.count(listing => listing == home) == 1 }
   }
 }
+
+fn pins_between(west: F64, east: F64) -> List<u64> {
+  var map = ClusterMap.new()
+  map.add(1, at(-16.8, 180.0))
+  map.add(2, at(-16.8, -180.0))
+  map.pins(8, west, -20.0, east, -10.0)
+}
+
+// An edge that wraps onto the antimeridian counts as 180, but -180 itself is the map's west edge.
+test pins_between {
+  530.0, 540.0   => [1]
+  540.0, 550.0   => [1, 2]
+  -550.0, -540.0 => [1]
+  -540.0, -530.0 => [1, 2]
+  170.0, 180.0   => [1]
+  -180.0, -170.0 => [2]
+}
+
+// It's on a multiple of 90 degrees or just beside one, up to two and a half turns from Greenwich.
+fn awkward_edge(edit rng: Rng) -> Int { 900_000_000 * rng.between(-10, 10) + rng.between(-1, 1) }
+
+test "a viewport whose edges are off the map shows the model's cells" (zoom: Zoom, seed: u32) {
+  var rng = random.new(seed), map = ClusterMap.new(29), homes = List<Listing>()
+  for latitude in [-90.0, 0.0, 90.0] {
+    for longitude in [-180.0, -90.0, 0.0, 90.0, 180.0] {
+      homes.push(Listing { number: u64(homes.size), position: at(latitude, longitude) })
+      map.add(u64(homes.size - 1), at(latitude, longitude))
+    }
+  }
+
+  for _ in 0..50 {
+    (west, east) = (awkward_edge(edit rng), awkward_edge(edit rng))
+    (a, b) = (awkward_edge(edit rng), awkward_edge(edit rng))
+    (south, north) = (min(a, b), max(a, b))
+    bounds = model.bounds_of_screen(west, south, east, north)
+    viewport =
+      Viewport.from_degrees(F64(west) / 1e7, F64(south) / 1e7, F64(east) / 1e7, F64(north) / 1e7)
+    markers = map.markers(viewport, zoom)
+    groups =
+      model.groups(homes, zoom).filter(group => bounds.overlaps_cell_of(group[0].position, zoom))
+    expect markers.size == groups.size
+    expect groups.all(group => markers.any(marker => stands_for(marker, group, 29)))
+  }
+}

@@ -4,7 +4,7 @@
 import math { pi }
 import ./cell { Listing }
 import ./grid { y_of }
-import ./position { Position }
+import ./position { Position, full_turn, half_turn, quarter_turn }
 
 // Rounding could put a home on either side of a border that's nearer than this, as a share of the
 // map's height. It's under a thousandth of a millimeter.
@@ -48,6 +48,26 @@ pub fn split_zoom(homes: [Listing], max_zoom: Int) -> Int? {
 // A viewport, as its corners. It crosses the antimeridian if its west edge is east of its east
 // edge.
 pub data Bounds { south_west: Position, north_east: Position }
+
+// The bounds of a screen whose edges may be off the map. They're in a Position's units.
+pub fn bounds_of_screen(west: Int, south: Int, east: Int, north: Int) -> Bounds {
+  if east - west >= full_turn {
+    return Bounds { south_west: corner(south, -half_turn), north_east: corner(north, half_turn) }
+  }
+
+  Bounds { south_west: corner(south, west), north_east: corner(north, east) }
+}
+
+// An edge beyond a pole counts as that pole. One that wraps onto the antimeridian counts as 180.
+fn corner(latitude: Int, longitude: Int) -> Position {
+  var wrapped = longitude
+  while wrapped.abs() > half_turn { wrapped -= wrapped.sign() * full_turn }
+  if wrapped != longitude and wrapped == -half_turn { wrapped = half_turn }
+  Position {
+    latitude_e7: i32(latitude.clamp(-quarter_turn, quarter_turn)),
+    longitude_e7: i32(wrapped),
+  }
+}
 
 pub fn Bounds.overlaps_cell_of(self, position: Position, zoom: Int) -> Bool {
   (west, south) = column_and_row(@south_west, zoom)
