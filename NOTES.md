@@ -5,19 +5,9 @@
   pair needs a cell at every zoom until it parts, so such homes cost about five times what scattered
   ones do, whatever the secret. That doesn't grow with the map, and real flats cost the same, so it's
   taken as ordinary. Storing each chain of cells once would mean a new pyramid and new proofs.
-- **Should a viewport that ends at longitude 180 show a home at -180, and the other way round?**
-  They're one meridian, but it doesn't. So -180 to -170 leaves out a home at exactly 180, while
-  180 to 190 shows it. Showing it would bring in a column of cells from the map's far side.
 - **Should a west or east edge beyond about 9 × 10^11 degrees be accepted?** It's refused as a bad
   edge, since it's too large to wrap exactly. No real padding comes near that, but a caller who passes
   the largest float to mean "everywhere" has to use `Viewport.world()`.
-- **What should happen to homes that never come apart,** such as flats in one building? The spec
-  promises separate pins on zooming in, but a cell keeps no list. They stay one bubble, which says
-  that it never splits, and `listings_in` finds their numbers on a roster that's kept for it alone.
-- **Does every occupied cell need a record of its own?** The spec has a table of cells "at every
-  zoom level", with one touched at each by a change. A lone home's cells are all the same, so only
-  the outermost is stored, and a change stops there. Every answer is as if they were all stored,
-  including `cell_count`, and the table is a quarter of the size.
 
 ## Rules that must always hold
 1. At every zoom level, the counts add up to the number of active listings.
@@ -46,7 +36,12 @@
 - A query beyond the map's `max_zoom` gets the markers of `max_zoom`.
 - Homes either side of a cell's border are never grouped, however close they are. A home exactly on
   a border is in the cell to its east or south.
-- Longitude 180 is in the map's last column, and -180 is in its first.
+- Longitude 180 is the map's east edge and -180 its west edge, so -180 to -170 doesn't show a home
+  at exactly 180.
+- Homes that share a cell at the last zoom stay one bubble, whose homes can be listed, even if
+  they're a few meters apart.
+- A lone home's deeper cells needn't be stored, so long as every answer is as if they were,
+  including `cell_count`.
 - A home beyond about 85 degrees north or south, where Web Mercator ends, is in the first or last
   row. It keeps its true position.
 - A bubble's position is the mean of its homes' degrees, rounded to the south and west.

@@ -75,7 +75,7 @@ In a large map, `cell_count()` takes about a microsecond, and `listings_in` take
 Listings cost about the same to add or withdraw in the order that `markers` or `listings_in` returns them as in any other.
 
 ## What's proved
-These hold for any map that a caller can have, with or without a backlog. They're about calls that return, so they don't rule out a panic or an endless loop. The claims are in clusters.stet and proofs/map_laws.stet, and homes.stet has the plain list of homes that they refer to.
+These hold for any map that a caller can have, with any secret, and with or without a backlog. They're about calls that return, so they don't rule out a panic or an endless loop. The claims are in clusters.stet and proofs/map_laws.stet, and homes.stet has the plain list of homes that they refer to.
 
 **Changes**
 - A new map is empty, and has the `max_zoom` that you asked for. After an add, `position_of` gives the new position, and after a withdrawal it gives none. Neither changes another listing's position.
@@ -97,7 +97,7 @@ Those rest on proofs of the hash table, the tile table, the pyramid, the backlog
 A program that uses the package proves some of these claims again, which adds about a minute to its first `stet prove`. slow/as_a_user.sh tries that.
 
 ## What's only tested
-- The zoom at which a bubble splits, `cell_count`, and `listings_in` with its rosters.
+- The zoom at which a bubble splits, `cell_count`, and `listings_in` with its rosters. That includes that the secret doesn't change them.
 - The projection, the reading of degrees, which includes moving an edge to a pole or wrapping it, and that a query leaves out the cells that aren't in view.
 - What a change costs. test/cost.stet compares times in a large map and a small one, in each order that the package returns, and for homes at even steps. test/chosen.stet does so for listings that were chosen to crowd each table, on a map with a random secret. hash_table.tests counts the steps of searches, under many secrets.
 - That calls return. Indexes and overflow are checked at run time, and so is that a query's corners are the right way round.
