@@ -21,7 +21,8 @@
 8. Every answer reflects every change that has returned, even one that's still in the backlog.
 9. A change's average cost doesn't grow with the map, apart from the cache, and is about the same in
    an order that the package returned as in any other. Someone who doesn't know a map's secret can't
-   choose numbers or positions that make it grow, or that crowd the tables for queries and clicks.
+   choose numbers or positions that make changes cost more as the map grows, or that crowd the
+   tables for queries and clicks.
 10. The secret never changes which markers or listings come back, but only their order.
 
 ## Other rules

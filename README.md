@@ -68,7 +68,7 @@ bench/main.stet adds a million listings, most of them in 200 cities. Then it mix
 | A query | 2.5 µs on average |
 | A click on a block of flats | 3 µs on average |
 
-The benchmark's peak memory is 110 MB, of which about 20 MB is its own. Ten million listings take 965 MB. Those figures depend on where the homes are. Small buildings far apart cost more, since each has a cell at every zoom: a million flats in pairs take about 470 MB and five times as long as scattered homes, and a withdrawal can pause for 0.2 s.
+The benchmark's peak memory is 110 MB, of which about 20 MB is its own. Ten million listings take 965 MB. Those figures depend on where the homes are. Small buildings far apart cost more, since each has a cell at every zoom: a million flats in pairs all over the world take about 630 MB, and a withdrawal can pause for 0.2 s. Changes and queries then take about five times as long as for single homes, whatever the secret.
 
 In a large map, `cell_count()` takes about a microsecond, and `listings_in` takes 25 to 50 ms for a bubble of a million homes.
 
@@ -87,7 +87,7 @@ These hold for any map that a caller can have, with any secret, and with or with
 - `markers` returns one marker for each occupied cell that's in view, and never two for a cell. Each shows the active listings in its cell at that moment.
 - A cell with one home is a pin, with that home's exact position and number. A cell with more is a bubble, with their count and their mean position, rounded to the south and west.
 - An empty cell has no marker, and the table has no record of it once the backlog has been applied.
-- A viewport is never refused for its height, if its south and north edges are finite and the right way up.
+- A viewport is never refused if its south and north edges are finite and the right way up, and its west and east edges are within 9 × 10^11 degrees of Greenwich.
 - At every zoom, the counts of the whole world's markers add up to `size`.
 
 Those rest on proofs of the hash table, the tile table, the pyramid, the backlog and the query. It's also proved that a mean is inside any box that has all of its homes, and that different cells and zooms never share a key.
