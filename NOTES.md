@@ -1,13 +1,7 @@
 # Notes
 
 ## Open questions
-- **Should pairs of homes that are close together, and far from any others, be made cheaper?** A
-  pair needs a cell at every zoom until it parts, so such homes cost about five times what scattered
-  ones do, whatever the secret. That doesn't grow with the map, and real flats cost the same, so it's
-  taken as ordinary. Storing each chain of cells once would mean a new pyramid and new proofs.
-- **Should a west or east edge beyond about 9 × 10^11 degrees be accepted?** It's refused as a bad
-  edge, since it's too large to wrap exactly. No real padding comes near that, but a caller who passes
-  the largest float to mean "everywhere" has to use `Viewport.world()`.
+None.
 
 ## Rules that must always hold
 1. At every zoom level, the counts add up to the number of active listings.
@@ -17,13 +11,21 @@
 5. Every home in the viewport is in exactly one of the markers returned, however far the screen is
    padded.
 6. A bubble is still whole at each zoom before the one it names, and has split at that one.
-7. A change that's refused, such as a number that's listed already, changes no answer.
+7. A change that's refused, such as a number that's listed already, changes no answer under any
+   filter. Nor does adding and then withdrawing a listing, or amending one and amending it back.
 8. Every answer reflects every change that has returned, even one that's still in the backlog.
 9. A change's average cost doesn't grow with the map, apart from the cache, and is about the same in
    an order that the package returned as in any other. Someone who doesn't know a map's secret can't
-   choose numbers or positions that make changes cost more as the map grows, or that crowd the
-   tables for queries and clicks.
+   choose numbers, positions, kinds or prices that make changes cost more as the map grows, or that
+   crowd the tables for queries and clicks. An amendment is a change too.
 10. The secret never changes which markers or listings come back, but only their order.
+11. At every zoom and after every change, a filtered map shows exactly what a map of only the
+    matching homes would show.
+12. Kinds and prices never change an unfiltered answer, `size` or `cell_count`.
+13. With no price limit, a query's time may depend on the cells in view and on the kinds, but not on
+    how many homes those cells hold. With one, it may depend on those homes, but not on any others.
+14. With kinds and prices on every home, changes take at most five times as long as with none, and
+    the map at most four times the memory.
 
 ## Other rules
 - A marker counts its whole cell, so near a viewport's edge it may include homes that are out of
@@ -32,6 +34,8 @@
 - A viewport is refused if an edge is infinite or not a number, or if its south edge is north of its
   north edge. That's judged before an edge is moved to a pole, so 95 to 91 is refused. Edges that
   round to the same latitude, from -90 to 90, are level.
+- A west or east edge beyond about 9 × 10^11 degrees is refused, since it's too large to wrap
+  exactly. `Viewport.world()` means everywhere.
 - A home beyond a pole is refused.
 - An edge outside -180 to 180 that lands on the antimeridian counts as 180.
 - A query beyond the map's `max_zoom` gets the markers of `max_zoom`.
@@ -46,4 +50,10 @@
 - A home beyond about 85 degrees north or south, where Web Mercator ends, is in the first or last
   row. It keeps its true position.
 - A bubble's position is the mean of its homes' degrees, rounded to the south and west.
-- `listings_in` gives the homes that are in the bubble's cell now, even if the bubble is older.
+- `listings_in` gives the homes that are in the bubble's cell and match its filter now, even if the
+  bubble is older.
+- A home with no price matches only a filter that has neither limit, so a lowest price of 0 leaves
+  it out.
+- An amendment gives both the kind and the price, and replaces both.
+- A filter may name a kind more than once. If it has a bad kind and its limits are the wrong way
+  round too, the error is for the kind.
