@@ -3,8 +3,10 @@
 pub module
 
 import ./backlog { Backlog, Change, Preview }
+import ./catalog { Catalog }
 import ./cell { max_listings }
 import ./current { Current, max_extra_cells }
+import ./details
 import ./grid { CellKey, level, zoom_of }
 import ./hash { Hash }
 import ./hash_table { HashTable }
@@ -24,6 +26,9 @@ pub type LongitudeE7 = position.LongitudeE7
 pub type CoordinateError = position.CoordinateError
 pub type ListingNumber = cell.ListingNumber
 pub type Listing = cell.Listing
+pub type Kind = details.Kind
+pub type Price = details.Price
+pub type Details = details.Details
 pub type Zoom = grid.Zoom
 pub type Viewport = viewport.Viewport
 pub type ViewportError = viewport.ViewportError
@@ -41,6 +46,12 @@ AddError is Shown {
   }
 }
 
+pub data NotListed { number: ListingNumber }
+
+NotListed is Shown {
+  fn text(self) -> Text { "listing {@number} isn't on the map" }
+}
+
 pub type ClusterMap {
   pub readonly max_zoom: Zoom,
 
@@ -49,6 +60,7 @@ pub type ClusterMap {
   positions: HashTable<Position>,
   pyramid: Pyramid,
   backlog: Backlog,
+  catalog: Catalog,
 
   // A map with fewer listings than this fits in the cache, and applies each change at once.
   min_size_for_backlog: Size = 20_000,
@@ -98,7 +110,8 @@ pub fn ClusterMap.new(max_zoom: Zoom = 20, secret: u64 = 0) -> ClusterMap {
   hash = Hash.new(secret)
   positions = HashTable<Position>.new(hash, Position { latitude_e7: 0, longitude_e7: 0 })
   pyramid = Pyramid.new(max_zoom, hash)
-  ClusterMap { max_zoom, positions, backlog: Backlog.new(pyramid), pyramid }
+  catalog = Catalog.new(hash)
+  ClusterMap { max_zoom, positions, backlog: Backlog.new(pyramid), pyramid, catalog }
 }
 
 // The number of active listings.
@@ -114,8 +127,20 @@ pub fn ClusterMap.position_of(self, number: ListingNumber) -> Position? {
   @positions.get(number)
 }
 
-// Puts a listing on the map. To move one, withdraw it first.
-pub simd fn ClusterMap.add(edit self, number: ListingNumber, position: Position) fails AddError {
+// A listing's kind and price, or none if it isn't on the map.
+pub fn ClusterMap.details_of(self, number: ListingNumber) -> Details? {
+  if @position_of(number) is none { none } else { @catalog.details_of(number) }
+}
+
+// Puts a listing on the map. To move one, withdraw it first. Check a kind from a client with
+// `Kind.of(n)`.
+pub simd fn ClusterMap.add(
+  edit self,
+  number: ListingNumber,
+  position: Position,
+  kind: Kind = 0,
+  price: Price? = none,
+) fails AddError {
   spec has_room =
     (old self).size() < (1 << 32) - 1 and (old self).cell_count() + old @max_zoom < 1 << 31
 
@@ -141,6 +166,15 @@ pub simd fn ClusterMap.add(edit self, number: ListingNumber, position: Position)
   change = Change { listing: Listing { number, position }, is_add: true }
   can_wait = @positions.size() >= @min_size_for_backlog
   @backlog.submit(change, preview, edit @pyramid, can_wait)
+  @catalog.set(number, Details { kind, price })
+}
+
+// Replaces a listing's kind and price. A price of none takes its price away.
+pub fn ClusterMap.amend(edit self, number: ListingNumber, kind: Kind, price: Price?)
+    fails NotListed {
+  @catalog.prefetch(number)
+  if @positions.get(number) is none { fail NotListed { number } }
+  @catalog.set(number, Details { kind, price })
 }
 
 // Takes a listing off the map and returns where it was, or returns none if it wasn't there.
@@ -160,6 +194,7 @@ pub simd fn ClusterMap.withdraw(edit self, number: ListingNumber) -> Position? {
   change = Change { listing: Listing { number, position }, is_add: false }
   can_wait = @positions.size() >= @min_size_for_backlog
   @backlog.submit(change, preview, edit @pyramid, can_wait)
+  @catalog.set(number, Details {})
   position
 }
 
@@ -214,5 +249,6 @@ inline fn ClusterMap.is_full(self) -> Bool {
 // since this change may yet be refused.
 inline fn ClusterMap.prepare_for(self, number: ListingNumber) -> Preview {
   @positions.prefetch(number, bucket_count: 3)
+  @catalog.prefetch(number)
   @backlog.preview(@pyramid)
 }

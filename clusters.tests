@@ -13,7 +13,7 @@ fn ClusterMap.cell_at(self, position: Position, zoom: Zoom) -> Cell? {
 
 // Only a large map has a backlog. So that small ones are tested both ways, two in three of these
 // have one too, either always or as their size goes up and down.
-fn any_map(max_zoom: Zoom, edit rng: Rng) -> ClusterMap {
+pub fn any_map(max_zoom: Zoom, edit rng: Rng) -> ClusterMap {
   var map = ClusterMap.new(max_zoom, secret: rng.next())
   if rng.chance(0.67) {
     map.min_size_for_backlog = if rng.chance(0.6) { 0 } else { 20 }

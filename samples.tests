@@ -3,6 +3,7 @@
 
 import random { Rng }
 import ./cell { Listing }
+import ./details { Details, Kind, Price }
 import ./model { Bounds }
 import ./position { Position, full_turn, half_turn, quarter_turn }
 
@@ -38,4 +39,17 @@ pub fn bounds_through(a: Position, b: Position) -> Bounds {
     south_west: Position { ..a, latitude_e7: min(a.latitude_e7, b.latitude_e7) },
     north_east: Position { ..b, latitude_e7: max(a.latitude_e7, b.latitude_e7) },
   }
+}
+
+// There are few of each, so that filters often match, and prices are often on a limit.
+pub const usual_kinds: List<Kind> = [0, 1, 2, 31, 32, 63]
+pub const usual_prices: List<Price> = [0, 1, 450_000, 450_001, 1 << 63, u64.max_value()]
+
+pub fn any_price(edit rng: Rng) -> Price? {
+  if rng.chance(0.25) { none } else { usual_prices[rng.below(usual_prices.size)] }
+}
+
+pub fn any_details(edit rng: Rng) -> Details {
+  kind = if rng.chance(0.9) { usual_kinds[rng.below(usual_kinds.size)] } else { rng.below(64) }
+  Details { kind, price: any_price(edit rng) }
 }
