@@ -3,6 +3,7 @@
 
 import math { pi }
 import ./cell { Listing }
+import ./details { Details }
 import ./grid { y_of }
 import ./position { Position, full_turn, half_turn, quarter_turn }
 
@@ -76,4 +77,20 @@ pub fn Bounds.overlaps_cell_of(self, position: Position, zoom: Int) -> Bool {
   crosses = @south_west.longitude_e7 > @north_east.longitude_e7
   is_in_columns = if crosses { column >= west or column <= east } else { west <= column <= east }
   is_in_columns and north <= row <= south
+}
+
+// What a buyer asks for. Any of it may be left out.
+pub data Search { kinds: List<Int>?, lowest_price: u64?, highest_price: u64? }
+
+pub fn Search.is_refused(self) -> Bool {
+  (@kinds is some(kinds) and kinds.any(kind => kind < 0 or kind > 63))
+    or (@lowest_price is some(lowest) and @highest_price is some(highest) and lowest > highest)
+}
+
+pub fn Search.is_met_by(self, details: Details) -> Bool {
+  if @kinds is some(kinds) and not kinds.has(details.kind) { return false }
+  price = details.price else return @lowest_price is none and @highest_price is none
+  if @lowest_price is some(lowest) and price < lowest { return false }
+  if @highest_price is some(highest) and price > highest { return false }
+  true
 }

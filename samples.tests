@@ -4,7 +4,7 @@
 import random { Rng }
 import ./cell { Listing }
 import ./details { Details, Kind, Price }
-import ./model { Bounds }
+import ./model { Bounds, Search }
 import ./position { Position, full_turn, half_turn, quarter_turn }
 
 pub table Place | latitude_e7: Int | longitude_e7: Int {
@@ -52,4 +52,22 @@ pub fn any_price(edit rng: Rng) -> Price? {
 pub fn any_details(edit rng: Rng) -> Details {
   kind = if rng.chance(0.9) { usual_kinds[rng.below(usual_kinds.size)] } else { rng.below(64) }
   Details { kind, price: any_price(edit rng) }
+}
+
+// It's never one that would be refused.
+pub fn any_search(edit rng: Rng) -> Search {
+  var kinds = List<Int>()
+  share = rng.float()
+  for kind in 0..64 {
+    if rng.chance(share) { kinds.push(kind) }
+  }
+
+  var search = Search {
+    kinds: if rng.chance(0.8) { kinds } else { none },
+    lowest_price: if rng.chance(0.4) { any_price(edit rng) } else { none },
+    highest_price: if rng.chance(0.4) { any_price(edit rng) } else { none },
+  }
+
+  if search.is_refused() { swap(edit search.lowest_price, edit search.highest_price) }
+  search
 }
