@@ -3,6 +3,7 @@
 
 import ./cell { ListingNumber }
 import ./details { Details, Price }
+import ./filter { Filter }
 import ./hash { Hash }
 import ./hash_table { HashTable }
 
@@ -15,6 +16,10 @@ pub fn Catalog.new(hash: Hash) -> Catalog {
 // A number that isn't listed has the default details.
 pub inline fn Catalog.details_of(self, number: ListingNumber) -> Details {
   Details { kind: @kinds.get(number) else 0, price: @prices.get(number) }
+}
+
+pub simd fn Catalog.matches(self, number: ListingNumber, filter: Filter) -> Bool {
+  filter.matches(@details_of(number))
 }
 
 pub inline fn Catalog.prefetch(self, number: ListingNumber) {

@@ -7,12 +7,14 @@ import ./catalog { Catalog }
 import ./cell { max_listings }
 import ./current { Current, max_extra_cells }
 import ./details
+import ./filter { no_filter }
 import ./grid { CellKey, level, zoom_of }
 import ./hash { Hash }
 import ./hash_table { HashTable }
 import ./homes { Homes }
 import ./locate { locate }
 import ./marker
+import ./narrow { cell_of }
 import ./position
 import ./pyramid { Pyramid }
 import ./query { show_their_cells, tally }
@@ -29,6 +31,8 @@ pub type Listing = cell.Listing
 pub type Kind = details.Kind
 pub type Price = details.Price
 pub type Details = details.Details
+pub type Filter = filter.Filter
+pub type FilterError = filter.FilterError
 pub type Zoom = grid.Zoom
 pub type Viewport = viewport.Viewport
 pub type ViewportError = viewport.ViewportError
@@ -199,8 +203,24 @@ pub simd fn ClusterMap.withdraw(edit self, number: ListingNumber) -> Position? {
 }
 
 // Returns a marker for each occupied cell that the viewport overlaps, in no particular order.
-// Beyond max_zoom, the markers are those of max_zoom.
-pub fn ClusterMap.markers(self, viewport: Viewport, zoom: Zoom) -> List<Marker> {
+// Beyond max_zoom, the markers are those of max_zoom. With a filter, they're those of a map that
+// has only the matching homes.
+pub fn ClusterMap.markers(
+  self,
+  viewport: Viewport,
+  zoom: Zoom,
+  filter: Filter = no_filter,
+) -> List<Marker> {
+  claim if filter == no_filter {
+    are_markers_of(result, @homes(), viewport, min(zoom, @max_zoom))
+  }
+
+  found = @unfiltered_markers(viewport, zoom)
+  if filter == no_filter { return found }
+  found.filter_map(marker => @narrowed(marker, filter))
+}
+
+fn ClusterMap.unfiltered_markers(self, viewport: Viewport, zoom: Zoom) -> List<Marker> {
   claim are_markers_of(result, @homes(), viewport, min(zoom, @max_zoom))
 
   shown_zoom = min(zoom, @max_zoom)
@@ -211,9 +231,33 @@ pub fn ClusterMap.markers(self, viewport: Viewport, zoom: Zoom) -> List<Marker> 
   found
 }
 
-// Returns the listings that are now in a bubble's cell, in no particular order. It's the way to
-// reach homes that never split.
-pub simd fn ClusterMap.listings_in(self, bubble: Bubble) -> List<Listing> {
+// What an unfiltered marker becomes under a filter. It's none if none of its homes match.
+fn ClusterMap.narrowed(self, marker: Marker, filter: Filter) -> Marker? {
+  match marker {
+    :pin(listing) => if @catalog.matches(listing.number, filter) { marker } else { none }
+    :bubble(bubble) => {
+      cell = cell_of(@matching_listings(bubble, filter), @max_zoom)
+      Marker.of(cell, bubble.key, filter)
+    }
+  }
+}
+
+// Returns the listings that are now in a bubble's cell and match its filter, in no particular
+// order. It's the way to reach homes that never split.
+pub fn ClusterMap.listings_in(self, bubble: Bubble) -> List<Listing> {
+  @matching_listings(bubble, bubble.filter)
+}
+
+fn ClusterMap.matching_listings(self, bubble: Bubble, filter: Filter) -> List<Listing> {
+  var listings = @unfiltered_listings(bubble)
+  if filter != no_filter {
+    listings.retain(listing => @catalog.matches(listing.number, filter))
+  }
+
+  listings
+}
+
+simd fn ClusterMap.unfiltered_listings(self, bubble: Bubble) -> List<Listing> {
   zoom = zoom_of(bubble.key)
   var listings = List<Listing>()
 

@@ -110,7 +110,7 @@ fn used_map(place: Place, max_zoom: Zoom, edit rng: Rng) -> (ClusterMap, List<Li
   (map, homes)
 }
 
-fn viewport_of(bounds: Bounds) -> Viewport {
+pub fn viewport_of(bounds: Bounds) -> Viewport fails viewport.ViewportError {
   Bounds { south_west, north_east } = bounds
   Viewport.from_degrees(
     south_west.longitude(),
@@ -120,7 +120,7 @@ fn viewport_of(bounds: Bounds) -> Viewport {
   )
 }
 
-fn stands_for(marker: Marker, group: [Listing], max_zoom: Zoom) -> Bool {
+pub fn stands_for(marker: Marker, group: [Listing], max_zoom: Zoom) -> Bool {
   match marker {
     :pin(listing) => group == [listing]
     :bubble(bubble) => group.size > 1
@@ -271,7 +271,9 @@ test "a bubble from another map, or from earlier, lists the homes that are in it
   }
 }
 
-fn by_number(listings: [Listing]) -> List<Listing> { listings.sorted_by(listing => listing.number) }
+pub fn by_number(listings: [Listing]) -> List<Listing> {
+  listings.sorted_by(listing => listing.number)
+}
 
 // The homes keep coming back to a few spots, so that changes in the backlog often share a cell.
 test "a backlog can't be seen, after any change" (place: Place, max_zoom: Zoom, seed: u32) {

@@ -1,6 +1,7 @@
 // What a query returns for one cell.
 
 import ./cell { Cell, Listing, Totals, totals_of }
+import ./filter { Filter, no_filter }
 import ./grid { CellKey, Zoom, ancestor }
 import ./homes { home_key }
 import ./position { Position }
@@ -18,6 +19,9 @@ pub type Bubble {
   // the map's last zoom, as flats in one building do.
   pub readonly splits_at: Zoom?,
   internal key: CellKey,
+
+  // The filter of the query that returned it.
+  internal filter: Filter,
 }
 
 // A pin has its home's exact number and position. A bubble has its count, and is at its mean.
@@ -46,13 +50,14 @@ internal spec fn Marker.cell_key(self, zoom: Int, max_zoom: Zoom) -> CellKey {
 // Whether a bubble splits is hard to predict, so it's looked up without a branch.
 const split_zooms: List<Zoom?> = List.filled_by(256, zoom => Zoom.of(zoom))
 
-internal inline fn Bubble.new(cell: Cell, key: CellKey) -> Bubble {
+internal inline fn Bubble.new(cell: Cell, key: CellKey, filter: Filter = no_filter) -> Bubble {
   claim result.key == key and (cell.count < 2 or Marker.bubble(result).shows(cell.totals()))
 
-  Bubble { count: cell.count, position: cell.center(), splits_at: split_zooms[cell.splits_at], key }
+  splits_at = split_zooms[cell.splits_at]
+  Bubble { count: cell.count, position: cell.center(), splits_at, key, filter }
 }
 
-internal fn Marker.of(cell: Cell, key: CellKey) -> Marker? {
+internal fn Marker.of(cell: Cell, key: CellKey, filter: Filter = no_filter) -> Marker? {
   claim (result is none) == (cell.count == 0)
   claim if result is some(marker) { marker.shows(cell.totals()) }
   claim if result is some(:bubble(bubble)) { bubble.key == key }
@@ -60,7 +65,7 @@ internal fn Marker.of(cell: Cell, key: CellKey) -> Marker? {
   match cell.count {
     0 => none
     1 => :pin(cell.only_listing())
-    else => :bubble(Bubble(cell, key))
+    else => :bubble(Bubble(cell, key, filter))
   }
 }
 

@@ -1,8 +1,13 @@
 // Tests kinds, prices and filtered searches, through the calls that a user has.
 
 import random { Rng }
-import ./clusters { ClusterMap, Details, Kind, Listing, NotListed, Position, any_map }
-import ./samples { Place, any_details, listing_near }
+import ./clusters {
+  Bubble, ClusterMap, Details, Filter, Kind, Listing, Marker, NotListed, Position, Viewport, Zoom,
+  any_map, by_number, stands_for, viewport_of,
+}
+import ./filter { filter_for }
+import ./model { Search }
+import ./samples { Place, any_details, any_search, bounds_through, listing_near, position_near }
 
 fn at(latitude: F64, longitude: F64) -> Position { Position.from_degrees(latitude, longitude) }
 
@@ -37,6 +42,100 @@ test "a repeated add is refused, and so are an unknown number and a bad kind" {
   expect map.amend(999, kind: 1, price: 1) fails NotListed { number: 999 }
   expect map.size() == 7 and map.details_of(999) is none
   expect Kind.of(64) is none and Kind.of(-1) is none and Kind.of(0) == 0 and Kind.of(63) == 63
+}
+
+fn markers_of(map: ClusterMap, filter: Filter, zoom: Zoom = 10) -> List<Marker> {
+  map.markers(Viewport.from_degrees(-0.5, 51.3, 0.3, 51.7), zoom, filter)
+}
+
+// The markers in London in words, with the smallest first.
+fn shown(map: ClusterMap, filter: Filter, zoom: Zoom = 10) -> List<Text> {
+  markers_of(map, filter, zoom).sorted_by(marker => marker.count()).map(marker => match marker {
+    :pin(listing) => "pin {listing.number} at {listing.position}"
+    :bubble(bubble) => "{bubble.count} at {bubble.position} " + match bubble.splits_at {
+      some(split) => "split at {split}"
+      none => "never split"
+    }
+  })
+}
+
+fn only_bubble(map: ClusterMap, filter: Filter) -> Bubble {
+  [:bubble(bubble)] = markers_of(map, filter) else panic("there should be just one bubble")
+  bubble
+}
+
+fn numbers_in(map: ClusterMap, bubble: Bubble) -> List<u64> {
+  map.listings_in(bubble).map(listing => listing.number).sorted()
+}
+
+const pin_102 = "pin 102 at 51.5390000, -0.1010000"
+const pin_301 = "pin 301 at 51.4613000, -0.3037000"
+
+test "a filter shows only the homes of its kinds" {
+  map = london()
+  expect shown(map, Filter.new()) == [pin_301, "6 at 51.5257166, -0.0971834 split at 11"]
+  expect map.markers(Viewport.world(), 10, Filter.new()) == map.markers(Viewport.world(), 10)
+  expect shown(map, Filter.new(kinds: [1, 2])) == ["3 at 51.5318333, -0.1003667 split at 11"]
+  expect shown(map, Filter.new(kinds: [1, 2]), zoom: 11)
+    == ["pin 103 at 51.5203000, -0.0968000", "2 at 51.5376000, -0.1021500 split at 15"]
+  expect shown(map, Filter.new(kinds: [2])) == [pin_102]
+  expect shown(map, Filter.new(kinds: [0])) == [pin_301]
+  expect shown(map, Filter.new(kinds: [5])).is_empty()
+  expect shown(map, Filter.new(kinds: [])).is_empty()
+}
+
+test "a filter shows only the homes within its prices" {
+  map = london()
+  between = Filter.new(lowest_price: 450_000, highest_price: 600_000)
+  expect shown(map, between) == ["3 at 51.5316000, -0.0994334 split at 11"]
+  expect numbers_in(map, only_bubble(map, between)) == [101, 102, 203]
+  expect shown(map, Filter.new(lowest_price: 450_001, highest_price: 600_000)) == [pin_102]
+
+  priced = Filter.new(lowest_price: 0)
+  expect shown(map, priced) == ["5 at 51.5269400, -0.0978200 split at 11"]
+  expect numbers_in(map, only_bubble(map, priced)) == [101, 102, 103, 201, 203]
+  expect shown(map, Filter.new(kinds: [1, 2], highest_price: 600_000))
+    == ["2 at 51.5376000, -0.1021500 split at 15"]
+}
+
+test "a filter picks out flats in one building" {
+  map = london()
+  expect shown(map, Filter.new(kinds: [3, 63])) == ["3 at 51.5196000, -0.0940000 never split"]
+  expect numbers_in(map, only_bubble(map, Filter.new(kinds: [3, 63]))) == [201, 202, 203]
+  expect shown(map, Filter.new(kinds: [3])) == ["2 at 51.5196000, -0.0940000 never split"]
+  expect numbers_in(map, only_bubble(map, Filter.new(kinds: [3]))) == [201, 202]
+  expect shown(map, Filter.new(kinds: [3], highest_price: 300_000))
+    == ["pin 201 at 51.5196000, -0.0940000"]
+}
+
+test "an older bubble lists the homes that match its filter now" {
+  var map = london()
+  cheap = Filter.new(highest_price: 450_000)
+  expect shown(map, cheap) == ["3 at 51.5251333, -0.0971000 split at 11"]
+  kept = only_bubble(map, cheap)
+  expect numbers_in(map, kept) == [101, 201, 203]
+
+  map.amend(102, kind: 1, price: 450_000)
+  map.amend(201, kind: 3, price: 450_001)
+  expect numbers_in(map, kept) == [101, 102, 203]
+  expect shown(map, Filter.new(kinds: [2])).is_empty()
+  expect shown(map, Filter.new(kinds: [1])) == ["3 at 51.5318333, -0.1003667 split at 11"]
+  expect markers_of(map, Filter.new()) == markers_of(london(), Filter.new())
+
+  _ = map.withdraw(102)
+  map.add(102, at(51.5390, -0.1010))
+  expect map.details_of(102) == Details { kind: 0, price: none }
+  expect numbers_in(map, kept) == [101, 203]
+}
+
+test "a price can be the largest, or 0, or taken away" {
+  var map = london()
+  map.amend(301, kind: 0, price: u64.max_value())
+  expect shown(map, Filter.new(lowest_price: u64.max_value())) == [pin_301]
+  map.amend(301, kind: 0, price: 0)
+  expect shown(map, Filter.new(highest_price: 0)) == [pin_301]
+  map.amend(301, kind: 0, price: none)
+  expect shown(map, Filter.new(highest_price: 0)).is_empty()
 }
 
 data Home { listing: Listing, details: Details }
@@ -76,5 +175,83 @@ test "details_of follows each change, and an amended home stays put" (place: Pla
         expect map.position_of(number) == home?.listing.position
       }
     }
+  }
+}
+
+fn matching(homes: [Home], search: Search) -> List<Listing> {
+  homes.filter(home => search.is_met_by(home.details)).map(home => home.listing)
+}
+
+test "after every change, a filtered search shows the model's markers and listings" (
+  place: Place,
+  max_zoom: Zoom,
+  seed: u32,
+) {
+  var rng = random.new(seed), map = any_map(max_zoom, edit rng), homes = List<Home>()
+  for _ in 0..150 {
+    change_both(edit map, edit homes, place, edit rng)
+    (search, zoom) = (any_search(edit rng), rng.between(0, 29))
+    bounds = bounds_through(position_near(place, edit rng), position_near(place, edit rng))
+    markers = map.markers(viewport_of(bounds), zoom, filter_for(search))
+    shown_zoom = min(zoom, max_zoom)
+    groups = model.groups(matching(homes, search), shown_zoom)
+      .filter(group => bounds.overlaps_cell_of(group[0].position, shown_zoom))
+    expect markers.size == groups.size
+    for group in groups {
+      expect markers.any(
+        marker => stands_for(marker, group, max_zoom)
+          and (marker is not :bubble(bubble)
+            or by_number(map.listings_in(bubble)) == by_number(group))
+      )
+    }
+  }
+}
+
+// The same homes as another map has, with no kinds or prices.
+fn plain_map(listings: [Listing]) -> ClusterMap {
+  var map = ClusterMap.new()
+  for listing in listings { map.add(listing.number, listing.position) }
+  map
+}
+
+fn are_reordered(a: [Marker], b: [Marker]) -> Bool { a.size == b.size and Set.of(a) == Set.of(b) }
+
+fn used_map(place: Place, edit rng: Rng) -> (ClusterMap, List<Home>) {
+  var map = any_map(20, edit rng), homes = List<Home>()
+  for _ in 0..150 { change_both(edit map, edit homes, place, edit rng) }
+  (map, homes)
+}
+
+test "kinds and prices change no unfiltered answer" (place: Place, seed: u32) {
+  var rng = random.new(seed)
+  (map, homes) = used_map(place, edit rng)
+  plain = plain_map(homes.map(home => home.listing))
+  expect map.size() == plain.size() and map.cell_count() == plain.cell_count()
+  for zoom in 0..=20 {
+    expect are_reordered(map.markers(Viewport.world(), zoom), plain.markers(Viewport.world(), zoom))
+  }
+}
+
+test "a change that's refused or undone alters no filtered answer" (place: Place, seed: u32) {
+  var rng = random.new(seed)
+  (used, homes) = used_map(place, edit rng)
+  var map = copy used
+  for home in homes.first_items(3) {
+    (number, position) = (home.listing.number, position_near(place, edit rng))
+    Details { kind, price } = any_details(edit rng)
+    expect map.add(number, position, kind, price) fails :already_listed(_)
+    expect map.amend(1000, kind, price) fails NotListed { .. }
+    map.add(1000, position, kind, price)
+    _ = map.withdraw(1000)
+    map.amend(number, kind, price)
+    map.amend(number, home.details.kind, home.details.price)
+  }
+
+  for zoom in 0..=20 {
+    filter = filter_for(any_search(edit rng))
+    expect are_reordered(
+      map.markers(Viewport.world(), zoom, filter),
+      used.markers(Viewport.world(), zoom, filter),
+    )
   }
 }
