@@ -86,6 +86,14 @@ pub fn Cell.remove(edit self, listing: Listing) {
   @number_xor ^= listing.number
 }
 
+// Adds all of another cell's homes.
+pub fn Cell.add_all(edit self, other: Cell) {
+  @count += other.count
+  @latitude_sum += other.latitude_sum
+  @longitude_sum += other.longitude_sum
+  @number_xor ^= other.number_xor
+}
+
 // The totals of one listing are the listing itself.
 pub inline fn Cell.only_listing(self) -> Listing {
   require @count == 1
