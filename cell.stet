@@ -94,6 +94,14 @@ pub fn Cell.add_all(edit self, other: Cell) {
   @number_xor ^= other.number_xor
 }
 
+// The other cell's homes have to be among this one's.
+pub fn Cell.remove_all(edit self, other: Cell) {
+  @count -= other.count
+  @latitude_sum -= other.latitude_sum
+  @longitude_sum -= other.longitude_sum
+  @number_xor ^= other.number_xor
+}
+
 // The totals of one listing are the listing itself.
 pub inline fn Cell.only_listing(self) -> Listing {
   require @count == 1

@@ -14,7 +14,7 @@ import ./hash_table { HashTable }
 import ./homes { Homes }
 import ./locate { locate }
 import ./marker
-import ./narrow { cell_of }
+import ./narrow { OfKinds, cell_of }
 import ./position
 import ./pyramid { Pyramid }
 import ./query { show_their_cells, tally }
@@ -114,7 +114,7 @@ pub fn ClusterMap.new(max_zoom: Zoom = 20, secret: u64 = 0) -> ClusterMap {
   hash = Hash.new(secret)
   positions = HashTable<Position>.new(hash, Position { latitude_e7: 0, longitude_e7: 0 })
   pyramid = Pyramid.new(max_zoom, hash)
-  catalog = Catalog.new(hash)
+  catalog = Catalog.new(max_zoom, hash)
   ClusterMap { max_zoom, positions, backlog: Backlog.new(pyramid), pyramid, catalog }
 }
 
@@ -170,15 +170,15 @@ pub simd fn ClusterMap.add(
   change = Change { listing: Listing { number, position }, is_add: true }
   can_wait = @positions.size() >= @min_size_for_backlog
   @backlog.submit(change, preview, edit @pyramid, can_wait)
-  @catalog.set(number, Details { kind, price })
+  @catalog.set(change.listing, Details { kind, price })
 }
 
 // Replaces a listing's kind and price. A price of none takes its price away.
 pub fn ClusterMap.amend(edit self, number: ListingNumber, kind: Kind, price: Price?)
     fails NotListed {
   @catalog.prefetch(number)
-  if @positions.get(number) is none { fail NotListed { number } }
-  @catalog.set(number, Details { kind, price })
+  position = @positions.get(number) else fail NotListed { number }
+  @catalog.set(Listing { number, position }, Details { kind, price })
 }
 
 // Takes a listing off the map and returns where it was, or returns none if it wasn't there.
@@ -198,7 +198,7 @@ pub simd fn ClusterMap.withdraw(edit self, number: ListingNumber) -> Position? {
   change = Change { listing: Listing { number, position }, is_add: false }
   can_wait = @positions.size() >= @min_size_for_backlog
   @backlog.submit(change, preview, edit @pyramid, can_wait)
-  @catalog.set(number, Details {})
+  @catalog.set(change.listing, Details {})
   position
 }
 
@@ -236,7 +236,12 @@ fn ClusterMap.narrowed(self, marker: Marker, filter: Filter) -> Marker? {
   match marker {
     :pin(listing) => if @catalog.matches(listing.number, filter) { marker } else { none }
     :bubble(bubble) => {
-      cell = cell_of(@matching_listings(bubble, filter), @max_zoom)
+      cell = if filter.limits_price() {
+        cell_of(@matching_listings(bubble, filter), @max_zoom)
+      } else {
+        OfKinds { all: @current(), catalog: @catalog, kinds: filter.kinds }.cell(bubble)
+      }
+
       Marker.of(cell, bubble.key, filter)
     }
   }

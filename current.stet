@@ -134,7 +134,7 @@ pub fn Current.extra_cell_count(self) -> ExtraCells {
 }
 
 // The cell's `splits_at` may be out of date.
-fn Current.totals(self, key: CellKey) -> Cell {
+pub fn Current.totals(self, key: CellKey) -> Cell {
   claim if @is_for(key) { result.totals() == @backlog.homes().totals(key) }
 
   var cell = @pyramid.cell(key)

@@ -1,8 +1,12 @@
 // Works out a bubble's cell as it would be if the map had only the homes that match a filter.
 
-import ./cell { Cell, Listing }
-import ./grid { CellKey, Zoom, zooms_to_meet }
+import ./catalog { Catalog }
+import ./cell { Cell, Listing, never_splits }
+import ./current { Current }
+import ./filter { Kinds, has_kind }
+import ./grid { CellKey, Zoom, outer_key, zooms_to_meet }
 import ./homes { last_key_of }
+import ./marker { Bubble }
 
 // The cell that has just these listings. They have to share a cell at zoom 0.
 pub fn cell_of(listings: [Listing], max_zoom: Zoom) -> Cell {
@@ -18,4 +22,40 @@ pub fn cell_of(listings: [Listing], max_zoom: Zoom) -> Cell {
 
   if zooms_apart > 0 { cell.splits_at = u8(max_zoom + 1 - zooms_apart) }
   cell
+}
+
+// A map's homes of some kinds.
+pub data OfKinds { all: Current, catalog: read Catalog, kinds: Kinds }
+
+// Their part of an unfiltered bubble. It doesn't look at any homes.
+pub fn OfKinds.cell(self, bubble: Bubble) -> Cell {
+  var cell = @totals(bubble.key)
+
+  // They can't split before all of the bubble's homes do.
+  cell.splits_at = if cell.count > 1 and bubble.splits_at is some(earliest) {
+    @split_zoom(cell, earliest)
+  } else {
+    never_splits
+  }
+
+  cell
+}
+
+// The kind 0 has no totals of its own, and is whatever the other kinds leave.
+fn OfKinds.totals(self, key: CellKey) -> Cell {
+  if not has_kind(@kinds, 0) { return @catalog.cell(key, @kinds) }
+  var cell = @all.totals(key)
+  cell.remove_all(@catalog.cell(key, ~@kinds))
+  cell
+}
+
+// While homes share a cell, their mean is in it too. So it's enough to follow the mean's cells.
+fn OfKinds.split_zoom(self, cell: Cell, earliest: Zoom) -> u8 {
+  max_zoom = @catalog.max_zoom
+  last_key = last_key_of(cell.center(), max_zoom)
+  for zoom in earliest..=max_zoom {
+    if @totals(outer_key(last_key, max_zoom - zoom)).count < cell.count { return u8(zoom) }
+  }
+
+  never_splits
 }

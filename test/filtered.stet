@@ -1,0 +1,58 @@
+// Checks that a filtered query's time doesn't depend on homes that it needn't look at. Times are
+// only compared with each other.
+
+import clusters { ClusterMap, Filter, Position, Viewport, Zoom }
+import random
+
+const most_times_slower = 3
+const tries = 5
+
+// Each map has the same hundred homes in one street in Sydney, and the rest near London.
+fn map_of(home_count: Int) -> ClusterMap {
+  var map = ClusterMap.new(secret: Random.bytes(8).load_le64(0)), rng = random.new(1)
+  for number in 0..100 + home_count {
+    position = if number < 100 {
+      Position.from_degrees(-33.8886, 151.2 + 0.0001 * F64(number))
+    } else {
+      Position.from_degrees(51.0 + rng.float(), rng.float())
+    }
+
+    map.add(u64(number), position, kind: rng.below(64), price: u64(rng.below(1_000_000)))
+  }
+
+  map
+}
+
+data Query { viewport: Viewport, zoom: Zoom, filter: Filter }
+
+fn time(map: ClusterMap, query: Query) -> Duration {
+  start = Clock.monotonic()
+  for _ in 0..200 {
+    if map.markers(query.viewport, query.zoom, query.filter).is_empty() { panic("nothing matches") }
+  }
+
+  (Clock.monotonic() - start) / 200
+}
+
+// A try that's too slow is repeated, in case something else had the processor.
+fn check(what: Str, large: ClusterMap, small: ClusterMap, query: Query) {
+  for _ in 0..tries {
+    (cost, usual) = (time(large, query), time(small, query))
+    Console.print("{what}: {cost}, against {usual}")
+    if cost <= usual * most_times_slower { return }
+  }
+
+  panic("{what} is too slow on the larger map")
+}
+
+fn main() {
+  (small, large) = (map_of(100_000), map_of(1_000_000))
+  for (what, first) in [("the even kinds", 0), ("the odd kinds", 1)] {
+    filter = Filter.new(kinds: List.filled_by(32, at => first + 2 * at))
+    check(what, large, small, Query { viewport: Viewport.world(), zoom: 8, filter })
+  }
+
+  viewport = Viewport.from_degrees(151.12, -33.93, 151.29, -33.85)
+  filter = Filter.new(highest_price: 500_000)
+  check("a highest price in Sydney", large, small, Query { viewport, zoom: 14, filter })
+}
