@@ -2,10 +2,11 @@
 // on a map with a secret. Times are only compared with each other.
 //
 // There's an attack on each kind of table: the listings' positions, the tiles, the buildings that
-// have rosters, and a building's roster.
+// have rosters, and a building's roster. Amending the chosen numbers attacks the tables of kinds
+// and prices too.
 
 import random { Rng }
-import ../clusters { ClusterMap, Listing, Position, Viewport }
+import ../clusters { ClusterMap, Details, Filter, Listing, Position, Viewport }
 import ../hash { Hash }
 import ../locate { locate }
 import ../tile { tile_of }
@@ -17,9 +18,17 @@ const tries = 5
 // What anyone who has the source can work out.
 const known_hash = Hash.new(0)
 
-data Cost { adds: Duration, query: Duration, clicks: Duration, withdrawals: Duration }
+data Cost {
+  adds: Duration,
+  query: Duration,
+  clicks: Duration,
+  amendments: Duration,
+  withdrawals: Duration,
+}
 
-fn cost_of(homes: [Listing], secret: u64?) -> Cost {
+fn mixed_details(at: Int) -> Details { Details { kind: at % 64, price: u64(at) } }
+
+fn cost_of(homes: [Listing], secret: u64?, details: fn(Int) -> Details) -> Cost {
   var map = if secret is some(given) { ClusterMap.new(secret: given) } else { ClusterMap.new() }
   Cost {
     adds: time(() => {
@@ -37,6 +46,12 @@ fn cost_of(homes: [Listing], secret: u64?) -> Cost {
 
       if listed != homes.size { panic("the clicks list {listed} homes") }
     }),
+    amendments: time(() => {
+      for at, home in homes { map.amend(home.number, details(at).kind, details(at).price) }
+      priced = map.markers(Viewport.world(), 0, Filter.new(lowest_price: 0))
+      if priced.sum(marker => Int(marker.count())) != homes.size { panic("a price is missing") }
+      for home in homes { map.amend(home.number, kind: 0, price: none) }
+    }),
     withdrawals: time(() => {
       for home in homes { _ = map.withdraw(home.number) }
     }),
@@ -53,16 +68,17 @@ fn Cost.is_near(self, usual: Cost) -> Bool {
   @adds <= usual.adds * most_times_slower
     and @query <= usual.query * most_times_slower
     and @clicks <= usual.clicks * most_times_slower
+    and @amendments <= usual.amendments * most_times_slower
     and @withdrawals <= usual.withdrawals * most_times_slower
 }
 
 // A try that's too slow is repeated, in case something else had the processor. The secret stays the
 // same, so that a poor one isn't let off.
-fn check(what: Str, chosen: [Listing], ordinary: [Listing]) {
+fn check(what: Str, chosen: [Listing], ordinary: [Listing], details: fn(Int) -> Details) {
   secret = Random.bytes(8).load_le64(0)
   Console.print("{what}, with the secret {secret}:")
   for _ in 0..tries {
-    (cost, usual) = (cost_of(chosen, secret), cost_of(ordinary, secret))
+    (cost, usual) = (cost_of(chosen, secret, details), cost_of(ordinary, secret, mixed_details))
     Console.print("  {cost}, against {usual}")
     if cost.is_near(usual) { return }
   }
@@ -72,10 +88,11 @@ fn check(what: Str, chosen: [Listing], ordinary: [Listing]) {
 
 // An attack shows nothing unless it works on a map that has no secret. A share of it is enough.
 fn check_attack(what: Str, chosen: [Listing], ordinary: [Listing]) {
-  check(what, chosen, ordinary)
+  check(what, chosen, ordinary, mixed_details)
   share = home_count / 10
   for _ in 0..tries {
-    (cost, usual) = (cost_of(chosen[..share], none), cost_of(ordinary[..share], none))
+    cost = cost_of(chosen[..share], none, mixed_details)
+    usual = cost_of(ordinary[..share], none, mixed_details)
     if cost.adds > usual.adds * most_times_slower { return }
   }
 
@@ -143,10 +160,13 @@ fn main() {
     panic("these aren't the numbers that were reported")
   }
 
-  check("the reported numbers", listings(reported, scattered), ordinary)
+  check("the reported numbers", listings(reported, scattered), ordinary, mixed_details)
 
   chosen = first_numbers(number => is_crowding(known_hash.of(number)))
   check_attack("chosen numbers", listings(chosen, scattered), ordinary)
+
+  check("homes of one kind and price", ordinary, ordinary, _ => Details { kind: 63, price: 0 })
+  check("chosen prices", ordinary, ordinary, at => Details { kind: 1, price: chosen[at] })
 
   neighbors = neighbors_in_crowding_tiles(edit rng)
   check_attack("chosen positions", listings(numbers, neighbors), ordinary)

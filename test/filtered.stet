@@ -1,5 +1,5 @@
-// Checks that a filtered query's time doesn't depend on homes that it needn't look at. Times are
-// only compared with each other.
+// Checks that a filtered query's time doesn't depend on homes that it needn't look at, and what
+// kinds and prices add to a change's. Times are only compared with each other.
 
 import clusters { ClusterMap, Filter, Position, Viewport, Zoom }
 import random
@@ -45,7 +45,46 @@ fn check(what: Str, large: ClusterMap, small: ClusterMap, query: Query) {
   panic("{what} is too slow on the larger map")
 }
 
+// Adds the homes and then withdraws them. In between, it amends each if it has a kind and a price.
+// Returns the time that it takes to change each home once.
+fn time_changes(positions: [Position], has_details: Bool) -> Duration {
+  var map = ClusterMap.new(), rng = random.new(2)
+  start = Clock.monotonic()
+  for number, position in positions {
+    if has_details {
+      map.add(u64(number), position, kind: rng.below(64), price: rng.next())
+    } else {
+      map.add(u64(number), position)
+    }
+  }
+
+  if has_details {
+    for number in 0..positions.size { map.amend(u64(number), rng.below(64), rng.next()) }
+  }
+
+  for number in 0..positions.size { _ = map.withdraw(u64(number)) }
+  (Clock.monotonic() - start) / if has_details { 3 } else { 2 }
+}
+
+fn check_changes(flats_per_building: Int) {
+  var rng = random.new(1), positions = List<Position>()
+  while positions.size < 400_000 {
+    positions.grow_by(flats_per_building, Position.from_degrees(51.0 + rng.float(), rng.float()))
+  }
+
+  rng.shuffle(edit positions)
+  for _ in 0..tries {
+    (cost, usual) = (time_changes(positions, true), time_changes(positions, false))
+    Console.print("changes to buildings of {flats_per_building}: {cost}, against {usual}")
+    if cost <= usual * 5 { return }
+  }
+
+  panic("kinds and prices make changes too slow")
+}
+
 fn main() {
+  for flats_per_building in [1, 128] { check_changes(flats_per_building) }
+
   (small, large) = (map_of(100_000), map_of(1_000_000))
   for (what, first) in [("the even kinds", 0), ("the odd kinds", 1)] {
     filter = Filter.new(kinds: List.filled_by(32, at => first + 2 * at))
