@@ -1,12 +1,15 @@
 // Times the package as a property site would use it. The listings are added one at a time, and then
 // twice as many changes are mixed with queries and clicks. A small load is repeated.
 //
-//   main [LISTINGS [MAX_ZOOM [cities | world | one_spot [SECRET]]]]
+//   main [LISTINGS [MAX_ZOOM [cities | world | one_spot [SECRET [KINDS]]]]]
+//
+// With KINDS, every home has a price and one of that many kinds, which changes no answer. A few
+// filtered searches are then timed too.
 //
 // The times go to standard error. Standard output sums up every answer, so two builds can be
 // compared.
 
-import clusters { ClusterMap, Listing, Marker, Position, Zoom }
+import clusters { ClusterMap, Filter, Marker, Position, Viewport, Zoom }
 import ./site { Request, Site, Spread }
 
 const full_load = 1_000_000
@@ -18,7 +21,7 @@ data BadArguments {}
 
 BadArguments is Shown {
   fn text(self) -> Text {
-    "usage: main [LISTINGS [MAX_ZOOM [cities | world | one_spot [SECRET]]]]"
+    "usage: main [LISTINGS [MAX_ZOOM [cities | world | one_spot [SECRET [KINDS]]]]]"
   }
 }
 
@@ -37,13 +40,19 @@ fn marker_digest(marker: Marker) -> u64 {
   }
 }
 
-fn serve(edit map: ClusterMap, request: Request, edit tally: Tally) {
+// The numbers are well mixed, so they can choose the kinds and prices.
+inline fn add(edit map: ClusterMap, number: u64, position: Position, kind_count: u64) {
+  if kind_count == 0 { return map.add(number, position) }
+  map.add(number, position, kind: 63 - Int(number % kind_count), price: (number >> 8) % 1_000_000)
+}
+
+fn serve(edit map: ClusterMap, request: Request, kind_count: u64, edit tally: Tally) {
   match request {
-    :add(number, position) => map.add(number, position)
+    :add(number, position) => add(edit map, number, position, kind_count)
     :withdraw(number) => tally.checksum +%= digest(number, map.withdraw(number) else panic("lost"))
     :correct(number, position) => {
       _ = map.withdraw(number)
-      map.add(number, position)
+      add(edit map, number, position, kind_count)
     }
     :look(viewport, zoom) => {
       markers = map.markers(viewport, zoom)
@@ -60,6 +69,7 @@ fn serve(edit map: ClusterMap, request: Request, edit tally: Tally) {
 
 fn time<E>(
   edit map: ClusterMap,
+  kind_count: u64,
   edit tally: Tally,
   count: Int,
   next: fn() -> Request fails E,
@@ -68,11 +78,31 @@ fn time<E>(
   for done in 0..count by batch_size {
     requests = List.filled_by(min(batch_size, count - done), _ => next())
     start = Clock.monotonic()
-    for request in requests { serve(edit map, request, edit tally) }
+    for request in requests { serve(edit map, request, kind_count, edit tally) }
     total += Clock.monotonic() - start
   }
 
   total
+}
+
+fn time_searches(map: ClusterMap, edit site: Site) {
+  screens = List.filled_by(1000, _ => site.any_screen())
+  for (what, filter) in [
+    ("2 kinds", Filter.new(kinds: [62, 63])),
+    ("32 kinds", Filter.new(kinds: List.filled_by(32, at => 2 * at + 1))),
+    ("a highest price", Filter.new(highest_price: 500_000)),
+  ] {
+    usual = average_time(map, screens, filter)
+    whole = average_time(map, [(Viewport.world(), 5)], filter)
+    Log.line("{what}: {usual} on an average screen, and {whole} for the world at zoom 5")
+  }
+}
+
+fn average_time(map: ClusterMap, screens: [(Viewport, Zoom)], filter: Filter) -> Duration {
+  start = Clock.monotonic()
+  shown = screens.sum(((viewport, zoom)) => Int(map.markers(viewport, zoom, filter).size))
+  if shown == 0 { Log.line("nothing matched") }
+  (Clock.monotonic() - start) / screens.size
 }
 
 fn main() {
@@ -86,15 +116,23 @@ fn main() {
   }
 
   secret: u64 = if args.size > 3 { args[3].to_u64() else fail BadArguments {} } else { 0 }
+  kind_count: u64 = if args.size > 4 { args[4].to_u64() else fail BadArguments {} } else { 0 }
   max_zoom = Zoom.of(zoom) else fail BadArguments {}
-  if count < 1 { fail BadArguments {} }
+  if count < 1 or kind_count > 64 { fail BadArguments {} }
 
   var tally = Tally {}, cells = 0, adding = 0s, serving = 0s
   for _ in 0..full_load.ceil_div(count) {
     var site = Site.new(count, spread), map = ClusterMap.new(max_zoom, secret)
-    adding += time(edit map, edit tally, count, () => site.new_listing())
-    serving += time(edit map, edit tally, count * 2202 / 1000, () => site.next_request())
+    adding += time(edit map, kind_count, edit tally, count, () => site.new_listing())
+    serving += time(
+      edit map,
+      kind_count,
+      edit tally,
+      count * 2202 / 1000,
+      () => site.next_request(),
+    )
     cells = map.cell_count()
+    if kind_count > 0 and count >= full_load { time_searches(map, edit site) }
   }
 
   Console.print(

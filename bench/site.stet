@@ -65,15 +65,25 @@ pub fn Site.next_request(edit self) -> Request {
       :correct(@active[at].number, @active[at].position)
     }
     1000..=1099 => {
-      zoom = if @rng.chance(0.8) { @rng.between(10, 16) } else { @rng.between(3, 20) }
-      (width, height) = if @rng.chance(0.5) { (390.0, 844.0) } else { (1920.0, 1080.0) }
-      :look(screen_around(@active[at].position, zoom, width, height), zoom)
+      (viewport, zoom) = @screen_at(@active[at].position)
+      :look(viewport, zoom)
     }
     else => {
       spot = if @spread is :cities { @a_flat() } else { @active[at].position }
       :click(screen_around(spot, 20, 0.0, 0.0))
     }
   }
+}
+
+pub fn Site.any_screen(edit self) -> (Viewport, Zoom) {
+  at = @rng.below(@active.size)
+  @screen_at(@active[at].position)
+}
+
+fn Site.screen_at(edit self, center: Position) -> (Viewport, Zoom) {
+  zoom = if @rng.chance(0.8) { @rng.between(10, 16) } else { @rng.between(3, 20) }
+  (width, height) = if @rng.chance(0.5) { (390.0, 844.0) } else { (1920.0, 1080.0) }
+  (screen_around(center, zoom, width, height), zoom)
 }
 
 fn Site.new_position(edit self) -> Position {
