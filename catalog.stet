@@ -60,7 +60,10 @@ pub simd fn Catalog.set(edit self, listing: Listing, details: Details) {
 }
 
 inline fn Catalog.join_kind(edit self, listing: Listing, kind: Kind) {
-  if kind >= @trees.size { @trees.grow_to(kind + 1, TotalsTree.new()) }
+  if kind >= @trees.size {
+    @trees.grow_to(kind + 1, TotalsTree.new(proof_only(@max_zoom)))
+  }
+
   @trees[kind].add(listing, last_key_of(listing.position, @max_zoom))
   @kinds.insert(listing.number, u8(kind))
 }

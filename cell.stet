@@ -40,7 +40,31 @@ pub spec fn Totals.plus(self, listing: Listing) -> Totals {
   }
 }
 
+pub spec fn Totals.plus_all(self, other: Totals) -> Totals {
+  opaque
+
+  claim result.count == @count + other.count
+  claim (other != Totals {} or result == self) and (self != Totals {} or result == other)
+
+  Totals {
+    count: @count + other.count,
+    latitude_sum: @latitude_sum + other.latitude_sum,
+    longitude_sum: @longitude_sum + other.longitude_sum,
+    number_xor: @number_xor ^ other.number_xor,
+  }
+}
+
 pub spec fn totals_of(listing: Listing) -> Totals { Totals {}.plus(listing) }
+
+pub proof fn totals_can_be_regrouped(a: Totals, b: Totals, c: Totals) {
+  claim a.plus_all(b).plus_all(c) == a.plus_all(b.plus_all(c))
+  claim a.plus_all(b).plus_all(c) == a.plus_all(c).plus_all(b)
+}
+
+pub proof fn a_home_can_join_either_part(a: Totals, b: Totals, listing: Listing) {
+  claim a.plus(listing).plus_all(b) == a.plus_all(b).plus(listing)
+  claim a.plus_all(b.plus(listing)) == a.plus_all(b).plus(listing)
+}
 
 pub spec fn Cell.totals(self) -> Totals {
   Totals {
@@ -88,6 +112,8 @@ pub fn Cell.remove(edit self, listing: Listing) {
 
 // Adds all of another cell's homes.
 pub fn Cell.add_all(edit self, other: Cell) {
+  claim @totals() == (old self).totals().plus_all(other.totals())
+
   @count += other.count
   @latitude_sum += other.latitude_sum
   @longitude_sum += other.longitude_sum
@@ -96,6 +122,10 @@ pub fn Cell.add_all(edit self, other: Cell) {
 
 // The other cell's homes have to be among this one's.
 pub fn Cell.remove_all(edit self, other: Cell) {
+  claim every rest: Totals {
+    if rest.plus_all(other.totals()) == (old self).totals() { @totals() == rest }
+  }
+
   @count -= other.count
   @latitude_sum -= other.latitude_sum
   @longitude_sum -= other.longitude_sum

@@ -1,7 +1,7 @@
 // The plain meaning of a map, which only claims use. It's a list of homes, from which any cell's
 // totals are added up from scratch.
 
-import ./cell { Listing, Totals, totals_of }
+import ./cell { Listing, Totals, a_home_can_join_either_part, totals_of }
 import ./grid { CellKey, Zoom, ancestor, ancestors_compose, contains, level, levels_are_zooms }
 import ./locate { locate }
 import ./position { Position }
@@ -135,6 +135,42 @@ proof fn any_home_can_be_last(homes: Homes, at: Int, key: CellKey) {
 
 proof fn the_order_of_two_homes_is_ignored(totals: Totals, a: Listing, b: Listing) {
   claim totals.plus(a).plus(b) == totals.plus(b).plus(a)
+}
+
+// Whether these homes are just those of the two parts, in any order.
+pub spec fn Homes.is_made_of(self, a: Homes, b: Homes) -> Bool {
+  a.max_zoom == @max_zoom and b.max_zoom == @max_zoom and every listing: Listing {
+    @listings.count_of(listing) == a.listings.count_of(listing) + b.listings.count_of(listing)
+  }
+}
+
+pub proof fn two_parts_add_up(whole: Homes, a: Homes, b: Homes, key: CellKey) {
+  require whole.is_made_of(a, b)
+  claim whole.totals(key) == a.totals(key).plus_all(b.totals(key))
+  decreases whole.listings.size
+
+  if whole.listings.last() is some(last) {
+    a_home_is_taken_away(whole, last)
+    if a.listings.has(last) {
+      two_parts_add_up(whole.minus(last), a.minus(last), b, key)
+      a_home_is_taken_away(a, last)
+      a_home_can_join_either_part(a.minus(last).totals(key), b.totals(key), last)
+    } else {
+      two_parts_add_up(whole.minus(last), a, b.minus(last), key)
+      a_home_is_taken_away(b, last)
+      a_home_can_join_either_part(a.totals(key), b.minus(last).totals(key), last)
+    }
+  } else {
+    prove a.listings.is_empty() and b.listings.is_empty()
+  }
+}
+
+pub proof fn the_order_of_homes_is_ignored(a: Homes, b: Homes) {
+  require a.max_zoom == b.max_zoom
+  require every listing: Listing { a.listings.count_of(listing) == b.listings.count_of(listing) }
+  claim every key: CellKey { a.totals(key) == b.totals(key) } by {
+    two_parts_add_up(a, b, Homes { max_zoom: a.max_zoom }, key)
+  }
 }
 
 pub proof fn an_inner_cell_has_no_more(homes: Homes, outer: CellKey, inner: CellKey) {

@@ -30,7 +30,7 @@ test "a tree has a plain list's totals as it fills and empties" (
   max_zoom: Zoom,
   seed: u32,
 ) {
-  var rng = random.new(seed), tree = TotalsTree.new(), homes = List<Listing>()
+  var rng = random.new(seed), tree = TotalsTree.new(proof_only(max_zoom)), homes = List<Listing>()
   for step in 0..400 {
     var home = Listing { number: rng.next(), position: position_near(place, edit rng) }
     if homes.is_empty() or rng.chance(if step < 200 { 0.85 } else { 0.15 }) {
@@ -49,7 +49,7 @@ test "a tree has a plain list's totals as it fills and empties" (
 }
 
 test "a block of flats is one building, however many there are" {
-  var tree = TotalsTree.new()
+  var tree = TotalsTree.new(proof_only(20))
   position = Position.from_degrees(51.5, -0.12)
   key = locate(position, 20)
   for number in 0..100 { tree.add(Listing { number: u64(number), position }, key) }
