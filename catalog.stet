@@ -1,14 +1,19 @@
 // The listings' kinds and prices, and each kind's totals. Nothing is stored for the kind 0 or for a
 // missing price, so a map that has no others pays almost nothing for them.
 
-import ./cell { Cell, Listing, ListingNumber }
-import ./details { Details, Kind, Price }
-import ./filter { Filter, Kinds, has_kind }
+part proofs/catalog
+
+import ./cell { Cell, Listing, ListingNumber, Totals, totals_of }
+import ./details { Details, Kind, Price, kind_count }
+import ./filter { Filter, Kinds, has_kind, no_filter }
 import ./grid { CellKey, Zoom }
 import ./hash { Hash }
 import ./hash_table { HashTable }
-import ./homes { last_key_of }
-import ./totals_tree { TotalsTree }
+import ./homes {
+  Homes, a_home_is_counted, a_lone_home_stands_for_the_rest, last_key_of,
+  the_order_of_homes_is_ignored, two_parts_add_up,
+}
+import ./totals_tree { TotalsTree, is_cell }
 
 pub type Catalog {
   pub readonly max_zoom: Zoom,
@@ -17,26 +22,85 @@ pub type Catalog {
 
   // There's a tree for each kind up to the highest so far. The first stays empty.
   trees: List<TotalsTree> = [],
+
+  // The homes that it has been told of.
+  pub readonly homes: ProofOnly<Homes>,
 }
 
+pub spec fn Catalog.kind_of(self, number: ListingNumber) -> Kind {
+  Kind.of(@kinds.lookup(number) else 0) else 0
+}
+
+pub spec fn Catalog.lookup(self, number: ListingNumber) -> Details {
+  Details { kind: @kind_of(number), price: @prices.lookup(number) }
+}
+
+// Each kind's tree has just the homes of that kind.
+pub spec fn Catalog.is_valid(self) -> Bool {
+  opaque
+
+  claim if result { @homes.max_zoom == @max_zoom }
+
+  @has_sound_parts() and every kind in 1..kind_count, listing: Listing {
+    @copies(kind, listing)
+      == if @kind_of(listing.number) == kind { @homes.listings.count_of(listing) } else { 0 }
+  }
+}
+
+// The homes that match a filter, as a plain list.
+pub spec fn Catalog.matching(self, filter: Filter) -> Homes {
+  opaque
+
+  claim result.max_zoom == @homes.max_zoom and every listing: Listing {
+    result.listings.count_of(listing)
+      == if filter.matches(@lookup(listing.number)) { @homes.listings.count_of(listing) } else { 0 }
+  }
+
+  Homes {
+    ..@homes,
+    listings: @homes.listings.filter(listing => filter.matches(@lookup(listing.number))),
+  }
+}
+
+pub spec fn Catalog.of_kinds(self, kinds: Kinds) -> Homes { @of_kinds_before(kinds, kind_count) }
+
 pub fn Catalog.new(max_zoom: Zoom, hash: Hash) -> Catalog {
-  Catalog { max_zoom, kinds: HashTable.new(hash, u8(0)), prices: HashTable.new(hash, Price(0)) }
+  claim result.is_valid() and identical(result.homes, Homes { max_zoom })
+  claim every number: ListingNumber { result.lookup(number) == Details {} }
+
+  (kinds, prices) = (HashTable.new(hash, u8(0)), HashTable.new(hash, Price(0)))
+  Catalog { max_zoom, kinds, prices, homes: proof_only(Homes { max_zoom }) }
 }
 
 // A number that isn't listed has the default details.
 pub inline fn Catalog.details_of(self, number: ListingNumber) -> Details {
+  claim if @is_valid() { result == @lookup(number) }
+
   Details { kind: @kinds.get(number) else 0, price: @prices.get(number) }
 }
 
 pub simd fn Catalog.matches(self, number: ListingNumber, filter: Filter) -> Bool {
+  claim if @is_valid() { result == filter.matches(@lookup(number)) }
+
   filter.matches(@details_of(number))
 }
 
 // The totals of a cell's homes of some kinds, which mustn't include 0.
 pub fn Catalog.cell(self, key: CellKey, kinds: Kinds) -> Cell {
+  spec is_sound = @is_valid() and is_cell(key) and not has_kind(kinds, 0)
+  claim if is_sound { result.totals() == @of_kinds(kinds).totals(key) }
+
   var sum = Cell.empty()
+  proof if is_sound { no_kind_is_before_0(self, kinds) }
   for kind, tree in @trees {
+    invariant if is_sound { sum.totals() == @of_kinds_before(kinds, kind).totals(key) }
+
+    proof if is_sound { one_more_kind(self, kinds, kind, key) }
     if has_kind(kinds, kind) { sum.add_all(tree.cell(key)) }
+  }
+
+  proof if is_sound {
+    the_order_of_homes_is_ignored(@of_kinds(kinds), @of_kinds_before(kinds, @trees.size))
   }
 
   sum
@@ -47,8 +111,28 @@ pub inline fn Catalog.prefetch(self, number: ListingNumber) {
   @prices.prefetch(number, bucket_count: 2)
 }
 
-// To forget a listing, give it the default details.
-pub simd fn Catalog.set(edit self, listing: Listing, details: Details) {
+// Whether only this listing may have come or gone, and no other has its number. While it's away, it
+// has the kind 0.
+pub spec fn Catalog.can_set(self, listing: Listing, kind: Kind, now: Homes) -> Bool {
+  (count_before, count_now) = (@homes.listings.count_of(listing), now.listings.count_of(listing))
+  now.max_zoom == @max_zoom
+    and (@kind_of(listing.number) == 0 or count_before == 1)
+    and (kind == 0 or count_now == 1)
+    and every other: Listing {
+      other == listing
+        or (now.listings.count_of(other) == @homes.listings.count_of(other)
+          and (other.number != listing.number or now.listings.count_of(other) == 0))
+    }
+}
+
+// Call this after each add or withdrawal too. To forget a listing, give it the default details.
+pub simd fn Catalog.set(edit self, listing: Listing, details: Details, now: ProofOnly<Homes>) {
+  proved require @is_valid() and @can_set(listing, details.kind, now)
+  claim @is_valid() and identical(@homes, now)
+  claim every number: ListingNumber {
+    @lookup(number) == if number == listing.number { details } else { (old self).lookup(number) }
+  }
+
   kind = @kinds.get(listing.number) else 0
   if kind != details.kind {
     if kind != 0 { @leave_kind(listing, kind) }
@@ -57,9 +141,16 @@ pub simd fn Catalog.set(edit self, listing: Listing, details: Details) {
 
   _ = @prices.remove(listing.number)
   if details.price is some(price) { @prices.insert(listing.number, price) }
+  @homes = now
 }
 
 inline fn Catalog.join_kind(edit self, listing: Listing, kind: Kind) {
+  proved require @has_sound_parts() and kind != 0 and @kind_of(listing.number) == 0
+  claim @has_sound_parts() and @kinds.follows(old @kinds, listing.number, u8(kind))
+  claim every at: Int, other: Listing {
+    @copies(at, other) == (old self).copies(at, other) + Int(at == kind and other == listing)
+  }
+
   if kind >= @trees.size {
     @trees.grow_to(kind + 1, TotalsTree.new(proof_only(@max_zoom)))
   }
@@ -69,6 +160,12 @@ inline fn Catalog.join_kind(edit self, listing: Listing, kind: Kind) {
 }
 
 inline fn Catalog.leave_kind(edit self, listing: Listing, kind: Kind) {
+  proved require @has_sound_parts() and @copies(kind, listing) == 1
+  claim @has_sound_parts() and @kinds.follows(old @kinds, listing.number, none)
+  claim every at: Int, other: Listing {
+    @copies(at, other) == (old self).copies(at, other) - Int(at == kind and other == listing)
+  }
+
   @trees[kind].remove(listing, last_key_of(listing.position, @max_zoom))
   _ = @kinds.remove(listing.number)
 }

@@ -3,9 +3,12 @@
 pub module
 
 import ./backlog { Backlog, Change, Preview }
-import ./catalog { Catalog }
+import ./catalog {
+  Catalog, a_filter_adds_no_homes, a_lone_home_matches_or_goes, no_filter_leaves_every_home,
+  only_kinds_matter,
+}
 import ./cell { max_listings }
-import ./current { Current, max_extra_cells }
+import ./current { Current, a_marker_is_for_its_cell, max_extra_cells }
 import ./details
 import ./filter { no_filter }
 import ./grid { CellKey, level, zoom_of }
@@ -72,6 +75,11 @@ pub type ClusterMap {
   claim @positions.is_valid() and @backlog.is_valid(@pyramid) and @pyramid.max_zoom == @max_zoom
   // The cells, once the backlog is allowed for, are those of just the active listings.
   claim @backlog.homes().max_zoom == @max_zoom and are_listed(@backlog.homes().listings, @positions)
+  claim @catalog.is_valid() and identical(@catalog.homes, @backlog.homes())
+  // Nothing is kept of a listing that has been withdrawn.
+  claim every number: ListingNumber {
+    if @positions.lookup(number) is none { @catalog.lookup(number) == Details {} }
+  }
 
 // Whether the list has each of the table's listings once, and no others.
 spec fn are_listed(listings: [Listing], positions: HashTable<Position>) -> Bool {
@@ -85,6 +93,18 @@ internal spec fn ClusterMap.homes(self) -> Homes {
   claim result.max_zoom == @max_zoom and are_listed(result.listings, @positions)
 
   @backlog.homes()
+}
+
+// The active listings that match a filter.
+internal spec fn ClusterMap.homes_matching(self, filter: Filter) -> Homes {
+  claim result.max_zoom == @max_zoom and every listing: Listing {
+    result.listings.count_of(listing) == Int(
+      @positions.lookup(listing.number) == listing.position
+        and filter.matches(@catalog.lookup(listing.number))
+    )
+  }
+
+  @catalog.matching(filter)
 }
 
 // Each occupied cell in the viewport has one marker, which shows the totals of the active listings
@@ -133,6 +153,8 @@ pub fn ClusterMap.position_of(self, number: ListingNumber) -> Position? {
 
 // A listing's kind and price, or none if it isn't on the map.
 pub fn ClusterMap.details_of(self, number: ListingNumber) -> Details? {
+  claim result == if @position_of(number) is none { none } else { @catalog.lookup(number) }
+
   if @position_of(number) is none { none } else { @catalog.details_of(number) }
 }
 
@@ -153,12 +175,15 @@ pub simd fn ClusterMap.add(
   claim if fails :full { @position_of(number) is none }
   claim if fails { identical(self, old self) } else { @position_of(number) == position }
   claim if succeeds { @size() == (old self).size() + 1 }
+  claim if succeeds { @details_of(number) == Details { kind, price } }
   claim if succeeds {
     identical(@homes(), (old self).homes().plus(Listing { number, position }))
   }
 
   claim every other: ListingNumber {
-    other == number or @position_of(other) == (old self).position_of(other)
+    other == number
+      or (@position_of(other) == (old self).position_of(other)
+        and @details_of(other) == (old self).details_of(other))
   }
 
   is_full = @is_full()
@@ -170,15 +195,27 @@ pub simd fn ClusterMap.add(
   change = Change { listing: Listing { number, position }, is_add: true }
   can_wait = @positions.size() >= @min_size_for_backlog
   @backlog.submit(change, preview, edit @pyramid, can_wait)
-  @catalog.set(change.listing, Details { kind, price })
+  @catalog.set(change.listing, Details { kind, price }, proof_only(@backlog.homes()))
 }
 
 // Replaces a listing's kind and price. A price of none takes its price away.
 pub fn ClusterMap.amend(edit self, number: ListingNumber, kind: Kind, price: Price?)
     fails NotListed {
+  claim succeeds == ((old self).position_of(number) is not none)
+  claim if fails {
+    identical(self, old self)
+  } else {
+    @details_of(number) == Details { kind, price }
+  }
+
+  claim identical(self, ClusterMap { ..old self, catalog: @catalog })
+  claim every other: ListingNumber {
+    other == number or @details_of(other) == (old self).details_of(other)
+  }
+
   @catalog.prefetch(number)
   position = @positions.get(number) else fail NotListed { number }
-  @catalog.set(Listing { number, position }, Details { kind, price })
+  @catalog.set(Listing { number, position }, Details { kind, price }, @catalog.homes)
 }
 
 // Takes a listing off the map and returns where it was, or returns none if it wasn't there.
@@ -190,7 +227,9 @@ pub simd fn ClusterMap.withdraw(edit self, number: ListingNumber) -> Position? {
   }
 
   claim every other: ListingNumber {
-    other == number or @position_of(other) == (old self).position_of(other)
+    other == number
+      or (@position_of(other) == (old self).position_of(other)
+        and @details_of(other) == (old self).details_of(other))
   }
 
   preview = @prepare_for(number)
@@ -198,7 +237,7 @@ pub simd fn ClusterMap.withdraw(edit self, number: ListingNumber) -> Position? {
   change = Change { listing: Listing { number, position }, is_add: false }
   can_wait = @positions.size() >= @min_size_for_backlog
   @backlog.submit(change, preview, edit @pyramid, can_wait)
-  @catalog.set(change.listing, Details {})
+  @catalog.set(change.listing, Details {}, proof_only(@backlog.homes()))
   position
 }
 
@@ -215,9 +254,34 @@ pub fn ClusterMap.markers(
     are_markers_of(result, @homes(), viewport, min(zoom, @max_zoom))
   }
 
-  found = @unfiltered_markers(viewport, zoom)
-  if filter == no_filter { return found }
-  found.filter_map(marker => @narrowed(marker, filter))
+  claim if not filter.limits_price() {
+    are_markers_of(result, @homes_matching(filter), viewport, min(zoom, @max_zoom))
+  }
+
+  all = @unfiltered_markers(viewport, zoom)
+  if filter == no_filter {
+    proof no_filter_leaves_every_home(@catalog)
+    return all
+  }
+
+  spec (shown_zoom, matching) = (min(zoom, @max_zoom), @homes_matching(filter))
+  var found = List<Marker>()
+  for at, marker in all {
+    invariant if not filter.limits_price() {
+      show_their_cells(found, matching, shown_zoom) and every key: CellKey {
+        tally(found, key, shown_zoom, @max_zoom)
+          == if matching.count(key) > 0 { tally(all[..at], key, shown_zoom, @max_zoom) } else { 0 }
+      }
+    }
+
+    if @narrowed(marker, filter, proof_only(shown_zoom)) is some(narrowed) { found.push(narrowed) }
+  }
+
+  prove every key: CellKey { matching.count(key) <= @homes().count(key) } by {
+    a_filter_adds_no_homes(@catalog, filter, key)
+  }
+
+  found
 }
 
 fn ClusterMap.unfiltered_markers(self, viewport: Viewport, zoom: Zoom) -> List<Marker> {
@@ -232,17 +296,36 @@ fn ClusterMap.unfiltered_markers(self, viewport: Viewport, zoom: Zoom) -> List<M
 }
 
 // What an unfiltered marker becomes under a filter. It's none if none of its homes match.
-fn ClusterMap.narrowed(self, marker: Marker, filter: Filter) -> Marker? {
+fn ClusterMap.narrowed(self, marker: Marker, filter: Filter, zoom: ProofOnly<Zoom>) -> Marker? {
+  spec key = marker.cell_key(zoom, @max_zoom)
+  spec totals = @homes_matching(filter).totals(key)
+  proved require marker.shows(@homes().totals(key)) and level(key) == zoom
+  claim if not filter.limits_price() {
+    match result {
+      some(narrowed) => narrowed.shows(totals) and narrowed.cell_key(zoom, @max_zoom) == key
+      none => totals.count == 0
+    }
+  }
+
   match marker {
-    :pin(listing) => if @catalog.matches(listing.number, filter) { marker } else { none }
+    :pin(listing) => {
+      proof a_lone_home_matches_or_goes(@catalog, filter, key, listing)
+      if @catalog.matches(listing.number, filter) { marker } else { none }
+    }
     :bubble(bubble) => {
+      proof if not filter.limits_price() { only_kinds_matter(@catalog, filter) }
       cell = if filter.limits_price() {
         cell_of(@matching_listings(bubble, filter), @max_zoom)
       } else {
         OfKinds { all: @current(), catalog: @catalog, kinds: filter.kinds }.cell(bubble)
       }
 
-      Marker.of(cell, bubble.key, filter)
+      narrowed = Marker.of(cell, bubble.key, filter)
+      proof if not filter.limits_price() and narrowed is some(found) {
+        a_marker_is_for_its_cell(found, @homes_matching(filter), key)
+      }
+
+      narrowed
     }
   }
 }

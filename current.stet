@@ -24,6 +24,8 @@ pub fn Current.new(pyramid: read Pyramid, backlog: read Backlog) -> Current {
   Current { pyramid, backlog }
 }
 
+pub spec fn Current.homes(self) -> Homes { @backlog.homes() }
+
 // Whether the map is in order, and has this cell.
 pub spec fn Current.is_for(self, key: CellKey) -> Bool {
   @backlog.is_valid(@pyramid) and 0 <= level(key) <= @pyramid.max_zoom

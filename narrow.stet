@@ -1,12 +1,13 @@
 // Works out a bubble's cell as it would be if the map had only the homes that match a filter.
 
-import ./catalog { Catalog }
+import ./catalog { Catalog, a_kind_is_in_one_set, the_other_kinds_are_the_rest }
 import ./cell { Cell, Listing, never_splits }
 import ./current { Current }
 import ./filter { Kinds, has_kind }
 import ./grid { CellKey, Zoom, outer_key, zooms_to_meet }
 import ./homes { last_key_of }
 import ./marker { Bubble }
+import ./totals_tree { is_cell }
 
 // The cell that has just these listings. They have to share a cell at zoom 0.
 pub fn cell_of(listings: [Listing], max_zoom: Zoom) -> Cell {
@@ -27,8 +28,19 @@ pub fn cell_of(listings: [Listing], max_zoom: Zoom) -> Cell {
 // A map's homes of some kinds.
 pub data OfKinds { all: Current, catalog: read Catalog, kinds: Kinds }
 
+pub spec fn OfKinds.is_for(self, key: CellKey) -> Bool {
+  is_cell(key)
+    and @all.is_for(key)
+    and @catalog.is_valid()
+    and identical(@catalog.homes, @all.homes())
+}
+
 // Their part of an unfiltered bubble. It doesn't look at any homes.
 pub fn OfKinds.cell(self, bubble: Bubble) -> Cell {
+  claim if @is_for(bubble.key) {
+    result.totals() == @catalog.of_kinds(@kinds).totals(bubble.key)
+  }
+
   var cell = @totals(bubble.key)
 
   // They can't split before all of the bubble's homes do.
@@ -43,7 +55,14 @@ pub fn OfKinds.cell(self, bubble: Bubble) -> Cell {
 
 // The kind 0 has no totals of its own, and is whatever the other kinds leave.
 fn OfKinds.totals(self, key: CellKey) -> Cell {
+  claim if @is_for(key) { result.totals() == @catalog.of_kinds(@kinds).totals(key) }
+
   if not has_kind(@kinds, 0) { return @catalog.cell(key, @kinds) }
+  proof {
+    a_kind_is_in_one_set(@kinds)
+    the_other_kinds_are_the_rest(@catalog, @kinds, key)
+  }
+
   var cell = @all.totals(key)
   cell.remove_all(@catalog.cell(key, ~@kinds))
   cell
