@@ -14,7 +14,7 @@ import ./filter { no_filter }
 import ./grid { CellKey, level, zoom_of }
 import ./hash { Hash }
 import ./hash_table { HashTable }
-import ./homes { Homes }
+import ./homes { Homes, a_lone_home_stands_for_the_rest }
 import ./locate { locate }
 import ./marker
 import ./narrow { OfKinds, cell_of }
@@ -105,6 +105,14 @@ internal spec fn ClusterMap.homes_matching(self, filter: Filter) -> Homes {
   }
 
   @catalog.matching(filter)
+}
+
+// A buyer is never shown the pin of a home that doesn't match, and a bubble remembers the filter.
+internal spec fn ClusterMap.is_for_filter(self, marker: Marker, filter: Filter) -> Bool {
+  match marker {
+    :pin(listing) => filter.matches(@catalog.lookup(listing.number))
+    :bubble(bubble) => bubble.filter == filter
+  }
 }
 
 // Each occupied cell in the viewport has one marker, which shows the totals of the active listings
@@ -258,6 +266,10 @@ pub fn ClusterMap.markers(
     are_markers_of(result, @homes_matching(filter), viewport, min(zoom, @max_zoom))
   }
 
+  claim if filter != no_filter {
+    every marker in result { @is_for_filter(marker, filter) }
+  }
+
   all = @unfiltered_markers(viewport, zoom)
   if filter == no_filter {
     proof no_filter_leaves_every_home(@catalog)
@@ -273,6 +285,8 @@ pub fn ClusterMap.markers(
           == if matching.count(key) > 0 { tally(all[..at], key, shown_zoom, @max_zoom) } else { 0 }
       }
     }
+
+    invariant every earlier in found { @is_for_filter(earlier, filter) }
 
     if @narrowed(marker, filter, proof_only(shown_zoom)) is some(narrowed) { found.push(narrowed) }
   }
@@ -307,6 +321,8 @@ fn ClusterMap.narrowed(self, marker: Marker, filter: Filter, zoom: ProofOnly<Zoo
     }
   }
 
+  claim if result is some(narrowed) { @is_for_filter(narrowed, filter) }
+
   match marker {
     :pin(listing) => {
       proof a_lone_home_matches_or_goes(@catalog, filter, key, listing)
@@ -325,6 +341,10 @@ fn ClusterMap.narrowed(self, marker: Marker, filter: Filter, zoom: ProofOnly<Zoo
         a_marker_is_for_its_cell(found, @homes_matching(filter), key)
       }
 
+      proof if not filter.limits_price() and narrowed is some(:pin(home)) {
+        a_lone_home_stands_for_the_rest(@homes_matching(filter), key, key, home)
+      }
+
       narrowed
     }
   }
@@ -333,10 +353,14 @@ fn ClusterMap.narrowed(self, marker: Marker, filter: Filter, zoom: ProofOnly<Zoo
 // Returns the listings that are now in a bubble's cell and match its filter, in no particular
 // order. It's the way to reach homes that never split.
 pub fn ClusterMap.listings_in(self, bubble: Bubble) -> List<Listing> {
+  claim every listing in result { @is_for_filter(:pin(listing), bubble.filter) }
+
   @matching_listings(bubble, bubble.filter)
 }
 
 fn ClusterMap.matching_listings(self, bubble: Bubble, filter: Filter) -> List<Listing> {
+  claim every listing in result { @is_for_filter(:pin(listing), filter) }
+
   var listings = @unfiltered_listings(bubble)
   if filter != no_filter {
     listings.retain(listing => @catalog.matches(listing.number, filter))

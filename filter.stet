@@ -38,6 +38,23 @@ pub fn Filter.new(
   lowest_price: Price? = none,
   highest_price: Price? = none,
 ) -> Filter fails FilterError {
+  spec has_bad_kind = kinds is some(given) and any kind in given { kind < 0 or kind > 63 }
+  spec is_upside_down = lowest_price is some(low) and highest_price is some(high) and low > high
+
+  claim fails == (has_bad_kind or is_upside_down)
+  claim if succeeds {
+    result.limits_price() == (lowest_price is not none or highest_price is not none)
+  }
+
+  claim if succeeds {
+    every home: Details {
+      result.matches(home)
+        == ((kinds is not some(given) or given.has(home.kind))
+          and (lowest_price is not some(low) or (home.price is some(price) and price >= low))
+          and (highest_price is not some(high) or (home.price is some(price) and price <= high)))
+    }
+  }
+
   var filter = no_filter
   if kinds is some(given) { filter.kinds = set_of(given) }
   if lowest_price is none and highest_price is none { return filter }
@@ -49,13 +66,28 @@ pub fn Filter.new(
 }
 
 fn set_of(kinds: [Int]) -> Kinds fails FilterError {
+  claim fails == any kind in kinds { kind < 0 or kind > 63 }
+  claim if succeeds {
+    every kind in 0..64 { has_kind(result, kind) == kinds.has(kind) }
+  }
+
   var set: Kinds = 0
-  for number in kinds {
+  for at, number in kinds {
+    invariant every kind in 0..64 { has_kind(set, kind) == kinds[..at].has(kind) }
+
     kind = Kind.of(number) else fail :bad_kind(number)
-    set |= u64(1) << kind
+    set = with_kind(set, kind)
   }
 
   set
+}
+
+inline fn with_kind(kinds: Kinds, added: Kind) -> Kinds {
+  claim every kind in 0..64 {
+    has_kind(result, kind) == (kind == added or has_kind(kinds, kind))
+  } by bits
+
+  kinds | (u64(1) << added)
 }
 
 pub inline fn has_kind(kinds: Kinds, kind: Kind) -> Bool { (kinds >> kind) & 1 == 1 }

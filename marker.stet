@@ -51,7 +51,8 @@ internal spec fn Marker.cell_key(self, zoom: Int, max_zoom: Zoom) -> CellKey {
 const split_zooms: List<Zoom?> = List.filled_by(256, zoom => Zoom.of(zoom))
 
 internal inline fn Bubble.new(cell: Cell, key: CellKey, filter: Filter = no_filter) -> Bubble {
-  claim result.key == key and (cell.count < 2 or Marker.bubble(result).shows(cell.totals()))
+  claim result.key == key and result.filter == filter
+  claim cell.count < 2 or Marker.bubble(result).shows(cell.totals())
 
   splits_at = split_zooms[cell.splits_at]
   Bubble { count: cell.count, position: cell.center(), splits_at, key, filter }
@@ -60,7 +61,8 @@ internal inline fn Bubble.new(cell: Cell, key: CellKey, filter: Filter = no_filt
 internal fn Marker.of(cell: Cell, key: CellKey, filter: Filter = no_filter) -> Marker? {
   claim (result is none) == (cell.count == 0)
   claim if result is some(marker) { marker.shows(cell.totals()) }
-  claim if result is some(:bubble(bubble)) { bubble.key == key }
+  claim if result is some(:pin(listing)) { cell.totals() == totals_of(listing) }
+  claim if result is some(:bubble(bubble)) { bubble.key == key and bubble.filter == filter }
 
   match cell.count {
     0 => none

@@ -1,7 +1,7 @@
 // Works out a bubble's cell as it would be if the map had only the homes that match a filter.
 
 import ./catalog { Catalog, a_kind_is_in_one_set, the_other_kinds_are_the_rest }
-import ./cell { Cell, Listing, never_splits }
+import ./cell { Cell, Listing, never_splits, totals_of }
 import ./current { Current }
 import ./filter { Kinds, has_kind }
 import ./grid { CellKey, Zoom, outer_key, zooms_to_meet }
@@ -11,11 +11,18 @@ import ./totals_tree { is_cell }
 
 // The cell that has just these listings. They have to share a cell at zoom 0.
 pub fn cell_of(listings: [Listing], max_zoom: Zoom) -> Cell {
+  claim result.holds(listings)
+  claim every home: Listing {
+    if result.totals() == totals_of(home) { listings.has(home) }
+  }
+
   var cell = Cell.empty()
   first = listings.first() else return cell
   first_key = last_key_of(first.position, max_zoom)
   var zooms_apart = 0
-  for listing in listings {
+  for at, listing in listings {
+    invariant cell.holds(listings[..at])
+
     cell.add(listing)
     zooms_apart =
       max(zooms_apart, zooms_to_meet(first_key, last_key_of(listing.position, max_zoom)))

@@ -4,14 +4,14 @@
 part proofs/map_laws
 
 import ./cell { Cell, Listing, ListingNumber, totals_of, xor_of_numbers }
-import ./clusters { ClusterMap, are_markers_of }
+import ./clusters { ClusterMap, Details, Filter, are_markers_of }
 import ./grid {
   CellKey, Zoom, ancestor, contains, key_at, level, levels_are_zooms, outer_keys_are_ancestors,
   outer_keys_lead_up, project,
 }
 import ./homes {
   Homes, a_home_is_added, a_home_is_counted, a_home_is_taken_away, a_lone_home_stands_for_the_rest,
-  counts_follow_the_homes,
+  counts_follow_the_homes, the_order_of_homes_is_ignored,
 }
 import ./locate { is_estimated_well }
 import ./marker { Marker }

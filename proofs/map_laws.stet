@@ -67,32 +67,50 @@ pub fn markers_around(
 }
 
 // Adding and then withdrawing a listing restores every cell's count, sums and XOR. So the markers
-// afterward are those of the homes that were there before.
+// afterward are those of the homes that were there before. Each filter has the same homes too.
 pub fn add_then_withdraw(
   edit map: ClusterMap,
   listing: Listing,
+  details: Details,
   viewport: Viewport,
   zoom: Zoom,
+  filter: Filter,
 ) -> List<Marker> {
   claim every key: CellKey { map.homes().totals(key) == (old map).homes().totals(key) }
   claim if succeeds {
     are_markers_of(result, (old map).homes(), viewport, min(zoom, map.max_zoom))
   }
 
-  spec before = map.homes()
-  map.add(listing.number, listing.position)
+  claim every key: CellKey {
+    map.homes_matching(filter).totals(key) == (old map).homes_matching(filter).totals(key)
+  }
+
+  spec (before, matching_before) = (map.homes(), map.homes_matching(filter))
+  map.add(listing.number, listing.position, details.kind, details.price)
   _ = map.withdraw(listing.number)
-  proof a_withdrawal_undoes_an_add(before, listing)
+  proof {
+    a_withdrawal_undoes_an_add(before, listing)
+    the_order_of_homes_is_ignored(map.homes_matching(filter), matching_before)
+  }
+
   map.markers(viewport, zoom)
 }
 
-// A refused add leaves the markers alone, in any viewport and at any zoom, down to their order.
-pub fn try_to_add(edit map: ClusterMap, listing: Listing, viewport: Viewport, zoom: Zoom) {
+// A refused add leaves the markers alone, in any viewport, at any zoom and under any filter, down
+// to their order.
+pub fn try_to_add(
+  edit map: ClusterMap,
+  listing: Listing,
+  details: Details,
+  viewport: Viewport,
+  zoom: Zoom,
+  filter: Filter,
+) {
   claim if fails {
-    map.markers(viewport, zoom) == (old map).markers(viewport, zoom)
+    map.markers(viewport, zoom, filter) == (old map).markers(viewport, zoom, filter)
   }
 
-  map.add(listing.number, listing.position)
+  map.add(listing.number, listing.position, details.kind, details.price)
 }
 
 // So does the withdrawal of a number that isn't listed.
@@ -101,12 +119,50 @@ pub fn try_to_withdraw(
   number: ListingNumber,
   viewport: Viewport,
   zoom: Zoom,
+  filter: Filter,
 ) -> Bool {
   claim if not result {
-    map.markers(viewport, zoom) == (old map).markers(viewport, zoom)
+    map.markers(viewport, zoom, filter) == (old map).markers(viewport, zoom, filter)
   }
 
   map.withdraw(number) is not none
+}
+
+// So does a refused amendment. One that's made moves no home, so the unfiltered markers are those
+// of the same homes.
+pub fn try_to_amend(
+  edit map: ClusterMap,
+  number: ListingNumber,
+  details: Details,
+  viewport: Viewport,
+  zoom: Zoom,
+  filter: Filter,
+) {
+  claim if fails {
+    map.markers(viewport, zoom, filter) == (old map).markers(viewport, zoom, filter)
+  }
+
+  claim identical(map.homes(), (old map).homes()) and map.size() == (old map).size()
+
+  map.amend(number, details.kind, details.price)
+}
+
+// Amending a listing and then amending it back leaves each filter with the same homes in each cell.
+pub fn amend_and_back(
+  edit map: ClusterMap,
+  number: ListingNumber,
+  details: Details,
+  filter: Filter,
+) {
+  claim every key: CellKey {
+    map.homes_matching(filter).totals(key) == (old map).homes_matching(filter).totals(key)
+  }
+
+  spec before = map.homes_matching(filter)
+  was = map.details_of(number) else return
+  map.amend(number, details.kind, details.price)
+  map.amend(number, was.kind, was.price)
+  proof the_order_of_homes_is_ignored(map.homes_matching(filter), before)
 }
 
 proof fn the_worlds_markers_count_every_home(markers: [Marker], homes: Homes, zoom: Zoom) {
