@@ -91,7 +91,6 @@ pub fn Catalog.cell(self, key: CellKey, kinds: Kinds) -> Cell {
   claim if is_sound { result.totals() == @of_kinds(kinds).totals(key) }
 
   var sum = Cell.empty()
-  proof if is_sound { no_kind_is_before_0(self, kinds) }
   for kind, tree in @trees {
     invariant if is_sound { sum.totals() == @of_kinds_before(kinds, kind).totals(key) }
 

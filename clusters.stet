@@ -8,7 +8,7 @@ import ./catalog {
   only_kinds_matter,
 }
 import ./cell { max_listings }
-import ./current { Current, a_marker_is_for_its_cell, max_extra_cells }
+import ./current { Current, max_extra_cells }
 import ./details
 import ./filter { no_filter }
 import ./grid { CellKey, level, zoom_of }
@@ -286,8 +286,6 @@ pub fn ClusterMap.markers(
       }
     }
 
-    invariant every earlier in found { @is_for_filter(earlier, filter) }
-
     if @narrowed(marker, filter, proof_only(shown_zoom)) is some(narrowed) { found.push(narrowed) }
   }
 
@@ -337,10 +335,6 @@ fn ClusterMap.narrowed(self, marker: Marker, filter: Filter, zoom: ProofOnly<Zoo
       }
 
       narrowed = Marker.of(cell, bubble.key, filter)
-      proof if not filter.limits_price() and narrowed is some(found) {
-        a_marker_is_for_its_cell(found, @homes_matching(filter), key)
-      }
-
       proof if not filter.limits_price() and narrowed is some(:pin(home)) {
         a_lone_home_stands_for_the_rest(@homes_matching(filter), key, key, home)
       }

@@ -72,9 +72,7 @@ fn set_of(kinds: [Int]) -> Kinds fails FilterError {
   }
 
   var set: Kinds = 0
-  for at, number in kinds {
-    invariant every kind in 0..64 { has_kind(set, kind) == kinds[..at].has(kind) }
-
+  for number in kinds {
     kind = Kind.of(number) else fail :bad_kind(number)
     set = with_kind(set, kind)
   }

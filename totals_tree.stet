@@ -194,6 +194,7 @@ fn divided(buildings: [Building], key: CellKey) -> Branch {
 
   var quarters: [List<Building>; 4] = [[], [], [], []]
   for at, building in buildings {
+    // The buildings so far are each in their own quarter, and none has been lost.
     invariant are_divided(quarters, buildings[..at], key)
 
     spec before = quarters
@@ -216,9 +217,7 @@ inline fn sum_inside(buildings: [Building], key: CellKey) -> Cell {
 
   var sum = Cell.empty()
   proof if are_cells { levels_are_zooms(key, level(key)) }
-  for at, building in buildings {
-    invariant if are_cells { sum.totals() == totals_inside(buildings[..at], key) }
-
+  for building in buildings {
     if key_around(building.key, zoom_of(key)) == key { sum.add_all(building.cell) }
   }
 

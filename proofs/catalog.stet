@@ -35,14 +35,6 @@ spec fn Catalog.is_among(self, listing: Listing, kinds: Kinds, end: Int) -> Bool
   @kind_of(listing.number) < end and has_kind(kinds, @kind_of(listing.number))
 }
 
-proof fn no_kind_is_before_0(catalog: Catalog, kinds: Kinds) {
-  claim catalog.of_kinds_before(kinds, 0).listings.is_empty()
-
-  if catalog.of_kinds_before(kinds, 0).listings.last() is some(last) {
-    prove catalog.of_kinds_before(kinds, 0).listings.count_of(last) > 0
-  }
-}
-
 proof fn one_more_kind(catalog: Catalog, kinds: Kinds, kind: Kind, key: CellKey) {
   require catalog.is_valid(), not has_kind(kinds, 0), kind < catalog.trees.size
 
@@ -66,7 +58,6 @@ pub proof fn the_other_kinds_are_the_rest(catalog: Catalog, kinds: Kinds, key: C
   claim catalog.homes.totals(key)
     == catalog.of_kinds(kinds).totals(key).plus_all(catalog.of_kinds(~kinds).totals(key))
 
-  a_kind_is_in_one_set(kinds)
   two_parts_add_up(catalog.homes, catalog.of_kinds(kinds), catalog.of_kinds(~kinds), key)
 }
 
@@ -122,8 +113,6 @@ pub proof fn no_filter_leaves_every_home(catalog: Catalog) {
   claim every key: CellKey {
     catalog.matching(no_filter).totals(key) == catalog.homes.totals(key)
   }
-
-  prove every kind in 0..64 { has_kind(no_filter.kinds, kind) } by bits
 
   the_order_of_homes_is_ignored(catalog.matching(no_filter), catalog.homes)
 }

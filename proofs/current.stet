@@ -55,7 +55,7 @@ spec fn are_updated(
     }
 }
 
-pub proof fn a_marker_is_for_its_cell(marker: Marker, homes: Homes, key: CellKey) {
+proof fn a_marker_is_for_its_cell(marker: Marker, homes: Homes, key: CellKey) {
   require marker.shows(homes.totals(key)), if marker is :bubble(bubble) { bubble.key == key }
   claim marker.cell_key(level(key), homes.max_zoom) == key
 }

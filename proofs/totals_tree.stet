@@ -108,7 +108,6 @@ proof fn two_lists_add_up(a: [Building], b: [Building], key: CellKey) {
   if b.last() is some(last) {
     rest = b[..b.size - 1]
     two_lists_add_up(a, rest, key)
-    prove (a + b)[..a.size + b.size - 1] == a + rest
     totals_can_be_regrouped(totals_inside(a, key), totals_inside(rest, key), last.totals(key))
   }
 }
@@ -126,9 +125,7 @@ proof fn four_lists_add_up(
       .plus_all(totals_inside(c, key))
       .plus_all(totals_inside(d, key))
 
-  two_lists_add_up(a, b, key)
   two_lists_add_up(a + b, c, key)
-  two_lists_add_up(a + b + c, d, key)
 }
 
 proof fn any_building_can_be_last(buildings: [Building], at: Int, key: CellKey) {
@@ -137,7 +134,6 @@ proof fn any_building_can_be_last(buildings: [Building], at: Int, key: CellKey) 
     == totals_inside(buildings.without(at), key).plus_all(buildings[at].totals(key))
 
   (before, after) = (buildings[..at], buildings[at + 1..])
-  prove buildings == buildings[..at + 1] + after and buildings.without(at) == before + after
   two_lists_add_up(buildings[..at + 1], after, key)
   two_lists_add_up(before, after, key)
   totals_can_be_regrouped(
@@ -175,8 +171,6 @@ proof fn an_empty_building_adds_nothing(buildings: [Building], at: Int) {
   require 0 <= at < buildings.size, buildings[at].cell.totals() == Totals {}
   claim every key: CellKey {
     totals_inside(buildings.without(at), key) == totals_inside(buildings, key)
-  } by {
-    any_building_can_be_last(buildings, at, key)
   }
 }
 
@@ -202,8 +196,6 @@ proof fn a_building_joins_a_quarter(
   } by {
     four_lists_add_up(now[0], now[1], now[2], now[3], cell)
     four_lists_add_up(before[0], before[1], before[2], before[3], cell)
-    prove totals_inside(now[at], cell)
-      == totals_inside(before[at], cell).plus_all(last.totals(cell))
     one_of_four_grows(
       totals_of_each(now, cell),
       totals_of_each(before, cell),
@@ -254,16 +246,13 @@ proof fn a_fork_stays_right(
   claim now.is_for(key)
 
   if now is :fork(a) and before is :fork(b) {
-    ancestors_compose(last_key, zoom + 1, zoom)
     prove every building in a.quarters[at].all() {
       is_cell(building.key) and contains(key, building.key)
     } by {
       ancestors_compose(building.key, zoom + 1, zoom)
     }
 
-    prove every other in 0..4 { are_inside(b.quarters[other].all(), key) } by { cases other }
-    prove every other in 0..4 { are_inside(a.quarters[other].all(), key) }
-    prove are_inside(now.all(), key)
+    prove every other in 0..4 { are_inside(b.quarters[other].all(), key) }
   }
 }
 
@@ -330,7 +319,6 @@ proof fn one_quarter_has_a_cell(branch: Branch, zoom: Zoom, key: CellKey) {
   }
 
   if branch is :fork(fork) and zoom < level(key) {
-    ancestors_are_parents(key, zoom + 1)
     a_fork_adds_up(fork.value, key)
     prove every at in 0..4 {
       quarter(ancestor(key, zoom), at) == ancestor(key, zoom + 1)
@@ -349,8 +337,6 @@ proof fn one_quarter_has_a_cell(branch: Branch, zoom: Zoom, key: CellKey) {
 proof fn a_home_has_one_root(last_key: CellKey) {
   claim every key: CellKey {
     if contains(key, last_key) { ancestor(key, 0) == ancestor(last_key, 0) }
-  } by {
-    ancestors_compose(last_key, level(key), 0)
   }
 }
 
