@@ -1,5 +1,5 @@
 # clusters
-Groups the homes on a property map into markers: one numbered bubble for a crowded district, and separate pins as the user zooms in. Adding or withdrawing a listing updates every zoom level at once, so there's never an index to rebuild.
+Groups the homes on a property map into markers: one numbered bubble for a crowded district, and separate pins as the user zooms in. Adding or withdrawing a listing updates every zoom level at once, so there's never an index to rebuild. Buyers can filter the map by kind of home and by price.
 
 Add it to a Stet program with `stet add PATH_TO_THIS_FOLDER local/clusters`.
 
@@ -37,16 +37,65 @@ demo/main.stet goes on from there, and clicks through the bubbles down to one bu
 | Call | What it does |
 |-|-|
 | `ClusterMap.new(max_zoom, secret)` | Makes an empty map with zooms from 0 to `max_zoom`, which is 20 unless you choose, and at most 29. The secret is any u64, and may be left out. |
-| `add(number, position)` | Adds a listing, whose number is any u64. It fails if that number is on the map, so to move a home, withdraw it first. |
+| `add(number, position, kind, price)` | Adds a listing, whose number is any u64. Left out, the kind is 0 and there's no price. It fails if that number is on the map, so to move a home, withdraw it first. |
+| `amend(number, kind, price)` | Replaces a listing's kind and price, and `none` takes its price away. It fails if that number isn't on the map. |
 | `withdraw(number)` | Removes a listing and returns where it was, or none if it wasn't there. |
-| `markers(viewport, zoom)` | Returns a marker for each occupied cell that the viewport overlaps, in no particular order. Check a zoom from a client with `Zoom.of(n)`. |
-| `listings_in(bubble)` | Returns a bubble's homes, in no particular order. It's for a click on a bubble that never splits, such as a block of flats. |
-| `position_of(number)`, `size()`, `cell_count()` | Say what's on the map. |
+| `markers(viewport, zoom, filter)` | Returns a marker for each occupied cell that the viewport overlaps, in no particular order. The filter may be left out. Check a zoom from a client with `Zoom.of(n)`. |
+| `listings_in(bubble)` | Returns the homes that are in a bubble's cell and match its filter now, in no particular order. It's for a click on a bubble that never splits, such as a block of flats. |
+| `position_of(number)`, `details_of(number)`, `size()`, `cell_count()` | Say what's on the map. The details are a listing's `kind` and `price`. |
 
 Positions are kept to seven decimal places, which is about a centimeter. Zooms are those of Web Mercator with 256-pixel tiles, on which a cell is 64 pixels square. A viewport may cross the antimeridian, either as 170 to -170 or as 170 to 190. A south or north edge beyond a pole counts as that pole, so you can pad a screen without clamping it.
 
+## Filters
+A listing has a kind from 0 to 63, whose meaning you choose, and may have a price, which is any u64. Any query can be given any filter, and returns what a map of only the matching homes would.
+
+```stet
+import local/clusters { ClusterMap, Filter, Position, Viewport }
+
+const house = 1
+const flat = 2
+
+fn main() {
+  var map = ClusterMap.new(secret: Random.bytes(8).load_le64(0))
+  map.add(101, Position.from_degrees(51.5362, -0.1033), kind: house, price: 450_000)
+  map.add(102, Position.from_degrees(51.5390, -0.1010), kind: flat, price: 600_000)
+  map.add(103, Position.from_degrees(51.5203, -0.0968), kind: house, price: 700_000)
+  map.add(301, Position.from_degrees(51.4613, -0.3037), kind: flat)
+  map.amend(102, kind: flat, price: 495_000)
+
+  london = Viewport.from_degrees(west: -0.5, south: 51.3, east: 0.3, north: 51.7)
+  filter = Filter.new(kinds: [house, flat], highest_price: 500_000)
+  for marker in map.markers(london, zoom: 10, filter: filter) {
+    Console.print("{marker.count()} at {marker.position()}")
+    if marker is :bubble(bubble) {
+      Console.print("  {map.listings_in(bubble).map(listing => listing.number).sorted()}")
+    }
+  }
+}
+```
+```text
+2 at 51.5376000, -0.1021500
+  [101, 102]
+```
+
+`Filter.new` takes `kinds`, `lowest_price` and `highest_price`, and any may be left out. Both limits are inclusive. A home with no price matches only a filter that has neither, and an empty list of kinds matches nothing.
+
+`Filter.new` fails with a `FilterError` for a kind outside 0 to 63, or a lowest price above the highest, so you can give it a client's values as they come. **Check a client's kind for `add` or `amend` with `Kind.of(n)`,** which is none if it's out of range, since those calls would panic.
+
+With no price limit, a query's time depends on the cells in view and on the kinds, but not on the homes in those cells. With one, it looks at every home in those cells. So does a click, whatever its filter. These times are for the benchmark's million homes (see Speed), with 64 kinds in use.
+
+| Filter | An average screen | The whole country, at zoom 5 |
+|-|-|-|
+| 2 kinds | 25 µs | 50 µs |
+| 32 kinds | 0.5 ms | 1.5 ms |
+| A highest price | 5 ms | 120 ms |
+
+The kind 0 is worked out from the others, so a filter that has it costs as much as one for the kinds that it leaves out.
+
+With a kind and a price on every home, an add or a withdrawal takes about 1 µs, which is three times as long as without. So does an amendment that changes the kind. The benchmark's peak memory goes from 110 MB to 245 MB. A map that has no kinds or prices pays almost nothing for them.
+
 ## The secret
-If other people choose the listings' numbers or positions, draw a secret at random for each map, as the example does. It decides where things go in the map's tables, so someone who has the source but not the secret can't choose listings that crowd them. It changes no answer, except the order of results that have no particular order, and there's no need to save it.
+If other people choose the listings' numbers, positions, kinds or prices, draw a secret at random for each map, as the example does. It decides where things go in the map's tables, so someone who has the source but not the secret can't choose listings or amendments that crowd them. It changes no answer, except the order of results that have no particular order, and there's no need to save it.
 
 **There's no promise against someone who learns the secret,** such as from timings or from the order of results. The hash is a fast one, and isn't cryptographic. A map that's given no secret has the secret 0, which everyone knows. Someone who knows a map's secret can stall it, though its answers stay right: 200,000 chosen listings take over 10 s to add in place of 0.1 s, and twice as many take four times as long.
 
@@ -55,7 +104,8 @@ One hash table, keyed by zoom and cell, holds each occupied cell's count, its su
 - **The 16 cells of a map tile share an entry** in the table, and are side by side in memory (tile_table.stet).
 - **A lone home's cell is stored once,** at the first zoom where it's alone, and stands for the identical cells at deeper zooms. A cell with several homes keeps the zoom at which it splits (pyramid.stet).
 - **In a large map, a change reaches the cells a few changes late,** once the memory that it needs has been fetched. Every call allows for that backlog, so its answer is always current (backlog.stet and current.stet).
-- **Homes that never split are on a roster,** which only `listings_in` reads (rosters.stet).
+- **Homes that never split are on a roster,** which only `listings_in` and price limits read (rosters.stet).
+- **Each kind but 0 has a small quadtree of its totals** (catalog.stet and totals_tree.stet). A filtered query starts from the unfiltered markers, and narrows each bubble by adding up those trees, or with a price limit by going through its homes (narrow.stet).
 
 ## Speed
 bench/main.stet adds a million listings, most of them in 200 cities. Then it mixes two million changes with 200,000 queries of 160 markers on average, and 2,000 clicks. These times are from one core of a virtual AMD EPYC.
@@ -78,28 +128,37 @@ Listings cost about the same to add or withdraw in the order that `markers` or `
 These hold for any map that a caller can have, with any secret, and with or without a backlog. They're about calls that return, so they don't rule out a panic or an endless loop. The claims are in clusters.stet and proofs/map_laws.stet, and homes.stet has the plain list of homes that they refer to.
 
 **Changes**
-- A new map is empty, and has the `max_zoom` that you asked for. After an add, `position_of` gives the new position, and after a withdrawal it gives none. Neither changes another listing's position.
+- A new map is empty, and has the `max_zoom` that you asked for. After an add, `position_of` gives the new position, and after a withdrawal it gives none. Neither changes another listing's position, kind or price.
+- After an add or an amendment, `details_of` gives the new kind and price. `amend` is refused only for a number that isn't listed, and then changes nothing. It moves no home, and changes no other listing.
 - `add` is refused only for a number that `position_of` finds, or a full map (2^32 - 1 listings, or about 2^31 cells by `cell_count`), and its error says which. `withdraw` returns what `position_of` gave.
 - A refused add, or a withdrawal of an unknown number, changes nothing at all, so the markers stay as they were. Any other add or withdrawal changes `size` by one.
 - Adding a listing and then withdrawing it restores every cell's count, sums and XOR.
 
 **Markers**
-- `markers` returns one marker for each occupied cell that's in view, and never two for a cell. Each shows the active listings in its cell at that moment.
+- With no filter, `markers` returns one marker for each occupied cell that's in view, and never two for a cell. Each shows the active listings in its cell at that moment, whatever their kinds and prices.
 - A cell with one home is a pin, with that home's exact position and number. A cell with more is a bubble, with their count and their mean position, rounded to the south and west.
 - An empty cell has no marker, and the table has no record of it once the backlog has been applied.
 - A viewport is never refused if its south and north edges are finite and the right way up, and its west and east edges are within 9 × 10^11 degrees of Greenwich.
 - At every zoom, the counts of the whole world's markers add up to `size`.
 
-Those rest on proofs of the hash table, the tile table, the pyramid, the backlog and the query. It's also proved that a mean is inside any box that has all of its homes, and that different cells and zooms never share a key.
+**Filters**
+- `Filter.new` is refused just for a bad kind, or a lowest price above the highest. Otherwise its filter matches just the homes that meet all that was given.
+- With no price limit, `markers` returns one marker for each cell in view that has a matching home, and no others. Each is the pin, or has the count and mean position, of just the matching homes.
+- Under any filter, no pin or click shows a home that doesn't match. With a price limit, that every match is found and counted is only tested.
+- A refused change leaves the markers as they were under any filter. Adding and then withdrawing a listing, or amending one and amending it back, restores the totals of any filter's homes in every cell.
+
+Those rest on proofs of the hash table, the tile table, the pyramid, the backlog, the query and the kinds' trees. It's also proved that a mean is inside any box that has all of its homes, and that different cells and zooms never share a key.
 
 **Where the proofs stop.** They take a home's cell to be the one that `locate` finds. That's proved to be the cell that the home projects to, so that no home in view is missed, as long as `locate`'s estimate of the row is close enough. slow/projection.stet checks that at every latitude, and the tests check a sample. "In view" is measured on the projected map, so it takes the projection and `Viewport.from_degrees` as they are.
 
 A program that uses the package proves some of these claims again, which adds about a minute to its first `stet prove`. slow/as_a_user.sh tries that.
 
 ## What's only tested
-- The zoom at which a bubble splits, `cell_count`, and `listings_in` with its rosters. That includes that the secret doesn't change them.
+- The zoom at which a bubble splits, with or without a filter, `cell_count`, and that `listings_in` finds a cell's homes, with its rosters. That includes that the secret doesn't change them.
+- A bubble's homes under a price limit, since they're found as `listings_in` finds them.
 - The projection, the reading of degrees, which includes moving an edge to a pole or wrapping it, and that a query leaves out the cells that aren't in view.
-- What a change costs. test/cost.stet compares times in a large map and a small one, in each order that the package returns, and for homes at even steps. test/chosen.stet does so for listings that were chosen to crowd each table, on a map with a random secret. hash_table.tests counts the steps of searches, under many secrets.
+- What a change costs. test/cost.stet compares times in a large map and a small one, in each order that the package returns, and for homes at even steps. test/chosen.stet does so for listings that were chosen to crowd each table, on a map with a random secret, and for their amendments. hash_table.tests counts the steps of searches, under many secrets.
+- What filters cost. test/filtered.stet compares queries in a large map and a small one, and changes with and without kinds and prices. Memory is measured by hand.
 - That calls return. Indexes and overflow are checked at run time, and so is that a query's corners are the right way round.
 
-The tests compare the package with a plain list of homes, with and without a backlog, including at the poles and the antimeridian. That model has its own projection, and only follows the package's for a home within a thousandth of a millimeter of a row's border. test/million.stet checks the counts, pins and flats of a million listings. slow/projection.stet also checks that the projection keeps the latitudes in order.
+The tests compare the package with a plain list of homes, with and without a backlog, including at the poles and the antimeridian. That model has its own projection, and only follows the package's for a home within a thousandth of a millimeter of a row's border. test/fresh.stet compares the filtered markers of 50,000 homes with fresh maps of the matching ones. test/million.stet checks the counts, pins and flats of a million listings. slow/projection.stet also checks that the projection keeps the latitudes in order.

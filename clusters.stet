@@ -132,9 +132,9 @@ internal spec fn are_markers_of(
 // Makes an empty map with cells at each zoom from 0 to max_zoom. At zoom 20 a cell is under ten
 // meters wide.
 //
-// If other people choose the listings' numbers or positions, give it a secret that's drawn at
-// random, so that they can't choose ones that slow it down. The secret changes no answer, apart
-// from the order of results that have no particular order.
+// If other people choose or amend the listings, give it a secret that's drawn at random, so that
+// they can't choose ones that slow it down. The secret changes no answer, apart from the order of
+// results that have no particular order.
 pub fn ClusterMap.new(max_zoom: Zoom = 20, secret: u64 = 0) -> ClusterMap {
   claim result.max_zoom == max_zoom and result.size() == 0
   claim every number: ListingNumber { result.position_of(number) is none }
@@ -251,7 +251,7 @@ pub simd fn ClusterMap.withdraw(edit self, number: ListingNumber) -> Position? {
 
 // Returns a marker for each occupied cell that the viewport overlaps, in no particular order.
 // Beyond max_zoom, the markers are those of max_zoom. With a filter, they're those of a map that
-// has only the matching homes.
+// has only the matching homes. A price limit makes it look at every home in those cells.
 pub fn ClusterMap.markers(
   self,
   viewport: Viewport,
