@@ -92,7 +92,7 @@ With no price limit, a query's time depends on the cells in view and on the kind
 
 The kind 0 is worked out from the others, so a filter that has it costs as much as one for the kinds that it leaves out.
 
-With a kind and a price on every home, an add or a withdrawal takes about 1 µs, which is three times as long as without. So does an amendment that changes the kind. The benchmark's peak memory goes from 110 MB to 245 MB. A map that has no kinds or prices pays almost nothing for them.
+With a kind and a price on every home, an add or a withdrawal takes about 1 µs, which is three times as long as without. So does an amendment that changes the kind. The benchmark's peak memory goes from 110 MB to 250 MB. With ten million homes, changes take nearly 2 µs, which is four to five times as long as without, and the peak goes from 965 MB to 2.2 GB. A map that has no kinds or prices pays almost nothing for them.
 
 ## The secret
 If other people choose the listings' numbers, positions, kinds or prices, draw a secret at random for each map, as the example does. It decides where things go in the map's tables, so someone who has the source but not the secret can't choose listings or amendments that crowd them. It changes no answer, except the order of results that have no particular order, and there's no need to save it.

@@ -13,7 +13,7 @@ import ./homes {
   Homes, a_home_is_counted, a_lone_home_stands_for_the_rest, last_key_of,
   the_order_of_homes_is_ignored, two_parts_add_up,
 }
-import ./totals_tree { TotalsTree, is_cell }
+import ./totals_tree { TotalsTree, is_cell, prefetch_both }
 
 pub type Catalog {
   pub readonly max_zoom: Zoom,
@@ -134,6 +134,10 @@ pub simd fn Catalog.set(edit self, listing: Listing, details: Details, now: Proo
 
   kind = @kinds.get(listing.number) else 0
   if kind != details.kind {
+    if kind != 0 and 0 < details.kind < @trees.size {
+      prefetch_both(@trees[kind], @trees[details.kind], last_key_of(listing.position, @max_zoom))
+    }
+
     if kind != 0 { @leave_kind(listing, kind) }
     if details.kind != 0 { @join_kind(listing, details.kind) }
   }

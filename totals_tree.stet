@@ -88,6 +88,26 @@ pub fn TotalsTree.cell(self, key: CellKey) -> Cell {
   @roots[root_of(key)].cell(0, key)
 }
 
+// A walk down a tree waits for memory at each step. This makes two at once, so that they share the
+// waits, and leaves both paths in the cache.
+pub fn prefetch_both(a: TotalsTree, b: TotalsTree, last_key: CellKey) {
+  prefetch_branches(a.roots[root_of(last_key)], b.roots[root_of(last_key)], 0, last_key)
+}
+
+fn prefetch_branches(a: Branch, b: Branch, zoom: Zoom, last_key: CellKey) {
+  if a is :leaf(first) and b is :leaf(second) {
+    for at in 0..first.size { first.prefetch(at) }
+    for at in 0..second.size { second.prefetch(at) }
+  } else {
+    quarter = quarter_of(last_key, zoom)
+    prefetch_branches(a.inner(quarter), b.inner(quarter), zoom + 1, last_key)
+  }
+}
+
+inline fn Branch.inner(self, quarter: Quarter) -> read Branch {
+  if self is :fork(fork) { fork.quarters[quarter] } else { self }
+}
+
 inline fn root_of(key: CellKey) -> Int { Int(key_around(key, 0)) - root_count }
 
 // The cell at a zoom that has this one inside it.
