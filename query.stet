@@ -6,6 +6,7 @@
 
 part proofs/query
 
+import ./backlog { max_backlog }
 import ./cell { Listing, totals_of }
 import ./grid {
   CellKey, Zoom, ancestor, ancestors_are_parents, ancestors_compose, contains, level,
@@ -64,7 +65,9 @@ pub simd fn markers_in(pyramid: Pyramid, window: Window, zoom: Zoom) -> List<Mar
   proof a_query_is_sound(query)
   Search { sightings, outer_count, most_markers } = search(pyramid, window, zoom)
   var found = List<Marker>()
-  found.reserve(most_markers)
+
+  // Each change in the backlog may add one more, which shouldn't make a large list move.
+  found.reserve(most_markers + max_backlog)
 
   // With the pins first, a caller's match on each marker is easy to predict.
   add_markers(pyramid, window, zoom, sightings[..outer_count], :outer_pins, edit found)
