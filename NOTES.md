@@ -26,6 +26,9 @@ None.
     how many homes those cells hold. With one, it may depend on those homes, but not on any others.
 14. With kinds and prices on every home, changes take at most five times as long as with none, and
     the map at most four times the memory.
+15. Among a bubble's cheapest homes, no home that's passed over is cheaper than one that's shown. A
+    home with no price counts as dearer than any that has one.
+16. Each of a bubble's cheapest homes is one that a click on it would list now, and is shown once.
 
 ## Other rules
 - A marker counts its whole cell, so near a viewport's edge it may include homes that are out of
@@ -57,3 +60,6 @@ None.
 - An amendment gives both the kind and the price, and replaces both.
 - A filter may name a kind more than once. If it has a bad kind and its limits are the wrong way
   round too, the error is for the kind.
+- Among a bubble's cheapest homes, those at the same price come in order of number, and so do those
+  with none. Any order would do, but when the count cuts through a tie, the order decides which
+  homes come back, and rule 10 says that the secret mustn't.
