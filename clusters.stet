@@ -8,6 +8,7 @@ import ./catalog {
   only_kinds_matter,
 }
 import ./cell { max_listings }
+import ./cheapest { cheapest_of }
 import ./current { Current, max_extra_cells }
 import ./details
 import ./filter { no_filter }
@@ -34,6 +35,7 @@ pub type Listing = cell.Listing
 pub type Kind = details.Kind
 pub type Price = details.Price
 pub type Details = details.Details
+pub type DetailedListing = cheapest.DetailedListing
 pub type Filter = filter.Filter
 pub type FilterError = filter.FilterError
 pub type Zoom = grid.Zoom
@@ -57,6 +59,12 @@ pub data NotListed { number: ListingNumber }
 
 NotListed is Shown {
   fn text(self) -> Text { "listing {@number} isn't on the map" }
+}
+
+pub data NegativeCount { count: Int }
+
+NegativeCount is Shown {
+  fn text(self) -> Text { "the count is {@count}, and can't be negative" }
 }
 
 pub type ClusterMap {
@@ -350,6 +358,14 @@ pub fn ClusterMap.listings_in(self, bubble: Bubble) -> List<Listing> {
   claim every listing in result { @is_for_filter(:pin(listing), bubble.filter) }
 
   @matching_listings(bubble, bubble.filter)
+}
+
+// Returns that many of the homes that `listings_in` would, with the cheapest first, or all of them
+// if there are fewer. Homes with no price come last. It looks at every home in the bubble's cell.
+pub fn ClusterMap.cheapest_in(self, bubble: Bubble, count: Int) -> List<DetailedListing>
+    fails NegativeCount {
+  if count < 0 { fail NegativeCount { count } }
+  cheapest_of(@listings_in(bubble), @catalog, count)
 }
 
 fn ClusterMap.matching_listings(self, bubble: Bubble, filter: Filter) -> List<Listing> {

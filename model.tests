@@ -3,6 +3,7 @@
 
 import math { pi }
 import ./cell { Listing }
+import ./cheapest { DetailedListing }
 import ./details { Details }
 import ./grid { y_of }
 import ./position { Position, full_turn, half_turn, quarter_turn }
@@ -93,4 +94,10 @@ pub fn Search.is_met_by(self, details: Details) -> Bool {
   if @lowest_price is some(lowest) and price < lowest { return false }
   if @highest_price is some(highest) and price > highest { return false }
   true
+}
+
+// The first few when all of the homes are sorted, with those that have no price last.
+pub fn cheapest(homes: [DetailedListing], count: Int) -> List<DetailedListing> {
+  in_order = homes.sorted_by(home => (home.price is none, home.price else 0, home.number))
+  copy in_order[..min(count, homes.size)]
 }

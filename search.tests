@@ -44,7 +44,7 @@ test "a repeated add is refused, and so are an unknown number and a bad kind" {
   expect Kind.of(64) is none and Kind.of(-1) is none and Kind.of(0) == 0 and Kind.of(63) == 63
 }
 
-fn markers_of(map: ClusterMap, filter: Filter, zoom: Zoom = 10) -> List<Marker> {
+pub fn markers_of(map: ClusterMap, filter: Filter, zoom: Zoom = 10) -> List<Marker> {
   map.markers(Viewport.from_degrees(-0.5, 51.3, 0.3, 51.7), zoom, filter)
 }
 
@@ -138,10 +138,10 @@ test "a price can be the largest, or 0, or taken away" {
   expect shown(map, Filter.new(highest_price: 0)).is_empty()
 }
 
-data Home { listing: Listing, details: Details }
+pub data Home { listing: Listing, details: Details }
 
 // Makes one random change to both the map and a plain list of its homes.
-fn change_both(edit map: ClusterMap, edit homes: List<Home>, place: Place, edit rng: Rng) {
+pub fn change_both(edit map: ClusterMap, edit homes: List<Home>, place: Place, edit rng: Rng) {
   home = Home { listing: listing_near(place, edit rng), details: any_details(edit rng) }
   Listing { number, position } = home.listing
   Details { kind, price } = home.details
