@@ -58,6 +58,13 @@ fn returned(map: ClusterMap, viewport: Viewport, zoom: Int) -> List<Listing> {
   })
 }
 
+// All of a map's homes, which have to be in one bubble at zoom 0.
+fn cheapest_first(map: ClusterMap) -> List<Listing> {
+  [:bubble(all)] = map.markers(Viewport.world(), 0) else panic("the map should be one bubble")
+  map.cheapest_in(all, map.size())
+    .map(home => Listing { number: home.number, position: home.position })
+}
+
 // Homes at even steps along one street, or in a square of streets.
 fn estate(columns: Int, step_e7: Int) -> List<Listing> {
   List.filled_by(home_count / 4, at => {
@@ -109,6 +116,7 @@ fn main() {
 
   var map = map_of(homes)
   check_order("a large bubble's listings", returned(map, Viewport.world(), 0))
+  check_order("a large bubble's cheapest homes", cheapest_first(map))
   check_order("the pins", returned(map, Viewport.world(), 20))
 
   // These are too small a share of the map for a scan, so they come from the building's roster.
