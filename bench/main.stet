@@ -4,7 +4,7 @@
 //   main [LISTINGS [MAX_ZOOM [cities | world | one_spot [SECRET [KINDS]]]]]
 //
 // With KINDS, every home has a price and one of that many kinds, which changes no answer. A few
-// filtered searches are then timed too.
+// filtered searches are then timed too, and so are some bubbles' cheapest homes.
 //
 // The times go to standard error. Standard output sums up every answer, so two builds can be
 // compared.
@@ -105,6 +105,29 @@ fn average_time(map: ClusterMap, screens: [(Viewport, Zoom)], filter: Filter) ->
   (Clock.monotonic() - start) / screens.size
 }
 
+// Times the largest bubble at each of a few zooms.
+fn time_cheapest(map: ClusterMap) {
+  for zoom in [0, 7, 20] {
+    largest = map.markers(Viewport.world(), zoom).max_by(marker => marker.count())
+    some(:bubble(bubble)) = largest else continue
+    click = best_time(() => map.listings_in(bubble).size)
+    few = best_time(() => map.cheapest_in(bubble, 4).size)
+    all = best_time(() => map.cheapest_in(bubble, bubble.count).size)
+    Log.line("{bubble.count} homes: {click} for a click, {few} for the cheapest 4, {all} for all")
+  }
+}
+
+fn best_time<E>(count_homes: fn() -> Int fails E) -> Duration {
+  var best = 1h
+  for _ in 0..5 {
+    start = Clock.monotonic()
+    if count_homes() == 0 { panic("a bubble has no homes") }
+    best = min(best, Clock.monotonic() - start)
+  }
+
+  best
+}
+
 fn main() {
   args = Env.args()
   count = if args.size > 0 { args[0].to_int() else fail BadArguments {} } else { full_load }
@@ -132,7 +155,10 @@ fn main() {
       () => site.next_request(),
     )
     cells = map.cell_count()
-    if kind_count > 0 and count >= full_load { time_searches(map, edit site) }
+    if kind_count > 0 and count >= full_load {
+      time_searches(map, edit site)
+      time_cheapest(map)
+    }
   }
 
   Console.print(
