@@ -8,7 +8,7 @@ import ./catalog {
   only_kinds_matter,
 }
 import ./cell { max_listings }
-import ./cheapest { cheapest_of }
+import ./cheapest { are_among, cheapest_of, rise_in_price, skip_no_cheaper }
 import ./current { Current, max_extra_cells }
 import ./details
 import ./filter { no_filter }
@@ -364,6 +364,14 @@ pub fn ClusterMap.listings_in(self, bubble: Bubble) -> List<Listing> {
 // if there are fewer. Homes with no price come last. It looks at every home in the bubble's cell.
 pub fn ClusterMap.cheapest_in(self, bubble: Bubble, count: Int) -> List<DetailedListing>
     fails NegativeCount {
+  claim fails == (count < 0)
+  claim if succeeds {
+    result.size == min(count, @listings_in(bubble).size) and rise_in_price(result)
+  }
+
+  claim if succeeds { are_among(result, @listings_in(bubble), @catalog) }
+  claim if succeeds { skip_no_cheaper(result, @listings_in(bubble), @catalog) }
+
   if count < 0 { fail NegativeCount { count } }
   cheapest_of(@listings_in(bubble), @catalog, count)
 }
