@@ -1,5 +1,5 @@
 # clusters
-Groups the homes on a property map into markers: one numbered bubble for a crowded district, and separate pins as the user zooms in. Adding or withdrawing a listing updates every zoom level at once, so there's never an index to rebuild. Buyers can filter the map by kind of home and by price.
+Groups the homes on a property map into markers: one numbered bubble for a crowded district, and separate pins as the user zooms in. Adding or withdrawing a listing updates every zoom level at once, so there's never an index to rebuild. Buyers can filter the map by kind of home and by price, and see a bubble's cheapest homes.
 
 Add it to a Stet program with `stet add PATH_TO_THIS_FOLDER local/clusters`.
 
@@ -42,6 +42,7 @@ demo/main.stet goes on from there, and clicks through the bubbles down to one bu
 | `withdraw(number)` | Removes a listing and returns where it was, or none if it wasn't there. |
 | `markers(viewport, zoom, filter)` | Returns a marker for each occupied cell that the viewport overlaps, in no particular order. The filter may be left out. Check a zoom from a client with `Zoom.of(n)`. |
 | `listings_in(bubble)` | Returns the homes that are in a bubble's cell and match its filter now, in no particular order. It's for a click on a bubble that never splits, such as a block of flats. |
+| `cheapest_in(bubble, count)` | Returns that many of the homes that `listings_in` would, with the cheapest first. It fails if the count is negative. |
 | `position_of(number)`, `details_of(number)`, `size()`, `cell_count()` | Say what's on the map. The details are a listing's `kind` and `price`. |
 
 Positions are kept to seven decimal places, which is about a centimeter. Zooms are those of Web Mercator with 256-pixel tiles, on which a cell is 64 pixels square. A viewport may cross the antimeridian, either as 170 to -170 or as 170 to 190. A south or north edge beyond a pole counts as that pole, so you can pad a screen without clamping it.
@@ -94,6 +95,45 @@ The kind 0 is worked out from the others, so a filter that has it costs as much 
 
 With a kind and a price on every home, an add or a withdrawal takes about 1 µs, which is three times as long as without. So does an amendment that changes the kind. The benchmark's peak memory goes from 110 MB to 250 MB. With ten million homes, changes take nearly 2 µs, which is four to five times as long as without, and the peak goes from 965 MB to 2.2 GB. A map that has no kinds or prices pays almost nothing for them.
 
+## A bubble's cheapest homes
+`cheapest_in` is for the card that a buyer sees on tapping a bubble. It chooses among the homes that are in the bubble's cell and match its filter now, and gives each one's `number`, `position`, `kind` and `price` as a `DetailedListing`.
+
+```stet
+import local/clusters { ClusterMap, Position, Viewport }
+
+fn main() {
+  var map = ClusterMap.new(secret: Random.bytes(8).load_le64(0))
+  map.add(101, Position.from_degrees(51.5362, -0.1033), kind: 1, price: 450_000)
+  map.add(102, Position.from_degrees(51.5390, -0.1010), kind: 2, price: 600_000)
+  map.add(201, Position.from_degrees(51.5196, -0.0940), kind: 3, price: 300_000)
+  map.add(202, Position.from_degrees(51.5196, -0.0940), kind: 3)
+
+  london = Viewport.from_degrees(west: -0.5, south: 51.3, east: 0.3, north: 51.7)
+  for marker in map.markers(london, zoom: 10) {
+    :bubble(bubble) = marker else continue
+    for home in map.cheapest_in(bubble, count: 3) {
+      price = if home.price is some(amount) { "{amount}" } else { "no price" }
+      Console.print("listing {home.number} of kind {home.kind} at {home.position}: {price}")
+    }
+  }
+}
+```
+```text
+listing 201 of kind 3 at 51.5196000, -0.0940000: 300000
+listing 101 of kind 1 at 51.5362000, -0.1033000: 450000
+listing 102 of kind 2 at 51.5390000, -0.1010000: 600000
+```
+
+Homes with no price come last. If there are fewer homes than the count, it returns them all. The count can be any Int, and a negative one fails with `NegativeCount`, so you can give it a client's value as it comes.
+
+It looks at every home in the cell, as a click does, but only sorts the ones that it returns. The map stores nothing for it. While it runs, it needs a click's memory, and room for the homes that it returns, however large the count. These times are for unfiltered bubbles among the benchmark's million homes, each with a kind and a price.
+
+| Bubble | A click | The cheapest 4 | All, cheapest first |
+|-|-|-|-|
+| A block of 200 flats | 4 µs | 6 µs | 9 µs |
+| A city of 76,000 homes | 6 ms | 7 ms | 12 ms |
+| 700,000 homes | 22 ms | 35 ms | 90 ms |
+
 ## The secret
 If other people choose the listings' numbers, positions, kinds or prices, draw a secret at random for each map, as the example does. It decides where things go in the map's tables, so someone who has the source but not the secret can't choose listings or amendments that crowd them. It changes no answer, except the order of results that have no particular order, and there's no need to save it.
 
@@ -104,7 +144,7 @@ One hash table, keyed by zoom and cell, holds each occupied cell's count, its su
 - **The 16 cells of a map tile share an entry** in the table, and are side by side in memory (tile_table.stet).
 - **A lone home's cell is stored once,** at the first zoom where it's alone, and stands for the identical cells at deeper zooms. A cell with several homes keeps the zoom at which it splits (pyramid.stet).
 - **In a large map, a change reaches the cells a few changes late,** once the memory that it needs has been fetched. Every call allows for that backlog, so its answer is always current (backlog.stet and current.stet).
-- **Homes that never split are on a roster,** which only `listings_in` and price limits read (rosters.stet).
+- **Homes that never split are on a roster,** which only `listings_in`, `cheapest_in` and price limits read (rosters.stet).
 - **Each kind but 0 has a small quadtree of its totals** (catalog.stet and totals_tree.stet). A filtered query starts from the unfiltered markers, and narrows each bubble by adding up those trees, or with a price limit by going through its homes (narrow.stet).
 
 ## Speed
@@ -125,7 +165,7 @@ In a large map, `cell_count()` takes about a microsecond, and `listings_in` take
 Listings cost about the same to add or withdraw in the order that `markers` or `listings_in` returns them as in any other.
 
 ## What's proved
-These hold for any map that a caller can have, with any secret, and with or without a backlog. They're about calls that return, so they don't rule out a panic or an endless loop. The claims are in clusters.stet and proofs/map_laws.stet, and homes.stet has the plain list of homes that they refer to.
+These hold for any map that a caller can have, with any secret, and with or without a backlog. They're about calls that return, so they don't rule out a panic or an endless loop. The claims are in clusters.stet, cheapest.stet and proofs/map_laws.stet, and homes.stet has the plain list of homes that they refer to.
 
 **Changes**
 - A new map is empty, and has the `max_zoom` that you asked for. After an add, `position_of` gives the new position, and after a withdrawal it gives none. Neither changes another listing's position, kind or price.
@@ -147,6 +187,11 @@ These hold for any map that a caller can have, with any secret, and with or with
 - Under any filter, no pin or click shows a home that doesn't match. With a price limit, that every match is found and counted is only tested.
 - A refused change leaves the markers as they were under any filter. Adding and then withdrawing a listing, or amending one and amending it back, restores the totals of any filter's homes in every cell.
 
+**A bubble's cheapest homes**
+- `cheapest_in` is refused just for a negative count. Otherwise it returns that many homes, or as many as `listings_in` lists if that's fewer. They're in order of price, and those with none are last.
+- Each is one that `listings_in` lists, with its current kind and price, and it's shown no more often than it's listed. No listed home that's passed over is cheaper than one that's shown.
+- That `listings_in` finds each of the cell's matching homes just once is only tested.
+
 Those rest on proofs of the hash table, the tile table, the pyramid, the backlog, the query and the kinds' trees. It's also proved that a mean is inside any box that has all of its homes, and that different cells and zooms never share a key.
 
 **Where the proofs stop.** They take a home's cell to be the one that `locate` finds. That's proved to be the cell that the home projects to, so that no home in view is missed, as long as `locate`'s estimate of the row is close enough. slow/projection.stet checks that at every latitude, and the tests check a sample. "In view" is measured on the projected map, so it takes the projection and `Viewport.from_degrees` as they are.
@@ -155,10 +200,11 @@ A program that uses the package proves some of these claims again, which adds ab
 
 ## What's only tested
 - The zoom at which a bubble splits, with or without a filter, `cell_count`, and that `listings_in` finds a cell's homes, with its rosters. That includes that the secret doesn't change them.
+- That the secret doesn't change which of the homes at one price `cheapest_in` returns.
 - A bubble's homes under a price limit, since they're found as `listings_in` finds them.
 - The projection, the reading of degrees, which includes moving an edge to a pole or wrapping it, and that a query leaves out the cells that aren't in view.
 - What a change costs. test/cost.stet compares times in a large map and a small one, in each order that the package returns, and for homes at even steps. test/chosen.stet does so for listings that were chosen to crowd each table, on a map with a random secret, and for their amendments. hash_table.tests counts the steps of searches, under many secrets.
-- What filters cost. test/filtered.stet compares queries in a large map and a small one, and changes with and without kinds and prices. Memory is measured by hand.
+- What filters cost. test/filtered.stet compares queries in a large map and a small one, and changes with and without kinds and prices. test/cheapest.stet compares the cheapest few homes with a click. Memory is measured by hand.
 - That calls return. Indexes and overflow are checked at run time, and so is that a query's corners are the right way round.
 
-The tests compare the package with a plain list of homes, with and without a backlog, including at the poles and the antimeridian. That model has its own projection, and only follows the package's for a home within a thousandth of a millimeter of a row's border. test/fresh.stet compares the filtered markers of 50,000 homes with fresh maps of the matching ones. test/million.stet checks the counts, pins and flats of a million listings. slow/projection.stet also checks that the projection keeps the latitudes in order.
+The tests compare the package with a plain list of homes, with and without a backlog, including at the poles and the antimeridian. That model has its own projection, and only follows the package's for a home within a thousandth of a millimeter of a row's border. test/fresh.stet compares the filtered markers of 50,000 homes with fresh maps of the matching ones. test/cheapest.stet checks the cheapest homes of such a map straight after changes, and then sorts a million. test/million.stet checks the counts, pins and flats of a million listings. slow/projection.stet also checks that the projection keeps the latitudes in order.
