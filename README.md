@@ -165,7 +165,7 @@ In a large map, `cell_count()` takes about a microsecond, and `listings_in` take
 Listings cost about the same to add or withdraw in the order that `markers` or `listings_in` returns them as in any other.
 
 ## What's proved
-These hold for any map that a caller can have, with any secret, and with or without a backlog. They're about calls that return, so they don't rule out a panic or an endless loop. The claims are in clusters.stet, cheapest.stet and proofs/map_laws.stet, and homes.stet has the plain list of homes that they refer to.
+These hold for any map that a caller can have, of any size and with any secret. They're about calls that return, so they don't rule out a panic or an endless loop. Most of the claims are in clusters.stet, cheapest.stet and proofs/map_laws.stet, and homes.stet has the plain list of homes that they refer to.
 
 **Changes**
 - A new map is empty, and has the `max_zoom` that you asked for. After an add, `position_of` gives the new position, and after a withdrawal it gives none. Neither changes another listing's position, kind or price.
@@ -184,24 +184,25 @@ These hold for any map that a caller can have, with any secret, and with or with
 **Filters**
 - `Filter.new` is refused just for a bad kind, or a lowest price above the highest. Otherwise its filter matches just the homes that meet all that was given.
 - With no price limit, `markers` returns one marker for each cell in view that has a matching home, and no others. Each is the pin, or has the count and mean position, of just the matching homes.
-- Under any filter, no pin or click shows a home that doesn't match. With a price limit, that every match is found and counted is only tested.
+- Under any filter, no pin or click shows a home whose kind or price doesn't match.
 - A refused change leaves the markers as they were under any filter. Adding and then withdrawing a listing, or amending one and amending it back, restores the totals of any filter's homes in every cell.
 
 **A bubble's cheapest homes**
 - `cheapest_in` is refused just for a negative count. Otherwise it returns that many homes, or as many as `listings_in` lists if that's fewer. They're in order of price, and those with none are last.
 - Each is one that `listings_in` lists, with its current kind and price, and it's shown no more often than it's listed. No listed home that's passed over is cheaper than one that's shown.
-- That `listings_in` finds each of the cell's matching homes just once is only tested.
 
-Those rest on proofs of the hash table, the tile table, the pyramid, the backlog, the query and the kinds' trees. It's also proved that a mean is inside any box that has all of its homes, and that different cells and zooms never share a key.
+The proved rules rest on proofs of the hash table, the tile table, the pyramid, the backlog, the query and the kinds' trees. It's also proved that a mean is inside any box that has all of its homes, and that different cells and zooms never share a key.
 
-**Where the proofs stop.** They take a home's cell to be the one that `locate` finds. That's proved to be the cell that the home projects to, so that no home in view is missed, as long as `locate`'s estimate of the row is close enough. slow/projection.stet checks that at every latitude, and the tests check a sample. "In view" is measured on the projected map, so it takes the projection and `Viewport.from_degrees` as they are.
+**Finding a bubble's homes is only tested.** It isn't proved that `listings_in` finds each of them just once, at its exact position, or that it leaves out homes that were withdrawn or are in another cell. `cheapest_in` chooses among those homes. A query with a price limit finds its homes in the same way, so which markers it returns, and their counts and positions, are only tested too.
+
+**Turning degrees into cells is partly tested.** For speed, a home's row is found from an estimate (locate.stet). If that's close enough, it's proved that the home is in the right cell, and isn't missed when it's in view. slow/projection.stet checks the estimate at every latitude, and the tests check a sample. The proofs also trust the map projection, and that `Viewport.from_degrees` puts the edges where you asked.
 
 A program that uses the package proves some of these claims again, which adds about a minute to its first `stet prove`. slow/as_a_user.sh tries that.
 
 ## What's only tested
-- The zoom at which a bubble splits, with or without a filter, `cell_count`, and that `listings_in` finds a cell's homes, with its rosters. That includes that the secret doesn't change them.
+- The zoom at which a bubble splits, with or without a filter, `cell_count`, and that `listings_in` finds a cell's homes and no others. That includes that the secret doesn't change them.
 - That the secret doesn't change which of the homes at one price `cheapest_in` returns.
-- A bubble's homes under a price limit, since they're found as `listings_in` finds them.
+- The markers under a price limit, apart from the rule that no pin shows a home that doesn't match.
 - The projection, the reading of degrees, which includes moving an edge to a pole or wrapping it, and that a query leaves out the cells that aren't in view.
 - What a change costs. test/cost.stet compares times in a large map and a small one, in each order that the package returns, and for homes at even steps. test/chosen.stet does so for listings that were chosen to crowd each table, on a map with a random secret, and for their amendments. hash_table.tests counts the steps of searches, under many secrets.
 - What filters cost. test/filtered.stet compares queries in a large map and a small one, and changes with and without kinds and prices. test/cheapest.stet compares the cheapest few homes with a click. Memory is measured by hand.
