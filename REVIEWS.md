@@ -53,3 +53,57 @@ and so was every map that was measured with no withdrawals, of which the worst t
 
 README.md gives the benchmark's peak with kinds and prices as 250 MB, and it's now 315 MB. That's
 because the benchmark now also lists and sorts its largest bubbles. Without that step it's 238 MB.
+
+## 2027-01-09, a second look at the same code
+No wrong answer or panic was found. There's one small bug, which is again in memory use. The bug
+above is still open.
+
+### Bug: in a small map, kinds and prices take over four times the memory
+**Input.** Make 20,000 maps with the last zoom 20 and the secret 12345, and keep them all, as a site
+might for its agents or its buyers' shortlists. To each, add the homes `i` from 0 to 9, at latitude
+`51.5 + 0.0001 * i` and longitude `0.0001 * i`, of kind `63 - i` and priced at `100,000 + i`. Then
+make the same calls in another process, with no kinds or prices.
+
+**Right answer.** At most four times the memory, by rule 14 in NOTES.md, which is 444 MB here.
+
+**What it did.** The process peaked at 674 MB, against 111 MB, which is 6.1 times as much. With one
+home in each map it's 11.6 times, with 30 it's 4.5, and with 64 it's within the rule. Nothing was
+withdrawn. The extra is about 30 KB a map, so it only matters to a site that has thousands of them,
+and the owner may prefer to have the rule allow for it.
+
+### Named gap, for the owner to decide
+**A click on a filtered bubble can take a second, however few homes it shows.** README.md says that
+a click looks at every home in the cell, whatever its filter, but only gives times with no filter,
+such as 25 to 50 ms for a million homes. With a narrow filter, the same cell takes up to about 25
+times as long. These are the times of `listings_in` for the largest bubble at zoom 0, on a million
+homes with 64 kinds drawn at random. `cheapest_in` took about as long on the last two maps.
+
+| Homes | No filter | The kind 5 |
+|-|-|-|
+| The benchmark's | 30 ms for 707,000 homes | 150 ms for 11,000 |
+| Single, at random from 1 to 61 north and 1 to 89 east | 40 ms for a million | 0.3 s for 16,000 |
+| In pairs, over the same area | 40 ms for a million | 1 s for 16,000 |
+
+On the last map, a price limit that left a bubble of 3 homes also took 1 s, and clicks added 130 MB
+to the peak. With a million flats in pairs all over the world, a price-limited query of the world at
+zoom 0 took 0.9 s. No rule forbids these, but any buyer can ask for them, so a site that rations
+price-limited queries has to ration filtered taps too.
+
+### What was tried
+- A separate program against a new plain model: 2,000 random histories and about 24 million markers
+  and clicks, which all agreed. Each had three maps with different last zooms and secrets.
+  - Maps were copied over each other with changes still in the backlog, and both copies went on
+    changing. Kept bubbles were clicked on the other maps, including ones with a shallower last zoom.
+  - As few as 4 numbers and 3 spots were used again and again, so that the backlog's changes met,
+    in maps that kept crossing the size at which it starts.
+- 25 shorter histories in each of a JavaScript and a WebAssembly build, which agreed too. A caller's
+  `stet release`, a caller's test with 50,000 homes, the demo, and 64 tasks reading one map at once.
+- NOTES.md's rules for viewports and positions, with NaN, infinities, ±9 × 10^11, the poles and
+  both sides of the antimeridian. 300,000 positions read back from their degrees and their text.
+- A copy of the hash, on about 800 patterns of keys with 300 random masks and multipliers each. None
+  crowded a table much more than random keys do.
+- Withdrawing three quarters of a million-home click in its order and refilling, 12 times over, and
+  20 million adds with the oldest home withdrawn each time. Neither slowed down as it went on.
+- Rule 14 on dense grids of up to ten million homes, and on a few dozen homes that keep coming and
+  going. Changes took at most 4.3 times as long with kinds and prices, and the grids at most 2.4
+  times the memory.
