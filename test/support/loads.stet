@@ -1,0 +1,57 @@
+// Ways to fill maps that have made kinds and prices take too much memory. test/memory.stet counts
+// the bytes that they keep, and slow/peaks.stet measures their processes.
+
+import clusters { ClusterMap, Kind, Position }
+
+pub const most_times_larger = 4
+
+pub type Load = quarter_left | half_left | small_buildings
+
+// Numbers the homes from 0, and prices each by its number. A plain one is given the same adds and
+// withdrawals, with no kinds or prices.
+type Site { map: ClusterMap, is_plain: Bool, next_number: u64 = 0 }
+
+fn Site.new(is_plain: Bool) -> Site { Site { map: ClusterMap.new(20, secret: 12345), is_plain } }
+
+fn Site.add(edit self, position: Position, kind: Kind) -> ignorable u64 {
+  number = @next_number
+  @next_number += 1
+  if @is_plain {
+    @map.add(number, position)
+  } else {
+    @map.add(number, position, kind, price: 100_000 + number)
+  }
+
+  number
+}
+
+fn Site.withdraw(edit self, numbers: [u64]) {
+  for number in numbers { _ = @map.withdraw(number) else panic("{number} was lost") }
+}
+
+// Each estate has 36 buildings, whose flats are all of different kinds, and then loses some.
+fn estates(is_plain: Bool, count: Int, flat_count: Int, kept_count: Int) -> ClusterMap {
+  var site = Site.new(is_plain)
+  for estate in 0..count {
+    var numbers = List<u64>()
+    for building in 0..36 {
+      position = Position.from_degrees(
+        30.0 + 0.4 * F64(estate / 50) + 0.0002 * F64(building / 6),
+        -120.0 + 0.9 * F64(estate % 50) + 0.0002 * F64(building % 6),
+      )
+      for kind in 0..flat_count { numbers.push(site.add(position, kind)) }
+    }
+
+    site.withdraw(numbers[kept_count * flat_count..])
+  }
+
+  site.map
+}
+
+pub fn Load.maps(self, is_plain: Bool) -> List<ClusterMap> {
+  match self {
+    :quarter_left => [estates(is_plain, count: 1500, flat_count: 64, kept_count: 9)]
+    :half_left => [estates(is_plain, count: 750, flat_count: 64, kept_count: 18)]
+    :small_buildings => [estates(is_plain, count: 6000, flat_count: 16, kept_count: 9)]
+  }
+}
