@@ -24,19 +24,28 @@ fn check_shown(map: ClusterMap, viewport: Viewport, kinds: [Int], expected: Str)
 }
 
 fn check_answers(load: Load, map: ClusterMap) {
-  match load {
-    :quarter_left | :half_left | :small_buildings => if map.size() != 864_000 {
-      panic("{load} leaves {map.size()} homes")
-    }
+  if load is :quarter_left | :half_left | :small_buildings and map.size() != 864_000 {
+    panic("{load} leaves {map.size()} homes")
   }
 
-  if load is :quarter_left {
-    check_shown(
+  world = Viewport.world()
+  match load {
+    :quarter_left => check_shown(
       map,
       Viewport.from_degrees(-120.01, 29.99, -119.99, 30.01),
       [5],
       "9 at 30.0000666, -119.9996000 split at 15: [5, 69, 133, 197, 261, 325, 389, 453, 517]",
     )
+    :lists_of_10 => {
+      check_shown(map, world, [63], "pin 0")
+      check_shown(map, world, [54, 55], "2 at 51.5008500, 0.0008500 split at 18: [8, 9]")
+      check_shown(map, world, [1, 53], "")
+    }
+    :amended_lists => {
+      check_shown(map, world, [1], "pin 0")
+      check_shown(map, world, [63], "")
+    }
+    else => {}
   }
 }
 

@@ -5,7 +5,14 @@ import clusters { ClusterMap, Kind, Position }
 
 pub const most_times_larger = 4
 
-pub type Load = quarter_left | half_left | small_buildings
+pub type Load =
+  | quarter_left
+  | half_left
+  | small_buildings
+  | lists_of_1
+  | lists_of_10
+  | lists_of_30
+  | amended_lists
 
 // Numbers the homes from 0, and prices each by its number. A plain one is given the same adds and
 // withdrawals, with no kinds or prices.
@@ -23,6 +30,10 @@ fn Site.add(edit self, position: Position, kind: Kind) -> ignorable u64 {
   }
 
   number
+}
+
+fn Site.amend(edit self, number: u64, kind: Kind) {
+  if not @is_plain { @map.amend(number, kind, price: 100_000 + number) }
 }
 
 fn Site.withdraw(edit self, numbers: [u64]) {
@@ -48,10 +59,30 @@ fn estates(is_plain: Bool, count: Int, flat_count: Int, kept_count: Int) -> Clus
   site.map
 }
 
+// A buyer's few homes, which have the highest kinds.
+fn shortlist(is_plain: Bool, home_count: Int) -> Site {
+  var site = Site.new(is_plain)
+  for home in 0..home_count {
+    site.add(Position.from_degrees(51.5 + 0.0001 * F64(home), 0.0001 * F64(home)), 63 - home)
+  }
+
+  site
+}
+
+fn amended_shortlist(is_plain: Bool) -> Site {
+  var site = shortlist(is_plain, 1)
+  for kind in reverse 1..63 { site.amend(0, kind) }
+  site
+}
+
 pub fn Load.maps(self, is_plain: Bool) -> List<ClusterMap> {
   match self {
     :quarter_left => [estates(is_plain, count: 1500, flat_count: 64, kept_count: 9)]
     :half_left => [estates(is_plain, count: 750, flat_count: 64, kept_count: 18)]
     :small_buildings => [estates(is_plain, count: 6000, flat_count: 16, kept_count: 9)]
+    :lists_of_1 => List.filled_by(20_000, _ => shortlist(is_plain, 1).map)
+    :lists_of_10 => List.filled_by(20_000, _ => shortlist(is_plain, 10).map)
+    :lists_of_30 => List.filled_by(20_000, _ => shortlist(is_plain, 30).map)
+    :amended_lists => List.filled_by(20_000, _ => amended_shortlist(is_plain).map)
   }
 }
