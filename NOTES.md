@@ -25,7 +25,8 @@ None.
 13. With no price limit, a query's time may depend on the cells in view and on the kinds, but not on
     how many homes those cells hold. With one, it may depend on those homes, but not on any others.
 14. With kinds and prices on every home, changes take at most five times as long as with none, and
-    the map at most four times the memory.
+    the map at most four times the memory. That holds for memory however small the map is, whichever
+    numbers its kinds have, and whatever has been withdrawn or amended.
 15. Among a bubble's cheapest homes, no home that's passed over is cheaper than one that's shown. A
     home with no price counts as dearer than any that has one.
 16. Each of a bubble's cheapest homes is one that a click on it would list now, and is shown once.
