@@ -6,14 +6,15 @@ part proofs/catalog
 import ./cell { Cell, Listing, ListingNumber, Totals, totals_of }
 import ./details { Details, Kind, Price, kind_count }
 import ./filter { Filter, Kinds, has_kind, no_filter }
-import ./grid { CellKey, Zoom }
+import ./grid { CellKey, Zoom, level }
 import ./hash { Hash }
 import ./hash_table { HashTable }
 import ./homes {
   Homes, a_home_is_counted, a_lone_home_stands_for_the_rest, last_key_of,
   the_order_of_homes_is_ignored, two_parts_add_up,
 }
-import ./totals_tree { TotalsTree, is_cell, prefetch_both }
+import ./square { Square }
+import ./totals_tree { TotalsTree, prefetch_both }
 
 pub type Catalog {
   pub readonly max_zoom: Zoom,
@@ -87,15 +88,16 @@ pub simd fn Catalog.matches(self, number: ListingNumber, filter: Filter) -> Bool
 
 // The totals of a cell's homes of some kinds, which mustn't include 0.
 pub fn Catalog.cell(self, key: CellKey, kinds: Kinds) -> Cell {
-  spec is_sound = @is_valid() and is_cell(key) and not has_kind(kinds, 0)
+  spec is_sound = @is_valid() and 0 <= level(key) <= @max_zoom and not has_kind(kinds, 0)
   claim if is_sound { result.totals() == @of_kinds(kinds).totals(key) }
 
+  square = Square.of(key, @max_zoom)
   var sum = Cell.empty()
   for kind, tree in @trees {
     invariant if is_sound { sum.totals() == @of_kinds_before(kinds, kind).totals(key) }
 
     proof if is_sound { one_more_kind(self, kinds, kind, key) }
-    if has_kind(kinds, kind) { sum.add_all(tree.cell(key)) }
+    if has_kind(kinds, kind) { sum.add_all(tree.cell(square)) }
   }
 
   proof if is_sound {

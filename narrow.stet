@@ -4,10 +4,9 @@ import ./catalog { Catalog, a_kind_is_in_one_set, the_other_kinds_are_the_rest }
 import ./cell { Cell, Listing, never_splits, totals_of }
 import ./current { Current }
 import ./filter { Kinds, has_kind }
-import ./grid { CellKey, Zoom, outer_key, zooms_to_meet }
+import ./grid { CellKey, Zoom, level, outer_key, zooms_to_meet }
 import ./homes { last_key_of }
 import ./marker { Bubble }
-import ./totals_tree { is_cell }
 
 // The cell that has just these listings. They have to share a cell at zoom 0.
 pub fn cell_of(listings: [Listing], max_zoom: Zoom) -> Cell {
@@ -36,8 +35,8 @@ pub fn cell_of(listings: [Listing], max_zoom: Zoom) -> Cell {
 pub data OfKinds { all: Current, catalog: read Catalog, kinds: Kinds }
 
 pub spec fn OfKinds.is_for(self, key: CellKey) -> Bool {
-  is_cell(key)
-    and @all.is_for(key)
+  @all.is_for(key)
+    and level(key) <= @catalog.max_zoom
     and @catalog.is_valid()
     and identical(@catalog.homes, @all.homes())
 }

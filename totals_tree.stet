@@ -2,50 +2,52 @@
 //
 // There's one of these for each kind. A pyramid would do, but it has a cell at every zoom for any
 // two homes that are close together, so a block of flats would need them all again for each kind.
-// This is a quadtree that only divides a cell once it has too many buildings to add up.
+//
+// This is a quadtree whose size depends only on how many buildings it has, and not on where they
+// are or on what it had before. An inner node may be many zooms further in than its parent, which
+// lists the buildings that its inner nodes leave out. So a node is only needed where it has several
+// buildings of its own, or where two inner nodes part.
 
 part proofs/totals_tree
 
+import ./buildings { Buildings, Home, no_buildings_add_nothing, only_the_buildings_matter }
 import ./cell {
   Cell, Listing, Totals, a_home_can_join_either_part, totals_can_be_regrouped, totals_of,
 }
-import ./grid {
-  CellKey, Quarter, Zoom, ancestor, ancestors_are_parents, ancestors_compose, contains,
-  deepest_zoom, level, levels_are_zooms, outer_key, outer_keys_are_ancestors, zoom_of,
-}
+import ./grid { CellKey, Quarter, Zoom }
 import ./homes { Homes, a_home_is_added, a_home_is_taken_away }
+import ./square {
+  Square, a_quarter_is_a_square, a_square_has_its_cells_homes, everywhere, squares_nest,
+}
 
-// A cell is divided when it has more buildings than this, and joined when it's down to half as many
-// homes. The margin keeps one home that comes and goes from doing both each time.
-const most_buildings = 16
+// A node that lists more buildings than this gives those of its fullest quarter to a new one.
+const most_buildings = 32
 
-// The cells at zoom 0 have the keys from 16 to 31.
-const root_count = 16
+// That's always more than this, so one home that comes and goes can't keep making a node. A node
+// that's down to fewer isn't worth its memory.
+const fewest_buildings = most_buildings / 4
 
-// An occupied cell at the map's last zoom.
-data Building { key: CellKey, cell: Cell }
+type Branch = Box<Node>?
 
-// The homes in one cell.
-type Branch = leaf(List<Building>) | fork(Box<Fork>)
+// The cell has the totals of all of its homes. Each quarter has at most one inner node.
+type Node { square: Square, quarters: [Branch; 4], cell: Cell, buildings: Buildings }
 
-data Fork { cell: Cell, quarters: [Branch; 4] }
-
-pub type TotalsTree { roots: List<Branch>, pub readonly homes: ProofOnly<Homes> }
+// A tree with no homes has no root.
+pub type TotalsTree { root: Branch, pub readonly homes: ProofOnly<Homes> }
 
 // Each cell's totals are those of the homes inside it.
 pub spec fn TotalsTree.is_valid(self) -> Bool {
   opaque
-  @roots.size == root_count
-    and (every root in 0..root_count { @roots[root].is_for(u64(root + root_count)) })
-    and every key: CellKey {
-      if is_cell(key) { @totals(key) == @homes.totals(key) }
+  (@root is not some(root) or (root.is_valid() and root.square == everywhere))
+    and every square: Square, key: CellKey {
+      if square.is_cell(key, @homes.max_zoom) { totals_under(@root, square) == @homes.totals(key) }
     }
 }
 
 pub fn TotalsTree.new(max_zoom: ProofOnly<Zoom>) -> TotalsTree {
   claim result.is_valid() and identical(result.homes, Homes { max_zoom })
 
-  TotalsTree { roots: List.filled(root_count, :leaf([])), homes: proof_only(Homes { max_zoom }) }
+  TotalsTree { root: none, homes: proof_only(Homes { max_zoom }) }
 }
 
 // The last key is that of the home's cell at the map's last zoom.
@@ -54,11 +56,13 @@ pub fn TotalsTree.add(edit self, listing: Listing, last_key: CellKey) {
   claim @is_valid() and identical(@homes, (old @homes).plus(listing))
 
   spec before = self
-  @roots[root_of(last_key)].add(0, listing, last_key)
+  proof no_buildings_add_nothing(Buildings.new())
+  if @root is none { @root = Box.of(Node.new(everywhere, Buildings.new(), none)) }
+  if edit @root is some(root) { root.add(Home { last_key, listing }) }
   @homes = proof_only(@homes.plus(listing))
   proof {
     a_home_is_added(before.homes, listing)
-    a_home_has_one_root(last_key)
+    a_home_is_in_its_cells(@homes, before.homes, listing)
   }
 }
 
@@ -67,207 +71,234 @@ pub fn TotalsTree.remove(edit self, listing: Listing, last_key: CellKey) {
   claim @is_valid() and identical(@homes, (old @homes).minus(listing))
 
   spec before = self
-  @roots[root_of(last_key)].remove(0, listing, last_key)
+  some(root) = edit @root else panic("the home was added")
+  root.remove(Home { last_key, listing })
+  if root.buildings.size() == 0 and root.inner_count() == 0 {
+    proof no_buildings_add_nothing(root.buildings)
+    @root = none
+  }
+
   @homes = proof_only(@homes.minus(listing))
   proof {
     a_home_is_taken_away(before.homes, listing)
-    a_home_has_one_root(last_key)
+    a_home_is_in_its_cells(before.homes, @homes, listing)
   }
 
-  prove every key: CellKey {
-    if is_cell(key) { @totals(key) == @homes.totals(key) }
+  prove every square: Square, key: CellKey {
+    if square.is_cell(key, @homes.max_zoom) { totals_under(@root, square) == @homes.totals(key) }
   } by {
-    a_home_can_be_canceled(@totals(key), @homes.totals(key), listing)
+    a_part_can_be_canceled(
+      totals_under(@root, square),
+      @homes.totals(key),
+      Home { last_key, listing }.totals(square),
+    )
   }
 }
 
 // The cell's `splits_at` means nothing.
-pub fn TotalsTree.cell(self, key: CellKey) -> Cell {
-  claim if @is_valid() and is_cell(key) { result.totals() == @homes.totals(key) }
+pub inline fn TotalsTree.cell(self, square: Square) -> Cell {
+  claim every key: CellKey {
+    if @is_valid() and square.is_cell(key, @homes.max_zoom) {
+      result.totals() == @homes.totals(key)
+    }
+  }
 
-  @roots[root_of(key)].cell(0, key)
+  if @root is some(root) { root.cell_of(square) } else { Cell.empty() }
 }
 
 // A walk down a tree waits for memory at each step. This makes two at once, so that they share the
 // waits, and leaves both paths in the cache.
 pub fn prefetch_both(a: TotalsTree, b: TotalsTree, last_key: CellKey) {
-  prefetch_branches(a.roots[root_of(last_key)], b.roots[root_of(last_key)], 0, last_key)
+  if a.root is some(first) and b.root is some(second) {
+    prefetch_paths(first.value, second.value, last_key)
+  }
 }
 
-fn prefetch_branches(a: Branch, b: Branch, zoom: Zoom, last_key: CellKey) {
-  if a is :leaf(first) and b is :leaf(second) {
-    for at in 0..first.size { first.prefetch(at) }
-    for at in 0..second.size { second.prefetch(at) }
+fn prefetch_paths(a: Node, b: Node, last_key: CellKey) {
+  (first, second) = (a.inner_with(last_key), b.inner_with(last_key))
+  if first is none and second is none {
+    a.buildings.prefetch()
+    b.buildings.prefetch()
   } else {
-    quarter = quarter_of(last_key, zoom)
-    prefetch_branches(a.inner(quarter), b.inner(quarter), zoom + 1, last_key)
+    prefetch_paths(first else a, second else b, last_key)
   }
 }
 
-inline fn Branch.inner(self, quarter: Quarter) -> read Branch {
-  if self is :fork(fork) { fork.quarters[quarter] } else { self }
+inline fn Node.inner_with(self, last_key: CellKey) -> read Node? {
+  inner = try @quarters[@square.quarter_of(last_key)]
+  if inner.square.has(last_key) { inner.value } else { none }
 }
 
-inline fn root_of(key: CellKey) -> Int { Int(key_around(key, 0)) - root_count }
-
-// The cell at a zoom that has this one inside it.
-inline fn key_around(key: CellKey, zoom: Zoom) -> CellKey {
-  claim if is_cell(key) { zoom <= level(key) and result == ancestor(key, zoom) }
-
-  zooms_out: Zoom = zoom_of(key) - zoom
-  proof if is_cell(key) {
-    levels_are_zooms(key, level(key))
-    outer_keys_are_ancestors(key, zooms_out)
+fn Node.new(square: Square, take buildings: Buildings, take branch: Branch) -> Node {
+  proved require can_share(square, buildings, branch)
+  claim result.is_valid() and result.square == square
+  claim every other: Square {
+    result.totals(other) == buildings.totals(other).plus_all(totals_under(branch, other))
   }
 
-  outer_key(key, zooms_out)
+  var node = Node {
+    square,
+    quarters: [none, none, none, none],
+    cell: buildings.cell(square),
+    buildings,
+  }
+
+  if take branch is some(inner) {
+    proof a_node_is_inside_or_outside(inner.value, square)
+    node.cell.add_all(inner.cell)
+    quarter = square.quarter_of(inner.square.last_key)
+    node.quarters[quarter] = inner
+  }
+
+  node
 }
 
-// Which quarter of the cell around it at a zoom a smaller cell is in.
-inline fn quarter_of(key: CellKey, zoom: Zoom) -> Quarter {
-  claim if is_cell(key) {
-    zoom < level(key) and ancestor(key, zoom + 1) == quarter(ancestor(key, zoom), result)
-  } by {
-    ancestors_are_parents(key, zoom + 1)
-  }
+inline fn Node.inner_count(self) -> Int {
+  claim result
+    == Int(@quarters[0] is not none)
+      + Int(@quarters[1] is not none)
+      + Int(@quarters[2] is not none)
+      + Int(@quarters[3] is not none)
 
-  Int(key_around(key, zoom + 1) % 4)
+  @quarters.count(branch => branch is not none)
 }
 
-// In each of these, the branch is that of the cell around the key at the zoom that's given.
-fn Branch.cell(self, zoom: Zoom, key: CellKey) -> Cell {
-  claim if @is_around(key, zoom) { result.totals() == @totals(key) }
+// The totals of a square that's smaller than the node's, and inside it.
+simd fn Node.cell_of(self, square: Square) -> Cell {
+  spec is_sound = @is_valid() and square.height < @square.height and @square.covers(square)
+  claim if is_sound { result.totals() == @totals(square) }
 
-  proof if @is_around(key, zoom) {
-    levels_are_zooms(key, level(key))
-    one_quarter_has_a_cell(self, zoom, key)
+  quarter = @square.quarter_of(square.last_key)
+  proof if is_sound { one_quarter_has_a_square(self, quarter, square) }
+  if @quarters[quarter] is some(inner) {
+    if square.height < inner.square.height {
+      if inner.square.has(square.last_key) { return inner.cell_of(square) }
+    } else if square.has(inner.square.last_key) {
+      var cell = inner.cell
+      if square.height > inner.square.height { cell.add_all(@buildings.cell(square)) }
+      return cell
+    }
   }
 
-  match self {
-    :leaf(buildings) => sum_inside(buildings, key)
-    :fork(fork) if zoom == zoom_of(key) => fork.cell
-    :fork(fork) => fork.quarters[quarter_of(key, zoom)].cell(zoom + 1, key)
-  }
+  @buildings.cell(square)
 }
 
-fn Branch.add(edit self, zoom: Zoom, listing: Listing, last_key: CellKey) {
-  proved require @is_around(last_key, zoom)
-  claim @is_around(last_key, zoom) and has_one_more(@all(), (old self).all(), listing, last_key)
+fn Node.add(edit self, home: Home) {
+  proved require @is_valid() and @square.includes(home.last_key)
+  claim @is_valid() and @is_one_more_than(old self, home)
 
   spec before = self
-  match edit self {
-    :leaf(buildings) => {
-      add_to(edit buildings, listing, last_key)
-      if buildings.size > most_buildings { self = divided(buildings, key_around(last_key, zoom)) }
-    }
-    :fork(fork) => {
-      fork.cell.add(listing)
-      quarter = quarter_of(last_key, zoom)
-      fork.quarters[quarter].add(zoom + 1, listing, last_key)
-      proof {
-        one_quarter_changes(self, before, quarter, listing, last_key)
-        a_fork_stays_right(self, before, zoom, quarter, last_key)
-      }
-    }
+  @cell.add(home.listing)
+  quarter = @square.quarter_of(home.last_key)
+  if edit @quarters[quarter] is some(inner) and inner.square.has(home.last_key) {
+    inner.add(home)
+  } else {
+    @buildings.add(home)
   }
+
+  proof {
+    one_quarter_gains_a_home(self, before, quarter, home)
+    a_home_can_join_either_part(@cell.totals(), Totals {}, home.listing)
+    a_home_can_join_either_part(before.cell.totals(), Totals {}, home.listing)
+    a_node_stays_valid(self, before, quarter)
+  }
+
+  @tidy(quarter)
 }
 
-fn Branch.remove(edit self, zoom: Zoom, listing: Listing, last_key: CellKey) {
-  proved require @is_around(last_key, zoom)
-  claim @is_around(last_key, zoom) and has_one_more((old self).all(), @all(), listing, last_key)
+fn Node.remove(edit self, home: Home) {
+  proved require @is_valid() and @square.includes(home.last_key)
+  claim @is_valid() and (old self).is_one_more_than(self, home)
 
   spec before = self
-  match edit self {
-    :leaf(buildings) => remove_from(edit buildings, listing, last_key)
-    :fork(fork) => {
-      fork.cell.remove(listing)
-      quarter = quarter_of(last_key, zoom)
-      fork.quarters[quarter].remove(zoom + 1, listing, last_key)
-      is_small = fork.cell.count <= most_buildings / 2
-      proof {
-        one_quarter_changes(before, self, quarter, listing, last_key)
-        a_fork_stays_right(self, before, zoom, quarter, last_key)
-      }
-
-      if is_small { self = :leaf(@buildings()) }
-    }
+  @cell.remove(home.listing)
+  quarter = @square.quarter_of(home.last_key)
+  if edit @quarters[quarter] is some(inner) and inner.square.has(home.last_key) {
+    inner.remove(home)
+  } else {
+    @buildings.remove(home)
   }
+
+  proof {
+    one_quarter_gains_a_home(before, self, quarter, home)
+    a_part_can_be_canceled(@cell.totals(), @totals(@square), totals_of(home.listing))
+    a_home_can_join_either_part(@cell.totals(), Totals {}, home.listing)
+    a_home_can_join_either_part(before.cell.totals(), Totals {}, home.listing)
+    a_node_stays_valid(self, before, quarter)
+  }
+
+  @tidy(quarter)
 }
 
-fn Branch.buildings(self) -> List<Building> {
-  claim result == @all()
+// Call this after a change in a quarter. Even an add can leave an inner node with too few
+// buildings, by dividing it.
+inline fn Node.tidy(edit self, quarter: Quarter) {
+  proved require @is_valid()
+  claim @is_rearranged(old self)
 
-  match self {
-    :leaf(buildings) => buildings
-    :fork(fork) => {
-      [a, b, c, d] = fork.quarters
-      a.buildings() + b.buildings() + c.buildings() + d.buildings()
-    }
+  if @quarters[quarter] is some(inner)
+      and (inner.buildings.size() < fewest_buildings) & (inner.inner_count() < 2) {
+    @absorb(quarter)
   }
+
+  if @buildings.size() > most_buildings { @divide() }
 }
 
-// If one quarter gets all of the buildings, it's divided in turn by the next add there.
-fn divided(buildings: [Building], key: CellKey) -> Branch {
-  proved require is_cell(key) and are_inside(buildings, key)
-  claim result.is_for(key)
-  claim every cell: CellKey { result.totals(cell) == totals_inside(buildings, cell) }
+// Takes over an inner node's buildings, and its own inner node if it has one.
+fn Node.absorb(edit self, quarter: Quarter) {
+  proved require @is_valid() and @quarters[quarter] is some(inner) and inner.inner_count() < 2
+  claim @is_rearranged(old self)
 
-  var quarters: [List<Building>; 4] = [[], [], [], []]
-  for at, building in buildings {
-    // The buildings so far are each in their own quarter, and none has been lost.
-    invariant are_divided(quarters, buildings[..at], key)
-
-    spec before = quarters
-    quarter = quarter_of(building.key, zoom_of(key))
-    quarters[quarter].push(building)
-    proof {
-      levels_are_zooms(key, level(key))
-      a_building_joins_a_quarter(quarters, before, buildings[..at + 1], quarter, key)
-    }
-  }
-
-  [a, b, c, d] = quarters
-  leaves: [Branch; 4] = [:leaf(copy a), :leaf(copy b), :leaf(copy c), :leaf(copy d)]
-  :fork(Box.of(Fork { cell: sum_inside(buildings, key), quarters: leaves }))
+  spec before = self
+  var gone = @quarters[quarter].take() else panic("the quarter has a node")
+  @buildings.extend(gone.buildings)
+  heir = gone.quarters.find_where(branch => branch is not none) else 0
+  spec absorbed = gone.value
+  @quarters[quarter] = gone.quarters[heir].take()
+  proof a_node_is_absorbed(self, before, absorbed, quarter, heir)
 }
 
-inline fn sum_inside(buildings: [Building], key: CellKey) -> Cell {
-  spec are_cells = is_cell(key) and every building in buildings { is_cell(building.key) }
-  claim if are_cells { result.totals() == totals_inside(buildings, key) }
+// If the new node has too many buildings too, it's divided in turn by the next change there.
+fn Node.divide(edit self) {
+  proved require @is_valid()
+  claim @is_rearranged(old self)
 
-  var sum = Cell.empty()
-  proof if are_cells { levels_are_zooms(key, level(key)) }
-  for building in buildings {
-    if key_around(building.key, zoom_of(key)) == key { sum.add_all(building.cell) }
-  }
-
-  sum
+  spec before = self
+  (quarter, square) = @fullest_quarter()
+  buildings = @buildings.split_off(square)
+  spec given = buildings
+  inner = Node.new(square, buildings, @quarters[quarter].take())
+  @quarters[quarter] = Box.of(inner)
+  proof a_node_is_divided(self, before, quarter, given)
 }
 
-inline fn add_to(edit buildings: List<Building>, listing: Listing, last_key: CellKey) {
-  claim has_one_more(buildings, old buildings, listing, last_key)
-  claim has_no_other_keys(buildings, old buildings, last_key)
+// The quarter that has the most of the node's own buildings, and the smallest square that has them
+// and the quarter's inner node.
+fn Node.fullest_quarter(self) -> (Quarter, Square) {
+  proved require @is_valid()
+  claim @has_in_quarter(result.1, result.0) and is_inside(@quarters[result.0], result.1)
 
-  spec before = buildings
-  match buildings.find_where(building => building.key == last_key) {
-    some(at) => {
-      buildings[at].cell.add(listing)
-      proof one_building_changes(buildings, before, at, listing)
-    }
-    none => buildings.push(Building { key: last_key, cell: Cell.of(listing) })
+  keys = @buildings.keys()
+  var counts = [0; 4]
+  for key in keys { counts[@square.quarter_of(key)] += 1 }
+
+  first = keys.max_by(key => counts[@square.quarter_of(key)]) else panic("the node is full")
+  quarter = @square.quarter_of(first)
+  proof a_quarter_is_a_square(@square, first)
+  var square = Square { last_key: first, height: 0 }
+  for key in keys {
+    invariant square.last_key == first and square.height < @square.height
+
+    if @square.quarter_of(key) == quarter { square = square.widened(key) }
   }
-}
 
-inline fn remove_from(edit buildings: List<Building>, listing: Listing, last_key: CellKey) {
-  claim has_one_more(old buildings, buildings, listing, last_key)
-  claim has_no_other_keys(buildings, old buildings, last_key)
-
-  spec before = buildings
-  at = buildings.find_where(building => building.key == last_key) else panic("the home was added")
-  buildings[at].cell.remove(listing)
-  proof one_building_changes(before, buildings, at, listing)
-  if buildings[at].cell == Cell.empty() {
-    proof an_empty_building_adds_nothing(buildings, at)
-    buildings.remove(at)
+  if @quarters[quarter] is some(inner) {
+    square = square.widened(inner.square.last_key)
+    proof squares_nest(inner.square, Square {
+      ..square,
+      height: min(square.height, inner.square.height),
+    })
   }
+
+  (quarter, square)
 }

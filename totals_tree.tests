@@ -15,14 +15,13 @@ fn plain_cell(homes: [Listing], around: Position, zoom: Zoom) -> Cell {
   cell
 }
 
-// No leaf is too long to add up, and nothing is kept for homes that have gone.
-fn Branch.is_tidy(self, zoom: Zoom) -> Bool {
-  match self {
-    :leaf(buildings) =>
-      buildings.size <= most_buildings + zoom and buildings.all(building => building.cell.count > 0)
-    :fork(fork) => fork.cell.count > most_buildings / 2
-      and fork.quarters.all(quarter => quarter.is_tidy(zoom + 1))
-  }
+// No list is too long to add up, and each inner node is worth its memory.
+fn Node.is_tidy(self, depth: Int) -> Bool {
+  @buildings.size() <= most_buildings + depth * fewest_buildings and @quarters.all(branch => {
+    branch is not some(inner)
+      or (inner.is_tidy(depth + 1)
+        and (inner.buildings.size() >= fewest_buildings or inner.inner_count() > 1))
+  })
 }
 
 test "a tree has a plain list's totals as it fills and empties" (
@@ -43,8 +42,12 @@ test "a tree has a plain list's totals as it fills and empties" (
 
     zoom = rng.between(0, max_zoom)
     around = if rng.chance(0.5) { home.position } else { position_near(place, edit rng) }
-    expect tree.cell(locate(around, zoom)) == plain_cell(homes, around, zoom)
-    expect tree.roots.all(root => root.is_tidy(0))
+    expect tree.cell(Square.of(locate(around, zoom), max_zoom)) == plain_cell(homes, around, zoom)
+    expect if tree.root is some(root) {
+      root.is_tidy(0) and not homes.is_empty()
+    } else {
+      homes.is_empty()
+    }
   }
 }
 
@@ -53,5 +56,44 @@ test "a block of flats is one building, however many there are" {
   position = Position.from_degrees(51.5, -0.12)
   key = locate(position, 20)
   for number in 0..100 { tree.add(Listing { number: u64(number), position }, key) }
-  expect tree.roots[root_of(key)] is :leaf([building]) and building.cell.count == 100
+  expect tree.root is some(root) and root.buildings.keys() == [key] and root.inner_count() == 0
+  expect tree.cell(Square.of(key, 20)).count == 100
+}
+
+fn Node.count_below(self) -> Int {
+  @quarters.sum(branch => if branch is some(inner) { 1 + inner.count_below() } else { 0 })
+}
+
+// The keys are drawn at every scale around a few others, so there are clusters within clusters. A
+// tree this large divides and absorbs nodes that have inner ones.
+test "a tree has at most one node for four buildings, and its totals, whatever its shape" (
+  seed: u32,
+) {
+  var rng = random.new(seed)
+  var root = Node.new(everywhere, Buildings.new(), none)
+  var homes = List<Home>()
+  centers = List.filled_by(rng.between(1, 8), _ => (u64(1) << 44) | (rng.next() >> 20))
+  most_bits = rng.between(6, 44)
+  for step in 0..1600 {
+    if homes.is_empty() or rng.chance(if step < 700 { 0.95 } else { 0.15 }) {
+      last_key = centers[rng.below(centers.size)] ^ (rng.next() >> (64 - rng.between(4, most_bits)))
+      position = Position { latitude_e7: i32(step), longitude_e7: i32(-step) }
+      homes.push(Home { last_key, listing: Listing { number: rng.next(), position } })
+      root.add(homes[homes.size - 1])
+    } else {
+      root.remove(homes.swap_remove(rng.below(homes.size)))
+    }
+
+    if step % 10 != 0 or homes.is_empty() { continue }
+    square = Square { last_key: homes[rng.below(homes.size)].last_key, height: rng.between(0, 20) }
+    var cell = Cell.empty()
+    for home in homes {
+      if home.last_key >> (2 * square.height) == square.last_key >> (2 * square.height) {
+        cell.add(home.listing)
+      }
+    }
+
+    expect root.cell_of(square) == cell and root.is_tidy(0)
+    expect root.count_below() <= Set.of(homes.map(home => home.last_key)).size / 4
+  }
 }

@@ -1,345 +1,339 @@
-// Why a tree's totals are right. A branch stands for the list of its leaves' buildings, and a
-// list's totals don't depend on its order.
+// Why a tree's totals are right. A node's totals for any square are those of its own buildings and
+// of its inner nodes, and each change only touches its own buildings and one quarter.
 
 part of totals_tree
 
-pub spec fn is_cell(key: CellKey) -> Bool { 0 <= level(key) <= deepest_zoom }
-
-spec fn quarter(key: CellKey, at: Int) -> CellKey { u64.of(4 * key + at) else 0 }
-
-spec fn Building.totals(self, key: CellKey) -> Totals {
-  if contains(key, @key) { @cell.totals() } else { Totals {} }
+spec fn totals_under(branch: Branch, square: Square) -> Totals {
+  if branch is some(node) { node.totals(square) } else { Totals {} }
 }
 
-spec fn totals_inside(buildings: [Building], key: CellKey) -> Totals {
-  last = buildings.last() else return Totals {}
-  totals_inside(buildings[..buildings.size - 1], key).plus_all(last.totals(key))
-}
-
-spec fn are_inside(buildings: [Building], key: CellKey) -> Bool {
-  every building in buildings { is_cell(building.key) and contains(key, building.key) }
-}
-
-spec fn Branch.all(self) -> [Building] {
-  match self {
-    :leaf(buildings) => buildings
-    :fork(fork) => fork.quarters[0].all()
-      + fork.quarters[1].all()
-      + fork.quarters[2].all()
-      + fork.quarters[3].all()
-  }
-}
-
-spec fn Branch.totals(self, key: CellKey) -> Totals { totals_inside(@all(), key) }
-
-spec fn TotalsTree.totals(self, key: CellKey) -> Totals {
-  if @roots.get(ancestor(key, 0) - root_count) is some(root) { root.totals(key) } else { Totals {} }
-}
-
-// Each building is in the right branch, and each fork has the totals of those under it.
-spec fn Branch.is_for(self, key: CellKey) -> Bool {
-  are_inside(@all(), key) and match self {
-    :leaf(_) => true
-    :fork(fork) => fork.cell.totals() == @totals(key)
-      and fork.quarters[0].is_for(quarter(key, 0))
-      and fork.quarters[1].is_for(quarter(key, 1))
-      and fork.quarters[2].is_for(quarter(key, 2))
-      and fork.quarters[3].is_for(quarter(key, 3))
-  }
-}
-
-spec fn Branch.is_around(self, key: CellKey, zoom: Zoom) -> Bool {
-  is_cell(key) and zoom <= level(key) and @is_for(ancestor(key, zoom))
-}
-
-spec fn has_one_more(
-  more: [Building],
-  fewer: [Building],
-  listing: Listing,
-  last_key: CellKey,
-) -> Bool {
-  every key: CellKey {
-    totals_inside(more, key)
-      == if contains(key, last_key) {
-        totals_inside(fewer, key).plus(listing)
-      } else {
-        totals_inside(fewer, key)
-      }
-  }
-}
-
-spec fn has_no_other_keys(now: [Building], before: [Building], last_key: CellKey) -> Bool {
-  every key: CellKey {
-    if are_inside(before, key) and is_cell(last_key) and contains(key, last_key) {
-      are_inside(now, key)
-    }
-  }
-}
-
-spec fn are_divided(quarters: [List<Building>; 4], buildings: [Building], key: CellKey) -> Bool {
-  (every at in 0..4 {
-    are_inside(quarters[at], quarter(key, at)) and are_inside(quarters[at], key)
-  })
-    and every cell: CellKey {
-      totals_inside(quarters[0] + quarters[1] + quarters[2] + quarters[3], cell)
-        == totals_inside(buildings, cell)
-    }
-}
-
-spec fn sum_of(parts: [Totals; 4]) -> Totals {
-  parts[0].plus_all(parts[1]).plus_all(parts[2]).plus_all(parts[3])
-}
-
-proof fn one_of_four_grows(more: [Totals; 4], fewer: [Totals; 4], at: Quarter, extra: Totals) {
-  require more[at] == fewer[at].plus_all(extra)
-  require every other in 0..4 { other == at or more[other] == fewer[other] }
-  claim sum_of(more) == sum_of(fewer).plus_all(extra)
-
-  (a, b, c, d) = (fewer[0], fewer[1], fewer[2], fewer[3])
-  totals_can_be_regrouped(a, b, extra)
-  totals_can_be_regrouped(a.plus_all(b), c, extra)
-  totals_can_be_regrouped(a.plus_all(b).plus_all(c), d, extra)
-}
-
-proof fn two_lists_add_up(a: [Building], b: [Building], key: CellKey) {
-  claim totals_inside(a + b, key) == totals_inside(a, key).plus_all(totals_inside(b, key))
-  decreases b.size
-
-  if b.last() is some(last) {
-    rest = b[..b.size - 1]
-    two_lists_add_up(a, rest, key)
-    totals_can_be_regrouped(totals_inside(a, key), totals_inside(rest, key), last.totals(key))
-  }
-}
-
-proof fn four_lists_add_up(
-  a: [Building],
-  b: [Building],
-  c: [Building],
-  d: [Building],
-  key: CellKey,
-) {
-  claim totals_inside(a + b + c + d, key)
-    == totals_inside(a, key)
-      .plus_all(totals_inside(b, key))
-      .plus_all(totals_inside(c, key))
-      .plus_all(totals_inside(d, key))
-
-  two_lists_add_up(a + b, c, key)
-}
-
-proof fn any_building_can_be_last(buildings: [Building], at: Int, key: CellKey) {
-  require 0 <= at < buildings.size
-  claim totals_inside(buildings, key)
-    == totals_inside(buildings.without(at), key).plus_all(buildings[at].totals(key))
-
-  (before, after) = (buildings[..at], buildings[at + 1..])
-  two_lists_add_up(buildings[..at + 1], after, key)
-  two_lists_add_up(before, after, key)
-  totals_can_be_regrouped(
-    totals_inside(before, key),
-    buildings[at].totals(key),
-    totals_inside(after, key),
+spec fn Node.totals(self, square: Square) -> Totals {
+  @buildings.totals(square).plus_all(
+    totals_under(@quarters[0], square)
+      .plus_all(totals_under(@quarters[1], square))
+      .plus_all(totals_under(@quarters[2], square).plus_all(totals_under(@quarters[3], square)))
   )
 }
 
-proof fn one_building_changes(more: [Building], fewer: [Building], at: Int, listing: Listing) {
-  require 0 <= at < more.size, more.size == fewer.size, more.without(at) == fewer.without(at)
-  require more[at].key == fewer[at].key,
-    more[at].cell.totals() == fewer[at].cell.totals().plus(listing)
-  claim has_one_more(more, fewer, listing, more[at].key)
+// What its own buildings and one quarter have in a square.
+spec fn Node.share(self, quarter: Quarter, square: Square) -> Totals {
+  @buildings.totals(square).plus_all(totals_under(@quarters[quarter], square))
+}
 
-  prove every key: CellKey {
-    totals_inside(more, key)
-      == if contains(key, more[at].key) {
-        totals_inside(fewer, key).plus(listing)
-      } else {
-        totals_inside(fewer, key)
-      }
+// What the other three quarters have.
+spec fn Node.rest(self, quarter: Quarter, square: Square) -> Totals {
+  (neighbor, far) = (quarter + 1 - 2 * (quarter % 2), if quarter < 2 { 2 } else { 0 })
+  totals_under(@quarters[neighbor], square).plus_all(
+    totals_under(@quarters[far], square).plus_all(totals_under(@quarters[far + 1], square))
+  )
+}
+
+// Each building is in the innermost node that has it, and each node has the totals of its homes.
+spec fn Node.is_valid(self) -> Bool {
+  @cell.totals() == @totals(@square) and are_inside(@buildings, @square) and every quarter in 0..4 {
+    if @quarters[quarter] is some(inner) {
+      inner.is_valid()
+        and @has_in_quarter(inner.square, quarter)
+        and are_outside(@buildings, inner.square)
+    }
+  }
+}
+
+spec fn are_inside(buildings: Buildings, square: Square) -> Bool {
+  every key: CellKey {
+    if buildings.has(key) { square.includes(key) }
+  }
+}
+
+spec fn are_outside(buildings: Buildings, square: Square) -> Bool {
+  every key: CellKey {
+    if buildings.has(key) { not square.includes(key) }
+  }
+}
+
+spec fn Node.has_in_quarter(self, square: Square, quarter: Int) -> Bool {
+  square.height < @square.height
+    and @square.covers(square)
+    and @square.quarter_with(square.last_key) == quarter
+}
+
+spec fn is_inside(branch: Branch, square: Square) -> Bool {
+  branch is not some(node) or (node.square.height < square.height and square.covers(node.square))
+}
+
+// Whether these can be all that a node has.
+spec fn can_share(square: Square, buildings: Buildings, branch: Branch) -> Bool {
+  are_inside(buildings, square)
+    and is_inside(branch, square)
+    and (branch is not some(node) or (node.is_valid() and are_outside(buildings, node.square)))
+}
+
+spec fn Node.is_one_more_than(self, fewer: Node, home: Home) -> Bool {
+  @square == fewer.square and every square: Square {
+    @totals(square) == fewer.totals(square).plus_all(home.totals(square))
+  }
+}
+
+spec fn Node.is_rearranged(self, before: Node) -> Bool {
+  @is_valid()
+    and @square == before.square
+    and every square: Square { @totals(square) == before.totals(square) }
+}
+
+spec fn Node.differs_only_in(self, other: Node, quarter: Quarter) -> Bool {
+  @square == other.square and every at in 0..4 {
+    at == quarter or identical(@quarters[at], other.quarters[at])
+  }
+}
+
+proof fn a_part_can_be_canceled(a: Totals, b: Totals, extra: Totals) {
+  claim if a.plus_all(extra) == b.plus_all(extra) { a == b } by {
+    unfold a.plus_all(extra)
+    unfold b.plus_all(extra)
+  }
+}
+
+proof fn two_parts_can_swap(a: Totals, b: Totals) {
+  claim a.plus_all(b) == b.plus_all(a)
+
+  totals_can_be_regrouped(Totals {}, a, b)
+}
+
+proof fn a_share_and_the_rest_add_up(node: Node, quarter: Quarter, square: Square) {
+  claim node.totals(square) == node.share(quarter, square).plus_all(node.rest(quarter, square))
+
+  (a, b) = (totals_under(node.quarters[0], square), totals_under(node.quarters[1], square))
+  (c, d) = (totals_under(node.quarters[2], square), totals_under(node.quarters[3], square))
+  two_parts_can_swap(a, b)
+  two_parts_can_swap(c, d)
+  two_parts_can_swap(a.plus_all(b), c.plus_all(d))
+  totals_can_be_regrouped(a, b, c.plus_all(d))
+  totals_can_be_regrouped(b, a, c.plus_all(d))
+  totals_can_be_regrouped(c, d, a.plus_all(b))
+  totals_can_be_regrouped(d, c, a.plus_all(b))
+  totals_can_be_regrouped(
+    node.buildings.totals(square),
+    totals_under(node.quarters[quarter], square),
+    node.rest(quarter, square),
+  )
+}
+
+proof fn a_node_is_inside_or_outside(node: Node, square: Square) {
+  require node.is_valid()
+  claim if square.covers(node.square) { node.totals(square) == node.cell.totals() }
+  claim if not square.covers(node.square) and not node.square.covers(square) {
+    node.totals(square) == Totals {}
+  }
+
+  decreases node.square.height
+
+  squares_are_nested_or_apart(square, node.square)
+  only_the_buildings_matter(node.buildings, square, node.square)
+  prove every quarter in 0..4 {
+    (not square.covers(node.square)
+        or totals_under(node.quarters[quarter], square)
+          == totals_under(node.quarters[quarter], node.square))
+      and (square.covers(node.square)
+        or node.square.covers(square)
+        or totals_under(node.quarters[quarter], square) == Totals {})
   } by {
-    any_building_can_be_last(more, at, key)
-    any_building_can_be_last(fewer, at, key)
-    a_home_can_join_either_part(
-      totals_inside(fewer.without(at), key),
-      fewer[at].totals(key),
-      listing,
+    if node.quarters[quarter] is some(inner) {
+      squares_nest(node.square, inner.square)
+      a_node_is_inside_or_outside(inner.value, square)
+      a_node_is_inside_or_outside(inner.value, node.square)
+    }
+  }
+}
+
+proof fn squares_are_nested_or_apart(a: Square, b: Square) {
+  claim every key: CellKey {
+    (not a.covers(b) or not b.includes(key) or a.includes(key))
+      and (a.covers(b) or b.covers(a) or not (a.includes(key) and b.includes(key)))
+  }
+
+  if a.height >= b.height { squares_nest(a, b) } else { squares_nest(b, a) }
+}
+
+// Only one quarter can have homes in a square. If its inner node has the whole square, so that none
+// of the node's own buildings are there, it has all of them.
+proof fn one_quarter_has_a_square(node: Node, quarter: Quarter, square: Square) {
+  require node.is_valid(), node.has_in_quarter(square, quarter)
+  claim node.totals(square) == match node.quarters[quarter] {
+    some(inner) if square.height < inner.square.height and inner.square.covers(square) =>
+      inner.totals(square)
+    some(inner) if square.covers(inner.square) => if square.height == inner.square.height {
+      inner.cell.totals()
+    } else {
+      inner.cell.totals().plus_all(node.buildings.totals(square))
+    }
+    else => node.buildings.totals(square)
+  }
+
+  a_quarter_is_a_square(node.square, square.last_key)
+  whole_quarter = Square { ..square, height: node.square.height - 1 }
+  squares_nest(whole_quarter, square)
+  prove every other in 0..4 {
+    other == quarter or totals_under(node.quarters[other], square) == Totals {}
+  } by {
+    if node.quarters[other] is some(inner) {
+      squares_nest(whole_quarter, inner.square)
+      a_node_is_inside_or_outside(inner.value, square)
+    }
+  }
+
+  if node.quarters[quarter] is some(inner) {
+    a_node_is_inside_or_outside(inner.value, square)
+    squares_are_nested_or_apart(inner.square, square)
+    if square.height <= inner.square.height { squares_nest(inner.square, square) }
+    if square.height >= inner.square.height { squares_nest(square, inner.square) }
+    only_the_buildings_matter(node.buildings, square, square)
+    two_parts_can_swap(inner.cell.totals(), node.buildings.totals(square))
+  }
+}
+
+proof fn one_quarter_gains_a_home(more: Node, fewer: Node, quarter: Quarter, home: Home) {
+  require more.differs_only_in(fewer, quarter)
+  require (identical(more.quarters[quarter], fewer.quarters[quarter]) and every square: Square {
+    more.buildings.totals(square) == fewer.buildings.totals(square).plus_all(home.totals(square))
+  })
+    or (identical(more.buildings, fewer.buildings) and every square: Square {
+      totals_under(more.quarters[quarter], square)
+        == totals_under(fewer.quarters[quarter], square).plus_all(home.totals(square))
+    })
+
+  claim more.is_one_more_than(fewer, home)
+
+  prove every square: Square {
+    more.totals(square) == fewer.totals(square).plus_all(home.totals(square))
+  } by {
+    a_share_and_the_rest_add_up(more, quarter, square)
+    a_share_and_the_rest_add_up(fewer, quarter, square)
+    totals_can_be_regrouped(
+      fewer.buildings.totals(square),
+      totals_under(fewer.quarters[quarter], square),
+      home.totals(square),
+    )
+    totals_can_be_regrouped(
+      fewer.share(quarter, square),
+      fewer.rest(quarter, square),
+      home.totals(square),
     )
   }
 }
 
-proof fn an_empty_building_adds_nothing(buildings: [Building], at: Int) {
-  require 0 <= at < buildings.size, buildings[at].cell.totals() == Totals {}
-  claim every key: CellKey {
-    totals_inside(buildings.without(at), key) == totals_inside(buildings, key)
+// After a change to one quarter, the node only needs the right buildings and the right node there.
+proof fn a_node_stays_valid(node: Node, before: Node, quarter: Quarter) {
+  require before.is_valid(),
+    node.differs_only_in(before, quarter),
+    node.cell.totals() == node.totals(node.square)
+  require every key: CellKey {
+    if node.buildings.has(key) {
+      before.buildings.has(key)
+        or (node.square.includes(key) and node.square.quarter_with(key) == quarter)
+    }
+  }
+
+  require if node.quarters[quarter] is some(inner) {
+    inner.is_valid()
+      and node.has_in_quarter(inner.square, quarter)
+      and are_outside(node.buildings, inner.square)
+  }
+
+  claim node.is_valid()
+
+  prove every other in 0..4 {
+    if node.quarters[other] is some(inner) { are_outside(node.buildings, inner.square) }
+  } by {
+    if node.quarters[other] is some(inner) {
+      a_square_keeps_to_its_quarter(node, inner.square, other)
+    }
   }
 }
 
-proof fn a_building_joins_a_quarter(
-  now: [List<Building>; 4],
-  before: [List<Building>; 4],
-  buildings: [Building],
-  at: Quarter,
-  key: CellKey,
-) {
-  require buildings.size > 0, are_divided(before, buildings[..buildings.size - 1], key)
+proof fn a_square_keeps_to_its_quarter(node: Node, square: Square, quarter: Int) {
+  require node.has_in_quarter(square, quarter)
+  claim every key: CellKey {
+    if square.includes(key) {
+      node.square.includes(key) and node.square.quarter_with(key) == quarter
+    }
+  }
 
-  spec last = buildings[buildings.size - 1]
+  a_quarter_is_a_square(node.square, square.last_key)
+  squares_nest(Square { ..square, height: node.square.height - 1 }, square)
+}
 
-  require is_cell(last.key), contains(key, last.key), contains(quarter(key, at), last.key)
-  require now[at] == before[at] + [last],
-    every other in 0..4 { other == at or now[other] == before[other] }
+proof fn a_node_is_absorbed(node: Node, before: Node, gone: Node, quarter: Quarter, heir: Quarter) {
+  require before.is_valid(), node.differs_only_in(before, quarter), node.cell == before.cell
+  require before.quarters[quarter] is some(inner) and identical(inner.value, gone)
+  require identical(node.quarters[quarter], gone.quarters[heir])
+  require every other in 0..4 { other == heir or gone.quarters[other] is none }
+  require node.buildings.is_made_of(before.buildings, gone.buildings)
+  require every key: CellKey {
+    if node.buildings.has(key) { before.buildings.has(key) or gone.buildings.has(key) }
+  }
 
-  claim are_divided(now, buildings, key)
+  claim node.is_rearranged(before)
 
-  prove every cell: CellKey {
-    totals_inside(now[0] + now[1] + now[2] + now[3], cell) == totals_inside(buildings, cell)
-  } by {
-    four_lists_add_up(now[0], now[1], now[2], now[3], cell)
-    four_lists_add_up(before[0], before[1], before[2], before[3], cell)
-    one_of_four_grows(
-      totals_of_each(now, cell),
-      totals_of_each(before, cell),
-      at,
-      last.totals(cell),
+  prove every square: Square { node.totals(square) == before.totals(square) } by {
+    a_share_and_the_rest_add_up(node, quarter, square)
+    a_share_and_the_rest_add_up(before, quarter, square)
+    prove gone.totals(square) == gone.share(heir, square)
+    totals_can_be_regrouped(
+      before.buildings.totals(square),
+      gone.buildings.totals(square),
+      totals_under(gone.quarters[heir], square),
     )
   }
+
+  prove gone.is_valid()
+
+  a_square_keeps_to_its_quarter(before, gone.square, quarter)
+  if gone.quarters[heir] is some(inner) { a_square_keeps_to_its_quarter(gone, inner.square, heir) }
+  a_node_stays_valid(node, before, quarter)
 }
 
-spec fn totals_of_each(lists: [List<Building>; 4], key: CellKey) -> [Totals; 4] {
-  [
-    totals_inside(lists[0], key),
-    totals_inside(lists[1], key),
-    totals_inside(lists[2], key),
-    totals_inside(lists[3], key),
-  ]
-}
-
-spec fn Fork.parts(self, key: CellKey) -> [Totals; 4] {
-  [
-    @quarters[0].totals(key),
-    @quarters[1].totals(key),
-    @quarters[2].totals(key),
-    @quarters[3].totals(key),
-  ]
-}
-
-proof fn a_fork_stays_right(
-  now: Branch,
-  before: Branch,
-  zoom: Zoom,
-  at: Quarter,
-  last_key: CellKey,
-) {
-  spec key = ancestor(last_key, zoom)
-
-  require before.is_around(last_key, zoom),
-    zoom < level(last_key),
-    ancestor(last_key, zoom + 1) == quarter(key, at)
-  require now is :fork(a)
-    and before is :fork(b)
-    and a.cell.totals() == now.totals(key)
-    and a.quarters[at].is_for(quarter(key, at))
-    and every other in 0..4 {
-      other == at or identical(a.quarters[other], b.quarters[other])
-    }
-
-  claim now.is_for(key)
-
-  if now is :fork(a) and before is :fork(b) {
-    prove every building in a.quarters[at].all() {
-      is_cell(building.key) and contains(key, building.key)
-    } by {
-      ancestors_compose(building.key, zoom + 1, zoom)
-    }
-
-    prove every other in 0..4 { are_inside(b.quarters[other].all(), key) }
-  }
-}
-
-// A fork's totals change just as its quarter's do.
-proof fn one_quarter_changes(
-  more: Branch,
-  fewer: Branch,
-  at: Quarter,
-  listing: Listing,
-  last_key: CellKey,
-) {
-  require more is :fork(a)
-    and fewer is :fork(b)
-    and has_one_more(a.quarters[at].all(), b.quarters[at].all(), listing, last_key)
-    and every other in 0..4 {
-      other == at or identical(a.quarters[other], b.quarters[other])
-    }
-
-  claim has_one_more(more.all(), fewer.all(), listing, last_key)
-
-  if more is :fork(a) and fewer is :fork(b) {
-    prove every key: CellKey {
-      more.totals(key)
-        == if contains(key, last_key) { fewer.totals(key).plus(listing) } else { fewer.totals(key) }
-    } by {
-      a_fork_adds_up(a.value, key)
-      a_fork_adds_up(b.value, key)
-      if contains(key, last_key) {
-        one_of_four_grows(a.parts(key), b.parts(key), at, totals_of(listing))
-        a_home_can_join_either_part(b.quarters[at].totals(key), Totals {}, listing)
-        a_home_can_join_either_part(fewer.totals(key), Totals {}, listing)
-      }
-    }
-  }
-}
-
-proof fn a_fork_adds_up(fork: Fork, key: CellKey) {
-  spec (a, b, c, d) = (fork.quarters[0], fork.quarters[1], fork.quarters[2], fork.quarters[3])
-  claim totals_inside(a.all() + b.all() + c.all() + d.all(), key)
-    == a.totals(key).plus_all(b.totals(key)).plus_all(c.totals(key)).plus_all(d.totals(key))
-
-  four_lists_add_up(a.all(), b.all(), c.all(), d.all(), key)
-}
-
-proof fn buildings_elsewhere_add_nothing(buildings: [Building], outer: CellKey, key: CellKey) {
-  require are_inside(buildings, outer), level(outer) <= level(key)
-  claim contains(outer, key) or totals_inside(buildings, key) == Totals {}
-  decreases buildings.size
-
-  if buildings.last() is some(last) {
-    buildings_elsewhere_add_nothing(buildings[..buildings.size - 1], outer, key)
-    ancestors_compose(last.key, level(key), level(outer))
-  }
-}
-
-proof fn one_quarter_has_a_cell(branch: Branch, zoom: Zoom, key: CellKey) {
-  require branch.is_around(key, zoom)
-  claim if branch is :fork(fork) and zoom < level(key) {
-    every at in 0..4 {
-      if quarter(ancestor(key, zoom), at) == ancestor(key, zoom + 1) {
-        fork.quarters[at].totals(key) == branch.totals(key)
-      }
-    }
+proof fn a_node_is_divided(node: Node, before: Node, quarter: Quarter, given: Buildings) {
+  require before.is_valid(), node.differs_only_in(before, quarter), node.cell == before.cell
+  require before.buildings.is_made_of(node.buildings, given)
+  require every key: CellKey {
+    if node.buildings.has(key) { before.buildings.has(key) }
   }
 
-  if branch is :fork(fork) and zoom < level(key) {
-    a_fork_adds_up(fork.value, key)
-    prove every at in 0..4 {
-      quarter(ancestor(key, zoom), at) == ancestor(key, zoom + 1)
-        or fork.quarters[at].totals(key) == Totals {}
-    } by {
-      buildings_elsewhere_add_nothing(
-        fork.quarters[at].all(),
-        quarter(ancestor(key, zoom), at),
-        key,
-      )
+  require node.quarters[quarter] is some(inner)
+    and inner.is_valid()
+    and node.has_in_quarter(inner.square, quarter)
+    and are_outside(node.buildings, inner.square)
+    and every square: Square {
+      inner.totals(square)
+        == given.totals(square).plus_all(totals_under(before.quarters[quarter], square))
     }
+
+  claim node.is_rearranged(before)
+
+  prove every square: Square { node.totals(square) == before.totals(square) } by {
+    a_share_and_the_rest_add_up(node, quarter, square)
+    a_share_and_the_rest_add_up(before, quarter, square)
+    totals_can_be_regrouped(
+      node.buildings.totals(square),
+      given.totals(square),
+      totals_under(before.quarters[quarter], square),
+    )
   }
+
+  a_node_stays_valid(node, before, quarter)
 }
 
-// A home is only in the cells under its own root.
-proof fn a_home_has_one_root(last_key: CellKey) {
-  claim every key: CellKey {
-    if contains(key, last_key) { ancestor(key, 0) == ancestor(last_key, 0) }
-  }
-}
+// A home adds to the squares of just the cells that it's in.
+proof fn a_home_is_in_its_cells(more: Homes, fewer: Homes, listing: Listing) {
+  require more.is_one_more_than(fewer, listing)
 
-proof fn a_home_can_be_canceled(a: Totals, b: Totals, listing: Listing) {
-  claim if a.plus(listing) == b.plus(listing) { a == b }
+  spec home = Home { last_key: more.key_of(listing), listing }
+  claim every square: Square, key: CellKey {
+    if square.is_cell(key, more.max_zoom) {
+      more.totals(key) == fewer.totals(key).plus_all(home.totals(square))
+    }
+  } by {
+    a_square_has_its_cells_homes(square, key, home.last_key, more.max_zoom)
+    a_home_can_join_either_part(fewer.totals(key), Totals {}, listing)
+  }
 }
