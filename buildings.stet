@@ -32,6 +32,8 @@ Block is Building {
   fn as_cell(self) -> Cell { @cell }
 }
 
+// Each list is in order of key, so a square's buildings are together, and a scan's branches are
+// easy to predict. No answer depends on that.
 pub type Buildings { homes: List<Home>, blocks: List<Block> }
 
 pub spec fn Buildings.has(self, key: CellKey) -> Bool {
@@ -193,10 +195,15 @@ inline fn sum_inside<T: Building + Plain + Equal>(list: [T], square: Square) -> 
 }
 
 inline fn put_in<T: Building + Plain + Equal>(edit list: List<T>, building: T) {
-  claim list == old list + [building] and has_one_more(list, old list, building)
+  claim has_one_more(list, old list, building)
+  claim every other in list { other == building or (old list).has(other) }
 
+  spec before = list
+  at = list.find_where(other => other.key() > building.key()) else list.size
   list.reserve_exact(1)
-  list.push(building)
+  list.insert(at, building)
+  prove list.without(at) == before
+  proof any_building_can_be_last(list, at)
 }
 
 inline fn take_out<T: Building + Plain + Equal>(edit list: List<T>, at: Int) -> T {
@@ -227,10 +234,12 @@ fn split_off<T: Building + Plain + Equal>(edit list: List<T>, square: Square) ->
 }
 
 fn extend<T: Building + Plain + Equal>(edit list: List<T>, more: [T]) {
-  claim list == old list + more and add_up_to(old list, more, list)
+  claim add_up_to(old list, more, list)
+  claim every building in list { (old list).has(building) or more.has(building) }
 
   spec before = list
   list.reserve_exact(more.size)
   list.extend(more)
+  list.sort_by(building => building.key())
   proof the_parts_add_up(before, more, list)
 }

@@ -3,9 +3,9 @@
 
 part proofs/catalog
 
-import ./cell { Cell, Listing, ListingNumber, Totals, totals_of }
+import ./cell { Cell, Listing, ListingNumber, Totals, never_splits, totals_of }
 import ./details { Details, Kind, Price, kind_count }
-import ./filter { Filter, Kinds, has_kind, no_filter }
+import ./filter { Filter, Kinds, has_kind, next_kind, no_filter }
 import ./grid { CellKey, Zoom, level }
 import ./hash { Hash }
 import ./hash_table { HashTable }
@@ -92,19 +92,52 @@ pub fn Catalog.cell(self, key: CellKey, kinds: Kinds) -> Cell {
   claim if is_sound { result.totals() == @of_kinds(kinds).totals(key) }
 
   square = Square.of(key, @max_zoom)
-  var sum = Cell.empty()
-  for kind, tree in @trees {
-    invariant if is_sound { sum.totals() == @of_kinds_before(kinds, kind).totals(key) }
+  var sum = Cell.empty(), kind = next_kind(kinds, 0)
+  spec var done = 0
+  while kind < @trees.size {
+    invariant 0 <= done <= kind
+      and skips_no_kind(kinds, done, kind)
+      and (kind == 64 or has_kind(kinds, kind))
+    invariant if is_sound { sum.totals() == @of_kinds_before(kinds, done).totals(key) }
 
-    proof if is_sound { one_more_kind(self, kinds, kind, key) }
-    if has_kind(kinds, kind) { sum.add_all(tree.cell(square)) }
+    proof if is_sound { one_more_kind(self, kinds, done, kind, key) }
+    sum.add_all(@trees[kind].cell(square))
+    spec done = kind + 1
+    kind = next_kind(kinds, kind + 1)
   }
 
   proof if is_sound {
-    the_order_of_homes_is_ignored(@of_kinds(kinds), @of_kinds_before(kinds, @trees.size))
+    the_order_of_homes_is_ignored(@of_kinds(kinds), @of_kinds_before(kinds, done))
   }
 
   sum
+}
+
+// Takes the homes of some kinds that are in the cell around a last key, just before the earliest
+// zoom, and finds the first zoom at which one of them isn't. The kinds mustn't include 0.
+//
+// That's as soon as any one kind's do, so a crowded cell seldom needs more than its first kind.
+pub fn Catalog.split_zoom(self, kinds: Kinds, last_key: CellKey, earliest: Zoom) -> u8 {
+  var first_zoom = @max_zoom + 1, kind = next_kind(kinds, 0)
+  while kind < @trees.size and first_zoom > earliest {
+    count = @count_around(kind, last_key, earliest - 1)
+    if count > 0 {
+      for zoom in earliest..first_zoom {
+        if @count_around(kind, last_key, zoom) < count {
+          first_zoom = zoom
+          break
+        }
+      }
+    }
+
+    kind = next_kind(kinds, kind + 1)
+  }
+
+  if first_zoom > @max_zoom { never_splits } else { u8(first_zoom) }
+}
+
+inline fn Catalog.count_around(self, kind: Kind, last_key: CellKey, zoom: Zoom) -> u32 {
+  @trees[kind].cell(Square { last_key, height: @max_zoom - zoom }).count
 }
 
 pub inline fn Catalog.prefetch(self, number: ListingNumber) {

@@ -90,6 +90,17 @@ inline fn with_kind(kinds: Kinds, added: Kind) -> Kinds {
 
 pub inline fn has_kind(kinds: Kinds, kind: Kind) -> Bool { (kinds >> kind) & 1 == 1 }
 
+// The first of the kinds from this one on, or 64 if there's none.
+pub inline fn next_kind(kinds: Kinds, from: Int) -> Int {
+  require 0 <= from <= 64
+  claim from <= result <= 64 and (result == 64 or has_kind(kinds, result)) by bits
+  claim every kind in 0..64 {
+    if from <= kind < result { not has_kind(kinds, kind) }
+  } by bits
+
+  if from == 64 { 64 } else { ((kinds >> from) << from).trailing_zeros() }
+}
+
 internal fn Filter.limits_price(self) -> Bool { @prices != no_limit }
 
 pub inline fn Filter.matches(self, details: Details) -> Bool {

@@ -78,8 +78,14 @@ fn OfKinds.totals(self, key: CellKey) -> Cell {
 fn OfKinds.split_zoom(self, cell: Cell, earliest: Zoom) -> u8 {
   max_zoom = @catalog.max_zoom
   last_key = last_key_of(cell.center(), max_zoom)
+  if not has_kind(@kinds, 0) { return @catalog.split_zoom(@kinds, last_key, earliest) }
+
   for zoom in earliest..=max_zoom {
-    if @totals(outer_key(last_key, max_zoom - zoom)).count < cell.count { return u8(zoom) }
+    key = outer_key(last_key, max_zoom - zoom)
+    count = @all.totals(key).count
+    if count < cell.count or count - @catalog.cell(key, ~@kinds).count < cell.count {
+      return u8(zoom)
+    }
   }
 
   never_splits

@@ -35,23 +35,21 @@ spec fn Catalog.is_among(self, listing: Listing, kinds: Kinds, end: Int) -> Bool
   @kind_of(listing.number) < end and has_kind(kinds, @kind_of(listing.number))
 }
 
-proof fn one_more_kind(catalog: Catalog, kinds: Kinds, kind: Kind, key: CellKey) {
+spec fn skips_no_kind(kinds: Kinds, from: Int, to: Int) -> Bool {
+  every kind in 0..kind_count {
+    if from <= kind < to { not has_kind(kinds, kind) }
+  }
+}
+
+proof fn one_more_kind(catalog: Catalog, kinds: Kinds, done: Int, kind: Kind, key: CellKey) {
   require catalog.is_valid(), not has_kind(kinds, 0), kind < catalog.trees.size
+  require done <= kind, skips_no_kind(kinds, done, kind), has_kind(kinds, kind)
 
   spec (fewer, more) =
-    (catalog.of_kinds_before(kinds, kind), catalog.of_kinds_before(kinds, kind + 1))
-  claim more.totals(key)
-    == if has_kind(kinds, kind) {
-      fewer.totals(key).plus_all(catalog.trees[kind].homes.totals(key))
-    } else {
-      fewer.totals(key)
-    }
+    (catalog.of_kinds_before(kinds, done), catalog.of_kinds_before(kinds, kind + 1))
+  claim more.totals(key) == fewer.totals(key).plus_all(catalog.trees[kind].homes.totals(key))
 
-  if has_kind(kinds, kind) {
-    two_parts_add_up(more, fewer, catalog.trees[kind].homes, key)
-  } else {
-    the_order_of_homes_is_ignored(more, fewer)
-  }
+  two_parts_add_up(more, fewer, catalog.trees[kind].homes, key)
 }
 
 pub proof fn the_other_kinds_are_the_rest(catalog: Catalog, kinds: Kinds, key: CellKey) {
