@@ -30,6 +30,9 @@ None.
 15. Among a bubble's cheapest homes, no home that's passed over is cheaper than one that's shown. A
     home with no price counts as dearer than any that has one.
 16. Each of a bubble's cheapest homes is one that a click on it would list now, and is shown once.
+17. Narrowing a bubble's filter never makes a tap on it much slower. Under any filter, and however
+    old the bubble is, `listings_in` and `cheapest_in` take at most twice as long as they do on that
+    cell under a filter that every home matches.
 
 ## Other rules
 - A marker counts its whole cell, so near a viewport's edge it may include homes that are out of

@@ -1,7 +1,8 @@
 // Checks that a tap on a filtered bubble costs about the same however few homes it shows. Times are
 // only compared with each other. Each home's price is 100,000 more than its number.
 
-import clusters { Bubble, ClusterMap, Filter, Position, Viewport }
+import clusters { Bubble, ClusterMap, Filter, Position, Viewport, Zoom }
+import random { Rng }
 
 const most_times_slower = 2
 const tries = 7
@@ -71,9 +72,84 @@ fn check_million() {
     }
   }
 
+  unfiltered = only_bubble(map, Filter.new())
   for (what, narrow) in [("a kind", of_a_kind), ("a price", few), ("an older bubble", kept)] {
-    for tap in Tap.all { check_tap(what, map, tap, narrow, whole) }
+    for tap in Tap.all {
+      for yardstick in [whole, unfiltered] { check_tap(what, map, tap, narrow, yardstick) }
+    }
   }
 }
 
-fn main() { check_million() }
+// The towns are of all widths, and each has its own number of flats to a building.
+fn add_towns_until(edit map: ClusterMap, size: Int, seed: Int) {
+  var rng = random.new(seed)
+  towns =
+    List.filled_by(4, _ => (60.0 * rng.float(), F64(1 << rng.below(10)) / 32.0, rng.between(1, 4)))
+  while map.size() < size {
+    (corner, width, flat_count) = towns[min(rng.below(towns.size), rng.below(towns.size))]
+    position = Position.from_degrees(corner + width * rng.float(), corner + width * rng.float())
+    for _ in 0..flat_count { add(edit map, position) }
+  }
+}
+
+// It matches anything from most homes to hardly any.
+fn any_filter(home_count: Int, edit rng: Rng) -> Filter {
+  kinds = List.filled_by(1 << rng.below(8), _ => rng.below(64))
+  highest_price = u64(100_000 + (home_count >> rng.below(12)))
+  match rng.below(3) {
+    0 => Filter.new(kinds: kinds)
+    1 => Filter.new(highest_price: highest_price)
+    else => Filter.new(kinds: kinds, highest_price: highest_price)
+  }
+}
+
+// The bubble of the cell that has a position.
+fn bubble_at(map: ClusterMap, position: Position, zoom: Zoom, filter: Filter) -> Bubble? {
+  (latitude, longitude) = (position.latitude(), position.longitude())
+  spot = Viewport.from_degrees(longitude, latitude, longitude, latitude)
+  if map.markers(spot, zoom, filter) is [:bubble(bubble)] { bubble } else { none }
+}
+
+fn keep_bubbles(map: ClusterMap, edit kept: List<(Bubble, Zoom)>, edit rng: Rng) {
+  for _ in 0..20 {
+    position = map.position_of(u64(rng.below(map.size()))) else continue
+    zoom = rng.below(8)
+    if bubble_at(map, position, zoom, any_filter(map.size(), edit rng)) is some(bubble) {
+      kept.push((bubble, zoom))
+    }
+  }
+}
+
+// Bubbles are kept from when the map was small and from when it was full. Most of the homes in its
+// largest town then go, so a cell may now have far more homes than its bubble or far fewer.
+fn check_any_taps(seed: Int) {
+  var map = ClusterMap.new(20, secret: u64(seed))
+  var rng = random.new(seed)
+  var kept = List<(Bubble, Zoom)>()
+  for size in [1000, 200_000] {
+    add_towns_until(edit map, size, seed)
+    keep_bubbles(map, edit kept, edit rng)
+  }
+
+  some(:bubble(town)) = map.markers(Viewport.world(), 2).max_by(marker => marker.count()) else {
+    panic("the map has a town")
+  }
+
+  for home in map.listings_in(town)[2000..] { _ = map.withdraw(home.number) }
+  if kept.size < 10 { panic("only {kept.size} bubbles were kept") }
+
+  // Every home has a price, so both of these filters match them all.
+  for (narrow, zoom) in kept {
+    for filter in [Filter.new(lowest_price: 0), Filter.new()] {
+      whole = bubble_at(map, narrow.position, zoom, filter) else continue
+      for tap in Tap.all {
+        check_tap("seed {seed}, zoom {zoom}", map, tap, narrow, whole)
+      }
+    }
+  }
+}
+
+fn main() {
+  for seed in 1..=4 { check_any_taps(seed) }
+  check_million()
+}
