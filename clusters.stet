@@ -337,7 +337,7 @@ fn ClusterMap.narrowed(self, marker: Marker, filter: Filter, zoom: ProofOnly<Zoo
     :bubble(bubble) => {
       proof if not filter.limits_price() { only_kinds_matter(@catalog, filter) }
       cell = if filter.limits_price() {
-        cell_of(@matching_listings(bubble, filter), @max_zoom)
+        cell_of(@matching_listings(bubble.key, bubble.count, filter), @max_zoom)
       } else {
         OfKinds { all: @current(), catalog: @catalog, kinds: filter.kinds }.cell(bubble)
       }
@@ -357,7 +357,7 @@ fn ClusterMap.narrowed(self, marker: Marker, filter: Filter, zoom: ProofOnly<Zoo
 pub fn ClusterMap.listings_in(self, bubble: Bubble) -> List<Listing> {
   claim every listing in result { @is_for_filter(:pin(listing), bubble.filter) }
 
-  @matching_listings(bubble, bubble.filter)
+  @matching_listings(bubble.key, @current().count_around(bubble.key), bubble.filter)
 }
 
 // Returns that many of the homes that `listings_in` would, with the cheapest first, or all of them
@@ -376,10 +376,15 @@ pub fn ClusterMap.cheapest_in(self, bubble: Bubble, count: Int) -> List<Detailed
   cheapest_of(@listings_in(bubble), @catalog, count)
 }
 
-fn ClusterMap.matching_listings(self, bubble: Bubble, filter: Filter) -> List<Listing> {
+fn ClusterMap.matching_listings(
+  self,
+  key: CellKey,
+  home_count: Size,
+  filter: Filter,
+) -> List<Listing> {
   claim every listing in result { @is_for_filter(:pin(listing), filter) }
 
-  var listings = @unfiltered_listings(bubble)
+  var listings = @unfiltered_listings(key, home_count)
   if filter != no_filter {
     listings.retain(listing => @catalog.matches(listing.number, filter))
   }
@@ -387,23 +392,24 @@ fn ClusterMap.matching_listings(self, bubble: Bubble, filter: Filter) -> List<Li
   listings
 }
 
-simd fn ClusterMap.unfiltered_listings(self, bubble: Bubble) -> List<Listing> {
-  zoom = zoom_of(bubble.key)
+// The count is of all of the cell's homes, and only chooses how to find them.
+simd fn ClusterMap.unfiltered_listings(self, key: CellKey, home_count: Size) -> List<Listing> {
+  zoom = zoom_of(key)
   var listings = List<Listing>()
 
   // For a large share of the map, it's quicker to look at every listing.
-  if bubble.count > @size() / 8 {
+  if home_count > @size() / 8 {
     @positions.for_each((number, position) => {
-      if locate(position, zoom) == bubble.key { listings.push(Listing { number, position }) }
+      if locate(position, zoom) == key { listings.push(Listing { number, position }) }
     })
 
     return listings
   }
 
   // A bubble from another map may be for a smaller cell than this map has.
-  window = Window.inside(bubble.key, max(@max_zoom - zoom, 0)).outer(max(zoom - @max_zoom, 0))
+  window = Window.inside(key, max(@max_zoom - zoom, 0)).outer(max(zoom - @max_zoom, 0))
   @positions.for_each_of(@current().candidates_in(window), (number, position) => {
-    if locate(position, zoom) == bubble.key { listings.push(Listing { number, position }) }
+    if locate(position, zoom) == key { listings.push(Listing { number, position }) }
   })
 
   listings
