@@ -32,7 +32,8 @@ None.
 16. Each of a bubble's cheapest homes is one that a click on it would list now, and is shown once.
 17. Narrowing a bubble's filter never makes a tap on it much slower. Under any filter, and however
     old the bubble is, `listings_in` and `cheapest_in` take at most twice as long as they do on that
-    cell under a filter that every home matches.
+    cell under a filter that every home matches, such as a lowest price of 0. With no filter at all,
+    a tap needn't read any kinds or prices, and against that the limit is three times.
 
 ## Other rules
 - A marker counts its whole cell, so near a viewport's edge it may include homes that are out of

@@ -16,6 +16,8 @@ import ./homes {
 import ./square { Square }
 import ./totals_tree { TotalsTree, prefetch_both }
 
+const prefetch_distance = 32
+
 pub type Catalog {
   pub readonly max_zoom: Zoom,
   kinds: HashTable<u8>,
@@ -84,6 +86,49 @@ pub simd fn Catalog.matches(self, number: ListingNumber, filter: Filter) -> Bool
   claim if @is_valid() { result == filter.matches(@lookup(number)) }
 
   filter.matches(@details_of(number))
+}
+
+// Removes the listings that don't match a filter. It only reads the tables that the filter needs.
+pub simd fn Catalog.keep_matching(self, edit listings: List<Listing>, filter: Filter) {
+  claim if @is_valid() {
+    every listing in listings { filter.matches(@lookup(listing.number)) }
+  }
+
+  if filter.kinds != no_filter.kinds {
+    keep_where(edit listings, @kinds, kind => has_kind(filter.kinds, kind else 0))
+  }
+
+  if filter.limits_price() {
+    keep_where(edit listings, @prices, price => filter.allows(price))
+  }
+}
+
+// Like `retain`, but it fetches each listing's value ahead of time, and has no branch on the
+// result.
+inline fn keep_where<Value: Plain>(
+  edit listings: List<Listing>,
+  table: HashTable<Value>,
+  is_kept: pure fn(Value?) -> Bool,
+) {
+  claim every listing in listings {
+    (old listings).has(listing) and (not table.is_valid() or is_kept(table.lookup(listing.number)))
+  }
+
+  spec before = listings
+  var kept = 0
+  for at in 0..listings.size {
+    invariant 0 <= kept <= at and listings.size == before.size and listings[at..] == before[at..]
+    invariant every listing in listings[..kept] {
+      before.has(listing) and (not table.is_valid() or is_kept(table.lookup(listing.number)))
+    }
+
+    if listings.get(at + prefetch_distance) is some(later) { table.prefetch(later.number) }
+    listing = listings[at]
+    listings[kept] = listing
+    kept += Int(is_kept(table.get(listing.number)))
+  }
+
+  listings.truncate(kept)
 }
 
 // The totals of a cell's homes of some kinds, which mustn't include 0.

@@ -385,10 +385,7 @@ fn ClusterMap.matching_listings(
   claim every listing in result { @is_for_filter(:pin(listing), filter) }
 
   var listings = @unfiltered_listings(key, home_count)
-  if filter != no_filter {
-    listings.retain(listing => @catalog.matches(listing.number, filter))
-  }
-
+  @catalog.keep_matching(edit listings, filter)
   listings
 }
 

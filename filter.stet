@@ -103,8 +103,10 @@ pub inline fn next_kind(kinds: Kinds, from: Int) -> Int {
 
 internal fn Filter.limits_price(self) -> Bool { @prices != no_limit }
 
+internal inline fn Filter.allows(self, price: Price?) -> Bool {
+  not @limits_price() or (price is some(amount) and @prices.lowest <= amount <= @prices.highest)
+}
+
 pub inline fn Filter.matches(self, details: Details) -> Bool {
-  has_kind(@kinds, details.kind)
-    and (not @limits_price()
-      or (details.price is some(price) and @prices.lowest <= price <= @prices.highest))
+  has_kind(@kinds, details.kind) and @allows(details.price)
 }

@@ -4,7 +4,6 @@
 import clusters { Bubble, ClusterMap, Filter, Position, Viewport, Zoom }
 import random { Rng }
 
-const most_times_slower = 2
 const tries = 7
 
 fn add(edit map: ClusterMap, position: Position) {
@@ -28,6 +27,15 @@ fn only_bubble(map: ClusterMap, filter: Filter) -> Bubble {
   bubble
 }
 
+// Every home has a price, so both of these filters match them all. With no filter, a tap doesn't
+// have to read any kinds or prices.
+table Yardstick | lowest_price: u64? | most_times_slower: Int {
+  any_price     | 0                  | 2
+  no_filter     | none               | 3
+}
+
+fn Yardstick.filter(self) -> Filter { Filter.new(lowest_price: @lowest_price) }
+
 type Tap = listing | cheapest
 
 fn time(map: ClusterMap, tap: Tap, bubble: Bubble) -> Duration {
@@ -42,14 +50,31 @@ fn time(map: ClusterMap, tap: Tap, bubble: Bubble) -> Duration {
 }
 
 // A try that's too slow is repeated, in case something else had the processor.
-fn check_tap(what: Str, map: ClusterMap, tap: Tap, narrow: Bubble, whole: Bubble) {
+fn check_tap(
+  what: Str,
+  map: ClusterMap,
+  tap: Tap,
+  narrow: Bubble,
+  whole: Bubble,
+  yardstick: Yardstick,
+) {
   for _ in 0..tries {
     (cost, usual) = (time(map, tap, narrow), time(map, tap, whole))
-    Console.print("{what}, {tap}: {cost} for {narrow.count}, against {usual} for {whole.count}")
-    if cost <= usual * most_times_slower { return }
+    Console.print(
+      "{what}, {tap}: {cost} for {narrow.count}, against {usual} for {whole.count} with {yardstick}"
+    )
+    if cost <= usual * yardstick.most_times_slower { return }
   }
 
   panic("a tap on a narrow bubble is too slow")
+}
+
+// Compares both taps with each yardstick's, unless the cell no longer has a bubble.
+fn check_taps(what: Str, map: ClusterMap, narrow: Bubble, zoom: Zoom) {
+  for yardstick in Yardstick.all {
+    whole = bubble_at(map, narrow.position, zoom, yardstick.filter()) else return
+    for tap in Tap.all { check_tap(what, map, tap, narrow, whole, yardstick) }
+  }
 }
 
 fn check_million() {
@@ -72,12 +97,9 @@ fn check_million() {
     }
   }
 
-  unfiltered = only_bubble(map, Filter.new())
-  for (what, narrow) in [("a kind", of_a_kind), ("a price", few), ("an older bubble", kept)] {
-    for tap in Tap.all {
-      for yardstick in [whole, unfiltered] { check_tap(what, map, tap, narrow, yardstick) }
-    }
-  }
+  check_taps("a kind", map, of_a_kind, zoom: 0)
+  check_taps("a price", map, few, zoom: 0)
+  check_taps("an older bubble", map, kept, zoom: 0)
 }
 
 // The towns are of all widths, and each has its own number of flats to a building.
@@ -138,15 +160,7 @@ fn check_any_taps(seed: Int) {
   for home in map.listings_in(town)[2000..] { _ = map.withdraw(home.number) }
   if kept.size < 10 { panic("only {kept.size} bubbles were kept") }
 
-  // Every home has a price, so both of these filters match them all.
-  for (narrow, zoom) in kept {
-    for filter in [Filter.new(lowest_price: 0), Filter.new()] {
-      whole = bubble_at(map, narrow.position, zoom, filter) else continue
-      for tap in Tap.all {
-        check_tap("seed {seed}, zoom {zoom}", map, tap, narrow, whole)
-      }
-    }
-  }
+  for (narrow, zoom) in kept { check_taps("seed {seed}, zoom {zoom}", map, narrow, zoom) }
 }
 
 fn main() {
