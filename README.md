@@ -81,7 +81,55 @@ fn main() {
 
 `Filter.new` takes `kinds`, `lowest_price` and `highest_price`, and any may be left out. Both limits are inclusive. A home with no price matches only a filter that has neither, and an empty list of kinds matches nothing.
 
-`Filter.new` fails with a `FilterError` for a kind outside 0 to 63, or a lowest price above the highest, so you can give it a client's values as they come. **Check a client's kind for `add` or `amend` with `Kind.of(n)`,** which is none if it's out of range, since those calls would panic.
+`Filter.new` fails with a `FilterError` for a kind outside 0 to 63, or a lowest price above the highest, so you can give it a client's kinds as they come. Other values need checking first:
+- **Check a client's price for `Filter.new`, `add` or `amend` with `Price.of(n)`,** which is none if it's negative. `Price(n)` would panic before the call could refuse it. Refuse the request if it's none, and don't pass that on, since it would mean no limit or no price.
+- **Check a client's kind for `add` or `amend` with `Kind.of(n)`,** which is none if it's out of range, since those calls would panic.
+
+```stet
+import local/clusters { ClusterMap, Filter, Kind, Position, Price, Viewport }
+
+type Refusal = bad_price(Int) | bad_kind(Int)
+
+Refusal is Shown {
+  fn text(self) -> Text {
+    match self {
+      :bad_price(n) => "{n} isn't a price"
+      :bad_kind(n) => "{n} isn't a kind"
+    }
+  }
+}
+
+fn checked_price(n: Int) -> Price { Price.of(n) else fail Refusal.bad_price(n) }
+
+fn checked_kind(n: Int) -> Kind { Kind.of(n) else fail Refusal.bad_kind(n) }
+
+fn main() {
+  var map = ClusterMap.new(secret: Random.bytes(8).load_le64(0))
+  position = Position.from_degrees(51.5362, -0.1033)
+
+  // These stand for whole numbers that clients sent.
+  for (kind, price) in [(1, -1), (1, 450_000)] {
+    map.add(101, position, checked_kind(kind), checked_price(price)) catch e {
+      Console.print("add: {e}")
+    }
+
+    map.amend(101, checked_kind(kind), checked_price(price)) catch e { Console.print("amend: {e}") }
+
+    filter = Filter.new(kinds: [kind], highest_price: checked_price(price)) catch e {
+      Console.print("search: {e}")
+      continue
+    }
+
+    Console.print("found {map.markers(Viewport.world(), zoom: 10, filter: filter).size}")
+  }
+}
+```
+```text
+add: -1 isn't a price
+amend: -1 isn't a price
+search: -1 isn't a price
+found 1
+```
 
 With no price limit, a query's time depends on the cells in view and on the kinds, but not on the homes in those cells. With one, it looks at every home in those cells. So does a click, whatever its filter. These times are for the benchmark's million homes (see Speed), with 64 kinds in use.
 

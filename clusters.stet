@@ -175,7 +175,7 @@ pub fn ClusterMap.details_of(self, number: ListingNumber) -> Details? {
 }
 
 // Puts a listing on the map. To move one, withdraw it first. Check a kind from a client with
-// `Kind.of(n)`.
+// `Kind.of(n)`, and a price with `Price.of(n)`.
 pub simd fn ClusterMap.add(
   edit self,
   number: ListingNumber,
@@ -214,7 +214,8 @@ pub simd fn ClusterMap.add(
   @catalog.set(change.listing, Details { kind, price }, proof_only(@backlog.homes()))
 }
 
-// Replaces a listing's kind and price. A price of none takes its price away.
+// Replaces a listing's kind and price. A price of none takes its price away. Check a client's
+// values as for `add`.
 pub fn ClusterMap.amend(edit self, number: ListingNumber, kind: Kind, price: Price?)
     fails NotListed {
   claim succeeds == ((old self).position_of(number) is not none)

@@ -32,7 +32,8 @@ FilterError is Shown {
 pub const no_filter = Filter { kinds: all_kinds, prices: no_limit }
 
 // A home matches if it meets all that's given. Both limits are inclusive, and a home with no price
-// meets neither. An empty list of kinds matches nothing.
+// meets neither. An empty list of kinds matches nothing. Check a price from a client with
+// `Price.of(n)`.
 pub fn Filter.new(
   kinds: [Int]? = none,
   lowest_price: Price? = none,
