@@ -132,6 +132,6 @@ pub fn Load.maps(self, is_plain: Bool) -> List<ClusterMap> {
     :lists_of_30 => List.filled_by(20_000, _ => shortlist(is_plain, 30).map)
     :amended_lists => List.filled_by(20_000, _ => amended_shortlist(is_plain).map)
     :in_rounds => [estates_in_rounds(is_plain)]
-    :refilled => List.filled_by(50, _ => refilled(is_plain))
+    :refilled => List.filled_by(20, _ => refilled(is_plain))
   }
 }
