@@ -10,7 +10,7 @@ import ./cell {
   Cell, Listing, Totals, a_home_can_join_either_part, totals_can_be_regrouped, totals_of,
 }
 import ./grid { CellKey }
-import ./square { Square }
+import ./square { Square, a_square_has_no_gaps }
 
 pub data Home { last_key: CellKey, listing: Listing }
 
@@ -32,9 +32,9 @@ Block is Building {
   fn as_cell(self) -> Cell { @cell }
 }
 
-// Each list is in order of key, so a square's buildings are together, and a scan's branches are
-// easy to predict. No answer depends on that.
+// Each list is in order of key, so a square's buildings are side by side.
 pub type Buildings { homes: List<Home>, blocks: List<Block> }
+  claim are_in_order(@homes) and are_in_order(@blocks)
 
 pub spec fn Buildings.has(self, key: CellKey) -> Bool {
   opaque
@@ -182,20 +182,25 @@ pub spec fn Buildings.is_made_of(self, a: Buildings, b: Buildings) -> Bool {
 }
 
 inline fn sum_inside<T: Building + Plain + Equal>(list: [T], square: Square) -> Cell {
-  claim result.totals() == totals_inside(list, square)
+  claim if are_in_order(list) { result.totals() == totals_inside(list, square) }
 
   var sum = Cell.empty()
   for at, building in list {
     invariant sum.totals() == totals_inside(list[..at], square)
 
-    if square.has(building.key()) { sum.add_all(building.as_cell()) }
+    if square.has(building.key()) {
+      sum.add_all(building.as_cell())
+    } else if building.key() > square.last_key {
+      proof if are_in_order(list) { later_buildings_add_nothing(list, at, square) }
+      break
+    }
   }
 
   sum
 }
 
 inline fn put_in<T: Building + Plain + Equal>(edit list: List<T>, building: T) {
-  claim has_one_more(list, old list, building)
+  claim has_one_more(list, old list, building) and keeps_order(list, old list)
   claim every other in list { other == building or (old list).has(other) }
 
   spec before = list
@@ -208,7 +213,7 @@ inline fn put_in<T: Building + Plain + Equal>(edit list: List<T>, building: T) {
 
 inline fn take_out<T: Building + Plain + Equal>(edit list: List<T>, at: Int) -> T {
   claim 0 <= at < old list.size and result == (old list)[at] and list == (old list).without(at)
-  claim has_one_more(old list, list, result)
+  claim has_one_more(old list, list, result) and keeps_order(list, old list)
 
   spec before = list
   building = list.remove(at)
@@ -219,6 +224,7 @@ inline fn take_out<T: Building + Plain + Equal>(edit list: List<T>, at: Int) -> 
 
 fn split_off<T: Building + Plain + Equal>(edit list: List<T>, square: Square) -> List<T> {
   claim add_up_to(list, result, old list)
+  claim keeps_order(list, old list) and keeps_order(result, old list)
   claim every building in result { (old list).has(building) and square.includes(building.key()) }
   claim every building in list {
     (old list).has(building) and not square.includes(building.key())
@@ -234,7 +240,7 @@ fn split_off<T: Building + Plain + Equal>(edit list: List<T>, square: Square) ->
 }
 
 fn extend<T: Building + Plain + Equal>(edit list: List<T>, more: [T]) {
-  claim add_up_to(old list, more, list)
+  claim add_up_to(old list, more, list) and are_in_order(list)
   claim every building in list { (old list).has(building) or more.has(building) }
 
   spec before = list

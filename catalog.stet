@@ -132,7 +132,7 @@ inline fn keep_where<Value: Plain>(
 }
 
 // The totals of a cell's homes of some kinds, which mustn't include 0.
-pub fn Catalog.cell(self, key: CellKey, kinds: Kinds) -> Cell {
+pub simd fn Catalog.cell(self, key: CellKey, kinds: Kinds) -> Cell {
   spec is_sound = @is_valid() and 0 <= level(key) <= @max_zoom and not has_kind(kinds, 0)
   claim if is_sound { result.totals() == @of_kinds(kinds).totals(key) }
 
@@ -162,7 +162,7 @@ pub fn Catalog.cell(self, key: CellKey, kinds: Kinds) -> Cell {
 // zoom, and finds the first zoom at which one of them isn't. The kinds mustn't include 0.
 //
 // That's as soon as any one kind's do, so a crowded cell seldom needs more than its first kind.
-pub fn Catalog.split_zoom(self, kinds: Kinds, last_key: CellKey, earliest: Zoom) -> u8 {
+pub simd fn Catalog.split_zoom(self, kinds: Kinds, last_key: CellKey, earliest: Zoom) -> u8 {
   var first_zoom = @max_zoom + 1, kind = next_kind(kinds, 0)
   while kind < @trees.size and first_zoom > earliest {
     count = @count_around(kind, last_key, earliest - 1)

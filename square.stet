@@ -88,6 +88,24 @@ proof fn meetings_are_transitive(a: CellKey, b: CellKey, c: CellKey) {
   claim zooms_to_meet(b, c) == zooms_to_meet(c, b) by bits
 }
 
+// Its cells' keys are all in a row.
+pub proof fn a_square_has_no_gaps(square: Square, middle: CellKey, last: CellKey) {
+  require square.last_key <= middle <= last
+  claim if square.includes(last) { square.includes(middle) }
+
+  if square.height < 32 {
+    shifts_keep_the_order(square.last_key, middle, 2 * square.height)
+    shifts_keep_the_order(middle, last, 2 * square.height)
+    shifts_keep_the_order(square.last_key, last, 2 * square.height)
+  }
+}
+
+proof fn shifts_keep_the_order(a: CellKey, b: CellKey, shift: Int) {
+  require a <= b, 0 <= shift < 64
+  claim a >> shift <= b >> shift
+  claim (a >> shift == b >> shift) == ((a ^ b).bit_width() <= shift) by bits
+}
+
 // Each quarter is itself a square.
 pub proof fn a_quarter_is_a_square(square: Square, inside: CellKey) {
   require square.height > 0, square.includes(inside)

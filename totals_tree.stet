@@ -164,23 +164,37 @@ inline fn Node.inner_count(self) -> Int {
 }
 
 // The totals of a square that's smaller than the node's, and inside it.
-simd fn Node.cell_of(self, square: Square) -> Cell {
+inline fn Node.cell_of(self, square: Square) -> Cell {
   spec is_sound = @is_valid() and square.height < @square.height and @square.covers(square)
   claim if is_sound { result.totals() == @totals(square) }
 
-  quarter = @square.quarter_of(square.last_key)
-  proof if is_sound { one_quarter_has_a_square(self, quarter, square) }
-  if @quarters[quarter] is some(inner) {
+  var node: read Node = self, cell = Cell.empty()
+  loop {
+    // Each node on the way has all of the square's homes.
+    invariant cell.totals() == Totals {}
+      and if is_sound {
+        node.is_valid()
+          and square.height < node.square.height
+          and node.square.covers(square)
+          and node.totals(square) == @totals(square)
+      }
+
+    quarter = node.square.quarter_of(square.last_key)
+    proof if is_sound { one_quarter_has_a_square(node, quarter, square) }
+    inner = node.quarters[quarter] else break
     if square.height < inner.square.height {
-      if inner.square.has(square.last_key) { return inner.cell_of(square) }
-    } else if square.has(inner.square.last_key) {
-      var cell = inner.cell
-      if square.height > inner.square.height { cell.add_all(@buildings.cell(square)) }
-      return cell
+      if not inner.square.has(square.last_key) { break }
+      node = inner.value
+    } else {
+      if not square.has(inner.square.last_key) { break }
+      if square.height == inner.square.height { return inner.cell }
+      cell = inner.cell
+      break
     }
   }
 
-  @buildings.cell(square)
+  cell.add_all(node.buildings.cell(square))
+  cell
 }
 
 fn Node.add(edit self, home: Home) {

@@ -6,6 +6,14 @@ spec fn has_key<T: Building + Plain + Equal>(list: [T], key: CellKey) -> Bool {
   any building in list { building.key() == key }
 }
 
+spec fn are_in_order<T: Building + Plain + Equal>(list: [T]) -> Bool {
+  every later in 0..list.size, earlier in 0..later { list[earlier].key() <= list[later].key() }
+}
+
+spec fn keeps_order<T: Building + Plain + Equal>(now: [T], before: [T]) -> Bool {
+  if are_in_order(before) { are_in_order(now) } else { true }
+}
+
 spec fn share_of<T: Building + Plain + Equal>(building: T, square: Square) -> Totals {
   if square.includes(building.key()) { building.as_cell().totals() } else { Totals {} }
 }
@@ -207,4 +215,20 @@ proof fn only_the_list_matters<T: Building + Plain + Equal>(list: [T], a: Square
   decreases list.size
 
   if list.size > 0 { only_the_list_matters(list[..list.size - 1], a, b) }
+}
+
+proof fn later_buildings_add_nothing<T: Building + Plain + Equal>(
+  list: [T],
+  at: Int,
+  square: Square,
+) {
+  require are_in_order(list), 0 <= at < list.size
+  require list[at].key() > square.last_key, not square.includes(list[at].key())
+  claim totals_inside(list, square) == totals_inside(list[..at], square)
+  decreases list.size
+
+  a_square_has_no_gaps(square, list[at].key(), list[list.size - 1].key())
+  if at < list.size - 1 {
+    later_buildings_add_nothing(list[..list.size - 1], at, square)
+  }
 }
