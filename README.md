@@ -131,17 +131,26 @@ search: -1 isn't a price
 found 1
 ```
 
-With no price limit, a query's time depends on the cells in view and on the kinds, but not on the homes in those cells. With one, it looks at every home in those cells. So does a click, whatever its filter. These times are for the benchmark's million homes (see Speed), with 64 kinds in use.
+With no price limit, a query's time depends on the cells in view and on the kinds, but not on the homes in those cells. With one, it looks at every home in those cells. So does a click, whatever its filter (see A bubble's cheapest homes). These times are for the benchmark's million homes (see Speed), with 64 kinds in use.
 
 | Filter | An average screen | The whole country, at zoom 5 |
 |-|-|-|
-| 2 kinds | 25 µs | 50 µs |
-| 32 kinds | 0.5 ms | 1.5 ms |
-| A highest price | 5 ms | 120 ms |
+| 2 kinds | 30 µs | 75 µs |
+| 32 kinds | 0.5 ms | 1 ms |
+| A highest price | 4 ms | 90 ms |
 
-The kind 0 is worked out from the others, so a filter that has it costs as much as one for the kinds that it leaves out.
+The kind 0 is worked out from the others, so a filter that has it costs from one to two times as much as one for the kinds that it leaves out.
 
-With a kind and a price on every home, an add or a withdrawal takes about 1 µs, which is three times as long as without. So does an amendment that changes the kind. The benchmark's peak memory goes from 110 MB to 250 MB. With ten million homes, changes take nearly 2 µs, which is four to five times as long as without, and the peak goes from 965 MB to 2.2 GB. A map that has no kinds or prices pays almost nothing for them.
+With a kind and a price on every home, an add or a withdrawal takes about 1.3 µs, which is three times as long as without. So does an amendment that changes the kind. The benchmark's peak memory goes from 110 MB to 270 MB, which includes listing and sorting its largest bubble. With ten million homes, changes take about 2.3 µs, which is four to five times as long as without, and the peak goes from 965 MB to 2.3 GB. A map that has no kinds or prices pays almost nothing for them.
+
+With kinds and prices, a map takes at most four times the memory that it would without, however small it is, and whatever has been withdrawn or amended. They cost most where each building's flats are all of different kinds. These are the peaks of slow/peaks.stet.
+
+| Maps | Without | With |
+|-|-|-|
+| 864,000 flats of 64 kinds, after three times as many were withdrawn | 46 MB | 115 MB |
+| 617,000 flats of 51 kinds, added in an order that wastes memory | 30 MB | 89 MB |
+| 20,000 maps of one home | 53 MB | 68 MB |
+| 20,000 maps of ten homes | 112 MB | 160 MB |
 
 ## A bubble's cheapest homes
 `cheapest_in` is for the card that a buyer sees on tapping a bubble. It chooses among the homes that are in the bubble's cell and match its filter now, and gives each one's `number`, `position`, `kind` and `price` as a `DetailedListing`.
@@ -174,13 +183,19 @@ listing 102 of kind 2 at 51.5390000, -0.1010000: 600000
 
 Homes with no price come last. If there are fewer homes than the count, it returns them all. The count can be any Int, and a negative one fails with `NegativeCount`, so you can give it a client's value as it comes.
 
-It looks at every home in the cell, as a click does, but only sorts the ones that it returns. The map stores nothing for it. While it runs, it needs a click's memory, and room for the homes that it returns, however large the count. These times are for unfiltered bubbles among the benchmark's million homes, each with a kind and a price.
+It looks at every home in the cell, as a click does, but only sorts the ones that it returns. The map stores nothing for it. While it runs, it needs a click's memory, and room for the homes that it returns, however large the count. These times are for cells among the benchmark's million homes, each with a kind and a price.
 
-| Bubble | A click | The cheapest 4 | All, cheapest first |
-|-|-|-|-|
-| A block of 200 flats | 4 µs | 6 µs | 9 µs |
-| A city of 76,000 homes | 6 ms | 7 ms | 12 ms |
-| 700,000 homes | 22 ms | 35 ms | 90 ms |
+| Cell | Filter | A click | The cheapest 4 | All, cheapest first |
+|-|-|-|-|-|
+| A block of 200 flats | None | 4 µs | 6 µs | 9 µs |
+| | 2 kinds | 5 µs | 5 µs | |
+| A city of 76,000 homes | None | 4.5 ms | 6 ms | 11 ms |
+| | 2 kinds | 4.7 ms | 5 ms | |
+| 700,000 homes | None | 22 ms | 38 ms | 95 ms |
+| | 2 kinds | 31 ms | 32 ms | |
+| | 32 kinds and a highest price | 38 ms | 42 ms | |
+
+A filtered tap's time depends on the homes that are in the cell now, and hardly on how many match or how old the bubble is. Among a million flats in pairs, either call takes 25 to 50 ms for a bubble of 3, and a click takes the same when all million match.
 
 ## The secret
 If other people choose the listings' numbers, positions, kinds or prices, draw a secret at random for each map, as the example does. It decides where things go in the map's tables, so someone who has the source but not the secret can't choose listings or amendments that crowd them. It changes no answer, except the order of results that have no particular order, and there's no need to save it.
@@ -193,10 +208,10 @@ One hash table, keyed by zoom and cell, holds each occupied cell's count, its su
 - **A lone home's cell is stored once,** at the first zoom where it's alone, and stands for the identical cells at deeper zooms. A cell with several homes keeps the zoom at which it splits (pyramid.stet).
 - **In a large map, a change reaches the cells a few changes late,** once the memory that it needs has been fetched. Every call allows for that backlog, so its answer is always current (backlog.stet and current.stet).
 - **Homes that never split are on a roster,** which only `listings_in`, `cheapest_in` and price limits read (rosters.stet).
-- **Each kind but 0 has a small quadtree of its totals** (catalog.stet and totals_tree.stet). A filtered query starts from the unfiltered markers, and narrows each bubble by adding up those trees, or with a price limit by going through its homes (narrow.stet).
+- **Each kind but 0 has a small quadtree of its totals,** with at most one inner node for four buildings, wherever they are (catalog.stet, totals_tree.stet and buildings.stet). A filtered query starts from the unfiltered markers, and narrows each bubble by adding up those trees, or with a price limit by going through its homes (narrow.stet).
 
 ## Speed
-bench/main.stet adds a million listings, most of them in 200 cities. Then it mixes two million changes with 200,000 queries of 160 markers on average, and 2,000 clicks. These times are from one core of a virtual AMD EPYC.
+bench/main.stet adds a million listings, most of them in 200 cities. Then it mixes two million changes with 200,000 queries of 160 markers on average, and 2,000 clicks. These times are from one core of a virtual AMD EPYC. Those above, with kinds and prices, are from a virtual Intel Xeon that runs this load about as fast.
 
 | | Time |
 |-|-|
@@ -253,7 +268,8 @@ A program that uses the package proves some of these claims again, which adds ab
 - The markers under a price limit, apart from the rule that no pin shows a home that doesn't match.
 - The projection, the reading of degrees, which includes moving an edge to a pole or wrapping it, and that a query leaves out the cells that aren't in view.
 - What a change costs. test/cost.stet compares times in a large map and a small one, in each order that the package returns, and for homes at even steps. test/chosen.stet does so for listings that were chosen to crowd each table, on a map with a random secret, and for their amendments. hash_table.tests counts the steps of searches, under many secrets.
-- What filters cost. test/filtered.stet compares queries in a large map and a small one, and changes with and without kinds and prices. test/cheapest.stet compares the cheapest few homes with a click. Memory is measured by hand.
+- What filters cost. test/filtered.stet compares queries in a large map and a small one, and changes with and without kinds and prices. test/cheapest.stet compares the cheapest few homes with a click. test/taps.stet compares taps under narrow filters and wide ones, for new bubbles and old.
+- What kinds and prices add to the memory. memory.tests counts the bytes that maps keep through random histories, and test/memory.stet does so for the costliest loads that are known. Those loads' peaks are measured by hand, with slow/peaks.stet.
 - That calls return. Indexes and overflow are checked at run time, and so is that a query's corners are the right way round.
 
-The tests compare the package with a plain list of homes, with and without a backlog, including at the poles and the antimeridian. That model has its own projection, and only follows the package's for a home within a thousandth of a millimeter of a row's border. test/fresh.stet compares the filtered markers of 50,000 homes with fresh maps of the matching ones. test/cheapest.stet checks the cheapest homes of such a map straight after changes, and then sorts a million. test/million.stet checks the counts, pins and flats of a million listings. slow/projection.stet also checks that the projection keeps the latitudes in order.
+The tests compare the package with a plain list of homes, with and without a backlog, including at the poles and the antimeridian. That model has its own projection, and only follows the package's for a home within a thousandth of a millimeter of a row's border. test/fresh.stet compares the filtered markers of 50,000 homes with fresh maps of the matching ones. test/cheapest.stet checks the cheapest homes of such a map straight after changes, and then sorts a million. test/million.stet checks the counts, pins and flats of a million listings. test/readme.sh runs this page's examples. slow/projection.stet also checks that the projection keeps the latitudes in order.

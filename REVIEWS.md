@@ -1,4 +1,6 @@
 # Reviews
+The two bugs in memory use below have since been fixed, and so have the slow filtered click and the
+README's advice on prices. The owner settled the other gaps as they are.
 
 ## 2027-01-09, after `cheapest_in`
 No wrong answer or panic was found in a valid call. There's one bug, which is in memory use.
