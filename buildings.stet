@@ -186,8 +186,6 @@ inline fn sum_inside<T: Building + Plain + Equal>(list: [T], square: Square) -> 
 
   var sum = Cell.empty()
   for at, building in list {
-    invariant sum.totals() == totals_inside(list[..at], square)
-
     if square.has(building.key()) {
       sum.add_all(building.as_cell())
     } else if building.key() > square.last_key {
@@ -203,11 +201,9 @@ inline fn put_in<T: Building + Plain + Equal>(edit list: List<T>, building: T) {
   claim has_one_more(list, old list, building) and keeps_order(list, old list)
   claim every other in list { other == building or (old list).has(other) }
 
-  spec before = list
   at = list.find_where(other => other.key() > building.key()) else list.size
   list.reserve_exact(1)
   list.insert(at, building)
-  prove list.without(at) == before
   proof any_building_can_be_last(list, at)
 }
 

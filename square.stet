@@ -95,7 +95,6 @@ pub proof fn a_square_has_no_gaps(square: Square, middle: CellKey, last: CellKey
 
   if square.height < 32 {
     shifts_keep_the_order(square.last_key, middle, 2 * square.height)
-    shifts_keep_the_order(middle, last, 2 * square.height)
     shifts_keep_the_order(square.last_key, last, 2 * square.height)
   }
 }
@@ -115,7 +114,6 @@ pub proof fn a_quarter_is_a_square(square: Square, inside: CellKey) {
   } by {
     squares_nest(square, Square { last_key: inside, height: square.height - 1 })
     meetings_are_transitive(key, square.last_key, inside)
-    meetings_are_transitive(inside, square.last_key, key)
     quarters_are_two_bits(inside, key, 2 * (square.height - 1))
   }
 }

@@ -212,7 +212,6 @@ fn Node.add(edit self, home: Home) {
 
   proof {
     one_quarter_gains_a_home(self, before, quarter, home)
-    a_home_can_join_either_part(@cell.totals(), Totals {}, home.listing)
     a_home_can_join_either_part(before.cell.totals(), Totals {}, home.listing)
     a_node_stays_valid(self, before, quarter)
   }
@@ -235,9 +234,6 @@ fn Node.remove(edit self, home: Home) {
 
   proof {
     one_quarter_gains_a_home(before, self, quarter, home)
-    a_part_can_be_canceled(@cell.totals(), @totals(@square), totals_of(home.listing))
-    a_home_can_join_either_part(@cell.totals(), Totals {}, home.listing)
-    a_home_can_join_either_part(before.cell.totals(), Totals {}, home.listing)
     a_node_stays_valid(self, before, quarter)
   }
 

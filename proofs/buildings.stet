@@ -43,7 +43,6 @@ proof fn any_building_can_be_last<T: Building + Plain + Equal>(list: [T], at: In
   if at < list.size - 1 {
     (rest, last) = (list[..list.size - 1], list[list.size - 1])
     any_building_can_be_last(rest, at)
-    prove list.without(at) == rest.without(at) + [last]
     prove every square: Square {
       totals_inside(list, square)
         == totals_inside(list.without(at), square).plus_all(share_of(list[at], square))
@@ -113,10 +112,6 @@ proof fn both_lists_add_up(whole: Buildings, a: Buildings, b: Buildings) {
 
 proof fn pairs_can_be_regrouped(a: Totals, b: Totals, c: Totals, d: Totals) {
   claim a.plus_all(b).plus_all(c.plus_all(d)) == a.plus_all(c).plus_all(b.plus_all(d))
-
-  totals_can_be_regrouped(a.plus_all(b), c, d)
-  totals_can_be_regrouped(a, b, c)
-  totals_can_be_regrouped(a.plus_all(c), b, d)
 }
 
 proof fn a_home_is_alone(more: Buildings, fewer: Buildings, home: Home) {
@@ -147,7 +142,6 @@ proof fn a_second_home_makes_a_block(
     more.totals(square) == fewer.totals(square).plus_all(home.totals(square))
   } by {
     (homes, blocks) = (totals_inside(more.homes, square), totals_inside(fewer.blocks, square))
-    a_home_can_join_either_part(totals_of(first.listing), Totals {}, home.listing)
     totals_can_be_regrouped(homes, blocks, share_of(block, square))
     totals_can_be_regrouped(homes.plus_all(blocks), first.totals(square), home.totals(square))
     totals_can_be_regrouped(homes, blocks, first.totals(square))
@@ -166,7 +160,6 @@ proof fn a_block_gains_a_home(more: Buildings, fewer: Buildings, at: Int, home: 
   } by {
     any_building_can_be_last(more.blocks, at)
     any_building_can_be_last(fewer.blocks, at)
-    a_home_can_join_either_part(fewer.blocks[at].cell.totals(), Totals {}, home.listing)
     totals_can_be_regrouped(
       totals_inside(fewer.blocks.without(at), square),
       share_of(fewer.blocks[at], square),
@@ -195,9 +188,6 @@ pub proof fn only_the_buildings_matter(buildings: Buildings, a: Square, b: Squar
   claim if every key: CellKey { not buildings.has(key) or not a.includes(key) } {
     buildings.totals(a) == Totals {}
   }
-
-  prove every home in buildings.homes { buildings.has(home.last_key) }
-  prove every block in buildings.blocks { buildings.has(block.last_key) }
 
   only_the_list_matters(buildings.homes, a, b)
   only_the_list_matters(buildings.blocks, a, b)

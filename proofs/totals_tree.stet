@@ -87,30 +87,19 @@ spec fn Node.differs_only_in(self, other: Node, quarter: Quarter) -> Bool {
 }
 
 proof fn a_part_can_be_canceled(a: Totals, b: Totals, extra: Totals) {
-  claim if a.plus_all(extra) == b.plus_all(extra) { a == b } by {
-    unfold a.plus_all(extra)
-    unfold b.plus_all(extra)
-  }
+  claim if a.plus_all(extra) == b.plus_all(extra) { a == b }
 }
 
-proof fn two_parts_can_swap(a: Totals, b: Totals) {
-  claim a.plus_all(b) == b.plus_all(a)
-
-  totals_can_be_regrouped(Totals {}, a, b)
-}
+proof fn two_parts_can_swap(a: Totals, b: Totals) { claim a.plus_all(b) == b.plus_all(a) }
 
 proof fn a_share_and_the_rest_add_up(node: Node, quarter: Quarter, square: Square) {
   claim node.totals(square) == node.share(quarter, square).plus_all(node.rest(quarter, square))
 
   (a, b) = (totals_under(node.quarters[0], square), totals_under(node.quarters[1], square))
   (c, d) = (totals_under(node.quarters[2], square), totals_under(node.quarters[3], square))
-  two_parts_can_swap(a, b)
   two_parts_can_swap(c, d)
-  two_parts_can_swap(a.plus_all(b), c.plus_all(d))
   totals_can_be_regrouped(a, b, c.plus_all(d))
-  totals_can_be_regrouped(b, a, c.plus_all(d))
   totals_can_be_regrouped(c, d, a.plus_all(b))
-  totals_can_be_regrouped(d, c, a.plus_all(b))
   totals_can_be_regrouped(
     node.buildings.totals(square),
     totals_under(node.quarters[quarter], square),
@@ -184,10 +173,7 @@ proof fn one_quarter_has_a_square(node: Node, quarter: Quarter, square: Square) 
   if node.quarters[quarter] is some(inner) {
     a_node_is_inside_or_outside(inner.value, square)
     squares_are_nested_or_apart(inner.square, square)
-    if square.height <= inner.square.height { squares_nest(inner.square, square) }
-    if square.height >= inner.square.height { squares_nest(square, inner.square) }
     only_the_buildings_matter(node.buildings, square, square)
-    two_parts_can_swap(inner.cell.totals(), node.buildings.totals(square))
   }
 }
 
@@ -259,7 +245,6 @@ proof fn a_square_keeps_to_its_quarter(node: Node, square: Square, quarter: Int)
   }
 
   a_quarter_is_a_square(node.square, square.last_key)
-  squares_nest(Square { ..square, height: node.square.height - 1 }, square)
 }
 
 proof fn a_node_is_absorbed(node: Node, before: Node, gone: Node, quarter: Quarter, heir: Quarter) {
@@ -319,8 +304,6 @@ proof fn a_node_is_divided(node: Node, before: Node, quarter: Quarter, given: Bu
       totals_under(before.quarters[quarter], square),
     )
   }
-
-  a_node_stays_valid(node, before, quarter)
 }
 
 // A home adds to the squares of just the cells that it's in.
@@ -334,6 +317,5 @@ proof fn a_home_is_in_its_cells(more: Homes, fewer: Homes, listing: Listing) {
     }
   } by {
     a_square_has_its_cells_homes(square, key, home.last_key, more.max_zoom)
-    a_home_can_join_either_part(fewer.totals(key), Totals {}, listing)
   }
 }
