@@ -3,10 +3,10 @@
 // There's one of these for each kind. A pyramid would do, but it has a cell at every zoom for any
 // two homes that are close together, so a block of flats would need them all again for each kind.
 //
-// This is a quadtree whose size depends only on how many buildings it has, and not on where they
-// are or on what it had before. An inner node may be many zooms further in than its parent, which
-// lists the buildings that its inner nodes leave out. So a node is only needed where it has several
-// buildings of its own, or where two inner nodes part.
+// This is a quadtree with at most one inner node for four buildings, wherever they are and whatever
+// it had before. An inner node may be many zooms further in than its parent, which lists the
+// buildings that its inner nodes leave out. So a node is only needed where it has several buildings
+// of its own, or where two inner nodes part.
 
 part proofs/totals_tree
 
@@ -23,8 +23,8 @@ import ./square {
 // A node that lists more buildings than this gives those of its fullest quarter to a new one.
 const most_buildings = 32
 
-// That's always more than this, so one home that comes and goes can't keep making a node. A node
-// that's down to fewer isn't worth its memory.
+// A node that's down to fewer than this isn't worth its memory. A new one always has more, so one
+// home that comes and goes can't keep making it again.
 const fewest_buildings = most_buildings / 4
 
 type Branch = Box<Node>?
