@@ -143,7 +143,7 @@ The kind 0 is worked out from the others, so a filter that has it costs from one
 
 With a kind and a price on every home, an add or a withdrawal takes about 1.3 µs, which is three times as long as without. So does an amendment that changes the kind. The benchmark's peak memory goes from 110 MB to 270 MB, which includes listing and sorting its largest bubble. With ten million homes, changes take about 2.3 µs, which is four to five times as long as without, and the peak goes from 965 MB to 2.3 GB. A map that has no kinds or prices pays almost nothing for them.
 
-With kinds and prices, a map takes at most four times the memory that it would without, however small it is, and whatever has been withdrawn or amended. They cost most where each building's flats are all of different kinds. These are the peaks of slow/peaks.stet.
+With kinds and prices, a map takes at most four times the memory that it would without, however small it is, and whatever has been withdrawn or amended. They cost most where each building's flats are all of different kinds. These are the peaks of slow/peaks.sh.
 
 | Maps | Without | With |
 |-|-|-|
@@ -269,7 +269,7 @@ A program that uses the package proves some of these claims again, which adds ab
 - The projection, the reading of degrees, which includes moving an edge to a pole or wrapping it, and that a query leaves out the cells that aren't in view.
 - What a change costs. test/cost.stet compares times in a large map and a small one, in each order that the package returns, and for homes at even steps. test/chosen.stet does so for listings that were chosen to crowd each table, on a map with a random secret, and for their amendments. hash_table.tests counts the steps of searches, under many secrets.
 - What filters cost. test/filtered.stet compares queries in a large map and a small one, and changes with and without kinds and prices. test/cheapest.stet compares the cheapest few homes with a click. test/taps.stet compares taps under narrow filters and wide ones, for new bubbles and old.
-- What kinds and prices add to the memory. memory.tests counts the bytes that maps keep through random histories, and test/memory.stet does so for the costliest loads that are known. Those loads' peaks are measured by hand, with slow/peaks.stet.
+- What kinds and prices add to the memory. memory.tests counts the bytes that maps keep through random histories, and test/memory.stet does so for the costliest loads that are known. Those loads' peaks are measured by hand, with slow/peaks.sh.
 - That calls return. Indexes and overflow are checked at run time, and so is that a query's corners are the right way round.
 
 The tests compare the package with a plain list of homes, with and without a backlog, including at the poles and the antimeridian. That model has its own projection, and only follows the package's for a home within a thousandth of a millimeter of a row's border. test/fresh.stet compares the filtered markers of 50,000 homes with fresh maps of the matching ones. test/cheapest.stet checks the cheapest homes of such a map straight after changes, and then sorts a million. test/million.stet checks the counts, pins and flats of a million listings. test/readme.sh runs this page's examples. slow/projection.stet also checks that the projection keeps the latitudes in order.

@@ -1,9 +1,11 @@
 // Checks the bytes that maps keep with kinds and prices, against the same maps without, and that
-// they still give the right answers. slow/peaks.stet also counts what the allocator wastes.
+// they still give the right answers. slow/peaks.sh also counts what the allocator wastes.
 
 import bytes
 import clusters { ClusterMap, Filter, Marker, Viewport }
-import ./support/loads { Load, most_times_larger }
+import ./support/loads { Load }
+
+const most_times_larger = 4
 
 fn size_of(maps: List<ClusterMap>) -> Int { bytes.memory_size(maps) else panic("a map has a size") }
 

@@ -1,10 +1,8 @@
 // Ways to fill maps on which kinds and prices cost the most memory. test/memory.stet counts the
-// bytes that they keep, and slow/peaks.stet measures their processes.
+// bytes that they keep, and slow/peaks.sh measures their processes.
 
 import clusters { ClusterMap, Kind, Position }
 import random
-
-pub const most_times_larger = 4
 
 pub type Load =
   | quarter_left
