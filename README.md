@@ -147,10 +147,10 @@ With kinds and prices, a map takes at most four times the memory that it would w
 
 | Maps | Without | With |
 |-|-|-|
-| 864,000 flats of 64 kinds, after three times as many were withdrawn | 46 MB | 115 MB |
-| 617,000 flats of 51 kinds, added in an order that wastes memory | 30 MB | 89 MB |
-| 20,000 maps of one home | 53 MB | 68 MB |
-| 20,000 maps of ten homes | 112 MB | 160 MB |
+| 864,000 flats of 64 kinds, after three times as many were withdrawn | 42 MB | 110 MB |
+| 617,000 flats of 51 kinds, added in an order that wastes memory | 27 MB | 79 MB |
+| 20,000 maps of one home | 52 MB | 65 MB |
+| 20,000 maps of ten homes | 111 MB | 159 MB |
 
 ## A bubble's cheapest homes
 `cheapest_in` is for the card that a buyer sees on tapping a bubble. It chooses among the homes that are in the bubble's cell and match its filter now, and gives each one's `number`, `position`, `kind` and `price` as a `DetailedListing`.
