@@ -77,8 +77,9 @@ pub type ClusterMap {
   backlog: Backlog,
   catalog: Catalog,
 
-  // A map with fewer listings than this fits in the cache, and applies each change at once.
-  min_size_for_backlog: Size = 20_000,
+  // A map with fewer listings than this fits in the cache, and applies each change at once. Tests
+  // lower it.
+  internal min_size_for_backlog: Size = 20_000,
 }
   claim @positions.is_valid() and @backlog.is_valid(@pyramid) and @pyramid.max_zoom == @max_zoom
   // The cells, once the backlog is allowed for, are those of just the active listings.

@@ -1,40 +1,14 @@
 import random { Rng }
 import ./cell { Cell }
 import ./grid { key_at, project }
-import ./model { Bounds }
-import ./samples { Place, bounds_through, listing_near, position_near }
-
-fn at(latitude: F64, longitude: F64) -> Position { Position.from_degrees(latitude, longitude) }
+import ./helpers { any_map, are_reordered, at, change_both, stands_for, used_map, viewport_of }
+import ./model
+import ./samples { Place, bounds_through, position_near }
+import ./test/support/answers { by_number, listings_behind, listings_of, numbers_in }
 
 fn ClusterMap.cell_at(self, position: Position, zoom: Zoom) -> Cell? {
   cell = @current().cell(key_at(project(position), zoom))
   if cell.count == 0 { none } else { cell }
-}
-
-// Only a large map has a backlog. So that small ones are tested both ways, two in three of these
-// have one too, either always or as their size goes up and down.
-pub fn any_map(max_zoom: Zoom, edit rng: Rng) -> ClusterMap {
-  var map = ClusterMap.new(max_zoom, secret: rng.next())
-  if rng.chance(0.67) {
-    map.min_size_for_backlog = if rng.chance(0.6) { 0 } else { 20 }
-  }
-
-  map
-}
-
-// Makes one random change to both the map and a plain list of its homes.
-fn change_both(edit map: ClusterMap, edit homes: List<Listing>, place: Place, edit rng: Rng) {
-  Listing { number, position } = listing_near(place, edit rng)
-  found = homes.find_where(home => home.number == number)
-  if rng.chance(0.4) {
-    expect map.withdraw(number) == found.map(index => homes[index].position)
-    homes.retain(home => home.number != number)
-  } else if found is none {
-    map.add(number, position)
-    homes.push(Listing { number, position })
-  } else {
-    expect map.add(number, position) fails :already_listed(_)
-  }
 }
 
 fn expect_cells_of(homes: [Listing], map: ClusterMap) {
@@ -52,10 +26,10 @@ fn expect_cells_of(homes: [Listing], map: ClusterMap) {
 }
 
 test "the cells are those of the homes that are left" (place: Place, max_zoom: Zoom, seed: u32) {
-  var rng = random.new(seed), map = any_map(max_zoom, edit rng), homes = List<Listing>()
+  var rng = random.new(seed), map = any_map(max_zoom, edit rng), homes = List<DetailedListing>()
   for step in 1..=120 {
-    change_both(edit map, edit homes, place, edit rng)
-    if step % 20 == 0 { expect_cells_of(homes, map) }
+    change_both(edit map, edit homes, :plain, place, edit rng)
+    if step % 20 == 0 { expect_cells_of(listings_of(homes), map) }
   }
 
   for home in homes { expect map.withdraw(home.number) == home.position }
@@ -63,9 +37,9 @@ test "the cells are those of the homes that are left" (place: Place, max_zoom: Z
 }
 
 test "position_of and size follow each change" (place: Place, seed: u32) {
-  var rng = random.new(seed), map = any_map(20, edit rng), homes = List<Listing>()
+  var rng = random.new(seed), map = any_map(20, edit rng), homes = List<DetailedListing>()
   for _ in 0..100 {
-    change_both(edit map, edit homes, place, edit rng)
+    change_both(edit map, edit homes, :plain, place, edit rng)
     expect map.size() == homes.size
     for small in 0..24 {
       for number in [u64(small), ~u64(small)] {
@@ -85,15 +59,15 @@ fn ClusterMap.cells_of(self, homes: [Listing]) -> List<Cell?> {
 }
 
 test "adding and then withdrawing a listing restores every cell" (place: Place, seed: u32) {
-  var rng = random.new(seed), map = any_map(20, edit rng), homes = List<Listing>()
-  for _ in 0..30 { change_both(edit map, edit homes, place, edit rng) }
+  var rng = random.new(seed), map = any_map(20, edit rng), homes = List<DetailedListing>()
+  for _ in 0..30 { change_both(edit map, edit homes, :plain, place, edit rng) }
   visitor = Listing { number: 1000, position: position_near(place, edit rng) }
-  homes.push(visitor)
-  before = (map.cells_of(homes), map.cell_count())
+  listings = listings_of(homes) + [visitor]
+  before = (map.cells_of(listings), map.cell_count())
 
   map.add(visitor.number, visitor.position)
   expect map.withdraw(visitor.number) == visitor.position
-  expect (map.cells_of(homes), map.cell_count()) == before
+  expect (map.cells_of(listings), map.cell_count()) == before
 }
 
 test "a repeated number is refused, and the first position stands" {
@@ -103,41 +77,14 @@ test "a repeated number is refused, and the first position stands" {
   expect map.position_of(7) == at(51.5, -0.12) and map.cell_count() == 21
 }
 
-// A map that has seen listings come and go, and the homes that are left on it.
-fn used_map(place: Place, max_zoom: Zoom, edit rng: Rng) -> (ClusterMap, List<Listing>) {
-  var map = any_map(max_zoom, edit rng), homes = List<Listing>()
-  for _ in 0..100 { change_both(edit map, edit homes, place, edit rng) }
-  (map, homes)
-}
-
-pub fn viewport_of(bounds: Bounds) -> Viewport fails viewport.ViewportError {
-  Bounds { south_west, north_east } = bounds
-  Viewport.from_degrees(
-    south_west.longitude(),
-    south_west.latitude(),
-    north_east.longitude(),
-    north_east.latitude(),
-  )
-}
-
-pub fn stands_for(marker: Marker, group: [Listing], max_zoom: Zoom) -> Bool {
-  match marker {
-    :pin(listing) => group == [listing]
-    :bubble(bubble) => group.size > 1
-      and bubble.count == group.size
-      and bubble.position == model.mean(group)
-      and bubble.splits_at == model.split_zoom(group, max_zoom)
-  }
-}
-
 test "a viewport's markers are the model's" (place: Place, max_zoom: Zoom, seed: u32) {
   var rng = random.new(seed)
-  (map, homes) = used_map(place, max_zoom, edit rng)
+  (map, homes) = used_map(:plain, place, max_zoom, edit rng)
   for zoom in 0..=29 {
     bounds = bounds_through(position_near(place, edit rng), position_near(place, edit rng))
     markers = map.markers(viewport_of(bounds), zoom)
     shown_zoom = min(zoom, max_zoom)
-    groups = model.groups(homes, shown_zoom)
+    groups = model.groups(listings_of(homes), shown_zoom)
       .filter(group => bounds.overlaps_cell_of(group[0].position, shown_zoom))
     expect markers.size == groups.size
     expect groups.all(group => markers.any(marker => stands_for(marker, group, max_zoom)))
@@ -146,7 +93,7 @@ test "a viewport's markers are the model's" (place: Place, max_zoom: Zoom, seed:
 
 test "at every zoom, the counts add up to the active listings" (place: Place, seed: u32) {
   var rng = random.new(seed)
-  (map, homes) = used_map(place, 29, edit rng)
+  (map, homes) = used_map(:plain, place, 29, edit rng)
   for zoom in 0..=29 {
     expect map.markers(Viewport.world(), zoom).sum(marker => Int(marker.count())) == homes.size
   }
@@ -190,7 +137,7 @@ fn point_viewport(position: Position) -> Viewport {
 
 test "a bubble is whole until the zoom that it names, and no longer" (place: Place, seed: u32) {
   var rng = random.new(seed)
-  (map, _) = used_map(place, 20, edit rng)
+  (map, _) = used_map(:plain, place, 20, edit rng)
   for zoom in 0..=20 {
     for bubble in bubbles(map, zoom) {
       for deeper in zoom..=20 {
@@ -218,9 +165,9 @@ test "the zoom at which a bubble splits follows its homes" {
 
 test "a bubble's listings are the homes that it stands for" (place: Place, seed: u32) {
   var rng = random.new(seed)
-  (map, homes) = used_map(place, 29, edit rng)
+  (map, homes) = used_map(:plain, place, 29, edit rng)
   for zoom in 0..=29 {
-    groups = model.groups(homes, zoom).map(group => Set.of(group))
+    groups = model.groups(listings_of(homes), zoom).map(group => Set.of(group))
     for bubble in bubbles(map, zoom) {
       listings = map.listings_in(bubble)
       expect groups.has(Set.of(listings)) and stands_for(:bubble(bubble), listings, 29)
@@ -249,7 +196,7 @@ test "flats in one building never split, and can still be reached" {
   map.add(4, at(51.5, -0.13))
   [building] = bubbles(map, 29) else panic("there should be one bubble")
   expect building.splits_at is none
-  expect map.listings_in(building).map(flat => flat.number).sorted() == [1, 2, 3]
+  expect numbers_in(map, building) == [1, 2, 3]
 }
 
 test "a bubble from another map, or from earlier, lists the homes that are in its cell now" (
@@ -258,21 +205,17 @@ test "a bubble from another map, or from earlier, lists the homes that are in it
   seed: u32,
 ) {
   var rng = random.new(seed)
-  (other_map, other_homes) = used_map(place, 29, edit rng)
-  (map, homes) = used_map(place, max_zoom, edit rng)
+  (other_map, other_homes) = used_map(:plain, place, 29, edit rng)
+  (map, homes) = used_map(:plain, place, max_zoom, edit rng)
   for zoom in 0..=29 by 4 {
     for bubble in bubbles(other_map, zoom) {
       inside = other_map.listings_in(bubble)[0]
       cell = model.column_and_row(inside.position, zoom)
       expected = homes.filter(home => model.column_and_row(home.position, zoom) == cell)
-      expect other_homes.has(inside)
-      expect by_number(map.listings_in(bubble)) == by_number(expected)
+      expect listings_of(other_homes).has(inside)
+      expect by_number(map.listings_in(bubble)) == by_number(listings_of(expected))
     }
   }
-}
-
-pub fn by_number(listings: [Listing]) -> List<Listing> {
-  listings.sorted_by(listing => listing.number)
 }
 
 // The homes keep coming back to a few spots, so that changes in the backlog often share a cell.
@@ -341,7 +284,7 @@ test "routes that were traced before a withdrawal packed the cells again aren't 
 
 test "a refused change leaves the markers as they were" (place: Place, seed: u32) {
   var rng = random.new(seed)
-  (used, homes) = used_map(place, 20, edit rng)
+  (used, homes) = used_map(:plain, place, 20, edit rng)
   var map = copy used
   for home in homes.first_items(2) {
     expect map.add(home.number, position_near(place, edit rng)) fails :already_listed(_)
@@ -373,10 +316,6 @@ fn map_with_history(take empty: ClusterMap) -> ClusterMap {
   }
 
   map
-}
-
-fn are_reordered<T: Key + Copy>(a: [T], b: [T]) -> Bool {
-  a.size == b.size and Set.of(a) == Set.of(b)
 }
 
 test "the secret changes no answer but its order" {
@@ -417,19 +356,16 @@ fn any_padding(edit rng: Rng) -> F64 {
 
 test "a home on a padded screen is in exactly one marker" (place: Place, zoom: Zoom, seed: u32) {
   var rng = random.new(seed)
-  (map, homes) = used_map(place, 20, edit rng)
+  (map, homes) = used_map(:plain, place, 20, edit rng)
   center = position_near(place, edit rng)
   (south, north) =
     (center.latitude() - any_padding(edit rng), center.latitude() + any_padding(edit rng))
   reach = min(any_padding(edit rng), 9e11 - 180.0)
   (west, east) = (center.longitude() - reach, center.longitude() + reach)
   shown = map.markers(Viewport.from_degrees(west, south, east, north), zoom)
-    .flat_map(marker => match marker {
-      :pin(listing) => [listing]
-      :bubble(bubble) => map.listings_in(bubble)
-    })
+    .flat_map(marker => listings_behind(map, marker))
 
-  for home in homes {
+  for home in listings_of(homes) {
     is_in_view = south <= home.position.latitude() <= north
       and [-360.0, 0.0, 360.0].any(turn => west <= home.position.longitude() + turn <= east)
     if is_in_view { expect shown.count(listing => listing == home) == 1 }

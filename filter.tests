@@ -1,10 +1,7 @@
 import random
+import ./helpers { filter_for }
 import ./model { Search }
 import ./samples { any_details, any_search }
-
-pub fn filter_for(search: Search) -> Filter {
-  Filter.new(search.kinds.map(kinds => kinds[..]), search.lowest_price, search.highest_price)
-}
 
 test "a bad kind is refused, and so are prices the wrong way round" {
   expect Filter.new(kinds: [64]) fails :bad_kind(64)

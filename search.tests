@@ -1,27 +1,16 @@
 // Tests kinds, prices and filtered searches, through the calls that a user has.
 
-import random { Rng }
+import random
 import ./clusters {
-  Bubble, ClusterMap, Details, Filter, Kind, Listing, Marker, NotListed, Position, Viewport, Zoom,
-  any_map, by_number, stands_for, viewport_of,
+  ClusterMap, DetailedListing, Details, Filter, Kind, Listing, NotListed, Viewport, Zoom,
 }
-import ./filter { filter_for }
-import ./model { Search }
-import ./samples { Place, any_details, any_search, bounds_through, listing_near, position_near }
-
-fn at(latitude: F64, longitude: F64) -> Position { Position.from_degrees(latitude, longitude) }
-
-fn london() -> ClusterMap {
-  var map = ClusterMap.new()
-  map.add(101, at(51.5362, -0.1033), kind: 1, price: 450_000)
-  map.add(102, at(51.5390, -0.1010), kind: 2, price: 600_000)
-  map.add(103, at(51.5203, -0.0968), kind: 1, price: 700_000)
-  map.add(201, at(51.5196, -0.0940), kind: 3, price: 300_000)
-  map.add(202, at(51.5196, -0.0940), kind: 3)
-  map.add(203, at(51.5196, -0.0940), kind: 63, price: 450_000)
-  map.add(301, at(51.4613, -0.3037))
-  map
+import ./helpers {
+  any_map, are_reordered, at, change_both, filter_for, in_words, london, markers_in_london,
+  matching, stands_for, used_map, viewport_of,
 }
+import ./model
+import ./samples { Place, any_details, any_search, bounds_through, position_near }
+import ./test/support/answers { by_number, details_of, listings_of, numbers_in, only_bubble }
 
 test "a kind and a price are read back, and forgotten on withdrawal" {
   var map = london()
@@ -44,28 +33,8 @@ test "a repeated add is refused, and so are an unknown number and a bad kind" {
   expect Kind.of(64) is none and Kind.of(-1) is none and Kind.of(0) == 0 and Kind.of(63) == 63
 }
 
-pub fn markers_of(map: ClusterMap, filter: Filter, zoom: Zoom = 10) -> List<Marker> {
-  map.markers(Viewport.from_degrees(-0.5, 51.3, 0.3, 51.7), zoom, filter)
-}
-
-// The markers in London in words, with the smallest first.
 fn shown(map: ClusterMap, filter: Filter, zoom: Zoom = 10) -> List<Text> {
-  markers_of(map, filter, zoom).sorted_by(marker => marker.count()).map(marker => match marker {
-    :pin(listing) => "pin {listing.number} at {listing.position}"
-    :bubble(bubble) => "{bubble.count} at {bubble.position} " + match bubble.splits_at {
-      some(split) => "split at {split}"
-      none => "never split"
-    }
-  })
-}
-
-fn only_bubble(map: ClusterMap, filter: Filter) -> Bubble {
-  [:bubble(bubble)] = markers_of(map, filter) else panic("there should be just one bubble")
-  bubble
-}
-
-fn numbers_in(map: ClusterMap, bubble: Bubble) -> List<u64> {
-  map.listings_in(bubble).map(listing => listing.number).sorted()
+  in_words(markers_in_london(map, filter, zoom))
 }
 
 const pin_102 = "pin 102 at 51.5390000, -0.1010000"
@@ -88,12 +57,12 @@ test "a filter shows only the homes within its prices" {
   map = london()
   between = Filter.new(lowest_price: 450_000, highest_price: 600_000)
   expect shown(map, between) == ["3 at 51.5316000, -0.0994334 split at 11"]
-  expect numbers_in(map, only_bubble(map, between)) == [101, 102, 203]
+  expect numbers_in(map, only_bubble(markers_in_london(map, between))) == [101, 102, 203]
   expect shown(map, Filter.new(lowest_price: 450_001, highest_price: 600_000)) == [pin_102]
 
   priced = Filter.new(lowest_price: 0)
   expect shown(map, priced) == ["5 at 51.5269400, -0.0978200 split at 11"]
-  expect numbers_in(map, only_bubble(map, priced)) == [101, 102, 103, 201, 203]
+  expect numbers_in(map, only_bubble(markers_in_london(map, priced))) == [101, 102, 103, 201, 203]
   expect shown(map, Filter.new(kinds: [1, 2], highest_price: 600_000))
     == ["2 at 51.5376000, -0.1021500 split at 15"]
 }
@@ -101,9 +70,10 @@ test "a filter shows only the homes within its prices" {
 test "a filter picks out flats in one building" {
   map = london()
   expect shown(map, Filter.new(kinds: [3, 63])) == ["3 at 51.5196000, -0.0940000 never split"]
-  expect numbers_in(map, only_bubble(map, Filter.new(kinds: [3, 63]))) == [201, 202, 203]
+  expect numbers_in(map, only_bubble(markers_in_london(map, Filter.new(kinds: [3, 63]))))
+    == [201, 202, 203]
   expect shown(map, Filter.new(kinds: [3])) == ["2 at 51.5196000, -0.0940000 never split"]
-  expect numbers_in(map, only_bubble(map, Filter.new(kinds: [3]))) == [201, 202]
+  expect numbers_in(map, only_bubble(markers_in_london(map, Filter.new(kinds: [3])))) == [201, 202]
   expect shown(map, Filter.new(kinds: [3], highest_price: 300_000))
     == ["pin 201 at 51.5196000, -0.0940000"]
 }
@@ -112,7 +82,7 @@ test "an older bubble lists the homes that match its filter now" {
   var map = london()
   cheap = Filter.new(highest_price: 450_000)
   expect shown(map, cheap) == ["3 at 51.5251333, -0.0971000 split at 11"]
-  kept = only_bubble(map, cheap)
+  kept = only_bubble(markers_in_london(map, cheap))
   expect numbers_in(map, kept) == [101, 201, 203]
 
   map.amend(102, kind: 1, price: 450_000)
@@ -120,7 +90,7 @@ test "an older bubble lists the homes that match its filter now" {
   expect numbers_in(map, kept) == [101, 102, 203]
   expect shown(map, Filter.new(kinds: [2])).is_empty()
   expect shown(map, Filter.new(kinds: [1])) == ["3 at 51.5318333, -0.1003667 split at 11"]
-  expect markers_of(map, Filter.new()) == markers_of(london(), Filter.new())
+  expect markers_in_london(map, Filter.new()) == markers_in_london(london(), Filter.new())
 
   _ = map.withdraw(102)
   map.add(102, at(51.5390, -0.1010))
@@ -138,48 +108,19 @@ test "a price can be the largest, or 0, or taken away" {
   expect shown(map, Filter.new(highest_price: 0)).is_empty()
 }
 
-pub data Home { listing: Listing, details: Details }
-
-// Makes one random change to both the map and a plain list of its homes.
-pub fn change_both(edit map: ClusterMap, edit homes: List<Home>, place: Place, edit rng: Rng) {
-  home = Home { listing: listing_near(place, edit rng), details: any_details(edit rng) }
-  Listing { number, position } = home.listing
-  Details { kind, price } = home.details
-  found = homes.find_where(other => other.listing.number == number)
-  match (rng.below(4), found) {
-    (0, _) => {
-      expect map.withdraw(number) == found.map(index => homes.remove(index).listing.position)
-    }
-    (1, some(index)) => {
-      map.amend(number, kind, price)
-      homes[index].details = home.details
-    }
-    (1, none) => expect map.amend(number, kind, price) fails NotListed { .. }
-    (_, some(_)) => expect map.add(number, position, kind, price) fails :already_listed(_)
-    (_, none) => {
-      map.add(number, position, kind, price)
-      homes.push(home)
-    }
-  }
-}
-
 test "details_of follows each change, and an amended home stays put" (place: Place, seed: u32) {
-  var rng = random.new(seed), map = any_map(20, edit rng), homes = List<Home>()
+  var rng = random.new(seed), map = any_map(20, edit rng), homes = List<DetailedListing>()
   for _ in 0..100 {
-    change_both(edit map, edit homes, place, edit rng)
+    change_both(edit map, edit homes, :detailed, place, edit rng)
     expect map.size() == homes.size
     for small in 0..24 {
       for number in [u64(small), ~u64(small)] {
-        home = homes.first_where(other => other.listing.number == number)
-        expect map.details_of(number) == home?.details
-        expect map.position_of(number) == home?.listing.position
+        home = homes.first_where(other => other.number == number)
+        expect map.details_of(number) == home.map(details_of)
+        expect map.position_of(number) == home?.position
       }
     }
   }
-}
-
-fn matching(homes: [Home], search: Search) -> List<Listing> {
-  homes.filter(home => search.is_met_by(home.details)).map(home => home.listing)
 }
 
 test "after every change, a filtered search shows the model's markers and listings" (
@@ -187,14 +128,14 @@ test "after every change, a filtered search shows the model's markers and listin
   max_zoom: Zoom,
   seed: u32,
 ) {
-  var rng = random.new(seed), map = any_map(max_zoom, edit rng), homes = List<Home>()
+  var rng = random.new(seed), map = any_map(max_zoom, edit rng), homes = List<DetailedListing>()
   for _ in 0..150 {
-    change_both(edit map, edit homes, place, edit rng)
+    change_both(edit map, edit homes, :detailed, place, edit rng)
     (search, zoom) = (any_search(edit rng), rng.between(0, 29))
     bounds = bounds_through(position_near(place, edit rng), position_near(place, edit rng))
     markers = map.markers(viewport_of(bounds), zoom, filter_for(search))
     shown_zoom = min(zoom, max_zoom)
-    groups = model.groups(matching(homes, search), shown_zoom)
+    groups = model.groups(listings_of(matching(homes, search)), shown_zoom)
       .filter(group => bounds.overlaps_cell_of(group[0].position, shown_zoom))
     expect markers.size == groups.size
     for group in groups {
@@ -214,18 +155,10 @@ fn plain_map(listings: [Listing]) -> ClusterMap {
   map
 }
 
-fn are_reordered(a: [Marker], b: [Marker]) -> Bool { a.size == b.size and Set.of(a) == Set.of(b) }
-
-fn used_map(place: Place, edit rng: Rng) -> (ClusterMap, List<Home>) {
-  var map = any_map(20, edit rng), homes = List<Home>()
-  for _ in 0..150 { change_both(edit map, edit homes, place, edit rng) }
-  (map, homes)
-}
-
 test "kinds and prices change no unfiltered answer" (place: Place, seed: u32) {
   var rng = random.new(seed)
-  (map, homes) = used_map(place, edit rng)
-  plain = plain_map(homes.map(home => home.listing))
+  (map, homes) = used_map(:detailed, place, 20, edit rng)
+  plain = plain_map(listings_of(homes))
   expect map.size() == plain.size() and map.cell_count() == plain.cell_count()
   for zoom in 0..=20 {
     expect are_reordered(map.markers(Viewport.world(), zoom), plain.markers(Viewport.world(), zoom))
@@ -234,17 +167,17 @@ test "kinds and prices change no unfiltered answer" (place: Place, seed: u32) {
 
 test "a change that's refused or undone alters no filtered answer" (place: Place, seed: u32) {
   var rng = random.new(seed)
-  (used, homes) = used_map(place, edit rng)
+  (used, homes) = used_map(:detailed, place, 20, edit rng)
   var map = copy used
   for home in homes.first_items(3) {
-    (number, position) = (home.listing.number, position_near(place, edit rng))
+    (number, position) = (home.number, position_near(place, edit rng))
     Details { kind, price } = any_details(edit rng)
     expect map.add(number, position, kind, price) fails :already_listed(_)
     expect map.amend(1000, kind, price) fails NotListed { .. }
     map.add(1000, position, kind, price)
     _ = map.withdraw(1000)
     map.amend(number, kind, price)
-    map.amend(number, home.details.kind, home.details.price)
+    map.amend(number, home.kind, home.price)
   }
 
   for zoom in 0..=20 {
