@@ -3,7 +3,7 @@ import ./clusters { Bubble, ClusterMap, Filter, NegativeCount, Viewport, Zoom }
 import ./helpers { any_map, at, change_both, filter_for, london, markers_in_london, matching }
 import ./model
 import ./samples { Place, any_search }
-import ./test/support/answers { cheapest_numbers, only_bubble }
+import ./test/support/answers { bubble_beside_pins, cheapest_numbers }
 
 // No two prices are the same, and the cheapest home of all is outside the bubble.
 fn repriced_london() -> ClusterMap {
@@ -13,13 +13,13 @@ fn repriced_london() -> ClusterMap {
   map
 }
 
-fn bubble_beside_pins(map: ClusterMap, filter: Filter, zoom: Zoom = 10) -> Bubble {
-  only_bubble(markers_in_london(map, filter, zoom).filter(marker => marker is :bubble(_)))
+fn bubble_in_london(map: ClusterMap, filter: Filter, zoom: Zoom = 10) -> Bubble {
+  bubble_beside_pins(markers_in_london(map, filter, zoom))
 }
 
 test "a bubble's cheapest homes come in order, with their details" {
   map = repriced_london()
-  bubble = bubble_beside_pins(map, Filter.new())
+  bubble = bubble_in_london(map, Filter.new())
   expect bubble.count == 6
   expect markers_in_london(map, Filter.new())
     .any(marker => marker is :pin(Listing { number: 301, .. }))
@@ -30,7 +30,7 @@ test "a bubble's cheapest homes come in order, with their details" {
 
 test "a count can be 0 or the largest, and a negative one is refused" {
   map = repriced_london()
-  bubble = bubble_beside_pins(map, Filter.new())
+  bubble = bubble_in_london(map, Filter.new())
   expect cheapest_numbers(map, bubble, each(6, 7, Int.max_value()))
     == [201, 101, 203, 102, 103, 202]
   expect map.cheapest_in(bubble, 0).is_empty()
@@ -40,14 +40,14 @@ test "a count can be 0 or the largest, and a negative one is refused" {
 
 test "the cheapest homes are chosen among those that match the bubble's filter" {
   map = repriced_london()
-  expect cheapest_numbers(map, bubble_beside_pins(map, Filter.new(kinds: [1, 2])), 2) == [101, 102]
-  expect cheapest_numbers(map, bubble_beside_pins(map, Filter.new(lowest_price: 500_000)), 5)
+  expect cheapest_numbers(map, bubble_in_london(map, Filter.new(kinds: [1, 2])), 2) == [101, 102]
+  expect cheapest_numbers(map, bubble_in_london(map, Filter.new(lowest_price: 500_000)), 5)
     == [203, 102, 103]
 }
 
 test "a flat with no price comes after the largest price, and a price of 0 comes first" {
   var map = repriced_london()
-  flats = bubble_beside_pins(map, Filter.new(), zoom: 20)
+  flats = bubble_in_london(map, Filter.new(), zoom: 20)
   expect flats.count == 3 and cheapest_numbers(map, flats, 2) == [201, 203]
   map.amend(201, kind: 3, price: u64.max_value())
   expect cheapest_numbers(map, flats, 3) == [203, 201, 202]
@@ -57,7 +57,7 @@ test "a flat with no price comes after the largest price, and a price of 0 comes
 
 test "an older bubble gives the cheapest of the homes that match it now" {
   var map = repriced_london()
-  kept = bubble_beside_pins(map, Filter.new(highest_price: 500_000))
+  kept = bubble_in_london(map, Filter.new(highest_price: 500_000))
   expect kept.count == 3
 
   _ = map.withdraw(201)
@@ -74,7 +74,7 @@ test "the secret doesn't choose among homes at the same price, or with none" (se
   price: Price? = each(none, some(450_000))
   var map = ClusterMap.new(secret: secret)
   for number in reverse 0..50 { map.add(u64(number), at(51.5196, -0.0940), price: price) }
-  expect cheapest_numbers(map, bubble_beside_pins(map, Filter.new()), 3) == [0, 1, 2]
+  expect cheapest_numbers(map, bubble_in_london(map, Filter.new()), 3) == [0, 1, 2]
 }
 
 test "after every change, a new or older bubble gives the model's cheapest homes" (

@@ -8,6 +8,10 @@ pub fn only_bubble(markers: [Marker]) -> Bubble {
   bubble
 }
 
+pub fn bubble_beside_pins(markers: [Marker]) -> Bubble {
+  only_bubble(markers.filter(marker => marker is :bubble(_)))
+}
+
 // The homes that a marker stands for, in the order that a caller gets them.
 pub fn listings_behind(map: ClusterMap, marker: Marker) -> List<Listing> {
   match marker {
