@@ -3,6 +3,7 @@
 
 import clusters { Bubble, ClusterMap, Filter, Listing, Position, Viewport, Zoom }
 import random { Rng }
+import ./support/timing { check_timing }
 
 const home_count = 50_000
 const check_count = 2000
@@ -77,19 +78,16 @@ fn check_bubble(map: ClusterMap, bubble: Bubble, count: Int) {
   }
 }
 
-// A try that's too slow is repeated, in case something else had the processor.
 fn check_cost(map: ClusterMap, bubble: Bubble) {
-  for _ in 0..tries {
+  check_timing(tries, "the cheapest few homes are too slow", () => {
     start = Clock.monotonic()
     listed = map.listings_in(bubble).size
     clicked = Clock.monotonic()
     shown = map.cheapest_in(bubble, 4).size
     (cost, click) = (Clock.monotonic() - clicked, clicked - start)
     Console.print("the cheapest {shown} of {listed}: {cost}, against {click} for a click")
-    if cost <= click * most_times_slower { return }
-  }
-
-  panic("the cheapest few homes are too slow")
+    cost <= click * most_times_slower
+  })
 }
 
 fn main() {

@@ -10,6 +10,7 @@ import ../clusters { ClusterMap, Details, Filter, Listing, Position, Viewport }
 import ../hash { Hash }
 import ../locate { locate }
 import ../tile { tile_of }
+import ./support/timing { check_timing, time }
 
 const home_count = 200_000
 const most_times_slower = 3
@@ -58,12 +59,6 @@ fn cost_of(homes: [Listing], secret: u64?, details: fn(Int) -> Details) -> Cost 
   }
 }
 
-fn time<E>(work: fn() fails E) -> Duration {
-  start = Clock.monotonic()
-  work()
-  Clock.monotonic() - start
-}
-
 fn Cost.is_near(self, usual: Cost) -> Bool {
   @adds <= usual.adds * most_times_slower
     and @query <= usual.query * most_times_slower
@@ -72,31 +67,26 @@ fn Cost.is_near(self, usual: Cost) -> Bool {
     and @withdrawals <= usual.withdrawals * most_times_slower
 }
 
-// A try that's too slow is repeated, in case something else had the processor. The secret stays the
-// same, so that a poor one isn't let off.
+// Every try has the same secret, so that a poor one isn't let off.
 fn check(what: Str, chosen: [Listing], ordinary: [Listing], details: fn(Int) -> Details) {
   secret = Random.bytes(8).load_le64(0)
   Console.print("{what}, with the secret {secret}:")
-  for _ in 0..tries {
+  check_timing(tries, "{what} are too slow", () => {
     (cost, usual) = (cost_of(chosen, secret, details), cost_of(ordinary, secret, mixed_details))
     Console.print("  {cost}, against {usual}")
-    if cost.is_near(usual) { return }
-  }
-
-  panic("{what} are too slow")
+    cost.is_near(usual)
+  })
 }
 
 // An attack shows nothing unless it works on a map that has no secret. A share of it is enough.
 fn check_attack(what: Str, chosen: [Listing], ordinary: [Listing]) {
   check(what, chosen, ordinary, mixed_details)
   share = home_count / 10
-  for _ in 0..tries {
+  check_timing(tries, "{what} don't crowd a map that has no secret", () => {
     cost = cost_of(chosen[..share], none, mixed_details)
     usual = cost_of(ordinary[..share], none, mixed_details)
-    if cost.adds > usual.adds * most_times_slower { return }
-  }
-
-  panic("{what} don't crowd a map that has no secret")
+    cost.adds > usual.adds * most_times_slower
+  })
 }
 
 fn anywhere(edit rng: Rng) -> Position { Position.from_degrees(51.0 + rng.float(), rng.float()) }

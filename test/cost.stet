@@ -4,6 +4,8 @@
 
 import clusters { ClusterMap, Listing, Position, Viewport }
 import random
+import ./support/answers { listings_behind, listings_of, only_bubble }
+import ./support/timing { check_timing, time }
 
 const home_count = 400_000
 const most_times_slower = 8
@@ -29,18 +31,13 @@ fn cost_of(homes: [Listing]) -> Cost {
   }
 }
 
-// A try that's too slow is repeated, in case something else had the processor.
 fn check_cost(what: Str, homes: [Listing], usual_homes: [Listing]) {
-  for _ in 0..tries {
+  check_timing(tries, "changes are too slow for {what}", () => {
     (cost, usual) = (cost_of(homes), cost_of(usual_homes))
     Console.print("{what}: {cost}, against {usual}")
-    if cost.add <= most_times_slower * usual.add
-        and cost.withdrawal <= most_times_slower * usual.withdrawal {
-      return
-    }
-  }
-
-  panic("changes are too slow for {what}")
+    cost.add <= most_times_slower * usual.add
+      and cost.withdrawal <= most_times_slower * usual.withdrawal
+  })
 }
 
 fn check_order(what: Str, homes: [Listing]) {
@@ -52,17 +49,12 @@ fn check_order(what: Str, homes: [Listing]) {
 
 // The homes as a caller would get them, from the markers and then from each bubble.
 fn returned(map: ClusterMap, viewport: Viewport, zoom: Int) -> List<Listing> {
-  map.markers(viewport, zoom).flat_map(marker => match marker {
-    :pin(listing) => [listing]
-    :bubble(bubble) => map.listings_in(bubble)
-  })
+  map.markers(viewport, zoom).flat_map(marker => listings_behind(map, marker))
 }
 
 // All of a map's homes, which have to be in one bubble at zoom 0.
 fn cheapest_first(map: ClusterMap) -> List<Listing> {
-  [:bubble(all)] = map.markers(Viewport.world(), 0) else panic("the map should be one bubble")
-  map.cheapest_in(all, map.size())
-    .map(home => Listing { number: home.number, position: home.position })
+  listings_of(map.cheapest_in(only_bubble(map.markers(Viewport.world(), 0)), map.size()))
 }
 
 // Homes at even steps along one street, or in a square of streets.
@@ -79,18 +71,12 @@ fn estate(columns: Int, step_e7: Int) -> List<Listing> {
 
 // A click on a small building mustn't look at every listing, as one on the whole map does.
 fn check_click(map: ClusterMap, building: Viewport) {
-  [:bubble(small)] = map.markers(building, 0) else panic("the building should be one bubble")
-  start = Clock.monotonic()
-  _ = returned(map, Viewport.world(), 0)
-  scan = Clock.monotonic() - start
-  for _ in 0..tries {
+  small = only_bubble(map.markers(building, 0))
+  scan = time(() => { _ = returned(map, Viewport.world(), 0) })
+  check_timing(tries, "a click is too slow", () => {
     clicked = Clock.monotonic()
-    if map.listings_in(small).size == small.count and Clock.monotonic() - clicked < scan / 50 {
-      return
-    }
-  }
-
-  panic("a click is too slow")
+    map.listings_in(small).size == small.count and Clock.monotonic() - clicked < scan / 50
+  })
 }
 
 fn main() {

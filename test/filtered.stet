@@ -3,6 +3,7 @@
 
 import clusters { ClusterMap, Filter, Position, Viewport, Zoom }
 import random
+import ./support/timing { check_timing }
 
 const most_times_slower = 3
 const tries = 5
@@ -25,7 +26,7 @@ fn map_of(home_count: Int) -> ClusterMap {
 
 data Query { viewport: Viewport, zoom: Zoom, filter: Filter }
 
-fn time(map: ClusterMap, query: Query) -> Duration {
+fn time_query(map: ClusterMap, query: Query) -> Duration {
   start = Clock.monotonic()
   for _ in 0..200 {
     if map.markers(query.viewport, query.zoom, query.filter).is_empty() { panic("nothing matches") }
@@ -34,15 +35,12 @@ fn time(map: ClusterMap, query: Query) -> Duration {
   (Clock.monotonic() - start) / 200
 }
 
-// A try that's too slow is repeated, in case something else had the processor.
 fn check(what: Str, large: ClusterMap, small: ClusterMap, query: Query) {
-  for _ in 0..tries {
-    (cost, usual) = (time(large, query), time(small, query))
+  check_timing(tries, "{what} is too slow on the larger map", () => {
+    (cost, usual) = (time_query(large, query), time_query(small, query))
     Console.print("{what}: {cost}, against {usual}")
-    if cost <= usual * most_times_slower { return }
-  }
-
-  panic("{what} is too slow on the larger map")
+    cost <= usual * most_times_slower
+  })
 }
 
 // Adds the homes and then withdraws them. In between, it amends each if it has a kind and a price.
@@ -73,13 +71,11 @@ fn check_changes(flats_per_building: Int) {
   }
 
   rng.shuffle(edit positions)
-  for _ in 0..tries {
+  check_timing(tries, "kinds and prices make changes too slow", () => {
     (cost, usual) = (time_changes(positions, true), time_changes(positions, false))
     Console.print("changes to buildings of {flats_per_building}: {cost}, against {usual}")
-    if cost <= usual * 5 { return }
-  }
-
-  panic("kinds and prices make changes too slow")
+    cost <= usual * 5
+  })
 }
 
 fn main() {

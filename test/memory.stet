@@ -3,6 +3,7 @@
 
 import bytes
 import clusters { ClusterMap, Filter, Marker, Viewport }
+import ./support/answers { numbers_in }
 import ./support/loads { Load }
 
 const most_times_larger = 4
@@ -13,7 +14,7 @@ fn in_words(map: ClusterMap, marker: Marker) -> Text {
   match marker {
     :pin(listing) => "pin {listing.number}"
     :bubble(bubble) => {
-      numbers = map.listings_in(bubble).map(listing => listing.number).sorted()
+      numbers = numbers_in(map, bubble)
       "{bubble.count} at {bubble.position} split at {bubble.splits_at else 0}: {numbers}"
     }
   }

@@ -1,8 +1,9 @@
 // Checks the rules on a million listings, which is enough for the tables to grow and shrink many
 // times, and for the cells to be packed again while changes are in the backlog.
 
-import clusters { ClusterMap, Listing, Position, Viewport }
+import clusters { ClusterMap, Position, Viewport }
 import random
+import ./support/answers { listings_behind }
 
 const listing_count = 1_000_000
 
@@ -35,11 +36,7 @@ fn check_markers(map: ClusterMap, active: Map<u64, Position>) {
 fn check_buildings(map: ClusterMap, active: Map<u64, Position>) {
   var unseen = copy active
   for marker in map.markers(Viewport.world(), map.max_zoom) {
-    listings: List<Listing> = match marker {
-      :pin(listing) => [listing]
-      :bubble(bubble) => map.listings_in(bubble)
-    }
-
+    listings = listings_behind(map, marker)
     if listings.size != marker.count() { panic("the bubble at {marker.position()} is miscounted") }
     for listing in listings {
       if unseen.swap_remove(listing.number) != listing.position {

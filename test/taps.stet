@@ -3,6 +3,8 @@
 
 import clusters { Bubble, ClusterMap, Filter, Position, Viewport, Zoom }
 import random { Rng }
+import ./support/answers { cheapest_numbers, numbers_in, only_bubble }
+import ./support/timing { check_timing }
 
 const tries = 7
 
@@ -22,9 +24,8 @@ fn add_pairs_until(edit map: ClusterMap, size: Int) {
   }
 }
 
-fn only_bubble(map: ClusterMap, filter: Filter) -> Bubble {
-  [:bubble(bubble)] = map.markers(Viewport.world(), 0, filter) else panic("there's one bubble")
-  bubble
+fn world_bubble(map: ClusterMap, filter: Filter) -> Bubble {
+  only_bubble(map.markers(Viewport.world(), 0, filter))
 }
 
 // Every home has a price, so both of these filters match them all. With no filter, a tap doesn't
@@ -38,7 +39,7 @@ fn Yardstick.filter(self) -> Filter { Filter.new(lowest_price: @lowest_price) }
 
 type Tap = listing | cheapest
 
-fn time(map: ClusterMap, tap: Tap, bubble: Bubble) -> Duration {
+fn time_tap(map: ClusterMap, tap: Tap, bubble: Bubble) -> Duration {
   start = Clock.monotonic()
   shown = match tap {
     :listing => map.listings_in(bubble).size
@@ -49,7 +50,6 @@ fn time(map: ClusterMap, tap: Tap, bubble: Bubble) -> Duration {
   Clock.monotonic() - start
 }
 
-// A try that's too slow is repeated, in case something else had the processor.
 fn check_tap(
   what: Str,
   map: ClusterMap,
@@ -58,15 +58,13 @@ fn check_tap(
   whole: Bubble,
   yardstick: Yardstick,
 ) {
-  for _ in 0..tries {
-    (cost, usual) = (time(map, tap, narrow), time(map, tap, whole))
+  check_timing(tries, "a tap on a narrow bubble is too slow", () => {
+    (cost, usual) = (time_tap(map, tap, narrow), time_tap(map, tap, whole))
     Console.print(
       "{what}, {tap}: {cost} for {narrow.count}, against {usual} for {whole.count} with {yardstick}"
     )
-    if cost <= usual * yardstick.most_times_slower { return }
-  }
-
-  panic("a tap on a narrow bubble is too slow")
+    cost <= usual * yardstick.most_times_slower
+  })
 }
 
 // Compares both taps with each yardstick's, unless the cell no longer has a bubble.
@@ -81,20 +79,18 @@ fn check_million() {
   cheap = Filter.new(highest_price: 100_002)
   var map = ClusterMap.new(20, secret: 12345)
   add_pairs_until(edit map, 3)
-  kept = only_bubble(map, cheap)
+  kept = world_bubble(map, cheap)
   add_pairs_until(edit map, 1_000_000)
 
-  whole = only_bubble(map, Filter.new(lowest_price: 0))
-  (of_a_kind, few) = (only_bubble(map, Filter.new(kinds: [5])), only_bubble(map, cheap))
+  whole = world_bubble(map, Filter.new(lowest_price: 0))
+  (of_a_kind, few) = (world_bubble(map, Filter.new(kinds: [5])), world_bubble(map, cheap))
   if whole.count != 1_000_000 or of_a_kind.count != 15_625 { panic("a count is wrong") }
-  if map.cheapest_in(of_a_kind, 4).map(home => home.number) != [5, 69, 133, 197] {
+  if cheapest_numbers(map, of_a_kind, 4) != [5, 69, 133, 197] {
     panic("the cheapest of the kind 5 are wrong")
   }
 
   for bubble in [few, kept] {
-    if map.listings_in(bubble).map(home => home.number).sorted() != [0, 1, 2] {
-      panic("the cheap homes are wrong")
-    }
+    if numbers_in(map, bubble) != [0, 1, 2] { panic("the cheap homes are wrong") }
   }
 
   check_taps("a kind", map, of_a_kind, zoom: 0)
