@@ -2,26 +2,25 @@
 
 pub module
 
-import ./backlog { Backlog, Change, Preview }
+import ./backlog { Change }
 import ./catalog {
-  Catalog, a_filter_adds_no_homes, a_lone_home_matches_or_goes, no_filter_leaves_every_home,
+  a_filter_adds_no_homes, a_lone_home_matches_or_goes, no_filter_leaves_every_home,
   only_kinds_matter,
 }
 import ./cell { max_listings }
 import ./cheapest { are_among, cheapest_of, rise_in_price, skip_no_cheaper }
-import ./current { Current, max_extra_cells }
+import ./current { max_extra_cells }
 import ./details
 import ./filter { no_filter }
 import ./grid { CellKey, level, zoom_of }
 import ./hash { Hash }
-import ./hash_table { HashTable }
 import ./homes { Homes, a_lone_home_stands_for_the_rest }
 import ./locate { locate }
 import ./marker
 import ./narrow { OfKinds, cell_of }
 import ./position
-import ./pyramid { Pyramid }
 import ./query { show_their_cells, tally }
+import ./tables { Tables, are_listed }
 import ./tile_table { max_cells }
 import ./viewport { windows_are_apart }
 import ./window { Window }
@@ -69,57 +68,37 @@ NegativeCount is Shown {
 
 pub type ClusterMap {
   pub readonly max_zoom: Zoom,
-
-  // A cell can't tell whether a listing is in it, and its totals would be spoiled for good by a
-  // repeat or a wrong position. So the map remembers where it put each listing, by its number.
-  positions: HashTable<Position>,
-  pyramid: Pyramid,
-  backlog: Backlog,
-  catalog: Catalog,
+  tables: Tables,
 
   // A map with fewer listings than this fits in the cache, and applies each change at once. Tests
   // lower it.
   internal min_size_for_backlog: Size = 20_000,
 }
-  claim @positions.is_valid() and @backlog.is_valid(@pyramid) and @pyramid.max_zoom == @max_zoom
-  // The cells, once the backlog is allowed for, are those of just the active listings.
-  claim @backlog.homes().max_zoom == @max_zoom and are_listed(@backlog.homes().listings, @positions)
-  claim @catalog.is_valid() and identical(@catalog.homes, @backlog.homes())
-  // Nothing is kept of a listing that has been withdrawn.
-  claim every number: ListingNumber {
-    if @positions.lookup(number) is none { @catalog.lookup(number) == Details {} }
-  }
-
-// Whether the list has each of the table's listings once, and no others.
-spec fn are_listed(listings: [Listing], positions: HashTable<Position>) -> Bool {
-  listings.size == positions.size() and every listing: Listing {
-    listings.count_of(listing) == Int(positions.lookup(listing.number) == listing.position)
-  }
-}
+  claim @tables.are_valid(@max_zoom)
 
 // The active listings, as a plain list.
 internal spec fn ClusterMap.homes(self) -> Homes {
-  claim result.max_zoom == @max_zoom and are_listed(result.listings, @positions)
+  claim result.max_zoom == @max_zoom and are_listed(result.listings, @tables.positions)
 
-  @backlog.homes()
+  @tables.backlog.homes()
 }
 
 // The active listings that match a filter.
 internal spec fn ClusterMap.homes_matching(self, filter: Filter) -> Homes {
   claim result.max_zoom == @max_zoom and every listing: Listing {
     result.listings.count_of(listing) == Int(
-      @positions.lookup(listing.number) == listing.position
-        and filter.matches(@catalog.lookup(listing.number))
+      @tables.positions.lookup(listing.number) == listing.position
+        and filter.matches(@tables.catalog.lookup(listing.number))
     )
   }
 
-  @catalog.matching(filter)
+  @tables.catalog.matching(filter)
 }
 
 // A buyer is never shown the pin of a home that doesn't match, and a bubble remembers the filter.
 internal spec fn ClusterMap.is_for_filter(self, marker: Marker, filter: Filter) -> Bool {
   match marker {
-    :pin(listing) => filter.matches(@catalog.lookup(listing.number))
+    :pin(listing) => filter.matches(@tables.catalog.lookup(listing.number))
     :bubble(bubble) => bubble.filter == filter
   }
 }
@@ -148,31 +127,29 @@ pub fn ClusterMap.new(max_zoom: Zoom = 20, secret: u64 = 0) -> ClusterMap {
   claim result.max_zoom == max_zoom and result.size() == 0
   claim every number: ListingNumber { result.position_of(number) is none }
 
-  hash = Hash.new(secret)
-  positions = HashTable<Position>.new(hash, Position { latitude_e7: 0, longitude_e7: 0 })
-  pyramid = Pyramid.new(max_zoom, hash)
-  catalog = Catalog.new(max_zoom, hash)
-  ClusterMap { max_zoom, positions, backlog: Backlog.new(pyramid), pyramid, catalog }
+  ClusterMap { max_zoom, tables: Tables.new(max_zoom, Hash.new(secret)) }
 }
 
 // The number of active listings.
-pub fn ClusterMap.size(self) -> Size { @positions.size() }
+pub fn ClusterMap.size(self) -> Size { @tables.positions.size() }
 
 // The number of occupied cells, over all zooms.
-pub fn ClusterMap.cell_count(self) -> Size { @pyramid.cell_count + @current().extra_cell_count() }
+pub fn ClusterMap.cell_count(self) -> Size {
+  @tables.pyramid.cell_count + @tables.current().extra_cell_count()
+}
 
 pub fn ClusterMap.position_of(self, number: ListingNumber) -> Position? {
   claim never panics
-  claim result == @positions.lookup(number)
+  claim result == @tables.positions.lookup(number)
 
-  @positions.get(number)
+  @tables.positions.get(number)
 }
 
 // A listing's kind and price, or none if it isn't on the map.
 pub fn ClusterMap.details_of(self, number: ListingNumber) -> Details? {
-  claim result == if @position_of(number) is none { none } else { @catalog.lookup(number) }
+  claim result == if @position_of(number) is none { none } else { @tables.catalog.lookup(number) }
 
-  if @position_of(number) is none { none } else { @catalog.details_of(number) }
+  if @position_of(number) is none { none } else { @tables.catalog.details_of(number) }
 }
 
 // Puts a listing on the map. To move one, withdraw it first. Check a kind from a client with
@@ -204,15 +181,13 @@ pub simd fn ClusterMap.add(
   }
 
   is_full = @is_full()
-  preview = @prepare_for(number)
-  if @positions.get(number) is not none { fail :already_listed(number) }
+  preview = @tables.prepare_for(number)
+  if @tables.positions.get(number) is not none { fail :already_listed(number) }
   if is_full { fail :full }
 
-  @positions.insert(number, position)
+  @tables.positions.insert(number, position)
   change = Change { listing: Listing { number, position }, is_add: true }
-  can_wait = @positions.size() >= @min_size_for_backlog
-  @backlog.submit(change, preview, edit @pyramid, can_wait)
-  @catalog.set(change.listing, Details { kind, price }, proof_only(@backlog.homes()))
+  @tables.finish(change, Details { kind, price }, preview, @min_size_for_backlog)
 }
 
 // Replaces a listing's kind and price. A price of none takes its price away. Check a client's
@@ -226,14 +201,15 @@ pub fn ClusterMap.amend(edit self, number: ListingNumber, kind: Kind, price: Pri
     @details_of(number) == Details { kind, price }
   }
 
-  claim identical(self, ClusterMap { ..old self, catalog: @catalog })
+  claim identical(self, ClusterMap { ..old self, tables: @tables })
+  claim identical(@tables, Tables { ..old @tables, catalog: @tables.catalog })
   claim every other: ListingNumber {
     other == number or @details_of(other) == (old self).details_of(other)
   }
 
-  @catalog.prefetch(number)
-  position = @positions.get(number) else fail NotListed { number }
-  @catalog.set(Listing { number, position }, Details { kind, price }, @catalog.homes)
+  @tables.catalog.prefetch(number)
+  position = @tables.positions.get(number) else fail NotListed { number }
+  @tables.catalog.set(Listing { number, position }, Details { kind, price }, @tables.catalog.homes)
 }
 
 // Takes a listing off the map and returns where it was, or returns none if it wasn't there.
@@ -250,12 +226,10 @@ pub simd fn ClusterMap.withdraw(edit self, number: ListingNumber) -> Position? {
         and @details_of(other) == (old self).details_of(other))
   }
 
-  preview = @prepare_for(number)
-  position = try @positions.remove(number)
+  preview = @tables.prepare_for(number)
+  position = try @tables.positions.remove(number)
   change = Change { listing: Listing { number, position }, is_add: false }
-  can_wait = @positions.size() >= @min_size_for_backlog
-  @backlog.submit(change, preview, edit @pyramid, can_wait)
-  @catalog.set(change.listing, Details {}, proof_only(@backlog.homes()))
+  @tables.finish(change, Details {}, preview, @min_size_for_backlog)
   position
 }
 
@@ -282,7 +256,7 @@ pub fn ClusterMap.markers(
 
   all = @unfiltered_markers(viewport, zoom)
   if filter == no_filter {
-    proof no_filter_leaves_every_home(@catalog)
+    proof no_filter_leaves_every_home(@tables.catalog)
     return all
   }
 
@@ -300,7 +274,7 @@ pub fn ClusterMap.markers(
   }
 
   prove every key: CellKey { matching.count(key) <= @homes().count(key) } by {
-    a_filter_adds_no_homes(@catalog, filter, key)
+    a_filter_adds_no_homes(@tables.catalog, filter, key)
   }
 
   found
@@ -312,8 +286,11 @@ fn ClusterMap.unfiltered_markers(self, viewport: Viewport, zoom: Zoom) -> List<M
   shown_zoom = min(zoom, @max_zoom)
   proof windows_are_apart(viewport, shown_zoom)
   (main, second) = viewport.windows(shown_zoom)
-  var found = @current().markers_in(main, shown_zoom)
-  if second is some(window) { found.append(@current().markers_in(window, shown_zoom)) }
+  var found = @tables.current().markers_in(main, shown_zoom)
+  if second is some(window) {
+    found.append(@tables.current().markers_in(window, shown_zoom))
+  }
+
   found
 }
 
@@ -333,15 +310,17 @@ fn ClusterMap.narrowed(self, marker: Marker, filter: Filter, zoom: ProofOnly<Zoo
 
   match marker {
     :pin(listing) => {
-      proof a_lone_home_matches_or_goes(@catalog, filter, key, listing)
-      if @catalog.matches(listing.number, filter) { marker } else { none }
+      proof a_lone_home_matches_or_goes(@tables.catalog, filter, key, listing)
+      if @tables.catalog.matches(listing.number, filter) { marker } else { none }
     }
     :bubble(bubble) => {
-      proof if not filter.limits_price() { only_kinds_matter(@catalog, filter) }
+      proof if not filter.limits_price() { only_kinds_matter(@tables.catalog, filter) }
       cell = if filter.limits_price() {
         cell_of(@matching_listings(bubble.key, bubble.count, filter), @max_zoom)
       } else {
-        OfKinds { all: @current(), catalog: @catalog, kinds: filter.kinds }.cell(bubble)
+        OfKinds { all: @tables.current(), catalog: @tables.catalog, kinds: filter.kinds }.cell(
+          bubble
+        )
       }
 
       narrowed = Marker.of(cell, bubble.key, filter)
@@ -359,7 +338,7 @@ fn ClusterMap.narrowed(self, marker: Marker, filter: Filter, zoom: ProofOnly<Zoo
 pub fn ClusterMap.listings_in(self, bubble: Bubble) -> List<Listing> {
   claim every listing in result { @is_for_filter(:pin(listing), bubble.filter) }
 
-  @matching_listings(bubble.key, @current().count_around(bubble.key), bubble.filter)
+  @matching_listings(bubble.key, @tables.current().count_around(bubble.key), bubble.filter)
 }
 
 // Returns that many of the homes that `listings_in` would, with the cheapest first, or all of them
@@ -371,11 +350,13 @@ pub fn ClusterMap.cheapest_in(self, bubble: Bubble, count: Int) -> List<Detailed
     result.size == min(count, @listings_in(bubble).size) and rise_in_price(result)
   }
 
-  claim if succeeds { are_among(result, @listings_in(bubble), @catalog) }
-  claim if succeeds { skip_no_cheaper(result, @listings_in(bubble), @catalog) }
+  claim if succeeds { are_among(result, @listings_in(bubble), @tables.catalog) }
+  claim if succeeds {
+    skip_no_cheaper(result, @listings_in(bubble), @tables.catalog)
+  }
 
   if count < 0 { fail NegativeCount { count } }
-  cheapest_of(@listings_in(bubble), @catalog, count)
+  cheapest_of(@listings_in(bubble), @tables.catalog, count)
 }
 
 fn ClusterMap.matching_listings(
@@ -387,7 +368,7 @@ fn ClusterMap.matching_listings(
   claim every listing in result { @is_for_filter(:pin(listing), filter) }
 
   var listings = @unfiltered_listings(key, home_count)
-  @catalog.keep_matching(edit listings, filter)
+  @tables.catalog.keep_matching(edit listings, filter)
   listings
 }
 
@@ -398,7 +379,7 @@ simd fn ClusterMap.unfiltered_listings(self, key: CellKey, home_count: Size) -> 
 
   // For a large share of the map, it's quicker to look at every listing.
   if home_count > @size() / 8 {
-    @positions.for_each((number, position) => {
+    @tables.positions.for_each((number, position) => {
       if locate(position, zoom) == key { listings.push(Listing { number, position }) }
     })
 
@@ -407,27 +388,17 @@ simd fn ClusterMap.unfiltered_listings(self, key: CellKey, home_count: Size) -> 
 
   // A bubble from another map may be for a smaller cell than this map has.
   window = Window.inside(key, max(@max_zoom - zoom, 0)).outer(max(zoom - @max_zoom, 0))
-  @positions.for_each_of(@current().candidates_in(window), (number, position) => {
+  @tables.positions.for_each_of(@tables.current().candidates_in(window), (number, position) => {
     if locate(position, zoom) == key { listings.push(Listing { number, position }) }
   })
 
   listings
 }
 
-fn ClusterMap.current(self) -> Current { Current.new(@pyramid, @backlog) }
-
 // One more listing could need a new cell at every zoom. An exact count is slow, and is only needed
 // near the limit.
 inline fn ClusterMap.is_full(self) -> Bool {
   most_cells = max_cells - @max_zoom - 1
   @size() >= max_listings
-    or (@pyramid.cell_count + max_extra_cells > most_cells and @cell_count() > most_cells)
-}
-
-// Works on earlier changes while a listing's entry is on its way from memory. It edits nothing,
-// since this change may yet be refused.
-inline fn ClusterMap.prepare_for(self, number: ListingNumber) -> Preview {
-  @positions.prefetch(number, bucket_count: 3)
-  @catalog.prefetch(number)
-  @backlog.preview(@pyramid)
+    or (@tables.pyramid.cell_count + max_extra_cells > most_cells and @cell_count() > most_cells)
 }

@@ -7,7 +7,7 @@ import ./samples { Place, bounds_through, position_near }
 import ./test/support/answers { by_number, listings_behind, listings_of, numbers_in }
 
 fn ClusterMap.cell_at(self, position: Position, zoom: Zoom) -> Cell? {
-  cell = @current().cell(key_at(project(position), zoom))
+  cell = @tables.current().cell(key_at(project(position), zoom))
   if cell.count == 0 { none } else { cell }
 }
 
@@ -242,7 +242,7 @@ test "a backlog can't be seen, after any change" (place: Place, max_zoom: Zoom, 
       expect by_number(map.listings_in(bubble)) == by_number(listings)
 
       // Those may have come from a scan, since the map is so small.
-      candidates = map.current().candidates_in(Window.inside(bubble.key, max_zoom - zoom))
+      candidates = map.tables.current().candidates_in(Window.inside(bubble.key, max_zoom - zoom))
       expect Set.of(candidates).size == candidates.size
       expect listings.all(listing => candidates.has(listing.number))
     }
