@@ -12,18 +12,17 @@ import ./cheapest { are_among, cheapest_of, rise_in_price, skip_no_cheaper }
 import ./current { max_extra_cells }
 import ./details
 import ./filter { no_filter }
-import ./grid { CellKey, level, zoom_of }
+import ./grid { CellKey, level }
 import ./hash { Hash }
 import ./homes { Homes, a_lone_home_stands_for_the_rest }
-import ./locate { locate }
 import ./marker
 import ./narrow { OfKinds, cell_of }
 import ./position
 import ./query { show_their_cells, tally }
 import ./tables { Tables, are_listed }
+import ./tap { matching_listings }
 import ./tile_table { max_cells }
 import ./viewport { windows_are_apart }
-import ./window { Window }
 
 pub type Position = position.Position
 pub type LatitudeE7 = position.LatitudeE7
@@ -316,7 +315,7 @@ fn ClusterMap.narrowed(self, marker: Marker, filter: Filter, zoom: ProofOnly<Zoo
     :bubble(bubble) => {
       proof if not filter.limits_price() { only_kinds_matter(@tables.catalog, filter) }
       cell = if filter.limits_price() {
-        cell_of(@matching_listings(bubble.key, bubble.count, filter), @max_zoom)
+        cell_of(matching_listings(@tables, bubble.key, filter), @max_zoom)
       } else {
         OfKinds { all: @tables.current(), catalog: @tables.catalog, kinds: filter.kinds }.cell(
           bubble
@@ -338,7 +337,7 @@ fn ClusterMap.narrowed(self, marker: Marker, filter: Filter, zoom: ProofOnly<Zoo
 pub fn ClusterMap.listings_in(self, bubble: Bubble) -> List<Listing> {
   claim every listing in result { @is_for_filter(:pin(listing), bubble.filter) }
 
-  @matching_listings(bubble.key, @tables.current().count_around(bubble.key), bubble.filter)
+  matching_listings(@tables, bubble.key, bubble.filter)
 }
 
 // Returns that many of the homes that `listings_in` would, with the cheapest first, or all of them
@@ -357,42 +356,6 @@ pub fn ClusterMap.cheapest_in(self, bubble: Bubble, count: Int) -> List<Detailed
 
   if count < 0 { fail NegativeCount { count } }
   cheapest_of(@listings_in(bubble), @tables.catalog, count)
-}
-
-fn ClusterMap.matching_listings(
-  self,
-  key: CellKey,
-  home_count: Size,
-  filter: Filter,
-) -> List<Listing> {
-  claim every listing in result { @is_for_filter(:pin(listing), filter) }
-
-  var listings = @unfiltered_listings(key, home_count)
-  @tables.catalog.keep_matching(edit listings, filter)
-  listings
-}
-
-// The count is of all of the cell's homes, and only chooses how to find them.
-simd fn ClusterMap.unfiltered_listings(self, key: CellKey, home_count: Size) -> List<Listing> {
-  zoom = zoom_of(key)
-  var listings = List<Listing>()
-
-  // For a large share of the map, it's quicker to look at every listing.
-  if home_count > @size() / 8 {
-    @tables.positions.for_each((number, position) => {
-      if locate(position, zoom) == key { listings.push(Listing { number, position }) }
-    })
-
-    return listings
-  }
-
-  // A bubble from another map may be for a smaller cell than this map has.
-  window = Window.inside(key, max(@max_zoom - zoom, 0)).outer(max(zoom - @max_zoom, 0))
-  @tables.positions.for_each_of(@tables.current().candidates_in(window), (number, position) => {
-    if locate(position, zoom) == key { listings.push(Listing { number, position }) }
-  })
-
-  listings
 }
 
 // One more listing could need a new cell at every zoom. An exact count is slow, and is only needed

@@ -5,6 +5,7 @@ import ./helpers { any_map, are_reordered, at, change_both, stands_for, used_map
 import ./model
 import ./samples { Place, bounds_through, position_near }
 import ./test/support/answers { by_number, listings_behind, listings_of, numbers_in }
+import ./window { Window }
 
 fn ClusterMap.cell_at(self, position: Position, zoom: Zoom) -> Cell? {
   cell = @tables.current().cell(key_at(project(position), zoom))

@@ -161,12 +161,6 @@ pub fn Current.totals(self, key: CellKey) -> Cell {
   cell
 }
 
-// How many homes a cell has. For a cell that's smaller than this map's, which a bubble from another
-// map may be, it's how many the cell around it has.
-pub fn Current.count_around(self, key: CellKey) -> Size {
-  @totals(outer_key(key, max(zoom_of(key) - @pyramid.max_zoom, 0))).count
-}
-
 // Follows a cell down for as long as one quarter has all of its homes.
 fn Current.split_zoom(self, start: CellKey, count: u32) -> u8 {
   var key = start
