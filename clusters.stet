@@ -3,10 +3,7 @@
 pub module
 
 import ./backlog { Change }
-import ./catalog {
-  a_filter_adds_no_homes, a_lone_home_matches_or_goes, no_filter_leaves_every_home,
-  only_kinds_matter,
-}
+import ./catalog { a_filter_adds_no_homes, no_filter_leaves_every_home }
 import ./cell { max_listings }
 import ./cheapest { are_among, cheapest_of, rise_in_price, skip_no_cheaper }
 import ./current { max_extra_cells }
@@ -14,9 +11,9 @@ import ./details
 import ./filter { no_filter }
 import ./grid { CellKey, level }
 import ./hash { Hash }
-import ./homes { Homes, a_lone_home_stands_for_the_rest }
+import ./homes { Homes }
 import ./marker
-import ./narrow { OfKinds, cell_of }
+import ./narrow { is_for_filter, narrowed_markers }
 import ./position
 import ./query { show_their_cells, tally }
 import ./tables { Tables, are_listed }
@@ -92,14 +89,6 @@ internal spec fn ClusterMap.homes_matching(self, filter: Filter) -> Homes {
   }
 
   @tables.catalog.matching(filter)
-}
-
-// A buyer is never shown the pin of a home that doesn't match, and a bubble remembers the filter.
-internal spec fn ClusterMap.is_for_filter(self, marker: Marker, filter: Filter) -> Bool {
-  match marker {
-    :pin(listing) => filter.matches(@tables.catalog.lookup(listing.number))
-    :bubble(bubble) => bubble.filter == filter
-  }
 }
 
 // Each occupied cell in the viewport has one marker, which shows the totals of the active listings
@@ -250,7 +239,7 @@ pub fn ClusterMap.markers(
   }
 
   claim if filter != no_filter {
-    every marker in result { @is_for_filter(marker, filter) }
+    every marker in result { is_for_filter(marker, filter, @tables.catalog) }
   }
 
   all = @unfiltered_markers(viewport, zoom)
@@ -259,24 +248,11 @@ pub fn ClusterMap.markers(
     return all
   }
 
-  spec (shown_zoom, matching) = (min(zoom, @max_zoom), @homes_matching(filter))
-  var found = List<Marker>()
-  for at, marker in all {
-    invariant if not filter.limits_price() {
-      show_their_cells(found, matching, shown_zoom) and every key: CellKey {
-        tally(found, key, shown_zoom, @max_zoom)
-          == if matching.count(key) > 0 { tally(all[..at], key, shown_zoom, @max_zoom) } else { 0 }
-      }
-    }
-
-    if @narrowed(marker, filter, proof_only(shown_zoom)) is some(narrowed) { found.push(narrowed) }
-  }
-
-  prove every key: CellKey { matching.count(key) <= @homes().count(key) } by {
+  prove every key: CellKey { @homes_matching(filter).count(key) <= @homes().count(key) } by {
     a_filter_adds_no_homes(@tables.catalog, filter, key)
   }
 
-  found
+  narrowed_markers(@tables, all, filter, proof_only(min(zoom, @max_zoom)))
 }
 
 fn ClusterMap.unfiltered_markers(self, viewport: Viewport, zoom: Zoom) -> List<Marker> {
@@ -293,49 +269,10 @@ fn ClusterMap.unfiltered_markers(self, viewport: Viewport, zoom: Zoom) -> List<M
   found
 }
 
-// What an unfiltered marker becomes under a filter. It's none if none of its homes match.
-fn ClusterMap.narrowed(self, marker: Marker, filter: Filter, zoom: ProofOnly<Zoom>) -> Marker? {
-  spec key = marker.cell_key(zoom, @max_zoom)
-  spec totals = @homes_matching(filter).totals(key)
-  proved require marker.shows(@homes().totals(key)) and level(key) == zoom
-  claim if not filter.limits_price() {
-    match result {
-      some(narrowed) => narrowed.shows(totals) and narrowed.cell_key(zoom, @max_zoom) == key
-      none => totals.count == 0
-    }
-  }
-
-  claim if result is some(narrowed) { @is_for_filter(narrowed, filter) }
-
-  match marker {
-    :pin(listing) => {
-      proof a_lone_home_matches_or_goes(@tables.catalog, filter, key, listing)
-      if @tables.catalog.matches(listing.number, filter) { marker } else { none }
-    }
-    :bubble(bubble) => {
-      proof if not filter.limits_price() { only_kinds_matter(@tables.catalog, filter) }
-      cell = if filter.limits_price() {
-        cell_of(matching_listings(@tables, bubble.key, filter), @max_zoom)
-      } else {
-        OfKinds { all: @tables.current(), catalog: @tables.catalog, kinds: filter.kinds }.cell(
-          bubble
-        )
-      }
-
-      narrowed = Marker.of(cell, bubble.key, filter)
-      proof if not filter.limits_price() and narrowed is some(:pin(home)) {
-        a_lone_home_stands_for_the_rest(@homes_matching(filter), key, key, home)
-      }
-
-      narrowed
-    }
-  }
-}
-
 // Returns the listings that are now in a bubble's cell and match its filter, in no particular
 // order. It's the way to reach homes that never split.
 pub fn ClusterMap.listings_in(self, bubble: Bubble) -> List<Listing> {
-  claim every listing in result { @is_for_filter(:pin(listing), bubble.filter) }
+  claim every listing in result { is_for_filter(:pin(listing), bubble.filter, @tables.catalog) }
 
   matching_listings(@tables, bubble.key, bubble.filter)
 }

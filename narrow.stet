@@ -1,15 +1,108 @@
-// Works out a bubble's cell as it would be if the map had only the homes that match a filter.
+// Turns a query's unfiltered markers into those of a map that has only the homes that match a
+// filter. A pin stays or goes. A bubble is worked out again, from its homes if the filter limits
+// the price, and otherwise from the kinds' trees.
 
-import ./catalog { Catalog, a_kind_is_in_one_set, the_other_kinds_are_the_rest }
+import ./catalog {
+  Catalog, a_kind_is_in_one_set, a_lone_home_matches_or_goes, only_kinds_matter,
+  the_other_kinds_are_the_rest,
+}
 import ./cell { Cell, Listing, never_splits, totals_of }
 import ./current { Current }
-import ./filter { Kinds, has_kind }
+import ./filter { Filter, Kinds, has_kind }
 import ./grid { CellKey, Zoom, level, outer_key, zooms_to_meet }
-import ./homes { last_key_of }
-import ./marker { Bubble }
+import ./homes { Homes, a_lone_home_stands_for_the_rest, last_key_of }
+import ./marker { Bubble, Marker }
+import ./query { show_their_cells, tally }
+import ./tables { Tables }
+import ./tap { matching_listings }
+
+// A buyer is never shown the pin of a home that doesn't match, and a bubble remembers the filter.
+pub spec fn is_for_filter(marker: Marker, filter: Filter, catalog: Catalog) -> Bool {
+  match marker {
+    :pin(listing) => filter.matches(catalog.lookup(listing.number))
+    :bubble(bubble) => bubble.filter == filter
+  }
+}
+
+pub fn narrowed_markers(
+  tables: Tables,
+  all: [Marker],
+  filter: Filter,
+  zoom: ProofOnly<Zoom>,
+) -> List<Marker> {
+  spec homes = tables.catalog.homes
+  spec matching = tables.catalog.matching(filter)
+  proved require tables.are_valid(homes.max_zoom) and show_their_cells(all, homes, zoom)
+  proved require every marker in all { level(marker.cell_key(zoom, homes.max_zoom)) == zoom }
+  claim every marker in result { is_for_filter(marker, filter, tables.catalog) }
+  claim if not filter.limits_price() { are_narrowed(result, all, matching, zoom) }
+
+  var found = List<Marker>()
+  for at, marker in all {
+    invariant if not filter.limits_price() { are_narrowed(found, all[..at], matching, zoom) }
+
+    if narrowed_marker(tables, marker, filter, zoom) is some(narrowed) { found.push(narrowed) }
+  }
+
+  found
+}
+
+// Each cell that has a matching home keeps its marker, which now shows just the matching homes.
+pub spec fn are_narrowed(markers: [Marker], all: [Marker], matching: Homes, zoom: Zoom) -> Bool {
+  show_their_cells(markers, matching, zoom) and every key: CellKey {
+    tally(markers, key, zoom, matching.max_zoom)
+      == if matching.count(key) > 0 { tally(all, key, zoom, matching.max_zoom) } else { 0 }
+  }
+}
+
+// It's none if none of the marker's homes match.
+fn narrowed_marker(
+  tables: Tables,
+  marker: Marker,
+  filter: Filter,
+  zoom: ProofOnly<Zoom>,
+) -> Marker? {
+  spec homes = tables.catalog.homes
+  spec matching = tables.catalog.matching(filter)
+  spec key = marker.cell_key(zoom, homes.max_zoom)
+  proved require tables.are_valid(homes.max_zoom)
+    and marker.shows(homes.totals(key))
+    and level(key) == zoom
+  claim if not filter.limits_price() {
+    match result {
+      some(narrowed) =>
+        narrowed.shows(matching.totals(key)) and narrowed.cell_key(zoom, homes.max_zoom) == key
+      none => matching.count(key) == 0
+    }
+  }
+
+  claim if result is some(narrowed) { is_for_filter(narrowed, filter, tables.catalog) }
+
+  match marker {
+    :pin(listing) => {
+      proof a_lone_home_matches_or_goes(tables.catalog, filter, key, listing)
+      if tables.catalog.matches(listing.number, filter) { marker } else { none }
+    }
+    :bubble(bubble) => {
+      proof if not filter.limits_price() { only_kinds_matter(tables.catalog, filter) }
+      cell = if filter.limits_price() {
+        cell_of(matching_listings(tables, bubble.key, filter), tables.pyramid.max_zoom)
+      } else {
+        OfKinds { all: tables.current(), catalog: tables.catalog, kinds: filter.kinds }.cell(bubble)
+      }
+
+      narrowed = Marker.of(cell, bubble.key, filter)
+      proof if not filter.limits_price() and narrowed is some(:pin(home)) {
+        a_lone_home_stands_for_the_rest(matching, key, key, home)
+      }
+
+      narrowed
+    }
+  }
+}
 
 // The cell that has just these listings. They have to share a cell at zoom 0.
-pub fn cell_of(listings: [Listing], max_zoom: Zoom) -> Cell {
+fn cell_of(listings: [Listing], max_zoom: Zoom) -> Cell {
   claim result.holds(listings)
   claim every home: Listing {
     if result.totals() == totals_of(home) { listings.has(home) }
@@ -32,9 +125,9 @@ pub fn cell_of(listings: [Listing], max_zoom: Zoom) -> Cell {
 }
 
 // A map's homes of some kinds.
-pub data OfKinds { all: Current, catalog: read Catalog, kinds: Kinds }
+data OfKinds { all: Current, catalog: read Catalog, kinds: Kinds }
 
-pub spec fn OfKinds.is_for(self, key: CellKey) -> Bool {
+spec fn OfKinds.is_for(self, key: CellKey) -> Bool {
   @all.is_for(key)
     and level(key) <= @catalog.max_zoom
     and @catalog.is_valid()
@@ -42,7 +135,7 @@ pub spec fn OfKinds.is_for(self, key: CellKey) -> Bool {
 }
 
 // Their part of an unfiltered bubble. It doesn't look at any homes.
-pub fn OfKinds.cell(self, bubble: Bubble) -> Cell {
+fn OfKinds.cell(self, bubble: Bubble) -> Cell {
   claim if @is_for(bubble.key) {
     result.totals() == @catalog.of_kinds(@kinds).totals(bubble.key)
   }
