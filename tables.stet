@@ -71,6 +71,12 @@ pub inline fn Tables.finish(
   preview: Preview,
   min_size_for_backlog: Size,
 ) {
+  proved require @backlog.is_valid(@pyramid)
+    and preview.is_for(@backlog, @pyramid)
+    and change.suits(@backlog.homes())
+  proved require @catalog.is_valid()
+    and @catalog.can_set(change.listing, details.kind, change.applied_to(@backlog.homes()))
+
   can_wait = @positions.size() >= min_size_for_backlog
   @backlog.submit(change, preview, edit @pyramid, can_wait)
   @catalog.set(change.listing, details, proof_only(@backlog.homes()))
