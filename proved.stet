@@ -1,7 +1,8 @@
-// Laws about a cell's totals and about the map, each stated on a function that makes the real
-// calls. This file and its part are only here for their proofs.
+// The laws that users rely on, for any map that a caller can have. Each is a claim on a function
+// that makes the real calls, and is only here for its proof. They follow from the claims on the
+// calls themselves, which are in clusters.stet and filter.stet.
 
-part proofs/map_laws
+part proofs/proved
 
 import ./cell { Cell, Listing, ListingNumber, totals_of, xor_of_numbers }
 import ./clusters { ClusterMap, Details, Filter, are_markers_of }
@@ -16,9 +17,171 @@ import ./homes {
 import ./locate { is_estimated_well }
 import ./marker { Marker }
 import ./query { tally }
-
 import ./position { Position }
 import ./viewport { Viewport, a_place_in_view_has_a_window, the_world_has_every_cell }
+
+// At every zoom level, the counts add up to the number of active listings.
+pub fn total_count(map: ClusterMap, zoom: Zoom) -> Int {
+  claim result == map.size()
+
+  markers = map.markers(Viewport.world(), zoom)
+  proof the_worlds_markers_count_every_home(markers, map.homes(), min(zoom, map.max_zoom))
+  markers.sum(marker => Int(marker.count()))
+}
+
+// A pin has the exact number and position of an active listing, and a bubble has at least two. So
+// an empty cell has no marker.
+pub fn checked_markers(map: ClusterMap, viewport: Viewport, zoom: Zoom) -> List<Marker> {
+  claim every marker in result {
+    match marker {
+      :pin(listing) => map.position_of(listing.number) == listing.position
+      :bubble(bubble) => bubble.count >= 2
+    }
+  }
+
+  markers = map.markers(viewport, zoom)
+  prove every marker in markers {
+    match marker {
+      :pin(listing) => map.homes().listings.has(listing)
+      :bubble(bubble) => bubble.count >= 2
+    }
+  } by {
+    key = marker.cell_key(min(zoom, map.max_zoom), map.max_zoom)
+    if marker is :pin(listing) {
+      a_lone_home_stands_for_the_rest(map.homes(), key, key, listing)
+    }
+  }
+
+  markers
+}
+
+// A home in view has exactly one marker for the cell that it projects to. If it's alone there, that
+// marker is its own pin.
+pub fn markers_around(
+  map: ClusterMap,
+  home: Listing,
+  viewport: Viewport,
+  zoom: Zoom,
+) -> List<Marker> {
+  spec key = key_at(project(home.position), zoom)
+  spec is_in_view =
+    map.position_of(home.number) == home.position and viewport.includes(project(home.position))
+  claim if is_in_view and zoom <= map.max_zoom and is_estimated_well(home.position.latitude_e7) {
+    tally(result, key, zoom, map.max_zoom) == 1
+      and (map.homes().count(key) > 1 or result.has(:pin(home)))
+  }
+
+  markers = map.markers(viewport, zoom)
+  proof if is_in_view and zoom <= map.max_zoom and is_estimated_well(home.position.latitude_e7) {
+    a_home_is_in_its_projected_cell(map.homes(), home, zoom)
+    a_home_is_counted(map.homes(), home, key)
+    a_place_in_view_has_a_window(viewport, project(home.position), zoom)
+    if markers.first_where(marker => marker.cell_key(zoom, map.max_zoom) == key) is some(marker) {
+      one_home_is_its_own_pin(marker, home)
+    }
+  }
+
+  markers
+}
+
+// Adding and then withdrawing a listing restores every cell's count, sums and XOR. So the markers
+// afterward are those of the homes that were there before. Each filter has the same homes too.
+pub fn add_then_withdraw(
+  edit map: ClusterMap,
+  listing: Listing,
+  details: Details,
+  viewport: Viewport,
+  zoom: Zoom,
+  filter: Filter,
+) -> List<Marker> {
+  claim every key: CellKey { map.homes().totals(key) == (old map).homes().totals(key) }
+  claim if succeeds {
+    are_markers_of(result, (old map).homes(), viewport, min(zoom, map.max_zoom))
+  }
+
+  claim every key: CellKey {
+    map.homes_matching(filter).totals(key) == (old map).homes_matching(filter).totals(key)
+  }
+
+  spec (before, matching_before) = (map.homes(), map.homes_matching(filter))
+  map.add(listing.number, listing.position, details.kind, details.price)
+  _ = map.withdraw(listing.number)
+  proof {
+    a_withdrawal_undoes_an_add(before, listing)
+    the_order_of_homes_is_ignored(map.homes_matching(filter), matching_before)
+  }
+
+  map.markers(viewport, zoom)
+}
+
+// A refused add leaves the markers alone, in any viewport, at any zoom and under any filter, down
+// to their order.
+pub fn try_to_add(
+  edit map: ClusterMap,
+  listing: Listing,
+  details: Details,
+  viewport: Viewport,
+  zoom: Zoom,
+  filter: Filter,
+) {
+  claim if fails {
+    map.markers(viewport, zoom, filter) == (old map).markers(viewport, zoom, filter)
+  }
+
+  map.add(listing.number, listing.position, details.kind, details.price)
+}
+
+// So does the withdrawal of a number that isn't listed.
+pub fn try_to_withdraw(
+  edit map: ClusterMap,
+  number: ListingNumber,
+  viewport: Viewport,
+  zoom: Zoom,
+  filter: Filter,
+) -> Bool {
+  claim if not result {
+    map.markers(viewport, zoom, filter) == (old map).markers(viewport, zoom, filter)
+  }
+
+  map.withdraw(number) is not none
+}
+
+// So does a refused amendment. One that's made moves no home, so the unfiltered markers are those
+// of the same homes.
+pub fn try_to_amend(
+  edit map: ClusterMap,
+  number: ListingNumber,
+  details: Details,
+  viewport: Viewport,
+  zoom: Zoom,
+  filter: Filter,
+) {
+  claim if fails {
+    map.markers(viewport, zoom, filter) == (old map).markers(viewport, zoom, filter)
+  }
+
+  claim identical(map.homes(), (old map).homes()) and map.size() == (old map).size()
+
+  map.amend(number, details.kind, details.price)
+}
+
+// Amending a listing and then amending it back leaves each filter with the same homes in each cell.
+pub fn amend_and_back(
+  edit map: ClusterMap,
+  number: ListingNumber,
+  details: Details,
+  filter: Filter,
+) {
+  claim every key: CellKey {
+    map.homes_matching(filter).totals(key) == (old map).homes_matching(filter).totals(key)
+  }
+
+  spec before = map.homes_matching(filter)
+  was = map.details_of(number) else return
+  map.amend(number, details.kind, details.price)
+  map.amend(number, was.kind, was.price)
+  proof the_order_of_homes_is_ignored(map.homes_matching(filter), before)
+}
 
 pub fn add_then_remove(edit cell: Cell, listing: Listing) {
   claim identical(cell, old cell)
@@ -53,14 +216,6 @@ pub fn replay(changes: [Change]) -> (Cell, List<Listing>) {
   (cell, listings)
 }
 
-proof fn xor_without(listings: [Listing], at: Int) {
-  require 0 <= at < listings.size
-  claim xor_of_numbers(listings[..at] + listings[at + 1..])
-    == xor_of_numbers(listings) ^ listings[at].number
-
-  if at < listings.size - 1 { xor_without(listings[..listings.size - 1], at) }
-}
-
 pub proof fn a_lone_home_is_exact(cell: Cell, listing: Listing) {
   require cell.holds([listing])
   claim cell.only_listing() == listing
@@ -81,11 +236,6 @@ pub proof fn the_center_is_among_the_homes(
   longitudes = listings.sum(listing => Int(listing.position.longitude_e7))
   a_mean_is_bounded(latitudes, listings.size, south_west.latitude_e7, north_east.latitude_e7)
   a_mean_is_bounded(longitudes, listings.size, south_west.longitude_e7, north_east.longitude_e7)
-}
-
-proof fn a_mean_is_bounded(sum: Int, count: Int, low: Int, high: Int) {
-  require count > 0, count * low <= sum <= count * high
-  claim low <= sum.floor_div(count) <= high
 }
 
 spec fn is_between(position: Position, south_west: Position, north_east: Position) -> Bool {

@@ -1,211 +1,0 @@
-// The spec's rules, for any map that a caller can have.
-
-part of proved
-
-// At every zoom level, the counts add up to the number of active listings.
-pub fn total_count(map: ClusterMap, zoom: Zoom) -> Int {
-  claim result == map.size()
-
-  markers = map.markers(Viewport.world(), zoom)
-  proof the_worlds_markers_count_every_home(markers, map.homes(), min(zoom, map.max_zoom))
-  markers.sum(marker => Int(marker.count()))
-}
-
-// A pin has the exact number and position of an active listing, and a bubble has at least two. So
-// an empty cell has no marker.
-pub fn checked_markers(map: ClusterMap, viewport: Viewport, zoom: Zoom) -> List<Marker> {
-  claim every marker in result {
-    match marker {
-      :pin(listing) => map.position_of(listing.number) == listing.position
-      :bubble(bubble) => bubble.count >= 2
-    }
-  }
-
-  markers = map.markers(viewport, zoom)
-  prove every marker in markers {
-    match marker {
-      :pin(listing) => map.homes().listings.has(listing)
-      :bubble(bubble) => bubble.count >= 2
-    }
-  } by {
-    key = marker.cell_key(min(zoom, map.max_zoom), map.max_zoom)
-    if marker is :pin(listing) {
-      a_lone_home_stands_for_the_rest(map.homes(), key, key, listing)
-    }
-  }
-
-  markers
-}
-
-// A home in view has exactly one marker for the cell that it projects to. If it's alone there, that
-// marker is its own pin.
-pub fn markers_around(
-  map: ClusterMap,
-  home: Listing,
-  viewport: Viewport,
-  zoom: Zoom,
-) -> List<Marker> {
-  spec key = key_at(project(home.position), zoom)
-  spec is_in_view =
-    map.position_of(home.number) == home.position and viewport.includes(project(home.position))
-  claim if is_in_view and zoom <= map.max_zoom and is_estimated_well(home.position.latitude_e7) {
-    tally(result, key, zoom, map.max_zoom) == 1
-      and (map.homes().count(key) > 1 or result.has(:pin(home)))
-  }
-
-  markers = map.markers(viewport, zoom)
-  proof if is_in_view and zoom <= map.max_zoom and is_estimated_well(home.position.latitude_e7) {
-    a_home_is_in_its_projected_cell(map.homes(), home, zoom)
-    a_home_is_counted(map.homes(), home, key)
-    a_place_in_view_has_a_window(viewport, project(home.position), zoom)
-    if markers.first_where(marker => marker.cell_key(zoom, map.max_zoom) == key) is some(marker) {
-      one_home_is_its_own_pin(marker, home)
-    }
-  }
-
-  markers
-}
-
-// Adding and then withdrawing a listing restores every cell's count, sums and XOR. So the markers
-// afterward are those of the homes that were there before. Each filter has the same homes too.
-pub fn add_then_withdraw(
-  edit map: ClusterMap,
-  listing: Listing,
-  details: Details,
-  viewport: Viewport,
-  zoom: Zoom,
-  filter: Filter,
-) -> List<Marker> {
-  claim every key: CellKey { map.homes().totals(key) == (old map).homes().totals(key) }
-  claim if succeeds {
-    are_markers_of(result, (old map).homes(), viewport, min(zoom, map.max_zoom))
-  }
-
-  claim every key: CellKey {
-    map.homes_matching(filter).totals(key) == (old map).homes_matching(filter).totals(key)
-  }
-
-  spec (before, matching_before) = (map.homes(), map.homes_matching(filter))
-  map.add(listing.number, listing.position, details.kind, details.price)
-  _ = map.withdraw(listing.number)
-  proof {
-    a_withdrawal_undoes_an_add(before, listing)
-    the_order_of_homes_is_ignored(map.homes_matching(filter), matching_before)
-  }
-
-  map.markers(viewport, zoom)
-}
-
-// A refused add leaves the markers alone, in any viewport, at any zoom and under any filter, down
-// to their order.
-pub fn try_to_add(
-  edit map: ClusterMap,
-  listing: Listing,
-  details: Details,
-  viewport: Viewport,
-  zoom: Zoom,
-  filter: Filter,
-) {
-  claim if fails {
-    map.markers(viewport, zoom, filter) == (old map).markers(viewport, zoom, filter)
-  }
-
-  map.add(listing.number, listing.position, details.kind, details.price)
-}
-
-// So does the withdrawal of a number that isn't listed.
-pub fn try_to_withdraw(
-  edit map: ClusterMap,
-  number: ListingNumber,
-  viewport: Viewport,
-  zoom: Zoom,
-  filter: Filter,
-) -> Bool {
-  claim if not result {
-    map.markers(viewport, zoom, filter) == (old map).markers(viewport, zoom, filter)
-  }
-
-  map.withdraw(number) is not none
-}
-
-// So does a refused amendment. One that's made moves no home, so the unfiltered markers are those
-// of the same homes.
-pub fn try_to_amend(
-  edit map: ClusterMap,
-  number: ListingNumber,
-  details: Details,
-  viewport: Viewport,
-  zoom: Zoom,
-  filter: Filter,
-) {
-  claim if fails {
-    map.markers(viewport, zoom, filter) == (old map).markers(viewport, zoom, filter)
-  }
-
-  claim identical(map.homes(), (old map).homes()) and map.size() == (old map).size()
-
-  map.amend(number, details.kind, details.price)
-}
-
-// Amending a listing and then amending it back leaves each filter with the same homes in each cell.
-pub fn amend_and_back(
-  edit map: ClusterMap,
-  number: ListingNumber,
-  details: Details,
-  filter: Filter,
-) {
-  claim every key: CellKey {
-    map.homes_matching(filter).totals(key) == (old map).homes_matching(filter).totals(key)
-  }
-
-  spec before = map.homes_matching(filter)
-  was = map.details_of(number) else return
-  map.amend(number, details.kind, details.price)
-  map.amend(number, was.kind, was.price)
-  proof the_order_of_homes_is_ignored(map.homes_matching(filter), before)
-}
-
-proof fn the_worlds_markers_count_every_home(markers: [Marker], homes: Homes, zoom: Zoom) {
-  require zoom <= homes.max_zoom, are_markers_of(markers, homes, Viewport.world(), zoom)
-  claim markers.sum(marker => Int(marker.count())) == homes.listings.size
-
-  keys = markers.map(marker => marker.cell_key(zoom, homes.max_zoom))
-
-  prove every listing in homes.listings {
-    keys.count_of(ancestor(homes.key_of(listing), zoom)) == 1
-  } by {
-    key = ancestor(homes.key_of(listing), zoom)
-    a_home_is_counted(homes, listing, key)
-    levels_are_zooms(key, zoom)
-    the_world_has_every_cell(key, zoom)
-  }
-
-  counts_follow_the_homes(homes, keys, zoom)
-  prove every marker in markers {
-    marker.count() == homes.count(marker.cell_key(zoom, homes.max_zoom))
-  }
-}
-
-proof fn a_home_is_in_its_projected_cell(homes: Homes, home: Listing, zoom: Zoom) {
-  spec key = key_at(project(home.position), zoom)
-
-  require zoom <= homes.max_zoom, is_estimated_well(home.position.latitude_e7)
-
-  claim level(key) == zoom and contains(key, homes.key_of(home))
-
-  outer_keys_lead_up(project(home.position), homes.max_zoom, zoom)
-  outer_keys_are_ancestors(homes.key_of(home), homes.max_zoom - zoom)
-}
-
-proof fn one_home_is_its_own_pin(marker: Marker, home: Listing) {
-  claim if marker.shows(totals_of(home)) { marker == :pin(home) }
-}
-
-proof fn a_withdrawal_undoes_an_add(homes: Homes, listing: Listing) {
-  claim every key: CellKey {
-    homes.plus(listing).minus(listing).totals(key) == homes.totals(key)
-  }
-
-  a_home_is_added(homes, listing)
-  a_home_is_taken_away(homes.plus(listing), listing)
-}
