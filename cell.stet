@@ -1,5 +1,7 @@
 // What's stored for a cell of the map. It has totals that can be undone exactly, and no list.
 
+part proofs/cell
+
 import ./position { Position, half_turn, quarter_turn }
 
 pub type ListingNumber = u64
@@ -55,16 +57,6 @@ pub spec fn Totals.plus_all(self, other: Totals) -> Totals {
 }
 
 pub spec fn totals_of(listing: Listing) -> Totals { Totals {}.plus(listing) }
-
-pub proof fn totals_can_be_regrouped(a: Totals, b: Totals, c: Totals) {
-  claim a.plus_all(b).plus_all(c) == a.plus_all(b.plus_all(c))
-  claim a.plus_all(b).plus_all(c) == a.plus_all(c).plus_all(b)
-}
-
-pub proof fn a_home_can_join_either_part(a: Totals, b: Totals, listing: Listing) {
-  claim a.plus(listing).plus_all(b) == a.plus_all(b).plus(listing)
-  claim a.plus_all(b.plus(listing)) == a.plus_all(b).plus(listing)
-}
 
 pub spec fn Cell.totals(self) -> Totals {
   Totals {

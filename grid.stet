@@ -86,46 +86,5 @@ pub inline fn zooms_to_meet(a: CellKey, b: CellKey) -> Int { ((a ^ b).bit_width(
 // One of the four cells that a cell becomes at the next zoom. Bit 0 means east, and bit 1 south.
 pub type Quarter = Int where 0 <= it < 4
 
-// Which quarter of its cell a point is in.
-spec fn quarter_at(point: Point, zoom: Zoom) -> Quarter {
-  bit = cell_bits(zoom) - 1
-  Int((point.x >> bit) & 1) + 2 * Int((point.y >> bit) & 1)
-}
-
 // The key mustn't be for the deepest zoom.
 pub fn quarter_key(key: CellKey, quarter: Quarter) -> CellKey { (key << 2) | u64(quarter) }
-
-// A home's key at one zoom gives its key at every zoom before that.
-pub proof fn outer_keys_lead_up(point: Point, zoom: Zoom, outer_zoom: Zoom) {
-  require outer_zoom <= zoom
-  claim outer_key(key_at(point, zoom), zoom - outer_zoom) == key_at(point, outer_zoom) by bits
-}
-
-// Following a home's quarter leads to that home's cell at the next zoom.
-pub proof fn quarters_lead_down(point: Point, zoom: Zoom) {
-  require zoom < deepest_zoom
-  claim quarter_key(key_at(point, zoom), quarter_at(point, zoom)) == key_at(point, zoom + 1) by bits
-}
-
-// Two homes share a key exactly when they're in the same column and row at the same zoom.
-pub proof fn keys_name_cells(a: Point, a_zoom: Zoom, b: Point, b_zoom: Zoom) {
-  claim (key_at(a, a_zoom) == key_at(b, b_zoom))
-    == (a_zoom == b_zoom
-      and a.x >> (30 - a_zoom) == b.x >> (30 - a_zoom)
-      and a.y >> (30 - a_zoom) == b.y >> (30 - a_zoom))
-
-  // A key tells its zoom, and then its column's bits and its row's are all that's left.
-  levels_are_zooms(key_at(a, a_zoom), a_zoom)
-  levels_are_zooms(key_at(b, b_zoom), b_zoom)
-  keys_keep_the_order(a, b, a_zoom)
-  keys_keep_the_order(b, a, a_zoom)
-  a_key_is_a_column_and_a_row(key_at(a, a_zoom), key_at(b, a_zoom))
-}
-
-// Keys at one zoom are in the order of their columns, and of their rows.
-pub proof fn keys_keep_the_order(a: Point, b: Point, zoom: Zoom) {
-  claim (key_at(a, zoom) & column_bits <= key_at(b, zoom) & column_bits)
-    == (a.x >> (30 - zoom) <= b.x >> (30 - zoom)) by bits
-  claim (key_at(a, zoom) & row_bits <= key_at(b, zoom) & row_bits)
-    == (a.y >> (30 - zoom) <= b.y >> (30 - zoom)) by bits
-}

@@ -1,6 +1,8 @@
 // Finds a position's cell, usually without the projection's sine and logarithm. It estimates the
 // row from a table, and only projects a position that's too near a border for the estimate to tell.
 
+part proofs/locate
+
 import ./grid {
   CellKey, Point, Zoom, cell_bits, is_key_at, key_at, keys_name_cells, project, x_of, y_of,
 }
@@ -45,12 +47,6 @@ pub inline fn locate(position: Position, zoom: Zoom) -> CellKey {
   }
 
   key_at(project(position), zoom)
-}
-
-proof fn a_row_has_no_holes(y: u32, near: u32, zoom: Zoom) {
-  require (Int(y) - max_error) >> (30 - zoom) == (Int(y) + max_error) >> (30 - zoom)
-  require Int(y) - max_error <= near <= Int(y) + max_error
-  claim y >> (30 - zoom) == near >> (30 - zoom) by bits
 }
 
 // Follows the parabola through the three nearest samples.

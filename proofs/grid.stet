@@ -85,3 +85,44 @@ proof fn keys_meet(a: CellKey, b: CellKey, zooms: Zoom) {
 proof fn a_key_is_a_column_and_a_row(a: CellKey, b: CellKey) {
   claim (a == b) == (a & column_bits == b & column_bits and a & row_bits == b & row_bits) by bits
 }
+
+// Which quarter of its cell a point is in.
+spec fn quarter_at(point: Point, zoom: Zoom) -> Quarter {
+  bit = cell_bits(zoom) - 1
+  Int((point.x >> bit) & 1) + 2 * Int((point.y >> bit) & 1)
+}
+
+// A home's key at one zoom gives its key at every zoom before that.
+pub proof fn outer_keys_lead_up(point: Point, zoom: Zoom, outer_zoom: Zoom) {
+  require outer_zoom <= zoom
+  claim outer_key(key_at(point, zoom), zoom - outer_zoom) == key_at(point, outer_zoom) by bits
+}
+
+// Following a home's quarter leads to that home's cell at the next zoom.
+pub proof fn quarters_lead_down(point: Point, zoom: Zoom) {
+  require zoom < deepest_zoom
+  claim quarter_key(key_at(point, zoom), quarter_at(point, zoom)) == key_at(point, zoom + 1) by bits
+}
+
+// Two homes share a key exactly when they're in the same column and row at the same zoom.
+pub proof fn keys_name_cells(a: Point, a_zoom: Zoom, b: Point, b_zoom: Zoom) {
+  claim (key_at(a, a_zoom) == key_at(b, b_zoom))
+    == (a_zoom == b_zoom
+      and a.x >> (30 - a_zoom) == b.x >> (30 - a_zoom)
+      and a.y >> (30 - a_zoom) == b.y >> (30 - a_zoom))
+
+  // A key tells its zoom, and then its column's bits and its row's are all that's left.
+  levels_are_zooms(key_at(a, a_zoom), a_zoom)
+  levels_are_zooms(key_at(b, b_zoom), b_zoom)
+  keys_keep_the_order(a, b, a_zoom)
+  keys_keep_the_order(b, a, a_zoom)
+  a_key_is_a_column_and_a_row(key_at(a, a_zoom), key_at(b, a_zoom))
+}
+
+// Keys at one zoom are in the order of their columns, and of their rows.
+pub proof fn keys_keep_the_order(a: Point, b: Point, zoom: Zoom) {
+  claim (key_at(a, zoom) & column_bits <= key_at(b, zoom) & column_bits)
+    == (a.x >> (30 - zoom) <= b.x >> (30 - zoom)) by bits
+  claim (key_at(a, zoom) & row_bits <= key_at(b, zoom) & row_bits)
+    == (a.y >> (30 - zoom) <= b.y >> (30 - zoom)) by bits
+}
