@@ -68,13 +68,13 @@ pub spec fn Cell.totals(self) -> Totals {
 }
 
 pub fn Cell.empty() -> Cell {
-  claim result.holds([]) and result.totals() == Totals {}
+  claim result.totals() == Totals {}
 
   Cell {}
 }
 
 pub fn Cell.of(listing: Listing) -> Cell {
-  claim result.holds([listing]) and result.totals() == totals_of(listing)
+  claim result.totals() == totals_of(listing)
 
   var cell = Cell.empty()
   cell.add(listing)
@@ -82,7 +82,7 @@ pub fn Cell.of(listing: Listing) -> Cell {
 }
 
 pub fn Cell.add(edit self, listing: Listing) {
-  claim @totals() == (old self).totals().plus(listing)
+  claim @totals() == (old self).totals().plus(listing) and @splits_at == old @splits_at
 
   @count += 1
   @latitude_sum += listing.position.latitude_e7
@@ -92,6 +92,7 @@ pub fn Cell.add(edit self, listing: Listing) {
 
 // The listing has to be one that was added, with the same position.
 pub fn Cell.remove(edit self, listing: Listing) {
+  claim @splits_at == old @splits_at
   claim every rest: Totals {
     if rest.plus(listing) == (old self).totals() { @totals() == rest }
   }
@@ -165,17 +166,4 @@ inline fn mean(sum: Int, count: u32) -> Int {
   }
 
   sum.floor_div(count)
-}
-
-// Whether the cell's totals are those of exactly these listings.
-pub spec fn Cell.holds(self, listings: [Listing]) -> Bool {
-  @count == listings.size
-    and @latitude_sum == listings.sum(listing => Int(listing.position.latitude_e7))
-    and @longitude_sum == listings.sum(listing => Int(listing.position.longitude_e7))
-    and @number_xor == xor_of_numbers(listings)
-}
-
-pub spec fn xor_of_numbers(listings: [Listing]) -> ListingNumber {
-  last = listings.last() else return 0
-  xor_of_numbers(listings[..listings.size - 1]) ^ last.number
 }

@@ -68,7 +68,7 @@ pub spec fn Homes.minus(self, listing: Listing) -> Homes {
   Homes { ..self, listings: @listings.without(at) }
 }
 
-spec fn Homes.without_last(self) -> Homes {
+pub spec fn Homes.without_last(self) -> Homes {
   Homes { ..self, listings: @listings[..max(@listings.size - 1, 0)] }
 }
 

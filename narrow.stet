@@ -9,7 +9,7 @@ import ./catalog {
 import ./cell { Cell, Listing, never_splits, totals_of }
 import ./current { Current }
 import ./filter { Filter, Kinds, has_kind }
-import ./grid { CellKey, Zoom, level, outer_key, zooms_to_meet }
+import ./grid { CellKey, Zoom, contains, level, outer_key, zooms_to_meet }
 import ./homes { Homes, a_lone_home_stands_for_the_rest, last_key_of }
 import ./marker { Bubble, Marker }
 import ./query { show_their_cells, tally }
@@ -103,7 +103,7 @@ fn narrowed_marker(
 
 // The cell that has just these listings. They have to share a cell at zoom 0.
 fn cell_of(listings: [Listing], max_zoom: Zoom) -> Cell {
-  claim result.holds(listings)
+  claim has_totals_of(result, Homes { listings, max_zoom })
   claim every home: Listing {
     if result.totals() == totals_of(home) { listings.has(home) }
   }
@@ -113,7 +113,7 @@ fn cell_of(listings: [Listing], max_zoom: Zoom) -> Cell {
   first_key = last_key_of(first.position, max_zoom)
   var zooms_apart = 0
   for at, listing in listings {
-    invariant cell.holds(listings[..at])
+    invariant has_totals_of(cell, Homes { listings: listings[..at], max_zoom })
 
     cell.add(listing)
     zooms_apart =
@@ -122,6 +122,15 @@ fn cell_of(listings: [Listing], max_zoom: Zoom) -> Cell {
 
   if zooms_apart > 0 { cell.splits_at = u8(max_zoom + 1 - zooms_apart) }
   cell
+}
+
+// Whether it has the totals of any cell that has all of these homes.
+spec fn has_totals_of(cell: Cell, homes: Homes) -> Bool {
+  every key: CellKey {
+    if every listing in homes.listings { contains(key, homes.key_of(listing)) } {
+      cell.totals() == homes.totals(key)
+    }
+  }
 }
 
 // A map's homes of some kinds.

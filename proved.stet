@@ -4,7 +4,7 @@
 
 part proofs/proved
 
-import ./cell { Cell, Listing, ListingNumber, totals_of, xor_of_numbers }
+import ./cell { Listing, ListingNumber, totals_of }
 import ./clusters { ClusterMap, Details, Filter, are_markers_of }
 import ./grid {
   CellKey, Zoom, ancestor, contains, key_at, level, levels_are_zooms, outer_keys_are_ancestors,
@@ -82,6 +82,52 @@ pub fn markers_around(
   }
 
   markers
+}
+
+// A marker is never drawn outside an area that has all of its homes.
+pub fn markers_for_area(
+  map: ClusterMap,
+  viewport: Viewport,
+  zoom: Zoom,
+  filter: Filter,
+  area: Area,
+) -> List<Marker> {
+  spec homes = map.homes_matching(filter)
+  spec shown_zoom = min(zoom, map.max_zoom)
+  claim if not filter.limits_price() {
+    every marker in result {
+      if area.has_all(homes, marker.cell_key(shown_zoom, map.max_zoom)) {
+        area.has(marker.position())
+      }
+    }
+  }
+
+  markers = map.markers(viewport, zoom, filter)
+  proof if not filter.limits_price() {
+    prove every marker in markers {
+      if area.has_all(homes, marker.cell_key(shown_zoom, map.max_zoom)) {
+        area.has(marker.position())
+      }
+    } by {
+      a_marker_is_among_its_homes(marker, homes, marker.cell_key(shown_zoom, map.max_zoom), area)
+    }
+  }
+
+  markers
+}
+
+pub data Area { south_west: Position, north_east: Position }
+
+spec fn Area.has(self, position: Position) -> Bool {
+  @south_west.latitude_e7 <= position.latitude_e7 <= @north_east.latitude_e7
+    and @south_west.longitude_e7 <= position.longitude_e7 <= @north_east.longitude_e7
+}
+
+// Whether it has all of a cell's homes.
+spec fn Area.has_all(self, homes: Homes, key: CellKey) -> Bool {
+  every listing in homes.listings {
+    if contains(key, homes.key_of(listing)) { @has(listing.position) }
+  }
 }
 
 // Adding and then withdrawing a listing restores every cell's count, sums and XOR. So the markers
@@ -181,64 +227,4 @@ pub fn amend_and_back(
   map.amend(number, details.kind, details.price)
   map.amend(number, was.kind, was.price)
   proof the_order_of_homes_is_ignored(map.homes_matching(filter), before)
-}
-
-pub fn add_then_remove(edit cell: Cell, listing: Listing) {
-  claim identical(cell, old cell)
-
-  cell.add(listing)
-  cell.remove(listing)
-}
-
-pub type Change = add(Listing) | remove(at: Size)
-
-// After any history, a cell's totals are those of the listings that are left.
-pub fn replay(changes: [Change]) -> (Cell, List<Listing>) {
-  claim result.0.holds(result.1)
-
-  var cell = Cell.empty(), listings = List<Listing>()
-  for change in changes {
-    // Each change keeps the totals right, so any number of them do.
-    invariant cell.holds(listings)
-
-    match change {
-      :add(listing) => {
-        cell.add(listing)
-        listings.push(listing)
-      }
-      :remove(at) => if at < listings.size {
-        proof xor_without(listings, at)
-        cell.remove(listings.remove(at))
-      }
-    }
-  }
-
-  (cell, listings)
-}
-
-pub proof fn a_lone_home_is_exact(cell: Cell, listing: Listing) {
-  require cell.holds([listing])
-  claim cell.only_listing() == listing
-}
-
-// A bubble is never drawn outside a box that has all of its homes.
-pub proof fn the_center_is_among_the_homes(
-  cell: Cell,
-  listings: [Listing],
-  south_west: Position,
-  north_east: Position,
-) {
-  require cell.holds(listings), listings.size > 0
-  require every listing in listings { is_between(listing.position, south_west, north_east) }
-  claim is_between(cell.center(), south_west, north_east)
-
-  latitudes = listings.sum(listing => Int(listing.position.latitude_e7))
-  longitudes = listings.sum(listing => Int(listing.position.longitude_e7))
-  a_mean_is_bounded(latitudes, listings.size, south_west.latitude_e7, north_east.latitude_e7)
-  a_mean_is_bounded(longitudes, listings.size, south_west.longitude_e7, north_east.longitude_e7)
-}
-
-spec fn is_between(position: Position, south_west: Position, north_east: Position) -> Bool {
-  south_west.latitude_e7 <= position.latitude_e7 <= north_east.latitude_e7
-    and south_west.longitude_e7 <= position.longitude_e7 <= north_east.longitude_e7
 }

@@ -52,10 +52,35 @@ proof fn a_mean_is_bounded(sum: Int, count: Int, low: Int, high: Int) {
   claim low <= sum.floor_div(count) <= high
 }
 
-proof fn xor_without(listings: [Listing], at: Int) {
-  require 0 <= at < listings.size
-  claim xor_of_numbers(listings[..at] + listings[at + 1..])
-    == xor_of_numbers(listings) ^ listings[at].number
+proof fn a_marker_is_among_its_homes(marker: Marker, homes: Homes, key: CellKey, area: Area) {
+  require marker.shows(homes.totals(key)), area.has_all(homes, key)
+  claim area.has(marker.position())
 
-  if at < listings.size - 1 { xor_without(listings[..listings.size - 1], at) }
+  sums_are_bounded(homes, key, area)
+  totals = homes.totals(key)
+  Area { south_west, north_east } = area
+  a_mean_is_bounded(
+    totals.latitude_sum, totals.count, south_west.latitude_e7, north_east.latitude_e7,
+  )
+  a_mean_is_bounded(
+    totals.longitude_sum, totals.count, south_west.longitude_e7, north_east.longitude_e7,
+  )
+}
+
+proof fn sums_are_bounded(homes: Homes, key: CellKey, area: Area) {
+  spec totals = homes.totals(key)
+
+  require area.has_all(homes, key)
+
+  claim totals.count * area.south_west.latitude_e7
+    <= totals.latitude_sum
+    <= totals.count * area.north_east.latitude_e7
+  claim totals.count * area.south_west.longitude_e7
+    <= totals.longitude_sum
+    <= totals.count * area.north_east.longitude_e7
+
+  decreases homes.listings.size
+
+  unfold homes.totals(key)
+  if homes.listings.size > 0 { sums_are_bounded(homes.without_last(), key, area) }
 }
