@@ -7,7 +7,7 @@
 part proofs/buildings
 
 import ./cell {
-  Cell, Listing, Totals, a_home_can_join_either_part, totals_can_be_regrouped, totals_of,
+  Listing, Sums, Totals, a_home_can_join_either_part, totals_can_be_regrouped, totals_of,
 }
 import ./grid { CellKey }
 import ./square { Square, a_square_has_no_gaps }
@@ -15,21 +15,21 @@ import ./square { Square, a_square_has_no_gaps }
 pub data Home { last_key: CellKey, listing: Listing }
 
 // It has two homes or more.
-data Block { last_key: CellKey, cell: Cell }
+data Block { last_key: CellKey, sums: Sums }
 
 trait Building {
   key(self) -> CellKey
-  as_cell(self) -> Cell
+  sums(self) -> Sums
 }
 
 Home is Building {
   fn key(self) -> CellKey { @last_key }
-  fn as_cell(self) -> Cell { Cell.of(@listing) }
+  fn sums(self) -> Sums { Sums.of(@listing) }
 }
 
 Block is Building {
   fn key(self) -> CellKey { @last_key }
-  fn as_cell(self) -> Cell { @cell }
+  fn sums(self) -> Sums { @sums }
 }
 
 // Each list is in order of key, so a square's buildings are side by side.
@@ -66,13 +66,12 @@ pub fn Buildings.keys(self) -> List<CellKey> {
   @homes.map(home => home.last_key) + @blocks.map(block => block.last_key)
 }
 
-// The cell's `splits_at` means nothing.
-pub inline fn Buildings.cell(self, square: Square) -> Cell {
+pub inline fn Buildings.sums_in(self, square: Square) -> Sums {
   claim result.totals() == @totals(square)
 
-  var sum = sum_inside(@homes, square)
-  sum.add_all(sum_inside(@blocks, square))
-  sum
+  var sums = sums_inside(@homes, square)
+  sums.add_all(sums_inside(@blocks, square))
+  sums
 }
 
 pub inline fn Buildings.prefetch(self) {
@@ -92,18 +91,18 @@ pub inline fn Buildings.add(edit self, home: Home) {
   spec before = self
   Home { last_key, listing } = home
   if @homes.find_where(other => other.last_key == last_key) is some(at) {
-    var cell = take_out(edit @homes, at).as_cell()
-    cell.add(listing)
-    put_in(edit @blocks, Block { last_key, cell })
+    var sums = take_out(edit @homes, at).sums()
+    sums.add(listing)
+    put_in(edit @blocks, Block { last_key, sums })
     proof a_second_home_makes_a_block(
       self,
       before,
       before.homes[at],
-      Block { last_key, cell },
+      Block { last_key, sums },
       home,
     )
   } else if @blocks.find_where(block => block.last_key == last_key) is some(at) {
-    @blocks[at].cell.add(listing)
+    @blocks[at].sums.add(listing)
     proof a_block_gains_a_home(self, before, at, home)
   } else {
     put_in(edit @homes, home)
@@ -130,13 +129,13 @@ pub inline fn Buildings.remove(edit self, home: Home) {
   }
 
   at = @blocks.find_where(block => block.last_key == last_key) else panic("the home was added")
-  if @blocks[at].cell.count > 2 {
-    @blocks[at].cell.remove(listing)
+  if @blocks[at].sums.count > 2 {
+    @blocks[at].sums.remove(listing)
     proof a_block_gains_a_home(before, self, at, home)
   } else {
-    var cell = take_out(edit @blocks, at).cell
-    cell.remove(listing)
-    neighbor = Home { last_key, listing: cell.only_listing() }
+    var sums = take_out(edit @blocks, at).sums
+    sums.remove(listing)
+    neighbor = Home { last_key, listing: sums.only_listing() }
     put_in(edit @homes, neighbor)
     proof a_second_home_makes_a_block(before, self, neighbor, before.blocks[at], home)
   }
@@ -181,20 +180,20 @@ pub spec fn Buildings.is_made_of(self, a: Buildings, b: Buildings) -> Bool {
   }
 }
 
-inline fn sum_inside<T: Building + Plain + Equal>(list: [T], square: Square) -> Cell {
+inline fn sums_inside<T: Building + Plain + Equal>(list: [T], square: Square) -> Sums {
   claim if are_in_order(list) { result.totals() == totals_inside(list, square) }
 
-  var sum = Cell.empty()
+  var sums = Sums.empty()
   for at, building in list {
     if square.has(building.key()) {
-      sum.add_all(building.as_cell())
+      sums.add_all(building.sums())
     } else if building.key() > square.last_key {
       proof if are_in_order(list) { later_buildings_add_nothing(list, at, square) }
       break
     }
   }
 
-  sum
+  sums
 }
 
 inline fn put_in<T: Building + Plain + Equal>(edit list: List<T>, building: T) {

@@ -17,14 +17,14 @@ fn any_square(edit rng: Rng) -> Square {
 }
 
 fn expect_homes(buildings: Buildings, homes: [Home], square: Square) {
-  var cell = Cell.empty()
+  var sums = Sums.empty()
   for home in homes {
-    if square.has(home.last_key) { cell.add(home.listing) }
+    if square.has(home.last_key) { sums.add(home.listing) }
   }
 
-  expect buildings.cell(square) == cell
+  expect buildings.sums_in(square) == sums
   expect buildings.keys().sorted() == Set.of(homes.map(home => home.last_key)).keys().sorted()
-  expect buildings.blocks.all(block => block.cell.count > 1)
+  expect buildings.blocks.all(block => block.sums.count > 1)
 }
 
 // Only a full list has to ask for memory when it's given one more item.

@@ -3,7 +3,7 @@
 
 part proofs/catalog
 
-import ./cell { Cell, Listing, ListingNumber, Totals, never_splits, totals_of }
+import ./cell { Listing, ListingNumber, Sums, Totals, never_splits, totals_of }
 import ./details { Details, Kind, Price, kind_count }
 import ./filter { Filter, Kinds, has_kind, next_kind, no_filter }
 import ./grid { CellKey, Zoom, level }
@@ -131,22 +131,22 @@ inline fn keep_where<Value: Plain>(
   listings.truncate(kept)
 }
 
-// The totals of a cell's homes of some kinds, which mustn't include 0.
-pub simd fn Catalog.cell(self, key: CellKey, kinds: Kinds) -> Cell {
+// The sums of a cell's homes of some kinds, which mustn't include 0.
+pub simd fn Catalog.sums(self, key: CellKey, kinds: Kinds) -> Sums {
   spec is_sound = @is_valid() and 0 <= level(key) <= @max_zoom and not has_kind(kinds, 0)
   claim if is_sound { result.totals() == @of_kinds(kinds).totals(key) }
 
   square = Square.of(key, @max_zoom)
-  var sum = Cell.empty(), kind = next_kind(kinds, 0)
+  var sums = Sums.empty(), kind = next_kind(kinds, 0)
   spec var done = 0
   while kind < @trees.size {
     invariant 0 <= done <= kind
       and skips_no_kind(kinds, done, kind)
       and (kind == 64 or has_kind(kinds, kind))
-    invariant if is_sound { sum.totals() == @of_kinds_before(kinds, done).totals(key) }
+    invariant if is_sound { sums.totals() == @of_kinds_before(kinds, done).totals(key) }
 
     proof if is_sound { one_more_kind(self, kinds, done, kind, key) }
-    sum.add_all(@trees[kind].cell(square))
+    sums.add_all(@trees[kind].sums_in(square))
     spec done = kind + 1
     kind = next_kind(kinds, kind + 1)
   }
@@ -155,7 +155,7 @@ pub simd fn Catalog.cell(self, key: CellKey, kinds: Kinds) -> Cell {
     the_order_of_homes_is_ignored(@of_kinds(kinds), @of_kinds_before(kinds, done))
   }
 
-  sum
+  sums
 }
 
 // Takes the homes of some kinds that are in the cell around a last key, just before the earliest
@@ -182,7 +182,7 @@ pub simd fn Catalog.split_zoom(self, kinds: Kinds, last_key: CellKey, earliest: 
 }
 
 inline fn Catalog.count_around(self, kind: Kind, last_key: CellKey, zoom: Zoom) -> u32 {
-  @trees[kind].cell(Square { last_key, height: @max_zoom - zoom }).count
+  @trees[kind].sums_in(Square { last_key, height: @max_zoom - zoom }).count
 }
 
 pub inline fn Catalog.prefetch(self, number: ListingNumber) {

@@ -1,4 +1,7 @@
-// What's stored for a cell of the map. It has totals that can be undone exactly, and no list.
+// What's stored for a cell of the map. It has sums that can be undone exactly, and no list.
+//
+// A `Cell` always knows the zoom at which its homes split. Code that only adds homes up has `Sums`,
+// and claims describe both by their `Totals`.
 
 part proofs/cell
 
@@ -14,18 +17,14 @@ pub const max_listings = 0xffff_ffff
 // It's later than any zoom.
 pub const never_splits: u8 = 255
 
-pub type Cell {
+pub type Sums {
   pub readonly count: u32 = 0,
-
-  // The first zoom at which its homes aren't all in one cell. It fits in what would otherwise be
-  // padding.
-  pub splits_at: u8 = never_splits,
   latitude_sum: Int = 0,
   longitude_sum: Int = 0,
   number_xor: ListingNumber = 0,
 }
 
-// What a cell's homes add up to.
+// What some homes add up to, in numbers that can't overflow.
 pub spec data Totals {
   count: Int = 0,
   latitude_sum: Int = 0,
@@ -58,7 +57,7 @@ pub spec fn Totals.plus_all(self, other: Totals) -> Totals {
 
 pub spec fn totals_of(listing: Listing) -> Totals { Totals {}.plus(listing) }
 
-pub spec fn Cell.totals(self) -> Totals {
+pub spec fn Sums.totals(self) -> Totals {
   Totals {
     count: @count,
     latitude_sum: @latitude_sum,
@@ -67,22 +66,22 @@ pub spec fn Cell.totals(self) -> Totals {
   }
 }
 
-pub fn Cell.empty() -> Cell {
+pub fn Sums.empty() -> Sums {
   claim result.totals() == Totals {}
 
-  Cell {}
+  Sums {}
 }
 
-pub fn Cell.of(listing: Listing) -> Cell {
+pub fn Sums.of(listing: Listing) -> Sums {
   claim result.totals() == totals_of(listing)
 
-  var cell = Cell.empty()
-  cell.add(listing)
-  cell
+  var sums = Sums.empty()
+  sums.add(listing)
+  sums
 }
 
-pub fn Cell.add(edit self, listing: Listing) {
-  claim @totals() == (old self).totals().plus(listing) and @splits_at == old @splits_at
+pub fn Sums.add(edit self, listing: Listing) {
+  claim @totals() == (old self).totals().plus(listing)
 
   @count += 1
   @latitude_sum += listing.position.latitude_e7
@@ -91,8 +90,7 @@ pub fn Cell.add(edit self, listing: Listing) {
 }
 
 // The listing has to be one that was added, with the same position.
-pub fn Cell.remove(edit self, listing: Listing) {
-  claim @splits_at == old @splits_at
+pub fn Sums.remove(edit self, listing: Listing) {
   claim every rest: Totals {
     if rest.plus(listing) == (old self).totals() { @totals() == rest }
   }
@@ -103,8 +101,7 @@ pub fn Cell.remove(edit self, listing: Listing) {
   @number_xor ^= listing.number
 }
 
-// Adds all of another cell's homes.
-pub fn Cell.add_all(edit self, other: Cell) {
+pub fn Sums.add_all(edit self, other: Sums) {
   claim @totals() == (old self).totals().plus_all(other.totals())
 
   @count += other.count
@@ -113,8 +110,8 @@ pub fn Cell.add_all(edit self, other: Cell) {
   @number_xor ^= other.number_xor
 }
 
-// The other cell's homes have to be among this one's.
-pub fn Cell.remove_all(edit self, other: Cell) {
+// The other homes have to be among these.
+pub fn Sums.remove_all(edit self, other: Sums) {
   claim every rest: Totals {
     if rest.plus_all(other.totals()) == (old self).totals() { @totals() == rest }
   }
@@ -125,8 +122,8 @@ pub fn Cell.remove_all(edit self, other: Cell) {
   @number_xor ^= other.number_xor
 }
 
-// The totals of one listing are the listing itself.
-pub inline fn Cell.only_listing(self) -> Listing {
+// The sums of one listing are the listing itself.
+pub inline fn Sums.only_listing(self) -> Listing {
   require @count == 1
   claim totals_of(result) == @totals()
 
@@ -134,7 +131,7 @@ pub inline fn Cell.only_listing(self) -> Listing {
 }
 
 // The mean of the homes' positions, rounded to the south and west.
-pub inline fn Cell.center(self) -> Position {
+pub inline fn Sums.center(self) -> Position {
   require @count > 0
   claim result.latitude_e7 == @latitude_sum.floor_div(@count)
   claim result.longitude_e7 == @longitude_sum.floor_div(@count)
@@ -166,4 +163,62 @@ inline fn mean(sum: Int, count: u32) -> Int {
   }
 
   sum.floor_div(count)
+}
+
+// It repeats the fields of Sums, so that `splits_at` fits in their padding. With a Sums as a field,
+// it would take 40 bytes in place of 32.
+pub type Cell {
+  pub readonly count: u32,
+
+  // The first zoom at which its homes aren't all in one cell.
+  pub splits_at: u8,
+  latitude_sum: Int,
+  longitude_sum: Int,
+  number_xor: ListingNumber,
+}
+
+pub inline fn Cell.new(sums: Sums, splits_at: u8) -> Cell {
+  claim result.sums() == sums and result.splits_at == splits_at
+
+  Sums { count, latitude_sum, longitude_sum, number_xor } = sums
+  Cell { count, splits_at, latitude_sum, longitude_sum, number_xor }
+}
+
+pub inline fn Cell.sums(self) -> Sums {
+  Cell { count, latitude_sum, longitude_sum, number_xor, .. } = self
+  Sums { count, latitude_sum, longitude_sum, number_xor }
+}
+
+pub spec fn Cell.totals(self) -> Totals { @sums().totals() }
+
+pub fn Cell.empty() -> Cell {
+  claim result.totals() == Totals {}
+
+  Cell.new(Sums.empty(), never_splits)
+}
+
+pub fn Cell.of(listing: Listing) -> Cell {
+  claim result.totals() == totals_of(listing)
+
+  Cell.new(Sums.of(listing), never_splits)
+}
+
+// It's for the caller to move `splits_at`, after this and after `remove`.
+pub fn Cell.add(edit self, listing: Listing) {
+  claim @totals() == (old self).totals().plus(listing) and @splits_at == old @splits_at
+
+  var sums = @sums()
+  sums.add(listing)
+  self = Cell.new(sums, @splits_at)
+}
+
+pub fn Cell.remove(edit self, listing: Listing) {
+  claim @splits_at == old @splits_at
+  claim every rest: Totals {
+    if rest.plus(listing) == (old self).totals() { @totals() == rest }
+  }
+
+  var sums = @sums()
+  sums.remove(listing)
+  self = Cell.new(sums, @splits_at)
 }

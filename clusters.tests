@@ -17,8 +17,8 @@ fn expect_cells_of(homes: [Listing], map: ClusterMap) {
   for zoom in 0..=map.max_zoom {
     for group in model.groups(homes, zoom) {
       cell = map.cell_at(group[0].position, zoom) else panic("a home has no cell")
-      expect cell.count == group.size and cell.center() == model.mean(group)
-      if group.size == 1 { expect cell.only_listing() == group[0] }
+      expect cell.count == group.size and cell.sums().center() == model.mean(group)
+      if group.size == 1 { expect cell.sums().only_listing() == group[0] }
       occupied += 1
     }
   }

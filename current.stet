@@ -3,7 +3,7 @@
 part proofs/current
 
 import ./backlog { Backlog, Change, is_step, max_backlog }
-import ./cell { Cell, ListingNumber, never_splits }
+import ./cell { Cell, ListingNumber, Sums, never_splits }
 import ./grid {
   CellKey, Zoom, deepest_zoom, level, levels_are_zooms, outer_key, outer_keys_are_ancestors,
   quarter_key, zoom_of,
@@ -112,9 +112,8 @@ inline fn Current.update_marker(
 pub fn Current.cell(self, key: CellKey) -> Cell {
   claim if @is_for(key) { result.totals() == @backlog.homes().totals(key) }
 
-  var cell = @totals(key)
-  cell.splits_at = if cell.count > 1 { @split_zoom(key, cell.count) } else { never_splits }
-  cell
+  sums = @sums(key)
+  Cell.new(sums, if sums.count > 1 { @split_zoom(key, sums.count) } else { never_splits })
 }
 
 // How many more occupied cells there are than the pyramid counts.
@@ -124,7 +123,7 @@ pub fn Current.extra_cell_count(self) -> ExtraCells {
   while not changed.is_empty() {
     var parents = List<CellKey>()
     for key in changed {
-      (was_occupied, is_occupied) = (@pyramid.cell(key).count > 0, @totals(key).count > 0)
+      (was_occupied, is_occupied) = (@pyramid.cell(key).count > 0, @sums(key).count > 0)
       extra += Int(is_occupied) - Int(was_occupied)
       if was_occupied != is_occupied and zoom_of(key) > 0 { parents.push_unique(outer_key(key, 1)) }
     }
@@ -135,16 +134,16 @@ pub fn Current.extra_cell_count(self) -> ExtraCells {
   extra
 }
 
-// The cell's `splits_at` may be out of date.
-pub fn Current.totals(self, key: CellKey) -> Cell {
+// This is quicker than `cell`, which has to find the split again.
+pub fn Current.sums(self, key: CellKey) -> Sums {
   claim if @is_for(key) { result.totals() == @backlog.homes().totals(key) }
 
-  var cell = @pyramid.cell(key)
+  var sums = @pyramid.cell(key).sums()
   zooms_out = @pyramid.max_zoom - zoom_of(key)
   proof if @is_for(key) { levels_are_zooms(key, level(key)) }
   for at in @backlog.applied..@backlog.pushed {
     invariant if @is_for(key) {
-      cell.totals() == @backlog.homes_before(at).totals(key)
+      sums.totals() == @backlog.homes_before(at).totals(key)
         and @backlog.homes_before(at).max_zoom == @pyramid.max_zoom
     }
 
@@ -155,10 +154,10 @@ pub fn Current.totals(self, key: CellKey) -> Cell {
     }
 
     if outer_key(last_key, zooms_out) != key { continue }
-    if change.is_add { cell.add(change.listing) } else { cell.remove(change.listing) }
+    if change.is_add { sums.add(change.listing) } else { sums.remove(change.listing) }
   }
 
-  cell
+  sums
 }
 
 // Follows a cell down for as long as one quarter has all of its homes.
@@ -168,7 +167,7 @@ fn Current.split_zoom(self, start: CellKey, count: u32) -> u8 {
     var quarter_count: u32 = 0, quarter = -1
     while quarter_count == 0 {
       quarter += 1
-      quarter_count = @totals(quarter_key(key, quarter)).count
+      quarter_count = @sums(quarter_key(key, quarter)).count
     }
 
     if quarter_count < count { return u8(zoom) }

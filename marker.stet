@@ -55,7 +55,7 @@ internal inline fn Bubble.new(cell: Cell, key: CellKey, filter: Filter = no_filt
   claim cell.count < 2 or Marker.bubble(result).shows(cell.totals())
 
   splits_at = split_zooms[cell.splits_at]
-  Bubble { count: cell.count, position: cell.center(), splits_at, key, filter }
+  Bubble { count: cell.count, position: cell.sums().center(), splits_at, key, filter }
 }
 
 internal fn Marker.of(cell: Cell, key: CellKey, filter: Filter = no_filter) -> Marker? {
@@ -66,7 +66,7 @@ internal fn Marker.of(cell: Cell, key: CellKey, filter: Filter = no_filter) -> M
 
   match cell.count {
     0 => none
-    1 => :pin(cell.only_listing())
+    1 => :pin(cell.sums().only_listing())
     else => :bubble(Bubble(cell, key, filter))
   }
 }

@@ -6,7 +6,7 @@ import ./catalog {
   Catalog, a_kind_is_in_one_set, a_lone_home_matches_or_goes, only_kinds_matter,
   the_other_kinds_are_the_rest,
 }
-import ./cell { Cell, Listing, never_splits, totals_of }
+import ./cell { Cell, Listing, Sums, never_splits, totals_of }
 import ./current { Current }
 import ./filter { Filter, Kinds, has_kind }
 import ./grid { CellKey, Zoom, contains, level, outer_key, zooms_to_meet }
@@ -103,32 +103,30 @@ fn narrowed_marker(
 
 // The cell that has just these listings. They have to share a cell at zoom 0.
 fn cell_of(listings: [Listing], max_zoom: Zoom) -> Cell {
-  claim has_totals_of(result, Homes { listings, max_zoom })
+  claim has_totals_of(result.sums(), Homes { listings, max_zoom })
   claim every home: Listing {
     if result.totals() == totals_of(home) { listings.has(home) }
   }
 
-  var cell = Cell.empty()
-  first = listings.first() else return cell
+  first = listings.first() else return Cell.empty()
   first_key = last_key_of(first.position, max_zoom)
-  var zooms_apart = 0
+  var sums = Sums.empty(), zooms_apart = 0
   for at, listing in listings {
-    invariant has_totals_of(cell, Homes { listings: listings[..at], max_zoom })
+    invariant has_totals_of(sums, Homes { listings: listings[..at], max_zoom })
 
-    cell.add(listing)
+    sums.add(listing)
     zooms_apart =
       max(zooms_apart, zooms_to_meet(first_key, last_key_of(listing.position, max_zoom)))
   }
 
-  if zooms_apart > 0 { cell.splits_at = u8(max_zoom + 1 - zooms_apart) }
-  cell
+  Cell.new(sums, if zooms_apart > 0 { u8(max_zoom + 1 - zooms_apart) } else { never_splits })
 }
 
-// Whether it has the totals of any cell that has all of these homes.
-spec fn has_totals_of(cell: Cell, homes: Homes) -> Bool {
+// Whether these are the totals of any cell that has all of these homes.
+spec fn has_totals_of(sums: Sums, homes: Homes) -> Bool {
   every key: CellKey {
     if every listing in homes.listings { contains(key, homes.key_of(listing)) } {
-      cell.totals() == homes.totals(key)
+      sums.totals() == homes.totals(key)
     }
   }
 }
@@ -149,43 +147,43 @@ fn OfKinds.cell(self, bubble: Bubble) -> Cell {
     result.totals() == @catalog.of_kinds(@kinds).totals(bubble.key)
   }
 
-  var cell = @totals(bubble.key)
+  sums = @sums(bubble.key)
 
   // They can't split before all of the bubble's homes do.
-  cell.splits_at = if cell.count > 1 and bubble.splits_at is some(earliest) {
-    @split_zoom(cell, earliest)
+  splits_at = if sums.count > 1 and bubble.splits_at is some(earliest) {
+    @split_zoom(sums, earliest)
   } else {
     never_splits
   }
 
-  cell
+  Cell.new(sums, splits_at)
 }
 
 // The kind 0 has no totals of its own, and is whatever the other kinds leave.
-fn OfKinds.totals(self, key: CellKey) -> Cell {
+fn OfKinds.sums(self, key: CellKey) -> Sums {
   claim if @is_for(key) { result.totals() == @catalog.of_kinds(@kinds).totals(key) }
 
-  if not has_kind(@kinds, 0) { return @catalog.cell(key, @kinds) }
+  if not has_kind(@kinds, 0) { return @catalog.sums(key, @kinds) }
   proof {
     a_kind_is_in_one_set(@kinds)
     the_other_kinds_are_the_rest(@catalog, @kinds, key)
   }
 
-  var cell = @all.totals(key)
-  cell.remove_all(@catalog.cell(key, ~@kinds))
-  cell
+  var sums = @all.sums(key)
+  sums.remove_all(@catalog.sums(key, ~@kinds))
+  sums
 }
 
 // While homes share a cell, their mean is in it too. So it's enough to follow the mean's cells.
-fn OfKinds.split_zoom(self, cell: Cell, earliest: Zoom) -> u8 {
+fn OfKinds.split_zoom(self, sums: Sums, earliest: Zoom) -> u8 {
   max_zoom = @catalog.max_zoom
-  last_key = last_key_of(cell.center(), max_zoom)
+  last_key = last_key_of(sums.center(), max_zoom)
   if not has_kind(@kinds, 0) { return @catalog.split_zoom(@kinds, last_key, earliest) }
 
   for zoom in earliest..=max_zoom {
     key = outer_key(last_key, max_zoom - zoom)
-    count = @all.totals(key).count
-    if count < cell.count or count - @catalog.cell(key, ~@kinds).count < cell.count {
+    count = @all.sums(key).count
+    if count < sums.count or count - @catalog.sums(key, ~@kinds).count < sums.count {
       return u8(zoom)
     }
   }

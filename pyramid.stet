@@ -381,7 +381,7 @@ inline fn Pyramid.add_second_home(
   key = @key_at(last_key, route.end_zoom)
   place = route.end_tile.place_of(spot_of(key))
   var cell = @cells.cell(place)
-  neighbor = cell.only_listing()
+  neighbor = cell.sums().only_listing()
   neighbor_key = last_key_of(neighbor.position, @max_zoom)
   zooms_apart = zooms_to_meet(last_key, neighbor_key)
   last_shared_zoom = @max_zoom - zooms_apart
@@ -549,7 +549,7 @@ inline fn Pyramid.set_split(edit self, key: ProofOnly<CellKey>, place: Int, spli
   @cells.set_cell(key, place, cell)
 }
 
-// The totals of any cell, which may be empty.
+// Any cell, which may be empty or have another stand for it.
 pub fn Pyramid.cell(self, key: CellKey) -> Cell {
   spec is_sound = @is_valid() and 0 <= level(key) <= @max_zoom
   claim if is_sound { result.totals() == @homes.totals(key) }
@@ -569,7 +569,7 @@ pub fn Pyramid.cell(self, key: CellKey) -> Cell {
     proof if is_sound { the_nearest_stored_cell(@homes, key, zoom - zooms_out) }
     if cell.count != 1 { return Cell.empty() }
 
-    home = cell.only_listing()
+    home = cell.sums().only_listing()
     proof if is_sound { a_lone_home_stands_for_the_rest(@homes, outer, key, home) }
     is_here = @key_at(last_key_of(home.position, @max_zoom), zoom) == key
     return if is_here { cell } else { Cell.empty() }

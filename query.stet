@@ -302,7 +302,7 @@ inline fn add_marker(
   match kind {
     // A home that's alone further out is alone here too, but its smaller cell may be out of view.
     :outer_pins => {
-      listing = cell.only_listing()
+      listing = cell.sums().only_listing()
       last_key = last_key_of(listing.position, pyramid.max_zoom)
       proof {
         outer_keys_are_ancestors(last_key, pyramid.max_zoom - zoom)
@@ -312,7 +312,7 @@ inline fn add_marker(
       if window.has(outer_key(last_key, pyramid.max_zoom - zoom)) { found.push(:pin(listing)) }
     }
     :pins => {
-      listing = cell.only_listing()
+      listing = cell.sums().only_listing()
       proof a_pin_is_one_source(query, key, listing)
       found.push(:pin(listing))
     }

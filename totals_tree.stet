@@ -12,7 +12,7 @@ part proofs/totals_tree
 
 import ./buildings { Buildings, Home, no_buildings_add_nothing, only_the_buildings_matter }
 import ./cell {
-  Cell, Listing, Totals, a_home_can_join_either_part, totals_can_be_regrouped, totals_of,
+  Listing, Sums, Totals, a_home_can_join_either_part, totals_can_be_regrouped, totals_of,
 }
 import ./grid { CellKey, Quarter, Zoom }
 import ./homes { Homes, a_home_is_added, a_home_is_taken_away }
@@ -29,8 +29,8 @@ const fewest_buildings = most_buildings / 4
 
 type Branch = Box<Node>?
 
-// The cell has the totals of all of its homes. Each quarter has at most one inner node.
-type Node { square: Square, quarters: [Branch; 4], cell: Cell, buildings: Buildings }
+// The sums are those of all of its homes. Each quarter has at most one inner node.
+type Node { square: Square, quarters: [Branch; 4], sums: Sums, buildings: Buildings }
 
 // A tree with no homes has no root.
 pub type TotalsTree { root: Branch, pub readonly homes: ProofOnly<Homes> }
@@ -95,15 +95,14 @@ pub fn TotalsTree.remove(edit self, listing: Listing, last_key: CellKey) {
   }
 }
 
-// The cell's `splits_at` means nothing.
-pub inline fn TotalsTree.cell(self, square: Square) -> Cell {
+pub inline fn TotalsTree.sums_in(self, square: Square) -> Sums {
   claim every key: CellKey {
     if @is_valid() and square.is_cell(key, @homes.max_zoom) {
       result.totals() == @homes.totals(key)
     }
   }
 
-  if @root is some(root) { root.cell_of(square) } else { Cell.empty() }
+  if @root is some(root) { root.sums_in(square) } else { Sums.empty() }
 }
 
 // A walk down a tree waits for memory at each step. This makes two at once, so that they share the
@@ -139,13 +138,13 @@ fn Node.new(square: Square, take buildings: Buildings, take branch: Branch) -> N
   var node = Node {
     square,
     quarters: [none, none, none, none],
-    cell: buildings.cell(square),
+    sums: buildings.sums_in(square),
     buildings,
   }
 
   if take branch is some(inner) {
     proof a_node_is_inside_or_outside(inner.value, square)
-    node.cell.add_all(inner.cell)
+    node.sums.add_all(inner.sums)
     quarter = square.quarter_of(inner.square.last_key)
     node.quarters[quarter] = inner
   }
@@ -164,14 +163,14 @@ inline fn Node.inner_count(self) -> Int {
 }
 
 // The totals of a square that's smaller than the node's, and inside it.
-inline fn Node.cell_of(self, square: Square) -> Cell {
+inline fn Node.sums_in(self, square: Square) -> Sums {
   spec is_sound = @is_valid() and square.height < @square.height and @square.covers(square)
   claim if is_sound { result.totals() == @totals(square) }
 
-  var node: read Node = self, cell = Cell.empty()
+  var node: read Node = self, sums = Sums.empty()
   loop {
     // Each node on the way has all of the square's homes.
-    invariant cell.totals() == Totals {}
+    invariant sums.totals() == Totals {}
       and if is_sound {
         node.is_valid()
           and square.height < node.square.height
@@ -187,14 +186,14 @@ inline fn Node.cell_of(self, square: Square) -> Cell {
       node = inner.value
     } else {
       if not square.has(inner.square.last_key) { break }
-      if square.height == inner.square.height { return inner.cell }
-      cell = inner.cell
+      if square.height == inner.square.height { return inner.sums }
+      sums = inner.sums
       break
     }
   }
 
-  cell.add_all(node.buildings.cell(square))
-  cell
+  sums.add_all(node.buildings.sums_in(square))
+  sums
 }
 
 fn Node.add(edit self, home: Home) {
@@ -202,7 +201,7 @@ fn Node.add(edit self, home: Home) {
   claim @is_valid() and @is_one_more_than(old self, home)
 
   spec before = self
-  @cell.add(home.listing)
+  @sums.add(home.listing)
   quarter = @square.quarter_of(home.last_key)
   if edit @quarters[quarter] is some(inner) and inner.square.has(home.last_key) {
     inner.add(home)
@@ -212,7 +211,7 @@ fn Node.add(edit self, home: Home) {
 
   proof {
     one_quarter_gains_a_home(self, before, quarter, home)
-    a_home_can_join_either_part(before.cell.totals(), Totals {}, home.listing)
+    a_home_can_join_either_part(before.sums.totals(), Totals {}, home.listing)
     a_node_stays_valid(self, before, quarter)
   }
 
@@ -224,7 +223,7 @@ fn Node.remove(edit self, home: Home) {
   claim @is_valid() and (old self).is_one_more_than(self, home)
 
   spec before = self
-  @cell.remove(home.listing)
+  @sums.remove(home.listing)
   quarter = @square.quarter_of(home.last_key)
   if edit @quarters[quarter] is some(inner) and inner.square.has(home.last_key) {
     inner.remove(home)

@@ -4,15 +4,15 @@ import ./model
 import ./position { Position }
 import ./samples { Place, position_near }
 
-fn plain_cell(homes: [Listing], around: Position, zoom: Zoom) -> Cell {
-  var cell = Cell.empty()
+fn plain_sums(homes: [Listing], around: Position, zoom: Zoom) -> Sums {
+  var sums = Sums.empty()
   for home in homes {
     if model.column_and_row(home.position, zoom) == model.column_and_row(around, zoom) {
-      cell.add(home)
+      sums.add(home)
     }
   }
 
-  cell
+  sums
 }
 
 // No list is too long to add up, and each inner node is worth its memory.
@@ -42,7 +42,8 @@ test "a tree has a plain list's totals as it fills and empties" (
 
     zoom = rng.between(0, max_zoom)
     around = if rng.chance(0.5) { home.position } else { position_near(place, edit rng) }
-    expect tree.cell(Square.of(locate(around, zoom), max_zoom)) == plain_cell(homes, around, zoom)
+    expect tree.sums_in(Square.of(locate(around, zoom), max_zoom))
+      == plain_sums(homes, around, zoom)
     expect if tree.root is some(root) {
       root.is_tidy(0) and not homes.is_empty()
     } else {
@@ -57,7 +58,7 @@ test "a block of flats is one building, however many there are" {
   key = locate(position, 20)
   for number in 0..100 { tree.add(Listing { number: u64(number), position }, key) }
   expect tree.root is some(root) and root.buildings.keys() == [key] and root.inner_count() == 0
-  expect tree.cell(Square.of(key, 20)).count == 100
+  expect tree.sums_in(Square.of(key, 20)).count == 100
 }
 
 fn Node.count_below(self) -> Int {
@@ -86,14 +87,14 @@ test "a tree has at most one node for four buildings, and its totals, whatever i
 
     if step % 10 != 0 or homes.is_empty() { continue }
     square = Square { last_key: homes[rng.below(homes.size)].last_key, height: rng.between(0, 20) }
-    var cell = Cell.empty()
+    var sums = Sums.empty()
     for home in homes {
       if home.last_key >> (2 * square.height) == square.last_key >> (2 * square.height) {
-        cell.add(home.listing)
+        sums.add(home.listing)
       }
     }
 
-    expect root.cell_of(square) == cell and root.is_tidy(0)
+    expect root.sums_in(square) == sums and root.is_tidy(0)
     expect root.count_below() <= Set.of(homes.map(home => home.last_key)).size / 4
   }
 }

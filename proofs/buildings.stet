@@ -15,7 +15,7 @@ spec fn keeps_order<T: Building + Plain + Equal>(now: [T], before: [T]) -> Bool 
 }
 
 spec fn share_of<T: Building + Plain + Equal>(building: T, square: Square) -> Totals {
-  if square.includes(building.key()) { building.as_cell().totals() } else { Totals {} }
+  if square.includes(building.key()) { building.sums().totals() } else { Totals {} }
 }
 
 spec fn totals_inside<T: Building + Plain + Equal>(list: [T], square: Square) -> Totals {
@@ -137,7 +137,7 @@ proof fn a_second_home_makes_a_block(
   require has_one_more(fewer.homes, more.homes, first),
     has_one_more(more.blocks, fewer.blocks, block)
   require first.last_key == home.last_key, block.last_key == home.last_key
-  require block.cell.totals() == totals_of(first.listing).plus(home.listing)
+  require block.sums.totals() == totals_of(first.listing).plus(home.listing)
   claim every square: Square {
     more.totals(square) == fewer.totals(square).plus_all(home.totals(square))
   } by {
@@ -154,7 +154,7 @@ proof fn a_block_gains_a_home(more: Buildings, fewer: Buildings, at: Int, home: 
     more.blocks.size == fewer.blocks.size
   require more.blocks.without(at) == fewer.blocks.without(at)
   require more.blocks[at].last_key == home.last_key, fewer.blocks[at].last_key == home.last_key
-  require more.blocks[at].cell.totals() == fewer.blocks[at].cell.totals().plus(home.listing)
+  require more.blocks[at].sums.totals() == fewer.blocks[at].sums.totals().plus(home.listing)
   claim every square: Square {
     more.totals(square) == fewer.totals(square).plus_all(home.totals(square))
   } by {

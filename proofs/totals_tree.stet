@@ -30,7 +30,7 @@ spec fn Node.rest(self, quarter: Quarter, square: Square) -> Totals {
 
 // Each building is in the innermost node that has it, and each node has the totals of its homes.
 spec fn Node.is_valid(self) -> Bool {
-  @cell.totals() == @totals(@square) and are_inside(@buildings, @square) and every quarter in 0..4 {
+  @sums.totals() == @totals(@square) and are_inside(@buildings, @square) and every quarter in 0..4 {
     if @quarters[quarter] is some(inner) {
       inner.is_valid()
         and @has_in_quarter(inner.square, quarter)
@@ -109,7 +109,7 @@ proof fn a_share_and_the_rest_add_up(node: Node, quarter: Quarter, square: Squar
 
 proof fn a_node_is_inside_or_outside(node: Node, square: Square) {
   require node.is_valid()
-  claim if square.covers(node.square) { node.totals(square) == node.cell.totals() }
+  claim if square.covers(node.square) { node.totals(square) == node.sums.totals() }
   claim if not square.covers(node.square) and not node.square.covers(square) {
     node.totals(square) == Totals {}
   }
@@ -151,9 +151,9 @@ proof fn one_quarter_has_a_square(node: Node, quarter: Quarter, square: Square) 
     some(inner) if square.height < inner.square.height and inner.square.covers(square) =>
       inner.totals(square)
     some(inner) if square.covers(inner.square) => if square.height == inner.square.height {
-      inner.cell.totals()
+      inner.sums.totals()
     } else {
-      inner.cell.totals().plus_all(node.buildings.totals(square))
+      inner.sums.totals().plus_all(node.buildings.totals(square))
     }
     else => node.buildings.totals(square)
   }
@@ -211,7 +211,7 @@ proof fn one_quarter_gains_a_home(more: Node, fewer: Node, quarter: Quarter, hom
 proof fn a_node_stays_valid(node: Node, before: Node, quarter: Quarter) {
   require before.is_valid(),
     node.differs_only_in(before, quarter),
-    node.cell.totals() == node.totals(node.square)
+    node.sums.totals() == node.totals(node.square)
   require every key: CellKey {
     if node.buildings.has(key) {
       before.buildings.has(key)
@@ -248,7 +248,7 @@ proof fn a_square_keeps_to_its_quarter(node: Node, square: Square, quarter: Int)
 }
 
 proof fn a_node_is_absorbed(node: Node, before: Node, gone: Node, quarter: Quarter, heir: Quarter) {
-  require before.is_valid(), node.differs_only_in(before, quarter), node.cell == before.cell
+  require before.is_valid(), node.differs_only_in(before, quarter), node.sums == before.sums
   require before.quarters[quarter] is some(inner) and identical(inner.value, gone)
   require identical(node.quarters[quarter], gone.quarters[heir])
   require every other in 0..4 { other == heir or gone.quarters[other] is none }
@@ -278,7 +278,7 @@ proof fn a_node_is_absorbed(node: Node, before: Node, gone: Node, quarter: Quart
 }
 
 proof fn a_node_is_divided(node: Node, before: Node, quarter: Quarter, given: Buildings) {
-  require before.is_valid(), node.differs_only_in(before, quarter), node.cell == before.cell
+  require before.is_valid(), node.differs_only_in(before, quarter), node.sums == before.sums
   require before.buildings.is_made_of(node.buildings, given)
   require every key: CellKey {
     if node.buildings.has(key) { before.buildings.has(key) }
