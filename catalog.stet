@@ -3,7 +3,7 @@
 
 part proofs/catalog
 
-import ./cell { Listing, ListingNumber, Sums, Totals, never_splits, totals_of }
+import ./cell { Listing, ListingNumber, Sums, Totals, totals_of }
 import ./details { Details, Kind, Price, kind_count }
 import ./filter { Filter, Kinds, has_kind, next_kind, no_filter }
 import ./grid { CellKey, Zoom, level }
@@ -158,31 +158,12 @@ pub simd fn Catalog.sums(self, key: CellKey, kinds: Kinds) -> Sums {
   sums
 }
 
-// Takes the homes of some kinds that are in the cell around a last key, just before the earliest
-// zoom, and finds the first zoom at which one of them isn't. The kinds mustn't include 0.
-//
-// That's as soon as any one kind's do, so a crowded cell seldom needs more than its first kind.
-pub simd fn Catalog.split_zoom(self, kinds: Kinds, last_key: CellKey, earliest: Zoom) -> u8 {
-  var first_zoom = @max_zoom + 1, kind = next_kind(kinds, 0)
-  while kind < @trees.size and first_zoom > earliest {
-    count = @count_around(kind, last_key, earliest - 1)
-    if count > 0 {
-      for zoom in earliest..first_zoom {
-        if @count_around(kind, last_key, zoom) < count {
-          first_zoom = zoom
-          break
-        }
-      }
-    }
+// No home has this kind or a higher one, unless it's 0.
+pub inline fn Catalog.kind_limit(self) -> Size { @trees.size }
 
-    kind = next_kind(kinds, kind + 1)
-  }
-
-  if first_zoom > @max_zoom { never_splits } else { u8(first_zoom) }
-}
-
-inline fn Catalog.count_around(self, kind: Kind, last_key: CellKey, zoom: Zoom) -> u32 {
-  @trees[kind].sums_in(Square { last_key, height: @max_zoom - zoom }).count
+// How many homes of a kind are in a square. The kind has to be above 0 and below the limit.
+pub inline fn Catalog.count_in(self, kind: Kind, square: Square) -> u32 {
+  @trees[kind].sums_in(square).count
 }
 
 pub inline fn Catalog.prefetch(self, number: ListingNumber) {

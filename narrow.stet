@@ -8,11 +8,12 @@ import ./catalog {
 }
 import ./cell { Cell, Listing, Sums, never_splits, totals_of }
 import ./current { Current }
-import ./filter { Filter, Kinds, has_kind }
+import ./filter { Filter, Kinds, has_kind, next_kind }
 import ./grid { CellKey, Zoom, contains, level, outer_key, zooms_to_meet }
 import ./homes { Homes, a_lone_home_stands_for_the_rest, last_key_of }
 import ./marker { Bubble, Marker }
 import ./query { show_their_cells, tally }
+import ./square { Square }
 import ./tables { Tables }
 import ./tap { matching_listings }
 
@@ -174,19 +175,56 @@ fn OfKinds.sums(self, key: CellKey) -> Sums {
   sums
 }
 
-// While homes share a cell, their mean is in it too. So it's enough to follow the mean's cells.
+// The first zoom at which these homes aren't all in one cell. They're all together at the zoom
+// before the earliest. While homes share a cell, their mean is in it too, so they split at the
+// first zoom where the mean's cell has lost one of them.
+//
+// Counting that cell's homes of every kind at each zoom would always do. But it reads many trees at
+// each zoom, and going a kind at a time can usually stop after the first tree. That's only possible
+// if each of the kinds has a tree, and the kind 0 has none.
 fn OfKinds.split_zoom(self, sums: Sums, earliest: Zoom) -> u8 {
-  max_zoom = @catalog.max_zoom
-  last_key = last_key_of(sums.center(), max_zoom)
-  if not has_kind(@kinds, 0) { return @catalog.split_zoom(@kinds, last_key, earliest) }
+  mean_key = last_key_of(sums.center(), @catalog.max_zoom)
+  if has_kind(@kinds, 0) {
+    @find_split_by_zoom(sums.count, mean_key, earliest)
+  } else {
+    @find_split_by_kind(mean_key, earliest)
+  }
+}
 
+inline fn OfKinds.find_split_by_zoom(self, count: u32, mean_key: CellKey, earliest: Zoom) -> u8 {
+  max_zoom = @catalog.max_zoom
   for zoom in earliest..=max_zoom {
-    key = outer_key(last_key, max_zoom - zoom)
-    count = @all.sums(key).count
-    if count < sums.count or count - @catalog.sums(key, ~@kinds).count < sums.count {
+    key = outer_key(mean_key, max_zoom - zoom)
+
+    // If the cell has too few homes in all, the other kinds' trees needn't be read.
+    all_count = @all.sums(key).count
+    if all_count < count or all_count - @catalog.sums(key, ~@kinds).count < count {
       return u8(zoom)
     }
   }
 
   never_splits
+}
+
+// The homes split as soon as the mean's cell loses a home of any one kind. So each kind only has to
+// try the zooms before the best so far, and the search ends once that's the earliest possible.
+simd fn OfKinds.find_split_by_kind(self, mean_key: CellKey, earliest: Zoom) -> u8 {
+  max_zoom = @catalog.max_zoom
+  whole = Square { last_key: mean_key, height: max_zoom - (earliest - 1) }
+  var best = max_zoom + 1, kind = next_kind(@kinds, 0)
+  while kind < @catalog.kind_limit() and best > earliest {
+    count = @catalog.count_in(kind, whole)
+    if count > 0 {
+      for zoom in earliest..best {
+        if @catalog.count_in(kind, Square { ..whole, height: max_zoom - zoom }) < count {
+          best = zoom
+          break
+        }
+      }
+    }
+
+    kind = next_kind(@kinds, kind + 1)
+  }
+
+  if best > max_zoom { never_splits } else { u8(best) }
 }
