@@ -203,13 +203,15 @@ pub fn Cell.of(listing: Listing) -> Cell {
   Cell.new(Sums.of(listing), never_splits)
 }
 
-// It's for the caller to move `splits_at`, after this and after `remove`.
+// This and `remove` leave it to the caller to move `splits_at`. A change calls one at every zoom,
+// so they edit the fields in place, which is quicker than going through `sums` and `new`.
 pub fn Cell.add(edit self, listing: Listing) {
   claim @totals() == (old self).totals().plus(listing) and @splits_at == old @splits_at
 
-  var sums = @sums()
-  sums.add(listing)
-  self = Cell.new(sums, @splits_at)
+  @count += 1
+  @latitude_sum += listing.position.latitude_e7
+  @longitude_sum += listing.position.longitude_e7
+  @number_xor ^= listing.number
 }
 
 pub fn Cell.remove(edit self, listing: Listing) {
@@ -218,7 +220,8 @@ pub fn Cell.remove(edit self, listing: Listing) {
     if rest.plus(listing) == (old self).totals() { @totals() == rest }
   }
 
-  var sums = @sums()
-  sums.remove(listing)
-  self = Cell.new(sums, @splits_at)
+  @count -= 1
+  @latitude_sum -= listing.position.latitude_e7
+  @longitude_sum -= listing.position.longitude_e7
+  @number_xor ^= listing.number
 }
