@@ -12,7 +12,8 @@ import ./cell {
 import ./grid { CellKey }
 import ./square { Square, a_square_has_no_gaps }
 
-pub data Home { last_key: CellKey, listing: Listing }
+// A home, with the key of its building.
+pub data KeyedListing { last_key: CellKey, listing: Listing }
 
 // It has two homes or more.
 data Block { last_key: CellKey, sums: Sums }
@@ -22,7 +23,7 @@ trait Building {
   sums(self) -> Sums
 }
 
-Home is Building {
+KeyedListing is Building {
   fn key(self) -> CellKey { @last_key }
   fn sums(self) -> Sums { Sums.of(@listing) }
 }
@@ -33,7 +34,7 @@ Block is Building {
 }
 
 // Each list is in order of key, so a square's buildings are side by side.
-pub type Buildings { homes: List<Home>, blocks: List<Block> }
+pub type Buildings { homes: List<KeyedListing>, blocks: List<Block> }
   claim are_in_order(@homes) and are_in_order(@blocks)
 
 pub spec fn Buildings.has(self, key: CellKey) -> Bool {
@@ -48,7 +49,7 @@ pub spec fn Buildings.totals(self, square: Square) -> Totals {
 }
 
 // What a home adds to a square's totals.
-pub spec fn Home.totals(self, square: Square) -> Totals {
+pub spec fn KeyedListing.totals(self, square: Square) -> Totals {
   if square.includes(@last_key) { totals_of(@listing) } else { Totals {} }
 }
 
@@ -79,7 +80,7 @@ pub inline fn Buildings.prefetch(self) {
   for at in 0..@blocks.size { @blocks.prefetch(at) }
 }
 
-pub inline fn Buildings.add(edit self, home: Home) {
+pub inline fn Buildings.add(edit self, home: KeyedListing) {
   claim every square: Square {
     @totals(square) == (old self).totals(square).plus_all(home.totals(square))
   }
@@ -89,7 +90,7 @@ pub inline fn Buildings.add(edit self, home: Home) {
   }
 
   spec before = self
-  Home { last_key, listing } = home
+  KeyedListing { last_key, listing } = home
   if @homes.find_where(other => other.last_key == last_key) is some(at) {
     var sums = take_out(edit @homes, at).sums()
     sums.add(listing)
@@ -111,7 +112,7 @@ pub inline fn Buildings.add(edit self, home: Home) {
 }
 
 // The home has to be one that was added.
-pub inline fn Buildings.remove(edit self, home: Home) {
+pub inline fn Buildings.remove(edit self, home: KeyedListing) {
   claim every square: Square {
     (old self).totals(square) == @totals(square).plus_all(home.totals(square))
   }
@@ -121,7 +122,7 @@ pub inline fn Buildings.remove(edit self, home: Home) {
   }
 
   spec before = self
-  Home { last_key, listing } = home
+  KeyedListing { last_key, listing } = home
   if @homes.find(home) is some(at) {
     _ = take_out(edit @homes, at)
     proof a_home_is_alone(before, self, home)
@@ -135,7 +136,7 @@ pub inline fn Buildings.remove(edit self, home: Home) {
   } else {
     var sums = take_out(edit @blocks, at).sums
     sums.remove(listing)
-    neighbor = Home { last_key, listing: sums.only_listing() }
+    neighbor = KeyedListing { last_key, listing: sums.only_listing() }
     put_in(edit @homes, neighbor)
     proof a_second_home_makes_a_block(before, self, neighbor, before.blocks[at], home)
   }

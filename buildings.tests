@@ -3,20 +3,23 @@ import sim
 import ./position { Position }
 
 // The keys are those of the 16 cells of one square.
-fn any_home(edit rng: Rng) -> Home {
+fn any_home(edit rng: Rng) -> KeyedListing {
   position = Position {
     latitude_e7: i32(rng.between(-99, 99)),
     longitude_e7: i32(rng.between(-99, 99)),
   }
 
-  Home { last_key: u64(256 + rng.below(16)), listing: Listing { number: rng.next(), position } }
+  KeyedListing {
+    last_key: u64(256 + rng.below(16)),
+    listing: Listing { number: rng.next(), position },
+  }
 }
 
 fn any_square(edit rng: Rng) -> Square {
   Square { last_key: any_home(edit rng).last_key, height: rng.between(0, 2) }
 }
 
-fn expect_homes(buildings: Buildings, homes: [Home], square: Square) {
+fn expect_homes(buildings: Buildings, homes: [KeyedListing], square: Square) {
   var sums = Sums.empty()
   for home in homes {
     if square.has(home.last_key) { sums.add(home.listing) }
@@ -41,7 +44,7 @@ fn Buildings.has_spare_room(edit self) -> Bool {
 }
 
 test "buildings have a plain list's totals and no spare room, after any change" (seed: u32) {
-  var rng = random.new(seed), buildings = Buildings.new(), homes = List<Home>()
+  var rng = random.new(seed), buildings = Buildings.new(), homes = List<KeyedListing>()
   for step in 0..100 {
     if homes.is_empty() or rng.chance(if step < 50 { 0.8 } else { 0.2 }) {
       homes.push(any_home(edit rng))

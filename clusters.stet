@@ -93,7 +93,7 @@ internal spec fn ClusterMap.homes_matching(self, filter: Filter) -> Homes {
 
 // Each occupied cell in the viewport has one marker, which shows the totals of the active listings
 // that are inside it, and there are no other markers.
-internal spec fn are_markers_of(
+internal spec fn are_markers_in_viewport(
   markers: [Marker],
   homes: Homes,
   viewport: Viewport,
@@ -231,11 +231,11 @@ pub fn ClusterMap.markers(
   filter: Filter = no_filter,
 ) -> List<Marker> {
   claim if filter == no_filter {
-    are_markers_of(result, @homes(), viewport, min(zoom, @max_zoom))
+    are_markers_in_viewport(result, @homes(), viewport, min(zoom, @max_zoom))
   }
 
   claim if not filter.limits_price() {
-    are_markers_of(result, @homes_matching(filter), viewport, min(zoom, @max_zoom))
+    are_markers_in_viewport(result, @homes_matching(filter), viewport, min(zoom, @max_zoom))
   }
 
   claim if filter != no_filter {
@@ -256,7 +256,7 @@ pub fn ClusterMap.markers(
 }
 
 fn ClusterMap.unfiltered_markers(self, viewport: Viewport, zoom: Zoom) -> List<Marker> {
-  claim are_markers_of(result, @homes(), viewport, min(zoom, @max_zoom))
+  claim are_markers_in_viewport(result, @homes(), viewport, min(zoom, @max_zoom))
 
   shown_zoom = min(zoom, @max_zoom)
   proof windows_are_apart(viewport, shown_zoom)

@@ -11,7 +11,7 @@ import ./grid {
 import ./homes { Homes, a_home_is_taken_away }
 import ./marker { Marker }
 import ./pyramid { Pyramid }
-import ./query { are_the_markers, is_wanted, markers_in, tally }
+import ./query { are_markers_in_window, is_wanted, markers_in, tally }
 import ./window { Window }
 
 pub const max_extra_cells = max_backlog * (deepest_zoom + 1)
@@ -33,7 +33,7 @@ pub spec fn Current.is_for(self, key: CellKey) -> Bool {
 
 pub fn Current.markers_in(self, window: Window, zoom: Zoom) -> List<Marker> {
   proved require @backlog.is_valid(@pyramid) and @backlog.homes().max_zoom == @pyramid.max_zoom
-  claim are_the_markers(result, @backlog.homes(), window, zoom)
+  claim are_markers_in_window(result, @backlog.homes(), window, zoom)
 
   var found = markers_in(@pyramid, window, zoom)
   changed = @changed_keys(window, zoom)

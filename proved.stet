@@ -5,7 +5,7 @@
 part proofs/proved
 
 import ./cell { Listing, ListingNumber, totals_of }
-import ./clusters { ClusterMap, Details, Filter, are_markers_of }
+import ./clusters { ClusterMap, Details, Filter, are_markers_in_viewport }
 import ./grid {
   CellKey, Zoom, ancestor, contains, key_at, level, levels_are_zooms, outer_keys_are_ancestors,
   outer_keys_lead_up, project,
@@ -142,7 +142,7 @@ pub fn add_then_withdraw(
 ) -> List<Marker> {
   claim every key: CellKey { map.homes().totals(key) == (old map).homes().totals(key) }
   claim if succeeds {
-    are_markers_of(result, (old map).homes(), viewport, min(zoom, map.max_zoom))
+    are_markers_in_viewport(result, (old map).homes(), viewport, min(zoom, map.max_zoom))
   }
 
   claim every key: CellKey {

@@ -1,5 +1,6 @@
-// Finds the markers in a window. The search begins a few zooms out and follows the crowded cells
-// down, so its cost depends on the homes in view, and not on the empty land between them.
+// Finds the markers in a window. Its survey of the tiles begins a few zooms out and follows the
+// crowded cells down, so its cost depends on the homes in view, and not on the empty land between
+// them.
 //
 // Most of what it reads isn't in the cache. So it goes a whole zoom at a time, and asks for each
 // tile and cell well before it needs it.
@@ -30,8 +31,8 @@ const usual_tile_count = 96
 // A tile, and which of its cells are in view.
 data Sighting { key: TileKey, tile: Tile, in_view: Spots }
 
-// The tiles that overlap a window, from the outermost zoom that was searched to the window's own.
-data Search { sightings: List<Sighting> = [], outer_count: Size = 0, most_markers: Size = 0 }
+// The tiles that overlap a window, from the outermost zoom that was surveyed to the window's own.
+data Survey { sightings: List<Sighting> = [], outer_count: Size = 0, most_markers: Size = 0 }
 
 // How many of the markers stand for a cell.
 pub spec fn tally(markers: [Marker], key: CellKey, zoom: Int, max_zoom: Zoom) -> Int {
@@ -50,7 +51,12 @@ pub spec fn show_their_cells(markers: [Marker], homes: Homes, zoom: Int) -> Bool
 }
 
 // Each occupied cell in the window has one marker, which shows its totals, and there are no others.
-pub spec fn are_the_markers(markers: [Marker], homes: Homes, window: Window, zoom: Int) -> Bool {
+pub spec fn are_markers_in_window(
+  markers: [Marker],
+  homes: Homes,
+  window: Window,
+  zoom: Int,
+) -> Bool {
   show_their_cells(markers, homes, zoom) and every key: CellKey {
     tally(markers, key, zoom, homes.max_zoom) == Int(is_wanted(key, homes, window, zoom))
   }
@@ -59,11 +65,11 @@ pub spec fn are_the_markers(markers: [Marker], homes: Homes, window: Window, zoo
 pub simd fn markers_in(pyramid: Pyramid, window: Window, zoom: Zoom) -> List<Marker> {
   require window.is_at(zoom), zoom <= pyramid.max_zoom
   proved require pyramid.is_valid()
-  claim are_the_markers(result, pyramid.homes, window, zoom)
+  claim are_markers_in_window(result, pyramid.homes, window, zoom)
 
   spec query = Query { pyramid, window, zoom }
   proof a_query_is_sound(query)
-  Search { sightings, outer_count, most_markers } = search(pyramid, window, zoom)
+  Survey { sightings, outer_count, most_markers } = survey(pyramid, window, zoom)
   var found = List<Marker>()
 
   // Each change in the backlog may add one more, which shouldn't make a large list move.
@@ -77,7 +83,7 @@ pub simd fn markers_in(pyramid: Pyramid, window: Window, zoom: Zoom) -> List<Mar
   found
 }
 
-inline fn search(pyramid: Pyramid, window: Window, zoom: Zoom) -> Search {
+inline fn survey(pyramid: Pyramid, window: Window, zoom: Zoom) -> Survey {
   spec query = Query { pyramid, window, zoom }
   proved require query.is_sound()
   claim result.outer_count <= result.sightings.size
@@ -87,8 +93,8 @@ inline fn search(pyramid: Pyramid, window: Window, zoom: Zoom) -> Search {
     zoom,
   )
 
-  first_zoom = first_zoom_to_search(pyramid, window, zoom)
-  var found = Search {}, keys = List<TileKey>()
+  first_zoom = first_zoom_to_survey(pyramid, window, zoom)
+  var found = Survey {}, keys = List<TileKey>()
   found.sightings.reserve(usual_tile_count)
   keys.reserve(usual_tile_count)
   keys.push(tile_of(outer_key(window.first, zoom - first_zoom)))
@@ -100,7 +106,7 @@ inline fn search(pyramid: Pyramid, window: Window, zoom: Zoom) -> Search {
     spec (outer, inner) =
       (found.sightings[..found.outer_count], found.sightings[found.outer_count..])
     find_inner_tiles(found.sightings[found.outer_count..], edit keys)
-    proof the_search_goes_in(query, outer, inner, keys, tile_zoom)
+    proof the_survey_goes_in(query, outer, inner, keys, tile_zoom)
     prove found.sightings == outer + inner
     for key in keys { pyramid.cells.prefetch_tile(key) }
     found.most_markers += prefetch(pyramid, found.sightings[found.outer_count..], only_pins: true)
@@ -112,7 +118,7 @@ inline fn search(pyramid: Pyramid, window: Window, zoom: Zoom) -> Search {
 }
 
 // Looks up the tiles of the next zoom.
-inline fn Search.sight(
+inline fn Survey.sight(
   edit self,
   pyramid: Pyramid,
   window: Window,
@@ -155,13 +161,14 @@ inline fn prefetch(pyramid: Pyramid, sightings: [Sighting], only_pins: Bool) -> 
   count
 }
 
-// An outer pin is a home that's alone further out than the query's zoom.
-type Kind = outer_pins | pins | bubbles
+// The markers are added in three passes over the tiles. An outer pin is a home that's alone further
+// out than the query's zoom.
+type Pass = outer_pins | pins | bubbles
 
-inline fn Sighting.spots(self, kind: Kind) -> Spots {
-  claim every spot in 0..16 { has_spot(result, spot) == @has(kind, spot) }
+inline fn Sighting.spots(self, pass: Pass) -> Spots {
+  claim every spot in 0..16 { has_spot(result, spot) == @has(pass, spot) }
 
-  match kind {
+  match pass {
     :outer_pins | :pins => @in_view & ~@tile.crowded
     :bubbles => @in_view & @tile.crowded
   }
@@ -203,32 +210,32 @@ inline fn Sighting.has_bubble_in(self, quarter: Int) -> Bool {
 
 type Listed = [u8; 16 * 16 + 8]
 
-// Adds the markers of the cells of a kind. A loop for each tile would be mispredicted as it ended,
+// Adds one pass's markers. A loop for each tile would be mispredicted as it ended,
 // so this lists the cells of 16 tiles first, as a byte each, and then visits them all.
 inline fn add_markers(
   pyramid: Pyramid,
   window: Window,
   zoom: Zoom,
   sightings: [Sighting],
-  kind: Kind,
+  pass: Pass,
   edit found: List<Marker>,
 ) {
   spec query = Query { pyramid, window, zoom }
   proved require query.is_sound()
-    and query.suits(sightings, kind)
+    and query.suits(sightings, pass)
     and show_their_cells(found, pyramid.homes, zoom)
   claim show_their_cells(found, pyramid.homes, zoom)
-    and query.has_added(found, old found, sightings, kind)
+    and query.has_added(found, old found, sightings, pass)
 
   var listed: Listed = [u8(0); 16 * 16 + 8], done = 0
   while done < sightings.size {
-    invariant query.has_added(found, old found, sightings[..done], kind)
+    invariant query.has_added(found, old found, sightings[..done], pass)
 
     group = sightings[done..min(done + 16, sightings.size)]
-    count = list_cells(group, kind, edit listed)
+    count = list_cells(group, pass, edit listed)
     bytes = listed[..count]
     spec before = found
-    proof bytes_name_the_cells(group, kind, 16 * group.size)
+    proof bytes_name_the_cells(group, pass, 16 * group.size)
     for at, byte in bytes {
       invariant every key: CellKey {
         query.tally(found, key)
@@ -236,7 +243,7 @@ inline fn add_markers(
             + if query.wants(key) { hits(bytes[..at], group, query.source(key)) } else { 0 }
       }
 
-      add_marker(pyramid, window, zoom, group[byte >> 4], byte & 15, kind, edit found)
+      add_marker(pyramid, window, zoom, group[byte >> 4], byte & 15, pass, edit found)
     }
 
     done += group.size
@@ -245,26 +252,26 @@ inline fn add_markers(
 
 // A byte has a cell's tile in its high half, and its spot in its low half. Returns how many there
 // are.
-inline fn list_cells(group: [Sighting], kind: Kind, edit listed: Listed) -> Int {
+inline fn list_cells(group: [Sighting], pass: Pass, edit listed: Listed) -> Int {
   proved require group.size <= 16
-  claim 0 <= result <= 256 and listed[..result] == bytes_before(group, kind, 16 * group.size)
+  claim 0 <= result <= 256 and listed[..result] == bytes_before(group, pass, 16 * group.size)
 
   var count = 0
   for at, sighting in group {
     // The bytes so far name just the cells of the earlier tiles.
-    invariant 0 <= count <= 16 * at and listed[..count] == bytes_before(group, kind, 16 * at)
+    invariant 0 <= count <= 16 * at and listed[..count] == bytes_before(group, pass, 16 * at)
 
     for half in 0..2 {
       invariant 0 <= count <= 16 * at + 8 * half
-        and listed[..count] == bytes_before(group, kind, 16 * at + 8 * half)
+        and listed[..count] == bytes_before(group, pass, 16 * at + 8 * half)
 
-      spots = sighting.spots(kind)
+      spots = sighting.spots(pass)
       bits = u8.wrap(spots >> (8 * half))
       word = set_bits[bits] | (u64(16 * at + 8 * half) * 0x0101_0101_0101_0101)
       listed.store_le64(count, word)
       proof {
         a_word_lists_its_bits(spots, at, half)
-        a_half_is_listed(listed[..], count, group, kind, 16 * at + 8 * half, u16(bits), word, 8)
+        a_half_is_listed(listed[..], count, group, pass, 16 * at + 8 * half, u16(bits), word, 8)
       }
 
       count += bits.count_ones()
@@ -280,14 +287,14 @@ inline fn add_marker(
   zoom: Zoom,
   sighting: Sighting,
   spot: Int,
-  kind: Kind,
+  pass: Pass,
   edit found: List<Marker>,
 ) {
   spec query = Query { pyramid, window, zoom }
   proved require query.is_sound()
-    and query.suits_one(sighting, kind)
+    and query.suits_one(sighting, pass)
     and 0 <= spot < 16
-    and sighting.has(kind, spot)
+    and sighting.has(pass, spot)
   proved require show_their_cells(found, pyramid.homes, zoom)
   claim show_their_cells(found, pyramid.homes, zoom)
   claim every key: CellKey {
@@ -297,9 +304,9 @@ inline fn add_marker(
   }
 
   key = key_in(sighting.key, spot)
-  proof a_sighted_cell(query, sighting, spot, kind, key)
+  proof a_sighted_cell(query, sighting, spot, pass, key)
   cell = pyramid.cells.cell(sighting.tile.place_of(spot))
-  match kind {
+  match pass {
     // A home that's alone further out is alone here too, but its smaller cell may be out of view.
     :outer_pins => {
       listing = cell.sums().only_listing()
@@ -337,7 +344,7 @@ fn set_bits_of(byte: Int) -> u64 {
 
 // The deepest zoom at which the window is within the quarters of one crowded cell. No home in the
 // window is stored further out than that.
-inline fn first_zoom_to_search(pyramid: Pyramid, window: Window, zoom: Zoom) -> Zoom {
+inline fn first_zoom_to_survey(pyramid: Pyramid, window: Window, zoom: Zoom) -> Zoom {
   spec query = Query { pyramid, window, zoom }
   proved require query.is_sound()
   claim query.can_start_at(result)

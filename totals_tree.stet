@@ -10,7 +10,7 @@
 
 part proofs/totals_tree
 
-import ./buildings { Buildings, Home, no_buildings_add_nothing, only_the_buildings_matter }
+import ./buildings { Buildings, KeyedListing, no_buildings_add_nothing, only_the_buildings_matter }
 import ./cell {
   Listing, Sums, Totals, a_home_can_join_either_part, totals_can_be_regrouped, totals_of,
 }
@@ -58,7 +58,7 @@ pub fn TotalsTree.add(edit self, listing: Listing, last_key: CellKey) {
   spec before = self
   proof no_buildings_add_nothing(Buildings.new())
   if @root is none { @root = Box.of(Node.new(everywhere, Buildings.new(), none)) }
-  if edit @root is some(root) { root.add(Home { last_key, listing }) }
+  if edit @root is some(root) { root.add(KeyedListing { last_key, listing }) }
   @homes = proof_only(@homes.plus(listing))
   proof {
     a_home_is_added(before.homes, listing)
@@ -72,7 +72,7 @@ pub fn TotalsTree.remove(edit self, listing: Listing, last_key: CellKey) {
 
   spec before = self
   some(root) = edit @root else panic("the home was added")
-  root.remove(Home { last_key, listing })
+  root.remove(KeyedListing { last_key, listing })
   if root.buildings.size() == 0 and root.inner_count() == 0 {
     proof no_buildings_add_nothing(root.buildings)
     @root = none
@@ -90,7 +90,7 @@ pub fn TotalsTree.remove(edit self, listing: Listing, last_key: CellKey) {
     a_part_can_be_canceled(
       totals_under(@root, square),
       @homes.totals(key),
-      Home { last_key, listing }.totals(square),
+      KeyedListing { last_key, listing }.totals(square),
     )
   }
 }
@@ -196,7 +196,7 @@ inline fn Node.sums_in(self, square: Square) -> Sums {
   sums
 }
 
-fn Node.add(edit self, home: Home) {
+fn Node.add(edit self, home: KeyedListing) {
   proved require @is_valid() and @square.includes(home.last_key)
   claim @is_valid() and @is_one_more_than(old self, home)
 
@@ -218,7 +218,7 @@ fn Node.add(edit self, home: Home) {
   @tidy(quarter)
 }
 
-fn Node.remove(edit self, home: Home) {
+fn Node.remove(edit self, home: KeyedListing) {
   proved require @is_valid() and @square.includes(home.last_key)
   claim @is_valid() and (old self).is_one_more_than(self, home)
 

@@ -72,14 +72,14 @@ test "a tree has at most one node for four buildings, and its totals, whatever i
 ) {
   var rng = random.new(seed)
   var root = Node.new(everywhere, Buildings.new(), none)
-  var homes = List<Home>()
+  var homes = List<KeyedListing>()
   centers = List.filled_by(rng.between(1, 8), _ => (u64(1) << 44) | (rng.next() >> 20))
   most_bits = rng.between(6, 44)
   for step in 0..1600 {
     if homes.is_empty() or rng.chance(if step < 700 { 0.95 } else { 0.15 }) {
       last_key = centers[rng.below(centers.size)] ^ (rng.next() >> (64 - rng.between(4, most_bits)))
       position = Position { latitude_e7: i32(step), longitude_e7: i32(-step) }
-      homes.push(Home { last_key, listing: Listing { number: rng.next(), position } })
+      homes.push(KeyedListing { last_key, listing: Listing { number: rng.next(), position } })
       root.add(homes[homes.size - 1])
     } else {
       root.remove(homes.swap_remove(rng.below(homes.size)))

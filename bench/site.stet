@@ -1,6 +1,6 @@
 // Made-up traffic for a national property site.
 
-import clusters { ListingNumber, Position, Viewport, Zoom }
+import clusters { Listing, ListingNumber, Position, Viewport, Zoom }
 import random { Rng }
 
 const city_count = 200
@@ -15,8 +15,6 @@ pub type Request =
   | look(Viewport, Zoom)
   | click(Viewport)
 
-data Home { number: ListingNumber, position: Position }
-
 data City { center: Position, radius: F64 }
 
 pub type Site {
@@ -26,7 +24,7 @@ pub type Site {
 
   // A building's position is here once for each of its flats.
   flats: List<Position> = [],
-  active: List<Home> = [],
+  active: List<Listing> = [],
   listed_count: u64 = 0,
 }
 
@@ -48,7 +46,7 @@ pub fn Site.new(listing_count: Int, spread: Spread) -> Site {
 pub fn Site.new_listing(edit self) -> Request {
   @listed_count += 1
   mixed = @listed_count *% 0x2545_f491_4f6c_dd1d
-  home = Home { number: mixed ^ (mixed >> 29), position: @new_position() }
+  home = Listing { number: mixed ^ (mixed >> 29), position: @new_position() }
   @active.push(home)
   :add(home.number, home.position)
 }

@@ -114,7 +114,7 @@ proof fn pairs_can_be_regrouped(a: Totals, b: Totals, c: Totals, d: Totals) {
   claim a.plus_all(b).plus_all(c.plus_all(d)) == a.plus_all(c).plus_all(b.plus_all(d))
 }
 
-proof fn a_home_is_alone(more: Buildings, fewer: Buildings, home: Home) {
+proof fn a_home_is_alone(more: Buildings, fewer: Buildings, home: KeyedListing) {
   require has_one_more(more.homes, fewer.homes, home), more.blocks == fewer.blocks
   claim every square: Square {
     more.totals(square) == fewer.totals(square).plus_all(home.totals(square))
@@ -130,9 +130,9 @@ proof fn a_home_is_alone(more: Buildings, fewer: Buildings, home: Home) {
 proof fn a_second_home_makes_a_block(
   more: Buildings,
   fewer: Buildings,
-  first: Home,
+  first: KeyedListing,
   block: Block,
-  home: Home,
+  home: KeyedListing,
 ) {
   require has_one_more(fewer.homes, more.homes, first),
     has_one_more(more.blocks, fewer.blocks, block)
@@ -148,7 +148,7 @@ proof fn a_second_home_makes_a_block(
   }
 }
 
-proof fn a_block_gains_a_home(more: Buildings, fewer: Buildings, at: Int, home: Home) {
+proof fn a_block_gains_a_home(more: Buildings, fewer: Buildings, at: Int, home: KeyedListing) {
   require more.homes == fewer.homes,
     0 <= at < more.blocks.size,
     more.blocks.size == fewer.blocks.size

@@ -3,7 +3,7 @@
 part of proved
 
 proof fn the_worlds_markers_count_every_home(markers: [Marker], homes: Homes, zoom: Zoom) {
-  require zoom <= homes.max_zoom, are_markers_of(markers, homes, Viewport.world(), zoom)
+  require zoom <= homes.max_zoom, are_markers_in_viewport(markers, homes, Viewport.world(), zoom)
   claim markers.sum(marker => Int(marker.count())) == homes.listings.size
 
   keys = markers.map(marker => marker.cell_key(zoom, homes.max_zoom))

@@ -1,5 +1,5 @@
 // Why a query finds each marker once. Every occupied cell in the window has one *source*, which is
-// the stored cell that stands for it. The search sights each source's tile once, and the visit of a
+// the stored cell that stands for it. The survey sights each source's tile once, and the visit of a
 // source adds its cell's marker.
 
 part of query
@@ -59,8 +59,8 @@ spec fn Query.source_zoom(self, key: CellKey) -> Int { source_zoom(@pyramid.home
 
 spec fn Query.source(self, key: CellKey) -> CellKey { ancestor(key, @source_zoom(key)) }
 
-spec fn Sighting.has(self, kind: Kind, spot: Int) -> Bool {
-  has_spot(@in_view, spot) and has_spot(@tile.crowded, spot) == (kind is :bubbles)
+spec fn Sighting.has(self, pass: Pass, spot: Int) -> Bool {
+  has_spot(@in_view, spot) and has_spot(@tile.crowded, spot) == (pass is :bubbles)
 }
 
 spec fn Sighting.needs(self, quarter: Int) -> Bool {
@@ -107,7 +107,7 @@ spec fn has_tile_of(sightings: [Sighting], key: CellKey) -> Bool {
   any sighting in sightings { sighting.key == tile_of(key) }
 }
 
-// The search has been through the zooms before this one.
+// The survey has been through the zooms before this one.
 spec fn Query.has_passed(self, outer: [Sighting], tile_zoom: Int) -> Bool {
   are_distinct(outer)
     and (every sighting in outer {
@@ -157,12 +157,12 @@ spec fn Query.has_found(self, outer: [Sighting], inner: [Sighting], tile_zoom: I
     }
 }
 
-spec fn Query.suits_one(self, sighting: Sighting, kind: Kind) -> Bool {
-  @is_accurate(sighting, sighting.zoom()) and (sighting.zoom() < @zoom) == (kind is :outer_pins)
+spec fn Query.suits_one(self, sighting: Sighting, pass: Pass) -> Bool {
+  @is_accurate(sighting, sighting.zoom()) and (sighting.zoom() < @zoom) == (pass is :outer_pins)
 }
 
-spec fn Query.suits(self, sightings: [Sighting], kind: Kind) -> Bool {
-  every sighting in sightings { @suits_one(sighting, kind) }
+spec fn Query.suits(self, sightings: [Sighting], pass: Pass) -> Bool {
+  every sighting in sightings { @suits_one(sighting, pass) }
 }
 
 spec fn Query.can_start_at(self, first_zoom: Int) -> Bool {
@@ -175,9 +175,9 @@ spec fn Query.can_start_at(self, first_zoom: Int) -> Bool {
     })
 }
 
-// How many times a cell is among the sightings' cells of a kind.
-spec fn visits(sightings: [Sighting], kind: Kind, key: CellKey) -> Int {
-  sightings.count(sighting => sighting.key == tile_of(key) and sighting.has(kind, spot_of(key)))
+// How many times a cell is among the sightings' cells for a pass.
+spec fn visits(sightings: [Sighting], pass: Pass, key: CellKey) -> Int {
+  sightings.count(sighting => sighting.key == tile_of(key) and sighting.has(pass, spot_of(key)))
 }
 
 spec fn Query.has_added(
@@ -185,11 +185,11 @@ spec fn Query.has_added(
   now: [Marker],
   before: [Marker],
   sightings: [Sighting],
-  kind: Kind,
+  pass: Pass,
 ) -> Bool {
   every key: CellKey {
     @tally(now, key)
-      == @tally(before, key) + if @wants(key) { visits(sightings, kind, @source(key)) } else { 0 }
+      == @tally(before, key) + if @wants(key) { visits(sightings, pass, @source(key)) } else { 0 }
   }
 }
 
@@ -402,7 +402,7 @@ proof fn a_path_goes_in(
   }
 }
 
-proof fn the_search_goes_in(
+proof fn the_survey_goes_in(
   query: Query,
   outer: [Sighting],
   inner: [Sighting],
@@ -429,19 +429,19 @@ proof fn the_search_goes_in(
   }
 }
 
-// The bytes that name a group's cells of a kind, below this one.
-spec fn bytes_before(group: [Sighting], kind: Kind, end: Int) -> [u8] {
+// The bytes that name a group's cells for a pass, below this one.
+spec fn bytes_before(group: [Sighting], pass: Pass, end: Int) -> [u8] {
   opaque
 
-  claim every byte in result { byte < end and is_listed(group, kind, byte) }
+  claim every byte in result { byte < end and is_listed(group, pass, byte) }
 
   if end <= 0 { return [] }
-  rest = bytes_before(group, kind, end - 1)
-  if end <= 256 and is_listed(group, kind, end - 1) { rest + [u8(end - 1)] } else { rest }
+  rest = bytes_before(group, pass, end - 1)
+  if end <= 256 and is_listed(group, pass, end - 1) { rest + [u8(end - 1)] } else { rest }
 }
 
-spec fn is_listed(group: [Sighting], kind: Kind, byte: Int) -> Bool {
-  0 <= byte < 16 * group.size and group[byte / 16].has(kind, byte % 16)
+spec fn is_listed(group: [Sighting], pass: Pass, byte: Int) -> Bool {
+  0 <= byte < 16 * group.size and group[byte / 16].has(pass, byte % 16)
 }
 
 // How many of the bytes name this cell.
@@ -449,31 +449,31 @@ spec fn hits(bytes: [u8], group: [Sighting], key: CellKey) -> Int {
   bytes.count(byte => byte / 16 < group.size and 16 * group[byte / 16].key + byte % 16 == key)
 }
 
-proof fn bytes_name_a_cell(group: [Sighting], kind: Kind, end: Int, key: CellKey) {
+proof fn bytes_name_a_cell(group: [Sighting], pass: Pass, end: Int, key: CellKey) {
   require 0 <= end <= 16 * group.size, group.size <= 16
-  claim hits(bytes_before(group, kind, end), group, key)
-    == visits(group[..end / 16], kind, key) + Int(
+  claim hits(bytes_before(group, pass, end), group, key)
+    == visits(group[..end / 16], pass, key) + Int(
       spot_of(key) < end % 16
         and group[end / 16].key == tile_of(key)
-        and group[end / 16].has(kind, spot_of(key))
+        and group[end / 16].has(pass, spot_of(key))
     )
   decreases end
 
-  unfold bytes_before(group, kind, end)
+  unfold bytes_before(group, pass, end)
   if end > 0 {
-    bytes_name_a_cell(group, kind, end - 1, key)
+    bytes_name_a_cell(group, pass, end - 1, key)
     if end % 16 == 0 {
       prove group[..end / 16] == group[..(end - 1) / 16] + [group[(end - 1) / 16]]
     }
   }
 }
 
-proof fn bytes_name_the_cells(group: [Sighting], kind: Kind, end: Int) {
+proof fn bytes_name_the_cells(group: [Sighting], pass: Pass, end: Int) {
   require end == 16 * group.size, group.size <= 16
   claim every key: CellKey {
-    hits(bytes_before(group, kind, end), group, key) == visits(group, kind, key)
+    hits(bytes_before(group, pass, end), group, key) == visits(group, pass, key)
   } by {
-    bytes_name_a_cell(group, kind, end, key)
+    bytes_name_a_cell(group, pass, end, key)
   }
 }
 
@@ -505,38 +505,38 @@ proof fn a_half_is_listed(
   listed: [u8],
   count: Int,
   group: [Sighting],
-  kind: Kind,
+  pass: Pass,
   first: Int,
   bits: Spots,
   word: u64,
   end: Int,
 ) {
   require 0 <= end <= 8, 0 <= first <= 248, 0 <= count, count + 8 <= listed.size
-  require listed[..count] == bytes_before(group, kind, first), lists_bits(word, bits, first)
+  require listed[..count] == bytes_before(group, pass, first), lists_bits(word, bits, first)
   require every at in 0..8 { listed[count + at] == byte_of(word, at) }
-  require every bit in 0..8 { has_spot(bits, bit) == is_listed(group, kind, first + bit) }
-  claim listed[..count + rank(bits, end)] == bytes_before(group, kind, first + end)
+  require every bit in 0..8 { has_spot(bits, bit) == is_listed(group, pass, first + bit) }
+  claim listed[..count + rank(bits, end)] == bytes_before(group, pass, first + end)
   decreases end
 
   if end > 0 {
-    a_half_is_listed(listed, count, group, kind, first, bits, word, end - 1)
+    a_half_is_listed(listed, count, group, pass, first, bits, word, end - 1)
   }
 }
 
-proof fn a_sighted_cell(query: Query, sighting: Sighting, spot: Int, kind: Kind, key: CellKey) {
+proof fn a_sighted_cell(query: Query, sighting: Sighting, spot: Int, pass: Pass, key: CellKey) {
   spec cells = query.pyramid.cells
 
   require query.is_sound(),
-    query.suits_one(sighting, kind),
+    query.suits_one(sighting, pass),
     0 <= spot < 16,
-    sighting.has(kind, spot),
+    sighting.has(pass, spot),
     key == 16 * sighting.key + spot
 
   claim cells.has(key)
     and cells.place_of(key) == sighting.tile.start + rank(sighting.tile.occupied, spot)
   claim cells.stored(key) is some(cell) and cell.totals() == query.pyramid.homes.totals(key)
-  claim (query.count(key) > 1) == (kind is :bubbles) and 0 <= level(key) <= query.zoom
-  claim kind is :outer_pins or (level(key) == query.zoom and query.window.has(key))
+  claim (query.count(key) > 1) == (pass is :bubbles) and 0 <= level(key) <= query.zoom
+  claim pass is :outer_pins or (level(key) == query.zoom and query.window.has(key))
 
   what_a_sighting_says(query, sighting, key)
   what_is_stored(query.pyramid, key)
@@ -586,11 +586,11 @@ proof fn a_bubble_is_its_own_source(query: Query, stored: CellKey) {
   }
 }
 
-proof fn distinct_tiles_visit_once(query: Query, sightings: [Sighting], kind: Kind, key: CellKey) {
+proof fn distinct_tiles_visit_once(query: Query, sightings: [Sighting], pass: Pass, key: CellKey) {
   require query.is_sound(), query.pyramid.cells.has(key), query.sees(key), are_distinct(sightings)
   require every sighting in sightings { query.is_accurate(sighting, sighting.zoom()) }
-  claim visits(sightings, kind, key)
-    == Int(has_tile_of(sightings, key) and (query.count(key) > 1) == (kind is :bubbles))
+  claim visits(sightings, pass, key)
+    == Int(has_tile_of(sightings, key) and (query.count(key) > 1) == (pass is :bubbles))
   claim if has_tile_of(sightings, key) {
     any sighting in sightings { sighting.zoom() == level(key) }
   }
@@ -599,7 +599,7 @@ proof fn distinct_tiles_visit_once(query: Query, sightings: [Sighting], kind: Ki
 
   if sightings.last() is some(last) {
     rest = sightings[..sightings.size - 1]
-    distinct_tiles_visit_once(query, rest, kind, key)
+    distinct_tiles_visit_once(query, rest, pass, key)
     if last.key == tile_of(key) { what_a_sighting_says(query, last, key) }
   }
 }

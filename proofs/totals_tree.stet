@@ -68,7 +68,7 @@ spec fn can_share(square: Square, buildings: Buildings, branch: Branch) -> Bool 
     and (branch is not some(node) or (node.is_valid() and are_outside(buildings, node.square)))
 }
 
-spec fn Node.is_one_more_than(self, fewer: Node, home: Home) -> Bool {
+spec fn Node.is_one_more_than(self, fewer: Node, home: KeyedListing) -> Bool {
   @square == fewer.square and every square: Square {
     @totals(square) == fewer.totals(square).plus_all(home.totals(square))
   }
@@ -177,7 +177,7 @@ proof fn one_quarter_has_a_square(node: Node, quarter: Quarter, square: Square) 
   }
 }
 
-proof fn one_quarter_gains_a_home(more: Node, fewer: Node, quarter: Quarter, home: Home) {
+proof fn one_quarter_gains_a_home(more: Node, fewer: Node, quarter: Quarter, home: KeyedListing) {
   require more.differs_only_in(fewer, quarter)
   require (identical(more.quarters[quarter], fewer.quarters[quarter]) and every square: Square {
     more.buildings.totals(square) == fewer.buildings.totals(square).plus_all(home.totals(square))
@@ -310,7 +310,7 @@ proof fn a_node_is_divided(node: Node, before: Node, quarter: Quarter, given: Bu
 proof fn a_home_is_in_its_cells(more: Homes, fewer: Homes, listing: Listing) {
   require more.is_one_more_than(fewer, listing)
 
-  spec home = Home { last_key: more.key_of(listing), listing }
+  spec home = KeyedListing { last_key: more.key_of(listing), listing }
   claim every square: Square, key: CellKey {
     if square.is_cell(key, more.max_zoom) {
       more.totals(key) == fewer.totals(key).plus_all(home.totals(square))
