@@ -7,7 +7,8 @@
 
 import ./cell { Listing }
 import ./grid { CellKey, Zoom }
-import ./homes { Homes, home_key, last_key_of }
+import ./homes { Homes }
+import ./locate { home_key, last_key_of }
 import ./position { Position }
 import ./pyramid { Pyramid, Route, keeps_routes }
 

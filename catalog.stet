@@ -10,9 +10,10 @@ import ./grid { CellKey, Zoom, level }
 import ./hash { Hash }
 import ./hash_table { HashTable }
 import ./homes {
-  Homes, a_home_is_counted, a_lone_home_stands_for_the_rest, last_key_of,
-  the_order_of_homes_is_ignored, two_parts_add_up,
+  Homes, a_home_is_counted, a_lone_home_stands_for_the_rest, the_order_of_homes_is_ignored,
+  two_parts_add_up,
 }
+import ./locate { last_key_of }
 import ./square { Square }
 import ./totals_tree { TotalsTree, prefetch_both }
 

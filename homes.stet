@@ -4,26 +4,10 @@
 part proofs/homes
 
 import ./cell { Listing, Totals, a_home_can_join_either_part, totals_of }
-import ./grid { CellKey, Zoom, ancestor, ancestors_compose, contains, level, levels_are_zooms }
-import ./locate { locate }
-import ./position { Position }
+import ./grid { CellKey, Zoom, ancestor, ancestors_compose, contains, level }
+import ./locate { home_key }
 
 pub spec data Homes { listings: List<Listing> = [], max_zoom: Zoom }
-
-// The key of a home's cell at a map's last zoom.
-pub spec fn home_key(position: Position, max_zoom: Zoom) -> CellKey {
-  opaque
-
-  claim level(result) == max_zoom by { levels_are_zooms(result, max_zoom) }
-
-  locate(position, max_zoom)
-}
-
-pub inline fn last_key_of(position: Position, max_zoom: Zoom) -> CellKey {
-  claim result == home_key(position, max_zoom)
-
-  locate(position, max_zoom)
-}
 
 pub spec fn Homes.key_of(self, listing: Listing) -> CellKey {
   home_key(listing.position, @max_zoom)

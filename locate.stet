@@ -4,7 +4,8 @@
 part proofs/locate
 
 import ./grid {
-  CellKey, Point, Zoom, cell_bits, is_key_at, key_at, keys_name_cells, project, x_of, y_of,
+  CellKey, Point, Zoom, cell_bits, is_key_at, key_at, keys_name_cells, level, levels_are_zooms,
+  project, x_of, y_of,
 }
 import ./position { LatitudeE7, Position, quarter_turn }
 
@@ -47,6 +48,22 @@ pub inline fn locate(position: Position, zoom: Zoom) -> CellKey {
   }
 
   key_at(project(position), zoom)
+}
+
+// The key of a home's cell at a map's last zoom, as claims name it.
+pub spec fn home_key(position: Position, max_zoom: Zoom) -> CellKey {
+  opaque
+
+  claim level(result) == max_zoom by { levels_are_zooms(result, max_zoom) }
+
+  locate(position, max_zoom)
+}
+
+// The same key, for code to call.
+pub inline fn last_key_of(position: Position, max_zoom: Zoom) -> CellKey {
+  claim result == home_key(position, max_zoom)
+
+  locate(position, max_zoom)
 }
 
 // Follows the parabola through the three nearest samples.

@@ -3,7 +3,7 @@
 import ./cell { Cell, Listing, Totals, totals_of }
 import ./filter { Filter, no_filter }
 import ./grid { CellKey, Zoom, ancestor }
-import ./homes { home_key }
+import ./locate { home_key }
 import ./position { Position }
 
 // A cell with one home is a pin, and a cell with several is a bubble.

@@ -10,7 +10,8 @@ import ./cell { Cell, Listing, Sums, never_splits, totals_of }
 import ./current { Current }
 import ./filter { Filter, Kinds, has_kind, next_kind }
 import ./grid { CellKey, Zoom, contains, level, outer_key, zooms_to_meet }
-import ./homes { Homes, a_lone_home_stands_for_the_rest, last_key_of }
+import ./homes { Homes, a_lone_home_stands_for_the_rest }
+import ./locate { last_key_of }
 import ./marker { Bubble, Marker }
 import ./query { show_their_cells, tally }
 import ./square { Square }

@@ -15,8 +15,9 @@ import ./grid {
 import ./hash { Hash }
 import ./homes {
   Homes, a_home_is_added, a_home_is_taken_away, a_lone_home_stands_for_the_rest,
-  an_inner_cell_has_no_more, last_key_of,
+  an_inner_cell_has_no_more,
 }
+import ./locate { last_key_of }
 import ./rosters { Rosters }
 import ./tile { Tile, TileKey, has_spot, siblings_of, spot_bit, spot_of, tile_below, tile_of }
 import ./tile_table { TileTable, tiles_describe_cells }

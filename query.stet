@@ -14,7 +14,8 @@ import ./grid {
   levels_are_zooms, outer_key, outer_keys_are_ancestors, quarter_key, where_paths_part,
   zooms_to_meet,
 }
-import ./homes { Homes, a_lone_home_stands_for_the_rest, last_key_of }
+import ./homes { Homes, a_lone_home_stands_for_the_rest }
+import ./locate { last_key_of }
 import ./marker { Bubble, Marker }
 import ./pyramid { Pyramid, a_tile_has_one_zoom, counts_fall_along_a_path, what_is_stored }
 import ./tile {
@@ -210,8 +211,8 @@ inline fn Sighting.has_bubble_in(self, quarter: Int) -> Bool {
 
 type Listed = [u8; 16 * 16 + 8]
 
-// Adds one pass's markers. A loop for each tile would be mispredicted as it ended,
-// so this lists the cells of 16 tiles first, as a byte each, and then visits them all.
+// Adds one pass's markers. A loop for each tile would be mispredicted as it ended, so this lists
+// the cells of a group of tiles first, as a byte each, and then visits them all.
 inline fn add_markers(
   pyramid: Pyramid,
   window: Window,
