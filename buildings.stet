@@ -75,6 +75,7 @@ pub inline fn Buildings.sums_in(self, square: Square) -> Sums {
   sums
 }
 
+// A cache line holds at least two homes, but only one whole block.
 pub inline fn Buildings.prefetch(self) {
   for at in 0..@homes.size by 2 { @homes.prefetch(at) }
   for at in 0..@blocks.size { @blocks.prefetch(at) }

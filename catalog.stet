@@ -17,6 +17,7 @@ import ./locate { last_key_of }
 import ./square { Square }
 import ./totals_tree { TotalsTree, prefetch_both }
 
+// How many listings ahead to fetch, so that an entry has arrived by the time it's read.
 const prefetch_distance = 32
 
 pub type Catalog {
@@ -143,7 +144,7 @@ pub simd fn Catalog.sums(self, key: CellKey, kinds: Kinds) -> Sums {
   while kind < @trees.size {
     invariant 0 <= done <= kind
       and skips_no_kind(kinds, done, kind)
-      and (kind == 64 or has_kind(kinds, kind))
+      and (kind == kind_count or has_kind(kinds, kind))
     invariant if is_sound { sums.totals() == @of_kinds_before(kinds, done).totals(key) }
 
     proof if is_sound { one_more_kind(self, kinds, done, kind, key) }

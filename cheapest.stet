@@ -5,6 +5,7 @@ import ./cell { Listing, ListingNumber }
 import ./details { Details, Kind, Price }
 import ./position { Position }
 
+// How many listings ahead to fetch, so that their details have arrived by the time they're read.
 const prefetch_distance = 16
 
 pub data DetailedListing { number: ListingNumber, position: Position, kind: Kind, price: Price? }

@@ -149,6 +149,7 @@ pub simd fn ClusterMap.add(
   kind: Kind = 0,
   price: Price? = none,
 ) fails AddError {
+  // The limits are written out, so that the claim doesn't depend on the code's own constants.
   spec has_room =
     (old self).size() < (1 << 32) - 1 and (old self).cell_count() + old @max_zoom < 1 << 31
 

@@ -1,6 +1,6 @@
 // Which homes a buyer wants to see.
 
-import ./details { Details, Kind, Price }
+import ./details { Details, Kind, Price, kind_count }
 
 // A bit for each kind.
 pub type Kinds = u64
@@ -22,7 +22,7 @@ pub type FilterError = bad_kind(Int) | lowest_above_highest
 FilterError is Shown {
   fn text(self) -> Text {
     match self {
-      :bad_kind(kind) => "{kind} isn't a kind, which is from 0 to 63"
+      :bad_kind(kind) => "{kind} isn't a kind, which is from 0 to {kind_count - 1}"
       :lowest_above_highest => "the filter's lowest price is above its highest"
     }
   }
@@ -39,7 +39,7 @@ pub fn Filter.new(
   lowest_price: Price? = none,
   highest_price: Price? = none,
 ) -> Filter fails FilterError {
-  spec has_bad_kind = kinds is some(given) and any kind in given { kind < 0 or kind > 63 }
+  spec has_bad_kind = kinds is some(given) and any kind in given { kind < 0 or kind >= kind_count }
   spec is_upside_down = lowest_price is some(low) and highest_price is some(high) and low > high
 
   claim fails == (has_bad_kind or is_upside_down)
@@ -67,9 +67,9 @@ pub fn Filter.new(
 }
 
 fn set_of(kinds: [Int]) -> Kinds fails FilterError {
-  claim fails == any kind in kinds { kind < 0 or kind > 63 }
+  claim fails == any kind in kinds { kind < 0 or kind >= kind_count }
   claim if succeeds {
-    every kind in 0..64 { has_kind(result, kind) == kinds.has(kind) }
+    every kind in 0..kind_count { has_kind(result, kind) == kinds.has(kind) }
   }
 
   var set: Kinds = 0
@@ -82,7 +82,7 @@ fn set_of(kinds: [Int]) -> Kinds fails FilterError {
 }
 
 inline fn with_kind(kinds: Kinds, added: Kind) -> Kinds {
-  claim every kind in 0..64 {
+  claim every kind in 0..kind_count {
     has_kind(result, kind) == (kind == added or has_kind(kinds, kind))
   } by bits
 
@@ -91,15 +91,15 @@ inline fn with_kind(kinds: Kinds, added: Kind) -> Kinds {
 
 pub inline fn has_kind(kinds: Kinds, kind: Kind) -> Bool { (kinds >> kind) & 1 == 1 }
 
-// The first of the kinds from this one on, or 64 if there's none.
+// The first of the kinds from this one on, or kind_count if there's none.
 pub inline fn next_kind(kinds: Kinds, from: Int) -> Int {
-  require 0 <= from <= 64
-  claim from <= result <= 64 and (result == 64 or has_kind(kinds, result)) by bits
-  claim every kind in 0..64 {
+  require 0 <= from <= kind_count
+  claim from <= result <= kind_count and (result == kind_count or has_kind(kinds, result)) by bits
+  claim every kind in 0..kind_count {
     if from <= kind < result { not has_kind(kinds, kind) }
   } by bits
 
-  if from == 64 { 64 } else { ((kinds >> from) << from).trailing_zeros() }
+  if from == kind_count { kind_count } else { ((kinds >> from) << from).trailing_zeros() }
 }
 
 internal fn Filter.limits_price(self) -> Bool { @prices != no_limit }

@@ -35,7 +35,8 @@ pub fn y_of(latitude: LatitudeE7) -> u32 {
   u32((from_north * F64(map_size)).to_int_clamped(0, map_size - 1))
 }
 
-// How many low bits of a Point's coordinates lie inside a cell.
+// How many low bits of a Point's coordinates lie inside a cell. At zoom 0, the other two of the 32
+// choose among the four columns or rows.
 pub fn cell_bits(zoom: Zoom) -> Int { 30 - zoom }
 
 pub fn cells_across(zoom: Zoom) -> Int { 4 << zoom }
@@ -52,13 +53,16 @@ pub spec fn is_key_at(key: CellKey, zoom: Int) -> Bool {
 pub inline fn key_at(point: Point, zoom: Zoom) -> CellKey {
   claim is_key_at(result, zoom) by bits
 
-  ((u64(1) << 62) | spread(point.x >> 1) | (spread(point.y >> 1) << 1)) >> (58 - 2 * zoom)
+  // This is the key at the deepest zoom, without two bits for each zoom further out.
+  ((u64(1) << 62) | spread(point.x >> 1) | (spread(point.y >> 1) << 1))
+    >> (2 * deepest_zoom - 2 * zoom)
 }
 
 pub fn key_of(column: Int, row: Int, zoom: Zoom) -> CellKey {
   key_at(Point { x: u32(column << cell_bits(zoom)), y: u32(row << cell_bits(zoom)) }, zoom)
 }
 
+// A key at zoom 0 has five bits, and each zoom adds two.
 pub fn zoom_of(key: CellKey) -> Zoom { (key.bit_width() - 5) / 2 }
 
 pub const column_bits: u64 = 0x5555_5555_5555_5555

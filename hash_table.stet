@@ -3,6 +3,10 @@
 // A bucket holds four entries, and with 8-byte values it's one cache line. A lookup compares all
 // four keys at once, so it has no branch that's hard to predict. An entry whose bucket is full goes
 // in the next one that has room. A removal closes its gap, so turnover leaves no tombstones.
+//
+// A table grows by half when it's over three quarters full, which keeps searches short. It halves
+// when it's under an eighth full, which is far enough from that to keep it from going back and
+// forth.
 
 part proofs/hash_table
 
@@ -11,6 +15,10 @@ import ./hash { Hash }
 const lanes = 4
 const all_lanes: u32 = (1 << lanes) - 1
 const vacant: u64 = 0
+
+// How many buckets or keys a visit asks for ahead of time, so that its waits for memory overlap.
+const buckets_ahead = 32
+const keys_ahead = 64
 
 type Bucket<Value: Plain> { keys: [u64; lanes], values: [Value; lanes] }
 
@@ -168,7 +176,7 @@ pub inline fn HashTable.for_each(self, visit: fn(u64, Value)) {
   if @value_of_zero is some(value) { visit(0, value) }
   bits = @buckets.size.bit_width()
   for turn in 0..1 << bits {
-    @buckets.prefetch(reversed(turn + 32, bits))
+    @buckets.prefetch(reversed(turn + buckets_ahead, bits))
     if @buckets.get(reversed(turn, bits)) is some(bucket) { bucket.for_each(visit) }
   }
 }
@@ -178,7 +186,7 @@ inline fn reversed(number: Int, bits: Int) -> Int { Int(u64(number).reverse_bits
 
 // Visits the entries of those keys that are in the table.
 pub inline fn HashTable.for_each_of(self, keys: [u64], visit: fn(u64, Value)) {
-  for group in keys.chunks(64) {
+  for group in keys.chunks(keys_ahead) {
     for key in group { @prefetch(key) }
     for key in group {
       if @get(key) is some(value) { visit(key, value) }

@@ -47,7 +47,8 @@ internal spec fn Marker.cell_key(self, zoom: Int, max_zoom: Zoom) -> CellKey {
   }
 }
 
-// Whether a bubble splits is hard to predict, so it's looked up without a branch.
+// Whether a bubble splits is hard to predict, so it's looked up without a branch. There's an entry
+// for each u8.
 const split_zooms: List<Zoom?> = List.filled_by(256, zoom => Zoom.of(zoom))
 
 internal inline fn Bubble.new(cell: Cell, key: CellKey, filter: Filter = no_filter) -> Bubble {

@@ -228,3 +228,11 @@ pub fn amend_and_back(
   map.amend(number, was.kind, was.price)
   proof the_order_of_homes_is_ignored(map.homes_matching(filter), before)
 }
+
+// A filter can name just the kinds from 0 to 63. The numbers are written out, so that this doesn't
+// depend on the code's own constant.
+pub fn filter_of_a_kind(kind: Int) -> Filter {
+  claim succeeds == (0 <= kind <= 63)
+
+  Filter.new(kinds: [kind])
+}

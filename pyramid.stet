@@ -22,6 +22,9 @@ import ./rosters { Rosters }
 import ./tile { Tile, TileKey, has_spot, siblings_of, spot_bit, spot_of, tile_below, tile_of }
 import ./tile_table { TileTable, tiles_describe_cells }
 
+// The zooms before this one have too few tiles to leave the cache.
+const first_zoom_to_prefetch = 8
+
 pub type Pyramid {
   pub readonly max_zoom: Zoom,
   pub readonly cells: TileTable,
@@ -121,10 +124,11 @@ pub fn Pyramid.new(max_zoom: Zoom, hash: Hash) -> Pyramid {
   }
 }
 
-// Starts to fetch the tiles that `trace` will read. The first few zooms have too few to leave the
-// cache.
+// Starts to fetch the tiles that `trace` will read.
 pub inline fn Pyramid.prefetch_tiles(self, last_key: CellKey) {
-  for zoom in 8..=@max_zoom { @cells.prefetch_tile(tile_of(@key_at(last_key, zoom))) }
+  for zoom in first_zoom_to_prefetch..=@max_zoom {
+    @cells.prefetch_tile(tile_of(@key_at(last_key, zoom)))
+  }
 }
 
 pub inline fn Pyramid.share_a_tile(

@@ -20,7 +20,7 @@ import ./marker { Bubble, Marker }
 import ./pyramid { Pyramid, a_tile_has_one_zoom, counts_fall_along_a_path, what_is_stored }
 import ./tile {
   Spots, Tile, TileKey, bits_are_spots, has_spot, key_in, rank, ranks_count_bits, siblings_of,
-  spot_of, tile_of,
+  spot_count, spot_of, tile_of,
 }
 import ./window {
   Window, one_cell_has_only_itself, outer_windows_compose, outer_windows_have_outer_cells,
@@ -209,7 +209,14 @@ inline fn Sighting.has_bubble_in(self, quarter: Int) -> Bool {
   (bubbles >> (4 * quarter)) & 0b1111 != 0
 }
 
-type Listed = [u8; 16 * 16 + 8]
+// One byte can name any cell of this many tiles.
+const group_size = 256 / spot_count
+
+// The bytes are written a whole word at a time, so the last write can reach beyond the last cell's.
+const bytes_per_word = 8
+const listed_size = group_size * spot_count + bytes_per_word
+
+type Listed = [u8; listed_size]
 
 // Adds one pass's markers. A loop for each tile would be mispredicted as it ended, so this lists
 // the cells of a group of tiles first, as a byte each, and then visits them all.
@@ -228,11 +235,11 @@ inline fn add_markers(
   claim show_their_cells(found, pyramid.homes, zoom)
     and query.has_added(found, old found, sightings, pass)
 
-  var listed: Listed = [u8(0); 16 * 16 + 8], done = 0
+  var listed: Listed = [u8(0); listed_size], done = 0
   while done < sightings.size {
     invariant query.has_added(found, old found, sightings[..done], pass)
 
-    group = sightings[done..min(done + 16, sightings.size)]
+    group = sightings[done..min(done + group_size, sightings.size)]
     count = list_cells(group, pass, edit listed)
     bytes = listed[..count]
     spec before = found
@@ -254,8 +261,9 @@ inline fn add_markers(
 // A byte has a cell's tile in its high half, and its spot in its low half. Returns how many there
 // are.
 inline fn list_cells(group: [Sighting], pass: Pass, edit listed: Listed) -> Int {
-  proved require group.size <= 16
-  claim 0 <= result <= 256 and listed[..result] == bytes_before(group, pass, 16 * group.size)
+  proved require group.size <= group_size
+  claim 0 <= result <= group_size * spot_count
+    and listed[..result] == bytes_before(group, pass, 16 * group.size)
 
   var count = 0
   for at, sighting in group {

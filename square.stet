@@ -9,6 +9,7 @@ import ./grid {
 }
 
 // The key is that of any of its smallest cells, and the height is how many zooms further out it is.
+// Each zoom takes two bits of a key, so at a height of 32 every key is inside.
 pub data Square { last_key: CellKey, height: Int where 0 <= it <= 32 }
 
 pub const everywhere = Square { last_key: 0, height: 32 }

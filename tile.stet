@@ -8,8 +8,10 @@ import ./grid { CellKey }
 // A cell's key, without the four bits that give its spot.
 pub type TileKey = u64
 
+pub const spot_count = 16
+
 // Where a cell is in its tile. The quarters of one larger cell have four spots in a row.
-pub type Spot = Int where 0 <= it < 16
+pub type Spot = Int where 0 <= it < spot_count
 
 // A bit for each spot.
 pub type Spots = u16

@@ -12,7 +12,7 @@ import ./hash { Hash }
 import ./hash_table { HashTable }
 import ./tile {
   Spots, Tile, TileKey, a_block_shifts_ranks, bits_are_spots, has_spot, is_block, is_union, rank,
-  ranks_rise, siblings_of, spot_bit, spot_of, the_first_spot, tile_of, zero_is_no_spots,
+  ranks_rise, siblings_of, spot_bit, spot_count, spot_of, the_first_spot, tile_of, zero_is_no_spots,
 }
 
 // With no more cells than this, a place in the list fits in 32 bits, even with the gaps.
@@ -21,12 +21,18 @@ pub const max_cells = 1 << 31
 // Gaps of fewer cells than this, in all, aren't worth closing.
 const tolerated_gaps = 512
 
+// A cell takes 32 bytes, and a cache line has 64.
+const cells_per_line = 2
+
+// A full tile's run takes one more line if it begins partway through the first.
+const most_lines_in_a_run = spot_count / cells_per_line + 1
+
 pub type TileTable { tiles: HashTable<Tile>, runs: Runs }
 
 type Runs {
   cells: List<Cell>,
 
-  // For each size, the starts of the runs that were given up.
+  // For each size from 0 to a full tile, the starts of the runs that were given up.
   gaps: List<List<u32>>,
   cells_in_gaps: Int,
 }
@@ -87,7 +93,7 @@ fn Runs.new(take cells: List<Cell>) -> Runs {
   claim result.cells == cells and result.is_valid()
   claim every run: Run { result.is_taken(run) == run.is_within(cells.size) }
 
-  Runs { cells, gaps: List.filled(17, []), cells_in_gaps: 0 }
+  Runs { cells, gaps: List.filled(spot_count + 1, []), cells_in_gaps: 0 }
 }
 
 pub inline fn TileTable.tile(self, key: TileKey) -> Tile {
@@ -135,14 +141,19 @@ pub inline fn TileTable.prefetch_tile_to_edit(self, key: TileKey) {
 pub inline fn TileTable.prefetch_cell(self, place: Int) { @runs.cells.prefetch(place) }
 
 pub inline fn TileTable.prefetch_run(self, tile: Tile) {
-  for at in 0..=tile.size() / 2 { @runs.cells.prefetch(tile.start + 2 * at) }
+  for line in 0..=tile.size() / cells_per_line {
+    @runs.cells.prefetch(tile.start + cells_per_line * line)
+  }
 }
 
+// A loop of a fixed length is never mispredicted, so this asks for the last line again and again.
 pub inline fn TileTable.prefetch_cells(self, tile: Tile, spots: Spots) {
   if spots == 0 { return }
   first = tile.place_of(spots.trailing_zeros())
   last = tile.place_of(spots.bit_width() - 1)
-  for line in 0..9 { @runs.cells.prefetch(min(first + 2 * line, last)) }
+  for line in 0..most_lines_in_a_run {
+    @runs.cells.prefetch(min(first + cells_per_line * line, last))
+  }
 }
 
 // Records that a cell has gone from one home to several, or back.
@@ -409,7 +420,9 @@ inline fn Runs.release(edit self, tile: Tile) {
   @cells_in_gaps += tile.size()
 }
 
-// Call this after each change. It returns true if it moved every cell.
+// Call this after each change. It closes the gaps once they're over a third of the list, so that
+// the copy's cost is spread over the changes that made them. It returns true if it moved every
+// cell.
 pub inline fn TileTable.tidy(edit self) -> ignorable Bool {
   proved require @is_valid()
   claim @is_valid() and (result or @keeps_tiles(old self))

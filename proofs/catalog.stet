@@ -60,7 +60,7 @@ pub proof fn the_other_kinds_are_the_rest(catalog: Catalog, kinds: Kinds, key: C
 }
 
 pub proof fn a_kind_is_in_one_set(kinds: Kinds) {
-  claim every kind in 0..64 { has_kind(~kinds, kind) != has_kind(kinds, kind) } by bits
+  claim every kind in 0..kind_count { has_kind(~kinds, kind) != has_kind(kinds, kind) } by bits
 }
 
 pub proof fn only_kinds_matter(catalog: Catalog, filter: Filter) {
