@@ -1,5 +1,14 @@
 // All that a map stores, and how a change reaches each part.
 //
+// - The pyramid has each occupied cell's count, its sums of latitudes and longitudes, and the XOR
+//   of its listing numbers. They're in one table, keyed by zoom and cell (tile_table.stet). A
+//   bubble is drawn at the mean, and when the count is 1, the sums are the home's position and
+//   number. Homes that never split are also on a roster (rosters.stet).
+// - The backlog has the last few changes, which a large map applies a little late. Every read
+//   allows for them (current.stet).
+// - The catalog has the kinds and prices, and a tree of sums for each kind but 0
+//   (totals_tree.stet).
+//
 // The parts disagree halfway through a change. So the claim that they agree is on ClusterMap, which
 // wraps this record, and the record's own methods can each do a part of the work.
 

@@ -7,7 +7,8 @@
 // filtered searches are then timed too, and so are some bubbles' cheapest homes.
 //
 // The times go to standard error. Standard output sums up every answer, so two builds can be
-// compared.
+// compared. README.md's costs are from `main` and `main 1000000 20 cities 12345 64`. With ten
+// million listings, those peak at about 940 MB and 2.3 GB.
 
 import clusters { ClusterMap, Filter, Marker, Position, Viewport, Zoom }
 import ./site { Request, Site, Spread }

@@ -1,6 +1,7 @@
 #!/bin/sh
 # Measures each load's peak memory in a process of its own, with kinds and prices and without. That
 # depends on the allocator and the machine, so it's run by hand, from the package's folder.
+# When it was last run, the worst loads took about three times as much with them.
 set -e
 stet build slow/peak.stet -o tmp/peak
 loads=$(tmp/peak)
