@@ -35,6 +35,8 @@ None.
 
 ## Other rules
 **Cells and markers**
+- Positions are kept to seven decimal places, which is about a centimeter.
+- A map is full at 2^32 - 1 listings, or about 2^31 cells by `cell_count`, and an add then fails.
 - A marker counts its whole cell, so near a viewport's edge it may include homes that are out of
   view, or lie outside the viewport itself. That keeps the bubbles steady while the user pans.
 - A query beyond the map's `max_zoom` gets the markers of `max_zoom`. Homes that share a cell there
@@ -49,6 +51,8 @@ None.
 
 **Viewports**
 - A viewport includes its edges. One that's 360 degrees wide or more shows each marker once.
+- A viewport may cross the antimeridian, either as 170 to -170 or as 170 to 190. A south or north
+  edge beyond a pole counts as that pole, so a padded screen needs no clamping.
 - A viewport is refused if an edge is infinite or not a number, or if its south edge is north of its
   north edge. That's judged before an edge is moved to a pole, so 95 to 91 is refused. Edges that
   round to the same latitude, from -90 to 90, are level.
@@ -58,8 +62,12 @@ None.
   at exactly 180. An edge outside -180 to 180 that lands on the antimeridian counts as 180.
 
 **Kinds and prices**
-- A filter may name a kind more than once. If it has a bad kind and its limits are the wrong way
-  round too, the error is for the kind.
+- A filter may name a kind more than once, and an empty list of kinds matches nothing.
+- A filter is refused for a kind outside 0 to 63, or a lowest price above its highest. If it has
+  both faults, the error is for the kind.
+- Amending a price to `none` takes it away.
+- `cheapest_in` is refused just for a negative count. The map stores nothing for it, and however
+  large the count, it needs only the memory of `listings_in` and of the homes that it returns.
 - A filter that has the kind 0 may cost up to about twice as much as one for the kinds that it
   leaves out.
 - Among a bubble's cheapest homes, those at the same price come in order of number, and so do those
