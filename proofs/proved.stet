@@ -81,6 +81,5 @@ proof fn sums_are_bounded(homes: Homes, key: CellKey, area: Area) {
 
   decreases homes.listings.size
 
-  unfold homes.totals(key)
   if homes.listings.size > 0 { sums_are_bounded(homes.without_last(), key, area) }
 }
